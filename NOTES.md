@@ -1,0 +1,22 @@
+# Notes
+
+## Open questions
+- **Does a lower item count as "between them and the door"?** Only if the item would hit it as it
+  slides straight out at its own height. So the crew may have to lift something out over lower
+  freight for a later stop.
+- **Is the door smaller than the cargo space?** The spec gives it no size, so it's taken to be the
+  whole rear face. For a narrower or lower door, give the door's width and height as the truck's.
+- **What does "safely" cover, besides crushing and the weight limit?** It's taken to cover tipping
+  while the truck stands still. Axle loads, braking and strapping are left to the crew.
+
+## Rules that must always hold
+1. At every stop, that stop's items come out without shifting anything bound for a later one.
+2. Nothing ever bears more pressure than its limit, counting the whole stack above it.
+3. The truck is never over its weight limit.
+4. The plan can be carried out in the order given: each item fits where it's put, a way up that's
+   allowed, and nothing already loaded is in its way.
+5. Nothing floats or tips.
+6. Nothing goes missing: each item is loaded, or is named with a reason, and a plan that leaves
+   anything out says so.
+
+## Other rules
