@@ -1,0 +1,38 @@
+// What the crew chief asks for: a truck, its stops and the items to load.
+//
+// Every measure is a whole number of small units, so that the rules are exact. The ranges are far
+// beyond any truck, and are what lets a weight or a pressure be multiplied by an area.
+
+pub const max_millimeters = 50_000
+
+pub type Millimeters = Int where 1 <= it <= max_millimeters
+pub type Grams = Int where 0 <= it <= 1_000_000_000
+pub type Count = Int where 1 <= it <= 10_000
+
+// In tenths of a kilogram per square meter.
+pub type Pressure = Int where 0 <= it <= 1_000_000_000
+
+// Which of an item's measures points up. Whichever it is, the item may face either way.
+pub table Orientation | label: Str {
+  upright             | "upright"  // its height
+  on_side             | "on side"  // its width
+  on_end              | "on end"   // its length
+}
+
+// A length runs from the cab to the door, and a width runs across the truck.
+pub data Dimensions { length: Millimeters, width: Millimeters, height: Millimeters }
+
+pub data Truck { space: Dimensions, weight_limit: Grams }
+
+// One kind of thing for one stop. Each of its `count` copies is called a piece.
+pub data Item {
+  name: Text,
+  count: Count,
+  dimensions: Dimensions,
+  weight: Grams,
+  stop: Size,  // its place on the route, where 0 is the first delivery
+  orientations: List<Orientation>,
+  pressure_limit: Pressure,
+}
+
+pub data Job { truck: Truck, stops: List<Text>, items: List<Item> }

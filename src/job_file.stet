@@ -1,0 +1,107 @@
+// Reads a job from the JSON file that the crew chief writes.
+import json { Json }
+import unicode
+import ./job { Count, Dimensions, Grams, Item, Job, Millimeters, Orientation, Pressure, Truck }
+
+pub data InvalidJob { message: Text }
+
+// The places are chosen so that each number's units are those of the job module.
+type Tenths = Decimal(1)
+type Thousandths = Decimal(3)
+type Centimeters = Tenths where 0.1 <= it <= 5000, "must be from 0.1 to 5000"
+type Kilograms = Thousandths where 0 <= it <= 1_000_000, "must be from 0 to 1000000"
+type KilogramsPerSquareMeter = Tenths where 0 <= it <= 100_000_000, "must be from 0 to 100000000"
+
+type Name = Text where not unicode.trim(it).is_empty(), "can't be blank"
+type Orientations = List<Orientation> where not it.is_empty(), "can't be empty"
+
+data JobEntry is Json { truck: TruckEntry, stops: List<Name>, items: List<ItemEntry> }
+
+data TruckEntry {
+  length_cm: Centimeters,
+  width_cm: Centimeters,
+  height_cm: Centimeters,
+  max_load_kg: Kilograms,
+}
+
+// The pressure limit has no default, since any guess would either crush things or waste the truck.
+data ItemEntry {
+  name: Name,
+  count: Count = 1,
+  length_cm: Centimeters,
+  width_cm: Centimeters,
+  height_cm: Centimeters,
+  weight_kg: Kilograms,
+  stop: Name,
+  orientations: Orientations = [:upright],
+  max_pressure_kg_m2: KilogramsPerSquareMeter,
+}
+
+pub fn parse(source: [u8]) -> Job {
+  entry = json.decode_strict<JobEntry>(source) catch e {
+    fail InvalidJob { message: describe(e, source) }
+  }
+
+  truck = Truck {
+    space: dimensions(entry.truck.length_cm, entry.truck.width_cm, entry.truck.height_cm),
+    weight_limit: entry.truck.max_load_kg.units,
+  }
+
+  stops = entry.stops.map(name => Text(name))
+  Job { truck, items: read_items(entry.items, number_stops(stops)), stops }
+}
+
+fn describe(error: json.Error, source: [u8]) -> Text {
+  problem = if error.path.is_empty() { "{error.reason}" } else { "{error.path}: {error.reason}" }
+  offset = error.offset else return problem
+  line = source.first_items(offset).count(byte => byte == '\n') + 1
+
+  // Some of the library's reasons give the line already.
+  if problem.contains("line {line}") { problem } else { "line {line}: {problem}" }
+}
+
+fn dimensions(length: Centimeters, width: Centimeters, height: Centimeters) -> Dimensions {
+  Dimensions { length: length.units, width: width.units, height: height.units }
+}
+
+// Returns each stop's place on the route, by the key of its name.
+fn number_stops(stops: [Text]) -> Map<Text, Size> {
+  var numbers = Map<Text, Size>()
+  for at, name in stops {
+    key = unicode.name_key(name)
+    if numbers.has(key) {
+      fail InvalidJob { message: "stops[{at}]: \"{name}\" is listed twice" }
+    }
+
+    numbers[key] = at
+  }
+
+  numbers
+}
+
+fn read_items(entries: [ItemEntry], stop_numbers: Map<Text, Size>) -> List<Item> {
+  var items = List<Item>(), seen = Set<(Text, Int)>()
+  for at, entry in entries {
+    stop = stop_numbers.get(unicode.name_key(entry.stop))
+      else fail InvalidJob { message: "items[{at}].stop: \"{entry.stop}\" isn't one of the stops" }
+
+    // The plan calls an item by its name and its stop, so those have to tell it from the others.
+    if not seen.add((unicode.name_key(entry.name), stop)) {
+      fail InvalidJob {
+        message: "items[{at}].name: \"{entry.name}\" is listed twice for \"{entry.stop}\"",
+      }
+    }
+
+    items.push(Item {
+      name: entry.name,
+      count: entry.count,
+      dimensions: dimensions(entry.length_cm, entry.width_cm, entry.height_cm),
+      weight: entry.weight_kg.units,
+      stop,
+      orientations: entry.orientations,
+      pressure_limit: entry.max_pressure_kg_m2.units,
+    })
+  }
+
+  items
+}
