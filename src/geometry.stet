@@ -1,0 +1,51 @@
+// Boxes in the cargo space, in millimeters. x runs from the cab wall to the door, y from the left
+// wall to the right, and z from the floor up.
+import ./job { Dimensions, Orientation, max_millimeters }
+
+pub type Offset = Int where 0 <= it <= max_millimeters
+
+// The end isn't included, so two spans that only touch don't overlap.
+pub data Span { start: Offset, end: Offset } where start < end
+
+pub data Block { x: Span, y: Span, z: Span }
+
+pub fn Span.size(self) -> Int { @end - @start }
+
+pub fn Span.overlaps(self, other: Span) -> Bool { @start < other.end and other.start < @end }
+
+pub fn Span.contains(self, other: Span) -> Bool { @start <= other.start and other.end <= @end }
+
+// The block of these dimensions whose corner is nearest the cab, the left wall and the floor.
+pub fn Block.at(x: Int, y: Int, z: Int, extent: Dimensions) -> Block {
+  Block {
+    x: Span { start: x, end: x + extent.length },
+    y: Span { start: y, end: y + extent.width },
+    z: Span { start: z, end: z + extent.height },
+  }
+}
+
+pub fn Block.extent(self) -> Dimensions {
+  Dimensions { length: @x.size(), width: @y.size(), height: @z.size() }
+}
+
+pub fn Block.contains(self, other: Block) -> Bool {
+  @x.contains(other.x) and @y.contains(other.y) and @z.contains(other.z)
+}
+
+// Whether this block is anywhere above the other, between it and the door, or inside it.
+pub fn Block.is_in_way_of(self, other: Block) -> Bool {
+  is_above = @x.overlaps(other.x) and @z.end > other.z.start
+  is_doorward = @z.overlaps(other.z) and @x.end > other.x.start
+  @y.overlaps(other.y) and (is_above or is_doorward)
+}
+
+// The room that a box takes with this side up, facing each of the two ways.
+pub fn extents(box: Dimensions, orientation: Orientation) -> [Dimensions; 2] {
+  (length, width, height) = match orientation {
+    :upright => (box.length, box.width, box.height)
+    :on_side => (box.length, box.height, box.width)
+    :on_end => (box.height, box.width, box.length)
+  }
+
+  [Dimensions { length, width, height }, Dimensions { length: width, width: length, height }]
+}

@@ -1,0 +1,40 @@
+// Short ways to write jobs and loads in tests. Lengths are in centimeters, weights in kilograms and
+// pressures in kilograms per square meter.
+import ./geometry { Block }
+import ./job { Dimensions, Item, Job, Orientation, Truck }
+import ./placement
+
+pub fn centimeters(length: Int, width: Int, height: Int) -> Dimensions {
+  Dimensions { length: length * 10, width: width * 10, height: height * 10 }
+}
+
+pub fn item(
+  name: Str,
+  size: (Int, Int, Int) = (100, 100, 100),
+  weight: Int = 10,
+  stop: Size = 0,
+  bears: Int = 1000,
+  count: Int = 1,
+  orientations: [Orientation] = [:upright],
+) -> Item {
+  Item {
+    name,
+    count,
+    dimensions: centimeters(size.0, size.1, size.2),
+    weight: weight * 1000,
+    stop,
+    orientations,
+    pressure_limit: bears * 10,
+  }
+}
+
+pub fn job_of(space: (Int, Int, Int), items: [Item], weight_limit: Int = 1000) -> Job {
+  truck = Truck { space: centimeters(space.0, space.1, space.2), weight_limit: weight_limit * 1000 }
+  Job { truck, stops: ["Ames", "Boone", "Colo"], items }
+}
+
+// Stands the item upright, with its length along the truck.
+pub fn put(take cargo: Item, x: Int, y: Int, z: Int) -> placement.Placement {
+  block = Block.at(x * 10, y * 10, z * 10, cargo.dimensions)
+  placement.Placement { item: cargo, orientation: :upright, block }
+}

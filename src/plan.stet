@@ -1,0 +1,96 @@
+// A loading plan that's known to be safe. The search only proposes a load, and `Plan.checked` is
+// the only way to turn one into a Plan.
+import ./geometry { Block, extents }
+import ./job { Item, Job, Orientation, Truck }
+import ./placement
+
+// `load` is in loading order, and is unloaded in reverse.
+pub type Plan { pub readonly job: Job, pub readonly load: List<placement.Placement> }
+  claim @load.sum(piece => piece.item.weight) <= @job.truck.weight_limit
+  claim every piece in @load {
+    is_inside(piece.block, @job.truck) and is_placed_as_allowed(piece)
+  }
+  claim unloads_freely(@load)
+
+pub type BrokenRule = overweight | outside_truck | wrong_orientation | out_of_order | blocked
+
+spec fn is_inside(block: Block, truck: Truck) -> Bool {
+  block.x.end <= truck.space.length
+    and block.y.end <= truck.space.width
+    and block.z.end <= truck.space.height
+}
+
+spec fn is_placed_as_allowed(piece: placement.Placement) -> Bool {
+  box = piece.item.dimensions
+  (up, first, second) = match piece.orientation {
+    :upright => (box.height, box.length, box.width)
+    :on_side => (box.width, box.length, box.height)
+    :on_end => (box.length, box.width, box.height)
+  }
+
+  along = piece.block.x.end - piece.block.x.start
+  across = piece.block.y.end - piece.block.y.start
+  piece.item.orientations.has(piece.orientation)
+    and piece.block.z.end - piece.block.z.start == up
+    and ((along == first and across == second) or (along == second and across == first))
+}
+
+// The last stop is loaded first, and no piece is in the way of one that's loaded after it.
+spec fn unloads_freely(load: [placement.Placement]) -> Bool {
+  every later in 0..load.size {
+    every earlier in 0..later {
+      load[earlier].item.stop >= load[later].item.stop
+        and not load[earlier].block.is_in_way_of(load[later].block)
+    }
+  }
+}
+
+pub fn Plan.checked(take job: Job, take load: List<placement.Placement>) -> Plan {
+  if load.sum(piece => piece.item.weight) > job.truck.weight_limit { fail BrokenRule.overweight }
+  for piece in load { check_fit(piece, job.truck) }
+  check_order(load)
+  Plan { job, load }
+}
+
+fn check_fit(piece: placement.Placement, truck: Truck) {
+  claim succeeds == (is_inside(piece.block, truck) and is_placed_as_allowed(piece))
+
+  if not Block.at(0, 0, 0, truck.space).contains(piece.block) { fail BrokenRule.outside_truck }
+  if not piece.item.orientations.has(piece.orientation)
+      or not extents(piece.item.dimensions, piece.orientation).has(piece.block.extent()) {
+    fail BrokenRule.wrong_orientation
+  }
+}
+
+fn check_order(load: [placement.Placement]) {
+  claim succeeds == unloads_freely(load)
+
+  for later, piece in load {
+    for earlier in 0..later {
+      if load[earlier].item.stop < piece.item.stop { fail BrokenRule.out_of_order }
+      if load[earlier].block.is_in_way_of(piece.block) { fail BrokenRule.blocked }
+    }
+  }
+}
+
+spec fn fills(piece: placement.Placement, x: Int, y: Int, z: Int) -> Bool {
+  piece.block.x.start <= x < piece.block.x.end
+    and piece.block.y.start <= y < piece.block.y.end
+    and piece.block.z.start <= z < piece.block.z.end
+}
+
+// Take any point of a piece, and go any distance from it toward the door or the roof. You never
+// meet a piece that's for a later stop, or that's still aboard when this one goes in or comes out.
+pub proof fn nothing_has_to_be_shifted(
+  plan: Plan,
+  a: Size,
+  b: Size,
+  x: Int,
+  y: Int,
+  z: Int,
+  distance: Size,
+) {
+  require a < plan.load.size, b < plan.load.size, fills(plan.load[a], x, y, z)
+  require plan.load[b].item.stop > plan.load[a].item.stop or b < a
+  claim not fills(plan.load[b], x + distance, y, z) and not fills(plan.load[b], x, y, z + distance)
+}

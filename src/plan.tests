@@ -1,0 +1,47 @@
+import ./helpers { centimeters, item, job_of, put }
+import ./placement
+
+// Returns the rule that a load breaks, in a 3 m cube that carries a tonne.
+fn broken_rule(load: [placement.Placement]) -> BrokenRule? {
+  job = job_of((300, 300, 300), load.map(piece => piece.item))
+  _ = Plan.checked(job, load) catch rule { return rule }
+  none
+}
+
+test "the weight limit can be reached, but not passed" {
+  safe = put(item("safe", weight: 990), 0, 0, 0)
+  expect broken_rule([safe, put(item("box", weight: 10), 100, 0, 0)]) is none
+  expect broken_rule([safe, put(item("box", weight: 11), 100, 0, 0)]) == :overweight
+}
+
+test "a piece may touch the walls, but not pass them" {
+  expect broken_rule([put(item("box"), 200, 200, 0)]) is none
+  expect broken_rule([put(item("box"), 201, 200, 0)]) == :outside_truck
+  expect broken_rule([put(item("box"), 200, 201, 0)]) == :outside_truck
+  expect broken_rule([put(item("pole", (10, 10, 301)), 0, 0, 0)]) == :outside_truck
+}
+
+test "a piece keeps its size, and is only tipped as allowed" {
+  sofa = item("sofa", (200, 90, 80), orientations: [:upright, :on_end])
+  on_end = Block.at(0, 0, 0, centimeters(90, 80, 200))
+  on_side = Block.at(0, 0, 0, centimeters(200, 80, 90))
+  expect broken_rule([placement.Placement { item: sofa, orientation: :on_end, block: on_end }])
+    is none
+  expect broken_rule([placement.Placement { item: sofa, orientation: :upright, block: on_end }])
+    == :wrong_orientation
+  expect broken_rule([placement.Placement { item: sofa, orientation: :on_side, block: on_side }])
+    == :wrong_orientation
+}
+
+test "a later stop's piece may be behind, below or beside, but not in front or on top" {
+  first = item("first", stop: 0)
+  last = item("last", stop: 1)
+  expect broken_rule([put(last, 0, 0, 0), put(first, 100, 0, 0)]) is none
+  expect broken_rule([put(last, 0, 0, 0), put(first, 0, 0, 100)]) is none
+  expect broken_rule([put(last, 200, 100, 0), put(first, 0, 0, 0)]) is none
+  expect broken_rule([put(last, 200, 99, 0), put(first, 0, 0, 0)]) == :blocked
+  expect broken_rule([put(last, 0, 0, 100), put(first, 0, 0, 0)]) == :blocked
+  expect broken_rule([put(first, 0, 0, 0), put(last, 100, 0, 0)]) == :out_of_order
+}
+
+expect broken_rule([put(item("a"), 0, 0, 0), put(item("b"), 99, 99, 0)]) == :blocked
