@@ -3,6 +3,7 @@
 import ./job { Dimensions, Orientation, max_millimeters }
 
 pub type Offset = Int where 0 <= it <= max_millimeters
+pub type Area = Int where 0 <= it <= max_millimeters * max_millimeters
 
 // The end isn't included, so two spans that only touch don't overlap.
 pub data Span { start: Offset, end: Offset } where start < end
@@ -14,6 +15,10 @@ pub fn Span.size(self) -> Int { @end - @start }
 pub fn Span.overlaps(self, other: Span) -> Bool { @start < other.end and other.start < @end }
 
 pub fn Span.contains(self, other: Span) -> Bool { @start <= other.start and other.end <= @end }
+
+pub fn Span.shared_size(self, other: Span) -> Offset {
+  max(min(@end, other.end) - max(@start, other.start), 0)
+}
 
 // The block of these dimensions whose corner is nearest the cab, the left wall and the floor.
 pub fn Block.at(x: Int, y: Int, z: Int, extent: Dimensions) -> Block {
@@ -30,6 +35,12 @@ pub fn Block.extent(self) -> Dimensions {
 
 pub fn Block.contains(self, other: Block) -> Bool {
   @x.contains(other.x) and @y.contains(other.y) and @z.contains(other.z)
+}
+
+// The area in which this block rests directly on the other.
+pub fn Block.area_on(self, lower: Block) -> Area {
+  if @z.start != lower.z.end { return 0 }
+  @x.shared_size(lower.x) * @y.shared_size(lower.y)
 }
 
 // Whether this block is anywhere above the other, between it and the door, or inside it.

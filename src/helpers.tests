@@ -2,7 +2,7 @@
 // pressures in kilograms per square meter.
 import ./geometry { Block }
 import ./job { Dimensions, Item, Job, Orientation, Truck }
-import ./placement
+import ./placement { Placement }
 
 pub fn centimeters(length: Int, width: Int, height: Int) -> Dimensions {
   Dimensions { length: length * 10, width: width * 10, height: height * 10 }
@@ -34,7 +34,7 @@ pub fn job_of(space: (Int, Int, Int), items: [Item], weight_limit: Int = 1000) -
 }
 
 // Stands the item upright, with its length along the truck.
-pub fn put(take cargo: Item, x: Int, y: Int, z: Int) -> placement.Placement {
+pub fn put(take cargo: Item, x: Int, y: Int, z: Int) -> Placement {
   block = Block.at(x * 10, y * 10, z * 10, cargo.dimensions)
-  placement.Placement { item: cargo, orientation: :upright, block }
+  Placement { item: cargo, orientation: :upright, block }
 }

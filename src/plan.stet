@@ -2,17 +2,25 @@
 // the only way to turn one into a Plan.
 import ./geometry { Block, extents }
 import ./job { Item, Job, Orientation, Truck }
-import ./placement
+import ./placement { Placement }
+import ./pressure
 
 // `load` is in loading order, and is unloaded in reverse.
-pub type Plan { pub readonly job: Job, pub readonly load: List<placement.Placement> }
+pub type Plan { pub readonly job: Job, pub readonly load: List<Placement> }
   claim @load.sum(piece => piece.item.weight) <= @job.truck.weight_limit
   claim every piece in @load {
     is_inside(piece.block, @job.truck) and is_placed_as_allowed(piece)
   }
   claim unloads_freely(@load)
+  claim pressure.crushes_nothing(@load)
 
-pub type BrokenRule = overweight | outside_truck | wrong_orientation | out_of_order | blocked
+pub type BrokenRule =
+  | overweight
+  | outside_truck
+  | wrong_orientation
+  | out_of_order
+  | blocked
+  | crushed
 
 spec fn is_inside(block: Block, truck: Truck) -> Bool {
   block.x.end <= truck.space.length
@@ -20,7 +28,7 @@ spec fn is_inside(block: Block, truck: Truck) -> Bool {
     and block.z.end <= truck.space.height
 }
 
-spec fn is_placed_as_allowed(piece: placement.Placement) -> Bool {
+spec fn is_placed_as_allowed(piece: Placement) -> Bool {
   box = piece.item.dimensions
   (up, first, second) = match piece.orientation {
     :upright => (box.height, box.length, box.width)
@@ -36,7 +44,7 @@ spec fn is_placed_as_allowed(piece: placement.Placement) -> Bool {
 }
 
 // The last stop is loaded first, and no piece is in the way of one that's loaded after it.
-spec fn unloads_freely(load: [placement.Placement]) -> Bool {
+spec fn unloads_freely(load: [Placement]) -> Bool {
   every later in 0..load.size {
     every earlier in 0..later {
       load[earlier].item.stop >= load[later].item.stop
@@ -45,14 +53,15 @@ spec fn unloads_freely(load: [placement.Placement]) -> Bool {
   }
 }
 
-pub fn Plan.checked(take job: Job, take load: List<placement.Placement>) -> Plan {
+pub fn Plan.checked(take job: Job, take load: List<Placement>) -> Plan {
   if load.sum(piece => piece.item.weight) > job.truck.weight_limit { fail BrokenRule.overweight }
   for piece in load { check_fit(piece, job.truck) }
   check_order(load)
+  if not pressure.is_bearable(load) { fail BrokenRule.crushed }
   Plan { job, load }
 }
 
-fn check_fit(piece: placement.Placement, truck: Truck) {
+fn check_fit(piece: Placement, truck: Truck) {
   claim succeeds == (is_inside(piece.block, truck) and is_placed_as_allowed(piece))
 
   if not Block.at(0, 0, 0, truck.space).contains(piece.block) { fail BrokenRule.outside_truck }
@@ -62,7 +71,7 @@ fn check_fit(piece: placement.Placement, truck: Truck) {
   }
 }
 
-fn check_order(load: [placement.Placement]) {
+fn check_order(load: [Placement]) {
   claim succeeds == unloads_freely(load)
 
   for later, piece in load {
@@ -73,7 +82,7 @@ fn check_order(load: [placement.Placement]) {
   }
 }
 
-spec fn fills(piece: placement.Placement, x: Int, y: Int, z: Int) -> Bool {
+spec fn fills(piece: Placement, x: Int, y: Int, z: Int) -> Bool {
   piece.block.x.start <= x < piece.block.x.end
     and piece.block.y.start <= y < piece.block.y.end
     and piece.block.z.start <= z < piece.block.z.end
@@ -93,4 +102,13 @@ pub proof fn nothing_has_to_be_shifted(
   require a < plan.load.size, b < plan.load.size, fills(plan.load[a], x, y, z)
   require plan.load[b].item.stop > plan.load[a].item.stop or b < a
   claim not fills(plan.load[b], x + distance, y, z) and not fills(plan.load[b], x, y, z + distance)
+}
+
+// Nothing is crushed when only the first `aboard` pieces are on the truck, as they are partway
+// through loading and after each delivery.
+pub proof fn nothing_is_ever_crushed(plan: Plan, aboard: Size) {
+  require aboard <= plan.load.size
+  claim pressure.crushes_nothing(plan.load[..aboard])
+
+  pressure.unloading_crushes_nothing(plan.load, aboard)
 }

@@ -1,8 +1,7 @@
 import ./helpers { centimeters, item, job_of, put }
-import ./placement
 
 // Returns the rule that a load breaks, in a 3 m cube that carries a tonne.
-fn broken_rule(load: [placement.Placement]) -> BrokenRule? {
+fn broken_rule(load: [Placement]) -> BrokenRule? {
   job = job_of((300, 300, 300), load.map(piece => piece.item))
   _ = Plan.checked(job, load) catch rule { return rule }
   none
@@ -25,11 +24,10 @@ test "a piece keeps its size, and is only tipped as allowed" {
   sofa = item("sofa", (200, 90, 80), orientations: [:upright, :on_end])
   on_end = Block.at(0, 0, 0, centimeters(90, 80, 200))
   on_side = Block.at(0, 0, 0, centimeters(200, 80, 90))
-  expect broken_rule([placement.Placement { item: sofa, orientation: :on_end, block: on_end }])
-    is none
-  expect broken_rule([placement.Placement { item: sofa, orientation: :upright, block: on_end }])
+  expect broken_rule([Placement { item: sofa, orientation: :on_end, block: on_end }]) is none
+  expect broken_rule([Placement { item: sofa, orientation: :upright, block: on_end }])
     == :wrong_orientation
-  expect broken_rule([placement.Placement { item: sofa, orientation: :on_side, block: on_side }])
+  expect broken_rule([Placement { item: sofa, orientation: :on_side, block: on_side }])
     == :wrong_orientation
 }
 
@@ -45,3 +43,4 @@ test "a later stop's piece may be behind, below or beside, but not in front or o
 }
 
 expect broken_rule([put(item("a"), 0, 0, 0), put(item("b"), 99, 99, 0)]) == :blocked
+expect broken_rule([put(item("a", bears: 9), 0, 0, 0), put(item("b"), 0, 0, 100)]) == :crushed
