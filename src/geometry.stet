@@ -16,6 +16,17 @@ pub fn Span.overlaps(self, other: Span) -> Bool { @start < other.end and other.s
 
 pub fn Span.contains(self, other: Span) -> Bool { @start <= other.start and other.end <= @end }
 
+pub fn Span.shared_with(self, other: Span) -> Span {
+  require @overlaps(other)
+
+  Span { start: max(@start, other.start), end: min(@end, other.end) }
+}
+
+// The smallest span that contains both.
+pub fn Span.joined_with(self, other: Span) -> Span {
+  Span { start: min(@start, other.start), end: max(@end, other.end) }
+}
+
 pub fn Span.shared_size(self, other: Span) -> Offset {
   max(min(@end, other.end) - max(@start, other.start), 0)
 }
@@ -35,6 +46,12 @@ pub fn Block.extent(self) -> Dimensions {
 
 pub fn Block.contains(self, other: Block) -> Bool {
   @x.contains(other.x) and @y.contains(other.y) and @z.contains(other.z)
+}
+
+pub fn Block.base_area(self) -> Area { @x.size() * @y.size() }
+
+pub fn Block.rests_on(self, lower: Block) -> Bool {
+  @z.start == lower.z.end and @x.overlaps(lower.x) and @y.overlaps(lower.y)
 }
 
 // The area in which this block rests directly on the other.

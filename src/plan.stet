@@ -1,5 +1,6 @@
 // A loading plan that's known to be safe. The search only proposes a load, and `Plan.checked` is
 // the only way to turn one into a Plan.
+import ./balance
 import ./geometry { Block, extents }
 import ./job { Item, Job, Orientation, Truck }
 import ./placement { Placement }
@@ -20,6 +21,7 @@ pub type BrokenRule =
   | wrong_orientation
   | out_of_order
   | blocked
+  | unsteady
   | crushed
 
 spec fn is_inside(block: Block, truck: Truck) -> Bool {
@@ -57,6 +59,7 @@ pub fn Plan.checked(take job: Job, take load: List<Placement>) -> Plan {
   if load.sum(piece => piece.item.weight) > job.truck.weight_limit { fail BrokenRule.overweight }
   for piece in load { check_fit(piece, job.truck) }
   check_order(load)
+  if not balance.is_steady(load.map(piece => piece.block)) { fail BrokenRule.unsteady }
   if not pressure.is_bearable(load) { fail BrokenRule.crushed }
   Plan { job, load }
 }

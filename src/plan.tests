@@ -44,3 +44,4 @@ test "a later stop's piece may be behind, below or beside, but not in front or o
 
 expect broken_rule([put(item("a"), 0, 0, 0), put(item("b"), 99, 99, 0)]) == :blocked
 expect broken_rule([put(item("a", bears: 9), 0, 0, 0), put(item("b"), 0, 0, 100)]) == :crushed
+expect broken_rule([put(item("a"), 0, 0, 0), put(item("b"), 60, 0, 100)]) == :unsteady
