@@ -14,6 +14,8 @@ pub fn Span.size(self) -> Int { @end - @start }
 
 pub fn Span.overlaps(self, other: Span) -> Bool { @start < other.end and other.start < @end }
 
+fn Span.touches(self, other: Span) -> Bool { @start <= other.end and other.start <= @end }
+
 pub fn Span.contains(self, other: Span) -> Bool { @start <= other.start and other.end <= @end }
 
 pub fn Span.shared_with(self, other: Span) -> Span {
@@ -46,6 +48,19 @@ pub fn Block.extent(self) -> Dimensions {
 
 pub fn Block.contains(self, other: Block) -> Bool {
   @x.contains(other.x) and @y.contains(other.y) and @z.contains(other.z)
+}
+
+pub fn Block.overlaps(self, other: Block) -> Bool {
+  @x.overlaps(other.x) and @y.overlaps(other.y) and @z.overlaps(other.z)
+}
+
+// Whether the two overlap, or meet at a face, an edge or a corner.
+pub fn Block.touches(self, other: Block) -> Bool {
+  @x.touches(other.x) and @y.touches(other.y) and @z.touches(other.z)
+}
+
+pub fn Block.can_hold(self, extent: Dimensions) -> Bool {
+  extent.length <= @x.size() and extent.width <= @y.size() and extent.height <= @z.size()
 }
 
 pub fn Block.base_area(self) -> Area { @x.size() * @y.size() }

@@ -22,6 +22,8 @@ pub table Orientation | label: Str {
 // A length runs from the cab to the door, and a width runs across the truck.
 pub data Dimensions { length: Millimeters, width: Millimeters, height: Millimeters }
 
+pub fn Dimensions.volume(self) -> Int { @length * @width * @height }
+
 pub data Truck { space: Dimensions, weight_limit: Grams }
 
 // One kind of thing for one stop. Each of its `count` copies is called a piece.

@@ -1,0 +1,52 @@
+// The empty part of the truck, kept as the list of the largest empty blocks. They overlap, so that
+// anything that fits anywhere fits wholly inside one of them.
+import ./geometry { Block, Span }
+import ./job { Dimensions }
+
+// `gaps` is in order from the cab to the door. It leaves out those that can't hold `smallest`.
+pub type FreeSpace { pub readonly gaps: List<Block>, smallest: Dimensions }
+
+pub fn FreeSpace.new(space: Dimensions, smallest: Dimensions) -> FreeSpace {
+  FreeSpace { gaps: [Block.at(0, 0, 0, space)], smallest }
+}
+
+pub fn FreeSpace.fill(edit self, block: Block) {
+  var parts = List<Block>(), neighbors = List<Block>()
+  for gap in @gaps {
+    if not gap.touches(block) { continue }
+    if gap.overlaps(block) { add_parts_around(edit parts, gap, block) } else { neighbors.push(gap) }
+  }
+
+  @gaps.retain(gap => not gap.overlaps(block))
+  parts.retain(part => part.can_hold(@smallest))
+
+  // Each part touches the block, so any gap that contains it does too. The larger ones go first.
+  parts.sort_by_int(part => -part.extent().volume())
+  for part in parts {
+    if neighbors.any(gap => gap.contains(part)) { continue }
+    neighbors.push(part)
+    @gaps.insert(@gaps.partition_point(gap => gap.x.start <= part.x.start), part)
+  }
+}
+
+// Adds what's left of the gap on each of the block's six sides.
+fn add_parts_around(edit parts: List<Block>, gap: Block, block: Block) {
+  for side in sides(gap.x, block.x) {
+    if side is some(x) { parts.push(Block { ..gap, x }) }
+  }
+
+  for side in sides(gap.y, block.y) {
+    if side is some(y) { parts.push(Block { ..gap, y }) }
+  }
+
+  for side in sides(gap.z, block.z) {
+    if side is some(z) { parts.push(Block { ..gap, z }) }
+  }
+}
+
+fn sides(gap: Span, taken: Span) -> [Span?; 2] {
+  [
+    if gap.start < taken.start { Span { start: gap.start, end: taken.start } } else { none },
+    if taken.end < gap.end { Span { start: taken.end, end: gap.end } } else { none },
+  ]
+}
