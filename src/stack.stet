@@ -1,0 +1,154 @@
+// The pieces that the search has placed so far, and whether one more could join them.
+//
+// Pieces needn't be added in loading order. Each gets a turn from its stop and its position, so a
+// small piece can still fill a hole that's deep in the load.
+import ./balance { Standing }
+import ./geometry { Block }
+import ./job { Item, Orientation, Pressure }
+import ./placement { Placement }
+import ./pressure
+
+// Why a piece can't go in an empty spot, in the order in which they're tested.
+pub type Objection = unsteady | would_crush | blocked
+
+// Pieces are loaded from the last stop to the first, from the cab to the door, and from the floor
+// up.
+data Turn is Ordered { stop_rank: Int, depth: Int, height: Int, across: Int }
+
+type Piece {
+  item: Size,
+  orientation: Orientation,
+  standing: Standing,
+  turn: Turn,
+  pressure_limit: Pressure,
+  supports: List<Size>,
+  resting_area: Int,
+  pressing_weight: Int,
+}
+
+// Weight that's newly passed down to a piece.
+data Burden { piece: Size, weight: Int }
+
+// A piece that has passed every test, and can be added while the stack is unchanged.
+pub type Fit { piece: Piece, burdens: List<Burden> }
+
+pub type Stack { pieces: List<Piece>, by_top: Map<Int, List<Size>> }
+
+pub fn Stack.new() -> Stack { Stack { pieces: [], by_top: Map() } }
+
+pub fn Stack.size(self) -> Size { @pieces.size }
+
+pub fn Stack.footing(self, piece: Size) -> balance.Rectangle { @pieces[piece].standing.footing }
+
+// The pieces that a block would rest on.
+pub fn Stack.under(self, block: Block) -> List<Size> {
+  level = @by_top.get(block.z.start) else return []
+  level.filter(piece => block.rests_on(@pieces[piece].standing.block))
+}
+
+// Tries a piece of `items[item]` in an empty block. `nearby` has to include all that it would rest
+// on.
+pub fn Stack.fit(
+  self,
+  items: [Item],
+  item: Size,
+  orientation: Orientation,
+  block: Block,
+  nearby: [Size],
+) -> Fit fails Objection {
+  supports = nearby.filter(piece => block.rests_on(@pieces[piece].standing.block))
+  standing = balance.stand(block, supports.map(piece => @pieces[piece].standing))
+    else fail Objection.unsteady
+
+  // A piece can't be loaded before its supports, even if it reaches nearer to the cab than they do.
+  var depth: Int = block.x.start
+  for support in supports { depth = max(depth, @pieces[support].turn.depth) }
+
+  piece = Piece {
+    item,
+    orientation,
+    standing,
+    turn: Turn {
+      stop_rank: -items[item].stop,
+      depth,
+      height: block.z.start,
+      across: block.y.start,
+    },
+    pressure_limit: items[item].pressure_limit,
+    resting_area: supports.sum(support => block.area_on(@pieces[support].standing.block)),
+    supports,
+    pressing_weight: items[item].weight,
+  }
+
+  burdens = @burdens_from(piece)
+  @check_access(piece)
+  Fit { piece, burdens }
+}
+
+// Follows a new piece's weight down to the floor.
+fn Stack.burdens_from(self, piece: Piece) -> List<Burden> fails Objection {
+  var pending = List<Burden>(), done = List<Burden>()
+  @pass_down(piece, 0, piece.pressing_weight, edit pending)
+
+  // A piece was added after its supports, so the latest one already has all of its new weight.
+  while pending.pop() is some(burden) {
+    lower = @pieces[burden.piece]
+    @pass_down(lower, lower.pressing_weight, lower.pressing_weight + burden.weight, edit pending)
+    done.push(burden)
+  }
+
+  done
+}
+
+// Shares out a rise in a piece's pressing weight. `pending` stays sorted by piece.
+fn Stack.pass_down(self, upper: Piece, before: Int, after: Int, edit pending: List<Burden>) {
+  area = upper.resting_area
+  for support in upper.supports {
+    lower = @pieces[support]
+    if not pressure.can_bear(lower.pressure_limit, after, area) { fail Objection.would_crush }
+
+    part = upper.standing.block.area_on(lower.standing.block)
+    weight = pressure.share(after, part, area) - pressure.share(before, part, area)
+    at = pending.partition_point(burden => burden.piece < support)
+    if at < pending.size and pending[at].piece == support {
+      pending[at].weight += weight
+    } else {
+      pending.insert(at, Burden { piece: support, weight })
+    }
+  }
+}
+
+fn Stack.check_access(self, piece: Piece) {
+  block = piece.standing.block
+  for other in reverse @pieces {
+    other_block = other.standing.block
+    if not block.y.overlaps(other_block.y) { continue }
+
+    // Becoming a support would change how the other's weight has already been shared out.
+    if other_block.rests_on(block) { fail Objection.blocked }
+
+    is_blocked = if other.turn < piece.turn {
+      other_block.is_in_way_of(block)
+    } else {
+      block.is_in_way_of(other_block)
+    }
+
+    if is_blocked { fail Objection.blocked }
+  }
+}
+
+pub fn Fit.block(self) -> Block { @piece.standing.block }
+
+pub fn Stack.add(edit self, take fit: Fit) {
+  for burden in fit.burdens { @pieces[burden.piece].pressing_weight += burden.weight }
+  @by_top.get_or_insert(fit.block().z.end, []).push(@pieces.size)
+  @pieces.push(take fit.piece)
+}
+
+pub fn Stack.in_loading_order(self, items: [Item]) -> List<Placement> {
+  @pieces.sorted_by(piece => piece.turn).map(piece => Placement {
+    item: items[piece.item],
+    orientation: piece.orientation,
+    block: piece.standing.block,
+  })
+}

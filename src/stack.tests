@@ -1,0 +1,55 @@
+import ./helpers { item, put }
+
+// Adds the pieces in the order given, and returns their names in loading order.
+fn loading_order(pieces: [Placement]) -> List<Text> {
+  items = pieces.map(piece => piece.item)
+  var stack = Stack.new()
+  for at, piece in pieces {
+    stack.add(stack.fit(items, at, :upright, piece.block, stack.under(piece.block)))
+  }
+
+  stack.in_loading_order(items).map(piece => piece.item.name)
+}
+
+test "a piece that's added late can be loaded early" {
+  expect loading_order([
+    put(item("tall", (100, 100, 200)), 100, 0, 0),
+    put(item("deep"), 0, 0, 0),
+    put(item("on deep"), 0, 0, 100),
+    put(item("last stop", stop: 1), 100, 100, 0),
+  ]) == ["last stop", "deep", "on deep", "tall"]
+}
+
+test "a piece that overhangs toward the cab is loaded after its support" {
+  expect loading_order([put(item("base"), 20, 0, 0), put(item("top"), 0, 0, 100)])
+    == ["base", "top"]
+}
+
+test "a piece can't block an earlier stop, or be blocked by a later one" {
+  first = put(item("first"), 0, 0, 0)
+  last = put(item("last", stop: 1), 100, 0, 0)
+  expect loading_order([first, last]) fails :blocked
+  expect loading_order([last, first]) fails :blocked
+  expect loading_order([first, put(last.item, 0, 0, 100)]) fails :blocked
+}
+
+test "a piece isn't slid under an overhang that it would touch" {
+  overhang = [put(item("base"), 20, 0, 0), put(item("top"), 0, 0, 100)]
+  expect loading_order(overhang + [put(item("level", (20, 100, 100)), 0, 0, 0)]) fails :blocked
+  expect loading_order(overhang + [put(item("low", (20, 100, 99)), 0, 0, 0)]).size == 3
+}
+
+// The board's weight parts between two pillars, and meets again in the slab.
+fn diamond(base_limit: Int) -> List<Placement> {
+  [
+    put(item("base", bears: base_limit), 0, 0, 0),
+    put(item("slab"), 0, 0, 100),
+    put(item("left", (100, 50, 100)), 0, 0, 200),
+    put(item("right", (100, 50, 100)), 0, 50, 200),
+    put(item("board", weight: 30), 0, 0, 300),
+  ]
+}
+
+expect loading_order(diamond(60)).size == 5
+expect loading_order(diamond(59)) fails :would_crush
+expect loading_order([put(item("floating"), 0, 0, 1)]) fails :unsteady
