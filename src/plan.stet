@@ -2,12 +2,31 @@
 // the only way to turn one into a Plan.
 import ./balance
 import ./geometry { Block, extents }
-import ./job { Item, Job, Orientation, Truck }
+import ./job { Count, Item, Job, Orientation, Truck }
 import ./placement { Placement }
 import ./pressure
 
+// The first three hold for any plan. The rest are about this plan's load: the last three name the
+// test that stopped the piece at the spot where it got furthest.
+pub type Reason =
+  | too_large
+  | too_large_unless_tipped
+  | too_heavy
+  | over_weight_limit
+  | no_room
+  | unsteady
+  | would_crush
+  | blocked
+
+pub data LeftOut { item: Item, count: Count, reason: Reason }
+
 // `load` is in loading order, and is unloaded in reverse.
-pub type Plan { pub readonly job: Job, pub readonly load: List<Placement> }
+pub type Plan {
+  pub readonly job: Job,
+  pub readonly load: List<Placement>,
+  pub readonly left_out: List<LeftOut>,
+}
+  claim accounts_for(@job.items, @load, @left_out)
   claim @load.sum(piece => piece.item.weight) <= @job.truck.weight_limit
   claim every piece in @load {
     is_inside(piece.block, @job.truck) and is_placed_as_allowed(piece)
@@ -16,6 +35,7 @@ pub type Plan { pub readonly job: Job, pub readonly load: List<Placement> }
   claim pressure.crushes_nothing(@load)
 
 pub type BrokenRule =
+  | miscounted
   | overweight
   | outside_truck
   | wrong_orientation
@@ -23,6 +43,16 @@ pub type BrokenRule =
   | blocked
   | unsteady
   | crushed
+
+spec fn accounts_for(items: [Item], load: [Placement], left_out: [LeftOut]) -> Bool {
+  (every piece in load { items.has(piece.item) })
+    and (every left in left_out { items.has(left.item) })
+    and every item in items {
+      load.count(piece => piece.item == item)
+          + left_out.sum(left => if left.item == item { left.count } else { 0 })
+        == item.count
+    }
+}
 
 spec fn is_inside(block: Block, truck: Truck) -> Bool {
   block.x.end <= truck.space.length
@@ -55,13 +85,37 @@ spec fn unloads_freely(load: [Placement]) -> Bool {
   }
 }
 
-pub fn Plan.checked(take job: Job, take load: List<Placement>) -> Plan {
+pub fn Plan.checked(
+  take job: Job,
+  take load: List<Placement>,
+  take left_out: List<LeftOut>,
+) -> Plan {
+  check_counts(job.items, load, left_out)
   if load.sum(piece => piece.item.weight) > job.truck.weight_limit { fail BrokenRule.overweight }
   for piece in load { check_fit(piece, job.truck) }
   check_order(load)
   if not balance.is_steady(load.map(piece => piece.block)) { fail BrokenRule.unsteady }
   if not pressure.is_bearable(load) { fail BrokenRule.crushed }
-  Plan { job, load }
+  Plan { job, load, left_out }
+}
+
+pub fn Plan.is_complete(self) -> Bool {
+  claim result
+    == every item in @job.items { @load.count(piece => piece.item == item) == item.count }
+
+  @left_out.is_empty()
+}
+
+fn check_counts(items: [Item], load: [Placement], left_out: [LeftOut]) {
+  claim succeeds == accounts_for(items, load, left_out)
+
+  if not load.all(piece => items.has(piece.item)) { fail BrokenRule.miscounted }
+  if not left_out.all(left => items.has(left.item)) { fail BrokenRule.miscounted }
+  for item in items {
+    loaded = load.count(piece => piece.item == item)
+    unloaded = left_out.sum(left => if left.item == item { left.count } else { 0 })
+    if loaded + unloaded != item.count { fail BrokenRule.miscounted }
+  }
 }
 
 fn check_fit(piece: Placement, truck: Truck) {

@@ -3,7 +3,7 @@ import ./helpers { centimeters, item, job_of, put }
 // Returns the rule that a load breaks, in a 3 m cube that carries a tonne.
 fn broken_rule(load: [Placement]) -> BrokenRule? {
   job = job_of((300, 300, 300), load.map(piece => piece.item))
-  _ = Plan.checked(job, load) catch rule { return rule }
+  _ = Plan.checked(job, load, []) catch rule { return rule }
   none
 }
 
@@ -45,3 +45,16 @@ test "a later stop's piece may be behind, below or beside, but not in front or o
 expect broken_rule([put(item("a"), 0, 0, 0), put(item("b"), 99, 99, 0)]) == :blocked
 expect broken_rule([put(item("a", bears: 9), 0, 0, 0), put(item("b"), 0, 0, 100)]) == :crushed
 expect broken_rule([put(item("a"), 0, 0, 0), put(item("b"), 60, 0, 100)]) == :unsteady
+
+test "each piece is either loaded or left out, once" {
+  box = item("box", count: 2)
+  job = job_of((300, 300, 300), [box])
+  one = [put(box, 0, 0, 0)]
+  two = one[..] + [put(box, 100, 0, 0)]
+  left = LeftOut { item: box, count: 1, reason: :no_room }
+  expect Plan.checked(job, two, []).is_complete()
+  expect not Plan.checked(job, one, [left]).is_complete()
+  expect Plan.checked(job, one, []) fails :miscounted
+  expect Plan.checked(job, two, [left]) fails :miscounted
+  expect Plan.checked(job, two + [put(item("stowaway"), 200, 0, 0)], []) fails :miscounted
+}
