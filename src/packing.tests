@@ -1,0 +1,49 @@
+import ./helpers { item, job_of }
+import ./job { Item }
+
+// Packs the items in the order given.
+fn pack(job: Job) -> Plan {
+  cargo = Cargo.new(job)
+  Packing.new(cargo).finish(cargo)
+}
+
+fn reasons(job: Job) -> List<Text> {
+  pack(job).left_out.map(left => "{left.count} {left.item.name}: {left.reason}")
+}
+
+test "a wall is finished before the next is begun" {
+  plan = pack(job_of((300, 200, 200), [item("box", count: 5)]))
+  corners = plan.load.map(piece => (piece.block.x.start, piece.block.y.start, piece.block.z.start))
+  expect corners == [(0, 0, 0), (0, 1000, 0), (0, 0, 1000), (0, 1000, 1000), (1000, 0, 0)]
+}
+
+test "an item is turned or tipped to make it fit, if that's allowed" {
+  expect reasons(job_of((100, 200, 100), [item("sofa", (200, 90, 80))])).is_empty()
+
+  shelf = item("shelf", (80, 30, 190))
+  expect reasons(job_of((200, 100, 100), [shelf])) == ["1 shelf: too_large_unless_tipped"]
+  plan = pack(job_of((200, 100, 100), [Item { ..shelf, orientations: [:upright, :on_end] }]))
+  expect plan.load[0].orientation == :on_end
+}
+
+test "each piece that's left out has the reason that stopped it" {
+  shaft = (100, 100, 250)
+  expect reasons(job_of(shaft, [item("pole", (251, 5, 5))])) == ["1 pole: too_large"]
+  expect reasons(job_of(shaft, [item("safe", weight: 1001)])) == ["1 safe: too_heavy"]
+  expect reasons(job_of(shaft, [item("safe", weight: 501, count: 2)]))
+    == ["1 safe: over_weight_limit"]
+  expect reasons(job_of(shaft, [item("box", count: 5)])) == ["3 box: no_room"]
+  expect reasons(job_of(shaft, [item("stool", (40, 40, 40)), item("box")])) == ["1 box: unsteady"]
+  expect reasons(job_of(shaft, [item("glass", bears: 9), item("box")])) == ["1 box: would_crush"]
+  expect reasons(job_of(shaft, [item("first"), item("last", stop: 1)])) == ["1 last: blocked"]
+}
+
+test "a piece that had no base is tried again once others have made one" {
+  half = (50, 100, 100)
+  job = job_of((50, 200, 200), [
+    item("left", half),
+    item("top", (50, 200, 100)),
+    item("right", half),
+  ])
+  expect pack(job).is_complete()
+}

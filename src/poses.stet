@@ -1,0 +1,33 @@
+// The ways that an item can be set down in the truck.
+import ./geometry { Block, extents }
+import ./job { Dimensions, Item, Orientation, Truck }
+import ./plan { Reason }
+
+pub data Pose { orientation: Orientation, extent: Dimensions }
+
+// The item's poses that fit in the empty truck. Of two with the same extent, the first is kept.
+pub fn allowed(item: Item, truck: Truck) -> List<Pose> {
+  fitting(item.dimensions, item.orientations, truck)
+}
+
+// Why the item can't go even in the empty truck, or none if it can.
+pub fn why_never(item: Item, truck: Truck) -> Reason? {
+  if fitting(item.dimensions, Orientation.all, truck).is_empty() { return :too_large }
+  if item.weight > truck.weight_limit { return :too_heavy }
+  if allowed(item, truck).is_empty() { return :too_large_unless_tipped }
+  none
+}
+
+fn fitting(box: Dimensions, orientations: [Orientation], truck: Truck) -> List<Pose> {
+  var poses = List<Pose>()
+  for orientation in orientations {
+    for extent in extents(box, orientation) {
+      if Block.at(0, 0, 0, truck.space).can_hold(extent)
+          and not poses.any(pose => pose.extent == extent) {
+        poses.push(Pose { orientation, extent })
+      }
+    }
+  }
+
+  poses
+}
