@@ -1,0 +1,101 @@
+// These tests run the real main on a simulated machine.
+import server/scenarios { CommandResult, run_command, start_command }
+
+const small_job: [u8] = embed "../examples/small.json"
+const small_plan: [u8] = embed "../examples/small.txt"
+
+fn with_tool(scene: fn()) { scenarios.run(main, autostart: false, scene) }
+
+// A truck that holds two 1 m cubes, one on the other, and makes three stops.
+fn shaft_job(items: Str) -> Text {
+  truck = `{"length_cm": 100, "width_cm": 100, "height_cm": 200, "max_load_kg": 100}`
+  "\{\"truck\": {truck}, \"stops\": [\"Ames\", \"Boone\", \"Colo\"], \"items\": [{items}]}"
+}
+
+fn cube(name: Str, stop: Str, weight: Int = 10, bears: Int = 50, side: Int = 100) -> Text {
+  "\{\"name\": \"{name}\", \"stop\": \"{stop}\", \"weight_kg\": {weight}, "
+    + "\"length_cm\": {side}, \"width_cm\": {side}, \"height_cm\": {side}, "
+    + "\"max_pressure_kg_m2\": {bears}}"
+}
+
+fn plan_for(items: [Text]) -> CommandResult { run_command("-", input: shaft_job(items.join(","))) }
+
+test "a complete plan exits with 0" with scenarios {
+  expected = """
+    COMPLETE PLAN: 2 pieces loaded, none left out.
+    The load weighs 20 kg of the 100 kg allowed, and fills 100% of the space.
+
+    LOADING ORDER
+    Cab, Left and Floor are the cm from the cab wall, the left wall (facing the cab) and the floor.
+    Size is in cm as placed: along the truck x across it x high.
+    #  Item   Stop  Cab  Left  Floor  Size             Way up   Rests on
+    1  crate  Colo    0     0      0  100 x 100 x 100  upright  floor
+    2  box    Ames    0     0    100  100 x 100 x 100  upright  #1
+
+    UNLOADING ORDER
+    1. Ames: #2
+    2. Boone: nothing
+    3. Colo: #1
+
+    """
+  with_tool(() => {
+    expect plan_for([cube("crate", "Colo"), cube("box", "Ames")])
+      == CommandResult { stdout: expected }
+  })
+}
+
+test "the example's plan is marked as partial, and exits with 1" with scenarios {
+  with_tool(() => {
+    scenarios.write_file("small.json", small_job)
+    expect run_command("small.json")
+      == CommandResult { exit_code: 1, stdout: small_plan.utf8_lossy() }
+  })
+}
+
+test "a plan may have nothing in it" with scenarios {
+  nothing_fits = """
+    PARTIAL PLAN: 0 pieces loaded, 2 NOT LOADED.
+    The load weighs 0 kg of the 100 kg allowed, and fills 0% of the space.
+
+    NOT LOADED
+    Pieces  Item  Stop  Reason
+    1 of 1  vat   Ames  at 101 x 101 x 101 cm, it's too large for the truck any way up
+    1 of 1  safe  Colo  at 101 kg, it's over the truck's weight limit by itself
+
+    """
+  with_tool(() => {
+    expect plan_for([]).stdout.starts_with("COMPLETE PLAN: 0 pieces loaded")
+    expect plan_for([cube("vat", "Ames", side: 101), cube("safe", "Colo", weight: 101)])
+      == CommandResult { exit_code: 1, stdout: nothing_fits }
+  })
+}
+
+test "a reason speaks of the finished load" with scenarios {
+  with_tool(() => {
+    expect plan_for([cube("a", "Ames", weight: 70), cube("b", "Ames", weight: 60, side: 50)]).stdout
+      .contains("1 of 1  b     Ames  it weighs 60 kg, and the truck can only take 30 kg more\n")
+    expect plan_for([cube("a", "Ames", bears: 0), cube("b", "Ames", bears: 0, side: 50)]).stdout
+      .contains("b     Ames  in each firm spot that was found, it would crush something below\n")
+  })
+}
+
+test "a name can't forge a line of the plan" with scenarios {
+  with_tool(() => {
+    input = shaft_job(cube("Ames", "Ames")).replace("Ames", `x\nPARTIAL\u001b`)
+    output = run_command("-", input: input).stdout
+    expect output.contains("x\u{fffd}PARTIAL\u{fffd}") and not output.contains("\nPARTIAL")
+  })
+}
+
+test "a file that can't be used exits with 2, and prints no plan" with scenarios {
+  with_tool(() => {
+    expect run_command("x")
+      == CommandResult { exit_code: 2, stderr: "loadplan: \"x\": no such file or folder\n" }
+    expect plan_for([cube("box", "Perry")]) == CommandResult {
+      exit_code: 2,
+      stderr: "loadplan: items[0].stop: \"Perry\" isn't one of the stops\n",
+    }
+
+    expect run_command("").exit_code == 2
+  })
+}
