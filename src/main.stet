@@ -5,8 +5,12 @@ import cli
 import io
 import system
 import ./job_file
-import ./packing { Cargo, Packing }
 import ./report
+import ./search
+
+const work_per_effort = 100_000_000
+
+type Effort = Int where 0 <= it <= 1_000_000
 
 const exit_complete = 0
 const exit_partial = 1
@@ -17,6 +21,7 @@ const exit_output_lost = 3
 // Exits with 0 for a complete plan, 1 for a partial one, and 2 if the file can't be used.
 data Options {
   file: cli.FileOrDash,  // the truck, stops and items as JSON, or - for standard input
+  effort: Effort = 3,    // how hard to search before settling for a partial plan, in rough seconds
 }
 
 Options is cli.Cli { file as "FILE" }
@@ -28,8 +33,7 @@ fn main() -> u8 {
   }
 
   job = job_file.parse(source) catch e { return complain(exit_bad_input, e.message) }
-  cargo = Cargo.new(job)
-  plan = Packing.new(cargo).finish(cargo)
+  plan = search.best_plan(job, options.effort * work_per_effort)
   io.with_stdout(add => add(report.render(plan))) catch e {
     return complain(exit_output_lost, "the plan wasn't written in full: {e}")
   }

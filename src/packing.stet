@@ -30,6 +30,8 @@ pub type Packing {
   free: FreeSpace,
   waiting: List<Int>,  // how many pieces of each item aren't aboard
   weight: Int = 0,
+  pub readonly volume: Int = 0,
+  pub readonly work: Int = 0,  // a rough measure of the time spent
 }
 
 pub fn Packing.new(cargo: Cargo) -> Packing {
@@ -42,6 +44,7 @@ pub fn Packing.new(cargo: Cargo) -> Packing {
 
 // Adds a piece of the item in one of these poses, or returns why it can't.
 pub fn Packing.add(edit self, cargo: Cargo, item: Size, choices: [Pose]) -> Reason? {
+  @work += 1
   weight = cargo.job.items[item].weight
   if @weight + weight > cargo.job.truck.weight_limit { return :over_weight_limit }
 
@@ -53,11 +56,13 @@ pub fn Packing.add(edit self, cargo: Cargo, item: Size, choices: [Pose]) -> Reas
     }
   }
 
+  @work += hunt.work + @free.gaps.size
   fit = hunt.best.take() else return hunt.reason()
   @free.fill(fit.block())
   @stack.add(fit)
   @waiting[item] -= 1
   @weight += weight
+  @volume += cargo.job.items[item].dimensions.volume()
   none
 }
 
@@ -93,7 +98,7 @@ fn Packing.add_all(edit self, cargo: Cargo, item: Size) -> Reason? {
 
 // The best spot so far for one piece, and the objection at the spot where it otherwise got
 // furthest.
-type Hunt { best: Fit? = none, objection: Objection? = none }
+type Hunt { best: Fit? = none, objection: Objection? = none, work: Int = 0 }
 
 // Tries each pose in the corners of the gap's floor, or of each top that forms its floor.
 fn Hunt.try_gap(edit self, stack: Stack, cargo: Cargo, item: Size, choices: [Pose], gap: Block) {
@@ -111,6 +116,7 @@ fn Hunt.try_gap(edit self, stack: Stack, cargo: Cargo, item: Size, choices: [Pos
         for y in flush_starts(pose.extent.width, base.y, gap.y) {
           block = Block.at(x, y, gap.z.start, pose.extent)
           if @best is some(best) and rank(best.block()) <= rank(block) { continue }
+          @work += 10 + nearby.size + stack.size() / 16
           @best = stack.fit(
             cargo.job.items, item, pose.orientation, block, nearby,
           ) catch objection {

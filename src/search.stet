@@ -1,0 +1,78 @@
+// Looks for the recipe that loads the most freight.
+//
+// It tries a few rules of thumb, and then keeps making small random changes to the best recipe,
+// keeping those that do no worse. It counts work and not time, so a job always gets the same plan.
+import random { Rng }
+import ./job { Job }
+import ./packing { Cargo, Packing }
+import ./plan { Plan }
+import ./recipe { RuleOfThumb, Step }
+
+// Each attempt counts for at least this much work, so that a tiny job is answered quickly.
+const least_work = 10_000
+
+// `missed` has the positions of the steps whose pieces didn't go in.
+type Attempt { steps: List<Step>, packing: Packing, missed: List<Size> }
+
+type Search { best: Attempt, work_left: Int }
+
+// Stops when everything is loaded, or after about `work_limit` of Packing's work.
+pub fn best_plan(take job: Job, work_limit: Int) -> Plan {
+  cargo = Cargo.new(job)
+  first = attempt(cargo, recipe.by_rule(cargo, RuleOfThumb.all[0]))
+  var search = Search { work_left: work_limit - first.packing.work, best: first }
+  for rule in RuleOfThumb.all[1..] {
+    if not search.is_over() { search.consider(cargo, recipe.by_rule(cargo, rule)) }
+  }
+
+  var rng = random.new(1)
+  while not search.is_over() {
+    search.consider(cargo, search.best.variation(cargo, edit rng))
+  }
+
+  search.best.packing.finish(cargo)
+}
+
+fn Search.is_over(self) -> Bool { @best.missed.is_empty() or @work_left <= 0 }
+
+fn Search.consider(edit self, cargo: Cargo, take steps: List<Step>) {
+  candidate = attempt(cargo, steps)
+  @work_left -= max(candidate.packing.work, least_work)
+  if candidate.score() >= @best.score() { @best = candidate }
+}
+
+// Volume comes first, since a few cartons are easier to send another way than a sofa is.
+fn Attempt.score(self) -> (Int, Int) { (@packing.volume, -@missed.size) }
+
+fn Attempt.variation(self, cargo: Cargo, edit rng: Rng) -> List<Step> {
+  var steps = @steps
+  at = if rng.chance(0.3) { @missed[rng.below(@missed.size)] } else { rng.below(steps.size) }
+  recipe.change(edit steps, at, cargo, edit rng)
+
+  // Some improvements take several changes, none of which helps by itself.
+  while rng.chance(0.4) {
+    recipe.change(edit steps, rng.below(steps.size), cargo, edit rng)
+  }
+
+  steps
+}
+
+fn attempt(cargo: Cargo, take steps: List<Step>) -> Attempt {
+  var packing = Packing.new(cargo), missed = List<Size>()
+  for at, step in steps {
+    has_just_missed = missed.last() == at - 1 and steps[at - 1].item == step.item
+    if has_just_missed or not follow(edit packing, cargo, step) { missed.push(at) }
+  }
+
+  Attempt { steps, packing, missed }
+}
+
+// Returns whether the piece went in.
+fn follow(edit packing: Packing, cargo: Cargo, step: Step) -> Bool {
+  choices = cargo.poses[step.item]
+  if step.pose is some(pose) and packing.add(cargo, step.item, choices[pose..=pose]) is none {
+    return true
+  }
+
+  packing.add(cargo, step.item, choices) is none
+}

@@ -1,0 +1,33 @@
+import ./helpers { item, job_of }
+
+const some_work = 5_000_000
+
+fn left_out(job: Job) -> List<Text> {
+  best_plan(job, some_work).left_out.map(left => "{left.count} {left.item.name}")
+}
+
+test "the last stop goes in first, wherever the file lists it" {
+  job = job_of((300, 100, 100), [item("a"), item("c", stop: 2), item("b", stop: 1)])
+  expect best_plan(job, 0).load.map(piece => piece.item.name).join("") == "cba"
+}
+
+test "the fragile piece goes on top, even if it's the largest" {
+  items = [item("glass", (100, 100, 150), bears: 0), item("crate", (100, 100, 50))]
+  expect left_out(job_of((100, 100, 200), items)).is_empty()
+}
+
+test "finds a pinwheel, which no rule of thumb does" {
+  job = job_of((50, 50, 10), [item("tile", (30, 20, 10), count: 4), item("hub", (10, 10, 10))])
+  expect not best_plan(job, 0).is_complete()
+  expect left_out(job).is_empty()
+}
+
+test "when weight runs out, it's spent on the most volume" {
+  items = [item("safe", (50, 50, 50), weight: 900, stop: 1), item("sofa", weight: 200, count: 2)]
+  expect left_out(job_of((400, 100, 100), items)) == ["1 safe"]
+}
+
+test "a later stop's fragile piece can't go under an earlier stop's, or on top of it" {
+  items = [item("glass", (100, 100, 90), stop: 1, bears: 0), item("crate")]
+  expect left_out(job_of((100, 100, 200), items)) == ["1 glass"]
+}
