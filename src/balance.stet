@@ -8,6 +8,7 @@
 // Every force on a block then falls between its four supported corners, so nothing tips, however
 // heavy the blocks are and whichever have been taken off.
 import ./geometry { Block, Span }
+import ./job { Dimensions }
 
 pub data Rectangle { x: Span, y: Span }
 
@@ -20,7 +21,7 @@ pub fn stand(block: Block, supports: [Standing]) -> Standing? {
     return Standing { block, footing: Rectangle { x: block.x, y: block.y } }
   }
 
-  if supports.sum(support => block.area_on(support.block)) * 4 < block.base_area() * 3 {
+  if not is_enough_support(supports.sum(support => block.area_on(support.block)), block.extent()) {
     return none
   }
 
@@ -41,6 +42,10 @@ pub fn stand(block: Block, supports: [Standing]) -> Standing? {
   }
 
   Standing { block, footing }
+}
+
+pub fn is_enough_support(area: Int, extent: Dimensions) -> Bool {
+  area * 4 >= extent.length * extent.width * 3
 }
 
 // The blocks are in loading order, and each has to stand on earlier ones.

@@ -63,8 +63,6 @@ pub fn Block.can_hold(self, extent: Dimensions) -> Bool {
   extent.length <= @x.size() and extent.width <= @y.size() and extent.height <= @z.size()
 }
 
-pub fn Block.base_area(self) -> Area { @x.size() * @y.size() }
-
 pub fn Block.rests_on(self, lower: Block) -> Bool {
   @z.start == lower.z.end and @x.overlaps(lower.x) and @y.overlaps(lower.y)
 }

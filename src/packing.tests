@@ -1,5 +1,4 @@
 import ./helpers { item, job_of }
-import ./job { Item }
 
 // Packs the items in the order given.
 fn pack(job: Job) -> Plan {
@@ -46,4 +45,21 @@ test "a piece that had no base is tried again once others have made one" {
     item("right", half),
   ])
   expect pack(job).is_complete()
+}
+
+test "a hole that's passed over in a large load is still filled at the end" {
+  // The first wall has a hole above it that only the last piece fits.
+  items = [
+    item("low", (10, 10, 5)),
+    item("tall", (10, 10, 10), count: working_pieces + 9),
+    item("filler", (10, 10, 5)),
+  ]
+  cargo = Cargo.new(job_of(((working_pieces + 10) * 10, 10, 10), items, weight_limit: 9000))
+  var packing = Packing.new(cargo)
+  for at in 0..2 {
+    for _ in 0..items[at].count { expect packing.add(cargo, at, cargo.poses[at]) }
+  }
+
+  expect not packing.add(cargo, 2, cargo.poses[2])
+  expect packing.finish(cargo).is_complete()
 }

@@ -70,9 +70,7 @@ fn attempt(cargo: Cargo, take steps: List<Step>) -> Attempt {
 // Returns whether the piece went in.
 fn follow(edit packing: Packing, cargo: Cargo, step: Step) -> Bool {
   choices = cargo.poses[step.item]
-  if step.pose is some(pose) and packing.add(cargo, step.item, choices[pose..=pose]) is none {
-    return true
-  }
+  if step.pose is some(pose) and packing.add(cargo, step.item, choices[pose..=pose]) { return true }
 
-  packing.add(cargo, step.item, choices) is none
+  packing.add(cargo, step.item, choices)
 }

@@ -32,7 +32,10 @@ data Burden { piece: Size, weight: Int }
 // A piece that has passed every test, and can be added while the stack is unchanged.
 pub type Fit { piece: Piece, burdens: List<Burden> }
 
-pub type Stack { pieces: List<Piece>, by_top: Map<Int, List<Size>> }
+// The pieces whose tops are at one height, in order from the cab, and the length of the longest.
+type Level { pieces: List<Size> = [], longest: Int = 0 }
+
+pub type Stack { pieces: List<Piece>, by_top: Map<Int, Level> }
 
 pub fn Stack.new() -> Stack { Stack { pieces: [], by_top: Map() } }
 
@@ -43,20 +46,27 @@ pub fn Stack.footing(self, piece: Size) -> balance.Rectangle { @pieces[piece].st
 // The pieces that a block would rest on.
 pub fn Stack.under(self, block: Block) -> List<Size> {
   level = @by_top.get(block.z.start) else return []
-  level.filter(piece => block.rests_on(@pieces[piece].standing.block))
+  first =
+    level.pieces.partition_point(piece => @block(piece).x.start + level.longest <= block.x.start)
+  var found = List<Size>()
+  for piece in level.pieces[first..] {
+    if @block(piece).x.start >= block.x.end { break }
+    if block.rests_on(@block(piece)) { found.push(piece) }
+  }
+
+  found
 }
 
-// Tries a piece of `items[item]` in an empty block. `nearby` has to include all that it would rest
-// on.
-pub fn Stack.fit(
-  self,
-  items: [Item],
-  item: Size,
-  orientation: Orientation,
-  block: Block,
-  nearby: [Size],
-) -> Fit fails Objection {
-  supports = nearby.filter(piece => block.rests_on(@pieces[piece].standing.block))
+fn Stack.block(self, piece: Size) -> Block { @pieces[piece].standing.block }
+
+pub fn Stack.area_under(self, block: Block, supports: [Size]) -> Int {
+  supports.sum(support => block.area_on(@block(support)))
+}
+
+// Tries a piece of `items[item]` in an empty block.
+pub fn Stack.fit(self, items: [Item], item: Size, orientation: Orientation, block: Block) -> Fit
+    fails Objection {
+  supports = @under(block)
   standing = balance.stand(block, supports.map(piece => @pieces[piece].standing))
     else fail Objection.unsteady
 
@@ -75,7 +85,7 @@ pub fn Stack.fit(
       across: block.y.start,
     },
     pressure_limit: items[item].pressure_limit,
-    resting_area: supports.sum(support => block.area_on(@pieces[support].standing.block)),
+    resting_area: @area_under(block, supports),
     supports,
     pressing_weight: items[item].weight,
   }
@@ -141,7 +151,12 @@ pub fn Fit.block(self) -> Block { @piece.standing.block }
 
 pub fn Stack.add(edit self, take fit: Fit) {
   for burden in fit.burdens { @pieces[burden.piece].pressing_weight += burden.weight }
-  @by_top.get_or_insert(fit.block().z.end, []).push(@pieces.size)
+
+  block = fit.block()
+  edit level = @by_top.get_or_insert(block.z.end, Level {})
+  at = level.pieces.partition_point(piece => @pieces[piece].standing.block.x.start <= block.x.start)
+  level.pieces.insert(at, @pieces.size)
+  level.longest = max(level.longest, block.x.size())
   @pieces.push(take fit.piece)
 }
 

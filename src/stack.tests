@@ -4,9 +4,7 @@ import ./helpers { item, put }
 fn loading_order(pieces: [Placement]) -> List<Text> {
   items = pieces.map(piece => piece.item)
   var stack = Stack.new()
-  for at, piece in pieces {
-    stack.add(stack.fit(items, at, :upright, piece.block, stack.under(piece.block)))
-  }
+  for at, piece in pieces { stack.add(stack.fit(items, at, :upright, piece.block)) }
 
   stack.in_loading_order(items).map(piece => piece.item.name)
 }

@@ -1,0 +1,111 @@
+// Finds the best spot for one piece.
+import ./balance { Rectangle }
+import ./geometry { Block, Span }
+import ./job { Item }
+import ./plan { Reason }
+import ./poses { Pose }
+import ./stack { Fit, Objection, Stack }
+
+// Asks for a spot for a piece of `items[item]`, in one of these poses. Gaps and tops that end
+// within `horizon` of the cab are passed over.
+pub data Request { items: [Item], item: Size, choices: [Pose], horizon: Int }
+
+// The best spot so far, and the objection at the spot where the piece otherwise got furthest.
+pub type Hunt { best: Fit? = none, objection: Objection? = none, pub readonly work: Int = 0 }
+
+// `gaps` has to be in order from the cab.
+pub fn Hunt.run(stack: Stack, gaps: [Block], request: Request) -> Hunt {
+  var hunt = Hunt { work: gaps.size }
+  for gap in gaps {
+    if hunt.best is some(best) and best.block().x.start < gap.x.start { break }
+    if gap.x.end > request.horizon and request.choices.any(pose => gap.can_hold(pose.extent)) {
+      hunt.try_gap(stack, request, gap)
+    }
+  }
+
+  hunt
+}
+
+pub fn Hunt.take_best(edit self) -> Fit? { @best.take() }
+
+// Why no spot was found.
+pub fn Hunt.reason(self) -> Reason {
+  match @objection {
+    none => :no_room
+    some(:unsteady) => :unsteady
+    some(:would_crush) => :would_crush
+    some(:blocked) => :blocked
+  }
+}
+
+// Tries each pose on the truck's floor, or on each top that's under the gap.
+fn Hunt.try_gap(edit self, stack: Stack, request: Request, gap: Block) {
+  if gap.z.start == 0 {
+    for pose in request.choices {
+      if gap.can_hold(pose.extent) {
+        @try_corners(stack, request, gap, pose, Rectangle { x: gap.x, y: gap.y })
+      }
+    }
+
+    return
+  }
+
+  tops = stack.under(Block {
+    ..gap,
+    x: Span { start: max(gap.x.start, request.horizon), end: gap.x.end },
+  })
+
+  area = stack.area_under(gap, tops)
+  @work += 10 + tops.size
+  for pose in request.choices {
+    if not gap.can_hold(pose.extent) { continue }
+    if not balance.is_enough_support(area, pose.extent) {
+      @note(:unsteady)
+      continue
+    }
+
+    for top in tops { @try_corners(stack, request, gap, pose, stack.footing(top)) }
+  }
+}
+
+fn Hunt.try_corners(
+  edit self,
+  stack: Stack,
+  request: Request,
+  gap: Block,
+  pose: Pose,
+  base: Rectangle,
+) {
+  (near, far) = flush_starts(pose.extent.length, base.x, gap.x)
+  (left, right) = flush_starts(pose.extent.width, base.y, gap.y)
+  corners = [(near, left), (near, right), (far, left), (far, right)]
+  for at, corner in corners {
+    if corners[..at].has(corner) { continue }
+    block = Block.at(corner.0, corner.1, gap.z.start, pose.extent)
+    if @best is some(best) and rank(best.block()) <= rank(block) { continue }
+
+    @work += 30
+    @best = stack.fit(request.items, request.item, pose.orientation, block) catch objection {
+      @note(objection)
+      continue
+    }
+
+    @work += stack.size() / 4
+  }
+}
+
+fn Hunt.note(edit self, objection: Objection) {
+  if @objection is some(furthest) and Int(furthest) >= Int(objection) { return }
+  @objection = objection
+}
+
+// Where to start a piece so that it's flush with each end of the base, as far as the gap allows.
+fn flush_starts(size: Int, base: Span, gap: Span) -> (Int, Int) {
+  last = gap.end - size
+  (base.start.clamp(gap.start, last), (base.end - size).clamp(gap.start, last))
+}
+
+// A lower rank is better. This builds walls across the truck, from the cab to the door.
+fn rank(block: Block) -> (Int, Int, Int, Int) {
+  (block.x.start, block.z.start, block.y.start, block.x.end)
+}
