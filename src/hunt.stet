@@ -6,9 +6,15 @@ import ./plan { Reason }
 import ./poses { Pose }
 import ./stack { Fit, Objection, Stack }
 
+// Which of the safe spots is best.
+pub type Aim =
+  | walls   // the nearest to the cab, and then the lowest
+  | towers  // the nearest to the cab, and then the highest
+  | layers  // the lowest, and then the nearest to the cab
+
 // Asks for a spot for a piece of `items[item]`, in one of these poses. Gaps and tops that end
 // within `horizon` of the cab are passed over.
-pub data Request { items: [Item], item: Size, choices: [Pose], horizon: Int }
+pub data Request { items: [Item], item: Size, choices: [Pose], aim: Aim, horizon: Int }
 
 // The best spot so far, and the objection at the spot where the piece otherwise got furthest.
 pub type Hunt { best: Fit? = none, objection: Objection? = none, pub readonly work: Int = 0 }
@@ -17,7 +23,7 @@ pub type Hunt { best: Fit? = none, objection: Objection? = none, pub readonly wo
 pub fn Hunt.run(stack: Stack, gaps: [Block], request: Request) -> Hunt {
   var hunt = Hunt { work: gaps.size }
   for gap in gaps {
-    if hunt.best is some(best) and best.block().x.start < gap.x.start { break }
+    if not hunt.could_improve(request.aim, gap) { continue }
     if gap.x.end > request.horizon and request.choices.any(pose => gap.can_hold(pose.extent)) {
       hunt.try_gap(stack, request, gap)
     }
@@ -82,7 +88,9 @@ fn Hunt.try_corners(
   for at, corner in corners {
     if corners[..at].has(corner) { continue }
     block = Block.at(corner.0, corner.1, gap.z.start, pose.extent)
-    if @best is some(best) and rank(best.block()) <= rank(block) { continue }
+    if @best is some(best) and rank(request.aim, best.block()) <= rank(request.aim, block) {
+      continue
+    }
 
     @work += 30
     @best = stack.fit(request.items, request.item, pose.orientation, block) catch objection {
@@ -92,6 +100,11 @@ fn Hunt.try_corners(
 
     @work += stack.size() / 4
   }
+}
+
+fn Hunt.could_improve(self, aim: Aim, gap: Block) -> Bool {
+  best = @best else return true
+  rank(aim, gap).0 <= rank(aim, best.block()).0
 }
 
 fn Hunt.note(edit self, objection: Objection) {
@@ -105,7 +118,11 @@ fn flush_starts(size: Int, base: Span, gap: Span) -> (Int, Int) {
   (base.start.clamp(gap.start, last), (base.end - size).clamp(gap.start, last))
 }
 
-// A lower rank is better. This builds walls across the truck, from the cab to the door.
-fn rank(block: Block) -> (Int, Int, Int, Int) {
-  (block.x.start, block.z.start, block.y.start, block.x.end)
+// A lower rank is better.
+fn rank(aim: Aim, block: Block) -> (Int, Int, Int, Int) {
+  match aim {
+    :walls => (block.x.start, block.z.start, block.y.start, block.x.end)
+    :towers => (block.x.start, -block.z.start, block.y.start, block.x.end)
+    :layers => (block.z.start, block.x.start, block.y.start, block.x.end)
+  }
 }

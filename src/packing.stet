@@ -1,6 +1,6 @@
-// Packs a truck one piece at a time, each as near the cab as it can safely go.
+// Packs a truck one piece at a time, each in the best spot where it's safe.
 import ./free_space { FreeSpace }
-import ./hunt { Hunt, Request }
+import ./hunt { Aim, Hunt, Request }
 import ./job { Dimensions, Item, Job }
 import ./plan { LeftOut, Plan, Reason }
 import ./poses { Pose }
@@ -47,9 +47,15 @@ pub fn Packing.new(cargo: Cargo) -> Packing {
 
 // Adds a piece of the item in one of these poses, and returns whether it went in. In a large load,
 // this only looks among the pieces nearest the door.
-pub fn Packing.add(edit self, cargo: Cargo, item: Size, choices: [Pose]) -> Bool {
+pub fn Packing.add(
+  edit self,
+  cargo: Cargo,
+  item: Size,
+  choices: [Pose],
+  aim: Aim = :walls,
+) -> Bool {
   horizon = if @depths.size > working_pieces { @depths[@depths.size - working_pieces] } else { 0 }
-  @add_beyond(horizon, cargo, item, choices) is none
+  @add_beyond(horizon, cargo, item, choices, aim) is none
 }
 
 // Adds a piece in a gap that ends beyond `horizon`, or returns why it can't.
@@ -59,13 +65,14 @@ fn Packing.add_beyond(
   cargo: Cargo,
   item: Size,
   choices: [Pose],
+  aim: Aim,
 ) -> Reason? {
   @work += 1
   weight = cargo.job.items[item].weight
   if @weight + weight > cargo.job.truck.weight_limit { return :over_weight_limit }
 
   var found =
-    Hunt.run(@stack, @free.gaps, Request { items: cargo.job.items, item, choices, horizon })
+    Hunt.run(@stack, @free.gaps, Request { items: cargo.job.items, item, choices, aim, horizon })
   @work += found.work
   fit = found.take_best() else return found.reason()
   depth = fit.block().x.start
@@ -119,7 +126,7 @@ fn Packing.add_all(edit self, cargo: Cargo, item: Size) -> Reason? {
   choices = cargo.poses[item]
   while @waiting[item] > 0 {
     if @add(cargo, item, choices) { continue }
-    if @add_beyond(0, cargo, item, choices) is some(reason) { return reason }
+    if @add_beyond(0, cargo, item, choices, :walls) is some(reason) { return reason }
   }
 
   none

@@ -1,52 +1,71 @@
-// A recipe is the order in which to pack the pieces, and the pose to try first for each. Any recipe
-// gives a safe load, but some leave out less than others.
+// A recipe is the order in which to pack the pieces, and the pose and the kind of spot to try for
+// each. Any recipe gives a safe load, but some leave out less than others.
 import random { Rng }
+import ./hunt { Aim }
 import ./job { Item }
 import ./packing { Cargo }
 import ./poses
 
 // `pose` is an index into the item's poses, or none to take whichever gets the best spot.
-pub data Step { item: Size, pose: Size? }
+pub data Step { item: Size, pose: Size?, aim: Aim }
 
-// Which of a stop's items go in first.
-pub type RuleOfThumb = sturdiest | bulkiest | widest_base | strongest_top | heaviest
+// Which of a stop's pieces go in first, and where they aim for.
+pub table RuleOfThumb | aim: Aim {
+  sturdiest           | :walls
+  bulkiest            | :walls
+  widest_base         | :walls
+  strongest_top       | :walls
+  heaviest            | :walls
+  strongest_layer     | :layers
+  evenly_mixed        | :towers
+}
 
 // Has a step for each piece that could go in the empty truck, with the last stop first.
 pub fn by_rule(cargo: Cargo, rule: RuleOfThumb) -> List<Step> {
-  var steps = List<Step>()
+  var ranked = List<((Int, Int, Int), Step)>()
   for at, item in cargo.job.items {
     if poses.why_never(item, cargo.job.truck) is not none { continue }
-    steps.grow_by(item.count, Step { item: at, pose: none })
+    for piece in 0..item.count {
+      (first, second) = priorities(item, piece, rule)
+      ranked.push(((-item.stop, -first, -second), Step { item: at, pose: none, aim: rule.aim }))
+    }
   }
 
-  steps.sorted_by(step => {
-    item = cargo.job.items[step.item]
-    (-item.stop, -priority(item, rule), -item.dimensions.volume())
-  })
+  ranked.sorted_by(((rank, _)) => rank).map(((_, step)) => step)
 }
 
-fn priority(item: Item, rule: RuleOfThumb) -> Int {
+// Higher priorities go in first, and the second breaks a tie.
+fn priorities(item: Item, piece: Int, rule: RuleOfThumb) -> (Int, Int) {
   base = item.dimensions.length * item.dimensions.width
+  volume = item.dimensions.volume()
   match rule {
-    :sturdiest => item.pressure_limit * base
-    :bulkiest => item.dimensions.volume()
-    :widest_base => base
-    :strongest_top => item.pressure_limit
-    :heaviest => item.weight
+    :sturdiest => (item.pressure_limit * base, volume)
+    :bulkiest => (volume, item.pressure_limit)
+    :widest_base => (base, volume)
+    :strongest_top | :strongest_layer => (item.pressure_limit, volume)
+    :heaviest => (item.weight, volume)
+
+    // This spreads each item's pieces over its stop's run, so that fragile ones cap each tower.
+    :evenly_mixed => (-(piece + 1) * 1_000_000_000 / item.count, item.pressure_limit)
   }
 }
 
-type Change = pose_piece | pose_item | swap | move_piece | move_item
+type Change = pose_piece | pose_item | aim_piece | aim_item | swap | move_piece | move_item
 
 // Makes a random change to the step at `at`, or to all of its item's steps.
 pub fn change(edit steps: List<Step>, at: Size, cargo: Cargo, edit rng: Rng) {
   item = steps[at].item
   pose = if rng.chance(0.2) { none } else { Size.of(rng.below(cargo.poses[item].size)) }
+  aim = Aim.all[rng.below(Aim.all.size)]
   other = destination(steps, at, cargo, edit rng)
   match Change.all[rng.below(Change.all.size)] {
     :pose_piece => steps[at].pose = pose
     :pose_item => for edit step in steps {
       if step.item == item { step.pose = pose }
+    }
+    :aim_piece => steps[at].aim = aim
+    :aim_item => for edit step in steps {
+      if step.item == item { step.aim = aim }
     }
     :swap => steps.swap(at, other)
     :move_piece => {

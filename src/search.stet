@@ -70,7 +70,9 @@ fn attempt(cargo: Cargo, take steps: List<Step>) -> Attempt {
 // Returns whether the piece went in.
 fn follow(edit packing: Packing, cargo: Cargo, step: Step) -> Bool {
   choices = cargo.poses[step.item]
-  if step.pose is some(pose) and packing.add(cargo, step.item, choices[pose..=pose]) { return true }
+  if step.pose is some(pose) and packing.add(cargo, step.item, choices[pose..=pose], step.aim) {
+    return true
+  }
 
-  packing.add(cargo, step.item, choices)
+  packing.add(cargo, step.item, choices, step.aim)
 }

@@ -1,4 +1,5 @@
 import ./helpers { item, job_of }
+import ./job { Item }
 
 const some_work = 5_000_000
 
@@ -30,4 +31,14 @@ test "when weight runs out, it's spent on the most volume" {
 test "a later stop's fragile piece can't go under an earlier stop's, or on top of it" {
   items = [item("glass", (100, 100, 90), stop: 1, bears: 0), item("crate")]
   expect left_out(job_of((100, 100, 200), items)) == ["1 glass"]
+}
+
+test "sturdy cartons are spread out, so that fragile ones have somewhere to go" {
+  var items = List<Item>()
+  for stop in 0..3 {
+    items.push(item("books", (50, 50, 50), weight: 20, stop: stop, bears: 500, count: 72))
+    items.push(item("china", (50, 50, 50), weight: 5, stop: stop, bears: 0, count: 24))
+  }
+
+  expect left_out(job_of((900, 200, 200), items, weight_limit: 5000)).is_empty()
 }
