@@ -2,8 +2,8 @@
 
 ## Open questions
 - **Does a lower item count as "between them and the door"?** Only if the item would hit it as it
-  slides straight out at its own height. So the crew may have to lift something out over lower
-  freight for a later stop.
+  slides straight out at its own height. The planner keeps such lanes clear too if that costs no
+  freight. Otherwise the plan names the pieces that have to be lifted out over lower freight.
 - **Is the door smaller than the cargo space?** The spec gives it no size, so it's taken to be the
   whole rear face. For a narrower or lower door, give the door's width and height as the truck's.
 - **What does "safely" cover, besides crushing and the weight limit?** It's taken to cover tipping

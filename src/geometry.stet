@@ -80,6 +80,11 @@ pub fn Block.is_in_way_of(self, other: Block) -> Bool {
   @y.overlaps(other.y) and (is_above or is_doorward)
 }
 
+// Whether this block is in the lane from the other to the door, at any height.
+pub fn Block.is_in_lane_of(self, other: Block) -> Bool {
+  @y.overlaps(other.y) and @x.start >= other.x.end
+}
+
 // The room that a box takes with this side up, facing each of the two ways.
 pub fn extents(box: Dimensions, orientation: Orientation) -> [Dimensions; 2] {
   (length, width, height) = match orientation {

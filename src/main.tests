@@ -99,3 +99,14 @@ test "a file that can't be used exits with 2, and prints no plan" with scenarios
     expect run_command("").exit_code == 2
   })
 }
+
+test "the plan says what has to be lifted over other freight" with scenarios {
+  // The floor takes just the four crates, and they're too weak to be stacked on each other.
+  crates = cube("crate", "Colo", bears: 4, side: 50).replace("}", `, "count": 4}`)
+  bags = cube("bag", "Ames", weight: 1, bears: 0, side: 50).replace("}", `, "count": 4}`)
+  with_tool(() => {
+    expect plan_for([crates, bags]).stdout.contains(
+      "1. Ames: #8 down to #5\n   Lift out over lower freight that stays aboard: #5, #6\n2. Boone"
+    )
+  })
+}

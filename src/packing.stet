@@ -4,7 +4,7 @@ import ./hunt { Aim, Hunt, Request }
 import ./job { Dimensions, Item, Job }
 import ./plan { LeftOut, Plan, Reason }
 import ./poses { Pose }
-import ./stack { Stack }
+import ./stack { Access, Stack }
 
 // The holes behind this many pieces have refused many others, so they aren't tried again until the
 // end. Otherwise each piece would take longer to place than the one before.
@@ -37,9 +37,9 @@ pub type Packing {
   pub readonly work: Int = 0,  // a rough measure of the time spent
 }
 
-pub fn Packing.new(cargo: Cargo) -> Packing {
+pub fn Packing.new(cargo: Cargo, access: Access) -> Packing {
   Packing {
-    stack: Stack.new(),
+    stack: Stack.new(access),
     free: FreeSpace.new(cargo.job.truck.space, cargo.smallest),
     waiting: cargo.job.items.map(item => Int(item.count)),
   }
@@ -87,6 +87,7 @@ fn Packing.add_beyond(
 
 // Adds whatever else will go in, so that each reason for leaving a piece is true of the final load.
 pub fn Packing.finish(take self, cargo: Cargo) -> Plan {
+  @stack.access = :may_reach_over
   loop {
     size = @stack.size()
     left_out = @top_up(cargo)

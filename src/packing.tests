@@ -3,7 +3,7 @@ import ./helpers { item, job_of }
 // Packs the items in the order given.
 fn pack(job: Job) -> Plan {
   cargo = Cargo.new(job)
-  Packing.new(cargo).finish(cargo)
+  Packing.new(cargo, :clear_lanes).finish(cargo)
 }
 
 fn reasons(job: Job) -> List<Text> {
@@ -55,7 +55,7 @@ test "a hole that's passed over in a large load is still filled at the end" {
     item("filler", (10, 10, 5)),
   ]
   cargo = Cargo.new(job_of(((working_pieces + 10) * 10, 10, 10), items, weight_limit: 9000))
-  var packing = Packing.new(cargo)
+  var packing = Packing.new(cargo, :clear_lanes)
   for at in 0..2 {
     for _ in 0..items[at].count { expect packing.add(cargo, at, cargo.poses[at]) }
   }

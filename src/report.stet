@@ -118,6 +118,10 @@ fn unloading_section(plan: Plan) -> Text {
     }
 
     section.add("{stop + 1}. {printf.replace_control_chars(name)}: {run}\n")
+    awkward = numbers_where(plan, piece => piece.item.stop == stop and plan.must_reach_for(piece))
+    if not awkward.is_empty() {
+      section.add("   Lift out over lower freight that stays aboard: {awkward}\n")
+    }
   }
 
   section

@@ -7,6 +7,7 @@ import ./job { Job }
 import ./packing { Cargo, Packing }
 import ./plan { Plan }
 import ./recipe { RuleOfThumb, Step }
+import ./stack { Access }
 
 // Each attempt counts for at least this much work, so that a tiny job is answered quickly.
 const least_work = 10_000
@@ -14,14 +15,26 @@ const least_work = 10_000
 // `missed` has the positions of the steps whose pieces didn't go in.
 type Attempt { steps: List<Step>, packing: Packing, missed: List<Size> }
 
-type Search { best: Attempt, work_left: Int }
+type Search { access: Access, best: Attempt, work_left: Int }
 
 // Stops when everything is loaded, or after about `work_limit` of Packing's work.
 pub fn best_plan(take job: Job, work_limit: Int) -> Plan {
   cargo = Cargo.new(job)
-  first = attempt(cargo, recipe.by_rule(cargo, RuleOfThumb.all[0]))
-  var search = Search { work_left: work_limit - first.packing.work, best: first }
-  for rule in RuleOfThumb.all[1..] {
+  var best = improve(cargo, :clear_lanes, recipe.by_rule(cargo, :sturdiest), work_limit / 2)
+
+  // Reaching over freight is awkward, so it's only worth it if more gets loaded.
+  if not best.missed.is_empty() {
+    denser = improve(cargo, :may_reach_over, best.steps, work_limit / 2)
+    if denser.score() > best.score() { best = denser }
+  }
+
+  best.packing.finish(cargo)
+}
+
+fn improve(cargo: Cargo, access: Access, take steps: List<Step>, work_limit: Int) -> Attempt {
+  first = attempt(cargo, access, steps)
+  var search = Search { access, work_left: work_limit - first.packing.work, best: first }
+  for rule in RuleOfThumb.all {
     if not search.is_over() { search.consider(cargo, recipe.by_rule(cargo, rule)) }
   }
 
@@ -30,13 +43,13 @@ pub fn best_plan(take job: Job, work_limit: Int) -> Plan {
     search.consider(cargo, search.best.variation(cargo, edit rng))
   }
 
-  search.best.packing.finish(cargo)
+  take search.best
 }
 
 fn Search.is_over(self) -> Bool { @best.missed.is_empty() or @work_left <= 0 }
 
 fn Search.consider(edit self, cargo: Cargo, take steps: List<Step>) {
-  candidate = attempt(cargo, steps)
+  candidate = attempt(cargo, @access, steps)
   @work_left -= max(candidate.packing.work, least_work)
   if candidate.score() >= @best.score() { @best = candidate }
 }
@@ -57,8 +70,8 @@ fn Attempt.variation(self, cargo: Cargo, edit rng: Rng) -> List<Step> {
   steps
 }
 
-fn attempt(cargo: Cargo, take steps: List<Step>) -> Attempt {
-  var packing = Packing.new(cargo), missed = List<Size>()
+fn attempt(cargo: Cargo, access: Access, take steps: List<Step>) -> Attempt {
+  var packing = Packing.new(cargo, access), missed = List<Size>()
   for at, step in steps {
     has_just_missed = missed.last() == at - 1 and steps[at - 1].item == step.item
     if has_just_missed or not follow(edit packing, cargo, step) { missed.push(at) }

@@ -11,6 +11,9 @@ import ./pressure
 // Why a piece can't go in an empty spot, in the order in which they're tested.
 pub type Objection = unsteady | would_crush | blocked
 
+// Whether the crew may have to reach over a later stop's freight to get at a piece.
+pub type Access = clear_lanes | may_reach_over
+
 // Pieces are loaded from the last stop to the first, from the cab to the door, and from the floor
 // up.
 data Turn is Ordered { stop_rank: Int, depth: Int, height: Int, across: Int }
@@ -35,9 +38,9 @@ pub type Fit { piece: Piece, burdens: List<Burden> }
 // The pieces whose tops are at one height, in order from the cab, and the length of the longest.
 type Level { pieces: List<Size> = [], longest: Int = 0 }
 
-pub type Stack { pieces: List<Piece>, by_top: Map<Int, Level> }
+pub type Stack { pieces: List<Piece>, by_top: Map<Int, Level>, pub access: Access }
 
-pub fn Stack.new() -> Stack { Stack { pieces: [], by_top: Map() } }
+pub fn Stack.new(access: Access) -> Stack { Stack { pieces: [], by_top: Map(), access } }
 
 pub fn Stack.size(self) -> Size { @pieces.size }
 
@@ -137,14 +140,17 @@ fn Stack.check_access(self, piece: Piece) {
     // Becoming a support would change how the other's weight has already been shared out.
     if other_block.rests_on(block) { fail Objection.blocked }
 
-    is_blocked = if other.turn < piece.turn {
-      other_block.is_in_way_of(block)
-    } else {
-      block.is_in_way_of(other_block)
-    }
-
+    is_blocked = if other.turn < piece.turn { @blocks(other, piece) } else { @blocks(piece, other) }
     if is_blocked { fail Objection.blocked }
   }
+}
+
+fn Stack.blocks(self, earlier: Piece, later: Piece) -> Bool {
+  block = earlier.standing.block
+  if block.is_in_way_of(later.standing.block) { return true }
+  @access == :clear_lanes
+    and earlier.turn.stop_rank != later.turn.stop_rank
+    and block.is_in_lane_of(later.standing.block)
 }
 
 pub fn Fit.block(self) -> Block { @piece.standing.block }

@@ -1,9 +1,9 @@
 import ./helpers { item, put }
 
 // Adds the pieces in the order given, and returns their names in loading order.
-fn loading_order(pieces: [Placement]) -> List<Text> {
+fn loading_order(pieces: [Placement], access: Access = :may_reach_over) -> List<Text> {
   items = pieces.map(piece => piece.item)
-  var stack = Stack.new()
+  var stack = Stack.new(access)
   for at, piece in pieces { stack.add(stack.fit(items, at, :upright, piece.block)) }
 
   stack.in_loading_order(items).map(piece => piece.item.name)
@@ -35,6 +35,13 @@ test "a piece isn't slid under an overhang that it would touch" {
   overhang = [put(item("base"), 20, 0, 0), put(item("top"), 0, 0, 100)]
   expect loading_order(overhang + [put(item("level", (20, 100, 100)), 0, 0, 0)]) fails :blocked
   expect loading_order(overhang + [put(item("low", (20, 100, 99)), 0, 0, 0)]).size == 3
+}
+
+test "a clear lane has no later stop's freight in it, however low" {
+  base = put(item("base", stop: 1), 0, 0, 0)
+  pieces = [base, put(item("first"), 0, 0, 100), put(base.item, 100, 0, 0)]
+  expect loading_order(pieces, :may_reach_over).size == 3
+  expect loading_order(pieces, :clear_lanes) fails :blocked
 }
 
 // The board's weight parts between two pillars, and meets again in the slab.
