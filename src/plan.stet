@@ -174,3 +174,11 @@ pub proof fn nothing_is_ever_crushed(plan: Plan, aboard: Size) {
 
   pressure.unloading_crushes_nothing(plan.load, aboard)
 }
+
+// Nothing that has any weight is ever set on a top that can bear none, in whatever order the two
+// are loaded.
+pub proof fn the_most_fragile_stay_bare(plan: Plan, fragile: Size, other: Size) {
+  require fragile < plan.load.size, other < plan.load.size
+  require plan.load[fragile].item.pressure_limit == 0, plan.load[other].item.weight > 0
+  claim not plan.load[other].block.rests_on(plan.load[fragile].block)
+}

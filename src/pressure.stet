@@ -143,3 +143,25 @@ proof fn unloading_only_lightens(load: [Placement], aboard: Size, at: Int, first
     unloading_only_lightens(load, aboard, first, first + 1)
   }
 }
+
+// A piece doesn't shield what's under it. If `top` rests only on `middle`, then whatever `middle`
+// rests on can bear the weight of both.
+pub proof fn weight_reaches_the_bottom(load: [Placement], bottom: Size, middle: Size, top: Size) {
+  require bottom < middle < top < load.size, crushes_nothing(load)
+  require contact(load[bottom], load[middle]) > 0
+  require contact(load[middle], load[top]) == resting_area(load, top) > 0
+  claim (load[middle].item.weight + load[top].item.weight) * 10_000
+    <= load[bottom].item.pressure_limit * resting_area(load, middle)
+
+  carries_all_of(load, middle, middle + 1, top)
+  prove holds_up(load, bottom, middle)
+}
+
+proof fn carries_all_of(load: [Placement], lower: Int, first: Int, upper: Int) {
+  require 0 <= lower < first <= upper < load.size
+  require contact(load[lower], load[upper]) == resting_area(load, upper) > 0
+  decreases upper - first
+  claim pressing_weight(load, lower, first) >= load[lower].item.weight + load[upper].item.weight
+
+  if first < upper { carries_all_of(load, lower, first + 1, upper) }
+}
