@@ -1,5 +1,7 @@
+import ./crew
 import ./helpers { item, job_of }
-import ./job { Item }
+import ./job { Item, Orientation }
+import ./plan { LeftOut }
 
 const some_work = 5_000_000
 
@@ -50,4 +52,77 @@ test "lanes are kept clear if everything fits that way" {
 
   tight = best_plan(job_of((200, 100, 200), items), some_work)
   expect tight.is_complete() and tight.load.count(piece => tight.must_reach_for(piece)) == 1
+}
+
+type Side = Int where 1 <= it <= 4
+type Few = Int where 0 <= it <= 3
+type Stop = Int where 0 <= it <= 2
+
+// Small whole numbers, so that tops are often level and limits are often reached exactly.
+data Sample {
+  size: (Side, Side, Side),
+  weight: Few,
+  bears: Few,
+  count: Side,
+  stop: Stop,
+  way_up: Orientation,
+  may_stand: Bool,
+}
+
+fn Sample.item(self, name: Str) -> Item {
+  size = (@size.0 * 10, @size.1 * 10, @size.2 * 10)
+  ways_up: List<Orientation> = if @may_stand { [@way_up, :upright] } else { [@way_up] }
+  item(name, size, @weight * 2, @stop, @bears * @bears * 100, @count, ways_up)
+}
+
+fn expect_true_reason(plan: Plan, left: LeftOut) {
+  box = left.item.dimensions
+  (a, b, c) = (box.length / crew.cell, box.width / crew.cell, box.height / crew.cell)
+  has_room = left.item.orientations.any(way_up => match way_up {
+    :upright => crew.has_room_for(plan, a, b, c) or crew.has_room_for(plan, b, a, c)
+    :on_side => crew.has_room_for(plan, a, c, b) or crew.has_room_for(plan, c, a, b)
+    :on_end => crew.has_room_for(plan, b, c, a) or crew.has_room_for(plan, c, b, a)
+  })
+
+  spare = plan.job.truck.weight_limit - plan.load.sum(piece => Int(piece.item.weight))
+  match left.reason {
+    :too_large | :too_large_unless_tipped | :no_room => expect not has_room
+    :too_heavy => expect left.item.weight > plan.job.truck.weight_limit
+    :over_weight_limit => expect left.item.weight > spare
+    :unsteady | :would_crush | :blocked => expect has_room and left.item.weight <= spare
+  }
+}
+
+test "a crew can carry out any plan, and its reasons are true" (
+  space: (Side, Side, Side),
+  weight_limit: u8,
+  samples: List<Sample>,
+) {
+  items = List.filled_by(min(samples.size, 12), at => samples[at].item("item {at}"))
+  truck = (space.0 * 20, space.1 * 10 + 10, space.2 * 10 + 20)
+  plan = best_plan(job_of(truck, items, weight_limit), 300_000)
+  crew.carry_out(plan)
+  for left in plan.left_out { expect_true_reason(plan, left) }
+}
+
+// Cuts a space in two, again and again, into boxes that fill it.
+fn cut(size: (Int, Int, Int), depth: Int, edit rng: Rng) -> List<(Int, Int, Int)> {
+  if depth == 0 { return [size] }
+  (length, width, height) = size
+  percent = rng.between(30, 70)
+  (x, y, z) = (length * percent / 100, width * percent / 100, height * percent / 100)
+  (first, second) = match rng.below(3) {
+    0 => ((x, width, height), (length - x, width, height))
+    1 => ((length, y, height), (length, width - y, height))
+    else => ((length, width, z), (length, width, height - z))
+  }
+
+  cut(first, depth - 1, edit rng) + cut(second, depth - 1, edit rng)
+}
+
+test "finds the way to fill a truck that eight boxes fill exactly" {
+  var rng = random.new(each(0..20))
+  sizes = cut((400, 200, 220), 3, edit rng)
+  items = List.filled_by(sizes.size, at => item("box {at}", sizes[at]))
+  expect best_plan(job_of((400, 200, 220), items), 300_000_000).is_complete()
 }

@@ -15,8 +15,8 @@ pub type Objection = unsteady | would_crush | blocked
 pub type Access = clear_lanes | may_reach_over
 
 // Pieces are loaded from the last stop to the first, from the cab to the door, and from the floor
-// up.
-data Turn is Ordered { stop_rank: Int, depth: Int, height: Int, across: Int }
+// up. No two pieces have the same turn, since it includes a corner.
+data Turn is Ordered { stop_rank: Int, depth: Int, height: Int, along: Int, across: Int }
 
 type Piece {
   item: Size,
@@ -85,6 +85,7 @@ pub fn Stack.fit(self, items: [Item], item: Size, orientation: Orientation, bloc
       stop_rank: -items[item].stop,
       depth,
       height: block.z.start,
+      along: block.x.start,
       across: block.y.start,
     },
     pressure_limit: items[item].pressure_limit,

@@ -23,6 +23,16 @@ test "a piece that overhangs toward the cab is loaded after its support" {
     == ["base", "top"]
 }
 
+test "of two pieces that wait for the same support, the deeper is loaded first" {
+  expect loading_order([
+    put(item("near leg", (50, 100, 100)), 0, 0, 0),
+    put(item("far leg", (50, 100, 100)), 50, 0, 0),
+    put(item("board"), 0, 0, 100),
+    put(item("outer", (50, 100, 100)), 50, 0, 200),
+    put(item("inner", (50, 100, 100)), 0, 0, 200),
+  ]) == ["near leg", "far leg", "board", "inner", "outer"]
+}
+
 test "a piece can't block an earlier stop, or be blocked by a later one" {
   first = put(item("first"), 0, 0, 0)
   last = put(item("last", stop: 1), 100, 0, 0)
