@@ -8,6 +8,7 @@ import ./job_file
 import ./report
 import ./search
 
+// The search does about this much work in a second.
 const work_per_effort = 100_000_000
 
 type Effort = Int where 0 <= it <= 1_000_000
@@ -21,7 +22,7 @@ const exit_output_lost = 3
 // Exits with 0 for a complete plan, 1 for a partial one, and 2 if the file can't be used.
 data Options {
   file: cli.FileOrDash,  // the truck, stops and items as JSON, or - for standard input
-  effort: Effort = 3,    // how hard to search before settling for a partial plan, in rough seconds
+  effort: Effort = 10,   // how hard to search before settling for a partial plan, in rough seconds
 }
 
 Options is cli.Cli { file as "FILE" }

@@ -28,7 +28,7 @@ fn verdict(plan: Plan) -> Text {
   }
 
   missing = plan.left_out.sum(left => Int(left.count))
-  "PARTIAL PLAN: {pieces(plan.load.size)} loaded, {missing} NOT LOADED.\n"
+  "PARTIAL PLAN: {pieces(plan.load.size)} loaded, {missing.with_commas()} NOT LOADED.\n"
 }
 
 fn totals(plan: Plan) -> Text {

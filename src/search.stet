@@ -33,7 +33,7 @@ pub fn best_plan(take job: Job, work_limit: Int) -> Plan {
 
 fn improve(cargo: Cargo, access: Access, take steps: List<Step>, work_limit: Int) -> Attempt {
   first = attempt(cargo, access, steps)
-  var search = Search { access, work_left: work_limit - first.packing.work, best: first }
+  var search = Search { access, work_left: work_limit - first.work(cargo), best: first }
   for rule in RuleOfThumb.all {
     if not search.is_over() { search.consider(cargo, recipe.by_rule(cargo, rule)) }
   }
@@ -50,8 +50,13 @@ fn Search.is_over(self) -> Bool { @best.missed.is_empty() or @work_left <= 0 }
 
 fn Search.consider(edit self, cargo: Cargo, take steps: List<Step>) {
   candidate = attempt(cargo, @access, steps)
-  @work_left -= max(candidate.packing.work, least_work)
+  @work_left -= candidate.work(cargo)
   if candidate.score() >= @best.score() { @best = candidate }
+}
+
+// Even a step that's skipped takes time to copy and to change.
+fn Attempt.work(self, cargo: Cargo) -> Int {
+  max(@packing.work + 10 * @steps.size + cargo.job.items.size, least_work)
 }
 
 // Volume comes first, since a few cartons are easier to send another way than a sofa is.
