@@ -20,3 +20,13 @@
    anything out says so.
 
 ## Other rules
+- The same file and effort always give the same plan.
+- Of two partial plans that load the same volume, the one with more pieces wins. No stop has priority.
+- A pressure limit applies to whichever face is up.
+- A limit may be reached exactly. A support's share of a weight is rounded up to a whole gram.
+- Pieces are set square to the walls, with no clearance added, and never at an angle.
+- Two tops only share a piece if they're at exactly the same height.
+- Names are compared without regard to case or outer spaces. A stop can't be listed twice, and nor can
+  an item's name for one stop.
+- A number with too many decimal places is refused, and never rounded.
+- A stop may have no items, and a file with no items has a complete, empty plan.
