@@ -54,7 +54,7 @@ It's JSON, as in [examples/small.json](examples/small.json). An unknown field is
 | `name`, `stop` | What it is, and where it's going |
 | `length_cm`, `width_cm`, `height_cm` | Its size when upright, from 0.1 to 5,000, to one decimal place |
 | `weight_kg` | Up to 1,000,000, to three decimal places |
-| `max_pressure_kg_m2` | The most that its top can bear, in kg per square meter (1 kPa is about 102). 0 keeps its top bare. Up to 100,000,000, to one decimal place |
+| `max_pressure_kg_m2` | The most that its top can bear, in kg per square meter (1 kPa is about 102). 0 keeps all weight off it. Up to 100,000,000, to one decimal place |
 | `orientations` | Any of `upright` (its height is up), `on_side` (its width is up) and `on_end` (its length is up). The default is `["upright"]`. In each, it may face along the truck or across it |
 | `count` | How many there are, up to 10,000. The default is 1. The plan calls each one a piece |
 

@@ -76,9 +76,7 @@ fn area_under(upper: Placement, earlier: [Placement]) -> Int {
   claim result == earlier.sum(lower => contact(lower, upper))
 
   var total = 0
-  for at, lower in earlier {
-    invariant total == earlier[..at].sum(done => contact(done, upper))
-
+  for lower in earlier {
     part = upper.block.area_on(lower.block)
     prove part == contact(lower, upper)
     total += part
@@ -92,7 +90,7 @@ pub fn is_bearable(load: [Placement]) -> Bool {
 
   var weights = load.map(piece => Int(piece.item.weight))
   for upper in reverse 0..load.size {
-    invariant weights.size == load.size
+    // The pieces that are done have passed their weight down, and crushed nothing.
     invariant every at in 0..upper { weights[at] == pressing_weight(load, at, upper) }
     invariant every at in upper..load.size { is_borne(load, at) }
 
@@ -101,17 +99,13 @@ pub fn is_bearable(load: [Placement]) -> Bool {
     weight = weights[upper]
     prove weight == pressing_weight(load, upper, upper + 1)
     for lower in 0..upper {
-      invariant weights.size == load.size
       invariant every at in 0..lower { weights[at] == pressing_weight(load, at, upper) }
       invariant every at in lower..upper { weights[at] == pressing_weight(load, at, upper + 1) }
       invariant every at in 0..lower { holds_up(load, at, upper) }
 
       part = block.area_on(load[lower].block)
       prove part == contact(load[lower], load[upper])
-      prove pressing_weight(load, lower, upper)
-        == pressing_weight(load, lower, upper + 1) + exact_share(weight, part, area)
       if part == 0 { continue }
-      prove holds_up(load, lower, upper) == can_bear(load[lower].item.pressure_limit, weight, area)
       if not can_bear(load[lower].item.pressure_limit, weight, area) {
         prove not is_borne(load, upper)
         return false
@@ -154,7 +148,6 @@ pub proof fn weight_reaches_the_bottom(load: [Placement], bottom: Size, middle: 
     <= load[bottom].item.pressure_limit * resting_area(load, middle)
 
   carries_all_of(load, middle, middle + 1, top)
-  prove holds_up(load, bottom, middle)
 }
 
 proof fn carries_all_of(load: [Placement], lower: Int, first: Int, upper: Int) {
