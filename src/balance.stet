@@ -7,16 +7,84 @@
 //
 // Every force on a block then falls between its four supported corners, so nothing tips, however
 // heavy the blocks are and whichever have been taken off.
-import ./geometry { Block, Span }
+part proofs/balance
+
+import ./geometry { Block, Span, contact_area, supports_come_first }
 import ./job { Dimensions }
 
 pub data Rectangle { x: Span, y: Span }
 
-pub data Standing { block: Block, footing: Rectangle }
+pub type Standing { pub readonly block: Block, pub readonly footing: Rectangle }
+  claim @block.x.contains(@footing.x) and @block.y.contains(@footing.y)
+
+// The blocks can be given footings with which all of them stand firm.
+pub spec fn is_balanced(blocks: [Block]) -> Bool {
+  opaque
+
+  any stack: List<Standing> { blocks_of(stack) == blocks and all_stand_firm(stack) }
+}
+
+pub spec fn blocks_of(stack: [Standing]) -> [Block] { stack.map(standing => standing.block) }
+
+pub spec fn all_stand_firm(stack: [Standing]) -> Bool {
+  every standing in stack { stands_firm(standing.block, standing.footing, stack) }
+}
+
+// The rule above, for one block. Any of `others` that it doesn't rest on make no difference. A
+// rectangle is the smallest around the supports if it holds them all, and has one in each corner.
+pub spec fn stands_firm(block: Block, footing: Rectangle, others: [Standing]) -> Bool {
+  if block.z.start == 0 { return footing.x == block.x and footing.y == block.y }
+
+  supported_area(block, others) * 4 >= block.x.size() * block.y.size() * 3
+    and (every lower in others {
+      if block.rests_on(lower.block) {
+        holds_contact(footing, lower.block, block)
+          and holds_contact(lower.footing, lower.block, block)
+      }
+    })
+    and is_supported_at(block, footing.x.start, footing.y.start, others)
+    and is_supported_at(block, footing.x.start, footing.y.end - 1, others)
+    and is_supported_at(block, footing.x.end - 1, footing.y.start, others)
+    and is_supported_at(block, footing.x.end - 1, footing.y.end - 1, others)
+}
+
+pub spec fn supported_area(block: Block, others: [Standing]) -> Int {
+  others.sum(lower => contact_area(lower.block, block))
+}
+
+// Whether the two blocks only touch inside the rectangle.
+spec fn holds_contact(rectangle: Rectangle, lower: Block, upper: Block) -> Bool {
+  rectangle.x.start <= max(lower.x.start, upper.x.start)
+    and rectangle.y.start <= max(lower.y.start, upper.y.start)
+    and min(lower.x.end, upper.x.end) <= rectangle.x.end
+    and min(lower.y.end, upper.y.end) <= rectangle.y.end
+}
+
+spec fn is_supported_at(block: Block, x: Int, y: Int, others: [Standing]) -> Bool {
+  any lower in others { touch_at(lower.block, block, x, y) }
+}
+
+// Whether the top of one block touches the base of the other, in this square millimeter.
+pub spec fn touch_at(lower: Block, upper: Block, x: Int, y: Int) -> Bool {
+  lower.z.end == upper.z.start
+    and max(lower.x.start, upper.x.start) <= x < min(lower.x.end, upper.x.end)
+    and max(lower.y.start, upper.y.start) <= y < min(lower.y.end, upper.y.end)
+}
 
 // Stands a block on the floor, or on `supports`, which have to be all that it rests on. Returns
 // none if it wouldn't be firm.
 pub fn stand(block: Block, supports: [Standing]) -> Standing? {
+  proved require every support in supports { block.rests_on(support.block) }
+  claim if result is some(standing) {
+    standing.block == block and stands_firm(block, standing.footing, supports)
+  }
+
+  claim every footing: Rectangle {
+    if stands_firm(block, footing, supports) {
+      result is some(standing) and standing.footing == footing
+    }
+  }
+
   if block.z.start == 0 {
     return Standing { block, footing: Rectangle { x: block.x, y: block.y } }
   }
@@ -26,7 +94,19 @@ pub fn stand(block: Block, supports: [Standing]) -> Standing? {
   }
 
   var footing = contact(block, supports[0])
-  for support in supports {
+  for at, support in supports {
+    invariant block.x.contains(footing.x) and block.y.contains(footing.y)
+    invariant every lower in supports[..at] {
+      holds_contact(footing, lower.block, block)
+        and holds_contact(lower.footing, lower.block, block)
+    }
+
+    invariant every firm: Rectangle {
+      if stands_firm(block, firm, supports) {
+        firm.x.contains(footing.x) and firm.y.contains(footing.y)
+      }
+    }
+
     patch = contact(block, support)
     if not (support.footing.x.contains(patch.x) and support.footing.y.contains(patch.y)) {
       return none
@@ -50,9 +130,33 @@ pub fn is_enough_support(area: Int, extent: Dimensions) -> Bool {
 
 // The blocks are in loading order, and each has to stand on earlier ones.
 pub fn is_steady(blocks: [Block]) -> Bool {
+  proved require supports_come_first(blocks)
+  claim result == is_balanced(blocks)
+
   var stack = List<Standing>()
-  for block in blocks {
-    standing = stand(block, stack.filter(lower => block.rests_on(lower.block))) else return false
+  for at, block in blocks {
+    invariant blocks_of(stack) == blocks[..at] and all_stand_firm(stack)
+    invariant every firm: List<Standing> {
+      if blocks_of(firm) == blocks and all_stand_firm(firm) { stack == firm[..at] }
+    }
+
+    supports = stack.filter(lower => block.rests_on(lower.block))
+    prove every footing: Rectangle {
+      stands_firm(block, footing, supports) == stands_firm(block, footing, stack)
+    } by {
+      only_supports_matter(block, footing, stack)
+    }
+
+    prove every firm: List<Standing> {
+      if blocks_of(firm) == blocks and all_stand_firm(firm) {
+        stands_firm(block, firm[at].footing, supports)
+      }
+    } by {
+      later_blocks_make_no_difference(firm, at, at)
+    }
+
+    standing = stand(block, supports) else return false
+    proof one_more_stands_firm(stack, standing)
     stack.push(standing)
   }
 

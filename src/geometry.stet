@@ -67,8 +67,27 @@ pub fn Block.rests_on(self, lower: Block) -> Bool {
   @z.start == lower.z.end and @x.overlaps(lower.x) and @y.overlaps(lower.y)
 }
 
+// The area in which the top of one block touches the base of another.
+pub spec fn contact_area(lower: Block, upper: Block) -> Int {
+  claim result >= 0
+  claim (result > 0) == upper.rests_on(lower)
+
+  along = min(lower.x.end, upper.x.end) - max(lower.x.start, upper.x.start)
+  across = min(lower.y.end, upper.y.end) - max(lower.y.start, upper.y.start)
+  if lower.z.end == upper.z.start and along > 0 and across > 0 { along * across } else { 0 }
+}
+
+// No block rests on one that's later in the list.
+pub spec fn supports_come_first(blocks: [Block]) -> Bool {
+  every later in 0..blocks.size {
+    every earlier in 0..later { not blocks[earlier].rests_on(blocks[later]) }
+  }
+}
+
 // The area in which this block rests directly on the other.
 pub fn Block.area_on(self, lower: Block) -> Area {
+  claim result == contact_area(lower, self)
+
   if @z.start != lower.z.end { return 0 }
   @x.shared_size(lower.x) * @y.shared_size(lower.y)
 }

@@ -3,7 +3,7 @@
 import ./balance
 import ./geometry { Block, extents }
 import ./job { Count, Item, Job, Orientation, Truck }
-import ./placement { Placement }
+import ./placement { Placement, blocks_in }
 import ./pressure
 
 // The first three hold for any plan. The rest are about this plan's load: the last three name the
@@ -32,6 +32,7 @@ pub type Plan {
     is_inside(piece.block, @job.truck) and is_placed_as_allowed(piece)
   }
   claim unloads_freely(@load)
+  claim balance.is_balanced(blocks_in(@load))
   claim pressure.crushes_nothing(@load)
 
 pub type BrokenRule =

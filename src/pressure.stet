@@ -4,19 +4,12 @@
 // in which it touches the pieces below. So each of those takes a share by area, and all of them
 // feel the same pressure. A load is in loading order, so a piece comes after those that it rests
 // on.
+import ./geometry { contact_area }
 import ./job { Pressure }
 import ./placement { Placement }
 
 spec fn contact(lower: Placement, upper: Placement) -> Int {
-  claim result >= 0
-
-  along = min(lower.block.x.end, upper.block.x.end) - max(lower.block.x.start, upper.block.x.start)
-  across = min(lower.block.y.end, upper.block.y.end) - max(lower.block.y.start, upper.block.y.start)
-  if lower.block.z.end == upper.block.z.start and along > 0 and across > 0 {
-    along * across
-  } else {
-    0
-  }
+  contact_area(lower.block, upper.block)
 }
 
 pub spec fn resting_area(load: [Placement], at: Int) -> Int {
