@@ -9,7 +9,7 @@
 // heavy the blocks are and whichever have been taken off.
 part proofs/balance
 
-import ./geometry { Block, Span, contact_area, supports_come_first }
+import ./geometry { Block, Span, are_apart, contact_area, supports_come_first }
 import ./job { Dimensions }
 
 pub data Rectangle { x: Span, y: Span }
@@ -65,10 +65,32 @@ spec fn is_supported_at(block: Block, x: Int, y: Int, others: [Standing]) -> Boo
 }
 
 // Whether the top of one block touches the base of the other, in this square millimeter.
-pub spec fn touch_at(lower: Block, upper: Block, x: Int, y: Int) -> Bool {
+spec fn touch_at(lower: Block, upper: Block, x: Int, y: Int) -> Bool {
   lower.z.end == upper.z.start
     and max(lower.x.start, upper.x.start) <= x < min(lower.x.end, upper.x.end)
     and max(lower.y.start, upper.y.start) <= y < min(lower.y.end, upper.y.end)
+}
+
+// What the rule is for. There are four points at which the block is held up, and every force that
+// bears down on it falls between them: its own weight, and that of each block on top.
+pub spec fn cannot_tip(block: Block, blocks: [Block]) -> Bool {
+  any held: Rectangle { holds_every_force(held, block, blocks) }
+}
+
+spec fn holds_every_force(held: Rectangle, block: Block, blocks: [Block]) -> Bool {
+  (any lower in blocks { touch_at(lower, block, held.x.start, held.y.start) })
+    and (any lower in blocks { touch_at(lower, block, held.x.start, held.y.end - 1) })
+    and (any lower in blocks { touch_at(lower, block, held.x.end - 1, held.y.start) })
+    and (any lower in blocks { touch_at(lower, block, held.x.end - 1, held.y.end - 1) })
+    and holds_middle(held, block)
+    and every upper in blocks {
+      contact_area(block, upper) == 0 or holds_contact(held, block, upper)
+    }
+}
+
+spec fn holds_middle(rectangle: Rectangle, block: Block) -> Bool {
+  rectangle.x.start * 2 < block.x.start + block.x.end < rectangle.x.end * 2
+    and rectangle.y.start * 2 < block.y.start + block.y.end < rectangle.y.end * 2
 }
 
 // Stands a block on the floor, or on `supports`, which have to be all that it rests on. Returns

@@ -84,6 +84,12 @@ pub spec fn supports_come_first(blocks: [Block]) -> Bool {
   }
 }
 
+pub spec fn are_apart(blocks: [Block]) -> Bool {
+  every later in 0..blocks.size {
+    every earlier in 0..later { not blocks[earlier].overlaps(blocks[later]) }
+  }
+}
+
 // The area in which this block rests directly on the other.
 pub fn Block.area_on(self, lower: Block) -> Area {
   claim result == contact_area(lower, self)

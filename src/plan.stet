@@ -1,7 +1,7 @@
 // A loading plan that's known to be safe. The search only proposes a load, and `Plan.checked` is
 // the only way to turn one into a Plan.
 import ./balance
-import ./geometry { Block, extents }
+import ./geometry { Block, contact_area, extents }
 import ./job { Count, Item, Job, Orientation, Truck }
 import ./placement { Placement, blocks_in }
 import ./pressure
@@ -182,4 +182,26 @@ pub proof fn the_most_fragile_stay_bare(plan: Plan, fragile: Size, other: Size) 
   require fragile < plan.load.size, other < plan.load.size
   require plan.load[fragile].item.pressure_limit == 0, plan.load[other].item.weight > 0
   claim not plan.load[other].block.rests_on(plan.load[fragile].block)
+}
+
+// However many pieces are aboard, each is on the floor or has others under three quarters of its
+// base.
+pub proof fn nothing_ever_floats(plan: Plan, aboard: Size, at: Size) {
+  require at < aboard <= plan.load.size, plan.load[at].block.z.start > 0
+
+  spec block = plan.load[at].block
+  claim plan.load[..aboard].sum(lower => contact_area(lower.block, block)) * 4
+    >= (block.x.end - block.x.start) * (block.y.end - block.y.start) * 3
+
+  balance.unloading_keeps_balance(blocks_in(plan.load), aboard)
+  balance.balanced_blocks_are_held_up(blocks_in(plan.load)[..aboard], at)
+}
+
+// However many pieces are aboard, none can tip, whatever the pieces weigh.
+pub proof fn nothing_ever_tips(plan: Plan, aboard: Size, at: Size) {
+  require at < aboard <= plan.load.size, plan.load[at].block.z.start > 0
+  claim balance.cannot_tip(plan.load[at].block, blocks_in(plan.load)[..aboard])
+
+  balance.unloading_keeps_balance(blocks_in(plan.load), aboard)
+  balance.balanced_blocks_cannot_tip(blocks_in(plan.load)[..aboard], at)
 }

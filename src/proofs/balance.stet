@@ -55,3 +55,101 @@ pub proof fn one_more_stands_firm(stack: [Standing], added: Standing) {
     same_supports_are_as_firm(each.block, each.footing, stack, stack + [added])
   }
 }
+
+pub proof fn unloading_keeps_balance(blocks: [Block], aboard: Size) {
+  require aboard <= blocks.size, is_balanced(blocks), supports_come_first(blocks)
+  claim is_balanced(blocks[..aboard])
+
+  prove every stack: List<Standing> {
+    if blocks_of(stack) == blocks and all_stand_firm(stack) { is_balanced(blocks[..aboard]) }
+  } by {
+    prove every at in 0..aboard {
+      stands_firm(stack[at].block, stack[at].footing, stack[..aboard])
+    } by {
+      later_blocks_make_no_difference(stack, at, aboard)
+    }
+
+    firm_blocks_are_balanced(stack[..aboard])
+  }
+}
+
+pub proof fn firm_blocks_are_balanced(stack: [Standing]) {
+  require all_stand_firm(stack), stack.size <= 1 << 48
+  claim is_balanced(blocks_of(stack))
+}
+
+pub proof fn balanced_blocks_are_held_up(blocks: [Block], at: Size) {
+  require at < blocks.size, is_balanced(blocks), blocks[at].z.start > 0
+  claim blocks.sum(lower => contact_area(lower, blocks[at])) * 4
+    >= blocks[at].x.size() * blocks[at].y.size() * 3
+}
+
+pub proof fn balanced_blocks_cannot_tip(blocks: [Block], at: Size) {
+  require at < blocks.size, is_balanced(blocks), are_apart(blocks), blocks[at].z.start > 0
+  claim cannot_tip(blocks[at], blocks)
+
+  prove every stack: List<Standing> {
+    if blocks_of(stack) == blocks and all_stand_firm(stack) { cannot_tip(blocks[at], blocks) }
+  } by {
+    the_middle_is_over_the_footing(stack, at)
+    prove holds_every_force(stack[at].footing, blocks[at], blocks)
+  }
+}
+
+proof fn the_middle_is_over_the_footing(stack: [Standing], at: Size) {
+  require at < stack.size, all_stand_firm(stack), are_apart(blocks_of(stack))
+  require stack[at].block.z.start > 0
+  claim holds_middle(stack[at].footing, stack[at].block)
+
+  (block, footing) = (stack[at].block, stack[at].footing)
+  patch = Block { x: footing.x, y: footing.y, z: block.z }
+  prove stands_firm(block, footing, stack)
+  prove every lower in stack {
+    contact_area(lower.block, block) == contact_area(lower.block, patch)
+  }
+
+  supports_cover_no_more_than_the_base(blocks_of(stack), patch)
+  prove footing.x.size() * footing.y.size() * 4 >= block.x.size() * block.y.size() * 3
+  prove footing.x.size() * 4 >= block.x.size() * 3
+  prove footing.y.size() * 4 >= block.y.size() * 3
+}
+
+// Cuts the base down to square millimeters, each of which can only have one block under it.
+proof fn supports_cover_no_more_than_the_base(blocks: [Block], upper: Block) {
+  require are_apart(blocks)
+  decreases upper.x.size() + upper.y.size()
+  claim blocks.sum(lower => contact_area(lower, upper)) <= upper.x.size() * upper.y.size()
+
+  if upper.x.size() > 1 {
+    near = Block { ..upper, x: Span { start: upper.x.start, end: upper.x.start + 1 } }
+    far = Block { ..upper, x: Span { start: upper.x.start + 1, end: upper.x.end } }
+    supports_cover_no_more_than_the_base(blocks, near)
+    supports_cover_no_more_than_the_base(blocks, far)
+    prove every lower in blocks {
+      contact_area(lower, upper) == contact_area(lower, near) + contact_area(lower, far)
+    }
+  } else if upper.y.size() > 1 {
+    left = Block { ..upper, y: Span { start: upper.y.start, end: upper.y.start + 1 } }
+    right = Block { ..upper, y: Span { start: upper.y.start + 1, end: upper.y.end } }
+    supports_cover_no_more_than_the_base(blocks, left)
+    supports_cover_no_more_than_the_base(blocks, right)
+    prove every lower in blocks {
+      contact_area(lower, upper) == contact_area(lower, left) + contact_area(lower, right)
+    }
+  } else {
+    a_speck_has_one_support(blocks, upper)
+  }
+}
+
+proof fn a_speck_has_one_support(blocks: [Block], speck: Block) {
+  require are_apart(blocks), speck.x.size() == 1, speck.y.size() == 1
+  claim blocks.sum(lower => contact_area(lower, speck)) <= 1
+
+  if blocks.last() is some(last) {
+    rest = blocks[..blocks.size - 1]
+    a_speck_has_one_support(rest, speck)
+    prove if speck.rests_on(last) {
+      every lower in rest { contact_area(lower, speck) == 0 }
+    }
+  }
+}
