@@ -205,3 +205,18 @@ pub proof fn nothing_ever_tips(plan: Plan, aboard: Size, at: Size) {
   balance.unloading_keeps_balance(blocks_in(plan.load), aboard)
   balance.balanced_blocks_cannot_tip(blocks_in(plan.load)[..aboard], at)
 }
+
+// All the weight that's aboard is passed down to the floor, so none escapes the test for crushing.
+pub proof fn all_weight_reaches_the_floor(plan: Plan, aboard: Size) {
+  require aboard <= plan.load.size
+  claim pressure.weight_on_floor(plan.load[..aboard], aboard)
+    >= plan.load[..aboard].sum(piece => piece.item.weight)
+
+  prove every at in 0..aboard {
+    if plan.load[at].block.z.start > 0 { pressure.resting_area(plan.load[..aboard], at) > 0 }
+  } by {
+    nothing_ever_floats(plan, at + 1, at)
+  }
+
+  pressure.no_weight_is_lost(plan.load[..aboard])
+}

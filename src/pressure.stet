@@ -55,6 +55,14 @@ pub spec fn crushes_nothing(load: [Placement]) -> Bool {
   every upper in 0..load.size { is_borne(load, upper) }
 }
 
+// What the first `count` pieces put on the truck's floor, once all the weight has been passed down.
+pub spec fn weight_on_floor(load: [Placement], count: Int) -> Int {
+  require 0 <= count <= load.size
+
+  range_list(0, count)
+    .sum(at => if load[at].block.z.start == 0 { pressing_weight(load, at, at + 1) } else { 0 })
+}
+
 // The grams that a support takes, if it's under `part` of the `whole` area that a weight rests on.
 pub fn share(weight: Int, part: Int, whole: Int) -> Int {
   require weight >= 0, 0 < part <= whole
@@ -150,4 +158,43 @@ proof fn carries_all_of(load: [Placement], lower: Int, first: Int, upper: Int) {
   claim pressing_weight(load, lower, first) >= load[lower].item.weight + load[upper].item.weight
 
   if first < upper { carries_all_of(load, lower, first + 1, upper) }
+}
+
+// If nothing is in midair, then sharing weight out loses none of it.
+pub proof fn no_weight_is_lost(load: [Placement]) {
+  require every at in 0..load.size { load[at].block.z.start == 0 or resting_area(load, at) > 0 }
+  claim weight_on_floor(load, load.size) >= load.sum(piece => piece.item.weight)
+
+  if load.size > 0 { first_pieces_reach_the_floor(load, load.size) }
+}
+
+// The pieces before `first` put their own weight on the floor, and all that the rest pass to them.
+proof fn first_pieces_reach_the_floor(load: [Placement], first: Int) {
+  require 0 <= first <= load.size
+  require every at in 0..load.size { load[at].block.z.start == 0 or resting_area(load, at) > 0 }
+  decreases first
+  claim weight_on_floor(load, first)
+    >= range_list(0, first).sum(at => pressing_weight(load, at, first))
+
+  if first > 0 {
+    upper = first - 1
+    first_pieces_reach_the_floor(load, upper)
+    weight = pressing_weight(load, upper, first)
+    area = resting_area(load, upper)
+    prove range_list(0, upper).sum(at => pressing_weight(load, at, upper))
+      == range_list(0, upper).sum(at => pressing_weight(load, at, first))
+        + load[..upper].sum(lower => exact_share(weight, contact(lower, load[upper]), area))
+    if area > 0 { shares_add_up(load[..upper], load[upper], weight, area) }
+  }
+}
+
+proof fn shares_add_up(supports: [Placement], upper: Placement, weight: Int, area: Int) {
+  require weight >= 0, area > 0
+  claim supports.sum(lower => exact_share(weight, contact(lower, upper), area)) * area
+    >= weight * supports.sum(lower => contact(lower, upper))
+
+  if supports.last() is some(last) {
+    shares_add_up(supports[..supports.size - 1], upper, weight, area)
+    prove exact_share(weight, contact(last, upper), area) * area >= weight * contact(last, upper)
+  }
 }
