@@ -19,8 +19,19 @@ pub data Request { items: [Item], item: Size, choices: [Pose], aim: Aim, horizon
 // The best spot so far, and the objection at the spot where the piece otherwise got furthest.
 pub type Hunt { best: Fit? = none, objection: Objection? = none, pub readonly work: Int = 0 }
 
+// Whether the best spot, if there is one, is what was asked for and is safe on this stack.
+pub spec fn Hunt.answers(self, stack: Stack, request: Request) -> Bool {
+  if @best is some(fit) { is_answer(fit, stack, request) } else { true }
+}
+
+pub spec fn is_answer(fit: Fit, stack: Stack, request: Request) -> Bool {
+  stack.accepts(fit) and fit.is_from(request.items)
+}
+
 // `gaps` has to be in order from the cab.
 pub fn Hunt.run(stack: Stack, gaps: [Block], request: Request) -> Hunt {
+  claim result.answers(stack, request)
+
   var hunt = Hunt { work: gaps.size }
   for gap in gaps {
     if not hunt.could_improve(request.aim, gap) { continue }
@@ -46,6 +57,8 @@ pub fn Hunt.reason(self) -> Reason {
 
 // Tries each pose on the truck's floor, or on each top that's under the gap.
 fn Hunt.try_gap(edit self, stack: Stack, request: Request, gap: Block) {
+  claim if (old self).answers(stack, request) { @answers(stack, request) }
+
   if gap.z.start == 0 {
     for pose in request.choices {
       if gap.can_hold(pose.extent) {
@@ -82,6 +95,8 @@ fn Hunt.try_corners(
   pose: Pose,
   base: Rectangle,
 ) {
+  claim if (old self).answers(stack, request) { @answers(stack, request) }
+
   (near, far) = flush_starts(pose.extent.length, base.x, gap.x)
   (left, right) = flush_starts(pose.extent.width, base.y, gap.y)
   corners = [(near, left), (near, right), (far, left), (far, right)]

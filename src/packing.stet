@@ -28,6 +28,7 @@ pub fn Cargo.new(take job: Job) -> Cargo {
 }
 
 pub type Packing {
+  pub readonly job: ProofOnly<Job>,
   stack: Stack,
   free: FreeSpace,
   waiting: List<Int>,      // how many pieces of each item aren't aboard
@@ -36,9 +37,11 @@ pub type Packing {
   pub readonly volume: Int = 0,
   pub readonly work: Int = 0,  // a rough measure of the time spent
 }
+  claim @stack.is_from(@job.items)
 
 pub fn Packing.new(cargo: Cargo, access: Access) -> Packing {
   Packing {
+    job: proof_only(cargo.job),
     stack: Stack.new(access),
     free: FreeSpace.new(cargo.job.truck.space, cargo.smallest),
     waiting: cargo.job.items.map(item => Int(item.count)),
@@ -54,6 +57,8 @@ pub fn Packing.add(
   choices: [Pose],
   aim: Aim = :walls,
 ) -> Bool {
+  proved require identical(@job, cargo.job)
+
   horizon = if @depths.size > working_pieces { @depths[@depths.size - working_pieces] } else { 0 }
   @add_beyond(horizon, cargo, item, choices, aim) is none
 }
@@ -67,6 +72,8 @@ fn Packing.add_beyond(
   choices: [Pose],
   aim: Aim,
 ) -> Reason? {
+  proved require identical(@job, cargo.job)
+
   @work += 1
   weight = cargo.job.items[item].weight
   if @weight + weight > cargo.job.truck.weight_limit { return :over_weight_limit }
@@ -87,6 +94,8 @@ fn Packing.add_beyond(
 
 // Adds whatever else will go in, so that each reason for leaving a piece is true of the final load.
 pub fn Packing.finish(take self, cargo: Cargo) -> Plan {
+  proved require identical(@job, cargo.job)
+
   @stack.access = :may_reach_over
   loop {
     size = @stack.size()
@@ -105,6 +114,8 @@ pub fn Packing.finish(take self, cargo: Cargo) -> Plan {
 
 // Tries all the waiting pieces everywhere, and returns those that still don't go in.
 fn Packing.top_up(edit self, cargo: Cargo) -> List<LeftOut> {
+  proved require identical(@job, cargo.job)
+
   var left_out = List<LeftOut>()
 
   // A file may list thousands of cartons that differ only in name.
@@ -124,6 +135,8 @@ fn Packing.top_up(edit self, cargo: Cargo) -> List<LeftOut> {
 }
 
 fn Packing.add_all(edit self, cargo: Cargo, item: Size) -> Reason? {
+  proved require identical(@job, cargo.job)
+
   choices = cargo.poses[item]
   while @waiting[item] > 0 {
     if @add(cargo, item, choices) { continue }

@@ -3,7 +3,7 @@
 import ./balance
 import ./geometry { Block, contact_area, extents }
 import ./job { Count, Item, Job, Orientation, Truck }
-import ./placement { Placement, blocks_in }
+import ./placement { Placement, blocks_in, unloads_freely }
 import ./pressure
 
 // The first three hold for any plan. The rest are about this plan's load: the last three name the
@@ -74,16 +74,6 @@ spec fn is_placed_as_allowed(piece: Placement) -> Bool {
   piece.item.orientations.has(piece.orientation)
     and piece.block.z.end - piece.block.z.start == up
     and ((along == first and across == second) or (along == second and across == first))
-}
-
-// The last stop is loaded first, and no piece is in the way of one that's loaded after it.
-spec fn unloads_freely(load: [Placement]) -> Bool {
-  every later in 0..load.size {
-    every earlier in 0..later {
-      load[earlier].item.stop >= load[later].item.stop
-        and not load[earlier].block.is_in_way_of(load[later].block)
-    }
-  }
 }
 
 pub fn Plan.checked(

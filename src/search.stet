@@ -87,6 +87,8 @@ fn attempt(cargo: Cargo, access: Access, take steps: List<Step>) -> Attempt {
 
 // Returns whether the piece went in.
 fn follow(edit packing: Packing, cargo: Cargo, step: Step) -> Bool {
+  proved require identical(packing.job, cargo.job)
+
   choices = cargo.poses[step.item]
   if step.pose is some(pose) and packing.add(cargo, step.item, choices[pose..=pose], step.aim) {
     return true

@@ -2,10 +2,12 @@
 //
 // Pieces needn't be added in loading order. Each gets a turn from its stop and its position, so a
 // small piece can still fill a hole that's deep in the load.
+part proofs/stack
+
 import ./balance { Standing }
 import ./geometry { Block }
 import ./job { Item, Orientation, Pressure }
-import ./placement { Placement }
+import ./placement { Placement, unloads_freely }
 import ./pressure
 
 // Why a piece can't go in an empty spot, in the order in which they're tested.
@@ -20,6 +22,7 @@ data Turn is Ordered { stop_rank: Int, depth: Int, height: Int, along: Int, acro
 
 type Piece {
   item: Size,
+  kind: ProofOnly<Item>,  // the item that `item` stood for
   orientation: Orientation,
   standing: Standing,
   turn: Turn,
@@ -28,6 +31,8 @@ type Piece {
   resting_area: Int,
   pressing_weight: Int,
 }
+  claim @turn.stop_rank == -@kind.stop and @turn.height == @standing.block.z.start
+  claim @turn.along == @standing.block.x.start and @turn.across == @standing.block.y.start
 
 // Weight that's newly passed down to a piece.
 data Burden { piece: Size, weight: Int }
@@ -39,6 +44,26 @@ pub type Fit { piece: Piece, burdens: List<Burden> }
 type Level { pieces: List<Size> = [], longest: Int = 0 }
 
 pub type Stack { pieces: List<Piece>, by_top: Map<Int, Level>, pub access: Access }
+  claim can_take_turns(@pieces)
+
+// The pieces, in the order in which they were added.
+pub spec fn Stack.load(self) -> [Placement] { placements(@pieces) }
+
+// Whether each piece was fitted as one of these items.
+pub spec fn Stack.is_from(self, items: [Item]) -> Bool {
+  every piece in @pieces { piece.is_from(items) }
+}
+
+pub spec fn Fit.placement(self) -> Placement { @piece.placement() }
+
+pub spec fn Fit.is_from(self, items: [Item]) -> Bool { @piece.is_from(items) }
+
+// Whether the fit was found on the stack as it is now.
+pub spec fn Stack.accepts(self, fit: Fit) -> Bool {
+  opaque
+
+  every other in @pieces { take_turns(other, fit.piece) }
+}
 
 pub fn Stack.new(access: Access) -> Stack { Stack { pieces: [], by_top: Map(), access } }
 
@@ -69,6 +94,11 @@ pub fn Stack.area_under(self, block: Block, supports: [Size]) -> Int {
 // Tries a piece of `items[item]` in an empty block.
 pub fn Stack.fit(self, items: [Item], item: Size, orientation: Orientation, block: Block) -> Fit
     fails Objection {
+  claim if succeeds { @accepts(result) and result.is_from(items) }
+  claim if succeeds {
+    result.placement() == Placement { item: items[item], orientation, block }
+  }
+
   supports = @under(block)
   standing = balance.stand(block, supports.map(piece => @pieces[piece].standing))
     else fail Objection.unsteady
@@ -77,21 +107,23 @@ pub fn Stack.fit(self, items: [Item], item: Size, orientation: Orientation, bloc
   var depth: Int = block.x.start
   for support in supports { depth = max(depth, @pieces[support].turn.depth) }
 
+  kind = items[item]
   piece = Piece {
     item,
+    kind: proof_only(kind),
     orientation,
     standing,
     turn: Turn {
-      stop_rank: -items[item].stop,
+      stop_rank: -kind.stop,
       depth,
       height: block.z.start,
       along: block.x.start,
       across: block.y.start,
     },
-    pressure_limit: items[item].pressure_limit,
+    pressure_limit: kind.pressure_limit,
     resting_area: @area_under(block, supports),
     supports,
-    pressing_weight: items[item].weight,
+    pressing_weight: kind.weight,
   }
 
   burdens = @burdens_from(piece)
@@ -133,8 +165,14 @@ fn Stack.pass_down(self, upper: Piece, before: Int, after: Int, edit pending: Li
 }
 
 fn Stack.check_access(self, piece: Piece) {
+  claim if succeeds {
+    every other in @pieces { take_turns(other, piece) }
+  }
+
   block = piece.standing.block
-  for other in reverse @pieces {
+  for at, other in reverse @pieces {
+    invariant every done in at..@pieces.size { take_turns(@pieces[done], piece) }
+
     other_block = other.standing.block
     if not block.y.overlaps(other_block.y) { continue }
 
@@ -157,6 +195,9 @@ fn Stack.blocks(self, earlier: Piece, later: Piece) -> Bool {
 pub fn Fit.block(self) -> Block { @piece.standing.block }
 
 pub fn Stack.add(edit self, take fit: Fit) {
+  proved require @accepts(fit)
+  claim @load() == (old self).load() + [(old fit).placement()]
+
   for burden in fit.burdens { @pieces[burden.piece].pressing_weight += burden.weight }
 
   block = fit.block()
@@ -168,9 +209,19 @@ pub fn Stack.add(edit self, take fit: Fit) {
 }
 
 pub fn Stack.in_loading_order(self, items: [Item]) -> List<Placement> {
-  @pieces.sorted_by(piece => piece.turn).map(piece => Placement {
+  proved require @is_from(items)
+  claim is_permutation(result, @load())
+  claim unloads_freely(result)
+
+  in_turn = @pieces.sorted_by(piece => piece.turn)
+  proof sorting_by_turn_unloads_freely(@pieces, in_turn)
+  load = in_turn.map(piece => Placement {
     item: items[piece.item],
     orientation: piece.orientation,
     block: piece.standing.block,
   })
+
+  prove every piece in in_turn { piece.is_from(items) }
+  prove identical(load[..], placements(in_turn))
+  load
 }
