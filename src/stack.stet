@@ -5,7 +5,7 @@
 part proofs/stack
 
 import ./balance { Standing }
-import ./geometry { Block }
+import ./geometry { Block, contact_area }
 import ./job { Item, Orientation, Pressure }
 import ./placement { Placement, unloads_freely }
 import ./pressure
@@ -45,6 +45,7 @@ type Level { pieces: List<Size> = [], longest: Int = 0 }
 
 pub type Stack { pieces: List<Piece>, by_top: Map<Int, Level>, pub access: Access }
   claim can_take_turns(@pieces)
+  claim is_indexed(@pieces, @by_top)
 
 // The pieces, in the order in which they were added.
 pub spec fn Stack.load(self) -> [Placement] { placements(@pieces) }
@@ -73,11 +74,17 @@ pub fn Stack.footing(self, piece: Size) -> balance.Rectangle { @pieces[piece].st
 
 // The pieces that a block would rest on.
 pub fn Stack.under(self, block: Block) -> List<Size> {
+  claim are_supports(result, block, @pieces)
+
   level = @by_top.get(block.z.start) else return []
   first =
     level.pieces.partition_point(piece => @block(piece).x.start + level.longest <= block.x.start)
   var found = List<Size>()
-  for piece in level.pieces[first..] {
+  prove every at in 0..first { not block.rests_on(@pieces[level.pieces[at]].standing.block) }
+  for at, piece in level.pieces[first..] {
+    invariant found
+      == level.pieces[..first + at].filter(each => block.rests_on(@pieces[each].standing.block))
+
     if @block(piece).x.start >= block.x.end { break }
     if block.rests_on(@block(piece)) { found.push(piece) }
   }

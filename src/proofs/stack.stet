@@ -36,3 +36,36 @@ proof fn sorting_by_turn_unloads_freely(pieces: [Piece], in_turn: [Piece]) {
   permutation_all_pairs(in_turn, pieces, (a, b) => take_turns(a, b))
   permutation_map(in_turn, pieces, piece => piece.placement())
 }
+
+// The level lists some pieces once each, in order from the cab, and none is longer than it says.
+spec fn Level.is_in_order(self, pieces: [Piece]) -> Bool {
+  (every piece in @pieces {
+    piece < pieces.size and pieces[piece].standing.block.x.size() <= @longest
+  })
+    and every later in 0..@pieces.size {
+      every earlier in 0..later {
+        @pieces[earlier] != @pieces[later]
+          and pieces[@pieces[earlier]].standing.block.x.start
+            <= pieces[@pieces[later]].standing.block.x.start
+      }
+    }
+}
+
+spec fn is_indexed(pieces: [Piece], by_top: Map<Int, Level>) -> Bool {
+  (every _, level in by_top { level.is_in_order(pieces) }) and every at in 0..pieces.size {
+    by_top.get(pieces[at].standing.block.z.end) is some(level) and level.pieces.has(at)
+  }
+}
+
+// `supports` has each piece that the block rests on, once, and no others.
+spec fn are_supports(supports: [Size], block: Block, pieces: [Piece]) -> Bool {
+  (every support in supports {
+    support < pieces.size and block.rests_on(pieces[support].standing.block)
+  })
+    and (every at in 0..pieces.size {
+      if block.rests_on(pieces[at].standing.block) { supports.has(at) }
+    })
+    and every later in 0..supports.size {
+      every earlier in 0..later { supports[earlier] != supports[later] }
+    }
+}
