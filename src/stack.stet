@@ -7,7 +7,7 @@ part proofs/stack
 import ./balance { Standing }
 import ./geometry { Block, contact_area }
 import ./job { Item, Orientation, Pressure }
-import ./placement { Placement, unloads_freely }
+import ./placement { Placement, blocks_in, unloads_freely }
 import ./pressure
 
 // Why a piece can't go in an empty spot, in the order in which they're tested.
@@ -46,6 +46,7 @@ type Level { pieces: List<Size> = [], longest: Int = 0 }
 pub type Stack { pieces: List<Piece>, by_top: Map<Int, Level>, pub access: Access }
   claim can_take_turns(@pieces)
   claim is_indexed(@pieces, @by_top)
+  claim balance.all_stand_firm(standings(@pieces))
 
 // The pieces, in the order in which they were added.
 pub spec fn Stack.load(self) -> [Placement] { placements(@pieces) }
@@ -63,7 +64,12 @@ pub spec fn Fit.is_from(self, items: [Item]) -> Bool { @piece.is_from(items) }
 pub spec fn Stack.accepts(self, fit: Fit) -> Bool {
   opaque
 
-  every other in @pieces { take_turns(other, fit.piece) }
+  has_access(fit.piece, @pieces)
+    and balance.stands_firm(
+      fit.piece.standing.block,
+      fit.piece.standing.footing,
+      standings(@pieces),
+    )
 }
 
 pub fn Stack.new(access: Access) -> Stack { Stack { pieces: [], by_top: Map(), access } }
@@ -109,6 +115,7 @@ pub fn Stack.fit(self, items: [Item], item: Size, orientation: Orientation, bloc
   supports = @under(block)
   standing = balance.stand(block, supports.map(piece => @pieces[piece].standing))
     else fail Objection.unsteady
+  proof listed_supports_are_enough(supports, standing, @pieces)
 
   // A piece can't be loaded before its supports, even if it reaches nearer to the cab than they do.
   var depth: Int = block.x.start
@@ -172,13 +179,12 @@ fn Stack.pass_down(self, upper: Piece, before: Int, after: Int, edit pending: Li
 }
 
 fn Stack.check_access(self, piece: Piece) {
-  claim if succeeds {
-    every other in @pieces { take_turns(other, piece) }
-  }
+  claim if succeeds { has_access(piece, @pieces) }
 
   block = piece.standing.block
   for at, other in reverse @pieces {
     invariant every done in at..@pieces.size { take_turns(@pieces[done], piece) }
+    invariant every done in at..@pieces.size { not @pieces[done].standing.block.rests_on(block) }
 
     other_block = other.standing.block
     if not block.y.overlaps(other_block.y) { continue }
@@ -205,7 +211,12 @@ pub fn Stack.add(edit self, take fit: Fit) {
   proved require @accepts(fit)
   claim @load() == (old self).load() + [(old fit).placement()]
 
-  for burden in fit.burdens { @pieces[burden.piece].pressing_weight += burden.weight }
+  proof balance.one_more_stands_firm(standings(@pieces), fit.piece.standing)
+  for burden in fit.burdens {
+    invariant identical(standings(@pieces), standings(old @pieces))
+
+    @pieces[burden.piece].pressing_weight += burden.weight
+  }
 
   block = fit.block()
   edit level = @by_top.get_or_insert(block.z.end, Level {})
@@ -219,9 +230,11 @@ pub fn Stack.in_loading_order(self, items: [Item]) -> List<Placement> {
   proved require @is_from(items)
   claim is_permutation(result, @load())
   claim unloads_freely(result)
+  claim balance.is_balanced(blocks_in(result))
 
   in_turn = @pieces.sorted_by(piece => piece.turn)
   proof sorting_by_turn_unloads_freely(@pieces, in_turn)
+  proof sorting_keeps_balance(@pieces, in_turn)
   load = in_turn.map(piece => Placement {
     item: items[piece.item],
     orientation: piece.orientation,

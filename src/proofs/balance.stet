@@ -56,6 +56,16 @@ pub proof fn one_more_stands_firm(stack: [Standing], added: Standing) {
   }
 }
 
+pub proof fn order_makes_no_difference(stack: [Standing], reordered: [Standing]) {
+  require all_stand_firm(stack), is_permutation(reordered, stack)
+  claim all_stand_firm(reordered)
+
+  prove every each in reordered { stands_firm(each.block, each.footing, reordered) } by {
+    permutation_sum(reordered, stack, lower => contact_area(lower.block, each.block))
+    same_supports_are_as_firm(each.block, each.footing, stack, reordered)
+  }
+}
+
 pub proof fn unloading_keeps_balance(blocks: [Block], aboard: Size) {
   require aboard <= blocks.size, is_balanced(blocks), supports_come_first(blocks)
   claim is_balanced(blocks[..aboard])

@@ -69,3 +69,70 @@ spec fn are_supports(supports: [Size], block: Block, pieces: [Piece]) -> Bool {
       every earlier in 0..later { supports[earlier] != supports[later] }
     }
 }
+
+spec fn standings(pieces: [Piece]) -> [Standing] { pieces.map(piece => piece.standing) }
+
+spec fn has_access(piece: Piece, others: [Piece]) -> Bool {
+  every other in others {
+    take_turns(other, piece) and not other.standing.block.rests_on(piece.standing.block)
+  }
+}
+
+proof fn listed_supports_have_all_the_area(supports: [Size], block: Block, pieces: [Piece]) {
+  require are_supports(supports, block, pieces)
+  claim supports.sum(support => contact_area(pieces[support].standing.block, block))
+    == pieces.sum(piece => contact_area(piece.standing.block, block))
+
+  listed_pieces_add_up(supports, block, pieces)
+}
+
+proof fn listed_pieces_add_up(listed: [Size], block: Block, pieces: [Piece]) {
+  require every at in listed { at < pieces.size }
+  require every later in 0..listed.size {
+    every earlier in 0..later { listed[earlier] != listed[later] }
+  }
+
+  claim listed.sum(at => contact_area(pieces[at].standing.block, block))
+    == range_list(0, pieces.size)
+      .sum(at => if listed.has(at) { contact_area(pieces[at].standing.block, block) } else { 0 })
+
+  if listed.last() is some(last) {
+    rest = listed[..listed.size - 1]
+    listed_pieces_add_up(rest, block, pieces)
+    sum_differs_at(
+      range_list(0, pieces.size),
+      last,
+      at => if listed.has(at) { contact_area(pieces[at].standing.block, block) } else { 0 },
+      at => if rest.has(at) { contact_area(pieces[at].standing.block, block) } else { 0 },
+    )
+  }
+}
+
+proof fn listed_supports_are_enough(supports: [Size], standing: Standing, pieces: [Piece]) {
+  require are_supports(supports, standing.block, pieces)
+  require balance.stands_firm(
+    standing.block,
+    standing.footing,
+    supports.map(at => pieces[at].standing),
+  )
+  claim balance.stands_firm(standing.block, standing.footing, standings(pieces))
+
+  listed_supports_have_all_the_area(supports, standing.block, pieces)
+  balance.same_supports_are_as_firm(
+    standing.block,
+    standing.footing,
+    supports.map(at => pieces[at].standing),
+    standings(pieces),
+  )
+}
+
+proof fn sorting_keeps_balance(pieces: [Piece], in_turn: [Piece]) {
+  require balance.all_stand_firm(standings(pieces)), is_permutation(in_turn, pieces)
+  require in_turn.size <= 1 << 48
+  claim balance.is_balanced(blocks_in(placements(in_turn)))
+
+  permutation_map(in_turn, pieces, piece => piece.standing)
+  balance.order_makes_no_difference(standings(pieces), standings(in_turn))
+  balance.firm_blocks_are_balanced(standings(in_turn))
+  prove identical(balance.blocks_of(standings(in_turn)), blocks_in(placements(in_turn)))
+}
