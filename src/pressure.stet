@@ -6,9 +6,9 @@
 // on.
 part proofs/pressure
 
-import ./geometry { contact_area }
+import ./geometry { Block, contact_area, supports_come_first }
 import ./job { Pressure }
-import ./placement { Placement }
+import ./placement { Placement, blocks_in }
 
 spec fn contact(lower: Placement, upper: Placement) -> Int {
   contact_area(lower.block, upper.block)
@@ -22,7 +22,7 @@ pub spec fn resting_area(load: [Placement], at: Int) -> Int {
 }
 
 // Shares are rounded up, so that no weight is lost on the way down.
-spec fn exact_share(weight: Int, part: Int, whole: Int) -> Int {
+pub spec fn exact_share(weight: Int, part: Int, whole: Int) -> Int {
   if part > 0 and whole > 0 { (weight * part + whole - 1) / whole } else { 0 }
 }
 

@@ -80,3 +80,125 @@ proof fn shares_add_up(supports: [Placement], upper: Placement, weight: Int, are
     prove exact_share(weight, contact(last, upper), area) * area >= weight * contact(last, upper)
   }
 }
+
+// The same rule, for running totals that are kept in any order. A tally has the area on which a
+// piece rests, and the weight with which it presses.
+pub spec data Tally { piece: Placement, area: Int, weight: Int }
+
+pub spec fn tallies_hold(tallies: [Tally]) -> Bool {
+  (every tally in tallies { tally.area == area_below(tally.piece.block, tallies) })
+    and (every tally in tallies { tally.weight == weight_from(tally.piece, tallies) })
+    and every upper in tallies { is_borne_by(upper, tallies) }
+}
+
+pub spec fn area_below(block: Block, tallies: [Tally]) -> Int {
+  tallies.sum(lower => contact_area(lower.piece.block, block))
+}
+
+pub spec fn weight_from(piece: Placement, tallies: [Tally]) -> Int {
+  piece.item.weight + tallies.sum(upper => passed_down(upper, piece.block))
+}
+
+pub spec fn passed_down(upper: Tally, lower: Block) -> Int {
+  exact_share(upper.weight, contact_area(lower, upper.piece.block), upper.area)
+}
+
+pub spec fn is_borne_by(upper: Tally, tallies: [Tally]) -> Bool {
+  every lower in tallies {
+    contact(lower.piece, upper.piece) == 0
+      or upper.weight * 10_000 <= lower.piece.item.pressure_limit * upper.area
+  }
+}
+
+pub spec fn tallied(tallies: [Tally]) -> [Placement] { tallies.map(tally => tally.piece) }
+
+pub proof fn tallies_hold_in_any_order(tallies: [Tally], reordered: [Tally]) {
+  require tallies_hold(tallies), is_permutation(reordered, tallies)
+  claim tallies_hold(reordered)
+
+  prove every tally in reordered {
+    tally.area == area_below(tally.piece.block, reordered)
+      and tally.weight == weight_from(tally.piece, reordered)
+  } by {
+    permutation_sum(reordered, tallies, lower => contact_area(lower.piece.block, tally.piece.block))
+    permutation_sum(reordered, tallies, upper => passed_down(upper, tally.piece.block))
+  }
+}
+
+pub proof fn tallies_show_nothing_is_crushed(tallies: [Tally]) {
+  require tallies_hold(tallies), supports_come_first(blocks_in(tallied(tallies)))
+  claim crushes_nothing(tallied(tallies))
+
+  prove every at in 0..tallies.size { is_borne(tallied(tallies), at) } by {
+    only_earlier_pieces_support(tallies, at)
+    only_later_pieces_press(tallies, at)
+    tallies_give_pressing_weight(tallies, at, at + 1)
+  }
+}
+
+proof fn only_earlier_pieces_support(tallies: [Tally], at: Int) {
+  require 0 <= at < tallies.size,
+    tallies_hold(tallies),
+    supports_come_first(blocks_in(tallied(tallies)))
+  claim tallies[at].area == resting_area(tallied(tallies), at)
+
+  block = tallies[at].piece.block
+  prove every later in at..tallies.size { contact_area(tallies[later].piece.block, block) == 0 }
+  prove area_below(block, tallies[at..]) == 0
+  prove area_below(block, tallies[..at]) == resting_area(tallied(tallies), at)
+}
+
+proof fn only_later_pieces_press(tallies: [Tally], at: Int) {
+  require 0 <= at < tallies.size,
+    tallies_hold(tallies),
+    supports_come_first(blocks_in(tallied(tallies)))
+  claim tallies[at].weight == weight_from(tallies[at].piece, tallies[at + 1..])
+
+  block = tallies[at].piece.block
+  prove every earlier in 0..at + 1 { passed_down(tallies[earlier], block) == 0 }
+  prove tallies[..at + 1].sum(upper => passed_down(upper, block)) == 0
+}
+
+proof fn tallies_give_pressing_weight(tallies: [Tally], at: Int, first: Int) {
+  require 0 <= at < first <= tallies.size,
+    tallies_hold(tallies),
+    supports_come_first(blocks_in(tallied(tallies)))
+  decreases tallies.size - first
+  claim pressing_weight(tallied(tallies), at, first)
+    == weight_from(tallies[at].piece, tallies[first..])
+
+  if first < tallies.size {
+    tallies_give_pressing_weight(tallies, at, first + 1)
+    tallies_give_pressing_weight(tallies, first, first + 1)
+    only_earlier_pieces_support(tallies, first)
+    only_later_pieces_press(tallies, first)
+  }
+}
+
+// The tallies include all that's passed down from `added`, which isn't one of them yet.
+pub spec fn tallies_carry(tallies: [Tally], added: Tally) -> Bool {
+  (every tally in tallies { tally.area == area_below(tally.piece.block, tallies) })
+    and (every tally in tallies {
+      tally.weight == weight_from(tally.piece, tallies) + passed_down(added, tally.piece.block)
+    })
+    and (every upper in tallies { is_borne_by(upper, tallies) })
+    and is_borne_by(added, tallies)
+}
+
+pub proof fn one_more_tally_holds(tallies: [Tally], added: Tally) {
+  require tallies_carry(tallies, added)
+  require added.area == area_below(added.piece.block, tallies),
+    added.weight == added.piece.item.weight
+  require every tally in tallies { not tally.piece.block.rests_on(added.piece.block) }
+  claim tallies_hold(tallies + [added])
+
+  prove every tally in tallies { passed_down(tally, added.piece.block) == 0 }
+  prove weight_from(added.piece, tallies) == added.weight
+  prove every tally in tallies + [added] {
+    tally.area == area_below(tally.piece.block, tallies + [added])
+  }
+
+  prove every tally in tallies + [added] {
+    tally.weight == weight_from(tally.piece, tallies + [added])
+  }
+}
