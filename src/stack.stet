@@ -8,7 +8,7 @@ import ./balance { Standing }
 import ./geometry { Block, contact_area }
 import ./job { Item, Orientation, Pressure }
 import ./placement { Placement, blocks_in, unloads_freely }
-import ./pressure
+import ./pressure { Tally }
 
 // Why a piece can't go in an empty spot, in the order in which they're tested.
 pub type Objection = unsteady | would_crush | blocked
@@ -31,6 +31,7 @@ type Piece {
   resting_area: Int,
   pressing_weight: Int,
 }
+  claim @pressure_limit == @kind.pressure_limit
   claim @turn.stop_rank == -@kind.stop and @turn.height == @standing.block.z.start
   claim @turn.along == @standing.block.x.start and @turn.across == @standing.block.y.start
 
@@ -47,6 +48,8 @@ pub type Stack { pieces: List<Piece>, by_top: Map<Int, Level>, pub access: Acces
   claim can_take_turns(@pieces)
   claim is_indexed(@pieces, @by_top)
   claim balance.all_stand_firm(standings(@pieces))
+  claim supports_are_listed(@pieces)
+  claim pressure.tallies_hold(tallies(@pieces))
 
 // The pieces, in the order in which they were added.
 pub spec fn Stack.load(self) -> [Placement] { placements(@pieces) }
@@ -65,6 +68,8 @@ pub spec fn Stack.accepts(self, fit: Fit) -> Bool {
   opaque
 
   has_access(fit.piece, @pieces)
+    and are_supports(fit.piece.supports, fit.piece.standing.block, @pieces)
+    and pressure.tallies_hold(burdened(@pieces, fit.burdens) + [fit.piece.tally()])
     and balance.stands_firm(
       fit.piece.standing.block,
       fit.piece.standing.footing,
@@ -101,6 +106,12 @@ pub fn Stack.under(self, block: Block) -> List<Size> {
 fn Stack.block(self, piece: Size) -> Block { @pieces[piece].standing.block }
 
 pub fn Stack.area_under(self, block: Block, supports: [Size]) -> Int {
+  claim if are_supports(supports, block, @pieces) {
+    result == @pieces.sum(piece => contact_area(piece.standing.block, block))
+  } by {
+    listed_supports_have_all_the_area(supports, block, @pieces)
+  }
+
   supports.sum(support => block.area_on(@block(support)))
 }
 
@@ -142,28 +153,74 @@ pub fn Stack.fit(self, items: [Item], item: Size, orientation: Orientation, bloc
 
   burdens = @burdens_from(piece)
   @check_access(piece)
+  proof burdened_stack_takes_the_piece(@pieces, burdens, piece)
   Fit { piece, burdens }
 }
 
 // Follows a new piece's weight down to the floor.
 fn Stack.burdens_from(self, piece: Piece) -> List<Burden> fails Objection {
+  proved require are_supports(piece.supports, piece.standing.block, @pieces)
+  claim if succeeds {
+    pressure.tallies_carry(burdened(@pieces, result), piece.tally())
+  }
+
   var pending = List<Burden>(), done = List<Burden>()
   @pass_down(piece, 0, piece.pressing_weight, edit pending)
 
+  proof nothing_is_passed_on_yet(@pieces, piece, pending)
+
   // A piece was added after its supports, so the latest one already has all of its new weight.
   while pending.pop() is some(burden) {
+    invariant is_ascending(pending) and every waiting in pending { waiting.piece < @pieces.size }
+    invariant every waiting in pending {
+      every finished in done { waiting.piece < finished.piece }
+    }
+
+    invariant is_passed_on(@pieces, piece, done, pending)
+
+    spec others = pending
     lower = @pieces[burden.piece]
     @pass_down(lower, lower.pressing_weight, lower.pressing_weight + burden.weight, edit pending)
+    proof one_more_is_passed_on(@pieces, piece, done, burden, others, pending)
     done.push(burden)
   }
 
+  proof all_is_passed_on(@pieces, piece, done)
   done
 }
 
 // Shares out a rise in a piece's pressing weight. `pending` stays sorted by piece.
 fn Stack.pass_down(self, upper: Piece, before: Int, after: Int, edit pending: List<Burden>) {
+  proved require are_supports(upper.supports, upper.standing.block, @pieces), is_ascending(pending)
+  claim is_ascending(pending)
+  claim every burden in pending {
+    upper.supports.has(burden.piece) or is_burdened(old pending, burden.piece)
+  }
+
+  claim if succeeds {
+    (every lower in @pieces { bears(lower, upper, after) }) and every at in 0..@pieces.size {
+      owed(pending, at) == owed(old pending, at) + rise(@pieces[at], upper, before, after)
+    }
+  }
+
   area = upper.resting_area
-  for support in upper.supports {
+  for count, support in upper.supports {
+    invariant is_ascending(pending)
+    invariant every burden in pending {
+      upper.supports.has(burden.piece) or is_burdened(old pending, burden.piece)
+    }
+
+    invariant every at in upper.supports[..count] { bears(@pieces[at], upper, after) }
+    invariant every at in 0..@pieces.size {
+      owed(pending, at)
+        == owed(old pending, at)
+          + if upper.supports[..count].has(at) {
+            rise(@pieces[at], upper, before, after)
+          } else {
+            0
+          }
+    }
+
     lower = @pieces[support]
     if not pressure.can_bear(lower.pressure_limit, after, area) { fail Objection.would_crush }
 
@@ -212,7 +269,10 @@ pub fn Stack.add(edit self, take fit: Fit) {
   claim @load() == (old self).load() + [(old fit).placement()]
 
   proof balance.one_more_stands_firm(standings(@pieces), fit.piece.standing)
-  for burden in fit.burdens {
+  for count, burden in fit.burdens {
+    invariant @pieces.size == old @pieces.size
+    invariant every at in 0..@pieces.size { @pieces[at].supports == (old @pieces)[at].supports }
+    invariant identical(tallies(@pieces), burdened(old @pieces, fit.burdens[..count]))
     invariant identical(standings(@pieces), standings(old @pieces))
 
     @pieces[burden.piece].pressing_weight += burden.weight
@@ -223,7 +283,9 @@ pub fn Stack.add(edit self, take fit: Fit) {
   at = level.pieces.partition_point(piece => @pieces[piece].standing.block.x.start <= block.x.start)
   level.pieces.insert(at, @pieces.size)
   level.longest = max(level.longest, block.x.size())
+  spec expected = tallies(@pieces) + [fit.piece.tally()]
   @pieces.push(take fit.piece)
+  prove identical(tallies(@pieces), expected)
 }
 
 pub fn Stack.in_loading_order(self, items: [Item]) -> List<Placement> {
@@ -231,10 +293,12 @@ pub fn Stack.in_loading_order(self, items: [Item]) -> List<Placement> {
   claim is_permutation(result, @load())
   claim unloads_freely(result)
   claim balance.is_balanced(blocks_in(result))
+  claim pressure.crushes_nothing(result)
 
   in_turn = @pieces.sorted_by(piece => piece.turn)
   proof sorting_by_turn_unloads_freely(@pieces, in_turn)
   proof sorting_keeps_balance(@pieces, in_turn)
+  proof sorting_crushes_nothing(@pieces, in_turn)
   load = in_turn.map(piece => Placement {
     item: items[piece.item],
     orientation: piece.orientation,

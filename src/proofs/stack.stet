@@ -136,3 +136,155 @@ proof fn sorting_keeps_balance(pieces: [Piece], in_turn: [Piece]) {
   balance.firm_blocks_are_balanced(standings(in_turn))
   prove identical(balance.blocks_of(standings(in_turn)), blocks_in(placements(in_turn)))
 }
+
+spec fn Piece.tally(self) -> Tally {
+  Tally { piece: @placement(), area: @resting_area, weight: @pressing_weight }
+}
+
+spec fn tallies(pieces: [Piece]) -> [Tally] { pieces.map(piece => piece.tally()) }
+
+// Each piece lists its supports, and was added after them.
+spec fn supports_are_listed(pieces: [Piece]) -> Bool {
+  every at in 0..pieces.size {
+    are_supports(pieces[at].supports, pieces[at].standing.block, pieces)
+      and every support in pieces[at].supports { support < at }
+  }
+}
+
+spec fn owed(burdens: [Burden], piece: Int) -> Int {
+  burdens.sum(burden => if burden.piece == piece { burden.weight } else { 0 })
+}
+
+spec fn is_burdened(burdens: [Burden], piece: Int) -> Bool {
+  any burden in burdens { burden.piece == piece }
+}
+
+spec fn is_ascending(burdens: [Burden]) -> Bool {
+  every later in 0..burdens.size {
+    every earlier in 0..later { burdens[earlier].piece < burdens[later].piece }
+  }
+}
+
+// The tallies as they'll be once the pieces have taken on these burdens.
+spec fn burdened(pieces: [Piece], burdens: [Burden]) -> [Tally] {
+  range_list(0, pieces.size).map(at => Tally {
+    ..pieces[at].tally(),
+    weight: pieces[at].pressing_weight + owed(burdens, at),
+  })
+}
+
+spec fn bears(lower: Piece, upper: Piece, weight: Int) -> Bool {
+  contact_area(lower.standing.block, upper.standing.block) == 0
+    or weight * 10_000 <= lower.pressure_limit * upper.resting_area
+}
+
+// How much more the lower piece takes, when the upper one's pressing weight rises.
+spec fn rise(lower: Piece, upper: Piece, before: Int, after: Int) -> Int {
+  part = contact_area(lower.standing.block, upper.standing.block)
+  pressure.exact_share(after, part, upper.resting_area)
+    - pressure.exact_share(before, part, upper.resting_area)
+}
+
+// Partway down, each piece's new weight is either in `done` or still `pending`.
+spec fn is_passed_on(pieces: [Piece], added: Piece, done: [Burden], pending: [Burden]) -> Bool {
+  opaque
+
+  now = burdened(pieces, done)
+  (every at in 0..pieces.size {
+    now[at].weight + owed(pending, at)
+      == pressure.weight_from(now[at].piece, now)
+        + pressure.passed_down(added.tally(), now[at].piece.block)
+  })
+    and (every upper in now { pressure.is_borne_by(upper, now) })
+    and pressure.is_borne_by(added.tally(), now)
+}
+
+proof fn nothing_is_passed_on_yet(pieces: [Piece], added: Piece, pending: [Burden]) {
+  require pressure.tallies_hold(tallies(pieces))
+  require every lower in pieces { bears(lower, added, added.pressing_weight) }
+  require every at in 0..pieces.size {
+    owed(pending, at) == rise(pieces[at], added, 0, added.pressing_weight)
+  }
+
+  claim is_passed_on(pieces, added, [], pending)
+
+  prove identical(burdened(pieces, []), tallies(pieces))
+}
+
+proof fn one_more_is_passed_on(
+  pieces: [Piece],
+  added: Piece,
+  done: [Burden],
+  burden: Burden,
+  others: [Burden],
+  pending: [Burden],
+) {
+  require burden.piece < pieces.size, not is_burdened(done, burden.piece)
+  require is_passed_on(pieces, added, done, others + [burden])
+
+  spec upper = pieces[burden.piece]
+  spec after = upper.pressing_weight + burden.weight
+
+  require every lower in pieces { bears(lower, upper, after) }
+  require every at in 0..pieces.size {
+    owed(pending, at) == owed(others, at) + rise(pieces[at], upper, upper.pressing_weight, after)
+  }
+
+  claim is_passed_on(pieces, added, done + [burden], pending)
+
+  was = burdened(pieces, done)
+  now = burdened(pieces, done + [burden])
+  raised = Tally { ..upper.tally(), weight: after }
+  prove owed(done, burden.piece) == 0
+  prove identical(now, was.with_item_at(burden.piece, raised))
+  prove every at in 0..pieces.size {
+    pressure.weight_from(now[at].piece, now)
+      == pressure.weight_from(was[at].piece, was)
+        + rise(pieces[at], upper, upper.pressing_weight, after)
+  } by {
+    sum_with(was, burden.piece, raised, each => pressure.passed_down(each, was[at].piece.block))
+  }
+
+  prove every each in now { pressure.is_borne_by(each, now) }
+}
+
+proof fn burdens_change_no_area(pieces: [Piece], burdens: [Burden], block: Block) {
+  claim pressure.area_below(block, burdened(pieces, burdens))
+    == pressure.area_below(block, tallies(pieces))
+}
+
+proof fn all_is_passed_on(pieces: [Piece], added: Piece, done: [Burden]) {
+  require pressure.tallies_hold(tallies(pieces)), is_passed_on(pieces, added, done, [])
+  claim pressure.tallies_carry(burdened(pieces, done), added.tally())
+
+  now = burdened(pieces, done)
+  prove every at in 0..pieces.size {
+    now[at].area == pressure.area_below(now[at].piece.block, now)
+  } by {
+    burdens_change_no_area(pieces, done, now[at].piece.block)
+    prove tallies(pieces)[at].area == now[at].area
+  }
+}
+
+proof fn burdened_stack_takes_the_piece(pieces: [Piece], burdens: [Burden], added: Piece) {
+  require pressure.tallies_carry(burdened(pieces, burdens), added.tally()),
+    has_access(added, pieces)
+  require added.pressing_weight == added.kind.weight
+  require added.resting_area
+    == pieces.sum(piece => contact_area(piece.standing.block, added.standing.block))
+  claim pressure.tallies_hold(burdened(pieces, burdens) + [added.tally()])
+
+  burdens_change_no_area(pieces, burdens, added.standing.block)
+  pressure.one_more_tally_holds(burdened(pieces, burdens), added.tally())
+}
+
+proof fn sorting_crushes_nothing(pieces: [Piece], in_turn: [Piece]) {
+  require pressure.tallies_hold(tallies(pieces)), is_permutation(in_turn, pieces)
+  require unloads_freely(placements(in_turn))
+  claim pressure.crushes_nothing(placements(in_turn))
+
+  permutation_map(in_turn, pieces, piece => piece.tally())
+  pressure.tallies_hold_in_any_order(tallies(pieces), tallies(in_turn))
+  prove identical(pressure.tallied(tallies(in_turn)), placements(in_turn))
+  pressure.tallies_show_nothing_is_crushed(tallies(in_turn))
+}
