@@ -4,15 +4,22 @@ import ./geometry { Block, Span }
 import ./job { Dimensions }
 
 // `gaps` is in order from the cab to the door. It leaves out those that can't hold `smallest`.
-pub type FreeSpace { pub readonly gaps: List<Block>, smallest: Dimensions }
+pub type FreeSpace {
+  pub readonly gaps: List<Block>,
+  smallest: Dimensions,
+  pub readonly space: ProofOnly<Dimensions>,
+}
+  claim every gap in @gaps { gap.is_within(@space) }
 
 pub fn FreeSpace.new(space: Dimensions, smallest: Dimensions) -> FreeSpace {
-  FreeSpace { gaps: [Block.at(0, 0, 0, space)], smallest }
+  FreeSpace { gaps: [Block.at(0, 0, 0, space)], smallest, space: proof_only(space) }
 }
 
 pub fn FreeSpace.fill(edit self, block: Block) {
   var parts = List<Block>(), neighbors = List<Block>()
   for gap in @gaps {
+    invariant every part in parts { part.is_within(@space) }
+
     if not gap.touches(block) { continue }
     if gap.overlaps(block) { add_parts_around(edit parts, gap, block) } else { neighbors.push(gap) }
   }
@@ -31,6 +38,9 @@ pub fn FreeSpace.fill(edit self, block: Block) {
 
 // Adds what's left of the gap on each of the block's six sides.
 fn add_parts_around(edit parts: List<Block>, gap: Block, block: Block) {
+  proved require gap.overlaps(block)
+  claim every part in parts { (old parts).has(part) or gap.contains(part) }
+
   for side in sides(gap.x, block.x) {
     if side is some(x) { parts.push(Block { ..gap, x }) }
   }

@@ -50,6 +50,10 @@ pub fn Block.contains(self, other: Block) -> Bool {
   @x.contains(other.x) and @y.contains(other.y) and @z.contains(other.z)
 }
 
+pub spec fn Block.is_within(self, space: Dimensions) -> Bool {
+  @x.end <= space.length and @y.end <= space.width and @z.end <= space.height
+}
+
 pub fn Block.overlaps(self, other: Block) -> Bool {
   @x.overlaps(other.x) and @y.overlaps(other.y) and @z.overlaps(other.z)
 }

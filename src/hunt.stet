@@ -1,7 +1,7 @@
 // Finds the best spot for one piece.
 import ./balance { Rectangle }
 import ./geometry { Block, Span }
-import ./job { Item }
+import ./job { Dimensions, Item }
 import ./plan { Reason }
 import ./poses { Pose }
 import ./stack { Fit, Objection, Stack }
@@ -14,22 +14,32 @@ pub type Aim =
 
 // Asks for a spot for a piece of `items[item]`, in one of these poses. Gaps and tops that end
 // within `horizon` of the cab are passed over.
-pub data Request { items: [Item], item: Size, choices: [Pose], aim: Aim, horizon: Int }
+pub data Request {
+  items: [Item],
+  item: Size,
+  choices: [Pose],
+  aim: Aim,
+  horizon: Int,
+  space: ProofOnly<Dimensions>,
+}
 
 // The best spot so far, and the objection at the spot where the piece otherwise got furthest.
 pub type Hunt { best: Fit? = none, objection: Objection? = none, pub readonly work: Int = 0 }
 
 // Whether the best spot, if there is one, is what was asked for and is safe on this stack.
-pub spec fn Hunt.answers(self, stack: Stack, request: Request) -> Bool {
-  if @best is some(fit) { is_answer(fit, stack, request) } else { true }
-}
-
-pub spec fn is_answer(fit: Fit, stack: Stack, request: Request) -> Bool {
-  stack.accepts(fit) and fit.is_from(request.items)
+spec fn Hunt.answers(self, stack: Stack, request: Request) -> Bool {
+  fit = @best else return true
+  piece = fit.placement()
+  stack.accepts(fit)
+    and fit.is_from(request.items)
+    and request.items.get(request.item) == piece.item
+    and piece.block.is_within(request.space)
+    and request.choices.has(Pose { orientation: piece.orientation, extent: piece.block.extent() })
 }
 
 // `gaps` has to be in order from the cab.
 pub fn Hunt.run(stack: Stack, gaps: [Block], request: Request) -> Hunt {
+  proved require every gap in gaps { gap.is_within(request.space) }
   claim result.answers(stack, request)
 
   var hunt = Hunt { work: gaps.size }
@@ -57,6 +67,7 @@ pub fn Hunt.reason(self) -> Reason {
 
 // Tries each pose on the truck's floor, or on each top that's under the gap.
 fn Hunt.try_gap(edit self, stack: Stack, request: Request, gap: Block) {
+  proved require gap.is_within(request.space)
   claim if (old self).answers(stack, request) { @answers(stack, request) }
 
   if gap.z.start == 0 {
@@ -95,6 +106,7 @@ fn Hunt.try_corners(
   pose: Pose,
   base: Rectangle,
 ) {
+  proved require gap.is_within(request.space), gap.can_hold(pose.extent), request.choices.has(pose)
   claim if (old self).answers(stack, request) { @answers(stack, request) }
 
   (near, far) = flush_starts(pose.extent.length, base.x, gap.x)

@@ -12,6 +12,8 @@ const working_pieces = 300
 
 // A job, and what's worked out from it once. `poses` has a list for each item.
 pub type Cargo { pub readonly job: Job, pub readonly poses: List<List<Pose>>, smallest: Dimensions }
+  claim @poses.size == @job.items.size
+  claim every at in 0..@poses.size { poses.all_suit(@poses[at], @job.items[at]) }
 
 pub fn Cargo.new(take job: Job) -> Cargo {
   all_poses = job.items.map(item => poses.allowed(item, job.truck))
@@ -37,7 +39,12 @@ pub type Packing {
   pub readonly volume: Int = 0,
   pub readonly work: Int = 0,  // a rough measure of the time spent
 }
-  claim @stack.is_from(@job.items)
+  claim @stack.is_from(@job.items) and @free.space == @job.truck.space
+  claim @weight == @stack.load().sum(piece => piece.item.weight)
+    and @weight <= @job.truck.weight_limit
+  claim every piece in @stack.load() {
+    piece.block.is_within(@job.truck.space) and plan.is_placed_as_allowed(piece)
+  }
 
 pub fn Packing.new(cargo: Cargo, access: Access) -> Packing {
   Packing {
@@ -58,6 +65,7 @@ pub fn Packing.add(
   aim: Aim = :walls,
 ) -> Bool {
   proved require identical(@job, cargo.job)
+  proved require if item < @job.items.size { poses.all_suit(choices, @job.items[item]) }
 
   horizon = if @depths.size > working_pieces { @depths[@depths.size - working_pieces] } else { 0 }
   @add_beyond(horizon, cargo, item, choices, aim) is none
@@ -73,13 +81,21 @@ fn Packing.add_beyond(
   aim: Aim,
 ) -> Reason? {
   proved require identical(@job, cargo.job)
+  proved require if item < @job.items.size { poses.all_suit(choices, @job.items[item]) }
 
   @work += 1
   weight = cargo.job.items[item].weight
   if @weight + weight > cargo.job.truck.weight_limit { return :over_weight_limit }
 
-  var found =
-    Hunt.run(@stack, @free.gaps, Request { items: cargo.job.items, item, choices, aim, horizon })
+  var found = Hunt.run(@stack, @free.gaps, Request {
+    items: cargo.job.items,
+    item,
+    choices,
+    aim,
+    horizon,
+    space: proof_only(@free.space),
+  })
+
   @work += found.work
   fit = found.take_best() else return found.reason()
   depth = fit.block().x.start

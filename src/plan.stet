@@ -29,7 +29,7 @@ pub type Plan {
   claim accounts_for(@job.items, @load, @left_out)
   claim @load.sum(piece => piece.item.weight) <= @job.truck.weight_limit
   claim every piece in @load {
-    is_inside(piece.block, @job.truck) and is_placed_as_allowed(piece)
+    piece.block.is_within(@job.truck.space) and is_placed_as_allowed(piece)
   }
   claim unloads_freely(@load)
   claim balance.is_balanced(blocks_in(@load))
@@ -55,13 +55,7 @@ spec fn accounts_for(items: [Item], load: [Placement], left_out: [LeftOut]) -> B
     }
 }
 
-spec fn is_inside(block: Block, truck: Truck) -> Bool {
-  block.x.end <= truck.space.length
-    and block.y.end <= truck.space.width
-    and block.z.end <= truck.space.height
-}
-
-spec fn is_placed_as_allowed(piece: Placement) -> Bool {
+pub spec fn is_placed_as_allowed(piece: Placement) -> Bool {
   box = piece.item.dimensions
   (up, first, second) = match piece.orientation {
     :upright => (box.height, box.length, box.width)
@@ -115,7 +109,7 @@ fn check_counts(items: [Item], load: [Placement], left_out: [LeftOut]) {
 }
 
 fn check_fit(piece: Placement, truck: Truck) {
-  claim succeeds == (is_inside(piece.block, truck) and is_placed_as_allowed(piece))
+  claim succeeds == (piece.block.is_within(truck.space) and is_placed_as_allowed(piece))
 
   if not Block.at(0, 0, 0, truck.space).contains(piece.block) { fail BrokenRule.outside_truck }
   if not piece.item.orientations.has(piece.orientation)

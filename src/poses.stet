@@ -5,8 +5,18 @@ import ./plan { Reason }
 
 pub data Pose { orientation: Orientation, extent: Dimensions }
 
+pub spec fn Pose.suits(self, box: Dimensions, orientations: [Orientation]) -> Bool {
+  orientations.has(@orientation) and extents(box, @orientation).has(@extent)
+}
+
+pub spec fn all_suit(poses: [Pose], item: Item) -> Bool {
+  every pose in poses { pose.suits(item.dimensions, item.orientations) }
+}
+
 // The item's poses that fit in the empty truck. Of two with the same extent, the first is kept.
 pub fn allowed(item: Item, truck: Truck) -> List<Pose> {
+  claim all_suit(result, item)
+
   fitting(item.dimensions, item.orientations, truck)
 }
 
@@ -19,6 +29,8 @@ pub fn why_never(item: Item, truck: Truck) -> Reason? {
 }
 
 fn fitting(box: Dimensions, orientations: [Orientation], truck: Truck) -> List<Pose> {
+  claim every pose in result { pose.suits(box, orientations) }
+
   var poses = List<Pose>()
   for orientation in orientations {
     for extent in extents(box, orientation) {

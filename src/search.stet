@@ -32,6 +32,8 @@ pub fn best_plan(take job: Job, work_limit: Int) -> Plan {
 }
 
 fn improve(cargo: Cargo, access: Access, take steps: List<Step>, work_limit: Int) -> Attempt {
+  claim identical(result.packing.job, cargo.job)
+
   first = attempt(cargo, access, steps)
   var search = Search { access, work_left: work_limit - first.work(cargo), best: first }
   for rule in RuleOfThumb.all {
@@ -49,6 +51,8 @@ fn improve(cargo: Cargo, access: Access, take steps: List<Step>, work_limit: Int
 fn Search.is_over(self) -> Bool { @best.missed.is_empty() or @work_left <= 0 }
 
 fn Search.consider(edit self, cargo: Cargo, take steps: List<Step>) {
+  claim if identical(old @best.packing.job, cargo.job) { identical(@best.packing.job, cargo.job) }
+
   candidate = attempt(cargo, @access, steps)
   @work_left -= candidate.work(cargo)
   if candidate.score() >= @best.score() { @best = candidate }
@@ -76,6 +80,8 @@ fn Attempt.variation(self, cargo: Cargo, edit rng: Rng) -> List<Step> {
 }
 
 fn attempt(cargo: Cargo, access: Access, take steps: List<Step>) -> Attempt {
+  claim identical(result.packing.job, cargo.job)
+
   var packing = Packing.new(cargo, access), missed = List<Size>()
   for at, step in steps {
     has_just_missed = missed.last() == at - 1 and steps[at - 1].item == step.item
