@@ -38,3 +38,10 @@ pub data Item {
 }
 
 pub data Job { truck: Truck, stops: List<Text>, items: List<Item> }
+
+// A plan counts an item's pieces by comparing them with it, so no two items may be alike.
+pub spec fn all_differ(items: [Item]) -> Bool {
+  every later in 0..items.size {
+    every earlier in 0..later { items[earlier] != items[later] }
+  }
+}

@@ -1,7 +1,9 @@
 // Reads a job from the JSON file that the crew chief writes.
 import json { Json }
 import unicode
-import ./job { Count, Dimensions, Grams, Item, Job, Millimeters, Orientation, Pressure, Truck }
+import ./job {
+  Count, Dimensions, Grams, Item, Job, Millimeters, Orientation, Pressure, Truck, all_differ,
+}
 
 pub data InvalidJob { message: Text }
 
@@ -38,6 +40,8 @@ data ItemEntry {
 }
 
 pub fn parse(source: [u8]) -> Job {
+  claim if succeeds { all_differ(result.items) }
+
   entry = json.decode_strict<JobEntry>(source) catch e {
     fail InvalidJob { message: describe(e, source) }
   }
@@ -80,8 +84,13 @@ fn number_stops(stops: [Text]) -> Map<Text, Size> {
 }
 
 fn read_items(entries: [ItemEntry], stop_numbers: Map<Text, Size>) -> List<Item> {
+  claim if succeeds { all_differ(result) }
+
   var items = List<Item>(), seen = Set<(Text, Int)>()
   for at, entry in entries {
+    invariant all_differ(items)
+    invariant every item in items { seen.has((unicode.name_key(item.name), item.stop)) }
+
     stop = stop_numbers.get(unicode.name_key(entry.stop))
       else fail InvalidJob { message: "items[{at}].stop: \"{entry.stop}\" isn't one of the stops" }
 

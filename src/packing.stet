@@ -1,7 +1,7 @@
 // Packs a truck one piece at a time, each in the best spot where it's safe.
 import ./free_space { FreeSpace }
 import ./hunt { Aim, Hunt, Request }
-import ./job { Dimensions, Item, Job }
+import ./job { Dimensions, Item, Job, all_differ }
 import ./plan { LeftOut, Plan, Reason }
 import ./poses { Pose }
 import ./stack { Access, Stack }
@@ -12,10 +12,14 @@ const working_pieces = 300
 
 // A job, and what's worked out from it once. `poses` has a list for each item.
 pub type Cargo { pub readonly job: Job, pub readonly poses: List<List<Pose>>, smallest: Dimensions }
+  claim all_differ(@job.items)
   claim @poses.size == @job.items.size
   claim every at in 0..@poses.size { poses.all_suit(@poses[at], @job.items[at]) }
 
 pub fn Cargo.new(take job: Job) -> Cargo {
+  proved require all_differ(job.items)
+  claim result.job == job
+
   all_poses = job.items.map(item => poses.allowed(item, job.truck))
   var smallest = job.truck.space
   for pose in all_poses.flat_map(each_item => each_item) {
@@ -33,13 +37,18 @@ pub type Packing {
   pub readonly job: ProofOnly<Job>,
   stack: Stack,
   free: FreeSpace,
-  waiting: List<Int>,      // how many pieces of each item aren't aboard
+  waiting: List<Size>,     // how many pieces of each item aren't aboard
   depths: List<Int> = [],  // each piece's distance from the cab, sorted
   weight: Int = 0,
   pub readonly volume: Int = 0,
   pub readonly work: Int = 0,  // a rough measure of the time spent
 }
   claim @stack.is_from(@job.items) and @free.space == @job.truck.space
+  claim @waiting.size == @job.items.size
+  claim every at in 0..@waiting.size {
+    @stack.load().count(piece => piece.item == @job.items[at]) + @waiting[at]
+      == @job.items[at].count
+  }
   claim @weight == @stack.load().sum(piece => piece.item.weight)
     and @weight <= @job.truck.weight_limit
   claim every piece in @stack.load() {
@@ -51,7 +60,7 @@ pub fn Packing.new(cargo: Cargo, access: Access) -> Packing {
     job: proof_only(cargo.job),
     stack: Stack.new(access),
     free: FreeSpace.new(cargo.job.truck.space, cargo.smallest),
-    waiting: cargo.job.items.map(item => Int(item.count)),
+    waiting: cargo.job.items.map(item => Size(item.count)),
   }
 }
 
@@ -66,6 +75,8 @@ pub fn Packing.add(
 ) -> Bool {
   proved require identical(@job, cargo.job)
   proved require if item < @job.items.size { poses.all_suit(choices, @job.items[item]) }
+  claim @stack.size() == old @stack.size() + if result { 1 } else { 0 }
+  claim result or @waiting == old @waiting
 
   horizon = if @depths.size > working_pieces { @depths[@depths.size - working_pieces] } else { 0 }
   @add_beyond(horizon, cargo, item, choices, aim) is none
@@ -82,6 +93,8 @@ fn Packing.add_beyond(
 ) -> Reason? {
   proved require identical(@job, cargo.job)
   proved require if item < @job.items.size { poses.all_suit(choices, @job.items[item]) }
+  claim @stack.size() == old @stack.size() + if result is none { 1 } else { 0 }
+  claim result is none or @waiting == old @waiting
 
   @work += 1
   weight = cargo.job.items[item].weight
@@ -111,6 +124,10 @@ fn Packing.add_beyond(
 // Adds whatever else will go in, so that each reason for leaving a piece is true of the final load.
 pub fn Packing.finish(take self, cargo: Cargo) -> Plan {
   proved require identical(@job, cargo.job)
+  claim result.job == cargo.job
+
+  // The search's own account of order, support and pressure never disagrees with the check's.
+  claim Plan.checked never failed
 
   @stack.access = :may_reach_over
   loop {
@@ -128,15 +145,33 @@ pub fn Packing.finish(take self, cargo: Cargo) -> Plan {
   }
 }
 
+// The list has all the waiting pieces of the first `done` items, and nothing else.
+spec fn lists_waiting(left_out: [LeftOut], items: [Item], waiting: [Size], done: Int) -> Bool {
+  waiting.size == items.size
+    and (every left in left_out { items.has(left.item) })
+    and every at in 0..items.size {
+      left_out.sum(left => if left.item == items[at] { left.count } else { 0 })
+        == if at < done { waiting[at] } else { 0 }
+    }
+}
+
 // Tries all the waiting pieces everywhere, and returns those that still don't go in.
 fn Packing.top_up(edit self, cargo: Cargo) -> List<LeftOut> {
   proved require identical(@job, cargo.job)
+  claim if @stack.size() == old @stack.size() {
+    lists_waiting(result, @job.items, @waiting, @waiting.size)
+  }
 
   var left_out = List<LeftOut>()
 
   // A file may list thousands of cartons that differ only in name.
   var refused = Map<Item, Reason>()
   for at, item in cargo.job.items {
+    invariant @stack.size() >= old @stack.size()
+    invariant if @stack.size() == old @stack.size() {
+      lists_waiting(left_out, @job.items, @waiting, at)
+    }
+
     if @waiting[at] == 0 { continue }
     kind = Item { ..copy item, name: "", count: 1 }
     reason = refused.get(kind)
@@ -152,9 +187,15 @@ fn Packing.top_up(edit self, cargo: Cargo) -> List<LeftOut> {
 
 fn Packing.add_all(edit self, cargo: Cargo, item: Size) -> Reason? {
   proved require identical(@job, cargo.job)
+  claim @stack.size() > old @stack.size()
+    or (@stack.size() == old @stack.size() and @waiting == old @waiting)
+  claim result is not none or @waiting[item] == 0
 
   choices = cargo.poses[item]
   while @waiting[item] > 0 {
+    invariant @stack.size() > old @stack.size()
+      or (@stack.size() == old @stack.size() and @waiting == old @waiting)
+
     if @add(cargo, item, choices) { continue }
     if @add_beyond(0, cargo, item, choices, :walls) is some(reason) { return reason }
   }

@@ -2,11 +2,15 @@ import ./helpers { item, job_of }
 
 // Packs the items in the order given.
 fn pack(job: Job) -> Plan {
+  proved require all_differ(job.items)
+
   cargo = Cargo.new(job)
   Packing.new(cargo, :clear_lanes).finish(cargo)
 }
 
 fn reasons(job: Job) -> List<Text> {
+  proved require all_differ(job.items)
+
   pack(job).left_out.map(left => "{left.count} {left.item.name}: {left.reason}")
 }
 

@@ -45,7 +45,7 @@ pub type BrokenRule =
   | unsteady
   | crushed
 
-spec fn accounts_for(items: [Item], load: [Placement], left_out: [LeftOut]) -> Bool {
+pub spec fn accounts_for(items: [Item], load: [Placement], left_out: [LeftOut]) -> Bool {
   (every piece in load { items.has(piece.item) })
     and (every left in left_out { items.has(left.item) })
     and every item in items {
@@ -75,6 +75,22 @@ pub fn Plan.checked(
   take load: List<Placement>,
   take left_out: List<LeftOut>,
 ) -> Plan {
+  // No safe load is refused. That only safe ones are accepted is the type's own claim.
+  claim if accounts_for(job.items, load, left_out)
+      and load.sum(piece => piece.item.weight) <= job.truck.weight_limit
+      and (every piece in load {
+        piece.block.is_within(job.truck.space) and is_placed_as_allowed(piece)
+      })
+      and unloads_freely(load)
+      and balance.is_balanced(blocks_in(load))
+      and pressure.crushes_nothing(load) {
+    succeeds
+  }
+
+  claim if succeeds {
+    result.job == job and result.load == load and result.left_out == left_out
+  }
+
   check_counts(job.items, load, left_out)
   if load.sum(piece => piece.item.weight) > job.truck.weight_limit { fail BrokenRule.overweight }
   for piece in load { check_fit(piece, job.truck) }

@@ -3,7 +3,7 @@
 // It tries a few rules of thumb, and then keeps making small random changes to the best recipe,
 // keeping those that do no worse. It counts work and not time, so a job always gets the same plan.
 import random { Rng }
-import ./job { Job }
+import ./job { Job, all_differ }
 import ./packing { Cargo, Packing }
 import ./plan { Plan }
 import ./recipe { RuleOfThumb, Step }
@@ -19,6 +19,9 @@ type Search { access: Access, best: Attempt, work_left: Int }
 
 // Stops when everything is loaded, or after about `work_limit` of Packing's work.
 pub fn best_plan(take job: Job, work_limit: Int) -> Plan {
+  proved require all_differ(job.items)
+  claim result.job == job
+
   cargo = Cargo.new(job)
   var best = improve(cargo, :clear_lanes, recipe.by_rule(cargo, :sturdiest), work_limit / 2)
 

@@ -6,6 +6,8 @@ import ./plan { LeftOut }
 const some_work = 5_000_000
 
 fn left_out(job: Job) -> List<Text> {
+  proved require all_differ(job.items)
+
   best_plan(job, some_work).left_out.map(left => "{left.count} {left.item.name}")
 }
 

@@ -266,6 +266,11 @@ pub fn Fit.block(self) -> Block { @piece.standing.block }
 
 pub fn Stack.add(edit self, take fit: Fit) {
   proved require @accepts(fit)
+  claim @size() == old @size() + 1
+  claim every items: List<Item> {
+    if (old self).is_from(items) and (old fit).is_from(items) { @is_from(items) }
+  }
+
   claim @load() == (old self).load() + [(old fit).placement()]
 
   proof balance.one_more_stands_firm(standings(@pieces), fit.piece.standing)
