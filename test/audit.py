@@ -4,6 +4,7 @@
 This reads only the printed plan, as the crew does, and works out pressures in exact fractions.
 """
 import collections
+import itertools
 import json
 import os
 import random
@@ -29,7 +30,12 @@ CARTONS = [
 MEASURES = ("length_cm", "width_cm", "height_cm")
 UP = {"upright": "height_cm", "on_side": "width_cm", "on_end": "length_cm"}
 
+# Corners are in millimeters.
 Piece = collections.namedtuple("Piece", "number item stop low high rests_on")
+Rectangle = collections.namedtuple("Rectangle", "low high")
+
+# How often the plans had each thing that's audited. A check that meets none shows nothing.
+seen = collections.Counter()
 
 
 def make_job(rng):
@@ -49,9 +55,23 @@ def make_job(rng):
     return {"truck": truck, "stops": stops, "items": items}
 
 
+def section(output, heading):
+    parts = [part for part in output.split("\n\n") if part.startswith(heading)]
+    return [line for part in parts for line in part.splitlines()]
+
+
 def rows(output, heading, skip):
-    sections = [part for part in output.split("\n\n") if part.startswith(heading)]
-    return [re.split(r"  +", line.strip()) for part in sections for line in part.splitlines()[skip:]]
+    return [re.split(r"  +", line.strip()) for line in section(output, heading)[skip:]]
+
+
+def millimeters(centimeters):
+    exact = Fraction(centimeters) * 10
+    assert exact.denominator == 1
+    return int(exact)
+
+
+def sides(box):
+    return [millimeters(box[measure]) for measure in MEASURES]
 
 
 def read_pieces(job, output):
@@ -59,12 +79,12 @@ def read_pieces(job, output):
     pieces = []
     for number, name, stop, *corner, size, way_up, rests_on in rows(output, "LOADING ORDER", 4):
         item, way_up = items[name], way_up.replace(" ", "_")
-        low, size = list(map(Fraction, corner)), list(map(Fraction, size.split(" x ")))
+        low, size = list(map(millimeters, corner)), list(map(millimeters, size.split(" x ")))
         assert int(number) == len(pieces) + 1 and stop == item["stop"]
-        assert way_up in item["orientations"] and size[2] == item[UP[way_up]]
-        assert sorted(size) == sorted(item[measure] for measure in MEASURES)
+        assert way_up in item["orientations"] and size[2] == millimeters(item[UP[way_up]])
+        assert sorted(size) == sorted(sides(item))
         high = [start + side for start, side in zip(low, size)]
-        assert all(0 <= low[a] and high[a] <= job["truck"][MEASURES[a]] for a in range(3))
+        assert all(0 <= low[a] and high[a] <= sides(job["truck"])[a] for a in range(3))
         pieces.append(Piece(int(number), item, job["stops"].index(stop), low, high, rests_on))
     return pieces
 
@@ -81,27 +101,83 @@ def audit_access(pieces):
                 assert not (shared(piece, other, 2) and other.high[0] > piece.low[0]), "in front"
 
 
+def contacts(piece, pieces):
+    """The pieces that this one rests on, each with the area in which they touch."""
+    level = [lower for lower in pieces if lower.high[2] == piece.low[2]]
+    areas = [(lower, shared(piece, lower, 0) * shared(piece, lower, 1)) for lower in level]
+    return [(lower, area) for lower, area in areas if area > 0]
+
+
+def patch(a, b):
+    return Rectangle([max(a.low[axis], b.low[axis]) for axis in (0, 1)],
+                     [min(a.high[axis], b.high[axis]) for axis in (0, 1)])
+
+
+def holds(outer, inner):
+    return all(outer.low[a] <= inner.low[a] and inner.high[a] <= outer.high[a] for a in (0, 1))
+
+
+def footing(piece, pieces):
+    patches = [patch(piece, lower) for lower, _ in contacts(piece, pieces)] or [piece]
+    return Rectangle([min(each.low[axis] for each in patches) for axis in (0, 1)],
+                     [max(each.high[axis] for each in patches) for axis in (0, 1)])
+
+
+def why_unsteady(piece, pieces):
+    if piece.low[2] == 0:
+        return None
+    below = contacts(piece, pieces)
+    if sum(area for _, area in below) * 4 < shared(piece, piece, 0) * shared(piece, piece, 1) * 3:
+        return "not supported"
+    around = footing(piece, pieces)
+    for corner in itertools.product(*zip(around.low, around.high)):
+        if not any(holds(lower, Rectangle(corner, corner)) for lower, _ in below):
+            return "open corner"
+    if not all(holds(footing(lower, pieces), patch(piece, lower)) for lower, _ in below):
+        return "on an overhang"
+    return None
+
+
+def audit_balance(pieces):
+    for piece in pieces:
+        problem = why_unsteady(piece, pieces)
+        assert not problem, problem
+        below = contacts(piece, pieces)
+        assert piece.rests_on == (", ".join(f"#{lower.number}" for lower, _ in below) or "floor")
+        seen["a bridge"] += len(below) > 1
+        seen["an overhang"] += not holds(footing(piece, pieces), piece)
+
+
 def audit_pressure(pieces):
     weights = {piece.number: Fraction(piece.item["weight_kg"]) for piece in pieces}
     for piece in sorted(pieces, key=lambda piece: -piece.low[2]):
-        level = [lower for lower in pieces if lower.high[2] == piece.low[2]]
-        contacts = [(lower, shared(piece, lower, 0) * shared(piece, lower, 1)) for lower in level]
-        contacts = [(lower, area) for lower, area in contacts if area > 0]
-        assert piece.rests_on == (", ".join(f"#{lower.number}" for lower, _ in contacts) or "floor")
-        whole = sum(area for _, area in contacts)
-        base = shared(piece, piece, 0) * shared(piece, piece, 1)
-        assert piece.low[2] == 0 or whole * 4 >= base * 3, "not supported"
-        for lower, area in contacts:
-            per_cm2 = weights[piece.number] / whole
-            assert per_cm2 * 10_000 <= lower.item["max_pressure_kg_m2"], "crushed"
-            weights[lower.number] += per_cm2 * area
+        below = contacts(piece, pieces)
+        whole = sum(area for _, area in below)
+        for lower, area in below:
+            per_mm2 = weights[piece.number] / whole
+            assert per_mm2 * 1_000_000 <= lower.item["max_pressure_kg_m2"], "crushed"
+            weights[lower.number] += per_mm2 * area
+
+
+def has_lower_freight_in_lane(piece, pieces):
+    return any(other.stop > piece.stop and shared(piece, other, 1)
+               and other.low[0] >= piece.high[0] and other.high[2] <= piece.low[2]
+               for other in pieces)
 
 
 def audit_unloading(job, pieces, output):
+    expected = []
     for stop, name in enumerate(job["stops"]):
-        ends = re.findall(r"#(\d+)", re.search(rf"^{stop + 1}\. {name}: (.*)", output, re.M)[1])
-        listed = list(range(int(ends[-1]), int(ends[0]) + 1)) if ends else []
-        assert listed == [piece.number for piece in pieces if piece.stop == stop]
+        run = [piece for piece in pieces if piece.stop == stop]
+        assert all(a.number + 1 == b.number for a, b in zip(run, run[1:]))
+        ends = dict.fromkeys(f"#{piece.number}" for piece in run[-1:] + run[:1])
+        expected.append(f"{stop + 1}. {name}: {' down to '.join(ends) or 'nothing'}")
+        lifted = [f"#{piece.number}" for piece in run if has_lower_freight_in_lane(piece, pieces)]
+        if lifted:
+            expected.append("   Lift out over lower freight that stays aboard: " + ", ".join(lifted))
+            seen["a lift"] += 1
+    printed = section(output, "UNLOADING ORDER")[1:]
+    assert printed == (expected if pieces else []), (printed, expected)
 
 
 def audit(job, run):
@@ -114,13 +190,37 @@ def audit(job, run):
     assert (run.returncode, run.stdout.split()[0]) == ((1, "PARTIAL") if left_out else (0, "COMPLETE"))
     assert sum(piece.item["weight_kg"] for piece in pieces) <= job["truck"]["max_load_kg"]
     audit_access(pieces)
+    audit_balance(pieces)
     audit_pressure(pieces)
     audit_unloading(job, pieces, run.stdout)
 
 
-for seed in range(int(sys.argv[1]) if len(sys.argv) > 1 else 20):
-    print("seed", seed, flush=True)
-    source = json.dumps(make_job(random.Random(seed)))
-    command = [os.environ["PROGRAM"], "-", "--effort", str(seed % 2)]
+def plan(job, *options):
+    """Runs the program on a job, and returns the job in exact numbers, and the run."""
+    source = json.dumps(job)
+    command = [os.environ["PROGRAM"], "-", *options]
     run = subprocess.run(command, input=source, capture_output=True, text=True)
-    audit(json.loads(source, parse_float=Fraction), run)
+    return json.loads(source, parse_float=Fraction), run
+
+
+def check_the_audit():
+    """A program that's right never trips the audit, so this shows that unsteady stacks would."""
+    def slab(layer, x, length, width=100):
+        return Piece(0, None, 0, [x, 0, layer], [x + length, width, layer + 1], "")
+
+    for problem, stack in [
+        ("not supported", [slab(0, 0, 100), slab(2, 0, 100)]),
+        ("not supported", [slab(0, 0, 100), slab(1, 26, 100)]),
+        ("open corner", [slab(0, 0, 60), slab(0, 60, 40, width=60), slab(1, 0, 100)]),
+        ("on an overhang", [slab(0, 0, 100), slab(1, 25, 100), slab(2, 25, 76)]),
+        (None, [slab(0, 0, 100), slab(1, 25, 100), slab(2, 25, 75)]),
+    ]:
+        assert why_unsteady(stack[-1], stack) == problem
+
+
+if __name__ == "__main__":
+    check_the_audit()
+    for seed in range(int(sys.argv[1]) if len(sys.argv) > 1 else 20):
+        print("seed", seed, flush=True)
+        audit(*plan(make_job(random.Random(seed)), "--effort", str(seed % 2)))
+    assert all(seen[case] for case in ["a bridge", "an overhang", "a lift"]), seen
