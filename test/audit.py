@@ -6,6 +6,7 @@ This reads only the printed plan, as the crew does, and works out pressures in e
 import collections
 import itertools
 import json
+import math
 import os
 import random
 import re
@@ -55,6 +56,19 @@ def make_job(rng):
     return {"truck": truck, "stops": stops, "items": items}
 
 
+def make_odd_job(rng):
+    """A small truck and coarse sizes, so that tops are often level and every reason comes up."""
+    stops = ["Ames", "Boone", "Colo"]
+    items = [dict(
+        zip(MEASURES, rng.choices([10, 20, 30, 40, 50, 80], k=3)), name=f"item {number}",
+        stop=rng.choice(stops), weight_kg=rng.choice([0, 0.125, 1, 2, 5, 5, 70]),
+        max_pressure_kg_m2=rng.choice([0, 50, 200, 5000]), count=rng.randint(1, 4),
+        orientations=rng.sample(sorted(UP), rng.randint(1, 3))) for number in range(rng.randint(1, 12))]
+    size = (rng.randrange(60, 160, 10), rng.randrange(40, 100, 10), rng.randrange(40, 110, 10))
+    truck = dict(zip(MEASURES, size), max_load_kg=rng.choice([60, 500]))
+    return {"truck": truck, "stops": stops, "items": items}
+
+
 def section(output, heading):
     parts = [part for part in output.split("\n\n") if part.startswith(heading)]
     return [line for part in parts for line in part.splitlines()]
@@ -93,12 +107,17 @@ def shared(a, b, axis):
     return max(0, min(a.high[axis], b.high[axis]) - max(a.low[axis], b.low[axis]))
 
 
+def is_in_way(other, piece):
+    on_top = shared(piece, other, 0) and other.high[2] > piece.low[2]
+    in_front = shared(piece, other, 2) and other.high[0] > piece.low[0]
+    return shared(piece, other, 1) and (on_top or in_front)
+
+
 def audit_access(pieces):
     for piece in pieces:
         for other in pieces:
-            if (other.number < piece.number or other.stop > piece.stop) and shared(piece, other, 1):
-                assert not (shared(piece, other, 0) and other.high[2] > piece.low[2]), "on top"
-                assert not (shared(piece, other, 2) and other.high[0] > piece.low[0]), "in front"
+            if other.number < piece.number or other.stop > piece.stop:
+                assert not is_in_way(other, piece), f"#{other.number} blocks #{piece.number}"
 
 
 def contacts(piece, pieces):
@@ -148,15 +167,17 @@ def audit_balance(pieces):
         seen["an overhang"] += not holds(footing(piece, pieces), piece)
 
 
-def audit_pressure(pieces):
-    weights = {piece.number: Fraction(piece.item["weight_kg"]) for piece in pieces}
+def crushes(pieces, rounded=lambda grams: grams):
+    grams = {piece.number: Fraction(piece.item["weight_kg"]) * 1000 for piece in pieces}
     for piece in sorted(pieces, key=lambda piece: -piece.low[2]):
         below = contacts(piece, pieces)
         whole = sum(area for _, area in below)
         for lower, area in below:
-            per_mm2 = weights[piece.number] / whole
-            assert per_mm2 * 1_000_000 <= lower.item["max_pressure_kg_m2"], "crushed"
-            weights[lower.number] += per_mm2 * area
+            per_mm2 = grams[piece.number] / whole
+            if per_mm2 * 1000 > lower.item["max_pressure_kg_m2"]:
+                return True
+            grams[lower.number] += rounded(per_mm2 * area)
+    return False
 
 
 def has_lower_freight_in_lane(piece, pieces):
@@ -180,6 +201,90 @@ def audit_unloading(job, pieces, output):
     assert printed == (expected if pieces else []), (printed, expected)
 
 
+def poses(job, item, orientations):
+    """The sizes that the item can have in the empty truck."""
+    return {size for size in itertools.permutations(sides(item)) for way_up in orientations
+            if size[2] == millimeters(item[UP[way_up]])
+            and all(side <= room for side, room in zip(size, sides(job["truck"])))}
+
+
+def empty_spots(job, pieces, item):
+    """Yields the item in each empty place that's flush with a wall or an edge, even in midair."""
+    space, stop = sides(job["truck"]), job["stops"].index(item["stop"])
+
+    def place(size, low, near):
+        axis = 2 - len(low)
+        if axis < 0:
+            if not near:
+                yield Piece(0, item, stop, low, [a + b for a, b in zip(low, size)], "")
+            return
+        edges = {0, space[axis]}
+        for piece in pieces if axis == 2 else near + [p for p in pieces if p.high[2] == low[-1]]:
+            edges |= {piece.low[axis], piece.high[axis]}
+        for start in sorted(edges | {edge - size[axis] for edge in edges if axis < 2}):
+            end = start + size[axis]
+            if 0 <= start and end <= space[axis]:
+                met = [p for p in near if p.low[axis] < end and start < p.high[axis]]
+                yield from place(size, [start] + low, met)
+
+    for size in sorted(poses(job, item, item["orientations"])):
+        yield from place(size, [], pieces)
+
+
+def audit_reason(job, pieces, item, reason):
+    """Checks that a printed reason is true of the finished load, and returns a name for it."""
+    weight, limit = item["weight_kg"], job["truck"]["max_load_kg"]
+    spare = limit - sum(piece.item["weight_kg"] for piece in pieces)
+    size = " x ".join(decimal(item[measure]) for measure in MEASURES)
+    if reason == f"at {size} cm, it's too large for the truck any way up":
+        assert not poses(job, item, UP)
+        return "too large"
+    if reason == "it only fits the truck in an orientation that isn't allowed":
+        assert poses(job, item, UP) and not poses(job, item, item["orientations"])
+        return "needs tipping"
+    if reason == f"at {decimal(weight)} kg, it's over the truck's weight limit by itself":
+        assert weight > limit
+        return "too heavy"
+    if reason == f"it weighs {decimal(weight)} kg, and the truck can only take {decimal(spare)} kg more":
+        assert weight > spare
+        return "over the limit"
+    assert weight <= spare
+    return audit_search_reason(pieces, list(empty_spots(job, pieces, item)), reason)
+
+
+def audit_search_reason(pieces, spots, reason):
+    """The planner needn't find every spot, but it must find the floor, and each single firm top."""
+    if reason == "no space that's left is large enough":
+        assert not spots
+        return "no room"
+
+    # The reasons only speak of what's below, so the spot's top is moved clear of any overhang.
+    def would_crush(spot):
+        return crushes(pieces + [spot._replace(high=spot.high[:2] + [math.inf])], math.ceil)
+
+    def is_blocked(spot):
+        return any(is_in_way(other, spot) if other.stop >= spot.stop
+                   else is_in_way(spot, other) or contacts(other, [spot]) for other in pieces)
+
+    firm = [spot for spot in spots if not why_unsteady(spot, pieces)]
+    obvious = [spot for spot in firm if spot.low[2] == 0
+               or any(holds(lower, spot) for lower, _ in contacts(spot, pieces))]
+    if reason == "no spot was found with a firm enough base for it":
+        assert spots and not obvious
+        return "unsteady"
+    if reason == "in each firm spot that was found, it would crush something below":
+        assert any(map(would_crush, firm))
+        assert all(map(would_crush, obvious))
+        return "would crush"
+    assert reason == "in each spot found that could bear it, it would block something or be blocked"
+    assert any(is_blocked(spot) and not would_crush(spot) for spot in firm)
+    return "blocked"
+
+
+def decimal(number):
+    return f"{float(number):.3f}".rstrip("0").rstrip(".")
+
+
 def audit(job, run):
     assert run.returncode in (0, 1) and not run.stderr, run.stderr
     pieces = read_pieces(job, run.stdout)
@@ -191,8 +296,12 @@ def audit(job, run):
     assert sum(piece.item["weight_kg"] for piece in pieces) <= job["truck"]["max_load_kg"]
     audit_access(pieces)
     audit_balance(pieces)
-    audit_pressure(pieces)
+    assert not crushes(pieces)
     audit_unloading(job, pieces, run.stdout)
+    items = {item["name"]: item for item in job["items"]}
+    for count, name, stop, reason in left_out:
+        assert count.endswith(f" of {items[name]['count']}") and stop == items[name]["stop"]
+        seen[audit_reason(job, pieces, items[name], reason)] += 1
 
 
 def plan(job, *options):
@@ -223,4 +332,9 @@ if __name__ == "__main__":
     for seed in range(int(sys.argv[1]) if len(sys.argv) > 1 else 20):
         print("seed", seed, flush=True)
         audit(*plan(make_job(random.Random(seed)), "--effort", str(seed % 2)))
-    assert all(seen[case] for case in ["a bridge", "an overhang", "a lift"]), seen
+        for number in range(seed * 15, seed * 15 + 15):
+            print("odd job", number, flush=True)
+            audit(*plan(make_odd_job(random.Random(number)), "--effort", "0"))
+    assert set(+seen) == {
+        "a bridge", "an overhang", "a lift", "too large", "needs tipping", "too heavy",
+        "over the limit", "no room", "unsteady", "would crush", "blocked"}, seen
