@@ -109,7 +109,11 @@ pub fn Plan.is_complete(self) -> Bool {
 
 // Whether lower freight for a later stop stands between this piece and the door.
 pub fn Plan.must_reach_for(self, piece: Placement) -> Bool {
-  @load.any(other => other.item.stop > piece.item.stop and other.block.is_in_lane_of(piece.block))
+  @load.any(
+    other => other.item.stop > piece.item.stop
+      and other.block.is_in_lane_of(piece.block)
+      and other.block.z.end <= piece.block.z.start
+  )
 }
 
 fn check_counts(items: [Item], load: [Placement], left_out: [LeftOut]) {

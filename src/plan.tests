@@ -58,3 +58,13 @@ test "each piece is either loaded or left out, once" {
   expect Plan.checked(job, two, [left]) fails :miscounted
   expect Plan.checked(job, two + [put(item("stowaway"), 200, 0, 0)], []) fails :miscounted
 }
+
+test "a piece that slides out under an overhang isn't to be lifted over it" {
+  load = [
+    put(item("pillar", (100, 75, 100), stop: 1), 100, 0, 0),
+    put(item("shelf", stop: 1), 100, 0, 100),
+    put(item("board", (100, 25, 100)), 0, 75, 0),
+  ]
+  plan = Plan.checked(job_of((200, 100, 200), load.map(piece => piece.item)), load, [])
+  expect not plan.must_reach_for(load[2])
+}
