@@ -133,7 +133,7 @@ pub fn Stack.fit(self, items: [Item], item: Size, orientation: Orientation, bloc
   for support in supports { depth = max(depth, @pieces[support].turn.depth) }
 
   kind = items[item]
-  piece = Piece {
+  var piece = Piece {
     item,
     kind: proof_only(kind),
     orientation,
@@ -152,7 +152,13 @@ pub fn Stack.fit(self, items: [Item], item: Size, orientation: Orientation, bloc
   }
 
   burdens = @burdens_from(piece)
-  @check_access(piece)
+  spec tally = piece.tally()
+  while @must_wait_for(piece) is some(turn) {
+    invariant identical(piece.tally(), tally) and piece.is_from(items)
+
+    piece.turn.depth = turn.depth + 1
+  }
+
   proof burdened_stack_takes_the_piece(@pieces, burdens, piece)
   Fit { piece, burdens }
 }
@@ -235,8 +241,10 @@ fn Stack.pass_down(self, upper: Piece, before: Int, after: Int, edit pending: Li
   }
 }
 
-fn Stack.check_access(self, piece: Piece) {
-  claim if succeeds { has_access(piece, @pieces) }
+// Returns the turn of a piece for the same stop that this one would block, and so has to follow.
+// Fails if anything is blocked that a later turn couldn't mend.
+fn Stack.must_wait_for(self, piece: Piece) -> Turn? {
+  claim if succeeds and result is none { has_access(piece, @pieces) }
 
   block = piece.standing.block
   for at, other in reverse @pieces {
@@ -249,9 +257,15 @@ fn Stack.check_access(self, piece: Piece) {
     // Becoming a support would change how the other's weight has already been shared out.
     if other_block.rests_on(block) { fail Objection.blocked }
 
-    is_blocked = if other.turn < piece.turn { @blocks(other, piece) } else { @blocks(piece, other) }
-    if is_blocked { fail Objection.blocked }
+    if other.turn < piece.turn {
+      if @blocks(other, piece) { fail Objection.blocked }
+    } else if @blocks(piece, other) {
+      if other.turn.stop_rank != piece.turn.stop_rank { fail Objection.blocked }
+      return other.turn
+    }
   }
+
+  none
 }
 
 fn Stack.blocks(self, earlier: Piece, later: Piece) -> Bool {

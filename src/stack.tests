@@ -33,6 +33,22 @@ test "of two pieces that wait for the same support, the deeper is loaded first" 
   ]) == ["near leg", "far leg", "board", "inner", "outer"]
 }
 
+test "a piece that overhangs another for its own stop is loaded after it" {
+  base = put(item("base"), 0, 0, 0)
+  low = put(item("low", (100, 100, 50)), 100, 0, 0)
+  top = put(item("top", (120, 100, 50)), 0, 0, 100)
+  expect loading_order([base, low, top]) == ["base", "low", "top"]
+
+  // It waits no longer than it has to, so it still goes in before the wall that would shut it out.
+  walled = [
+    put(item("base", (80, 100, 100)), 0, 0, 0),
+    put(item("low", (100, 50, 50)), 90, 0, 0),
+    put(item("wall", (10, 50, 200)), 100, 50, 0),
+  ]
+  expect loading_order(walled + [put(item("top", (100, 100, 50)), 0, 0, 100)])
+    == ["base", "low", "top", "wall"]
+}
+
 test "a piece can't block an earlier stop, or be blocked by a later one" {
   first = put(item("first"), 0, 0, 0)
   last = put(item("last", stop: 1), 100, 0, 0)
