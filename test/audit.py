@@ -39,18 +39,24 @@ Rectangle = collections.namedtuple("Rectangle", "low high")
 seen = collections.Counter()
 
 
-def make_job(rng):
-    stops = [f"Stop {n}" for n in range(rng.randint(1, 5))]
+def make_households(rng, stops, furniture, cartons):
+    """Gives each stop some furniture and some of each carton, in these ranges of counts."""
     items = []
     for stop in stops:
-        for kind in rng.choices(FURNITURE, k=rng.randint(0, 6)) + CARTONS:
+        for kind in rng.choices(FURNITURE, k=rng.randint(*furniture)) + CARTONS:
             name, size, weight, limit, orientations = kind
             if kind in FURNITURE:
                 size = [round(side * rng.uniform(0.9, 1.1), 1) for side in size]
             items.append(dict(
                 zip(MEASURES, size), name=f"{name} {len(items)}", stop=stop, weight_kg=weight,
                 max_pressure_kg_m2=limit, orientations=orientations,
-                count=rng.randint(1, 20) if kind in CARTONS else 1))
+                count=rng.randint(*cartons) if kind in CARTONS else 1))
+    return items
+
+
+def make_job(rng):
+    stops = [f"Stop {n}" for n in range(rng.randint(1, 5))]
+    items = make_households(rng, stops, furniture=(0, 6), cartons=(1, 20))
     size = (rng.randint(300, 800), 235, 220)
     truck = dict(zip(MEASURES, size), max_load_kg=rng.randint(1000, 5000))
     return {"truck": truck, "stops": stops, "items": items}
@@ -63,7 +69,8 @@ def make_odd_job(rng):
         zip(MEASURES, rng.choices([10, 20, 30, 40, 50, 80], k=3)), name=f"item {number}",
         stop=rng.choice(stops), weight_kg=rng.choice([0, 0.125, 1, 2, 5, 5, 70]),
         max_pressure_kg_m2=rng.choice([0, 50, 200, 5000]), count=rng.randint(1, 4),
-        orientations=rng.sample(sorted(UP), rng.randint(1, 3))) for number in range(rng.randint(1, 12))]
+        orientations=rng.sample(sorted(UP), rng.randint(1, 3)))
+        for number in range(rng.randint(1, 12))]
     size = (rng.randrange(60, 160, 10), rng.randrange(40, 100, 10), rng.randrange(40, 110, 10))
     truck = dict(zip(MEASURES, size), max_load_kg=rng.choice([60, 500]))
     return {"truck": truck, "stops": stops, "items": items}
@@ -195,7 +202,7 @@ def audit_unloading(job, pieces, output):
         expected.append(f"{stop + 1}. {name}: {' down to '.join(ends) or 'nothing'}")
         lifted = [f"#{piece.number}" for piece in run if has_lower_freight_in_lane(piece, pieces)]
         if lifted:
-            expected.append("   Lift out over lower freight that stays aboard: " + ", ".join(lifted))
+            expected += [f"   Lift out over lower freight that stays aboard: {', '.join(lifted)}"]
             seen["a lift"] += 1
     printed = section(output, "UNLOADING ORDER")[1:]
     assert printed == (expected if pieces else []), (printed, expected)
@@ -245,7 +252,8 @@ def audit_reason(job, pieces, item, reason):
     if reason == f"at {decimal(weight)} kg, it's over the truck's weight limit by itself":
         assert weight > limit
         return "too heavy"
-    if reason == f"it weighs {decimal(weight)} kg, and the truck can only take {decimal(spare)} kg more":
+    if reason == (f"it weighs {decimal(weight)} kg, "
+                  f"and the truck can only take {decimal(spare)} kg more"):
         assert weight > spare
         return "over the limit"
     assert weight <= spare
@@ -285,6 +293,25 @@ def decimal(number):
     return f"{float(number):.3f}".rstrip("0").rstrip(".")
 
 
+def percent_full(job, pieces):
+    volume = sum(math.prod(sides(piece.item)) for piece in pieces)
+    return Fraction(volume * 100, math.prod(sides(job["truck"])))
+
+
+def audit_summary(job, pieces, output):
+    missing = sum(item["count"] for item in job["items"]) - len(pieces)
+    loaded = f"{len(pieces):,} piece{'' if len(pieces) == 1 else 's'} loaded"
+    verdict = (f"PARTIAL PLAN: {loaded}, {missing:,} NOT LOADED." if missing
+               else f"COMPLETE PLAN: {loaded}, none left out.")
+    weight = sum(piece.item["weight_kg"] for piece in pieces)
+    limit = job["truck"]["max_load_kg"]
+    totals = (f"The load weighs {decimal(weight)} kg of the {decimal(limit)} kg allowed, "
+              f"and fills {int(percent_full(job, pieces))}% of the space.")
+    lines = output.splitlines()
+    assert lines[:2] == [verdict, totals]
+    assert (lines[-1] == verdict) == bool(missing and pieces)
+
+
 def audit(job, run):
     assert run.returncode in (0, 1) and not run.stderr, run.stderr
     pieces = read_pieces(job, run.stdout)
@@ -294,6 +321,7 @@ def audit(job, run):
     assert counts == {item["name"]: item["count"] for item in job["items"]}
     assert (run.returncode, run.stdout.split()[0]) == ((1, "PARTIAL") if left_out else (0, "COMPLETE"))
     assert sum(piece.item["weight_kg"] for piece in pieces) <= job["truck"]["max_load_kg"]
+    audit_summary(job, pieces, run.stdout)
     audit_access(pieces)
     audit_balance(pieces)
     assert not crushes(pieces)
