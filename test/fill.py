@@ -1,0 +1,43 @@
+#!/usr/bin/env python3
+"""Checks how much of a 6 m truck the built program, $PROGRAM, fills with three households' goods.
+
+The search counts work and not time, so these figures are the same on any machine. README.md quotes
+the limits, so change it too if they change.
+"""
+import random
+import statistics
+
+from audit import MEASURES, make_households, percent_full, plan, read_pieces
+
+STOPS = ["Ames", "Boone", "Colo"]
+
+# Weight is no object, so that only the packing decides how much goes in.
+TRUCK = dict(zip(MEASURES, (600, 235, 220)), max_load_kg=10_000)
+
+
+def fills(seeds, furniture, cartons, options, exit_code):
+    """Plans a move for each seed, and returns the percent of the space that each fills."""
+    percents = []
+    for seed in seeds:
+        items = make_households(random.Random(seed), STOPS, furniture, cartons)
+        job, run = plan({"truck": TRUCK, "stops": STOPS, "items": items}, *options)
+        percents.append(float(percent_full(job, read_pieces(job, run.stdout))))
+        print(f"seed {seed} with {options} fills {percents[-1]:.1f}%", flush=True)
+        assert run.returncode == exit_code
+    return percents
+
+
+def overfull(seeds, *options):
+    return fills(seeds, (8, 8), (15, 30), options, exit_code=1)
+
+
+# The rules of thumb alone get 66.8% on average, and a short search 75.6%, with 73.6% at worst.
+assert statistics.mean(overfull(range(12), "--effort", "0")) >= 65
+searched = overfull(range(12), "--effort", "1")
+assert statistics.mean(searched) >= 74 and min(searched) >= 70
+
+# This is the search that a user gets by default.
+assert min(overfull([12])) >= 70
+
+# Smaller moves leave nothing behind.
+fills(range(12), (4, 4), (5, 10), [], exit_code=0)
