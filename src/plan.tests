@@ -56,6 +56,7 @@ test "each piece is either loaded or left out, once" {
   expect not Plan.checked(job, one, [left]).is_complete()
   expect Plan.checked(job, one, []) fails :miscounted
   expect Plan.checked(job, two, [left]) fails :miscounted
+  expect Plan.checked(job, two, [LeftOut { ..left, item: item("stranger") }]) fails :miscounted
   expect Plan.checked(job, two + [put(item("stowaway"), 200, 0, 0)], []) fails :miscounted
 }
 

@@ -43,3 +43,10 @@ test "a top that can bear nothing is fine while it's bare" {
   expect is_bearable([glass, put(item("beside"), 100, 0, 0)])
   expect not is_bearable([glass, put(item("on top", weight: 1), 0, 0, 100)])
 }
+
+// A share is rounded up to a whole gram.
+test share {
+  9, 1, 3  => 3
+  10, 1, 3 => 4
+  0, 1, 3  => 0
+}

@@ -17,8 +17,9 @@ type Attempt { steps: List<Step>, packing: Packing, missed: List<Size> }
 
 type Search { access: Access, best: Attempt, work_left: Int }
 
-// Stops when everything is loaded, or after about `work_limit` of Packing's work.
-pub fn best_plan(take job: Job, work_limit: Int) -> Plan {
+// Stops when everything is loaded, or after about `work_limit` of Packing's work. It can't read
+// the clock or real random numbers, so the same job and limit always give the same plan.
+pub fn best_plan(take job: Job, work_limit: Int) -> Plan uses nothing {
   proved require all_differ(job.items)
   claim result.job == job
 

@@ -32,6 +32,11 @@ test "when weight runs out, it's spent on the most volume" {
   expect left_out(job_of((400, 100, 100), items)) == ["1 safe"]
 }
 
+test "of two loads with the same volume, the one with more pieces wins" {
+  items = [item("sofa", (200, 100, 100)), item("box", count: 2)]
+  expect left_out(job_of((200, 100, 100), items)) == ["1 sofa"]
+}
+
 test "a later stop's fragile piece can't go under an earlier stop's, or on top of it" {
   items = [item("glass", (100, 100, 90), stop: 1, bears: 0), item("crate")]
   expect left_out(job_of((100, 100, 200), items)) == ["1 glass"]

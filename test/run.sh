@@ -1,5 +1,5 @@
 #!/bin/sh
-# Runs the built program, $PROGRAM, on very large jobs.
+# Runs the built program, $PROGRAM, on very large jobs, and with a full disk.
 set -eu
 
 # Plans one item's pieces in a semi-trailer, and checks the exit code and the first line.
@@ -43,3 +43,11 @@ giant='"stop": "Ames", "length_cm": 5000, "width_cm": 5000, "height_cm": 1000,
            {"name": "b", "weight_kg": 1000000, $giant}]}
 JOB
 grep -q '^COMPLETE PLAN: 5 pieces' out
+
+# A plan that can't be written mustn't pass for a complete one, or a partial one.
+if [ -w /dev/full ]; then
+  code=0
+  "$PROGRAM" job.json --effort 0 > /dev/full 2> errors || code=$?
+  [ "$code" = 3 ]
+  grep -q "^loadplan: the plan wasn't written in full" errors
+fi
