@@ -88,7 +88,6 @@ fn read_items(entries: [ItemEntry], stop_numbers: Map<Text, Size>) -> List<Item>
 
   var items = List<Item>(), seen = Set<(Text, Int)>()
   for at, entry in entries {
-    invariant all_differ(items)
     invariant every item in items { seen.has((unicode.name_key(item.name), item.stop)) }
 
     stop = stop_numbers.get(unicode.name_key(entry.stop))

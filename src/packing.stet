@@ -167,7 +167,6 @@ fn Packing.top_up(edit self, cargo: Cargo) -> List<LeftOut> {
   // A file may list thousands of cartons that differ only in name.
   var refused = Map<Item, Reason>()
   for at, item in cargo.job.items {
-    invariant @stack.size() >= old @stack.size()
     invariant if @stack.size() == old @stack.size() {
       lists_waiting(left_out, @job.items, @waiting, at)
     }

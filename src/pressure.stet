@@ -81,7 +81,6 @@ fn area_under(upper: Placement, earlier: [Placement]) -> Int {
   var total = 0
   for lower in earlier {
     part = upper.block.area_on(lower.block)
-    prove part == contact(lower, upper)
     total += part
   }
 
@@ -100,8 +99,8 @@ pub fn is_bearable(load: [Placement]) -> Bool {
     block = load[upper].block
     area = area_under(load[upper], load[..upper])
     weight = weights[upper]
-    prove weight == pressing_weight(load, upper, upper + 1)
     for lower in 0..upper {
+      // The pieces before `lower` have had their share of this one's weight, and the rest haven't.
       invariant every at in 0..lower { weights[at] == pressing_weight(load, at, upper) }
       invariant every at in lower..upper { weights[at] == pressing_weight(load, at, upper + 1) }
       invariant every at in 0..lower { holds_up(load, at, upper) }
@@ -109,10 +108,7 @@ pub fn is_bearable(load: [Placement]) -> Bool {
       part = block.area_on(load[lower].block)
       prove part == contact(load[lower], load[upper])
       if part == 0 { continue }
-      if not can_bear(load[lower].item.pressure_limit, weight, area) {
-        prove not is_borne(load, upper)
-        return false
-      }
+      if not can_bear(load[lower].item.pressure_limit, weight, area) { return false }
 
       weights[lower] += share(weight, part, area)
     }

@@ -45,6 +45,7 @@ pub type Fit { piece: Piece, burdens: List<Burden> }
 type Level { pieces: List<Size> = [], longest: Int = 0 }
 
 pub type Stack { pieces: List<Piece>, by_top: Map<Int, Level>, pub access: Access }
+  // Together these say that the pieces would pass the final check. proofs/stack.stet has the terms.
   claim can_take_turns(@pieces)
   claim is_indexed(@pieces, @by_top)
   claim balance.all_stand_firm(standings(@pieces))
@@ -91,7 +92,6 @@ pub fn Stack.under(self, block: Block) -> List<Size> {
   first =
     level.pieces.partition_point(piece => @block(piece).x.start + level.longest <= block.x.start)
   var found = List<Size>()
-  prove every at in 0..first { not block.rests_on(@pieces[level.pieces[at]].standing.block) }
   for at, piece in level.pieces[first..] {
     invariant found
       == level.pieces[..first + at].filter(each => block.rests_on(@pieces[each].standing.block))
@@ -152,12 +152,7 @@ pub fn Stack.fit(self, items: [Item], item: Size, orientation: Orientation, bloc
   }
 
   burdens = @burdens_from(piece)
-  spec tally = piece.tally()
-  while @must_wait_for(piece) is some(turn) {
-    invariant identical(piece.tally(), tally) and piece.is_from(items)
-
-    piece.turn.depth = turn.depth + 1
-  }
+  while @must_wait_for(piece) is some(turn) { piece.turn.depth = turn.depth + 1 }
 
   proof burdened_stack_takes_the_piece(@pieces, burdens, piece)
   Fit { piece, burdens }
@@ -211,11 +206,6 @@ fn Stack.pass_down(self, upper: Piece, before: Int, after: Int, edit pending: Li
 
   area = upper.resting_area
   for count, support in upper.supports {
-    invariant is_ascending(pending)
-    invariant every burden in pending {
-      upper.supports.has(burden.piece) or is_burdened(old pending, burden.piece)
-    }
-
     invariant every at in upper.supports[..count] { bears(@pieces[at], upper, after) }
     invariant every at in 0..@pieces.size {
       owed(pending, at)
@@ -247,10 +237,7 @@ fn Stack.must_wait_for(self, piece: Piece) -> Turn? {
   claim if succeeds and result is none { has_access(piece, @pieces) }
 
   block = piece.standing.block
-  for at, other in reverse @pieces {
-    invariant every done in at..@pieces.size { take_turns(@pieces[done], piece) }
-    invariant every done in at..@pieces.size { not @pieces[done].standing.block.rests_on(block) }
-
+  for other in reverse @pieces {
     other_block = other.standing.block
     if not block.y.overlaps(other_block.y) { continue }
 
@@ -324,7 +311,6 @@ pub fn Stack.in_loading_order(self, items: [Item]) -> List<Placement> {
     block: piece.standing.block,
   })
 
-  prove every piece in in_turn { piece.is_from(items) }
   prove identical(load[..], placements(in_turn))
   load
 }

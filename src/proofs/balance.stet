@@ -24,7 +24,6 @@ proof fn only_supports_matter(block: Block, footing: Rectangle, stack: [Standing
   claim stands_firm(block, footing, stack.filter(lower => block.rests_on(lower.block)))
     == stands_firm(block, footing, stack)
 
-  filter_sum(stack, lower => block.rests_on(lower.block), lower => contact_area(lower.block, block))
   same_supports_are_as_firm(
     block,
     footing,
@@ -38,32 +37,18 @@ proof fn later_blocks_make_no_difference(stack: [Standing], at: Int, size: Int) 
   claim stands_firm(stack[at].block, stack[at].footing, stack[..size])
     == stands_firm(stack[at].block, stack[at].footing, stack)
 
-  prove every i in size..stack.size { not stack[at].block.rests_on(stack[i].block) }
   prove supported_area(stack[at].block, stack[size..]) == 0
-
-  same_supports_are_as_firm(stack[at].block, stack[at].footing, stack[..size], stack)
 }
 
 pub proof fn one_more_stands_firm(stack: [Standing], added: Standing) {
   require all_stand_firm(stack), stands_firm(added.block, added.footing, stack)
   require every other in stack { not other.block.rests_on(added.block) }
   claim all_stand_firm(stack + [added])
-
-  prove every each in stack + [added] {
-    stands_firm(each.block, each.footing, stack + [added])
-  } by {
-    same_supports_are_as_firm(each.block, each.footing, stack, stack + [added])
-  }
 }
 
 pub proof fn order_makes_no_difference(stack: [Standing], reordered: [Standing]) {
   require all_stand_firm(stack), is_permutation(reordered, stack)
   claim all_stand_firm(reordered)
-
-  prove every each in reordered { stands_firm(each.block, each.footing, reordered) } by {
-    permutation_sum(reordered, stack, lower => contact_area(lower.block, each.block))
-    same_supports_are_as_firm(each.block, each.footing, stack, reordered)
-  }
 }
 
 pub proof fn unloading_keeps_balance(blocks: [Block], aboard: Size) {
@@ -102,7 +87,6 @@ pub proof fn balanced_blocks_cannot_tip(blocks: [Block], at: Size) {
     if blocks_of(stack) == blocks and all_stand_firm(stack) { cannot_tip(blocks[at], blocks) }
   } by {
     the_middle_is_over_the_footing(stack, at)
-    prove holds_every_force(stack[at].footing, blocks[at], blocks)
   }
 }
 
@@ -145,21 +129,6 @@ proof fn supports_cover_no_more_than_the_base(blocks: [Block], upper: Block) {
     supports_cover_no_more_than_the_base(blocks, right)
     prove every lower in blocks {
       contact_area(lower, upper) == contact_area(lower, left) + contact_area(lower, right)
-    }
-  } else {
-    a_speck_has_one_support(blocks, upper)
-  }
-}
-
-proof fn a_speck_has_one_support(blocks: [Block], speck: Block) {
-  require are_apart(blocks), speck.x.size() == 1, speck.y.size() == 1
-  claim blocks.sum(lower => contact_area(lower, speck)) <= 1
-
-  if blocks.last() is some(last) {
-    rest = blocks[..blocks.size - 1]
-    a_speck_has_one_support(rest, speck)
-    prove if speck.rests_on(last) {
-      every lower in rest { contact_area(lower, speck) == 0 }
     }
   }
 }

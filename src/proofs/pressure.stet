@@ -77,7 +77,6 @@ proof fn shares_add_up(supports: [Placement], upper: Placement, weight: Int, are
 
   if supports.last() is some(last) {
     shares_add_up(supports[..supports.size - 1], upper, weight, area)
-    prove exact_share(weight, contact(last, upper), area) * area >= weight * contact(last, upper)
   }
 }
 
@@ -115,14 +114,6 @@ pub spec fn tallied(tallies: [Tally]) -> [Placement] { tallies.map(tally => tall
 pub proof fn tallies_hold_in_any_order(tallies: [Tally], reordered: [Tally]) {
   require tallies_hold(tallies), is_permutation(reordered, tallies)
   claim tallies_hold(reordered)
-
-  prove every tally in reordered {
-    tally.area == area_below(tally.piece.block, reordered)
-      and tally.weight == weight_from(tally.piece, reordered)
-  } by {
-    permutation_sum(reordered, tallies, lower => contact_area(lower.piece.block, tally.piece.block))
-    permutation_sum(reordered, tallies, upper => passed_down(upper, tally.piece.block))
-  }
 }
 
 pub proof fn tallies_show_nothing_is_crushed(tallies: [Tally]) {
@@ -143,9 +134,7 @@ proof fn only_earlier_pieces_support(tallies: [Tally], at: Int) {
   claim tallies[at].area == resting_area(tallied(tallies), at)
 
   block = tallies[at].piece.block
-  prove every later in at..tallies.size { contact_area(tallies[later].piece.block, block) == 0 }
   prove area_below(block, tallies[at..]) == 0
-  prove area_below(block, tallies[..at]) == resting_area(tallied(tallies), at)
 }
 
 proof fn only_later_pieces_press(tallies: [Tally], at: Int) {
@@ -156,7 +145,6 @@ proof fn only_later_pieces_press(tallies: [Tally], at: Int) {
 
   block = tallies[at].piece.block
   prove every earlier in 0..at + 1 { passed_down(tallies[earlier], block) == 0 }
-  prove tallies[..at + 1].sum(upper => passed_down(upper, block)) == 0
 }
 
 proof fn tallies_give_pressing_weight(tallies: [Tally], at: Int, first: Int) {
@@ -193,12 +181,4 @@ pub proof fn one_more_tally_holds(tallies: [Tally], added: Tally) {
   claim tallies_hold(tallies + [added])
 
   prove every tally in tallies { passed_down(tally, added.piece.block) == 0 }
-  prove weight_from(added.piece, tallies) == added.weight
-  prove every tally in tallies + [added] {
-    tally.area == area_below(tally.piece.block, tallies + [added])
-  }
-
-  prove every tally in tallies + [added] {
-    tally.weight == weight_from(tally.piece, tallies + [added])
-  }
 }

@@ -34,7 +34,6 @@ proof fn sorting_by_turn_unloads_freely(pieces: [Piece], in_turn: [Piece]) {
   claim is_permutation(placements(in_turn), placements(pieces))
 
   permutation_all_pairs(in_turn, pieces, (a, b) => take_turns(a, b))
-  permutation_map(in_turn, pieces, piece => piece.placement())
 }
 
 // The level lists some pieces once each, in order from the cab, and none is longer than it says.
@@ -131,10 +130,7 @@ proof fn sorting_keeps_balance(pieces: [Piece], in_turn: [Piece]) {
   require in_turn.size <= 1 << 48
   claim balance.is_balanced(blocks_in(placements(in_turn)))
 
-  permutation_map(in_turn, pieces, piece => piece.standing)
   balance.order_makes_no_difference(standings(pieces), standings(in_turn))
-  balance.firm_blocks_are_balanced(standings(in_turn))
-  prove identical(balance.blocks_of(standings(in_turn)), blocks_in(placements(in_turn)))
 }
 
 spec fn Piece.tally(self) -> Tally {
@@ -256,14 +252,6 @@ proof fn burdens_change_no_area(pieces: [Piece], burdens: [Burden], block: Block
 proof fn all_is_passed_on(pieces: [Piece], added: Piece, done: [Burden]) {
   require pressure.tallies_hold(tallies(pieces)), is_passed_on(pieces, added, done, [])
   claim pressure.tallies_carry(burdened(pieces, done), added.tally())
-
-  now = burdened(pieces, done)
-  prove every at in 0..pieces.size {
-    now[at].area == pressure.area_below(now[at].piece.block, now)
-  } by {
-    burdens_change_no_area(pieces, done, now[at].piece.block)
-    prove tallies(pieces)[at].area == now[at].area
-  }
 }
 
 proof fn burdened_stack_takes_the_piece(pieces: [Piece], burdens: [Burden], added: Piece) {
@@ -283,7 +271,6 @@ proof fn sorting_crushes_nothing(pieces: [Piece], in_turn: [Piece]) {
   require unloads_freely(placements(in_turn))
   claim pressure.crushes_nothing(placements(in_turn))
 
-  permutation_map(in_turn, pieces, piece => piece.tally())
   pressure.tallies_hold_in_any_order(tallies(pieces), tallies(in_turn))
   prove identical(pressure.tallied(tallies(in_turn)), placements(in_turn))
   pressure.tallies_show_nothing_is_crushed(tallies(in_turn))
