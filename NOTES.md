@@ -3,7 +3,8 @@
 ## Open questions
 - **Does a lower item count as "between them and the door"?** Only if the item would hit it as it
   slides straight out at its own height. The planner keeps such lanes clear too if that costs no
-  freight. Otherwise the plan names the pieces that have to be lifted out over lower freight.
+  freight. Otherwise the plan names the pieces that have to be lifted out over lower freight. A piece
+  that slides out under a later stop's overhang isn't named, since it needs no lifting.
 - **Is the door smaller than the cargo space?** The spec gives it no size, so it's taken to be the
   whole rear face. For a narrower or lower door, give the door's width and height as the truck's.
 - **What does "safely" cover, besides crushing and the weight limit?** It's taken to cover tipping
@@ -18,10 +19,13 @@
 5. Nothing floats or tips.
 6. Nothing goes missing: each item is loaded, or is named with a reason, and a plan that leaves
    anything out says so.
+7. A file that's accepted gets a plan, and a reason that it prints is true of the finished load.
 
 ## Other rules
 - The same file and effort always give the same plan.
 - Of two partial plans that load the same volume, the one with more pieces wins. No stop has priority.
+- A stop's pieces are loaded from the cab to the door and from the floor up, except that a piece
+  waits for any that it would cover or shut in.
 - A pressure limit applies to whichever face is up.
 - A limit may be reached exactly. A support's share of a weight is rounded up to a whole gram.
 - Pieces are set square to the walls, with no clearance added, and never at an angle.

@@ -39,8 +39,9 @@ used, and 3 if the plan couldn't be written. A file name of `-` reads standard i
 
 The planner stops as soon as everything is loaded. Otherwise it searches for about ten seconds, or
 for about N with `--effort N`, and prints the plan that loads the most volume. It doesn't try every
-arrangement, so a longer search may load more. Household loads usually reach 65 to 75% of the space.
-Thousands of leftover items that all differ take longer: a file of 10,000 took about a minute.
+arrangement, so a longer search may load more. Household loads usually reach 65 to 75% of the space,
+and some reach 80%. Thousands of leftover items that all differ take longer: a file of 10,000 took
+about a minute.
 
 ## The file
 
@@ -71,19 +72,43 @@ Axle loads, braking and strapping are left to the crew.
 
 ## What's proved, and what's tested
 
-The search isn't proved. Its load is checked on every run, and if that check ever fails, the program
-stops with an error and prints no plan. It's proved that in any plan that passes the check:
+### Proved of every plan
 
 - Nothing for a later stop is above a piece or in its path to the door, and nor is anything that's
   loaded before it. No two pieces overlap.
-- No top bears more than its limit, with weight shared as above. That holds for the full truck, and
-  at each point as it's loaded in order or unloaded in reverse.
+- Nothing floats: a piece is on the floor, or has others under three quarters of its base.
+- Nothing can tip: a piece that's off the floor is held up at the four corners of a rectangle, and
+  its middle and all that rests on it are inside that rectangle.
+- No top bears more than its limit, with weight shared as above, and all the weight aboard is passed
+  down to the floor.
+- Those last three hold for the full truck, and at each point as it's loaded in order or unloaded in
+  reverse.
 - The load is within the weight limit, and each piece is inside the truck, at its own size and an
   allowed way up.
 - Each piece is either loaded or listed as left out, and the plan counts as complete just when all
   are loaded.
 
-Balance is also checked on every run, but that check is only tested. So are reading the file, the
-printed text, the reasons for leaving a piece out, and how much the search manages to load. The tests
-include a model crew that carries out generated plans cell by cell, and a script that audits printed
-plans for real-sized moves in exact fractions.
+The search keeps its own running account of order, support and pressure, and its load goes through a
+separate check on every run. It's proved that the two agree: **the check never refuses the search's
+load**, for any file that's accepted.
+
+### Where the proofs stop
+
+- They start from the job as it was read, and end at the plan before it's printed.
+- They take each piece to be a rigid box whose weight is centered, in a truck that stands still.
+- They don't say that anything gets loaded, or that a reason for leaving a piece out is true.
+- They don't say that the program finishes, or rule out every other error. Indexes, overflow and the
+  search's never asking for more pieces than an item has are checked at run time, and a failure there
+  would stop the program with no plan.
+
+### Only tested
+
+| What | How |
+|-|-|
+| Reading the file, and exit codes | Examples, damaged files and a full disk |
+| The printed text | test/audit.py plans 20 household moves and 300 small, odd jobs. From the text alone, in exact numbers, it checks access, pressure, balance, the totals, the unloading order and the "Lift out over" line |
+| The reasons | The same audit checks each against the finished load, and so does a model crew that carries out generated plans cell by cell. The search doesn't try every spot, so for a reason that says "found", the audit only rules out a missed spot on the floor or wholly on one top. For "blocked" it only checks that some spot that could bear it is blocked |
+| How much is loaded | test/fill.py overfills a 6 m truck with three households' goods, where weight is no object. Each of 12 such moves has to fill 70% with `--effort 1`, as does one more by default. With `--effort 0` they have to average 65%. Twelve smaller moves have to go in whole |
+| Size | test/run.sh plans 10,000 pieces, and the largest numbers that a file may have |
+
+To check it all, run `stet prove --thorough` and `stet test --thorough --scripts`.
