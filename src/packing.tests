@@ -41,6 +41,20 @@ test "each piece that's left out has the reason that stopped it" {
   expect reasons(job_of(shaft, [item("first"), item("last", stop: 1)])) == ["1 last: blocked"]
 }
 
+// The top overhangs the base toward the door, and the floor under that is all that's left.
+fn under_overhang(take last: Item) -> Job {
+  job_of((120, 100, 150), [item("base"), item("top", (120, 100, 50)), last])
+}
+
+test "a piece goes under an overhang for its own stop, by being loaded before it" {
+  plan = pack(under_overhang(item("low", (20, 100, 90))))
+  expect plan.load.map(piece => piece.item.name).join(", ") == "base, low, top"
+}
+
+test "a piece that's level with its own stop's overhang isn't said to be blocked" {
+  expect reasons(under_overhang(item("level", (20, 100, 100)))) != ["1 level: blocked"]
+}
+
 test "a piece that had no base is tried again once others have made one" {
   half = (50, 100, 100)
   job = job_of((50, 200, 200), [
