@@ -123,6 +123,14 @@ pub fn Stack.fit(self, items: [Item], item: Size, orientation: Orientation, bloc
     result.placement() == Placement { item: items[item], orientation, block }
   }
 
+  // A spot is only called blocked if, at some stop, freight for a later one would be in the way.
+  claim if fails Objection.blocked and @access == :may_reach_over {
+    any other in @load() {
+      (other.item.stop > items[item].stop and other.block.is_in_way_of(block))
+        or (other.item.stop < items[item].stop and block.is_in_way_of(other.block))
+    }
+  }
+
   supports = @under(block)
   standing = balance.stand(block, supports.map(piece => @pieces[piece].standing))
     else fail Objection.unsteady

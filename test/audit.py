@@ -271,8 +271,9 @@ def audit_search_reason(pieces, spots, reason):
         return crushes(pieces + [spot._replace(high=spot.high[:2] + [math.inf])], math.ceil)
 
     def is_blocked(spot):
-        return any(is_in_way(other, spot) if other.stop >= spot.stop
-                   else is_in_way(spot, other) or contacts(other, [spot]) for other in pieces)
+        """Only another stop's freight blocks, since a stop's own can be loaded in any order."""
+        return any(is_in_way(other, spot) if other.stop > spot.stop else is_in_way(spot, other)
+                   for other in pieces if other.stop != spot.stop)
 
     firm = [spot for spot in spots if not why_unsteady(spot, pieces)]
     obvious = [spot for spot in firm if spot.low[2] == 0
@@ -286,6 +287,7 @@ def audit_search_reason(pieces, spots, reason):
         return "would crush"
     assert reason == "in each spot found that could bear it, it would block something or be blocked"
     assert any(is_blocked(spot) and not would_crush(spot) for spot in firm)
+    assert all(is_blocked(spot) or would_crush(spot) for spot in obvious)
     return "blocked"
 
 
