@@ -25,7 +25,7 @@
 - The same file and effort always give the same plan.
 - Of two partial plans that load the same volume, the one with more pieces wins. No stop has priority.
 - A stop's pieces are loaded from the cab to the door and from the floor up, except that a piece
-  waits for any that it would cover or shut in.
+  waits for any that it would cover or shut in, and goes before any that would cover it or shut it in.
 - A pressure limit applies to whichever face is up.
 - A limit may be reached exactly. A support's share of a weight is rounded up to a whole gram.
 - Pieces are set square to the walls, with no clearance added, and never at an angle.

@@ -62,6 +62,7 @@ pub fn Hunt.reason(self) -> Reason {
     some(:unsteady) => :unsteady
     some(:would_crush) => :would_crush
     some(:blocked) => :blocked
+    some(:shut_in) => :shut_in
   }
 }
 

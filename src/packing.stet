@@ -130,6 +130,7 @@ pub fn Packing.finish(take self, cargo: Cargo) -> Plan {
   claim Plan.checked never failed
 
   @stack.access = :may_reach_over
+  @stack.may_load_early = true
   loop {
     size = @stack.size()
     left_out = @top_up(cargo)

@@ -52,7 +52,7 @@ test "a piece goes under an overhang for its own stop, by being loaded before it
 }
 
 test "a piece that's level with its own stop's overhang isn't said to be blocked" {
-  expect reasons(under_overhang(item("level", (20, 100, 100)))) != ["1 level: blocked"]
+  expect reasons(under_overhang(item("level", (20, 100, 100)))) == ["1 level: shut_in"]
 }
 
 test "a piece that had no base is tried again once others have made one" {

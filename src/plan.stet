@@ -6,7 +6,7 @@ import ./job { Count, Item, Job, Orientation, Truck }
 import ./placement { Placement, blocks_in, unloads_freely }
 import ./pressure
 
-// The first three hold for any plan. The rest are about this plan's load: the last three name the
+// The first three hold for any plan. The rest are about this plan's load: the last four name the
 // test that stopped the piece at the spot where it got furthest.
 pub type Reason =
   | too_large
@@ -17,6 +17,7 @@ pub type Reason =
   | unsteady
   | would_crush
   | blocked
+  | shut_in
 
 pub data LeftOut { item: Item, count: Count, reason: Reason }
 

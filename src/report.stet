@@ -60,6 +60,7 @@ fn explain(plan: Plan, left: LeftOut) -> Text {
     :unsteady => "no spot was found with a firm enough base for it"
     :would_crush => "in each firm spot that was found, it would crush something below"
     :blocked => "in each spot found that could bear it, it would block something or be blocked"
+    :shut_in => "a spot was found under or behind other pieces, but no way to work it into the load"
   }
 }
 

@@ -96,7 +96,7 @@ fn expect_true_reason(plan: Plan, left: LeftOut) {
     :too_large | :too_large_unless_tipped | :no_room => expect not has_room
     :too_heavy => expect left.item.weight > plan.job.truck.weight_limit
     :over_weight_limit => expect left.item.weight > spare
-    :unsteady | :would_crush | :blocked => expect has_room and left.item.weight <= spare
+    :unsteady | :would_crush | :blocked | :shut_in => expect has_room and left.item.weight <= spare
   }
 }
 

@@ -11,13 +11,18 @@ import ./placement { Placement, blocks_in, unloads_freely }
 import ./pressure { Tally }
 
 // Why a piece can't go in an empty spot, in the order in which they're tested.
-pub type Objection = unsteady | would_crush | blocked
+pub type Objection =
+  | unsteady
+  | would_crush
+  | blocked  // by or for another stop's freight
+  | shut_in  // by pieces whose turns or weights would have to be worked out again
 
 // Whether the crew may have to reach over a later stop's freight to get at a piece.
 pub type Access = clear_lanes | may_reach_over
 
 // Pieces are loaded from the last stop to the first, from the cab to the door, and from the floor
-// up. No two pieces have the same turn, since it includes a corner.
+// up. `depth` is the distance from the cab, unless that would get a piece blocked. No two pieces
+// have the same turn, since it includes a corner.
 data Turn is Ordered { stop_rank: Int, depth: Int, height: Int, along: Int, across: Int }
 
 type Piece {
@@ -44,7 +49,15 @@ pub type Fit { piece: Piece, burdens: List<Burden> }
 // The pieces whose tops are at one height, in order from the cab, and the length of the longest.
 type Level { pieces: List<Size> = [], longest: Int = 0 }
 
-pub type Stack { pieces: List<Piece>, by_top: Map<Int, Level>, pub access: Access }
+pub type Stack {
+  pieces: List<Piece>,
+  by_top: Map<Int, Level>,
+  pub access: Access,
+
+  // Whether a piece may take an early turn, to get under an overhang. That's a last resort, since
+  // it spends a piece that others could have stood on.
+  pub may_load_early: Bool = false,
+}
   // Together these say that the pieces would pass the final check. proofs/stack.stet has the terms.
   claim can_take_turns(@pieces)
   claim is_indexed(@pieces, @by_top)
@@ -131,14 +144,12 @@ pub fn Stack.fit(self, items: [Item], item: Size, orientation: Orientation, bloc
     }
   }
 
+  claim if fails Objection.shut_in { is_under_or_behind(block, @pieces) }
+
   supports = @under(block)
   standing = balance.stand(block, supports.map(piece => @pieces[piece].standing))
     else fail Objection.unsteady
   proof listed_supports_are_enough(supports, standing, @pieces)
-
-  // A piece can't be loaded before its supports, even if it reaches nearer to the cab than they do.
-  var depth: Int = block.x.start
-  for support in supports { depth = max(depth, @pieces[support].turn.depth) }
 
   kind = items[item]
   var piece = Piece {
@@ -148,7 +159,7 @@ pub fn Stack.fit(self, items: [Item], item: Size, orientation: Orientation, bloc
     standing,
     turn: Turn {
       stop_rank: -kind.stop,
-      depth,
+      depth: block.x.start,
       height: block.z.start,
       along: block.x.start,
       across: block.y.start,
@@ -160,7 +171,7 @@ pub fn Stack.fit(self, items: [Item], item: Size, orientation: Orientation, bloc
   }
 
   burdens = @burdens_from(piece)
-  while @must_wait_for(piece) is some(turn) { piece.turn.depth = turn.depth + 1 }
+  piece.turn.depth = @depth_with_access(piece)
 
   proof burdened_stack_takes_the_piece(@pieces, burdens, piece)
   Fit { piece, burdens }
@@ -239,28 +250,46 @@ fn Stack.pass_down(self, upper: Piece, before: Int, after: Int, edit pending: Li
   }
 }
 
-// Returns the turn of a piece for the same stop that this one would block, and so has to follow.
-// Fails if anything is blocked that a later turn couldn't mend.
-fn Stack.must_wait_for(self, piece: Piece) -> Turn? {
-  claim if succeeds and result is none { has_access(piece, @pieces) }
+// The depth nearest to the piece's own whose turn comes after every piece that it would block, and
+// before every piece that would block it.
+fn Stack.depth_with_access(self, piece: Piece) -> Int fails Objection {
+  claim if succeeds { has_access(piece.at_depth(result), @pieces) }
+  claim if fails Objection.shut_in { is_under_or_behind(piece.standing.block, @pieces) }
 
   block = piece.standing.block
-  for other in reverse @pieces {
-    other_block = other.standing.block
-    if not block.y.overlaps(other_block.y) { continue }
+  var earliest = if @may_load_early { Int.min_value() } else { piece.turn.depth }
+  var latest = Int.max_value(), would_support = false
+  for at, other in reverse @pieces {
+    invariant every depth: Int {
+      if earliest <= depth <= latest and not would_support {
+        has_access(piece.at_depth(depth), @pieces[at..])
+      }
+    }
 
-    // Becoming a support would change how the other's weight has already been shared out.
-    if other_block.rests_on(block) { fail Objection.blocked }
+    invariant if would_support or latest < Int.max_value() { is_under_or_behind(block, @pieces) }
 
-    if other.turn < piece.turn {
+    if not block.y.overlaps(other.standing.block.y) { continue }
+    if other.standing.block.rests_on(block) { would_support = true }
+
+    if other.turn.stop_rank < piece.turn.stop_rank {
       if @blocks(other, piece) { fail Objection.blocked }
-    } else if @blocks(piece, other) {
-      if other.turn.stop_rank != piece.turn.stop_rank { fail Objection.blocked }
-      return other.turn
+    } else if other.turn.stop_rank > piece.turn.stop_rank {
+      if @blocks(piece, other) { fail Objection.blocked }
+    } else {
+      tied = Turn { ..piece.turn, depth: other.turn.depth }
+      if @blocks(piece, other) {
+        earliest = max(earliest, if other.turn < tied { tied.depth } else { tied.depth + 1 })
+      }
+
+      if @blocks(other, piece) {
+        latest = min(latest, if tied < other.turn { tied.depth } else { tied.depth - 1 })
+      }
     }
   }
 
-  none
+  // Becoming a support would change how the other's weight has already been shared out.
+  if would_support or earliest > latest { fail Objection.shut_in }
+  piece.turn.depth.clamp(earliest, latest)
 }
 
 fn Stack.blocks(self, earlier: Piece, later: Piece) -> Bool {

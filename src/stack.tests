@@ -59,7 +59,7 @@ test "a piece can't block an earlier stop, or be blocked by a later one" {
 
 test "a piece isn't slid under an overhang that it would touch" {
   overhang = [put(item("base"), 20, 0, 0), put(item("top"), 0, 0, 100)]
-  expect loading_order(overhang + [put(item("level", (20, 100, 100)), 0, 0, 0)]) fails :blocked
+  expect loading_order(overhang + [put(item("level", (20, 100, 100)), 0, 0, 0)]) fails :shut_in
   expect loading_order(overhang + [put(item("low", (20, 100, 99)), 0, 0, 0)]).size == 3
 }
 

@@ -275,6 +275,16 @@ def audit_search_reason(pieces, spots, reason):
         return any(is_in_way(other, spot) if other.stop > spot.stop else is_in_way(spot, other)
                    for other in pieces if other.stop != spot.stop)
 
+    def is_shut_in(spot):
+        """It would touch what's above it, or would have to be loaded both before and after a piece."""
+        own = [other for other in pieces if other.stop == spot.stop]
+        after = [spot]
+        for other in own:
+            if any(is_in_way(other, earlier) for earlier in after):
+                after.append(other)
+        return (any(contacts(other, [spot]) for other in own)
+                or any(is_in_way(spot, other) for other in after[1:]))
+
     firm = [spot for spot in spots if not why_unsteady(spot, pieces)]
     obvious = [spot for spot in firm if spot.low[2] == 0
                or any(holds(lower, spot) for lower, _ in contacts(spot, pieces))]
@@ -285,6 +295,11 @@ def audit_search_reason(pieces, spots, reason):
         assert any(map(would_crush, firm))
         assert all(map(would_crush, obvious))
         return "would crush"
+    if reason == "a spot was found under or behind other pieces, but no way to work it into the load":
+        assert any(any(is_in_way(other, spot) for other in pieces)
+                   and not is_blocked(spot) and not would_crush(spot) for spot in firm)
+        assert all(is_blocked(spot) or would_crush(spot) or is_shut_in(spot) for spot in obvious)
+        return "shut in"
     assert reason == "in each spot found that could bear it, it would block something or be blocked"
     assert any(is_blocked(spot) and not would_crush(spot) for spot in firm)
     assert all(is_blocked(spot) or would_crush(spot) for spot in obvious)
@@ -367,4 +382,4 @@ if __name__ == "__main__":
             audit(*plan(make_odd_job(random.Random(number)), "--effort", "0"))
     assert set(+seen) == {
         "a bridge", "an overhang", "a lift", "too large", "needs tipping", "too heavy",
-        "over the limit", "no room", "unsteady", "would crush", "blocked"}, seen
+        "over the limit", "no room", "unsteady", "would crush", "blocked", "shut in"}, seen

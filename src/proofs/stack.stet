@@ -12,6 +12,10 @@ spec fn placements(pieces: [Piece]) -> [Placement] { pieces.map(piece => piece.p
 
 spec fn Piece.is_from(self, items: [Item]) -> Bool { @item < items.size and items[@item] == @kind }
 
+spec fn Piece.at_depth(self, depth: Int) -> Piece {
+  Piece { ..self, turn: Turn { ..@turn, depth } }
+}
+
 // Whichever of the two is loaded first isn't in the other's way.
 spec fn take_turns(a: Piece, b: Piece) -> Bool {
   (b.turn < a.turn or not a.standing.block.is_in_way_of(b.standing.block))
@@ -75,6 +79,12 @@ spec fn has_access(piece: Piece, others: [Piece]) -> Bool {
   every other in others {
     take_turns(other, piece) and not other.standing.block.rests_on(piece.standing.block)
   }
+}
+
+spec fn is_under_or_behind(block: Block, pieces: [Piece]) -> Bool {
+  opaque
+
+  any other in pieces { other.standing.block.is_in_way_of(block) }
 }
 
 proof fn listed_supports_have_all_the_area(supports: [Size], block: Block, pieces: [Piece]) {
