@@ -216,8 +216,11 @@ def poses(job, item, orientations):
 
 
 def empty_spots(job, pieces, item):
-    """Yields the item in each empty place that's flush with a wall or an edge, even in midair."""
+    """Yields the item wherever it's flush with a wall, an edge or a footing, even in midair."""
     space, stop = sides(job["truck"]), job["stops"].index(item["stop"])
+    footings = collections.defaultdict(list)
+    for piece in pieces:
+        footings[piece.high[2]].append(footing(piece, pieces))
 
     def place(size, low, near):
         axis = 2 - len(low)
@@ -228,6 +231,9 @@ def empty_spots(job, pieces, item):
         edges = {0, space[axis]}
         for piece in pieces if axis == 2 else near + [p for p in pieces if p.high[2] == low[-1]]:
             edges |= {piece.low[axis], piece.high[axis]}
+        if axis < 2:
+            for firm in footings[low[-1]]:
+                edges |= {firm.low[axis], firm.high[axis]}
         for start in sorted(edges | {edge - size[axis] for edge in edges if axis < 2}):
             end = start + size[axis]
             if 0 <= start and end <= space[axis]:
