@@ -1,6 +1,10 @@
 #!/usr/bin/env python3
 """Checks that the built program, $PROGRAM, has nothing lifted over other freight without need."""
-from audit import MEASURES, audit, has_lower_freight_in_lane, plan, read_pieces
+import collections
+import random
+
+from audit import (MEASURES, audit, has_lower_freight_in_lane, make_households, make_job, plan,
+                   read_pieces)
 
 STOPS = ["Ames", "Boone", "Colo"]
 
@@ -17,6 +21,19 @@ def expect_no_lifts(length, weight_limit, items):
     assert not lifts(job, run), lifts(job, run)
 
 
+def expect_no_easy_way_around_lifts(move):
+    """If a plan has lifts, then the quickest plan for just the same pieces does no better."""
+    job, run = plan(move, "--effort", "1")
+    if not lifts(job, run):
+        return False
+    aboard = collections.Counter(piece.item["name"] for piece in read_pieces(job, run.stdout))
+    items = [dict(each, count=aboard[each["name"]]) for each in move["items"]
+             if each["name"] in aboard]
+    job, run = plan(dict(move, items=items), "--effort", "0")
+    assert run.returncode == 1 or lifts(job, run)
+    return True
+
+
 def item(name, stop, size, weight, count):
     return dict(zip(MEASURES, size), name=name, stop=stop, weight_kg=weight, count=count,
                 max_pressure_kg_m2=1000, orientations=["upright"])
@@ -28,3 +45,11 @@ expect_no_lifts(1600, 1000, [
     item("books", "Boone", (60, 40, 40), 25, 20),
     item("chest", "Colo", (100, 60, 50), 50, 30),
 ])
+
+# Whichever three quarters of these moves go, there's ample room to keep the stops apart.
+for seed in range(12):
+    print("heavy move", seed, flush=True)
+    goods = make_households(random.Random(seed), STOPS, furniture=(2, 6), cartons=(5, 20))
+    expect_no_lifts(2000, sum(each["weight_kg"] * each["count"] for each in goods) * 3 // 4, goods)
+
+assert sum(expect_no_easy_way_around_lifts(make_job(random.Random(seed))) for seed in range(40)) > 0
