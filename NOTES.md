@@ -2,9 +2,10 @@
 
 ## Open questions
 - **Does a lower item count as "between them and the door"?** Only if the item would hit it as it
-  slides straight out at its own height. The planner keeps such lanes clear too if that costs no
-  freight. Otherwise the plan names the pieces that have to be lifted out over lower freight. A piece
-  that slides out under a later stop's overhang isn't named, since it needs no lifting.
+  slides straight out at its own height. The planner keeps such lanes clear too if it finds a way to
+  load the same pieces like that. Otherwise the plan names the pieces that have to be lifted out over
+  lower freight. It doesn't minimize those, and some may be 3 m back. A piece that slides out under a
+  later stop's overhang isn't named, since it needs no lifting.
 - **Is the door smaller than the cargo space?** The spec gives it no size, so it's taken to be the
   whole rear face. For a narrower or lower door, give the door's width and height as the truck's.
 - **What does "safely" cover, besides crushing and the weight limit?** It's taken to cover tipping

@@ -109,6 +109,7 @@ load**, for any file that's accepted.
 | The printed text | test/audit.py plans 20 household moves and 300 small, odd jobs. From the text alone, in exact numbers, it checks access, pressure, balance, the totals, the unloading order and the "Lift out over" line |
 | The reasons | The same audit checks each against the finished load, and so does a model crew that carries out generated plans cell by cell. The search doesn't try every spot, so for a reason that says "found", the audit only rules out a missed spot on the floor or wholly on one top. Only another stop's freight counts as blocking |
 | How much is loaded | test/fill.py overfills a 6 m truck with three households' goods, where weight is no object. Each of 12 such moves has to fill 70% with `--effort 1`, as does one more by default. With `--effort 0` they have to average 65%. Twelve smaller moves have to go in whole |
+| Needless lifts | test/lanes.py plans 13 heavy moves in a roomy truck, and none may lift a piece over other freight. Of 40 more, none may have a lift that the quickest plan for the same pieces avoids |
 | Size | test/run.sh plans 10,000 pieces, and the largest numbers that a file may have |
 
 To check it all, run `stet prove --thorough` and `stet test --thorough --scripts`.

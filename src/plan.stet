@@ -108,6 +108,11 @@ pub fn Plan.is_complete(self) -> Bool {
   @left_out.is_empty()
 }
 
+// How many pieces of each of the job's items are aboard.
+pub fn Plan.loaded_counts(self) -> List<Size> {
+  @job.items.map(item => Size(@load.count(piece => piece.item == item)))
+}
+
 // Whether lower freight for a later stop stands between this piece and the door.
 pub fn Plan.must_reach_for(self, piece: Placement) -> Bool {
   @load.any(

@@ -20,13 +20,14 @@ pub table RuleOfThumb | aim: Aim {
   evenly_mixed        | :towers
 }
 
-// Has a step for each piece that could go in the empty truck, with the last stop first.
-pub fn by_rule(cargo: Cargo, rule: RuleOfThumb) -> List<Step> {
+// Has a step for each wanted piece that could go in the empty truck, with the last stop first.
+// `wanted` has a count for each item.
+pub fn by_rule(cargo: Cargo, wanted: [Size], rule: RuleOfThumb) -> List<Step> {
   var ranked = List<((Int, Int, Int), Step)>()
   for at, item in cargo.job.items {
     if poses.why_never(item, cargo.job.truck) is not none { continue }
-    for piece in 0..item.count {
-      (first, second) = priorities(item, piece, rule)
+    for piece in 0..wanted[at] {
+      (first, second) = priorities(item, piece, wanted[at], rule)
       ranked.push(((-item.stop, -first, -second), Step { item: at, pose: none, aim: rule.aim }))
     }
   }
@@ -35,7 +36,7 @@ pub fn by_rule(cargo: Cargo, rule: RuleOfThumb) -> List<Step> {
 }
 
 // Higher priorities go in first, and the second breaks a tie.
-fn priorities(item: Item, piece: Int, rule: RuleOfThumb) -> (Int, Int) {
+fn priorities(item: Item, piece: Int, count: Int, rule: RuleOfThumb) -> (Int, Int) {
   base = item.dimensions.length * item.dimensions.width
   volume = item.dimensions.volume()
   match rule {
@@ -46,7 +47,7 @@ fn priorities(item: Item, piece: Int, rule: RuleOfThumb) -> (Int, Int) {
     :heaviest => (item.weight, volume)
 
     // This spreads each item's pieces over its stop's run, so that fragile ones cap each tower.
-    :evenly_mixed => (-(piece + 1) * 1_000_000_000 / item.count, item.pressure_limit)
+    :evenly_mixed => (-(piece + 1) * 1_000_000_000 / count, item.pressure_limit)
   }
 }
 

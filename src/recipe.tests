@@ -12,7 +12,7 @@ test "a recipe has one step for each piece that could go, however it's changed" 
     item("desk", stop: 2),
   ]))
 
-  var steps = by_rule(cargo, rule), rng = random.new(seed)
+  var steps = by_rule(cargo, [3, 1, 2, 1], rule), rng = random.new(seed)
   for _ in 0..50 {
     expect steps.map(step => Int(step.item)).sorted() == [0, 0, 0, 2, 2, 3]
     expect steps.all(step => (step.pose else 0) < cargo.poses[step.item].size)

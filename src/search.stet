@@ -24,24 +24,48 @@ pub fn best_plan(take job: Job, work_limit: Int) -> Plan uses nothing {
   claim result.job == job
 
   cargo = Cargo.new(job)
-  var best = improve(cargo, :clear_lanes, recipe.by_rule(cargo, :sturdiest), work_limit / 2)
+  everything = cargo.job.items.map(item => Size(item.count))
+  var best = with_clear_lanes(cargo, everything, work_limit / 2)
 
   // Reaching over freight is awkward, so it's only worth it if more gets loaded.
   if not best.missed.is_empty() {
-    denser = improve(cargo, :may_reach_over, best.steps, work_limit / 2)
+    denser = improve(cargo, everything, :may_reach_over, best.steps, work_limit / 2)
     if denser.score() > best.score() { best = denser }
   }
 
-  best.packing.finish(cargo)
+  // That may only have hit on a better choice of pieces, which would fit with clear lanes too.
+  // Topping up can bring lifts back, but only by loading more.
+  var plan = best.packing.finish(cargo)
+  while plan.load.any(piece => plan.must_reach_for(piece)) {
+    invariant plan.job == cargo.job
+
+    tidier = with_clear_lanes(cargo, plan.loaded_counts(), work_limit / 4)
+    if not tidier.missed.is_empty() { break }
+    plan = tidier.packing.finish(cargo)
+  }
+
+  plan
 }
 
-fn improve(cargo: Cargo, access: Access, take steps: List<Step>, work_limit: Int) -> Attempt {
+fn with_clear_lanes(cargo: Cargo, wanted: [Size], work_limit: Int) -> Attempt {
+  claim identical(result.packing.job, cargo.job)
+
+  improve(cargo, wanted, :clear_lanes, recipe.by_rule(cargo, wanted, :sturdiest), work_limit)
+}
+
+fn improve(
+  cargo: Cargo,
+  wanted: [Size],
+  access: Access,
+  take steps: List<Step>,
+  work_limit: Int,
+) -> Attempt {
   claim identical(result.packing.job, cargo.job)
 
   first = attempt(cargo, access, steps)
   var search = Search { access, work_left: work_limit - first.work(cargo), best: first }
   for rule in RuleOfThumb.all {
-    if not search.is_over() { search.consider(cargo, recipe.by_rule(cargo, rule)) }
+    if not search.is_over() { search.consider(cargo, recipe.by_rule(cargo, wanted, rule)) }
   }
 
   var rng = random.new(1)
