@@ -10,6 +10,16 @@
   whole rear face. For a narrower or lower door, give the door's width and height as the truck's.
 - **What does "safely" cover, besides crushing and the weight limit?** It's taken to cover tipping
   while the truck stands still. Axle loads, braking and strapping are left to the crew.
+- **Should an off-center weight press harder on the nearer support?** The spec leaves sharing to the
+  builder, and it's by area alone. So a 120 kg safe may go on one end of a plank across two cartons
+  that each bear 65 kg, though the nearer would really take most of it.
+- **Whose freight should stay behind when the truck is full?** Only volume is scored, but the last
+  stop is packed first, so the first deliveries lose the most. One overfull move loads 2 of the first
+  stop's 85 pieces, and all 63 of the last's.
+- **Is it worth a slower search to try every spot for what's left?** A piece is tried in the corners
+  of each top and each free stretch of floor, so a spot that bridges or overhangs tops can be missed.
+  Nor is it slid under an overhang that it would touch. A few household moves in a hundred leave out
+  a piece that had a safe spot.
 
 ## Rules that must always hold
 1. At every stop, that stop's items come out without shifting anything bound for a later one.
@@ -24,7 +34,7 @@
 
 ## Other rules
 - The same file and effort always give the same plan.
-- Of two partial plans that load the same volume, the one with more pieces wins. No stop has priority.
+- Of two partial plans that load the same volume, the one with more pieces wins.
 - A stop's pieces are loaded from the cab to the door and from the floor up, except that a piece
   waits for any that it would cover or shut in, and goes before any that would cover it or shut it in.
 - A pressure limit applies to whichever face is up.

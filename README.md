@@ -40,8 +40,8 @@ used, and 3 if the plan couldn't be written. A file name of `-` reads standard i
 The planner stops as soon as everything is loaded. Otherwise it searches for about ten seconds, or
 for about N with `--effort N`, and prints the plan that loads the most volume. It doesn't try every
 arrangement, so a longer search may load more. Household loads usually reach 65 to 75% of the space,
-and some reach 80%. Thousands of leftover items that all differ take longer: a file of 10,000 took
-about a minute.
+and some reach 80%. When space runs out, most of what's left behind is for the first stops. Thousands
+of leftover items that all differ take longer: a file of 10,000 took about a minute.
 
 ## The file
 
@@ -61,10 +61,11 @@ It's JSON, as in [examples/small.json](examples/small.json). An unknown field is
 
 ## How a load is judged
 
-- **Access.** A piece comes out if nothing is above it, and nothing is in its path straight to the door.
+- **Access.** A piece comes out if nothing is above it, and nothing is in its path straight to the
+  door, at its own height. If it has to pass over lower freight for a later stop, the plan says so.
 - **Pressure.** A piece presses with its own weight and all that's passed down to it, spread evenly
   over the area where it touches the pieces below. So each of those takes a share by area, even if
-  the weight above is off center.
+  the weight above is off center, when the nearer one would really take more.
 - **Balance.** At least three quarters of a base is supported, as are the four corners of the
   rectangle around its supports. Nothing rests on a part that overhangs that rectangle.
 
