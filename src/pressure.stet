@@ -100,10 +100,12 @@ pub fn is_bearable(load: [Placement]) -> Bool {
     area = area_under(load[upper], load[..upper])
     weight = weights[upper]
     for lower in 0..upper {
-      // The pieces before `lower` have had their share of this one's weight, and the rest haven't.
+      // The pieces before `lower` have had their share of this one's weight, and can bear it.
       invariant every at in 0..lower { weights[at] == pressing_weight(load, at, upper) }
-      invariant every at in lower..upper { weights[at] == pressing_weight(load, at, upper + 1) }
       invariant every at in 0..lower { holds_up(load, at, upper) }
+
+      // The rest haven't had theirs yet.
+      invariant every at in lower..upper { weights[at] == pressing_weight(load, at, upper + 1) }
 
       part = block.area_on(load[lower].block)
       prove part == contact(load[lower], load[upper])

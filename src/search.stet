@@ -37,8 +37,6 @@ pub fn best_plan(take job: Job, work_limit: Int) -> Plan uses nothing {
   // Topping up can bring lifts back, but only by loading more.
   var plan = best.packing.finish(cargo)
   while plan.load.any(piece => plan.must_reach_for(piece)) {
-    invariant plan.job == cargo.job
-
     tidier = with_clear_lanes(cargo, plan.loaded_counts(), work_limit / 4)
     if not tidier.missed.is_empty() { break }
     plan = tidier.packing.finish(cargo)

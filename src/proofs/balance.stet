@@ -24,6 +24,7 @@ proof fn only_supports_matter(block: Block, footing: Rectangle, stack: [Standing
   claim stands_firm(block, footing, stack.filter(lower => block.rests_on(lower.block)))
     == stands_firm(block, footing, stack)
 
+  // The filter keeps everything that the block rests on.
   same_supports_are_as_firm(
     block,
     footing,
