@@ -1,6 +1,6 @@
 import ./crew
 import ./helpers { item, job_of }
-import ./job { Item, Orientation }
+import ./job { Item, Orientation, Pressure }
 import ./plan { LeftOut }
 
 const some_work = 5_000_000
@@ -59,6 +59,77 @@ test "lanes are kept clear if everything fits that way" {
 
   tight = best_plan(job_of((200, 100, 200), items), some_work)
   expect tight.is_complete() and tight.load.count(piece => tight.must_reach_for(piece)) == 1
+}
+
+// Where the quickest plan puts the last item, or why it leaves it out. Each item is for an earlier
+// stop than the one before, so they're packed in the order given. The others all have to go in.
+fn fate_of_last(space: (Int, Int, Int), items: [Item]) -> Text {
+  routed = List.filled_by(items.size, at => Item { ..copy items[at], stop: items.size - 1 - at })
+  plan = best_plan(Job { ..job_of(space, routed), stops: items.map(each => each.name) }, 0)
+  expect plan.left_out.all(left => left.item.stop == 0)
+
+  if plan.left_out.first() is some(left) { return "{left.reason}" }
+  block = plan.load[plan.load.size - 1].block
+  "at {block.x.start / 10}, {block.y.start / 10}, {block.z.start / 10}"
+}
+
+test "a plank doesn't spread a safe's weight to cartons that aren't under it" {
+  cartons = item("carton", (50, 50, 55), bears: 200, count: 3)
+  crates = item("crate", (50, 50, 20), weight: 5, bears: 2000, count: 3)
+  plank = item("plank", (50, 150, 10), weight: 6)
+  safe = item("safe", (40, 40, 30), weight: 120, bears: 0)
+  low_safe = item("safe", (40, 40, 20), weight: 120, bears: 0)
+  expect fate_of_last((50, 150, 100), [cartons, plank, safe]) == "would_crush"
+  expect fate_of_last((50, 150, 105), [cartons, crates, plank, low_safe]) == "would_crush"
+}
+
+fn safe_over_one_of_two_cartons(limit: Pressure) -> Text {
+  fate_of_last((50, 100, 100), [
+    Item { ..item("carton", (50, 50, 55), count: 2), pressure_limit: limit },
+    item("plank", (50, 100, 15), weight: 4),
+    item("lamp box", (50, 50, 30), weight: 3, bears: 0),
+    item("safe", (50, 50, 20), weight: 120, bears: 0),
+  ])
+}
+
+// That carton takes the safe and half of the plank, which is 122 kg on a quarter of a square meter.
+test safe_over_one_of_two_cartons {
+  4880 => "at 0, 50, 70"
+  4879 => "would_crush"
+}
+
+test "a safe goes on the end of a plank that has a crate under it" {
+  expect fate_of_last((50, 100, 90), [
+    item("carton", (50, 50, 55), bears: 20),
+    item("crate", (50, 50, 55), weight: 30, bears: 600),
+    item("plank", (50, 100, 15), weight: 4),
+    item("safe", (50, 50, 20), weight: 120, bears: 0),
+  ]) == "at 0, 50, 70"
+}
+
+fn slab_over_trunk_and_gap(trunk_limit: Pressure, carton_limit: Pressure) -> Text {
+  fate_of_last((40, 200, 75), [
+    Item { ..item("trunk", (40, 80, 55), weight: 20), pressure_limit: trunk_limit },
+    item("low box", (40, 40, 50), weight: 5, bears: 0),
+    Item { ..item("carton", (40, 80, 55)), pressure_limit: carton_limit },
+    item("plank", (40, 200, 10), weight: 8),
+    item("slab", (40, 120, 10), weight: 120, bears: 0),
+  ])
+}
+
+// The trunk takes 80 + 20 + 4 kg and the carton 20 + 4 kg, each on 0.32 square meters.
+test slab_over_trunk_and_gap {
+  3250, 750 => "at 0, 0, 65"
+  3250, 749 => "would_crush"
+  3249, 750 => "would_crush"
+}
+
+test "a plank on a single support presses on it evenly" {
+  expect fate_of_last((50, 100, 100), [
+    item("chest", (50, 100, 55), weight: 30, bears: 248),
+    item("plank", (50, 100, 10), weight: 4),
+    item("safe", (40, 40, 30), weight: 120, bears: 0),
+  ]) == "at 0, 0, 65"
 }
 
 type Side = Int where 1 <= it <= 4
