@@ -74,25 +74,36 @@ fn Hold.expect_clear_path(self, number: Size) {
   }
 }
 
-// Works down from the roof, passing each piece's weight equally to the cells that it touches.
+// Works down from the roof. Weight on a cell of a piece's top goes to the support under that cell.
+// If there's none, it's divided equally among the cells that the piece rests on, like its own.
 fn Hold.expect_nothing_crushed(self) {
   load = @plan.load
   aboard = Set.of(@cells.values()).keys().sorted_by(number => -load[number].block.z.start)
   expect aboard.sum(number => Int(load[number].item.weight)) <= @plan.job.truck.weight_limit
 
-  var kilograms = load.map(piece => F64(piece.item.weight) / 1000.0)
+  var kilograms_on = Map<Cell, F64>()
   for number in aboard {
-    bottom = load[number].block.z.start / cell
+    (bottom, top) = (load[number].block.z.start / cell, load[number].block.z.end / cell - 1)
     if bottom == 0 { continue }
-    base = @cells_of(number).filter(at => at.2 == bottom)
-    touched = base.filter_map(((x, y, z)) => @cells.get((x, y, z - 1)).map(lower => Int(lower)))
-    expect touched.size * 4 >= base.size * 3
+    under = @cells_of(number).filter(at => at.2 == bottom).map(((x, y, z)) => (x, y, z - 1))
+    touched = under.filter(at => @cells.has(at))
+    expect touched.size * 4 >= under.size * 3
 
-    each_cell = kilograms[number] / F64(touched.size)
-    for lower in touched {
+    shared = F64(load[number].item.weight) / 1000.0
+      + weight_over(under.filter(at => not @cells.has(at)), top, kilograms_on)
+    for at in touched {
+      lower = @cells[at]
+      patch = touched.filter(other => @cells[other] == lower)
+      kilograms =
+        weight_over(patch, top, kilograms_on) / F64(patch.size) + shared / F64(touched.size)
+
       // A square meter is 100 cells. The margin is only for the floats' rounding.
-      expect each_cell * 100.0 <= F64(load[lower].item.pressure_limit) / 10.0 + 1e-6
-      kilograms[lower] += each_cell
+      expect kilograms * 100.0 <= F64(load[lower].item.pressure_limit) / 10.0 + 1e-6
+      kilograms_on[at] = kilograms
     }
   }
+}
+
+fn weight_over(cells: [Cell], height: Int, kilograms_on: Map<Cell, F64>) -> F64 {
+  cells.filter_map(((x, y, _)) => kilograms_on.get((x, y, height)).map(each => F64(each))).sum()
 }

@@ -194,6 +194,28 @@ pub proof fn the_most_fragile_stay_bare(plan: Plan, fragile: Size, other: Size) 
   claim not plan.load[other].block.rests_on(plan.load[fragile].block)
 }
 
+// A board doesn't shield what's under it. If `top` stands on `middle` alone, and wholly over a
+// piece that `middle` rests on, then that piece can bear all of `top`, whatever else holds up
+// `middle`.
+pub proof fn a_support_bears_what_stands_over_it(
+  plan: Plan,
+  bottom: Size,
+  middle: Size,
+  top: Size,
+) {
+  require bottom < middle < top < plan.load.size
+
+  spec low = plan.load[bottom].block
+  spec board = plan.load[middle].block
+  spec high = plan.load[top].block
+
+  require board.rests_on(low), low.x.contains(high.x), low.y.contains(high.y)
+  require contact_area(board, high) == pressure.resting_area(plan.load, top) > 0
+
+  claim plan.load[top].item.weight * 10_000
+    <= plan.load[bottom].item.pressure_limit * contact_area(low, board)
+}
+
 // However many pieces are aboard, each is on the floor or has others under three quarters of its
 // base.
 pub proof fn nothing_ever_floats(plan: Plan, aboard: Size, at: Size) {

@@ -76,6 +76,30 @@ def make_odd_job(rng):
     return {"truck": truck, "stops": stops, "items": items}
 
 
+def make_decked_job(rng):
+    """Layers of level cartons, weak and strong, with a board across each, and weights on top."""
+    length, width = 20, rng.randrange(120, 260, 20)
+    goods, height = [], 20
+    for _ in range(rng.randint(1, 3)):
+        left = width
+        while left > 0:
+            across = min(rng.choice([20, 40, 60]), left)
+            is_low = across == 20 and rng.random() < 0.5  # That leaves a gap under the board.
+            goods.append(((length, across, 25 - is_low), 2, rng.choice([300, 600, 1200, 5000]), 1))
+            left -= across
+        boards = rng.choice([1, 1, 2])
+        goods.append(((length, width, 3), rng.choice([0, 4, 7]), 5000, boards))
+        height += 25 + 3 * boards
+    for _ in range(rng.randint(1, 4)):
+        size = (rng.choice([15, 20]), rng.choice([20, 30, 70]), 20)
+        goods.append((size, rng.choice([10, 25, 60, 120]), 0, rng.randint(1, 2)))
+    items = [dict(zip(MEASURES, size), name=f"item {number}", stop=f"Stop {number}", count=count,
+                  weight_kg=weight, max_pressure_kg_m2=limit, orientations=["upright"])
+             for number, (size, weight, limit, count) in enumerate(goods)]
+    truck = dict(zip(MEASURES, (length, width, height)), max_load_kg=2000)
+    return {"truck": truck, "stops": [item["stop"] for item in reversed(items)], "items": items}
+
+
 def section(output, heading):
     parts = [part for part in output.split("\n\n") if part.startswith(heading)]
     return [line for part in parts for line in part.splitlines()]
@@ -171,19 +195,29 @@ def audit_balance(pieces):
         below = contacts(piece, pieces)
         assert piece.rests_on == (", ".join(f"#{lower.number}" for lower, _ in below) or "floor")
         seen["a bridge"] += len(below) > 1
+        seen["a loaded bridge"] += any(len(contacts(lower, pieces)) > 1 for lower, _ in below)
         seen["an overhang"] += not holds(footing(piece, pieces), piece)
 
 
 def crushes(pieces, rounded=lambda grams: grams):
-    grams = {piece.number: Fraction(piece.item["weight_kg"]) * 1000 for piece in pieces}
+    landed = collections.defaultdict(list)  # the patches on each top, with their areas and grams
     for piece in sorted(pieces, key=lambda piece: -piece.low[2]):
         below = contacts(piece, pieces)
         whole = sum(area for _, area in below)
+        by_area = [Fraction(piece.item["weight_kg"]) * 1000]
+        direct = collections.Counter()
+        for spot, area, grams in landed[piece.number]:
+            over_gaps = area
+            for lower, _ in below:
+                beneath = shared(spot, lower, 0) * shared(spot, lower, 1)
+                direct[lower.number] += rounded(Fraction(grams * beneath, area))
+                over_gaps -= beneath
+            by_area.append(rounded(Fraction(grams * over_gaps, area)))
         for lower, area in below:
-            per_mm2 = grams[piece.number] / whole
-            if per_mm2 * 1000 > lower.item["max_pressure_kg_m2"]:
+            grams = direct[lower.number] + sum(rounded(Fraction(each * area, whole)) for each in by_area)
+            if grams * 1000 > lower.item["max_pressure_kg_m2"] * area:
                 return True
-            grams[lower.number] += rounded(per_mm2 * area)
+            landed[lower.number].append((patch(piece, lower), area, grams))
     return False
 
 
@@ -386,6 +420,9 @@ if __name__ == "__main__":
         for number in range(seed * 15, seed * 15 + 15):
             print("odd job", number, flush=True)
             audit(*plan(make_odd_job(random.Random(number)), "--effort", "0"))
+            print("decked job", number, flush=True)
+            audit(*plan(make_decked_job(random.Random(number)), "--effort", "0"))
     assert set(+seen) == {
-        "a bridge", "an overhang", "a lift", "too large", "needs tipping", "too heavy",
-        "over the limit", "no room", "unsteady", "would crush", "blocked", "shut in"}, seen
+        "a bridge", "a loaded bridge", "an overhang", "a lift", "too large", "needs tipping",
+        "too heavy", "over the limit", "no room", "unsteady", "would crush", "blocked",
+        "shut in"}, seen
