@@ -63,11 +63,23 @@ It's JSON, as in [examples/small.json](examples/small.json). An unknown field is
 
 - **Access.** A piece comes out if nothing is above it, and nothing is in its path straight to the
   door, at its own height. If it has to pass over lower freight for a later stop, the plan says so.
-- **Pressure.** A piece presses with its own weight and all that's passed down to it, spread evenly
-  over the area where it touches the pieces below. So each of those takes a share by area, even if
-  the weight above is off center, when the nearer one would really take more.
+- **Pressure.** The weight that passes from one piece to another is spread evenly over the patch
+  where they touch. That weight, over that area, has to be within the lower piece's limit. Weight
+  that lands on a piece goes straight down through it, into whichever support is directly beneath.
+  A piece's own weight is shared among its supports by area, and so is any that lands over a gap or
+  an overhang.
 - **Balance.** At least three quarters of a base is supported, as are the four corners of the
   rectangle around its supports. Nothing rests on a part that overhangs that rectangle.
+
+Say that a 120 kg slab lies on an 8 kg plank, two thirds over a trunk and one third over a gap, and
+that the trunk and a carton touch the plank over equal areas. The trunk takes 80 + 20 + 4 = 104 kg,
+and the carton 24 kg.
+
+The file can't say how stiff a piece is, so the rule for pressure has limits:
+
+- It ignores leverage. Weight over a gap is shared by area, even if it's much nearer one support.
+- It's cautious about a stiff board across several supports, which would really spread a weight.
+- It takes a board that lies on a second board to spread its load evenly, though thin ones wouldn't.
 
 Axle loads, braking and strapping are left to the crew.
 
@@ -81,7 +93,8 @@ Axle loads, braking and strapping are left to the crew.
 - Nothing can tip: a piece that's off the floor is held up at the four corners of a rectangle, and
   its middle and all that rests on it are inside that rectangle.
 - No top bears more than its limit, with weight shared as above, and all the weight aboard is passed
-  down to the floor.
+  down to the floor. If a piece stands on one board, wholly over one of its supports, that support
+  can bear the piece's whole weight.
 - Those last three hold for the full truck, and at each point as it's loaded in order or unloaded in
   reverse.
 - The load is within the weight limit, and each piece is inside the truck, at its own size and an
@@ -96,7 +109,8 @@ load**, for any file that's accepted.
 ### Where the proofs stop
 
 - They start from the job as it was read, and end at the plan before it's printed.
-- They take each piece to be a rigid box whose weight is centered, in a truck that stands still.
+- They take each piece to be a box whose weight is centered, in a truck that stands still, and weight
+  to pass down by the rule above.
 - They don't say that anything gets loaded, or that a reason for leaving a piece out is true.
 - They don't say that the program finishes, or rule out every other error. Indexes, overflow and the
   search's never asking for more pieces than an item has are checked at run time, and a failure there
@@ -107,7 +121,7 @@ load**, for any file that's accepted.
 | What | How |
 |-|-|
 | Reading the file, and exit codes | Examples, damaged files and a full disk |
-| The printed text | test/audit.py plans 20 household moves and 300 small, odd jobs. From the text alone, in exact numbers, it checks access, pressure, balance, the totals, the unloading order and the "Lift out over" line |
+| The printed text | test/audit.py plans 20 household moves, 300 small, odd jobs, and 300 with boards across weak and strong cartons. From the text alone, in exact numbers, it checks access, pressure, balance, the totals, the unloading order and the "Lift out over" line |
 | The reasons | The same audit checks each against the finished load, and so does a model crew that carries out generated plans cell by cell. The search doesn't try every spot, so for a reason that says "found", the audit only rules out a missed spot on the floor or wholly on one top. Only another stop's freight counts as blocking |
 | How much is loaded | test/fill.py overfills a 6 m truck with three households' goods, where weight is no object. Each of 12 such moves has to fill 70% with `--effort 1`, as does one more by default. With `--effort 0` they have to average 65%. Twelve smaller moves have to go in whole |
 | Needless lifts | test/lanes.py plans 13 heavy moves in a roomy truck, and none may lift a piece over other freight. Of 40 more, none may have a lift that the quickest plan for the same pieces avoids |

@@ -81,6 +81,19 @@ pub spec fn contact_area(lower: Block, upper: Block) -> Int {
   if lower.z.end == upper.z.start and along > 0 and across > 0 { along * across } else { 0 }
 }
 
+// The area in which `top` rests on `middle`, directly over where `middle` rests on `bottom`.
+pub spec fn column_area(bottom: Block, middle: Block, top: Block) -> Int {
+  claim result >= 0
+  claim if result > 0 { top.rests_on(middle) and middle.rests_on(bottom) }
+
+  along = min(bottom.x.end, min(middle.x.end, top.x.end))
+    - max(bottom.x.start, max(middle.x.start, top.x.start))
+  across = min(bottom.y.end, min(middle.y.end, top.y.end))
+    - max(bottom.y.start, max(middle.y.start, top.y.start))
+  are_stacked = bottom.z.end == middle.z.start and middle.z.end == top.z.start
+  if are_stacked and along > 0 and across > 0 { along * across } else { 0 }
+}
+
 // No block rests on one that's later in the list.
 pub spec fn supports_come_first(blocks: [Block]) -> Bool {
   every later in 0..blocks.size {
@@ -100,6 +113,14 @@ pub fn Block.area_on(self, lower: Block) -> Area {
 
   if @z.start != lower.z.end { return 0 }
   @x.shared_size(lower.x) * @y.shared_size(lower.y)
+}
+
+// The part of the area in which this block rests on `middle` that has `bottom` directly beneath.
+pub fn Block.area_over(self, middle: Block, bottom: Block) -> Area {
+  claim result == column_area(bottom, middle, self)
+
+  if not @rests_on(middle) { return 0 }
+  Block { x: @x.shared_with(middle.x), y: @y.shared_with(middle.y), z: middle.z }.area_on(bottom)
 }
 
 // Whether this block is anywhere above the other, between it and the door, or inside it.

@@ -192,6 +192,10 @@ pub proof fn the_most_fragile_stay_bare(plan: Plan, fragile: Size, other: Size) 
   require fragile < plan.load.size, other < plan.load.size
   require plan.load[fragile].item.pressure_limit == 0, plan.load[other].item.weight > 0
   claim not plan.load[other].block.rests_on(plan.load[fragile].block)
+
+  if fragile < other and plan.load[other].block.rests_on(plan.load[fragile].block) {
+    pressure.every_support_bears_something(plan.load, fragile, other)
+  }
 }
 
 // A board doesn't shield what's under it. If `top` stands on `middle` alone, and wholly over a
@@ -214,6 +218,8 @@ pub proof fn a_support_bears_what_stands_over_it(
 
   claim plan.load[top].item.weight * 10_000
     <= plan.load[bottom].item.pressure_limit * contact_area(low, board)
+
+  pressure.weight_reaches_the_bottom(plan.load, bottom, middle, top)
 }
 
 // However many pieces are aboard, each is on the floor or has others under three quarters of its
@@ -242,7 +248,7 @@ pub proof fn nothing_ever_tips(plan: Plan, aboard: Size, at: Size) {
 pub proof fn all_weight_reaches_the_floor(plan: Plan, aboard: Size) {
   require aboard <= plan.load.size
   claim pressure.weight_on_floor(plan.load[..aboard], aboard)
-    >= plan.load[..aboard].sum(piece => piece.item.weight)
+    >= plan.load[..aboard].sum(piece => piece.item.weight) * pressure.specks_per_gram
 
   prove every at in 0..aboard {
     if plan.load[at].block.z.start > 0 { pressure.resting_area(plan.load[..aboard], at) > 0 }

@@ -1,50 +1,121 @@
 // How weight passes down through a load, and whether anything is crushed by it.
 //
-// A piece presses with its own weight and all that's passed down to it, spread evenly over the area
-// in which it touches the pieces below. So each of those takes a share by area, and all of them
-// feel the same pressure. A load is in loading order, so a piece comes after those that it rests
-// on.
+// The weight that passes between two pieces is spread evenly over the *patch* where they touch. It
+// goes straight down through the lower piece, into whichever supports are directly beneath. What
+// lands over a gap is shared among all the supports by area, and so is a piece's own weight. A load
+// is in loading order, so a piece comes after those that it rests on.
 part proofs/pressure
 
-import ./geometry { Block, contact_area, supports_come_first }
+import ./geometry { Block, column_area, contact_area, supports_come_first }
 import ./job { Pressure }
 import ./placement { Placement, blocks_in }
 
+// Weight is passed down in *specks*. They're so small that the most that a patch can bear is a
+// whole number of them, and so is a gram that's split equally among up to ten supports.
+pub const specks_per_gram = 630_000
+
+// What a Pressure of 1, a tenth of a kilogram on a square meter, puts on a square millimeter.
+const specks_per_pressure = specks_per_gram / 10_000
+
 spec fn contact(lower: Placement, upper: Placement) -> Int {
   contact_area(lower.block, upper.block)
+}
+
+// Any of `others` that the block doesn't rest on make no difference, here or in `gap_area`.
+pub spec fn area_below(block: Block, others: [Placement]) -> Int {
+  claim result >= 0
+
+  others.sum(lower => contact_area(lower.block, block))
+}
+
+// How much of the patch between `top` and `middle` is over a gap or an overhang.
+pub spec fn gap_area(middle: Block, top: Block, others: [Placement]) -> Int {
+  contact_area(middle, top) - others.sum(bottom => column_area(bottom.block, middle, top))
 }
 
 pub spec fn resting_area(load: [Placement], at: Int) -> Int {
   require 0 <= at < load.size
   claim result >= 0
 
-  load[..at].sum(lower => contact(lower, load[at]))
+  area_below(load[at].block, load[..at])
 }
 
 // Shares are rounded up, so that no weight is lost on the way down.
 pub spec fn exact_share(weight: Int, part: Int, whole: Int) -> Int {
+  opaque
+
+  claim if weight >= 0 { result >= 0 }
+  claim if weight == 0 or part <= 0 or whole <= 0 { result == 0 }
+
   if part > 0 and whole > 0 { (weight * part + whole - 1) / whole } else { 0 }
 }
 
-// The piece's own weight, and what the pieces from `first` on pass down to it.
-spec fn pressing_weight(load: [Placement], at: Int, first: Int) -> Int {
-  require 0 <= at < first <= load.size
-  decreases load.size - first
-  claim result >= load[at].item.weight
+// How much of a piece's own weight goes to `lower`.
+pub spec fn own_share(upper: Placement, lower: Block, others: [Placement]) -> Int {
+  weight = upper.item.weight * specks_per_gram
+  exact_share(weight, contact_area(lower, upper.block), area_below(upper.block, others))
+}
 
-  if first == load.size { return load[at].item.weight }
-  upper_weight = pressing_weight(load, first, first + 1)
-  pressing_weight(load, at, first + 1)
-    + exact_share(upper_weight, contact(load[at], load[first]), resting_area(load, first))
+// How much of the weight that `top` puts on `middle` goes on to `bottom`.
+pub spec fn passed_through(
+  weight: Int,
+  bottom: Block,
+  middle: Block,
+  top: Block,
+  others: [Placement],
+) -> Int {
+  exact_part(weight, bottom, middle, top, gap_area(middle, top, others), area_below(middle, others))
+}
+
+// The same, given the area that's over gaps and the area that `middle` rests on.
+pub spec fn exact_part(
+  weight: Int,
+  bottom: Block,
+  middle: Block,
+  top: Block,
+  gaps: Int,
+  supported: Int,
+) -> Int {
+  opaque
+
+  claim if weight >= 0 { result >= 0 }
+  claim if weight == 0 or contact_area(middle, top) == 0 or contact_area(bottom, middle) == 0 {
+    result == 0
+  }
+
+  patch = contact_area(middle, top)
+  straight_down = exact_share(weight, column_area(bottom, middle, top), patch)
+  over_gaps = exact_share(weight, gaps, patch)
+  straight_down + exact_share(over_gaps, contact_area(bottom, middle), supported)
+}
+
+// What `upper` puts on `lower`, of its own weight and of what the pieces from `first` on put on it.
+spec fn weight_between(load: [Placement], lower: Int, upper: Int, first: Int) -> Int {
+  require 0 <= lower < upper < first <= load.size
+  decreases load.size - first
+  claim result >= own_share(load[upper], load[lower].block, load[..upper]) >= 0
+  claim if contact(load[lower], load[upper]) == 0 { result == 0 }
+
+  if first == load.size {
+    return own_share(load[upper], load[lower].block, load[..upper])
+  }
+
+  landed = weight_between(load, upper, first, first + 1)
+  weight_between(load, lower, upper, first + 1)
+    + passed_through(landed, load[lower].block, load[upper].block, load[first].block, load[..upper])
+}
+
+// The most weight that `upper` may put on `lower`.
+pub spec fn capacity(lower: Placement, upper: Block) -> Int {
+  claim result >= 0
+
+  lower.item.pressure_limit * contact_area(lower.block, upper) * specks_per_pressure
 }
 
 spec fn holds_up(load: [Placement], lower: Int, upper: Int) -> Bool {
   require 0 <= lower < upper < load.size
 
-  // A gram on a square millimeter is 1,000 kg on a square meter, or 10,000 tenths.
-  contact(load[lower], load[upper]) == 0
-    or pressing_weight(load, upper, upper + 1) * 10_000
-      <= load[lower].item.pressure_limit * resting_area(load, upper)
+  weight_between(load, lower, upper, upper + 1) <= capacity(load[lower], load[upper].block)
 }
 
 spec fn is_borne(load: [Placement], upper: Int) -> Bool {
@@ -57,6 +128,16 @@ pub spec fn crushes_nothing(load: [Placement]) -> Bool {
   every upper in 0..load.size { is_borne(load, upper) }
 }
 
+// The piece's own weight, and what the pieces from `first` on put on it.
+spec fn pressing_weight(load: [Placement], at: Int, first: Int) -> Int {
+  require 0 <= at < first <= load.size
+  decreases load.size - first
+  claim result >= load[at].item.weight * specks_per_gram
+
+  if first == load.size { return load[at].item.weight * specks_per_gram }
+  pressing_weight(load, at, first + 1) + weight_between(load, at, first, first + 1)
+}
+
 // What the first `count` pieces put on the truck's floor, once all the weight has been passed down.
 pub spec fn weight_on_floor(load: [Placement], count: Int) -> Int {
   require 0 <= count <= load.size
@@ -65,56 +146,120 @@ pub spec fn weight_on_floor(load: [Placement], count: Int) -> Int {
     .sum(at => if load[at].block.z.start == 0 { pressing_weight(load, at, at + 1) } else { 0 })
 }
 
-// The grams that a support takes, if it's under `part` of the `whole` area that a weight rests on.
+// How much of a weight falls on `part` of the `whole` area that it's spread over.
 pub fn share(weight: Int, part: Int, whole: Int) -> Int {
-  require weight >= 0, 0 < part <= whole
+  require weight >= 0, 0 <= part <= whole, whole > 0
   claim result == exact_share(weight, part, whole)
 
-  (weight * part).ceil_div(whole)
+  // Most shares are all or nothing, and dividing is slow.
+  if part == 0 or weight == 0 { return 0 }
+  if part == whole { return weight }
+  weight.mul_div(part, whole, :ceiling) else never
 }
 
-pub fn can_bear(limit: Pressure, weight: Int, area: Int) -> Bool { weight * 10_000 <= limit * area }
-
-fn area_under(upper: Placement, earlier: [Placement]) -> Int {
-  claim result == earlier.sum(lower => contact(lower, upper))
-
-  var total = 0
-  for lower in earlier {
-    part = upper.block.area_on(lower.block)
-    total += part
-  }
-
-  total
+pub fn can_bear(limit: Pressure, weight: Int, area: Int) -> Bool {
+  weight <= i128(limit * area) * specks_per_pressure
 }
+
+// The patch where `top` rests on `middle`, how much of it is over gaps, and the area that `middle`
+// itself rests on.
+pub data Patch { top: Block, middle: Block, gap_area: Int, resting_area: Int }
+
+// How much of a weight on the patch goes on to one of the supports.
+pub inline fn Patch.passes(self, weight: Int, support: Block) -> Int {
+  claim result == exact_part(weight, support, @middle, @top, @gap_area, @resting_area)
+
+  area = @top.area_on(@middle)
+  straight_down = share(weight, @top.area_over(@middle, support), area)
+  over_gaps = share(weight, @gap_area, area)
+  straight_down + share(over_gaps, @middle.area_on(support), @resting_area)
+}
+
+// Weight that one piece puts on another, each of which is known by a number.
+pub data Burden { upper: Size, lower: Size, weight: Int }
+
+// The weight that `top` puts on a piece that it rests on.
+data Landing { top: Block, weight: Int }
 
 pub fn is_bearable(load: [Placement]) -> Bool {
   claim result == crushes_nothing(load)
 
-  var weights = load.map(piece => Int(piece.item.weight))
+  var landings = load.map(_ => List<Landing>())
   for upper in reverse 0..load.size {
     // The pieces that are done have passed their weight down, and crushed nothing.
-    invariant every at in 0..upper { weights[at] == pressing_weight(load, at, upper) }
+    invariant every at in 0..upper { have_landed(landings[at], load, at, upper) }
     invariant every at in upper..load.size { is_borne(load, at) }
 
     block = load[upper].block
-    area = area_under(load[upper], load[..upper])
-    weight = weights[upper]
+    weights = weights_under(load[upper], landings[upper], load[..upper])
     for lower in 0..upper {
       // The pieces before `lower` have had their share of this one's weight, and can bear it.
-      invariant every at in 0..lower { weights[at] == pressing_weight(load, at, upper) }
+      invariant every at in 0..lower { have_landed(landings[at], load, at, upper) }
       invariant every at in 0..lower { holds_up(load, at, upper) }
 
       // The rest haven't had theirs yet.
-      invariant every at in lower..upper { weights[at] == pressing_weight(load, at, upper + 1) }
+      invariant every at in lower..upper { have_landed(landings[at], load, at, upper + 1) }
 
-      part = block.area_on(load[lower].block)
-      prove part == contact(load[lower], load[upper])
-      if part == 0 { continue }
-      if not can_bear(load[lower].item.pressure_limit, weight, area) { return false }
+      area = block.area_on(load[lower].block)
+      landing = Landing { top: block, weight: weights[lower] }
+      proof one_more_lands(landings[lower], load, lower, upper, landing)
+      if area == 0 { continue }
+      if not can_bear(load[lower].item.pressure_limit, landing.weight, area) { return false }
 
-      weights[lower] += share(weight, part, area)
+      landings[lower].push(landing)
     }
   }
 
   true
+}
+
+// What a piece puts on each of the earlier ones, when these weights have landed on it.
+fn weights_under(piece: Placement, landings: [Landing], earlier: [Placement]) -> List<Int> {
+  claim result.size == earlier.size
+  claim every at in 0..earlier.size {
+    result[at] == weight_from(piece, landings, earlier[at].block, earlier)
+  }
+
+  block = piece.block
+  supports = earlier.filter(lower => block.rests_on(lower.block))
+  area = supports.sum(lower => Int(block.area_on(lower.block)))
+  prove area == area_below(block, earlier) by { only_supports_matter(block, block, earlier) }
+  patches = landings.map(landing => Patch {
+    top: landing.top,
+    middle: block,
+    gap_area: area_over_gaps(block, landing.top, supports),
+    resting_area: area,
+  })
+
+  prove every at in 0..landings.size {
+    patches[at].gap_area == gap_area(block, landings[at].top, earlier)
+  } by {
+    only_supports_matter(block, landings[at].top, earlier)
+  }
+
+  var weights = List.filled(earlier.size, 0)
+  for at, lower in earlier {
+    invariant every each in 0..earlier.size {
+      weights[each]
+        == if each < at { weight_from(piece, landings, earlier[each].block, earlier) } else { 0 }
+    }
+
+    if not block.rests_on(lower.block) { continue }
+    var weight = share(piece.item.weight * specks_per_gram, block.area_on(lower.block), area)
+    for count, landing in landings {
+      invariant weight == weight_from(piece, landings[..count], lower.block, earlier)
+
+      weight += patches[count].passes(landing.weight, lower.block)
+    }
+
+    weights[at] = weight
+  }
+
+  weights
+}
+
+fn area_over_gaps(middle: Block, top: Block, supports: [Placement]) -> Int {
+  claim result == gap_area(middle, top, supports)
+
+  top.area_on(middle) - supports.sum(lower => Int(top.area_over(middle, lower.block)))
 }

@@ -1,4 +1,5 @@
 import ./helpers { item, put }
+import ./job { Item }
 
 test "a limit can be reached, but not passed" {
   base = put(item("base", bears: 50), 0, 0, 0)
@@ -38,13 +39,46 @@ test "supports share a weight by the area that each has under it" {
   expect not is_bearable(bridge(60, 19))
 }
 
+// Three 1 m cubes, with a board across them.
+fn bench(limits: (Int, Int, Int), board_weight: Int) -> List<Placement> {
+  [
+    put(item("near", bears: limits.0), 0, 0, 0),
+    put(item("middle", bears: limits.1), 100, 0, 0),
+    put(item("far", bears: limits.2), 200, 0, 0),
+    put(item("board", (300, 100, 10), weight: board_weight), 0, 0, 100),
+  ]
+}
+
+test "a weight goes straight down through a board" {
+  safe = put(item("safe", weight: 120), 25, 0, 110)
+  expect is_bearable(bench((92, 32, 2), 6) + [safe])
+  expect not is_bearable(bench(each((91, 32, 2), (92, 31, 2), (92, 32, 1)), 6) + [safe])
+}
+
+test "a board on a second board spreads its load evenly, and thirds reach a limit exactly" {
+  above = [
+    put(item("second board", (300, 100, 10), weight: 2), 0, 0, 110),
+    put(item("safe", weight: 120), 0, 0, 120),
+  ]
+  expect is_bearable(bench((42, 42, 42), 4) + above)
+  expect not is_bearable(bench((42, 42, 41), 4) + above)
+}
+
+test "a limit can be reached by a share that isn't a whole number of grams" {
+  legs = List.filled_by(3, at => put(item("leg", (1, 1, 1), bears: 1), at, 0, 0))
+  rail = put(item("rail", (7, 1, 1), bears: 1), 3, 0, 0)
+  strip = item("strip", (10, 1, 1))
+  expect is_bearable(legs[..] + [rail, put(Item { ..copy strip, weight: 1 }, 0, 0, 1)])
+  expect not is_bearable(legs[..] + [rail, put(Item { ..strip, weight: 2 }, 0, 0, 1)])
+}
+
 test "a top that can bear nothing is fine while it's bare" {
   glass = put(item("glass", bears: 0), 0, 0, 0)
   expect is_bearable([glass, put(item("beside"), 100, 0, 0)])
   expect not is_bearable([glass, put(item("on top", weight: 1), 0, 0, 100)])
 }
 
-// A share is rounded up to a whole gram.
+// A share is rounded up to a whole speck.
 test share {
   9, 1, 3  => 3
   10, 1, 3 => 4

@@ -5,10 +5,10 @@
 part proofs/stack
 
 import ./balance { Standing }
-import ./geometry { Block, contact_area }
-import ./job { Item, Orientation, Pressure }
+import ./geometry { Block, column_area, contact_area }
+import ./job { Grams, Item, Orientation, Pressure }
 import ./placement { Placement, blocks_in, unloads_freely }
-import ./pressure { Tally }
+import ./pressure { Burden, Patch, Tally, owed, specks_per_gram }
 
 // Why a piece can't go in an empty spot, in the order in which they're tested.
 pub type Objection =
@@ -26,6 +26,7 @@ pub type Access = clear_lanes | may_reach_over
 data Turn is Ordered { stop_rank: Int, depth: Int, height: Int, along: Int, across: Int }
 
 type Piece {
+  number: Size,  // how many were added before it
   item: Size,
   kind: ProofOnly<Item>,  // the item that `item` stood for
   orientation: Orientation,
@@ -34,14 +35,10 @@ type Piece {
   pressure_limit: Pressure,
   supports: List<Size>,
   resting_area: Int,
-  pressing_weight: Int,
 }
   claim @pressure_limit == @kind.pressure_limit
   claim @turn.stop_rank == -@kind.stop and @turn.height == @standing.block.z.start
   claim @turn.along == @standing.block.x.start and @turn.across == @standing.block.y.start
-
-// Weight that's newly passed down to a piece.
-data Burden { piece: Size, weight: Int }
 
 // A piece that has passed every test, and can be added while the stack is unchanged.
 pub type Fit { piece: Piece, burdens: List<Burden> }
@@ -52,6 +49,8 @@ type Level { pieces: List<Size> = [], longest: Int = 0 }
 pub type Stack {
   pieces: List<Piece>,
   by_top: Map<Int, Level>,
+  weights: Map<(Size, Size), Int>,                    // what one piece puts on another, in specks
+  burdens: ProofOnly<List<Burden>> = proof_only([]),  // all that have been added to `weights`
   pub access: Access,
 
   // Whether a piece may take an early turn, to get under an overhang. That's a last resort, since
@@ -63,7 +62,9 @@ pub type Stack {
   claim is_indexed(@pieces, @by_top)
   claim balance.all_stand_firm(standings(@pieces))
   claim supports_are_listed(@pieces)
-  claim pressure.tallies_hold(tallies(@pieces))
+  claim are_measured(@pieces)
+  claim adds_up(@weights, @burdens) and are_among(@burdens, @pieces.size)
+  claim pressure.tallies_hold(tallies(@pieces), placements(@pieces), @burdens)
 
 // The pieces, in the order in which they were added.
 pub spec fn Stack.load(self) -> [Placement] { placements(@pieces) }
@@ -83,7 +84,9 @@ pub spec fn Stack.accepts(self, fit: Fit) -> Bool {
 
   has_access(fit.piece, @pieces)
     and are_supports(fit.piece.supports, fit.piece.standing.block, @pieces)
-    and pressure.tallies_hold(burdened(@pieces, fit.burdens) + [fit.piece.tally()])
+    and fit.piece.is_measured(@pieces.size, @pieces)
+    and are_among(fit.burdens, @pieces.size + 1)
+    and is_passed_on(@pieces, fit.piece, @burdens + fit.burdens, [])
     and balance.stands_firm(
       fit.piece.standing.block,
       fit.piece.standing.footing,
@@ -91,7 +94,9 @@ pub spec fn Stack.accepts(self, fit: Fit) -> Bool {
     )
 }
 
-pub fn Stack.new(access: Access) -> Stack { Stack { pieces: [], by_top: Map(), access } }
+pub fn Stack.new(access: Access) -> Stack {
+  Stack { pieces: [], by_top: Map(), weights: Map(), access }
+}
 
 pub fn Stack.size(self) -> Size { @pieces.size }
 
@@ -120,9 +125,10 @@ fn Stack.block(self, piece: Size) -> Block { @pieces[piece].standing.block }
 
 pub fn Stack.area_under(self, block: Block, supports: [Size]) -> Int {
   claim if are_supports(supports, block, @pieces) {
-    result == @pieces.sum(piece => contact_area(piece.standing.block, block))
+    result == pressure.area_below(block, placements(@pieces))
   } by {
     listed_supports_have_all_the_area(supports, block, @pieces)
+    prove result == @pieces.sum(piece => contact_area(piece.standing.block, block))
   }
 
   supports.sum(support => block.area_on(@block(support)))
@@ -152,7 +158,10 @@ pub fn Stack.fit(self, items: [Item], item: Size, orientation: Orientation, bloc
   proof listed_supports_are_enough(supports, standing, @pieces)
 
   kind = items[item]
+  resting_area = @area_under(block, supports)
+  prove resting_area == pressure.area_below(standing.block, placements(@pieces))
   var piece = Piece {
+    number: @pieces.size,
     item,
     kind: proof_only(kind),
     orientation,
@@ -165,88 +174,164 @@ pub fn Stack.fit(self, items: [Item], item: Size, orientation: Orientation, bloc
       across: block.y.start,
     },
     pressure_limit: kind.pressure_limit,
-    resting_area: @area_under(block, supports),
+    resting_area,
     supports,
-    pressing_weight: kind.weight,
   }
 
-  burdens = @burdens_from(piece)
+  burdens = @burdens_from(piece, kind.weight)
   piece.turn.depth = @depth_with_access(piece)
 
-  proof burdened_stack_takes_the_piece(@pieces, burdens, piece)
+  prove piece.standing.block == block and piece.kind == items[item]
   Fit { piece, burdens }
 }
 
 // Follows a new piece's weight down to the floor.
-fn Stack.burdens_from(self, piece: Piece) -> List<Burden> fails Objection {
+fn Stack.burdens_from(self, piece: Piece, weight: Grams) -> List<Burden> fails Objection {
   proved require are_supports(piece.supports, piece.standing.block, @pieces)
+  proved require piece.is_measured(@pieces.size, @pieces), weight == piece.kind.weight
   claim if succeeds {
-    pressure.tallies_carry(burdened(@pieces, result), piece.tally())
+    is_passed_on(@pieces, piece, @burdens + result, []) and are_among(result, @pieces.size + 1)
   }
 
-  var pending = List<Burden>(), done = List<Burden>()
-  @pass_down(piece, 0, piece.pressing_weight, edit pending)
+  claim succeeds or fails Objection.would_crush
 
-  proof nothing_is_passed_on_yet(@pieces, piece, pending)
+  var pending = @own_shares(piece, weight), done = List<Burden>()
+  proof nothing_is_passed_on_yet(@pieces, piece, @burdens, pending)
 
-  // A piece was added after its supports, so the latest one already has all of its new weight.
+  // A piece was added after its supports, so the latest patch already has all of its new weight.
   while pending.pop() is some(burden) {
-    invariant is_ascending(pending) and every waiting in pending { waiting.piece < @pieces.size }
+    invariant is_ascending(pending)
+    invariant are_among(pending, @pieces.size + 1) and are_among(done, @pieces.size + 1)
     invariant every waiting in pending {
-      every finished in done { waiting.piece < finished.piece }
+      every finished in done { comes_before(waiting, finished) }
     }
 
-    invariant is_passed_on(@pieces, piece, done, pending)
+    invariant is_passed_on(@pieces, piece, @burdens + done, pending)
 
     spec others = pending
-    lower = @pieces[burden.piece]
-    @pass_down(lower, lower.pressing_weight, lower.pressing_weight + burden.weight, edit pending)
-    proof one_more_is_passed_on(@pieces, piece, done, burden, others, pending)
+    top = if burden.upper == piece.number { piece.standing.block } else { @block(burden.upper) }
+    before = @weights.get((burden.upper, burden.lower)) else 0
+    prove owed(done, burden.upper, burden.lower) == 0
+    prove before == owed(@burdens + done, burden.upper, burden.lower)
+    @pass_down(top, burden.lower, before, before + burden.weight, edit pending)
+    proof one_more_is_passed_on(@pieces, piece, @burdens + done, burden, others, pending)
     done.push(burden)
   }
 
-  proof all_is_passed_on(@pieces, piece, done)
   done
 }
 
-// Shares out a rise in a piece's pressing weight. `pending` stays sorted by piece.
-fn Stack.pass_down(self, upper: Piece, before: Int, after: Int, edit pending: List<Burden>) {
-  proved require are_supports(upper.supports, upper.standing.block, @pieces), is_ascending(pending)
-  claim is_ascending(pending)
-  claim every burden in pending {
-    upper.supports.has(burden.piece) or is_burdened(old pending, burden.piece)
-  }
+fn Stack.own_shares(self, piece: Piece, weight: Grams) -> List<Burden> {
+  proved require are_supports(piece.supports, piece.standing.block, @pieces)
+  proved require piece.is_measured(@pieces.size, @pieces), weight == piece.kind.weight
+  claim is_ascending(result) and are_among(result, @pieces.size + 1)
+  claim are_own_shares(result, piece, @pieces)
 
-  claim if succeeds {
-    (every lower in @pieces { bears(lower, upper, after) }) and every at in 0..@pieces.size {
-      owed(pending, at) == owed(old pending, at) + rise(@pieces[at], upper, before, after)
-    }
-  }
-
-  area = upper.resting_area
-  for count, support in upper.supports {
-    invariant every at in upper.supports[..count] { bears(@pieces[at], upper, after) }
-    invariant every at in 0..@pieces.size {
-      owed(pending, at)
-        == owed(old pending, at)
-          + if upper.supports[..count].has(at) {
-            rise(@pieces[at], upper, before, after)
+  var shares = List<Burden>()
+  for count, lower in piece.supports {
+    invariant is_ascending(shares) and are_among(shares, @pieces.size + 1)
+    invariant every upper: Int {
+      every at: Int {
+        owed(shares, upper, at)
+          == if upper == @pieces.size and piece.supports[..count].any(each => each == at) {
+            pressure.own_share(piece.placement(), @pieces[at].standing.block, placements(@pieces))
           } else {
             0
           }
+      }
     }
 
-    lower = @pieces[support]
-    if not pressure.can_bear(lower.pressure_limit, after, area) { fail Objection.would_crush }
+    area = piece.standing.block.area_on(@block(lower))
+    share = pressure.share(weight * specks_per_gram, area, piece.resting_area)
+    merge(edit shares, Burden { upper: piece.number, lower, weight: share })
+  }
 
-    part = upper.standing.block.area_on(lower.standing.block)
-    weight = pressure.share(after, part, area) - pressure.share(before, part, area)
-    at = pending.partition_point(burden => burden.piece < support)
-    if at < pending.size and pending[at].piece == support {
-      pending[at].weight += weight
-    } else {
-      pending.insert(at, Burden { piece: support, weight })
+  shares
+}
+
+// Passes on a rise in the weight that `top` puts on a piece, if the piece can bear it.
+fn Stack.pass_down(
+  self,
+  top: Block,
+  piece: Size,
+  before: Int,
+  after: Int,
+  edit pending: List<Burden>,
+) {
+  proved require piece < @pieces.size, is_ascending(pending)
+  claim is_ascending(pending)
+  claim every burden in pending {
+    burden.lower < burden.upper == piece or is_burdened(old pending, burden)
+  }
+
+  claim if succeeds {
+    after <= pressure.capacity(@pieces[piece].placement(), top)
+      and has_risen(pending, old pending, piece, top, before, after, @pieces)
+  }
+
+  claim succeeds or fails Objection.would_crush
+
+  middle = @block(piece)
+  area = top.area_on(middle)
+  if not pressure.can_bear(@pieces[piece].pressure_limit, after, area) {
+    fail Objection.would_crush
+  }
+
+  supports = @pieces[piece].supports
+  gap_area = area - supports.sum(support => Int(top.area_over(middle, @block(support))))
+  patch = Patch { top, middle, gap_area, resting_area: @pieces[piece].resting_area }
+  prove gap_area == pressure.gap_area(middle, top, placements(@pieces)) by {
+    listed_supports_leave_the_gaps(supports, middle, top, @pieces)
+  }
+
+  for count, lower in supports {
+    invariant is_ascending(pending)
+    invariant every burden in pending {
+      burden.lower < burden.upper == piece or is_burdened(old pending, burden)
     }
+
+    invariant every upper: Int {
+      every at: Int {
+        owed(pending, upper, at)
+          == owed(old pending, upper, at)
+            + if upper == piece and supports[..count].any(each => each == at) {
+              rise(@pieces[at].standing.block, middle, top, before, after, @pieces)
+            } else {
+              0
+            }
+      }
+    }
+
+    weight = patch.passes(after, @block(lower)) - patch.passes(before, @block(lower))
+    prove weight == rise(@pieces[lower].standing.block, middle, top, before, after, @pieces)
+    if weight != 0 { merge(edit pending, Burden { upper: piece, lower, weight }) }
+  }
+}
+
+fn comes_before(a: Burden, b: Burden) -> Bool { (a.upper, a.lower) < (b.upper, b.lower) }
+
+// Keeps the burdens in order, with one for each patch.
+fn merge(edit burdens: List<Burden>, added: Burden) {
+  proved require is_ascending(burdens)
+  claim is_ascending(burdens)
+  claim every burden in burdens {
+    (burden.upper == added.upper and burden.lower == added.lower)
+      or is_burdened(old burdens, burden)
+  }
+
+  claim every upper: Int {
+    every lower: Int {
+      owed(burdens, upper, lower)
+        == owed(old burdens, upper, lower)
+          + if upper == added.upper and lower == added.lower { added.weight } else { 0 }
+    }
+  }
+
+  at = burdens.partition_point(burden => comes_before(burden, added))
+  if at < burdens.size and not comes_before(added, burdens[at]) {
+    burdens[at].weight += added.weight
+  } else {
+    burdens.insert(at, added)
   }
 }
 
@@ -312,23 +397,20 @@ pub fn Stack.add(edit self, take fit: Fit) {
   claim @load() == (old self).load() + [(old fit).placement()]
 
   proof balance.one_more_stands_firm(standings(@pieces), fit.piece.standing)
+  proof burdened_stack_takes_the_piece(@pieces, fit.piece, @burdens + fit.burdens)
   for count, burden in fit.burdens {
-    invariant @pieces.size == old @pieces.size
-    invariant every at in 0..@pieces.size { @pieces[at].supports == (old @pieces)[at].supports }
-    invariant identical(tallies(@pieces), burdened(old @pieces, fit.burdens[..count]))
-    invariant identical(standings(@pieces), standings(old @pieces))
+    invariant adds_up(@weights, @burdens + fit.burdens[..count])
 
-    @pieces[burden.piece].pressing_weight += burden.weight
+    @weights.get_or_insert((burden.upper, burden.lower), 0) += burden.weight
   }
 
+  @burdens = proof_only(@burdens + fit.burdens)
   block = fit.block()
   edit level = @by_top.get_or_insert(block.z.end, Level {})
   at = level.pieces.partition_point(piece => @pieces[piece].standing.block.x.start <= block.x.start)
   level.pieces.insert(at, @pieces.size)
   level.longest = max(level.longest, block.x.size())
-  spec expected = tallies(@pieces) + [fit.piece.tally()]
   @pieces.push(take fit.piece)
-  prove identical(tallies(@pieces), expected)
 }
 
 pub fn Stack.in_loading_order(self, items: [Item]) -> List<Placement> {
@@ -341,7 +423,7 @@ pub fn Stack.in_loading_order(self, items: [Item]) -> List<Placement> {
   in_turn = @pieces.sorted_by(piece => piece.turn)
   proof sorting_by_turn_unloads_freely(@pieces, in_turn)
   proof sorting_keeps_balance(@pieces, in_turn)
-  proof sorting_crushes_nothing(@pieces, in_turn)
+  proof sorting_crushes_nothing(@pieces, in_turn, @burdens)
   load = in_turn.map(piece => Placement {
     item: items[piece.item],
     orientation: piece.orientation,

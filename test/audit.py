@@ -199,6 +199,11 @@ def audit_balance(pieces):
         seen["an overhang"] += not holds(footing(piece, pieces), piece)
 
 
+def round_up(grams):
+    """Rounds a share up as far as NOTES.md says that it may be."""
+    return Fraction(math.ceil(grams * 630_000), 630_000)
+
+
 def crushes(pieces, rounded=lambda grams: grams):
     landed = collections.defaultdict(list)  # the patches on each top, with their areas and grams
     for piece in sorted(pieces, key=lambda piece: -piece.low[2]):
@@ -308,7 +313,7 @@ def audit_search_reason(pieces, spots, reason):
 
     # The reasons only speak of what's below, so the spot's top is moved clear of any overhang.
     def would_crush(spot):
-        return crushes(pieces + [spot._replace(high=spot.high[:2] + [math.inf])], math.ceil)
+        return crushes(pieces + [spot._replace(high=spot.high[:2] + [math.inf])], round_up)
 
     def is_blocked(spot):
         """Only another stop's freight blocks, since a stop's own can be loaded in any order."""

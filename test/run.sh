@@ -44,6 +44,16 @@ giant='"stop": "Ames", "length_cm": 5000, "width_cm": 5000, "height_cm": 1000,
 JOB
 grep -q '^COMPLETE PLAN: 5 pieces' out
 
+# Nor do they when the weight has to be split between two supports.
+"$PROGRAM" - > out <<JOB
+{"truck": {"length_cm": 5000, "width_cm": 5000, "height_cm": 3000, "max_load_kg": 1000000},
+ "stops": ["Ames", "Boone"],
+ "items": [{"name": "a", "weight_kg": 499999.999, "count": 2, $giant},
+           {"name": "half", "weight_kg": 0, "count": 2, "stop": "Boone", "length_cm": 2500,
+            "width_cm": 5000, "height_cm": 1000, "max_pressure_kg_m2": 400}]}
+JOB
+grep -q '^3  a .* #1, #2$' out
+
 # A plan that can't be written mustn't pass for a complete one, or a partial one.
 if [ -w /dev/full ]; then
   code=0

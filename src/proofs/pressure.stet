@@ -1,51 +1,187 @@
 // Lemmas about how weight passes down.
 part of pressure
 
+// What a piece puts on `lower`, when these weights have landed on it.
+spec fn weight_from(
+  piece: Placement,
+  landings: [Landing],
+  lower: Block,
+  others: [Placement],
+) -> Int {
+  own_share(piece, lower, others) + landings.sum(
+    landing => passed_through(landing.weight, lower, piece.block, landing.top, others)
+  )
+}
+
+// The landings on the piece at `at` stand for all that the pieces from `first` on put on it.
+spec fn have_landed(landings: [Landing], load: [Placement], at: Int, first: Int) -> Bool {
+  opaque
+
+  require 0 <= at < first <= load.size
+
+  every lower in 0..at {
+    weight_from(load[at], landings, load[lower].block, load[..at])
+      == weight_between(load, lower, at, first)
+  }
+}
+
+proof fn one_more_lands(
+  landings: [Landing],
+  load: [Placement],
+  at: Int,
+  top: Int,
+  landing: Landing,
+) {
+  require 0 <= at < top < load.size, have_landed(landings, load, at, top + 1)
+  require landing.top == load[top].block, landing.weight == weight_between(load, at, top, top + 1)
+  claim have_landed(landings + [landing], load, at, top)
+  claim if landing.weight == 0 { have_landed(landings, load, at, top) }
+}
+
+proof fn only_supports_matter(block: Block, top: Block, others: [Placement]) {
+  spec supports = others.filter(lower => block.rests_on(lower.block))
+  claim area_below(block, supports) == area_below(block, others)
+  claim gap_area(block, top, supports) == gap_area(block, top, others)
+}
+
+proof fn more_weight_is_a_larger_share(less: Int, more: Int, part: Int, whole: Int) {
+  require 0 <= less <= more
+  claim exact_share(less, part, whole) <= exact_share(more, part, whole)
+}
+
+proof fn more_weight_passes_more(
+  less: Int,
+  more: Int,
+  bottom: Block,
+  middle: Block,
+  top: Block,
+  others: [Placement],
+) {
+  require 0 <= less <= more
+  claim passed_through(less, bottom, middle, top, others)
+    <= passed_through(more, bottom, middle, top, others)
+
+  patch = contact_area(middle, top)
+  gaps = gap_area(middle, top, others)
+  more_weight_is_a_larger_share(less, more, column_area(bottom, middle, top), patch)
+  more_weight_is_a_larger_share(less, more, gaps, patch)
+  more_weight_is_a_larger_share(
+    exact_share(less, gaps, patch),
+    exact_share(more, gaps, patch),
+    contact_area(bottom, middle),
+    area_below(middle, others),
+  )
+}
+
 pub proof fn unloading_crushes_nothing(load: [Placement], aboard: Size) {
   require aboard <= load.size, crushes_nothing(load)
   claim crushes_nothing(load[..aboard])
 
   prove every upper in 0..aboard { is_borne(load[..aboard], upper) } by {
-    unloading_only_lightens(load, aboard, upper, upper + 1)
+    prove every lower in 0..upper { holds_up(load[..aboard], lower, upper) } by {
+      prove holds_up(load, lower, upper)
+      unloading_only_lightens(load, aboard, lower, upper, upper + 1)
+    }
   }
 }
 
-proof fn unloading_only_lightens(load: [Placement], aboard: Size, at: Int, first: Int) {
-  require 0 <= at < first <= aboard <= load.size
+proof fn unloading_only_lightens(
+  load: [Placement],
+  aboard: Size,
+  lower: Int,
+  upper: Int,
+  first: Int,
+) {
+  require 0 <= lower < upper < first <= aboard <= load.size
   decreases aboard - first
-  claim pressing_weight(load[..aboard], at, first) <= pressing_weight(load, at, first)
+  claim weight_between(load[..aboard], lower, upper, first)
+    <= weight_between(load, lower, upper, first)
+
+  prove identical(load[..aboard][..upper], load[..upper])
 
   if first < aboard {
-    unloading_only_lightens(load, aboard, at, first + 1)
-    unloading_only_lightens(load, aboard, first, first + 1)
+    unloading_only_lightens(load, aboard, lower, upper, first + 1)
+    unloading_only_lightens(load, aboard, upper, first, first + 1)
+    more_weight_passes_more(
+      weight_between(load[..aboard], upper, first, first + 1),
+      weight_between(load, upper, first, first + 1),
+      load[lower].block,
+      load[upper].block,
+      load[first].block,
+      load[..upper],
+    )
   }
 }
 
-// A piece doesn't shield what's under it. If `top` rests only on `middle`, then whatever `middle`
-// rests on can bear the weight of both.
+// A piece doesn't shield what's under it. If `top` rests only on `middle`, and all of that patch
+// is over `bottom`, then `bottom` can bear the whole of `top`, beside its share of `middle`.
 pub proof fn weight_reaches_the_bottom(load: [Placement], bottom: Size, middle: Size, top: Size) {
   require bottom < middle < top < load.size, crushes_nothing(load)
-  require contact(load[bottom], load[middle]) > 0
   require contact(load[middle], load[top]) == resting_area(load, top) > 0
-  claim (load[middle].item.weight + load[top].item.weight) * 10_000
-    <= load[bottom].item.pressure_limit * resting_area(load, middle)
+  require column_area(load[bottom].block, load[middle].block, load[top].block)
+    == resting_area(load, top)
+  claim load[top].item.weight * specks_per_gram
+      + own_share(load[middle], load[bottom].block, load[..middle])
+    <= capacity(load[bottom], load[middle].block)
 
-  carries_all_of(load, middle, middle + 1, top)
+  prove holds_up(load, bottom, middle)
+
+  carries_all_of(load, bottom, middle, middle + 1, top)
 }
 
-proof fn carries_all_of(load: [Placement], lower: Int, first: Int, upper: Int) {
-  require 0 <= lower < first <= upper < load.size
-  require contact(load[lower], load[upper]) == resting_area(load, upper) > 0
-  decreases upper - first
-  claim pressing_weight(load, lower, first) >= load[lower].item.weight + load[upper].item.weight
+proof fn carries_all_of(load: [Placement], bottom: Int, middle: Int, first: Int, top: Int) {
+  require 0 <= bottom < middle < first <= top < load.size
+  require contact(load[middle], load[top]) == resting_area(load, top) > 0
+  require column_area(load[bottom].block, load[middle].block, load[top].block)
+    == resting_area(load, top)
+  decreases top - first
+  claim weight_between(load, bottom, middle, first)
+    >= load[top].item.weight * specks_per_gram
+      + own_share(load[middle], load[bottom].block, load[..middle])
 
-  if first < upper { carries_all_of(load, lower, first + 1, upper) }
+  if first < top {
+    carries_all_of(load, bottom, middle, first + 1, top)
+  } else {
+    landed = weight_between(load, middle, top, top + 1)
+    a_share_is_never_short(
+      load[top].item.weight * specks_per_gram,
+      resting_area(load, top),
+      resting_area(load, top),
+    )
+    a_share_is_never_short(landed, resting_area(load, top), resting_area(load, top))
+    prove landed >= load[top].item.weight * specks_per_gram
+    prove passed_through(
+      landed,
+      load[bottom].block,
+      load[middle].block,
+      load[top].block,
+      load[..middle],
+    ) >= landed
+  }
+}
+
+pub proof fn every_support_bears_something(load: [Placement], lower: Size, upper: Size) {
+  require lower < upper < load.size, crushes_nothing(load)
+  require load[upper].block.rests_on(load[lower].block), load[upper].item.weight > 0
+  claim load[lower].item.pressure_limit > 0
+
+  part = contact(load[lower], load[upper])
+  prove holds_up(load, lower, upper)
+  prove resting_area(load, upper) >= part
+  a_share_is_never_short(load[upper].item.weight * specks_per_gram, part, resting_area(load, upper))
+  prove own_share(load[upper], load[lower].block, load[..upper]) > 0
+}
+
+proof fn a_share_is_never_short(weight: Int, part: Int, whole: Int) {
+  require weight >= 0, whole > 0
+  claim exact_share(weight, part, whole) * whole >= weight * part
+  claim if part == whole { exact_share(weight, part, whole) == weight }
 }
 
 // If nothing is in midair, then sharing weight out loses none of it.
 pub proof fn no_weight_is_lost(load: [Placement]) {
   require every at in 0..load.size { load[at].block.z.start == 0 or resting_area(load, at) > 0 }
-  claim weight_on_floor(load, load.size) >= load.sum(piece => piece.item.weight)
+  claim weight_on_floor(load, load.size) >= load.sum(piece => piece.item.weight) * specks_per_gram
 
   if load.size > 0 { first_pieces_reach_the_floor(load, load.size) }
 }
@@ -61,124 +197,316 @@ proof fn first_pieces_reach_the_floor(load: [Placement], first: Int) {
   if first > 0 {
     upper = first - 1
     first_pieces_reach_the_floor(load, upper)
-    weight = pressing_weight(load, upper, first)
-    area = resting_area(load, upper)
     prove range_list(0, upper).sum(at => pressing_weight(load, at, upper))
       == range_list(0, upper).sum(at => pressing_weight(load, at, first))
-        + load[..upper].sum(lower => exact_share(weight, contact(lower, load[upper]), area))
-    if area > 0 { shares_add_up(load[..upper], load[upper], weight, area) }
+        + range_list(0, upper).sum(at => weight_between(load, at, upper, first))
+    if resting_area(load, upper) > 0 { supports_take_it_all(load, upper, first) }
   }
 }
 
-proof fn shares_add_up(supports: [Placement], upper: Placement, weight: Int, area: Int) {
-  require weight >= 0, area > 0
-  claim supports.sum(lower => exact_share(weight, contact(lower, upper), area)) * area
-    >= weight * supports.sum(lower => contact(lower, upper))
+proof fn supports_take_it_all(load: [Placement], upper: Int, first: Int) {
+  require 0 <= upper < first <= load.size, resting_area(load, upper) > 0
+  decreases load.size - first
+  claim range_list(0, upper).sum(at => weight_between(load, at, upper, first))
+    >= pressing_weight(load, upper, first)
+
+  block = load[upper].block
+  if first == load.size {
+    weight = load[upper].item.weight * specks_per_gram
+    sharing_by_area_loses_nothing(weight, block, load[..upper])
+    prove range_list(0, upper).sum(at => weight_between(load, at, upper, first))
+      == load[..upper].sum(
+        lower => exact_share(
+          weight,
+          contact_area(lower.block, block),
+          area_below(block, load[..upper]),
+        )
+      )
+  } else {
+    landed = weight_between(load, upper, first, first + 1)
+    top = load[first].block
+    supports_take_it_all(load, upper, first + 1)
+    prove range_list(0, upper).sum(at => weight_between(load, at, upper, first))
+      == range_list(0, upper).sum(at => weight_between(load, at, upper, first + 1))
+        + load[..upper].sum(lower => passed_through(landed, lower.block, block, top, load[..upper]))
+    if landed > 0 {
+      passing_through_loses_nothing(landed, block, top, load[..upper])
+    }
+  }
+}
+
+proof fn passing_through_loses_nothing(
+  weight: Int,
+  middle: Block,
+  top: Block,
+  others: [Placement],
+) {
+  require weight >= 0, contact_area(middle, top) > 0, area_below(middle, others) > 0
+  claim others.sum(lower => passed_through(weight, lower.block, middle, top, others)) >= weight
+
+  patch = contact_area(middle, top)
+  over_gaps = exact_share(weight, gap_area(middle, top, others), patch)
+  straight_down =
+    others.sum(lower => exact_share(weight, column_area(lower.block, middle, top), patch))
+  shares_add_up(weight, others, lower => column_area(lower.block, middle, top), patch)
+  a_share_is_never_short(weight, gap_area(middle, top, others), patch)
+  prove (straight_down + over_gaps) * patch >= weight * patch
+  prove straight_down + over_gaps >= weight
+  sharing_by_area_loses_nothing(over_gaps, middle, others)
+  prove others.sum(lower => passed_through(weight, lower.block, middle, top, others))
+    == straight_down + others.sum(
+      lower => exact_share(over_gaps, contact_area(lower.block, middle), area_below(middle, others))
+    )
+}
+
+proof fn sharing_by_area_loses_nothing(weight: Int, block: Block, others: [Placement]) {
+  require weight >= 0, area_below(block, others) > 0
+  claim others.sum(
+    lower => exact_share(weight, contact_area(lower.block, block), area_below(block, others))
+  ) >= weight
+
+  shares_add_up(
+    weight,
+    others,
+    lower => contact_area(lower.block, block),
+    area_below(block, others),
+  )
+}
+
+proof fn shares_add_up(weight: Int, supports: [Placement], part: fn(Placement) -> Int, whole: Int) {
+  require weight >= 0, whole > 0
+  claim supports.sum(lower => exact_share(weight, part(lower), whole)) * whole
+    >= weight * supports.sum(part)
 
   if supports.last() is some(last) {
-    shares_add_up(supports[..supports.size - 1], upper, weight, area)
+    shares_add_up(weight, supports[..supports.size - 1], part, whole)
+    a_share_is_never_short(weight, part(last), whole)
   }
 }
 
-// The same rule, for running totals that are kept in any order. A tally has the area on which a
-// piece rests, and the weight with which it presses.
-pub spec data Tally { piece: Placement, area: Int, weight: Int }
+// The same rule, for running totals that are kept in any order. A tally has the number by which
+// burdens know a piece.
+pub spec data Tally { piece: Placement, number: Int }
 
-pub spec fn tallies_hold(tallies: [Tally]) -> Bool {
-  (every tally in tallies { tally.area == area_below(tally.piece.block, tallies) })
-    and (every tally in tallies { tally.weight == weight_from(tally.piece, tallies) })
-    and every upper in tallies { is_borne_by(upper, tallies) }
+pub spec fn owed(burdens: [Burden], upper: Int, lower: Int) -> Int {
+  burdens.sum(burden => if burden.upper == upper and burden.lower == lower {
+    burden.weight
+  } else {
+    0
+  })
 }
 
-pub spec fn area_below(block: Block, tallies: [Tally]) -> Int {
-  tallies.sum(lower => contact_area(lower.piece.block, block))
+// What `upper` passes to `lower`, of the burdens that `tops` put on it.
+pub spec fn passed_on(
+  lower: Block,
+  upper: Tally,
+  tops: [Tally],
+  others: [Placement],
+  burdens: [Burden],
+) -> Int {
+  tops.sum(
+    top => passed_through(
+      owed(burdens, top.number, upper.number),
+      lower,
+      upper.piece.block,
+      top.piece.block,
+      others,
+    )
+  )
 }
 
-pub spec fn weight_from(piece: Placement, tallies: [Tally]) -> Int {
-  piece.item.weight + tallies.sum(upper => passed_down(upper, piece.block))
+// The weight between the two is either in `done`, which the lower can bear, or still `pending`.
+pub spec fn is_tallied(
+  lower: Tally,
+  upper: Tally,
+  tallies: [Tally],
+  others: [Placement],
+  done: [Burden],
+  pending: [Burden],
+) -> Bool {
+  opaque
+
+  weight = owed(done, upper.number, lower.number)
+  weight <= capacity(lower.piece, upper.piece.block)
+    and weight + owed(pending, upper.number, lower.number)
+      == own_share(upper.piece, lower.piece.block, others)
+        + passed_on(lower.piece.block, upper, tallies, others, done)
 }
 
-pub spec fn passed_down(upper: Tally, lower: Block) -> Int {
-  exact_share(upper.weight, contact_area(lower, upper.piece.block), upper.area)
+pub spec fn tallies_hold(tallies: [Tally], others: [Placement], burdens: [Burden]) -> Bool {
+  opaque
+
+  every upper in tallies {
+    every lower in tallies { is_tallied(lower, upper, tallies, others, burdens, []) }
+  }
 }
 
-pub spec fn is_borne_by(upper: Tally, tallies: [Tally]) -> Bool {
-  every lower in tallies {
-    contact(lower.piece, upper.piece) == 0
-      or upper.weight * 10_000 <= lower.piece.item.pressure_limit * upper.area
+// The burdens include the weight of `added`, which isn't one of the tallies yet.
+pub spec fn tallies_carry(
+  tallies: [Tally],
+  added: Tally,
+  others: [Placement],
+  done: [Burden],
+  pending: [Burden],
+) -> Bool {
+  opaque
+
+  all = tallies + [added]
+  every upper in 0..all.size {
+    every lower in 0..tallies.size {
+      is_tallied(all[lower], all[upper], all, others, done, pending)
+    }
   }
 }
 
 pub spec fn tallied(tallies: [Tally]) -> [Placement] { tallies.map(tally => tally.piece) }
 
-pub proof fn tallies_hold_in_any_order(tallies: [Tally], reordered: [Tally]) {
-  require tallies_hold(tallies), is_permutation(reordered, tallies)
-  claim tallies_hold(reordered)
+pub proof fn tallies_hold_in_any_order(tallies: [Tally], reordered: [Tally], burdens: [Burden]) {
+  require tallies_hold(tallies, tallied(tallies), burdens), is_permutation(reordered, tallies)
+  claim tallies_hold(reordered, tallied(reordered), burdens)
+
+  prove is_permutation(tallied(reordered), tallied(tallies))
+  prove every upper in reordered {
+    every lower in reordered {
+      is_tallied(lower, upper, reordered, tallied(reordered), burdens, [])
+    }
+  } by {
+    prove tallies.has(upper) and tallies.has(lower)
+    prove is_tallied(lower, upper, tallies, tallied(tallies), burdens, [])
+    same_supports_take_the_same(
+      lower,
+      upper,
+      tallies,
+      tallied(tallies),
+      tallied(reordered),
+      burdens,
+    )
+    prove passed_on(lower.piece.block, upper, reordered, tallied(reordered), burdens)
+      == passed_on(lower.piece.block, upper, tallies, tallied(reordered), burdens)
+  }
 }
 
-pub proof fn tallies_show_nothing_is_crushed(tallies: [Tally]) {
-  require tallies_hold(tallies), supports_come_first(blocks_in(tallied(tallies)))
+proof fn same_supports_take_the_same(
+  lower: Tally,
+  upper: Tally,
+  tallies: [Tally],
+  these: [Placement],
+  those: [Placement],
+  burdens: [Burden],
+) {
+  spec block = upper.piece.block
+
+  require is_tallied(lower, upper, tallies, these, burdens, [])
+  require area_below(block, these) == area_below(block, those)
+  require every top: Block { gap_area(block, top, these) == gap_area(block, top, those) }
+
+  claim is_tallied(lower, upper, tallies, those, burdens, [])
+
+  prove passed_on(lower.piece.block, upper, tallies, these, burdens)
+    == passed_on(lower.piece.block, upper, tallies, those, burdens)
+}
+
+pub proof fn one_more_tally_holds(
+  tallies: [Tally],
+  added: Tally,
+  others: [Placement],
+  burdens: [Burden],
+) {
+  require tallies_carry(tallies, added, others, burdens, [])
+  require every tally in tallies { not tally.piece.block.rests_on(added.piece.block) }
+  require every burden in burdens { burden.lower != added.number }
+  claim tallies_hold(tallies + [added], others + [added.piece], burdens)
+
+  all = tallies + [added]
+  prove every upper in 0..all.size {
+    every lower in 0..all.size {
+      is_tallied(all[lower], all[upper], all, others + [added.piece], burdens, [])
+    }
+  } by {
+    prove contact(added.piece, all[upper].piece) == 0
+    if lower == tallies.size {
+      prove owed(burdens, all[upper].number, added.number) == 0
+      prove passed_on(added.piece.block, all[upper], all, others, burdens) == 0
+    }
+
+    same_supports_take_the_same(
+      all[lower],
+      all[upper],
+      all,
+      others,
+      others + [added.piece],
+      burdens,
+    )
+  }
+}
+
+pub proof fn tallies_show_nothing_is_crushed(tallies: [Tally], burdens: [Burden]) {
+  require tallies_hold(tallies, tallied(tallies), burdens),
+    supports_come_first(blocks_in(tallied(tallies)))
   claim crushes_nothing(tallied(tallies))
 
-  prove every at in 0..tallies.size { is_borne(tallied(tallies), at) } by {
-    only_earlier_pieces_support(tallies, at)
-    only_later_pieces_press(tallies, at)
-    tallies_give_pressing_weight(tallies, at, at + 1)
+  prove every upper in 0..tallies.size {
+    every lower in 0..upper { holds_up(tallied(tallies), lower, upper) }
+  } by {
+    only_later_pieces_press(tallies, burdens, lower, upper)
+    tallies_give_the_weight(tallies, burdens, lower, upper, upper + 1)
   }
 }
 
-proof fn only_earlier_pieces_support(tallies: [Tally], at: Int) {
-  require 0 <= at < tallies.size,
-    tallies_hold(tallies),
-    supports_come_first(blocks_in(tallied(tallies)))
-  claim tallies[at].area == resting_area(tallied(tallies), at)
+proof fn only_earlier_pieces_support(load: [Placement], at: Int, top: Block) {
+  require 0 <= at < load.size, supports_come_first(blocks_in(load))
 
-  block = tallies[at].piece.block
-  prove area_below(block, tallies[at..]) == 0
+  spec block = load[at].block
+  claim area_below(block, load) == area_below(block, load[..at])
+  claim gap_area(block, top, load) == gap_area(block, top, load[..at])
+
+  prove every later in load[at..] { not block.rests_on(later.block) }
+  prove area_below(block, load[at..]) == 0
+  prove load[at..].sum(later => column_area(later.block, block, top)) == 0
 }
 
-proof fn only_later_pieces_press(tallies: [Tally], at: Int) {
-  require 0 <= at < tallies.size,
-    tallies_hold(tallies),
-    supports_come_first(blocks_in(tallied(tallies)))
-  claim tallies[at].weight == weight_from(tallies[at].piece, tallies[at + 1..])
+proof fn only_later_pieces_press(tallies: [Tally], burdens: [Burden], lower: Int, upper: Int) {
+  spec load = tallied(tallies)
 
-  block = tallies[at].piece.block
-  prove every earlier in 0..at + 1 { passed_down(tallies[earlier], block) == 0 }
+  require 0 <= lower < upper < tallies.size
+  require tallies_hold(tallies, load, burdens), supports_come_first(blocks_in(load))
+
+  spec weight = owed(burdens, tallies[upper].number, tallies[lower].number)
+  claim weight <= capacity(load[lower], load[upper].block)
+  claim weight
+    == own_share(load[upper], load[lower].block, load)
+      + passed_on(load[lower].block, tallies[upper], tallies[upper + 1..], load, burdens)
+
+  prove is_tallied(tallies[lower], tallies[upper], tallies, load, burdens, [])
+  prove every earlier in 0..upper + 1 { contact(load[upper], load[earlier]) == 0 }
+  prove passed_on(load[lower].block, tallies[upper], tallies[..upper + 1], load, burdens) == 0
 }
 
-proof fn tallies_give_pressing_weight(tallies: [Tally], at: Int, first: Int) {
-  require 0 <= at < first <= tallies.size,
-    tallies_hold(tallies),
-    supports_come_first(blocks_in(tallied(tallies)))
+proof fn tallies_give_the_weight(
+  tallies: [Tally],
+  burdens: [Burden],
+  lower: Int,
+  upper: Int,
+  first: Int,
+) {
+  spec load = tallied(tallies)
+
+  require 0 <= lower < upper < first <= tallies.size
+  require tallies_hold(tallies, load, burdens), supports_come_first(blocks_in(load))
   decreases tallies.size - first
-  claim pressing_weight(tallied(tallies), at, first)
-    == weight_from(tallies[at].piece, tallies[first..])
 
-  if first < tallies.size {
-    tallies_give_pressing_weight(tallies, at, first + 1)
-    tallies_give_pressing_weight(tallies, first, first + 1)
-    only_earlier_pieces_support(tallies, first)
-    only_later_pieces_press(tallies, first)
+  claim weight_between(load, lower, upper, first)
+    == own_share(load[upper], load[lower].block, load)
+      + passed_on(load[lower].block, tallies[upper], tallies[first..], load, burdens)
+
+  if first == tallies.size {
+    only_earlier_pieces_support(load, upper, load[upper].block)
+  } else {
+    tallies_give_the_weight(tallies, burdens, lower, upper, first + 1)
+    tallies_give_the_weight(tallies, burdens, upper, first, first + 1)
+    only_earlier_pieces_support(load, upper, load[first].block)
+    only_later_pieces_press(tallies, burdens, upper, first)
+    prove weight_between(load, upper, first, first + 1)
+      == owed(burdens, tallies[first].number, tallies[upper].number)
   }
-}
-
-// The tallies include all that's passed down from `added`, which isn't one of them yet.
-pub spec fn tallies_carry(tallies: [Tally], added: Tally) -> Bool {
-  (every tally in tallies { tally.area == area_below(tally.piece.block, tallies) })
-    and (every tally in tallies {
-      tally.weight == weight_from(tally.piece, tallies) + passed_down(added, tally.piece.block)
-    })
-    and (every upper in tallies { is_borne_by(upper, tallies) })
-    and is_borne_by(added, tallies)
-}
-
-pub proof fn one_more_tally_holds(tallies: [Tally], added: Tally) {
-  require tallies_carry(tallies, added)
-  require added.area == area_below(added.piece.block, tallies),
-    added.weight == added.piece.item.weight
-  require every tally in tallies { not tally.piece.block.rests_on(added.piece.block) }
-  claim tallies_hold(tallies + [added])
-
-  prove every tally in tallies { passed_down(tally, added.piece.block) == 0 }
 }

@@ -92,27 +92,40 @@ proof fn listed_supports_have_all_the_area(supports: [Size], block: Block, piece
   claim supports.sum(support => contact_area(pieces[support].standing.block, block))
     == pieces.sum(piece => contact_area(piece.standing.block, block))
 
-  listed_pieces_add_up(supports, block, pieces)
+  listed_pieces_add_up(supports, pieces, piece => contact_area(piece.standing.block, block))
 }
 
-proof fn listed_pieces_add_up(listed: [Size], block: Block, pieces: [Piece]) {
+proof fn listed_supports_leave_the_gaps(
+  supports: [Size],
+  block: Block,
+  top: Block,
+  pieces: [Piece],
+) {
+  require are_supports(supports, block, pieces)
+  claim pressure.gap_area(block, top, placements(pieces))
+    == contact_area(block, top)
+      - supports.sum(support => column_area(pieces[support].standing.block, block, top))
+
+  listed_pieces_add_up(supports, pieces, piece => column_area(piece.standing.block, block, top))
+}
+
+proof fn listed_pieces_add_up(listed: [Size], pieces: [Piece], area: fn(Piece) -> Int) {
   require every at in listed { at < pieces.size }
   require every later in 0..listed.size {
     every earlier in 0..later { listed[earlier] != listed[later] }
   }
 
-  claim listed.sum(at => contact_area(pieces[at].standing.block, block))
-    == range_list(0, pieces.size)
-      .sum(at => if listed.has(at) { contact_area(pieces[at].standing.block, block) } else { 0 })
+  claim listed.sum(at => area(pieces[at]))
+    == range_list(0, pieces.size).sum(at => if listed.has(at) { area(pieces[at]) } else { 0 })
 
   if listed.last() is some(last) {
     rest = listed[..listed.size - 1]
-    listed_pieces_add_up(rest, block, pieces)
+    listed_pieces_add_up(rest, pieces, area)
     sum_differs_at(
       range_list(0, pieces.size),
       last,
-      at => if listed.has(at) { contact_area(pieces[at].standing.block, block) } else { 0 },
-      at => if rest.has(at) { contact_area(pieces[at].standing.block, block) } else { 0 },
+      at => if listed.has(at) { area(pieces[at]) } else { 0 },
+      at => if rest.has(at) { area(pieces[at]) } else { 0 },
     )
   }
 }
@@ -143,9 +156,7 @@ proof fn sorting_keeps_balance(pieces: [Piece], in_turn: [Piece]) {
   balance.order_makes_no_difference(standings(pieces), standings(in_turn))
 }
 
-spec fn Piece.tally(self) -> Tally {
-  Tally { piece: @placement(), area: @resting_area, weight: @pressing_weight }
-}
+spec fn Piece.tally(self) -> Tally { Tally { piece: @placement(), number: @number } }
 
 spec fn tallies(pieces: [Piece]) -> [Tally] { pieces.map(piece => piece.tally()) }
 
@@ -157,64 +168,147 @@ spec fn supports_are_listed(pieces: [Piece]) -> Bool {
   }
 }
 
-spec fn owed(burdens: [Burden], piece: Int) -> Int {
-  burdens.sum(burden => if burden.piece == piece { burden.weight } else { 0 })
+spec fn Piece.is_measured(self, number: Int, pieces: [Piece]) -> Bool {
+  @number == number and @resting_area == pressure.area_below(@standing.block, placements(pieces))
 }
 
-spec fn is_burdened(burdens: [Burden], piece: Int) -> Bool {
-  any burden in burdens { burden.piece == piece }
+spec fn are_measured(pieces: [Piece]) -> Bool {
+  every at in 0..pieces.size { pieces[at].is_measured(at, pieces) }
+}
+
+spec fn adds_up(weights: Map<(Size, Size), Int>, burdens: [Burden]) -> Bool {
+  opaque
+
+  every upper: Size {
+    every lower: Size {
+      (weights.get((upper, lower)) else 0) == owed(burdens, upper, lower)
+    }
+  }
+}
+
+spec fn is_burdened(burdens: [Burden], other: Burden) -> Bool {
+  any burden in burdens { burden.upper == other.upper and burden.lower == other.lower }
 }
 
 spec fn is_ascending(burdens: [Burden]) -> Bool {
   every later in 0..burdens.size {
-    every earlier in 0..later { burdens[earlier].piece < burdens[later].piece }
+    every earlier in 0..later { comes_before(burdens[earlier], burdens[later]) }
   }
 }
 
-// The tallies as they'll be once the pieces have taken on these burdens.
-spec fn burdened(pieces: [Piece], burdens: [Burden]) -> [Tally] {
-  range_list(0, pieces.size).map(at => Tally {
-    ..pieces[at].tally(),
-    weight: pieces[at].pressing_weight + owed(burdens, at),
-  })
+// Each burden is from one of the first `count` pieces, on an earlier one.
+spec fn are_among(burdens: [Burden], count: Int) -> Bool {
+  every burden in burdens { burden.lower < burden.upper < count }
 }
 
-spec fn bears(lower: Piece, upper: Piece, weight: Int) -> Bool {
-  contact_area(lower.standing.block, upper.standing.block) == 0
-    or weight * 10_000 <= lower.pressure_limit * upper.resting_area
-}
-
-// How much more the lower piece takes, when the upper one's pressing weight rises.
-spec fn rise(lower: Piece, upper: Piece, before: Int, after: Int) -> Int {
-  part = contact_area(lower.standing.block, upper.standing.block)
-  pressure.exact_share(after, part, upper.resting_area)
-    - pressure.exact_share(before, part, upper.resting_area)
-}
-
-// Partway down, each piece's new weight is either in `done` or still `pending`.
+// Partway down, the added piece's weight on each patch is either in `done` or still `pending`.
 spec fn is_passed_on(pieces: [Piece], added: Piece, done: [Burden], pending: [Burden]) -> Bool {
+  pressure.tallies_carry(tallies(pieces), added.tally(), placements(pieces), done, pending)
+}
+
+spec fn are_own_shares(shares: [Burden], added: Piece, pieces: [Piece]) -> Bool {
   opaque
 
-  now = burdened(pieces, done)
-  (every at in 0..pieces.size {
-    now[at].weight + owed(pending, at)
-      == pressure.weight_from(now[at].piece, now)
-        + pressure.passed_down(added.tally(), now[at].piece.block)
-  })
-    and (every upper in now { pressure.is_borne_by(upper, now) })
-    and pressure.is_borne_by(added.tally(), now)
+  every upper: Int {
+    every lower: Int {
+      owed(shares, upper, lower)
+        == if upper == pieces.size and 0 <= lower < pieces.size {
+          pressure.own_share(added.placement(), pieces[lower].standing.block, placements(pieces))
+        } else {
+          0
+        }
+    }
+  }
 }
 
-proof fn nothing_is_passed_on_yet(pieces: [Piece], added: Piece, pending: [Burden]) {
-  require pressure.tallies_hold(tallies(pieces))
-  require every lower in pieces { bears(lower, added, added.pressing_weight) }
-  require every at in 0..pieces.size {
-    owed(pending, at) == rise(pieces[at], added, 0, added.pressing_weight)
+// How much more `lower` takes, when the weight that `top` puts on `middle` rises.
+spec fn rise(
+  lower: Block,
+  middle: Block,
+  top: Block,
+  before: Int,
+  after: Int,
+  pieces: [Piece],
+) -> Int {
+  pressure.passed_through(after, lower, middle, top, placements(pieces))
+    - pressure.passed_through(before, lower, middle, top, placements(pieces))
+}
+
+// `now` has what `was` has, and that rise on each of the piece's supports.
+spec fn has_risen(
+  now: [Burden],
+  was: [Burden],
+  piece: Int,
+  top: Block,
+  before: Int,
+  after: Int,
+  pieces: [Piece],
+) -> Bool {
+  opaque
+
+  require 0 <= piece < pieces.size
+
+  every upper: Int {
+    every lower: Int {
+      owed(now, upper, lower)
+        == owed(was, upper, lower)
+          + if upper == piece and 0 <= lower < pieces.size {
+            rise(
+              pieces[lower].standing.block,
+              pieces[piece].standing.block,
+              top,
+              before,
+              after,
+              pieces,
+            )
+          } else {
+            0
+          }
+    }
+  }
+}
+
+proof fn nothing_is_passed_on_yet(
+  pieces: [Piece],
+  added: Piece,
+  done: [Burden],
+  pending: [Burden],
+) {
+  require pressure.tallies_hold(tallies(pieces), placements(pieces), done)
+  require are_measured(pieces), added.number == pieces.size
+  require are_among(done, pieces.size), are_own_shares(pending, added, pieces)
+  claim is_passed_on(pieces, added, done, pending)
+
+  all = tallies(pieces) + [added.tally()]
+  load = placements(pieces)
+  prove every other: Int {
+    owed(done, pieces.size, other) == 0 and owed(done, other, pieces.size) == 0
   }
 
-  claim is_passed_on(pieces, added, [], pending)
-
-  prove identical(burdened(pieces, []), tallies(pieces))
+  prove every upper in 0..all.size {
+    every lower in 0..pieces.size {
+      pressure.is_tallied(all[lower], all[upper], all, load, done, pending)
+    }
+  } by {
+    block = all[lower].piece.block
+    prove all[upper].number == upper and all[lower].number == lower
+    if upper < pieces.size {
+      prove pressure.is_tallied(
+        tallies(pieces)[lower],
+        tallies(pieces)[upper],
+        tallies(pieces),
+        load,
+        done,
+        [],
+      )
+      prove pressure.passed_on(block, all[upper], all, load, done)
+        == pressure.passed_on(block, all[upper], tallies(pieces), load, done)
+      prove owed(pending, upper, lower) == 0
+    } else {
+      prove pressure.passed_on(block, all[upper], all, load, done) == 0
+      prove owed(pending, upper, lower) == pressure.own_share(added.placement(), block, load)
+    }
+  }
 }
 
 proof fn one_more_is_passed_on(
@@ -225,63 +319,104 @@ proof fn one_more_is_passed_on(
   others: [Burden],
   pending: [Burden],
 ) {
-  require burden.piece < pieces.size, not is_burdened(done, burden.piece)
+  require burden.lower < burden.upper <= pieces.size
+  require are_measured(pieces), added.number == pieces.size
   require is_passed_on(pieces, added, done, others + [burden])
 
-  spec upper = pieces[burden.piece]
-  spec after = upper.pressing_weight + burden.weight
+  spec all = tallies(pieces) + [added.tally()]
+  spec top = all[burden.upper].piece.block
+  spec before = owed(done, burden.upper, burden.lower)
+  spec after = before + burden.weight
 
-  require every lower in pieces { bears(lower, upper, after) }
-  require every at in 0..pieces.size {
-    owed(pending, at) == owed(others, at) + rise(pieces[at], upper, upper.pressing_weight, after)
-  }
+  require after <= pressure.capacity(pieces[burden.lower].placement(), top)
+  require has_risen(pending, others, burden.lower, top, before, after, pieces)
 
   claim is_passed_on(pieces, added, done + [burden], pending)
 
-  was = burdened(pieces, done)
-  now = burdened(pieces, done + [burden])
-  raised = Tally { ..upper.tally(), weight: after }
-  prove owed(done, burden.piece) == 0
-  prove identical(now, was.with_item_at(burden.piece, raised))
-  prove every at in 0..pieces.size {
-    pressure.weight_from(now[at].piece, now)
-      == pressure.weight_from(was[at].piece, was)
-        + rise(pieces[at], upper, upper.pressing_weight, after)
+  load = placements(pieces)
+  prove every at in 0..all.size { all[at].number == at }
+  prove every upper in 0..all.size {
+    every lower in 0..pieces.size {
+      pressure.is_tallied(all[lower], all[upper], all, load, done + [burden], pending)
+    }
   } by {
-    sum_with(was, burden.piece, raised, each => pressure.passed_down(each, was[at].piece.block))
+    block = all[lower].piece.block
+    prove pressure.is_tallied(all[lower], all[upper], all, load, done, others + [burden])
+    one_more_burden_is_a_rise(block, all[upper], all, pieces, done, burden)
+    prove owed(pending, upper, lower)
+      == owed(others, upper, lower)
+        + if upper == burden.lower {
+          rise(block, all[upper].piece.block, top, before, after, pieces)
+        } else {
+          0
+        }
   }
-
-  prove every each in now { pressure.is_borne_by(each, now) }
 }
 
-proof fn burdens_change_no_area(pieces: [Piece], burdens: [Burden], block: Block) {
-  claim pressure.area_below(block, burdened(pieces, burdens))
-    == pressure.area_below(block, tallies(pieces))
+proof fn one_more_burden_is_a_rise(
+  lower: Block,
+  upper: Tally,
+  tops: [Tally],
+  pieces: [Piece],
+  done: [Burden],
+  burden: Burden,
+) {
+  require burden.upper < tops.size, every at in 0..tops.size { tops[at].number == at }
+
+  spec load = placements(pieces)
+  spec before = owed(done, burden.upper, burden.lower)
+  spec middle = upper.piece.block
+  claim pressure.passed_on(lower, upper, tops, load, done + [burden])
+    == pressure.passed_on(lower, upper, tops, load, done)
+      + if upper.number == burden.lower {
+        rise(lower, middle, tops[burden.upper].piece.block, before, before + burden.weight, pieces)
+      } else {
+        0
+      }
+
+  sum_differs_at(
+    tops,
+    burden.upper,
+    top => pressure.passed_through(
+      owed(done + [burden], top.number, upper.number),
+      lower,
+      middle,
+      top.piece.block,
+      load,
+    ),
+    top => pressure.passed_through(
+      owed(done, top.number, upper.number),
+      lower,
+      middle,
+      top.piece.block,
+      load,
+    ),
+  )
 }
 
-proof fn all_is_passed_on(pieces: [Piece], added: Piece, done: [Burden]) {
-  require pressure.tallies_hold(tallies(pieces)), is_passed_on(pieces, added, done, [])
-  claim pressure.tallies_carry(burdened(pieces, done), added.tally())
+proof fn burdened_stack_takes_the_piece(pieces: [Piece], added: Piece, burdens: [Burden]) {
+  require is_passed_on(pieces, added, burdens, []), has_access(added, pieces)
+  require are_measured(pieces),
+    added.is_measured(pieces.size, pieces),
+    are_among(burdens, pieces.size + 1)
+  claim are_measured(pieces + [added])
+  claim pressure.tallies_hold(tallies(pieces + [added]), placements(pieces + [added]), burdens)
+
+  prove identical(tallies(pieces + [added]), tallies(pieces) + [added.tally()])
+  prove identical(placements(pieces + [added]), placements(pieces) + [added.placement()])
+
+  pressure.one_more_tally_holds(tallies(pieces), added.tally(), placements(pieces), burdens)
 }
 
-proof fn burdened_stack_takes_the_piece(pieces: [Piece], burdens: [Burden], added: Piece) {
-  require pressure.tallies_carry(burdened(pieces, burdens), added.tally()),
-    has_access(added, pieces)
-  require added.pressing_weight == added.kind.weight
-  require added.resting_area
-    == pieces.sum(piece => contact_area(piece.standing.block, added.standing.block))
-  claim pressure.tallies_hold(burdened(pieces, burdens) + [added.tally()])
-
-  burdens_change_no_area(pieces, burdens, added.standing.block)
-  pressure.one_more_tally_holds(burdened(pieces, burdens), added.tally())
-}
-
-proof fn sorting_crushes_nothing(pieces: [Piece], in_turn: [Piece]) {
-  require pressure.tallies_hold(tallies(pieces)), is_permutation(in_turn, pieces)
+proof fn sorting_crushes_nothing(pieces: [Piece], in_turn: [Piece], burdens: [Burden]) {
+  require pressure.tallies_hold(tallies(pieces), placements(pieces), burdens),
+    is_permutation(in_turn, pieces)
   require unloads_freely(placements(in_turn))
   claim pressure.crushes_nothing(placements(in_turn))
 
-  pressure.tallies_hold_in_any_order(tallies(pieces), tallies(in_turn))
+  prove identical(pressure.tallied(tallies(pieces)), placements(pieces))
   prove identical(pressure.tallied(tallies(in_turn)), placements(in_turn))
-  pressure.tallies_show_nothing_is_crushed(tallies(in_turn))
+
+  pressure.tallies_hold_in_any_order(tallies(pieces), tallies(in_turn), burdens)
+  pressure.tallies_show_nothing_is_crushed(tallies(in_turn), burdens)
 }
