@@ -3,21 +3,14 @@
 
 This depends on the machine, so the gate doesn't run it. Run it after any change to the search.
 """
-import json
-import os
 import pathlib
-import subprocess
+import sys
 
-OVERFULL = json.loads((pathlib.Path(__file__).parent / "../examples/overfull.json").read_text())
+sys.path.append(str(pathlib.Path(__file__).parent / "../test"))
+from effort import hard_jobs, seconds
 
-
-def seconds(job, effort):
-    before = sum(os.times()[2:4])
-    run = subprocess.run([os.environ["PROGRAM"], "-", "--effort", str(effort)],
-                         input=json.dumps(job), capture_output=True, text=True)
-    assert run.returncode == 1
-    return sum(os.times()[2:4]) - before
-
-
-taken = seconds(OVERFULL, 10)
-assert taken <= 15, taken
+for effort in (10, 1):
+    for name, move in hard_jobs():
+        taken = seconds(move, effort)
+        print(f"{name}: {taken:.1f} s for an effort of {effort}", flush=True)
+        assert taken <= effort * 1.5
