@@ -1,5 +1,6 @@
 // The empty part of the truck, kept as the list of the largest empty blocks. They overlap, so that
 // anything that fits anywhere fits wholly inside one of them.
+import ./costs
 import ./geometry { Block, Span }
 import ./job { Dimensions }
 
@@ -15,7 +16,8 @@ pub fn FreeSpace.new(space: Dimensions, smallest: Dimensions) -> FreeSpace {
   FreeSpace { gaps: [Block.at(0, 0, 0, space)], smallest, space: proof_only(space) }
 }
 
-pub fn FreeSpace.fill(edit self, block: Block) {
+pub fn FreeSpace.fill(edit self, block: Block, edit work: Int) {
+  work += costs.gap * @gaps.size
   var parts = List<Block>(), neighbors = List<Block>()
   for gap in @gaps {
     invariant every part in parts { part.is_within(@space) }
@@ -30,6 +32,7 @@ pub fn FreeSpace.fill(edit self, block: Block) {
   // Each part touches the block, so any gap that contains it does too. The larger ones go first.
   parts.sort_by_int(part => -part.extent().volume())
   for part in parts {
+    work += costs.new_gap + costs.gap * neighbors.size
     if neighbors.any(gap => gap.contains(part)) { continue }
     neighbors.push(part)
     @gaps.insert(@gaps.partition_point(gap => gap.x.start <= part.x.start), part)

@@ -12,8 +12,8 @@ fn span(cells: (Cell, Cell)) -> Span {
 fn Corners.block(self) -> Block { Block { x: span(@x), y: span(@y), z: span(@z) } }
 
 test "a block is inside a gap just when it's empty" (filled: List<Corners>, probe: Corners) {
-  var free = FreeSpace.new(cube, speck)
-  for corners in filled { free.fill(corners.block()) }
+  var free = FreeSpace.new(cube, speck), work = 0
+  for corners in filled { free.fill(corners.block(), edit work) }
 
   is_empty = not filled.any(corners => corners.block().overlaps(probe.block()))
   expect free.gaps.any(gap => gap.contains(probe.block())) == is_empty
@@ -22,7 +22,7 @@ test "a block is inside a gap just when it's empty" (filled: List<Corners>, prob
 }
 
 test "a gap that's too small for anything is forgotten" {
-  var free = FreeSpace.new(cube, Dimensions { ..speck, height: 2 })
-  free.fill(Block.at(0, 0, 0, Dimensions { ..cube, height: 3 }))
+  var free = FreeSpace.new(cube, Dimensions { ..speck, height: 2 }), work = 0
+  free.fill(Block.at(0, 0, 0, Dimensions { ..cube, height: 3 }), edit work)
   expect free.gaps.is_empty()
 }

@@ -1,5 +1,6 @@
 // Finds the best spot for one piece.
 import ./balance { Rectangle }
+import ./costs
 import ./geometry { Block, Span }
 import ./job { Dimensions, Item }
 import ./plan { Reason }
@@ -42,7 +43,7 @@ pub fn Hunt.run(stack: Stack, gaps: [Block], request: Request) -> Hunt {
   proved require every gap in gaps { gap.is_within(request.space) }
   claim result.answers(stack, request)
 
-  var hunt = Hunt { work: gaps.size }
+  var hunt = Hunt { work: costs.gap * gaps.size }
   for gap in gaps {
     if not hunt.could_improve(request.aim, gap) { continue }
     if gap.x.end > request.horizon and request.choices.any(pose => gap.can_hold(pose.extent)) {
@@ -81,13 +82,9 @@ fn Hunt.try_gap(edit self, stack: Stack, request: Request, gap: Block) {
     return
   }
 
-  tops = stack.under(Block {
-    ..gap,
-    x: Span { start: max(gap.x.start, request.horizon), end: gap.x.end },
-  })
-
+  beyond = Span { start: max(gap.x.start, request.horizon), end: gap.x.end }
+  tops = stack.under(Block { ..gap, x: beyond }, edit @work)
   area = stack.area_under(gap, tops)
-  @work += 10 + tops.size
   for pose in request.choices {
     if not gap.can_hold(pose.extent) { continue }
     if not balance.is_enough_support(area, pose.extent) {
@@ -110,6 +107,7 @@ fn Hunt.try_corners(
   proved require gap.is_within(request.space), gap.can_hold(pose.extent), request.choices.has(pose)
   claim if (old self).answers(stack, request) { @answers(stack, request) }
 
+  @work += costs.top
   (near, far) = flush_starts(pose.extent.length, base.x, gap.x)
   (left, right) = flush_starts(pose.extent.width, base.y, gap.y)
   corners = [(near, left), (near, right), (far, left), (far, right)]
@@ -120,13 +118,16 @@ fn Hunt.try_corners(
       continue
     }
 
-    @work += 30
-    @best = stack.fit(request.items, request.item, pose.orientation, block) catch objection {
+    @best = stack.fit(
+      request.items,
+      request.item,
+      pose.orientation,
+      block,
+      edit @work,
+    ) catch objection {
       @note(objection)
       continue
     }
-
-    @work += stack.size() / 4
   }
 }
 

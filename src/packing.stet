@@ -1,4 +1,5 @@
 // Packs a truck one piece at a time, each in the best spot where it's safe.
+import ./costs
 import ./free_space { FreeSpace }
 import ./hunt { Aim, Hunt, Request }
 import ./job { Dimensions, Item, Job, all_differ }
@@ -41,7 +42,7 @@ pub type Packing {
   depths: List<Int> = [],  // each piece's distance from the cab, sorted
   weight: Int = 0,
   pub readonly volume: Int = 0,
-  pub readonly work: Int = 0,  // a rough measure of the time spent
+  pub readonly work: Int = 0,  // the time spent, as costs.stet counts it
 }
   claim @stack.is_from(@job.items) and @free.space == @job.truck.space
   claim @waiting.size == @job.items.size
@@ -96,7 +97,7 @@ fn Packing.add_beyond(
   claim @stack.size() == old @stack.size() + if result is none { 1 } else { 0 }
   claim result is none or @waiting == old @waiting
 
-  @work += 1
+  @work += costs.step
   weight = cargo.job.items[item].weight
   if @weight + weight > cargo.job.truck.weight_limit { return :over_weight_limit }
 
@@ -113,7 +114,8 @@ fn Packing.add_beyond(
   fit = found.take_best() else return found.reason()
   depth = fit.block().x.start
   @depths.insert(@depths.partition_point(other => other <= depth), depth)
-  @free.fill(fit.block())
+  @work += costs.piece
+  @free.fill(fit.block(), edit @work)
   @stack.add(fit)
   @waiting[item] -= 1
   @weight += weight

@@ -3,6 +3,7 @@
 // It tries a few rules of thumb, and then keeps making small random changes to the best recipe,
 // keeping those that do no worse. It counts work and not time, so a job always gets the same plan.
 import random { Rng }
+import ./costs
 import ./job { Job, all_differ }
 import ./packing { Cargo, Packing }
 import ./plan { Plan }
@@ -10,7 +11,7 @@ import ./recipe { RuleOfThumb, Step }
 import ./stack { Access }
 
 // Each attempt counts for at least this much work, so that a tiny job is answered quickly.
-const least_work = 10_000
+const least_work = 100_000
 
 // `missed` has the positions of the steps whose pieces didn't go in.
 type Attempt { steps: List<Step>, packing: Packing, missed: List<Size> }
@@ -84,9 +85,8 @@ fn Search.consider(edit self, cargo: Cargo, take steps: List<Step>) {
   if candidate.score() >= @best.score() { @best = candidate }
 }
 
-// Even a step that's skipped takes time to copy and to change.
 fn Attempt.work(self, cargo: Cargo) -> Int {
-  max(@packing.work + 10 * @steps.size + cargo.job.items.size, least_work)
+  max(@packing.work + costs.step * @steps.size + costs.glance * cargo.job.items.size, least_work)
 }
 
 // Volume comes first, since a few cartons are easier to send another way than a sofa is.

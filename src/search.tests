@@ -3,7 +3,7 @@ import ./helpers { item, job_of }
 import ./job { Item, Orientation, Pressure }
 import ./plan { LeftOut }
 
-const some_work = 5_000_000
+const some_work = 50_000_000
 
 fn left_out(job: Job) -> List<Text> {
   proved require all_differ(job.items)
@@ -178,7 +178,7 @@ test "a crew can carry out any plan, and its reasons are true" (
 ) {
   items = List.filled_by(min(samples.size, 12), at => samples[at].item("item {at}"))
   truck = (space.0 * 20, space.1 * 10 + 10, space.2 * 10 + 20)
-  plan = best_plan(job_of(truck, items, weight_limit), 300_000)
+  plan = best_plan(job_of(truck, items, weight_limit), 3_000_000)
   crew.carry_out(plan)
   for left in plan.left_out { expect_true_reason(plan, left) }
 }
@@ -202,5 +202,5 @@ test "finds the way to fill a truck that eight boxes fill exactly" {
   var rng = random.new(each(0..20))
   sizes = cut((400, 200, 220), 3, edit rng)
   items = List.filled_by(sizes.size, at => item("box {at}", sizes[at]))
-  expect best_plan(job_of((400, 200, 220), items), 300_000_000).is_complete()
+  expect best_plan(job_of((400, 200, 220), items), 3_000_000_000).is_complete()
 }

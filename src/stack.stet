@@ -5,6 +5,7 @@
 part proofs/stack
 
 import ./balance { Standing }
+import ./costs
 import ./geometry { Block, column_area, contact_area }
 import ./job { Grams, Item, Orientation, Pressure }
 import ./placement { Placement, blocks_in, unloads_freely }
@@ -103,9 +104,10 @@ pub fn Stack.size(self) -> Size { @pieces.size }
 pub fn Stack.footing(self, piece: Size) -> balance.Rectangle { @pieces[piece].standing.footing }
 
 // The pieces that a block would rest on.
-pub fn Stack.under(self, block: Block) -> List<Size> {
+pub fn Stack.under(self, block: Block, edit work: Int) -> List<Size> {
   claim are_supports(result, block, @pieces)
 
+  work += costs.lookup
   level = @by_top.get(block.z.start) else return []
   first =
     level.pieces.partition_point(piece => @block(piece).x.start + level.longest <= block.x.start)
@@ -114,6 +116,7 @@ pub fn Stack.under(self, block: Block) -> List<Size> {
     invariant found
       == level.pieces[..first + at].filter(each => block.rests_on(@pieces[each].standing.block))
 
+    work += costs.glance
     if @block(piece).x.start >= block.x.end { break }
     if block.rests_on(@block(piece)) { found.push(piece) }
   }
@@ -135,8 +138,14 @@ pub fn Stack.area_under(self, block: Block, supports: [Size]) -> Int {
 }
 
 // Tries a piece of `items[item]` in an empty block.
-pub fn Stack.fit(self, items: [Item], item: Size, orientation: Orientation, block: Block) -> Fit
-    fails Objection {
+pub fn Stack.fit(
+  self,
+  items: [Item],
+  item: Size,
+  orientation: Orientation,
+  block: Block,
+  edit work: Int,
+) -> Fit fails Objection {
   claim if succeeds { @accepts(result) and result.is_from(items) }
   claim if succeeds {
     result.placement() == Placement { item: items[item], orientation, block }
@@ -152,7 +161,8 @@ pub fn Stack.fit(self, items: [Item], item: Size, orientation: Orientation, bloc
 
   claim if fails Objection.shut_in { is_under_or_behind(block, @pieces) }
 
-  supports = @under(block)
+  supports = @under(block, edit work)
+  work += costs.top * supports.size
   standing = balance.stand(block, supports.map(piece => @pieces[piece].standing))
     else fail Objection.unsteady
   proof listed_supports_are_enough(supports, standing, @pieces)
@@ -178,15 +188,17 @@ pub fn Stack.fit(self, items: [Item], item: Size, orientation: Orientation, bloc
     supports,
   }
 
-  burdens = @burdens_from(piece, kind.weight)
-  piece.turn.depth = @depth_with_access(piece)
+  work += costs.firm_spot
+  burdens = @burdens_from(piece, kind.weight, edit work)
+  piece.turn.depth = @depth_with_access(piece, edit work)
 
   prove piece.standing.block == block and piece.kind == items[item]
   Fit { piece, burdens }
 }
 
 // Follows a new piece's weight down to the floor.
-fn Stack.burdens_from(self, piece: Piece, weight: Grams) -> List<Burden> fails Objection {
+fn Stack.burdens_from(self, piece: Piece, weight: Grams, edit work: Int) -> List<Burden>
+    fails Objection {
   proved require are_supports(piece.supports, piece.standing.block, @pieces)
   proved require piece.is_measured(@pieces.size, @pieces), weight == piece.kind.weight
   claim if succeeds {
@@ -208,6 +220,7 @@ fn Stack.burdens_from(self, piece: Piece, weight: Grams) -> List<Burden> fails O
 
     invariant is_passed_on(@pieces, piece, @burdens + done, pending)
 
+    work += costs.patch + costs.support * @pieces[burden.lower].supports.size
     spec others = pending
     top = if burden.upper == piece.number { piece.standing.block } else { @block(burden.upper) }
     before = @weights.get((burden.upper, burden.lower)) else 0
@@ -224,8 +237,9 @@ fn Stack.burdens_from(self, piece: Piece, weight: Grams) -> List<Burden> fails O
 fn Stack.own_shares(self, piece: Piece, weight: Grams) -> List<Burden> {
   proved require are_supports(piece.supports, piece.standing.block, @pieces)
   proved require piece.is_measured(@pieces.size, @pieces), weight == piece.kind.weight
-  claim is_ascending(result) and are_among(result, @pieces.size + 1)
-  claim are_own_shares(result, piece, @pieces)
+  claim if succeeds { is_ascending(result) and are_among(result, @pieces.size + 1) }
+  claim if succeeds { are_own_shares(result, piece, @pieces) }
+  claim succeeds or fails Objection.would_crush
 
   var shares = List<Burden>()
   for count, lower in piece.supports {
@@ -243,6 +257,12 @@ fn Stack.own_shares(self, piece: Piece, weight: Grams) -> List<Burden> {
 
     area = piece.standing.block.area_on(@block(lower))
     share = pressure.share(weight * specks_per_gram, area, piece.resting_area)
+
+    // Most spots that would crush something are ruled out here, before any list is made.
+    if not pressure.can_bear(@pieces[lower].pressure_limit, share, area) {
+      fail Objection.would_crush
+    }
+
     merge(edit shares, Burden { upper: piece.number, lower, weight: share })
   }
 
@@ -337,7 +357,7 @@ fn merge(edit burdens: List<Burden>, added: Burden) {
 
 // The depth nearest to the piece's own whose turn comes after every piece that it would block, and
 // before every piece that would block it.
-fn Stack.depth_with_access(self, piece: Piece) -> Int fails Objection {
+fn Stack.depth_with_access(self, piece: Piece, edit work: Int) -> Int fails Objection {
   claim if succeeds { has_access(piece.at_depth(result), @pieces) }
   claim if fails Objection.shut_in { is_under_or_behind(piece.standing.block, @pieces) }
 
@@ -353,6 +373,7 @@ fn Stack.depth_with_access(self, piece: Piece) -> Int fails Objection {
 
     invariant if would_support or latest < Int.max_value() { is_under_or_behind(block, @pieces) }
 
+    work += costs.glance
     if not block.y.overlaps(other.standing.block.y) { continue }
     if other.standing.block.rests_on(block) { would_support = true }
 

@@ -3,8 +3,10 @@ import ./helpers { item, put }
 // Adds the pieces in the order given, and returns their names in loading order.
 fn loading_order(pieces: [Placement], access: Access = :may_reach_over) -> List<Text> {
   items = pieces.map(piece => piece.item)
-  var stack = Stack.new(access)
-  for at, piece in pieces { stack.add(stack.fit(items, at, :upright, piece.block)) }
+  var stack = Stack.new(access), work = 0
+  for at, piece in pieces {
+    stack.add(stack.fit(items, at, :upright, piece.block, edit work))
+  }
 
   stack.in_loading_order(items).map(piece => piece.item.name)
 }
