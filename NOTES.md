@@ -17,14 +17,18 @@ None.
 
 ## Other rules
 - The same file and effort always give the same plan.
+- All the searching for a job, repacking included, takes at most about one and a half times the
+  effort. Rule 7 comes first, so one packing, its top-up and its check always run to their end. An
+  effort of 0 still leaves about half a second for repacking.
 - A full truck takes the most volume, even if the first stops lose most.
 - Of two partial plans that load the same volume, the one with more pieces wins.
 - A stop's pieces are loaded from the cab to the door and from the floor up, except that a piece
   waits for any that it would cover or shut in, and goes before any that would cover it or shut it in.
 - The search needn't try every spot, so long as each reason is true.
-- Lower freight in a piece's lane doesn't block it. Lanes are kept clear if the search finds a way to
-  load the same pieces like that. Otherwise the lifts are named, and needn't be the fewest possible.
-  A piece that slides out under a later stop's overhang isn't named, since it needs no lifting.
+- Lower freight in a piece's lane doesn't block it. Lanes are kept clear if the search finds a way,
+  within its effort, to load the same pieces like that. Otherwise the lifts are named, and needn't be
+  the fewest possible. A piece that slides out under a later stop's overhang isn't named, since it
+  needs no lifting.
 - The door is the whole rear face.
 - Axle loads, braking and strapping are left to the crew.
 - A pressure limit applies to whichever face is up.

@@ -38,10 +38,19 @@ It exits with 0 for a complete plan, 1 for a partial one, 2 if the file or the c
 used, and 3 if the plan couldn't be written. A file name of `-` reads standard input.
 
 The planner stops as soon as everything is loaded. Otherwise it searches for about ten seconds, or
-for about N with `--effort N`, and prints the plan that loads the most volume. It doesn't try every
-arrangement, so a longer search may load more. Household loads usually reach 65 to 75% of the space,
-and some reach 80%. When space runs out, most of what's left behind is for the first stops. Thousands
-of leftover items that all differ take longer: a file of 10,000 took about a minute.
+for about N with `--effort N`, and prints the plan that loads the most volume. If that has pieces to
+be lifted over other freight, it spends up to a quarter as long again on repacking with clear lanes.
+So an overfull move usually takes 8 to 13 seconds by default, and at most about 15. It counts work
+and not time, so a slower machine takes longer to give the same plan.
+
+It doesn't try every arrangement, so a longer search may load more. Household loads usually reach 65
+to 75% of the space, and some reach 80%. When space runs out, most of what's left behind is for the
+first stops.
+
+However low the effort, the truck is packed once, each leftover item is tried so that its reason is
+true, and the plan is checked. That takes a moment for a household, but a few seconds for 10,000
+pieces, and a minute and a half for 60,000. With 10,000 leftover items that all differ, it can take
+a minute.
 
 ## The file
 
@@ -125,6 +134,7 @@ load**, for any file that's accepted.
 | The reasons | The same audit checks each against the finished load, and so does a model crew that carries out generated plans cell by cell. The search doesn't try every spot, so for a reason that says "found", the audit only rules out a missed spot on the floor or wholly on one top. Only another stop's freight counts as blocking |
 | How much is loaded | test/fill.py overfills a 6 m truck with three households' goods, where weight is no object. Each of 12 such moves has to fill 70% with `--effort 1`, as does one more by default. With `--effort 0` they have to average 65%. Twelve smaller moves have to go in whole |
 | Needless lifts | test/lanes.py plans 13 heavy moves in a roomy truck, and none may lift a piece over other freight. Of 40 more, none may have a lift that the quickest plan for the same pieces avoids |
+| Time | test/effort.py gives 15 very different jobs the same effort, and none may take over twice as long as the median. slow/seconds.py holds each to one and a half times the effort by the clock. That depends on the machine, so run it by hand, with `PROGRAM=tmp/main` |
 | Size | test/run.sh plans 10,000 pieces, and the largest numbers that a file may have |
 
 To check it all, run `stet prove --thorough` and `stet test --thorough --scripts`.

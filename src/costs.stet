@@ -7,13 +7,14 @@
 pub const step = 30
 
 // Glancing at a piece or an item, to see whether it matters.
-pub const glance = 2
+pub const glance = 3
 
 // Testing a gap against a piece, or against another gap.
 pub const gap = 5
 
-// Looking up the tops that are under a gap or a spot.
-pub const lookup = 50
+// Looking up the tops that are under a gap or a spot, in a load with tops at this many heights.
+// The processor's caches and guesses help less and less, until there are about 300.
+pub fn lookup(levels: Size) -> Int { 30 + min(levels, 300) / 2 }
 
 // Working out the corners of a top, or how a piece stands on it.
 pub const top = 10
@@ -28,3 +29,6 @@ pub const support = 20
 // Adding a piece to the load, and each new gap that's cut around it.
 pub const piece = 800
 pub const new_gap = 200
+
+// The final check compares each piece and each item with all of the others.
+pub const checked_pair = 20

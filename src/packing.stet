@@ -124,7 +124,7 @@ fn Packing.add_beyond(
 }
 
 // Adds whatever else will go in, so that each reason for leaving a piece is true of the final load.
-pub fn Packing.finish(take self, cargo: Cargo) -> Plan {
+pub fn Packing.finish(take self, cargo: Cargo, edit work: Int) -> Plan {
   proved require identical(@job, cargo.job)
   claim result.job == cargo.job
 
@@ -133,10 +133,13 @@ pub fn Packing.finish(take self, cargo: Cargo) -> Plan {
 
   @stack.access = :may_reach_over
   @stack.may_load_early = true
+  @work = 0
   loop {
     size = @stack.size()
     left_out = @top_up(cargo)
     if @stack.size() == size {
+      entries = size + cargo.job.items.size
+      work += @work + costs.checked_pair * entries * entries / 2
       return Plan.checked(
         cargo.job,
         @stack.in_loading_order(cargo.job.items),

@@ -5,7 +5,8 @@ fn pack(job: Job) -> Plan {
   proved require all_differ(job.items)
 
   cargo = Cargo.new(job)
-  Packing.new(cargo, :clear_lanes).finish(cargo)
+  var work = 0
+  Packing.new(cargo, :clear_lanes).finish(cargo, edit work)
 }
 
 fn reasons(job: Job) -> List<Text> {
@@ -73,11 +74,11 @@ test "a hole that's passed over in a large load is still filled at the end" {
     item("filler", (10, 10, 5)),
   ]
   cargo = Cargo.new(job_of(((working_pieces + 10) * 10, 10, 10), items, weight_limit: 9000))
-  var packing = Packing.new(cargo, :clear_lanes)
+  var packing = Packing.new(cargo, :clear_lanes), work = 0
   for at in 0..2 {
     for _ in 0..items[at].count { expect packing.add(cargo, at, cargo.poses[at]) }
   }
 
   expect not packing.add(cargo, 2, cargo.poses[2])
-  expect packing.finish(cargo).is_complete()
+  expect packing.finish(cargo, edit work).is_complete()
 }

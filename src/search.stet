@@ -13,43 +13,62 @@ import ./stack { Access }
 // Each attempt counts for at least this much work, so that a tiny job is answered quickly.
 const least_work = 100_000
 
+// However low the limit, a job may have this much, so that a small one is still repacked.
+const least_total_work = 500_000_000
+
 // `missed` has the positions of the steps whose pieces didn't go in.
 type Attempt { steps: List<Step>, packing: Packing, missed: List<Size> }
 
 type Search { access: Access, best: Attempt, work_left: Int }
 
-// Stops when everything is loaded, or after about `work_limit` of Packing's work. It can't read
-// the clock or real random numbers, so the same job and limit always give the same plan.
+// Stops when everything is loaded, or after about `work_limit` of work. Topping up and repacking
+// share a quarter as much again, but the first packing and its top-up always run to their end. It
+// can't read the clock or real random numbers, so the same job and limit always give the same plan.
 pub fn best_plan(take job: Job, work_limit: Int) -> Plan uses nothing {
   proved require all_differ(job.items)
   claim result.job == job
 
   cargo = Cargo.new(job)
   everything = cargo.job.items.map(item => Size(item.count))
-  var best = with_clear_lanes(cargo, everything, work_limit / 2)
+  var spent = 0
+  var best = with_clear_lanes(cargo, everything, work_limit / 2, edit spent)
 
   // Reaching over freight is awkward, so it's only worth it if more gets loaded.
   if not best.missed.is_empty() {
-    denser = improve(cargo, everything, :may_reach_over, best.steps, work_limit / 2)
+    denser = improve(cargo, everything, :may_reach_over, best.steps, work_limit / 2, edit spent)
     if denser.score() > best.score() { best = denser }
   }
 
+  var finishing = 0
+  var plan = best.packing.finish(cargo, edit finishing)
+  spent += finishing
+
   // That may only have hit on a better choice of pieces, which would fit with clear lanes too.
   // Topping up can bring lifts back, but only by loading more.
-  var plan = best.packing.finish(cargo)
+  total_limit = max(work_limit + work_limit / 4, least_total_work)
   while plan.load.any(piece => plan.must_reach_for(piece)) {
-    tidier = with_clear_lanes(cargo, plan.loaded_counts(), work_limit / 4)
+    spare = total_limit - spent - finishing  // A new packing has to be finished too.
+    if spare <= 0 { break }
+
+    tidier = with_clear_lanes(cargo, plan.loaded_counts(), min(spare, work_limit / 4), edit spent)
     if not tidier.missed.is_empty() { break }
-    plan = tidier.packing.finish(cargo)
+    plan = tidier.packing.finish(cargo, edit spent)
   }
 
   plan
 }
 
-fn with_clear_lanes(cargo: Cargo, wanted: [Size], work_limit: Int) -> Attempt {
+fn with_clear_lanes(cargo: Cargo, wanted: [Size], work_limit: Int, edit spent: Int) -> Attempt {
   claim identical(result.packing.job, cargo.job)
 
-  improve(cargo, wanted, :clear_lanes, recipe.by_rule(cargo, wanted, :sturdiest), work_limit)
+  improve(
+    cargo,
+    wanted,
+    :clear_lanes,
+    recipe.by_rule(cargo, wanted, :sturdiest),
+    work_limit,
+    edit spent,
+  )
 }
 
 fn improve(
@@ -58,6 +77,7 @@ fn improve(
   access: Access,
   take steps: List<Step>,
   work_limit: Int,
+  edit spent: Int,
 ) -> Attempt {
   claim identical(result.packing.job, cargo.job)
 
@@ -72,10 +92,12 @@ fn improve(
     search.consider(cargo, search.best.variation(cargo, edit rng))
   }
 
+  spent += work_limit - search.work_left
   take search.best
 }
 
-fn Search.is_over(self) -> Bool { @best.missed.is_empty() or @work_left <= 0 }
+// Another attempt would take about as long as the best one did.
+fn Search.is_over(self) -> Bool { @best.missed.is_empty() or @work_left <= @best.packing.work }
 
 fn Search.consider(edit self, cargo: Cargo, take steps: List<Step>) {
   claim if identical(old @best.packing.job, cargo.job) { identical(@best.packing.job, cargo.job) }

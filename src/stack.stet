@@ -107,7 +107,7 @@ pub fn Stack.footing(self, piece: Size) -> balance.Rectangle { @pieces[piece].st
 pub fn Stack.under(self, block: Block, edit work: Int) -> List<Size> {
   claim are_supports(result, block, @pieces)
 
-  work += costs.lookup
+  work += costs.lookup(@by_top.size)
   level = @by_top.get(block.z.start) else return []
   first =
     level.pieces.partition_point(piece => @block(piece).x.start + level.longest <= block.x.start)
