@@ -6,10 +6,10 @@
 // Copying and changing a step of a recipe, even one that's then skipped.
 pub const step = 30
 
-// Glancing at a piece or an item, to see whether it matters.
+// Glancing at a piece, a gap or a pose, to see whether it matters.
 pub const glance = 3
 
-// Testing a gap against a piece, or against another gap.
+// Testing a gap against a new piece, or against another gap.
 pub const gap = 5
 
 // Looking up the tops that are under a gap or a spot, in a load with tops at this many heights.

@@ -43,12 +43,11 @@ pub fn Hunt.run(stack: Stack, gaps: [Block], request: Request) -> Hunt {
   proved require every gap in gaps { gap.is_within(request.space) }
   claim result.answers(stack, request)
 
-  var hunt = Hunt { work: costs.gap * gaps.size }
+  var hunt = Hunt { work: costs.glance * gaps.size }
   for gap in gaps {
-    if not hunt.could_improve(request.aim, gap) { continue }
-    if gap.x.end > request.horizon and request.choices.any(pose => gap.can_hold(pose.extent)) {
-      hunt.try_gap(stack, request, gap)
-    }
+    if gap.x.end <= request.horizon or not hunt.could_improve(request.aim, gap) { continue }
+    hunt.work += costs.glance * request.choices.size
+    if request.choices.any(pose => gap.can_hold(pose.extent)) { hunt.try_gap(stack, request, gap) }
   }
 
   hunt

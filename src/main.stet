@@ -9,7 +9,7 @@ import ./report
 import ./search
 
 // The search does about this much work in a second.
-const work_per_effort = 1_000_000_000
+const work_per_effort = 900_000_000
 
 type Effort = Int where 0 <= it <= 1_000_000
 
