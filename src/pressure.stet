@@ -223,7 +223,7 @@ fn weights_under(piece: Placement, landings: [Landing], earlier: [Placement]) ->
   block = piece.block
   supports = earlier.filter(lower => block.rests_on(lower.block))
   area = supports.sum(lower => Int(block.area_on(lower.block)))
-  prove area == area_below(block, earlier) by { only_supports_matter(block, block, earlier) }
+  prove area == area_below(block, earlier)
   patches = landings.map(landing => Patch {
     top: landing.top,
     middle: block,
@@ -233,8 +233,6 @@ fn weights_under(piece: Placement, landings: [Landing], earlier: [Placement]) ->
 
   prove every at in 0..landings.size {
     patches[at].gap_area == gap_area(block, landings[at].top, earlier)
-  } by {
-    only_supports_matter(block, landings[at].top, earlier)
   }
 
   var weights = List.filled(earlier.size, 0)

@@ -13,7 +13,7 @@ import ./stack { Access }
 // Each attempt counts for at least this much work, so that a tiny job is answered quickly.
 const least_work = 100_000
 
-// However low the limit, a job may have this much, so that a small one is still repacked.
+// However low the limit, a job may use this much, so that a small one is still repacked.
 const least_total_work = 500_000_000
 
 // `missed` has the positions of the steps whose pieces didn't go in.

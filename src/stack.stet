@@ -234,6 +234,7 @@ fn Stack.burdens_from(self, piece: Piece, weight: Grams, edit work: Int) -> List
   done
 }
 
+// What a new piece puts on each of its supports.
 fn Stack.own_shares(self, piece: Piece, weight: Grams) -> List<Burden> {
   proved require are_supports(piece.supports, piece.standing.block, @pieces)
   proved require piece.is_measured(@pieces.size, @pieces), weight == piece.kind.weight
@@ -243,7 +244,6 @@ fn Stack.own_shares(self, piece: Piece, weight: Grams) -> List<Burden> {
 
   var shares = List<Burden>()
   for count, lower in piece.supports {
-    invariant is_ascending(shares) and are_among(shares, @pieces.size + 1)
     invariant every upper: Int {
       every at: Int {
         owed(shares, upper, at)
@@ -305,11 +305,6 @@ fn Stack.pass_down(
   }
 
   for count, lower in supports {
-    invariant is_ascending(pending)
-    invariant every burden in pending {
-      burden.lower < burden.upper == piece or is_burdened(old pending, burden)
-    }
-
     invariant every upper: Int {
       every at: Int {
         owed(pending, upper, at)

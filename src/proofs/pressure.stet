@@ -38,12 +38,6 @@ proof fn one_more_lands(
   claim if landing.weight == 0 { have_landed(landings, load, at, top) }
 }
 
-proof fn only_supports_matter(block: Block, top: Block, others: [Placement]) {
-  spec supports = others.filter(lower => block.rests_on(lower.block))
-  claim area_below(block, supports) == area_below(block, others)
-  claim gap_area(block, top, supports) == gap_area(block, top, others)
-}
-
 proof fn more_weight_is_a_larger_share(less: Int, more: Int, part: Int, whole: Int) {
   require 0 <= less <= more
   claim exact_share(less, part, whole) <= exact_share(more, part, whole)
@@ -79,7 +73,6 @@ pub proof fn unloading_crushes_nothing(load: [Placement], aboard: Size) {
 
   prove every upper in 0..aboard { is_borne(load[..aboard], upper) } by {
     prove every lower in 0..upper { holds_up(load[..aboard], lower, upper) } by {
-      prove holds_up(load, lower, upper)
       unloading_only_lightens(load, aboard, lower, upper, upper + 1)
     }
   }
@@ -96,8 +89,6 @@ proof fn unloading_only_lightens(
   decreases aboard - first
   claim weight_between(load[..aboard], lower, upper, first)
     <= weight_between(load, lower, upper, first)
-
-  prove identical(load[..aboard][..upper], load[..upper])
 
   if first < aboard {
     unloading_only_lightens(load, aboard, lower, upper, first + 1)
@@ -124,8 +115,6 @@ pub proof fn weight_reaches_the_bottom(load: [Placement], bottom: Size, middle: 
       + own_share(load[middle], load[bottom].block, load[..middle])
     <= capacity(load[bottom], load[middle].block)
 
-  prove holds_up(load, bottom, middle)
-
   carries_all_of(load, bottom, middle, middle + 1, top)
 }
 
@@ -149,7 +138,6 @@ proof fn carries_all_of(load: [Placement], bottom: Int, middle: Int, first: Int,
       resting_area(load, top),
     )
     a_share_is_never_short(landed, resting_area(load, top), resting_area(load, top))
-    prove landed >= load[top].item.weight * specks_per_gram
     prove passed_through(
       landed,
       load[bottom].block,
@@ -168,8 +156,9 @@ pub proof fn every_support_bears_something(load: [Placement], lower: Size, upper
   part = contact(load[lower], load[upper])
   prove holds_up(load, lower, upper)
   prove resting_area(load, upper) >= part
+
+  // However small the patch, its share isn't rounded down to nothing.
   a_share_is_never_short(load[upper].item.weight * specks_per_gram, part, resting_area(load, upper))
-  prove own_share(load[upper], load[lower].block, load[..upper]) > 0
 }
 
 proof fn a_share_is_never_short(weight: Int, part: Int, whole: Int) {
@@ -249,9 +238,10 @@ proof fn passing_through_loses_nothing(
   straight_down =
     others.sum(lower => exact_share(weight, column_area(lower.block, middle, top), patch))
   shares_add_up(weight, others, lower => column_area(lower.block, middle, top), patch)
+
+  // The columns and the gaps make up the whole patch.
   a_share_is_never_short(weight, gap_area(middle, top, others), patch)
   prove (straight_down + over_gaps) * patch >= weight * patch
-  prove straight_down + over_gaps >= weight
   sharing_by_area_loses_nothing(over_gaps, middle, others)
   prove others.sum(lower => passed_through(weight, lower.block, middle, top, others))
     == straight_down + others.sum(
@@ -280,7 +270,6 @@ proof fn shares_add_up(weight: Int, supports: [Placement], part: fn(Placement) -
 
   if supports.last() is some(last) {
     shares_add_up(weight, supports[..supports.size - 1], part, whole)
-    a_share_is_never_short(weight, part(last), whole)
   }
 }
 
@@ -365,14 +354,11 @@ pub proof fn tallies_hold_in_any_order(tallies: [Tally], reordered: [Tally], bur
   require tallies_hold(tallies, tallied(tallies), burdens), is_permutation(reordered, tallies)
   claim tallies_hold(reordered, tallied(reordered), burdens)
 
-  prove is_permutation(tallied(reordered), tallied(tallies))
   prove every upper in reordered {
     every lower in reordered {
       is_tallied(lower, upper, reordered, tallied(reordered), burdens, [])
     }
   } by {
-    prove tallies.has(upper) and tallies.has(lower)
-    prove is_tallied(lower, upper, tallies, tallied(tallies), burdens, [])
     same_supports_take_the_same(
       lower,
       upper,
@@ -381,8 +367,6 @@ pub proof fn tallies_hold_in_any_order(tallies: [Tally], reordered: [Tally], bur
       tallied(reordered),
       burdens,
     )
-    prove passed_on(lower.piece.block, upper, reordered, tallied(reordered), burdens)
-      == passed_on(lower.piece.block, upper, tallies, tallied(reordered), burdens)
   }
 }
 
@@ -423,7 +407,6 @@ pub proof fn one_more_tally_holds(
       is_tallied(all[lower], all[upper], all, others + [added.piece], burdens, [])
     }
   } by {
-    prove contact(added.piece, all[upper].piece) == 0
     if lower == tallies.size {
       prove owed(burdens, all[upper].number, added.number) == 0
       prove passed_on(added.piece.block, all[upper], all, others, burdens) == 0
@@ -461,8 +444,6 @@ proof fn only_earlier_pieces_support(load: [Placement], at: Int, top: Block) {
   claim gap_area(block, top, load) == gap_area(block, top, load[..at])
 
   prove every later in load[at..] { not block.rests_on(later.block) }
-  prove area_below(block, load[at..]) == 0
-  prove load[at..].sum(later => column_area(later.block, block, top)) == 0
 }
 
 proof fn only_later_pieces_press(tallies: [Tally], burdens: [Burden], lower: Int, upper: Int) {
@@ -499,14 +480,10 @@ proof fn tallies_give_the_weight(
     == own_share(load[upper], load[lower].block, load)
       + passed_on(load[lower].block, tallies[upper], tallies[first..], load, burdens)
 
-  if first == tallies.size {
-    only_earlier_pieces_support(load, upper, load[upper].block)
-  } else {
+  if first < tallies.size {
     tallies_give_the_weight(tallies, burdens, lower, upper, first + 1)
     tallies_give_the_weight(tallies, burdens, upper, first, first + 1)
     only_earlier_pieces_support(load, upper, load[first].block)
     only_later_pieces_press(tallies, burdens, upper, first)
-    prove weight_between(load, upper, first, first + 1)
-      == owed(burdens, tallies[first].number, tallies[upper].number)
   }
 }

@@ -402,9 +402,6 @@ proof fn burdened_stack_takes_the_piece(pieces: [Piece], added: Piece, burdens: 
   claim are_measured(pieces + [added])
   claim pressure.tallies_hold(tallies(pieces + [added]), placements(pieces + [added]), burdens)
 
-  prove identical(tallies(pieces + [added]), tallies(pieces) + [added.tally()])
-  prove identical(placements(pieces + [added]), placements(pieces) + [added.placement()])
-
   pressure.one_more_tally_holds(tallies(pieces), added.tally(), placements(pieces), burdens)
 }
 
@@ -414,7 +411,6 @@ proof fn sorting_crushes_nothing(pieces: [Piece], in_turn: [Piece], burdens: [Bu
   require unloads_freely(placements(in_turn))
   claim pressure.crushes_nothing(placements(in_turn))
 
-  prove identical(pressure.tallied(tallies(pieces)), placements(pieces))
   prove identical(pressure.tallied(tallies(in_turn)), placements(in_turn))
 
   pressure.tallies_hold_in_any_order(tallies(pieces), tallies(in_turn), burdens)
