@@ -19,7 +19,7 @@ None.
 - The same file and effort always give the same plan.
 - All the searching for a job, repacking included, takes at most about one and a half times the
   effort. Rule 7 comes first, so one packing, its top-up and its check always run to their end. An
-  effort of 0 still leaves about half a second for repacking.
+  effort of 0 still allows up to half a second for repacking.
 - A full truck takes the most volume, even if the first stops lose most.
 - Of two partial plans that load the same volume, the one with more pieces wins.
 - A stop's pieces are loaded from the cab to the door and from the floor up, except that a piece

@@ -40,7 +40,7 @@ used, and 3 if the plan couldn't be written. A file name of `-` reads standard i
 The planner stops as soon as everything is loaded. Otherwise it searches for about ten seconds, or
 for about N with `--effort N`, and prints the plan that loads the most volume. If that has pieces to
 be lifted over other freight, it spends up to a quarter as long again on repacking with clear lanes.
-So an overfull move usually takes 8 to 13 seconds by default, and at most about 15. It counts work
+So an overfull move usually takes 7 to 12 seconds by default, and at most about 15. It counts work
 and not time, so a slower machine takes longer to give the same plan.
 
 It doesn't try every arrangement, so a longer search may load more. Household loads usually reach 65

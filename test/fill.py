@@ -31,7 +31,7 @@ def overfull(seeds, *options):
     return fills(seeds, (8, 8), (15, 30), options, exit_code=1)
 
 
-# The first rule of thumb alone gets 66.8% on average, and a short search 75.6%, with 73.6% at worst.
+# The first rule of thumb alone gets 66.8% on average, and a short search 75.5%, with 73.3% at worst.
 assert statistics.mean(overfull(range(12), "--effort", "0")) >= 65
 searched = overfull(range(12), "--effort", "1")
 assert statistics.mean(searched) >= 74 and min(searched) >= 70
