@@ -14,6 +14,8 @@ None.
 6. Nothing goes missing: each item is loaded, or is named with a reason, and a plan that leaves
    anything out says so.
 7. A file that's accepted gets a plan, and a reason that it prints is true of the finished load.
+8. Every piece goes in and comes out without running into the truck or other freight.
+9. No piece is inside a fixture, and no fixture ever bears more than its limit.
 
 ## Other rules
 - The same file and effort always give the same plan.
@@ -29,7 +31,18 @@ None.
   within its effort, to load the same pieces like that. Otherwise the lifts are named, and needn't be
   the fewest possible. A piece that slides out under a later stop's overhang isn't named, since it
   needs no lifting.
-- The door is the whole rear face.
+- The door starts at the floor and is centered, with any odd millimeter of frame on the right. It's
+  the whole rear face unless the file says otherwise.
+- Fixtures stand on the floor, weigh nothing and hold pieces up as other pieces do. Weight that
+  reaches one has reached the floor. The percentage filled is of the space that they leave.
+- A piece is never turned inside the truck. It's raised just enough to clear the fixtures in its
+  straight path, carried to the rear face, and moved sideways and then down, just enough to line up
+  with the door. Whatever it would run into blocks it, as does freight above it or in its straight
+  path. That holds within a stop too.
+- A spot that could bear a piece, but has no way out, counts as one where it would be blocked. An item
+  that fits the truck but never the door has a reason of its own.
+- A file is refused if its door is larger than the rear face, or if its fixtures stick out of the
+  truck, overlap, share a name or leave no space.
 - Axle loads, braking and strapping are left to the crew.
 - A pressure limit applies to whichever face is up.
 - A limit may be reached exactly. Each share of a weight is rounded up to a 630,000th of a gram.
