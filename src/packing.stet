@@ -3,9 +3,10 @@ import ./costs
 import ./free_space { FreeSpace }
 import ./hunt { Aim, Hunt, Request }
 import ./job { Dimensions, Item, Job, all_differ }
+import ./lineup { Access }
 import ./plan { LeftOut, Plan, Reason }
 import ./poses { Pose }
-import ./stack { Access, Stack }
+import ./stack { Stack }
 
 // The holes behind this many pieces have refused many others, so they aren't tried again until the
 // end. Otherwise each piece would take longer to place than the one before.
@@ -131,8 +132,7 @@ pub fn Packing.finish(take self, cargo: Cargo, edit work: Int) -> Plan {
   // The search's own account of order, support and pressure never disagrees with the check's.
   claim Plan.checked never failed
 
-  @stack.access = :may_reach_over
-  @stack.may_load_early = true
+  @stack.allow_last_resorts()
   @work = 0
   loop {
     size = @stack.size()

@@ -5,10 +5,10 @@
 import random { Rng }
 import ./costs
 import ./job { Job, all_differ }
+import ./lineup { Access }
 import ./packing { Cargo, Packing }
 import ./plan { Plan }
 import ./recipe { RuleOfThumb, Step }
-import ./stack { Access }
 
 // Each attempt counts for at least this much work, so that a tiny job is answered quickly.
 const least_work = 100_000

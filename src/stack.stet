@@ -1,13 +1,11 @@
 // The pieces that the search has placed so far, and whether one more could join them.
-//
-// Pieces needn't be added in loading order. Each gets a turn from its stop and its position, so a
-// small piece can still fill a hole that's deep in the load.
 part proofs/stack
 
 import ./balance { Standing }
 import ./costs
 import ./geometry { Block, column_area, contact_area }
 import ./job { Grams, Item, Orientation, Pressure }
+import ./lineup { Access, Lineup, Place }
 import ./placement { Placement, blocks_in, unloads_freely }
 import ./pressure { Burden, Patch, Tally, owed, specks_per_gram }
 
@@ -18,31 +16,20 @@ pub type Objection =
   | blocked  // by or for another stop's freight
   | shut_in  // by pieces whose turns or weights would have to be worked out again
 
-// Whether the crew may have to reach over a later stop's freight to get at a piece.
-pub type Access = clear_lanes | may_reach_over
-
-// Pieces are loaded from the last stop to the first, from the cab to the door, and from the floor
-// up. `depth` is the distance from the cab, unless that would get a piece blocked. No two pieces
-// have the same turn, since it includes a corner.
-data Turn is Ordered { stop_rank: Int, depth: Int, height: Int, along: Int, across: Int }
-
 type Piece {
   number: Size,  // how many were added before it
   item: Size,
   kind: ProofOnly<Item>,  // the item that `item` stood for
   orientation: Orientation,
   standing: Standing,
-  turn: Turn,
   pressure_limit: Pressure,
   supports: List<Size>,
   resting_area: Int,
 }
   claim @pressure_limit == @kind.pressure_limit
-  claim @turn.stop_rank == -@kind.stop and @turn.height == @standing.block.z.start
-  claim @turn.along == @standing.block.x.start and @turn.across == @standing.block.y.start
 
 // A piece that has passed every test, and can be added while the stack is unchanged.
-pub type Fit { piece: Piece, burdens: List<Burden> }
+pub type Fit { piece: Piece, burdens: List<Burden>, place: Place }
 
 // The pieces whose tops are at one height, in order from the cab, and the length of the longest.
 type Level { pieces: List<Size> = [], longest: Int = 0 }
@@ -52,14 +39,10 @@ pub type Stack {
   by_top: Map<Int, Level>,
   weights: Map<(Size, Size), Int>,                    // what one piece puts on another, in specks
   burdens: ProofOnly<List<Burden>> = proof_only([]),  // all that have been added to `weights`
-  pub access: Access,
-
-  // Whether a piece may take an early turn, to get under an overhang. That's a last resort, since
-  // it spends a piece that others could have stood on.
-  pub may_load_early: Bool = false,
+  lineup: Lineup,
 }
   // Together these say that the pieces would pass the final check. proofs/stack.stet has the terms.
-  claim can_take_turns(@pieces)
+  claim are_lined_up(@pieces, @lineup.places)
   claim is_indexed(@pieces, @by_top)
   claim balance.all_stand_firm(standings(@pieces))
   claim supports_are_listed(@pieces)
@@ -83,7 +66,8 @@ pub spec fn Fit.is_from(self, items: [Item]) -> Bool { @piece.is_from(items) }
 pub spec fn Stack.accepts(self, fit: Fit) -> Bool {
   opaque
 
-  has_access(fit.piece, @pieces)
+  lineup.has_access(fit.place, @lineup.places)
+    and fit.piece.has_place(fit.place)
     and are_supports(fit.piece.supports, fit.piece.standing.block, @pieces)
     and fit.piece.is_measured(@pieces.size, @pieces)
     and are_among(fit.burdens, @pieces.size + 1)
@@ -96,7 +80,13 @@ pub spec fn Stack.accepts(self, fit: Fit) -> Bool {
 }
 
 pub fn Stack.new(access: Access) -> Stack {
-  Stack { pieces: [], by_top: Map(), weights: Map(), access }
+  Stack { pieces: [], by_top: Map(), weights: Map(), lineup: Lineup.new(access) }
+}
+
+// Lets pieces go wherever they're safe, however awkward that is.
+pub fn Stack.allow_last_resorts(edit self) {
+  @lineup.access = :may_reach_over
+  @lineup.may_load_early = true
 }
 
 pub fn Stack.size(self) -> Size { @pieces.size }
@@ -152,14 +142,14 @@ pub fn Stack.fit(
   }
 
   // A spot is only called blocked if, at some stop, freight for a later one would be in the way.
-  claim if fails Objection.blocked and @access == :may_reach_over {
+  claim if fails Objection.blocked and @lineup.access == :may_reach_over {
     any other in @load() {
       (other.item.stop > items[item].stop and other.block.is_in_way_of(block))
         or (other.item.stop < items[item].stop and block.is_in_way_of(other.block))
     }
   }
 
-  claim if fails Objection.shut_in { is_under_or_behind(block, @pieces) }
+  claim if fails Objection.shut_in { lineup.is_under_or_behind(block, @lineup.places) }
 
   supports = @under(block, edit work)
   work += costs.top * supports.size
@@ -170,19 +160,12 @@ pub fn Stack.fit(
   kind = items[item]
   resting_area = @area_under(block, supports)
   prove resting_area == pressure.area_below(standing.block, placements(@pieces))
-  var piece = Piece {
+  piece = Piece {
     number: @pieces.size,
     item,
     kind: proof_only(kind),
     orientation,
     standing,
-    turn: Turn {
-      stop_rank: -kind.stop,
-      depth: block.x.start,
-      height: block.z.start,
-      along: block.x.start,
-      across: block.y.start,
-    },
     pressure_limit: kind.pressure_limit,
     resting_area,
     supports,
@@ -190,10 +173,10 @@ pub fn Stack.fit(
 
   work += costs.firm_spot
   burdens = @burdens_from(piece, kind.weight, edit work)
-  piece.turn.depth = @depth_with_access(piece, edit work)
+  place = @lineup.place_for(block, kind.stop, edit work)
 
   prove piece.standing.block == block and piece.kind == items[item]
-  Fit { piece, burdens }
+  Fit { piece, burdens, place }
 }
 
 // Follows a new piece's weight down to the floor.
@@ -350,57 +333,6 @@ fn merge(edit burdens: List<Burden>, added: Burden) {
   }
 }
 
-// The depth nearest to the piece's own whose turn comes after every piece that it would block, and
-// before every piece that would block it.
-fn Stack.depth_with_access(self, piece: Piece, edit work: Int) -> Int fails Objection {
-  claim if succeeds { has_access(piece.at_depth(result), @pieces) }
-  claim if fails Objection.shut_in { is_under_or_behind(piece.standing.block, @pieces) }
-
-  block = piece.standing.block
-  var earliest = if @may_load_early { Int.min_value() } else { piece.turn.depth }
-  var latest = Int.max_value(), would_support = false
-  for at, other in reverse @pieces {
-    invariant every depth: Int {
-      if earliest <= depth <= latest and not would_support {
-        has_access(piece.at_depth(depth), @pieces[at..])
-      }
-    }
-
-    invariant if would_support or latest < Int.max_value() { is_under_or_behind(block, @pieces) }
-
-    work += costs.glance
-    if not block.y.overlaps(other.standing.block.y) { continue }
-    if other.standing.block.rests_on(block) { would_support = true }
-
-    if other.turn.stop_rank < piece.turn.stop_rank {
-      if @blocks(other, piece) { fail Objection.blocked }
-    } else if other.turn.stop_rank > piece.turn.stop_rank {
-      if @blocks(piece, other) { fail Objection.blocked }
-    } else {
-      tied = Turn { ..piece.turn, depth: other.turn.depth }
-      if @blocks(piece, other) {
-        earliest = max(earliest, if other.turn < tied { tied.depth } else { tied.depth + 1 })
-      }
-
-      if @blocks(other, piece) {
-        latest = min(latest, if tied < other.turn { tied.depth } else { tied.depth - 1 })
-      }
-    }
-  }
-
-  // Becoming a support would change how the other's weight has already been shared out.
-  if would_support or earliest > latest { fail Objection.shut_in }
-  piece.turn.depth.clamp(earliest, latest)
-}
-
-fn Stack.blocks(self, earlier: Piece, later: Piece) -> Bool {
-  block = earlier.standing.block
-  if block.is_in_way_of(later.standing.block) { return true }
-  @access == :clear_lanes
-    and earlier.turn.stop_rank != later.turn.stop_rank
-    and block.is_in_lane_of(later.standing.block)
-}
-
 pub fn Fit.block(self) -> Block { @piece.standing.block }
 
 pub fn Stack.add(edit self, take fit: Fit) {
@@ -426,6 +358,7 @@ pub fn Stack.add(edit self, take fit: Fit) {
   at = level.pieces.partition_point(piece => @pieces[piece].standing.block.x.start <= block.x.start)
   level.pieces.insert(at, @pieces.size)
   level.longest = max(level.longest, block.x.size())
+  @lineup.add(fit.place)
   @pieces.push(take fit.piece)
 }
 
@@ -436,8 +369,8 @@ pub fn Stack.in_loading_order(self, items: [Item]) -> List<Placement> {
   claim balance.is_balanced(blocks_in(result))
   claim pressure.crushes_nothing(result)
 
-  in_turn = @pieces.sorted_by(piece => piece.turn)
-  proof sorting_by_turn_unloads_freely(@pieces, in_turn)
+  in_turn = @pieces.sorted_by(piece => @lineup.places[piece.number].turn)
+  proof sorting_by_turn_unloads_freely(@pieces, @lineup, in_turn)
   proof sorting_keeps_balance(@pieces, in_turn)
   proof sorting_crushes_nothing(@pieces, in_turn, @burdens)
   load = in_turn.map(piece => Placement {

@@ -12,32 +12,30 @@ spec fn placements(pieces: [Piece]) -> [Placement] { pieces.map(piece => piece.p
 
 spec fn Piece.is_from(self, items: [Item]) -> Bool { @item < items.size and items[@item] == @kind }
 
-spec fn Piece.at_depth(self, depth: Int) -> Piece {
-  Piece { ..self, turn: Turn { ..@turn, depth } }
+spec fn Piece.has_place(self, place: Place) -> Bool {
+  place.block == @standing.block and place.turn.stop_rank == -@kind.stop
 }
 
-// Whichever of the two is loaded first isn't in the other's way.
-spec fn take_turns(a: Piece, b: Piece) -> Bool {
-  (b.turn < a.turn or not a.standing.block.is_in_way_of(b.standing.block))
-    and (a.turn < b.turn or not b.standing.block.is_in_way_of(a.standing.block))
+spec fn are_lined_up(pieces: [Piece], places: [Place]) -> Bool {
+  pieces.size == places.size and every at in 0..places.size { pieces[at].has_place(places[at]) }
 }
 
-spec fn can_take_turns(pieces: [Piece]) -> Bool {
-  every b in 0..pieces.size {
-    every a in 0..b { take_turns(pieces[a], pieces[b]) }
-  }
-}
-
-proof fn sorting_by_turn_unloads_freely(pieces: [Piece], in_turn: [Piece]) {
-  require can_take_turns(pieces), is_permutation(in_turn, pieces)
+proof fn sorting_by_turn_unloads_freely(pieces: [Piece], line: Lineup, in_turn: [Piece]) {
+  require are_lined_up(pieces, line.places), are_measured(pieces), is_permutation(in_turn, pieces)
   require every later in 0..in_turn.size {
-    every earlier in 0..later { in_turn[earlier].turn <= in_turn[later].turn }
+    every earlier in 0..later {
+      line.places[in_turn[earlier].number].turn <= line.places[in_turn[later].number].turn
+    }
   }
 
   claim unloads_freely(placements(in_turn))
   claim is_permutation(placements(in_turn), placements(pieces))
 
-  permutation_all_pairs(in_turn, pieces, (a, b) => take_turns(a, b))
+  permutation_all_pairs(
+    in_turn,
+    pieces,
+    (a, b) => lineup.take_turns(line.places[a.number], line.places[b.number]),
+  )
 }
 
 // The level lists some pieces once each, in order from the cab, and none is longer than it says.
@@ -74,18 +72,6 @@ spec fn are_supports(supports: [Size], block: Block, pieces: [Piece]) -> Bool {
 }
 
 spec fn standings(pieces: [Piece]) -> [Standing] { pieces.map(piece => piece.standing) }
-
-spec fn has_access(piece: Piece, others: [Piece]) -> Bool {
-  every other in others {
-    take_turns(other, piece) and not other.standing.block.rests_on(piece.standing.block)
-  }
-}
-
-spec fn is_under_or_behind(block: Block, pieces: [Piece]) -> Bool {
-  opaque
-
-  any other in pieces { other.standing.block.is_in_way_of(block) }
-}
 
 proof fn listed_supports_have_all_the_area(supports: [Size], block: Block, pieces: [Piece]) {
   require are_supports(supports, block, pieces)
@@ -395,7 +381,8 @@ proof fn one_more_burden_is_a_rise(
 }
 
 proof fn burdened_stack_takes_the_piece(pieces: [Piece], added: Piece, burdens: [Burden]) {
-  require is_passed_on(pieces, added, burdens, []), has_access(added, pieces)
+  require is_passed_on(pieces, added, burdens, [])
+  require every other in pieces { not other.standing.block.rests_on(added.standing.block) }
   require are_measured(pieces),
     added.is_measured(pieces.size, pieces),
     are_among(burdens, pieces.size + 1)
