@@ -26,6 +26,9 @@ pub const firm_spot = 100
 pub const patch = 70
 pub const support = 20
 
+// Testing two pieces against each other's ways out, if those aren't both straight.
+pub const detour = 6
+
 // Adding a piece to the load, and each new gap that's cut around it.
 pub const piece = 800
 pub const new_gap = 200

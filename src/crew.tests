@@ -67,10 +67,30 @@ fn Hold.cells_of(self, number: Size) -> List<Cell> {
 // The piece itself isn't in `cells` at the time.
 fn Hold.expect_clear_path(self, number: Size) {
   space = @plan.job.truck.space
-  for (x, y, z) in @cells_of(number) {
+  var piece = @cells_of(number)
+  for (x, y, z) in piece {
     expect x * cell < space.length and y * cell < space.width and z * cell < space.height
     for doorward in x..space.length / cell { expect not @cells.has((doorward, y, z)) }
     for above in z..space.height / cell { expect not @cells.has((x, y, above)) }
+  }
+
+  door = @plan.job.truck.door
+  left = (space.width - door.width) / 2
+  while piece.all(at => (at.0 + 1) * cell < space.length) { @shift(edit piece, (1, 0, 0)) }
+  while piece.any(at => at.1 * cell < left) { @shift(edit piece, (0, 1, 0)) }
+  while piece.any(at => at.1 * cell >= left + door.width) { @shift(edit piece, (0, -1, 0)) }
+  while piece.any(at => at.2 * cell >= door.height) { @shift(edit piece, (0, 0, -1)) }
+  expect piece.all(at => left <= at.1 * cell < left + door.width)
+}
+
+// Moves a piece by one cell, which mustn't take it into anything.
+fn Hold.shift(self, edit piece: List<Cell>, step: Cell) {
+  space = @plan.job.truck.space
+  piece = piece.map(((x, y, z)) => (x + step.0, y + step.1, z + step.2))
+  for (x, y, z) in piece {
+    expect 0 <= y * cell < space.width
+      and 0 <= z * cell < space.height
+      and not @cells.has((x, y, z))
   }
 }
 

@@ -1,7 +1,7 @@
 // Short ways to write jobs and loads in tests. Lengths are in centimeters, weights in kilograms and
 // pressures in kilograms per square meter.
 import ./geometry { Block }
-import ./job { Dimensions, Item, Job, Orientation, Truck }
+import ./job { Dimensions, Door, Item, Job, Orientation, Truck }
 import ./placement { Placement }
 
 pub fn centimeters(length: Int, width: Int, height: Int) -> Dimensions {
@@ -29,8 +29,15 @@ pub fn item(
 }
 
 pub fn job_of(space: (Int, Int, Int), items: [Item], weight_limit: Int = 1000) -> Job {
-  truck = Truck { space: centimeters(space.0, space.1, space.2), weight_limit: weight_limit * 1000 }
+  size = centimeters(space.0, space.1, space.2)
+  door = Door { width: size.width, height: size.height }
+  truck = Truck { space: size, weight_limit: weight_limit * 1000, door }
   Job { truck, stops: ["Ames", "Boone", "Colo"], items }
+}
+
+pub fn with_door(take job: Job, width: Int, height: Int) -> Job {
+  job.truck.door = Door { width: width * 10, height: height * 10 }
+  job
 }
 
 // Stands the item upright, with its length along the truck.

@@ -24,7 +24,11 @@ pub data Dimensions { length: Millimeters, width: Millimeters, height: Millimete
 
 pub fn Dimensions.volume(self) -> Int { @length * @width * @height }
 
-pub data Truck { space: Dimensions, weight_limit: Grams }
+// The opening in the rear face, which starts at the floor.
+pub data Door { width: Millimeters, height: Millimeters }
+
+pub data Truck { space: Dimensions, weight_limit: Grams, door: Door }
+  where door.width <= space.width and door.height <= space.height
 
 // One kind of thing for one stop. Each of its `count` copies is called a piece.
 pub data Item {

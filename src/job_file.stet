@@ -2,7 +2,7 @@
 import json { Json }
 import unicode
 import ./job {
-  Count, Dimensions, Grams, Item, Job, Millimeters, Orientation, Pressure, Truck, all_differ,
+  Count, Dimensions, Door, Grams, Item, Job, Millimeters, Orientation, Pressure, Truck, all_differ,
 }
 
 pub data InvalidJob { message: Text }
@@ -24,7 +24,10 @@ data TruckEntry {
   width_cm: Centimeters,
   height_cm: Centimeters,
   max_load_kg: Kilograms,
+  door: DoorEntry? = none,
 }
+
+data DoorEntry { width_cm: Centimeters, height_cm: Centimeters }
 
 // The pressure limit has no default, since any guess would either crush things or waste the truck.
 data ItemEntry {
@@ -46,11 +49,7 @@ pub fn parse(source: [u8]) -> Job {
     fail InvalidJob { message: describe(e, source) }
   }
 
-  truck = Truck {
-    space: dimensions(entry.truck.length_cm, entry.truck.width_cm, entry.truck.height_cm),
-    weight_limit: entry.truck.max_load_kg.units,
-  }
-
+  truck = read_truck(entry.truck)
   stops = entry.stops.map(name => Text(name))
   Job { truck, items: read_items(entry.items, number_stops(stops)), stops }
 }
@@ -66,6 +65,23 @@ fn describe(error: json.Error, source: [u8]) -> Text {
 
 fn dimensions(length: Centimeters, width: Centimeters, height: Centimeters) -> Dimensions {
   Dimensions { length: length.units, width: width.units, height: height.units }
+}
+
+fn read_truck(entry: TruckEntry) -> Truck {
+  door = entry.door else DoorEntry { width_cm: entry.width_cm, height_cm: entry.height_cm }
+  if door.width_cm > entry.width_cm {
+    fail InvalidJob { message: "truck.door.width_cm: the door is wider than the truck" }
+  }
+
+  if door.height_cm > entry.height_cm {
+    fail InvalidJob { message: "truck.door.height_cm: the door is taller than the truck" }
+  }
+
+  Truck {
+    space: dimensions(entry.length_cm, entry.width_cm, entry.height_cm),
+    weight_limit: entry.max_load_kg.units,
+    door: Door { width: door.width_cm.units, height: door.height_cm.units },
+  }
 }
 
 // Returns each stop's place on the route, by the key of its name.

@@ -22,6 +22,7 @@ test "a file is read in exact units" {
     truck: Truck {
       space: Dimensions { length: 4000, width: 2005, height: 2100 },
       weight_limit: 1_500_000,
+      door: Door { width: 2005, height: 2100 },
     },
     stops: ["Ames", "Boone"],
     items: [
@@ -74,6 +75,19 @@ test "names have to be clear" {
   expect parse(sample.replace("rug", "Desk").replace("boone", "Ames")) fails InvalidJob {
     message: `items[1].name: "Desk" is listed twice for "Ames"`,
   }
+}
+
+fn door_problem(door: Str) -> Text { problem("1500", "1500, \"door\": \{{door}}") }
+
+test "a door may be as large as the rear face, but no larger" {
+  expect door_problem(`"width_cm": 200.5, "height_cm": 210`) == "nothing"
+  expect door_problem(`"width_cm": 200.6, "height_cm": 210`)
+    == "truck.door.width_cm: the door is wider than the truck"
+  expect door_problem(`"width_cm": 200.5, "height_cm": 210.1`)
+    == "truck.door.height_cm: the door is taller than the truck"
+  expect door_problem(`"width_cm": 0, "height_cm": 210`)
+    == "line 2: truck.door.width_cm: must be from 0.1 to 5000"
+  expect door_problem(`"width_cm": 200`) == "line 2: truck.door.height_cm: is needed"
 }
 
 expect problem("400,", "400") == "must be JSON, but has a syntax error at line 2, column 30"

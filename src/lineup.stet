@@ -5,6 +5,7 @@
 import ./costs
 import ./geometry { Block }
 import ./stack { Objection }
+import ./way_out { WayOut }
 
 // Whether the crew may have to reach over a later stop's freight to get at a piece.
 pub type Access = clear_lanes | may_reach_over
@@ -15,7 +16,7 @@ pub type Access = clear_lanes | may_reach_over
 pub data Turn is Ordered { stop_rank: Int, depth: Int, height: Int, along: Int, across: Int }
 
 // A piece's place in the line.
-pub data Place { block: Block, turn: Turn }
+pub data Place { way: WayOut, turn: Turn }
 
 // `places` is in the order in which the pieces were added.
 pub type Lineup {
@@ -30,8 +31,8 @@ pub type Lineup {
 
 // Whichever of the two is loaded first isn't in the other's way.
 pub spec fn take_turns(a: Place, b: Place) -> Bool {
-  (b.turn < a.turn or not a.block.is_in_way_of(b.block))
-    and (a.turn < b.turn or not b.block.is_in_way_of(a.block))
+  (b.turn < a.turn or not b.way.is_blocked_by(a.way.start))
+    and (a.turn < b.turn or not a.way.is_blocked_by(b.way.start))
 }
 
 spec fn can_take_turns(places: [Place]) -> Bool {
@@ -42,29 +43,30 @@ spec fn can_take_turns(places: [Place]) -> Bool {
 
 pub spec fn has_access(place: Place, others: [Place]) -> Bool {
   every other in others {
-    take_turns(other, place) and not other.block.rests_on(place.block)
+    take_turns(other, place) and not other.way.start.rests_on(place.way.start)
   }
 }
 
 pub spec fn is_under_or_behind(block: Block, places: [Place]) -> Bool {
   opaque
 
-  any other in places { other.block.is_in_way_of(block) }
+  any other in places { other.way.start.is_in_way_of(block) }
 }
 
 pub fn Lineup.new(access: Access) -> Lineup { Lineup { access } }
 
 // Gives a piece the depth nearest to its own whose turn comes after every piece that it would
 // block, and before every piece that would block it.
-pub fn Lineup.place_for(self, block: Block, stop: Size, edit work: Int) -> Place fails Objection {
+pub fn Lineup.place_for(self, way: WayOut, stop: Size, edit work: Int) -> Place fails Objection {
   claim if succeeds {
-    result.block == block and result.turn.stop_rank == -stop and has_access(result, @places)
+    result.way == way and result.turn.stop_rank == -stop and has_access(result, @places)
   }
 
-  claim if fails Objection.shut_in { is_under_or_behind(block, @places) }
+  claim if fails Objection.shut_in { is_under_or_behind(way.start, @places) }
 
+  block = way.start
   place = Place {
-    block,
+    way,
     turn: Turn {
       stop_rank: -stop,
       depth: block.x.start,
@@ -74,8 +76,9 @@ pub fn Lineup.place_for(self, block: Block, stop: Size, edit work: Int) -> Place
     },
   }
 
-  var earliest = if @may_load_early { Int.min_value() } else { place.turn.depth }
-  var latest = Int.max_value(), would_support = false
+  // `latest_straight` only counts the pieces that it's under or behind.
+  var earliest = Int.min_value(), latest = Int.max_value(), latest_straight = Int.max_value()
+  var would_support = false
   for at, other in reverse @places {
     invariant every depth: Int {
       if earliest <= depth <= latest and not would_support {
@@ -83,32 +86,44 @@ pub fn Lineup.place_for(self, block: Block, stop: Size, edit work: Int) -> Place
       }
     }
 
-    invariant if would_support or latest < Int.max_value() { is_under_or_behind(block, @places) }
+    invariant if would_support or latest_straight < Int.max_value() {
+      is_under_or_behind(block, @places)
+    }
 
     work += costs.glance
-    if not block.y.overlaps(other.block.y) { continue }
-    if other.block.rests_on(block) { would_support = true }
+    if not way.reach.overlaps(other.way.reach) { continue }
+    if not (way.is_straight and other.way.is_straight) { work += costs.detour }
+    if other.way.start.rests_on(block) { would_support = true }
 
     if other.turn.stop_rank < place.turn.stop_rank {
       if @blocks(other, place) { fail Objection.blocked }
     } else if other.turn.stop_rank > place.turn.stop_rank {
       if @blocks(place, other) { fail Objection.blocked }
     } else {
-      if @blocks(place, other) { earliest = max(earliest, place.depth_after(other)) }
-      if @blocks(other, place) { latest = min(latest, place.depth_before(other)) }
+      goes_after = other.way.is_blocked_by(block)
+      if goes_after { earliest = max(earliest, place.depth_after(other)) }
+      if not way.is_blocked_by(other.way.start) { continue }
+
+      latest = min(latest, place.depth_before(other))
+      if other.way.start.is_in_way_of(block) {
+        latest_straight = min(latest_straight, place.depth_before(other))
+      } else if goes_after {
+        fail Objection.blocked
+      }
     }
   }
 
   // Becoming a support would change how the other's weight has already been shared out.
-  if would_support or earliest > latest { fail Objection.shut_in }
+  if would_support or earliest > latest_straight { fail Objection.shut_in }
+  if place.turn.depth > latest_straight and not @may_load_early { fail Objection.shut_in }
+  if earliest > latest { fail Objection.blocked }
   place.at_depth(place.turn.depth.clamp(earliest, latest))
 }
 
-fn Lineup.blocks(self, earlier: Place, later: Place) -> Bool {
-  if earlier.block.is_in_way_of(later.block) { return true }
-  @access == :clear_lanes
-    and earlier.turn.stop_rank != later.turn.stop_rank
-    and earlier.block.is_in_lane_of(later.block)
+// Whether a piece for a later stop would block one for an earlier stop.
+fn Lineup.blocks(self, staying: Place, leaving: Place) -> Bool {
+  leaving.way.is_blocked_by(staying.way.start)
+    or (@access == :clear_lanes and staying.way.start.is_in_lane_of(leaving.way.start))
 }
 
 pub fn Lineup.add(edit self, place: Place) {

@@ -110,3 +110,126 @@ test "the plan says what has to be lifted over other freight" with scenarios {
     )
   })
 }
+
+fn expect_plan(job: Str, effort: Int, exit_code: u8, plan: Str) {
+  with_tool(() => {
+    expect run_command("- --effort {effort}", input: job)
+      == CommandResult { exit_code, stdout: plan }
+  })
+}
+
+test "an item that won't go through the door is named" with scenarios {
+  job = """
+    \{"truck": \{"length_cm": 100, "width_cm": 100, "height_cm": 200, "max_load_kg": 1000,
+      "door": \{"width_cm": 90, "height_cm": 180}},
+     "stops": ["Ames"],
+     "items": [
+      \{"name": "table", "stop": "Ames", "length_cm": 90, "width_cm": 100, "height_cm": 70,
+       "weight_kg": 30, "max_pressure_kg_m2": 200},
+      \{"name": "sofa", "stop": "Ames", "length_cm": 190, "width_cm": 80, "height_cm": 80,
+       "weight_kg": 50, "max_pressure_kg_m2": 80, "orientations": ["upright", "on_end"]},
+      \{"name": "wardrobe", "stop": "Ames", "length_cm": 60, "width_cm": 60, "height_cm": 180.1,
+       "weight_kg": 60, "max_pressure_kg_m2": 100},
+      \{"name": "ladder", "stop": "Ames", "length_cm": 250, "width_cm": 40, "height_cm": 10,
+       "weight_kg": 9, "max_pressure_kg_m2": 100}]}
+    """
+  plan = """
+    PARTIAL PLAN: 1 piece loaded, 3 NOT LOADED.
+    The load weighs 30 kg of the 1000 kg allowed, and fills 31% of the space.
+
+    NOT LOADED
+    Pieces  Item      Stop  Reason
+    1 of 1  sofa      Ames  it won't go through the door in any way that it could be placed
+    1 of 1  wardrobe  Ames  it won't go through the door in any way that it could be placed
+    1 of 1  ladder    Ames  at 250 x 40 x 10 cm, it's too large for the truck any way up
+
+    LOADING ORDER
+    Cab, Left and Floor are the cm from the cab wall, the left wall (facing the cab) and the floor.
+    Size is in cm as placed: along the truck x across it x high.
+    #  Item   Stop  Cab  Left  Floor  Size           Way up   Rests on
+    1  table  Ames    0     0      0  100 x 90 x 70  upright  floor
+
+    UNLOADING ORDER
+    1. Ames: #1
+
+    PARTIAL PLAN: 1 piece loaded, 3 NOT LOADED.
+
+    """
+  expect_plan(job, effort: 0, exit_code: 1, plan: plan)
+}
+
+test "a carton above the door's height comes down at the rear face, but not through a fridge"
+    with scenarios {
+  job = """
+    \{"truck": \{"length_cm": 100, "width_cm": 50, "height_cm": 100, "max_load_kg": 1000,
+      "door": \{"width_cm": 50, "height_cm": 80}},
+     "stops": ["Ames", "Boone"],
+     "items": [
+      \{"name": "washer", "stop": "Boone", "length_cm": 50, "width_cm": 50, "height_cm": 70,
+       "weight_kg": 60, "max_pressure_kg_m2": 400},
+      \{"name": "fridge", "stop": "Ames", "length_cm": 50, "width_cm": 50, "height_cm": 80,
+       "weight_kg": 70, "max_pressure_kg_m2": 400},
+      \{"name": "carton", "stop": "Ames", "length_cm": 50, "width_cm": 50, "height_cm": 15,
+       "weight_kg": 5, "max_pressure_kg_m2": 100, "count": 3}]}
+    """
+  plan = """
+    PARTIAL PLAN: 4 pieces loaded, 1 NOT LOADED.
+    The load weighs 140 kg of the 1000 kg allowed, and fills 90% of the space.
+
+    NOT LOADED
+    Pieces  Item    Stop  Reason
+    1 of 3  carton  Ames  in each spot found that could bear it, it would block something or be blocked
+
+    LOADING ORDER
+    Cab, Left and Floor are the cm from the cab wall, the left wall (facing the cab) and the floor.
+    Size is in cm as placed: along the truck x across it x high.
+    #  Item    Stop   Cab  Left  Floor  Size          Way up   Rests on
+    1  washer  Boone    0     0      0  50 x 50 x 70  upright  floor
+    2  carton  Ames     0     0     70  50 x 50 x 15  upright  #1
+    3  carton  Ames     0     0     85  50 x 50 x 15  upright  #2
+    4  fridge  Ames    50     0      0  50 x 50 x 80  upright  floor
+
+    UNLOADING ORDER
+    1. Ames: #4 down to #2
+    2. Boone: #1
+
+    PARTIAL PLAN: 4 pieces loaded, 1 NOT LOADED.
+
+    """
+  expect_plan(job, effort: 1, exit_code: 1, plan: plan)
+}
+
+test "a carton can't move sideways through a chest that stays aboard" with scenarios {
+  job = """
+    \{"truck": \{"length_cm": 50, "width_cm": 100, "height_cm": 50, "max_load_kg": 1000,
+      "door": \{"width_cm": 80, "height_cm": 50}},
+     "stops": ["Ames", "Boone"],
+     "items": [
+      \{"name": "chest", "stop": "Boone", "length_cm": 50, "width_cm": 50, "height_cm": 50,
+       "weight_kg": 30, "max_pressure_kg_m2": 400},
+      \{"name": "carton", "stop": "Ames", "length_cm": 50, "width_cm": 50, "height_cm": 40,
+       "weight_kg": 10, "max_pressure_kg_m2": 100}]}
+    """
+  plan = """
+    PARTIAL PLAN: 1 piece loaded, 1 NOT LOADED.
+    The load weighs 30 kg of the 1000 kg allowed, and fills 50% of the space.
+
+    NOT LOADED
+    Pieces  Item    Stop  Reason
+    1 of 1  carton  Ames  in each spot found that could bear it, it would block something or be blocked
+
+    LOADING ORDER
+    Cab, Left and Floor are the cm from the cab wall, the left wall (facing the cab) and the floor.
+    Size is in cm as placed: along the truck x across it x high.
+    #  Item   Stop   Cab  Left  Floor  Size          Way up   Rests on
+    1  chest  Boone    0     0      0  50 x 50 x 50  upright  floor
+
+    UNLOADING ORDER
+    1. Ames: nothing
+    2. Boone: #1
+
+    PARTIAL PLAN: 1 piece loaded, 1 NOT LOADED.
+
+    """
+  expect_plan(job, effort: 0, exit_code: 1, plan: plan)
+}

@@ -22,9 +22,9 @@ pub fn Cargo.new(take job: Job) -> Cargo {
   proved require all_differ(job.items)
   claim result.job == job
 
-  all_poses = job.items.map(item => poses.allowed(item, job.truck))
+  usable = job.items.map(item => poses.usable(item, job.truck))
   var smallest = job.truck.space
-  for pose in all_poses.flat_map(each_item => each_item) {
+  for pose in job.items.flat_map(item => poses.allowed(item, job.truck)) {
     smallest = Dimensions {
       length: min(smallest.length, pose.extent.length),
       width: min(smallest.width, pose.extent.width),
@@ -32,7 +32,7 @@ pub fn Cargo.new(take job: Job) -> Cargo {
     }
   }
 
-  Cargo { job, poses: all_poses, smallest }
+  Cargo { job, poses: usable, smallest }
 }
 
 pub type Packing {
@@ -45,7 +45,9 @@ pub type Packing {
   pub readonly volume: Int = 0,
   pub readonly work: Int = 0,  // the time spent, as costs.stet counts it
 }
-  claim @stack.is_from(@job.items) and @free.space == @job.truck.space
+  claim @stack.is_from(@job.items)
+    and @stack.truck == @job.truck
+    and @free.space == @job.truck.space
   claim @waiting.size == @job.items.size
   claim every at in 0..@waiting.size {
     @stack.load().count(piece => piece.item == @job.items[at]) + @waiting[at]
@@ -60,7 +62,7 @@ pub type Packing {
 pub fn Packing.new(cargo: Cargo, access: Access) -> Packing {
   Packing {
     job: proof_only(cargo.job),
-    stack: Stack.new(access),
+    stack: Stack.new(cargo.job.truck, access),
     free: FreeSpace.new(cargo.job.truck.space, cargo.smallest),
     waiting: cargo.job.items.map(item => Size(item.count)),
   }
@@ -196,7 +198,9 @@ fn Packing.add_all(edit self, cargo: Cargo, item: Size) -> Reason? {
     or (@stack.size() == old @stack.size() and @waiting == old @waiting)
   claim result is not none or @waiting[item] == 0
 
-  choices = cargo.poses[item]
+  // A pose that's too large for the door is tried too, since it would be false to say that there's
+  // no room if there's room for that.
+  choices = poses.allowed(cargo.job.items[item], cargo.job.truck)
   while @waiting[item] > 0 {
     invariant @stack.size() > old @stack.size()
       or (@stack.size() == old @stack.size() and @waiting == old @waiting)

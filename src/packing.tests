@@ -1,4 +1,4 @@
-import ./helpers { item, job_of }
+import ./helpers { item, job_of, with_door }
 
 // Packs the items in the order given.
 fn pack(job: Job) -> Plan {
@@ -40,6 +40,27 @@ test "each piece that's left out has the reason that stopped it" {
   expect reasons(job_of(shaft, [item("stool", (40, 40, 40)), item("box")])) == ["1 box: unsteady"]
   expect reasons(job_of(shaft, [item("glass", bears: 9), item("box")])) == ["1 box: would_crush"]
   expect reasons(job_of(shaft, [item("first"), item("last", stop: 1)])) == ["1 last: blocked"]
+}
+
+test "the door is only blamed for a piece that would otherwise suit the truck" {
+  job = job_of((100, 100, 200), [
+    item("wardrobe", (60, 60, 181)),
+    item("safe", (60, 60, 181), weight: 1001),
+    item("sofa", (190, 80, 80)),
+    item("pole", (201, 95, 95)),
+  ])
+  expect reasons(with_door(job, 90, 180)) == [
+    "1 wardrobe: too_large_for_door",
+    "1 safe: too_heavy",
+    "1 sofa: too_large_unless_tipped",
+    "1 pole: too_large",
+  ]
+}
+
+test "a piece that only has room in a pose that's too tall for the door is blocked" {
+  rug = item("rug", (190, 50, 50), orientations: [:upright, :on_end])
+  job = job_of((200, 50, 200), [item("crate", (150, 50, 160)), rug])
+  expect reasons(with_door(job, 50, 180)) == ["1 rug: blocked"]
 }
 
 // The top overhangs the base toward the door, and the floor under that is all that's left.

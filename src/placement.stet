@@ -1,5 +1,6 @@
 import ./geometry { Block }
-import ./job { Item, Orientation }
+import ./job { Item, Orientation, Truck }
+import ./way_out { has_way_out, runs_into }
 
 // One piece of an item, and the room that it takes in the truck.
 pub data Placement { item: Item, orientation: Orientation, block: Block }
@@ -13,5 +14,13 @@ pub spec fn unloads_freely(load: [Placement]) -> Bool {
       load[earlier].item.stop >= load[later].item.stop
         and not load[earlier].block.is_in_way_of(load[later].block)
     }
+  }
+}
+
+// Each piece has a way out of the truck, on which it doesn't run into any that's loaded before it.
+pub spec fn all_get_out(load: [Placement], truck: Truck) -> Bool {
+  every later in 0..load.size {
+    has_way_out(load[later].block, truck)
+      and every earlier in 0..later { not runs_into(load[later].block, load[earlier].block, truck) }
   }
 }

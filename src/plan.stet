@@ -3,15 +3,17 @@
 import ./balance
 import ./geometry { Block, contact_area, extents }
 import ./job { Count, Item, Job, Orientation, Truck }
-import ./placement { Placement, blocks_in, unloads_freely }
+import ./placement { Placement, all_get_out, blocks_in, unloads_freely }
 import ./pressure
+import ./way_out
 
-// The first three hold for any plan. The rest are about this plan's load: the last four name the
+// The first four hold for any plan. The rest are about this plan's load: the last four name the
 // test that stopped the piece at the spot where it got furthest.
 pub type Reason =
   | too_large
   | too_large_unless_tipped
   | too_heavy
+  | too_large_for_door
   | over_weight_limit
   | no_room
   | unsteady
@@ -32,7 +34,7 @@ pub type Plan {
   claim every piece in @load {
     piece.block.is_within(@job.truck.space) and is_placed_as_allowed(piece)
   }
-  claim unloads_freely(@load)
+  claim unloads_freely(@load) and all_get_out(@load, @job.truck)
   claim balance.is_balanced(blocks_in(@load))
   claim pressure.crushes_nothing(@load)
 
@@ -83,6 +85,7 @@ pub fn Plan.checked(
         piece.block.is_within(job.truck.space) and is_placed_as_allowed(piece)
       })
       and unloads_freely(load)
+      and all_get_out(load, job.truck)
       and balance.is_balanced(blocks_in(load))
       and pressure.crushes_nothing(load) {
     succeeds
@@ -95,7 +98,7 @@ pub fn Plan.checked(
   check_counts(job.items, load, left_out)
   if load.sum(piece => piece.item.weight) > job.truck.weight_limit { fail BrokenRule.overweight }
   for piece in load { check_fit(piece, job.truck) }
-  check_order(load)
+  check_order(load, job.truck)
   if not balance.is_steady(load.map(piece => piece.block)) { fail BrokenRule.unsteady }
   if not pressure.is_bearable(load) { fail BrokenRule.crushed }
   Plan { job, load, left_out }
@@ -144,13 +147,14 @@ fn check_fit(piece: Placement, truck: Truck) {
   }
 }
 
-fn check_order(load: [Placement]) {
-  claim succeeds == unloads_freely(load)
+fn check_order(load: [Placement], truck: Truck) {
+  claim succeeds == (unloads_freely(load) and all_get_out(load, truck))
 
   for later, piece in load {
+    way = way_out.find(piece.block, truck) else fail BrokenRule.blocked
     for earlier in 0..later {
       if load[earlier].item.stop < piece.item.stop { fail BrokenRule.out_of_order }
-      if load[earlier].block.is_in_way_of(piece.block) { fail BrokenRule.blocked }
+      if way.is_blocked_by(load[earlier].block) { fail BrokenRule.blocked }
     }
   }
 }

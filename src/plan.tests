@@ -1,8 +1,8 @@
-import ./helpers { centimeters, item, job_of, put }
+import ./helpers { centimeters, item, job_of, put, with_door }
 
 // Returns the rule that a load breaks, in a 3 m cube that carries a tonne.
-fn broken_rule(load: [Placement]) -> BrokenRule? {
-  job = job_of((300, 300, 300), load.map(piece => piece.item))
+fn broken_rule(load: [Placement], door: (Int, Int) = (300, 300)) -> BrokenRule? {
+  job = with_door(job_of((300, 300, 300), load.map(piece => piece.item)), door.0, door.1)
   _ = Plan.checked(job, load, []) catch rule { return rule }
   none
 }
@@ -45,6 +45,15 @@ test "a later stop's piece may be behind, below or beside, but not in front or o
 expect broken_rule([put(item("a"), 0, 0, 0), put(item("b"), 99, 99, 0)]) == :blocked
 expect broken_rule([put(item("a", bears: 9), 0, 0, 0), put(item("b"), 0, 0, 100)]) == :crushed
 expect broken_rule([put(item("a"), 0, 0, 0), put(item("b"), 60, 0, 100)]) == :unsteady
+
+test "a piece has to go through the door, and not through what it rests on or what's beside it" {
+  door = (280, 150)
+  expect broken_rule([put(item("a", (100, 100, 151)), 0, 0, 0)], door) == :blocked
+  expect broken_rule([put(item("a"), 100, 0, 0), put(item("b"), 100, 0, 100)], door) is none
+  expect broken_rule([put(item("a"), 101, 0, 0), put(item("b"), 101, 0, 100)], door) == :blocked
+  expect broken_rule([put(item("a"), 200, 0, 0), put(item("b"), 200, 100, 0)], door) is none
+  expect broken_rule([put(item("a"), 200, 100, 0), put(item("b"), 200, 0, 0)], door) == :blocked
+}
 
 test "each piece is either loaded or left out, once" {
   box = item("box", count: 2)

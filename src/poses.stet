@@ -2,6 +2,7 @@
 import ./geometry { Block, extents }
 import ./job { Dimensions, Item, Orientation, Truck }
 import ./plan { Reason }
+import ./way_out
 
 pub data Pose { orientation: Orientation, extent: Dimensions }
 
@@ -20,11 +21,19 @@ pub fn allowed(item: Item, truck: Truck) -> List<Pose> {
   fitting(item.dimensions, item.orientations, truck)
 }
 
+// Those that also go through the door.
+pub fn usable(item: Item, truck: Truck) -> List<Pose> {
+  claim all_suit(result, item)
+
+  allowed(item, truck).filter(pose => way_out.fits_door(pose.extent, truck))
+}
+
 // Why the item can't go even in the empty truck, or none if it can.
 pub fn why_never(item: Item, truck: Truck) -> Reason? {
   if fitting(item.dimensions, Orientation.all, truck).is_empty() { return :too_large }
   if item.weight > truck.weight_limit { return :too_heavy }
   if allowed(item, truck).is_empty() { return :too_large_unless_tipped }
+  if usable(item, truck).is_empty() { return :too_large_for_door }
   none
 }
 

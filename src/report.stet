@@ -55,6 +55,7 @@ fn explain(plan: Plan, left: LeftOut) -> Text {
     :too_large => "at {size(left.item.dimensions)} cm, it's too large for the truck any way up"
     :too_large_unless_tipped => "it only fits the truck in an orientation that isn't allowed"
     :too_heavy => "at {weight}, it's over the truck's weight limit by itself"
+    :too_large_for_door => "it won't go through the door in any way that it could be placed"
     :over_weight_limit => "it weighs {weight}, and the truck can only take {kilograms(truck.weight_limit - load_weight(plan))} more"
     :no_room => "no space that's left is large enough"
     :unsteady => "no spot was found with a firm enough base for it"

@@ -1,5 +1,6 @@
 import ./crew
-import ./helpers { item, job_of }
+import ./geometry { extents }
+import ./helpers { item, job_of, with_door }
 import ./job { Item, Orientation, Pressure }
 import ./plan { LeftOut }
 
@@ -162,9 +163,14 @@ fn expect_true_reason(plan: Plan, left: LeftOut) {
     :on_end => crew.has_room_for(plan, b, c, a) or crew.has_room_for(plan, c, b, a)
   })
 
+  (door, length) = (plan.job.truck.door, plan.job.truck.space.length)
   spare = plan.job.truck.weight_limit - plan.load.sum(piece => Int(piece.item.weight))
   match left.reason {
     :too_large | :too_large_unless_tipped | :no_room => expect not has_room
+    :too_large_for_door => expect left.item.orientations.all(
+      way_up => extents(box, way_up)
+        .all(size => size.width > door.width or size.height > door.height or size.length > length)
+    )
     :too_heavy => expect left.item.weight > plan.job.truck.weight_limit
     :over_weight_limit => expect left.item.weight > spare
     :unsteady | :would_crush | :blocked | :shut_in => expect has_room and left.item.weight <= spare
@@ -179,6 +185,23 @@ test "a crew can carry out any plan, and its reasons are true" (
   items = List.filled_by(min(samples.size, 12), at => samples[at].item("item {at}"))
   truck = (space.0 * 20, space.1 * 10 + 10, space.2 * 10 + 20)
   plan = best_plan(job_of(truck, items, weight_limit), 3_000_000)
+  crew.carry_out(plan)
+  for left in plan.left_out { expect_true_reason(plan, left) }
+}
+
+test "a crew can carry out any plan for a truck that isn't an empty box" (
+  space: (Side, Side, Side),
+  frame: (Few, Few),
+  samples: List<Sample>,
+) {
+  items = List.filled_by(min(samples.size, 12), at => samples[at].item("item {at}"))
+  (length, width, height) = (space.0 * 20, space.1 * 10 + 30, space.2 * 10 + 30)
+  job = with_door(
+    job_of((length, width, height), items),
+    width - frame.0 / 2 * 20,
+    height - frame.1 * 10,
+  )
+  plan = best_plan(job, 3_000_000)
   crew.carry_out(plan)
   for left in plan.left_out { expect_true_reason(plan, left) }
 }

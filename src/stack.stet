@@ -4,16 +4,17 @@ part proofs/stack
 import ./balance { Standing }
 import ./costs
 import ./geometry { Block, column_area, contact_area }
-import ./job { Grams, Item, Orientation, Pressure }
+import ./job { Grams, Item, Orientation, Pressure, Truck }
 import ./lineup { Access, Lineup, Place }
-import ./placement { Placement, blocks_in, unloads_freely }
+import ./placement { Placement, all_get_out, blocks_in, unloads_freely }
 import ./pressure { Burden, Patch, Tally, owed, specks_per_gram }
+import ./way_out { has_way_out, runs_into }
 
 // Why a piece can't go in an empty spot, in the order in which they're tested.
 pub type Objection =
   | unsteady
   | would_crush
-  | blocked  // by or for another stop's freight
+  | blocked  // by or for another stop's freight, or with no way out
   | shut_in  // by pieces whose turns or weights would have to be worked out again
 
 type Piece {
@@ -35,6 +36,7 @@ pub type Fit { piece: Piece, burdens: List<Burden>, place: Place }
 type Level { pieces: List<Size> = [], longest: Int = 0 }
 
 pub type Stack {
+  pub readonly truck: Truck,
   pieces: List<Piece>,
   by_top: Map<Int, Level>,
   weights: Map<(Size, Size), Int>,                    // what one piece puts on another, in specks
@@ -42,7 +44,7 @@ pub type Stack {
   lineup: Lineup,
 }
   // Together these say that the pieces would pass the final check. proofs/stack.stet has the terms.
-  claim are_lined_up(@pieces, @lineup.places)
+  claim are_lined_up(@pieces, @lineup.places, @truck)
   claim is_indexed(@pieces, @by_top)
   claim balance.all_stand_firm(standings(@pieces))
   claim supports_are_listed(@pieces)
@@ -67,7 +69,7 @@ pub spec fn Stack.accepts(self, fit: Fit) -> Bool {
   opaque
 
   lineup.has_access(fit.place, @lineup.places)
-    and fit.piece.has_place(fit.place)
+    and fit.piece.has_place(fit.place, @truck)
     and are_supports(fit.piece.supports, fit.piece.standing.block, @pieces)
     and fit.piece.is_measured(@pieces.size, @pieces)
     and are_among(fit.burdens, @pieces.size + 1)
@@ -79,8 +81,8 @@ pub spec fn Stack.accepts(self, fit: Fit) -> Bool {
     )
 }
 
-pub fn Stack.new(access: Access) -> Stack {
-  Stack { pieces: [], by_top: Map(), weights: Map(), lineup: Lineup.new(access) }
+pub fn Stack.new(truck: Truck, access: Access) -> Stack {
+  Stack { truck, pieces: [], by_top: Map(), weights: Map(), lineup: Lineup.new(access) }
 }
 
 // Lets pieces go wherever they're safe, however awkward that is.
@@ -141,11 +143,19 @@ pub fn Stack.fit(
     result.placement() == Placement { item: items[item], orientation, block }
   }
 
-  // A spot is only called blocked if, at some stop, freight for a later one would be in the way.
+  // A spot is only called blocked if the truck leaves it no way out, if at some stop freight for a
+  // later one would be in the way, or if its own stop's freight is where it has to leave its lane.
   claim if fails Objection.blocked and @lineup.access == :may_reach_over {
-    any other in @load() {
-      (other.item.stop > items[item].stop and other.block.is_in_way_of(block))
-        or (other.item.stop < items[item].stop and block.is_in_way_of(other.block))
+    not has_way_out(block, @truck) or any other in @load() {
+      is_straight_in_way = other.block.is_in_way_of(block)
+      is_met = runs_into(block, other.block, @truck)
+      if other.item.stop > items[item].stop {
+        is_straight_in_way or is_met
+      } else if other.item.stop < items[item].stop {
+        block.is_in_way_of(other.block) or runs_into(other.block, block, @truck)
+      } else {
+        is_met and not is_straight_in_way
+      }
     }
   }
 
@@ -173,7 +183,8 @@ pub fn Stack.fit(
 
   work += costs.firm_spot
   burdens = @burdens_from(piece, kind.weight, edit work)
-  place = @lineup.place_for(block, kind.stop, edit work)
+  way = way_out.find(block, @truck) else fail Objection.blocked
+  place = @lineup.place_for(way, kind.stop, edit work)
 
   prove piece.standing.block == block and piece.kind == items[item]
   Fit { piece, burdens, place }
@@ -365,12 +376,12 @@ pub fn Stack.add(edit self, take fit: Fit) {
 pub fn Stack.in_loading_order(self, items: [Item]) -> List<Placement> {
   proved require @is_from(items)
   claim is_permutation(result, @load())
-  claim unloads_freely(result)
+  claim unloads_freely(result) and all_get_out(result, @truck)
   claim balance.is_balanced(blocks_in(result))
   claim pressure.crushes_nothing(result)
 
   in_turn = @pieces.sorted_by(piece => @lineup.places[piece.number].turn)
-  proof sorting_by_turn_unloads_freely(@pieces, @lineup, in_turn)
+  proof sorting_by_turn_unloads_freely(@pieces, @lineup, @truck, in_turn)
   proof sorting_keeps_balance(@pieces, in_turn)
   proof sorting_crushes_nothing(@pieces, in_turn, @burdens)
   load = in_turn.map(piece => Placement {

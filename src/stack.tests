@@ -1,9 +1,15 @@
-import ./helpers { item, put }
+import ./helpers { item, job_of, put, with_door }
+
+const roomy = job_of((400, 400, 400), []).truck
 
 // Adds the pieces in the order given, and returns their names in loading order.
-fn loading_order(pieces: [Placement], access: Access = :may_reach_over) -> List<Text> {
+fn loading_order(
+  pieces: [Placement],
+  access: Access = :may_reach_over,
+  truck: Truck = roomy,
+) -> List<Text> {
   items = pieces.map(piece => piece.item)
-  var stack = Stack.new(access), work = 0
+  var stack = Stack.new(truck, access), work = 0
   for at, piece in pieces {
     stack.add(stack.fit(items, at, :upright, piece.block, edit work))
   }
@@ -70,6 +76,22 @@ test "a clear lane has no later stop's freight in it, however low" {
   pieces = [base, put(item("first"), 0, 0, 100), put(base.item, 100, 0, 0)]
   expect loading_order(pieces, :may_reach_over).size == 3
   expect loading_order(pieces, :clear_lanes) fails :blocked
+}
+
+// Its door leaves 10 cm of frame on each side, and 50 cm above.
+const framed = with_door(job_of((100, 300, 200), []), 280, 150).truck
+
+test "a piece by the frame is loaded before the one that it would move sideways into" {
+  expect loading_order(
+    [put(item("left"), 0, 0, 0), put(item("middle"), 0, 100, 0), put(item("right"), 0, 200, 0)],
+    truck: framed,
+  ) == ["right", "left", "middle"]
+}
+
+test "two pieces for one stop can't each be in the other's way" {
+  wide = item("wide", (100, 150, 100))
+  expect loading_order([put(wide, 0, 0, 0), put(wide, 0, 150, 0)], truck: framed) fails :blocked
+  expect loading_order([put(wide, 0, 0, 0), put(wide, 0, 0, 100)], truck: framed) fails :blocked
 }
 
 // The board's weight parts between two pillars, and meets again in the slab.

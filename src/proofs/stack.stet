@@ -12,23 +12,33 @@ spec fn placements(pieces: [Piece]) -> [Placement] { pieces.map(piece => piece.p
 
 spec fn Piece.is_from(self, items: [Item]) -> Bool { @item < items.size and items[@item] == @kind }
 
-spec fn Piece.has_place(self, place: Place) -> Bool {
-  place.block == @standing.block and place.turn.stop_rank == -@kind.stop
+spec fn Piece.has_place(self, place: Place, truck: Truck) -> Bool {
+  place.way.start == @standing.block
+    and place.way.is_in(truck)
+    and place.turn.stop_rank == -@kind.stop
 }
 
-spec fn are_lined_up(pieces: [Piece], places: [Place]) -> Bool {
-  pieces.size == places.size and every at in 0..places.size { pieces[at].has_place(places[at]) }
+spec fn are_lined_up(pieces: [Piece], places: [Place], truck: Truck) -> Bool {
+  pieces.size == places.size
+    and every at in 0..places.size { pieces[at].has_place(places[at], truck) }
 }
 
-proof fn sorting_by_turn_unloads_freely(pieces: [Piece], line: Lineup, in_turn: [Piece]) {
-  require are_lined_up(pieces, line.places), are_measured(pieces), is_permutation(in_turn, pieces)
+proof fn sorting_by_turn_unloads_freely(
+  pieces: [Piece],
+  line: Lineup,
+  truck: Truck,
+  in_turn: [Piece],
+) {
+  require are_lined_up(pieces, line.places, truck),
+    are_measured(pieces),
+    is_permutation(in_turn, pieces)
   require every later in 0..in_turn.size {
     every earlier in 0..later {
       line.places[in_turn[earlier].number].turn <= line.places[in_turn[later].number].turn
     }
   }
 
-  claim unloads_freely(placements(in_turn))
+  claim unloads_freely(placements(in_turn)) and all_get_out(placements(in_turn), truck)
   claim is_permutation(placements(in_turn), placements(pieces))
 
   permutation_all_pairs(
