@@ -26,6 +26,9 @@ pub const firm_spot = 100
 pub const patch = 70
 pub const support = 20
 
+// Raising a piece over a fixture, and testing its way out against that.
+pub const fixture = 10
+
 // Testing two pieces against each other's ways out, if those aren't both straight.
 pub const detour = 6
 

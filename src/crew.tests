@@ -1,17 +1,27 @@
 // A slow model of the spec: a crew that carries out a plan in a truck made of 10 cm cells. It
 // shares no geometry with the planner.
+import ./geometry { Block }
 import ./plan { Plan }
 
 pub const cell = 100
 
 type Cell = (Int, Int, Int)
 
-// Which piece of the load fills each cell.
+// Which piece of the load fills each cell. The fixtures are numbered after the pieces.
 type Hold { plan: read Plan, cells: Map<Cell, Size> }
+
+fn Hold.new(plan: Plan) -> Hold {
+  var cells = Map<Cell, Size>()
+  for at, fixture in plan.job.truck.fixtures {
+    for filled in cells_in(fixture.block) { cells[filled] = plan.load.size + at }
+  }
+
+  Hold { plan, cells }
+}
 
 // Loads the truck and drives the route, and checks the spec's rules after every move.
 pub fn carry_out(plan: Plan) {
-  var hold = Hold { plan, cells: Map() }
+  var hold = Hold.new(plan)
   for number in 0..plan.load.size {
     hold.expect_clear_path(number)
     for filled in hold.cells_of(number) { hold.cells[filled] = number }
@@ -27,12 +37,12 @@ pub fn carry_out(plan: Plan) {
     }
   }
 
-  expect hold.cells.is_empty()
+  expect hold.cells == Hold.new(plan).cells
 }
 
 // Whether a box of this many cells would fit anywhere in the loaded truck, even in midair.
 pub fn has_room_for(plan: Plan, length: Int, width: Int, height: Int) -> Bool {
-  var hold = Hold { plan, cells: Map() }
+  var hold = Hold.new(plan)
   for number in 0..plan.load.size {
     for filled in hold.cells_of(number) { hold.cells[filled] = number }
   }
@@ -56,8 +66,13 @@ fn cells_between(low: Cell, high: Cell) -> List<Cell> {
   cells
 }
 
-fn Hold.cells_of(self, number: Size) -> List<Cell> {
-  block = @plan.load[number].block
+fn Hold.cells_of(self, number: Size) -> List<Cell> { cells_in(@plan.load[number].block) }
+
+fn Hold.has_fixture(self, at: Cell) -> Bool {
+  @cells.get(at) is some(number) and number >= @plan.load.size
+}
+
+fn cells_in(block: Block) -> List<Cell> {
   cells_between(
     (block.x.start / cell, block.y.start / cell, block.z.start / cell),
     (block.x.end / cell, block.y.end / cell, block.z.end / cell),
@@ -70,8 +85,18 @@ fn Hold.expect_clear_path(self, number: Size) {
   var piece = @cells_of(number)
   for (x, y, z) in piece {
     expect x * cell < space.length and y * cell < space.width and z * cell < space.height
-    for doorward in x..space.length / cell { expect not @cells.has((doorward, y, z)) }
+    for doorward in x..space.length / cell {
+      expect not @cells.has((doorward, y, z)) or @has_fixture((doorward, y, z))
+    }
+
     for above in z..space.height / cell { expect not @cells.has((x, y, above)) }
+  }
+
+  while piece.any(
+    ((x, y, z)) => cells_between((x, y, z), (space.length / cell, y + 1, z + 1))
+      .any(at => @has_fixture(at))
+  ) {
+    @shift(edit piece, (0, 0, 1))
   }
 
   door = @plan.job.truck.door
@@ -98,7 +123,12 @@ fn Hold.shift(self, edit piece: List<Cell>, step: Cell) {
 // If there's none, it's divided equally among the cells that the piece rests on, like its own.
 fn Hold.expect_nothing_crushed(self) {
   load = @plan.load
-  aboard = Set.of(@cells.values()).keys().sorted_by(number => -load[number].block.z.start)
+  limits = load.map(piece => Int(piece.item.pressure_limit))
+    + @plan.job.truck.fixtures.map(fixture => Int(fixture.pressure_limit))
+  aboard = Set.of(@cells.values())
+    .keys()
+    .filter(number => number < load.size)
+    .sorted_by(number => -load[number].block.z.start)
   expect aboard.sum(number => Int(load[number].item.weight)) <= @plan.job.truck.weight_limit
 
   var kilograms_on = Map<Cell, F64>()
@@ -118,7 +148,7 @@ fn Hold.expect_nothing_crushed(self) {
         weight_over(patch, top, kilograms_on) / F64(patch.size) + shared / F64(touched.size)
 
       // A square meter is 100 cells. The margin is only for the floats' rounding.
-      expect kilograms * 100.0 <= F64(load[lower].item.pressure_limit) / 10.0 + 1e-6
+      expect kilograms * 100.0 <= F64(limits[lower]) / 10.0 + 1e-6
       kilograms_on[at] = kilograms
     }
   }

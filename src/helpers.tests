@@ -1,7 +1,7 @@
 // Short ways to write jobs and loads in tests. Lengths are in centimeters, weights in kilograms and
 // pressures in kilograms per square meter.
 import ./geometry { Block }
-import ./job { Dimensions, Door, Item, Job, Orientation, Truck }
+import ./job { Dimensions, Door, Fixture, Item, Job, Orientation, Truck }
 import ./placement { Placement }
 
 pub fn centimeters(length: Int, width: Int, height: Int) -> Dimensions {
@@ -38,6 +38,16 @@ pub fn job_of(space: (Int, Int, Int), items: [Item], weight_limit: Int = 1000) -
 pub fn with_door(take job: Job, width: Int, height: Int) -> Job {
   job.truck.door = Door { width: width * 10, height: height * 10 }
   job
+}
+
+// `corner` is its distance from the cab and from the left wall.
+pub fn fixture(name: Str, corner: (Int, Int), size: (Int, Int, Int), bears: Int = 1000) -> Fixture {
+  block = Block.at(corner.0 * 10, corner.1 * 10, 0, centimeters(size.0, size.1, size.2))
+  Fixture { name, block, pressure_limit: bears * 10 }
+}
+
+pub fn fitted_with(job: Job, fixtures: [Fixture]) -> Job {
+  Job { ..copy job, truck: Truck { ..copy job.truck, fixtures } }
 }
 
 // Stands the item upright, with its length along the truck.

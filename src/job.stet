@@ -2,6 +2,7 @@
 //
 // Every measure is a whole number of small units, so that the rules are exact. The ranges are far
 // beyond any truck, and are what lets a weight or a pressure be multiplied by an area.
+import ./geometry { Block }
 
 pub const max_millimeters = 50_000
 
@@ -27,8 +28,22 @@ pub fn Dimensions.volume(self) -> Int { @length * @width * @height }
 // The opening in the rear face, which starts at the floor.
 pub data Door { width: Millimeters, height: Millimeters }
 
-pub data Truck { space: Dimensions, weight_limit: Grams, door: Door }
-  where door.width <= space.width and door.height <= space.height
+// A box that stands on the floor and never moves, such as a wheel well.
+pub data Fixture { name: Text, block: Block, pressure_limit: Pressure } where block.z.start == 0
+
+pub data Truck { space: Dimensions, weight_limit: Grams, door: Door, fixtures: List<Fixture> = [] }
+  where door.width <= space.width
+    and door.height <= space.height
+    and every later in 0..fixtures.size {
+      Block.at(0, 0, 0, space).contains(fixtures[later].block) and every earlier in 0..later {
+        not fixtures[earlier].block.overlaps(fixtures[later].block)
+      }
+    }
+
+// The space that the fixtures leave.
+pub fn Truck.free_volume(self) -> Int {
+  @space.volume() - @fixtures.sum(fixture => fixture.block.extent().volume())
+}
 
 // One kind of thing for one stop. Each of its `count` copies is called a piece.
 pub data Item {

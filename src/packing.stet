@@ -60,11 +60,16 @@ pub type Packing {
   }
 
 pub fn Packing.new(cargo: Cargo, access: Access) -> Packing {
+  truck = cargo.job.truck
+  var free = FreeSpace.new(truck.space, cargo.smallest), work = costs.piece * truck.fixtures.size
+  for fixture in truck.fixtures { free.fill(fixture.block, edit work) }
+
   Packing {
     job: proof_only(cargo.job),
-    stack: Stack.new(cargo.job.truck, access),
-    free: FreeSpace.new(cargo.job.truck.space, cargo.smallest),
+    stack: Stack.new(truck, access),
+    free,
     waiting: cargo.job.items.map(item => Size(item.count)),
+    work,
   }
 }
 

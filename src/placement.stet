@@ -1,9 +1,28 @@
 import ./geometry { Block }
-import ./job { Item, Orientation, Truck }
+import ./job { Fixture, Item, Orientation, Truck }
 import ./way_out { has_way_out, runs_into }
 
 // One piece of an item, and the room that it takes in the truck.
 pub data Placement { item: Item, orientation: Orientation, block: Block }
+
+// For balance and pressure, a fixture is a weightless piece that's aboard before any other.
+pub fn as_piece(fixture: Fixture) -> Placement {
+  item = Item {
+    name: fixture.name,
+    count: 1,
+    dimensions: fixture.block.extent(),
+    weight: 0,
+    stop: 0,
+    orientations: [],
+    pressure_limit: fixture.pressure_limit,
+  }
+
+  Placement { item, orientation: :upright, block: fixture.block }
+}
+
+pub spec fn with_fixtures(load: [Placement], truck: Truck) -> [Placement] {
+  truck.fixtures.map(fixture => as_piece(fixture)) + load
+}
 
 pub spec fn blocks_in(load: [Placement]) -> [Block] { load.map(piece => piece.block) }
 

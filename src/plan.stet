@@ -3,7 +3,7 @@
 import ./balance
 import ./geometry { Block, contact_area, extents }
 import ./job { Count, Item, Job, Orientation, Truck }
-import ./placement { Placement, all_get_out, blocks_in, unloads_freely }
+import ./placement { Placement, all_get_out, as_piece, blocks_in, unloads_freely, with_fixtures }
 import ./pressure
 import ./way_out
 
@@ -35,8 +35,8 @@ pub type Plan {
     piece.block.is_within(@job.truck.space) and is_placed_as_allowed(piece)
   }
   claim unloads_freely(@load) and all_get_out(@load, @job.truck)
-  claim balance.is_balanced(blocks_in(@load))
-  claim pressure.crushes_nothing(@load)
+  claim balance.is_balanced(blocks_in(with_fixtures(@load, @job.truck)))
+  claim pressure.crushes_nothing(with_fixtures(@load, @job.truck))
 
 pub type BrokenRule =
   | miscounted
@@ -86,8 +86,8 @@ pub fn Plan.checked(
       })
       and unloads_freely(load)
       and all_get_out(load, job.truck)
-      and balance.is_balanced(blocks_in(load))
-      and pressure.crushes_nothing(load) {
+      and balance.is_balanced(blocks_in(with_fixtures(load, job.truck)))
+      and pressure.crushes_nothing(with_fixtures(load, job.truck)) {
     succeeds
   }
 
@@ -99,8 +99,9 @@ pub fn Plan.checked(
   if load.sum(piece => piece.item.weight) > job.truck.weight_limit { fail BrokenRule.overweight }
   for piece in load { check_fit(piece, job.truck) }
   check_order(load, job.truck)
-  if not balance.is_steady(load.map(piece => piece.block)) { fail BrokenRule.unsteady }
-  if not pressure.is_bearable(load) { fail BrokenRule.crushed }
+  everything = job.truck.fixtures.map(fixture => as_piece(fixture)) + load
+  if not balance.is_steady(everything.map(piece => piece.block)) { fail BrokenRule.unsteady }
+  if not pressure.is_bearable(everything) { fail BrokenRule.crushed }
   Plan { job, load, left_out }
 }
 
@@ -118,10 +119,11 @@ pub fn Plan.loaded_counts(self) -> List<Size> {
 
 // Whether lower freight for a later stop stands between this piece and the door.
 pub fn Plan.must_reach_for(self, piece: Placement) -> Bool {
+  floor = way_out.floor_over(@job.truck.fixtures, piece.block)
   @load.any(
     other => other.item.stop > piece.item.stop
       and other.block.is_in_lane_of(piece.block)
-      and other.block.z.end <= piece.block.z.start
+      and other.block.z.end <= floor
   )
 }
 
@@ -181,84 +183,118 @@ pub proof fn nothing_has_to_be_shifted(
   claim not fills(plan.load[b], x + distance, y, z) and not fills(plan.load[b], x, y, z + distance)
 }
 
-// Nothing is crushed when only the first `aboard` pieces are on the truck, as they are partway
-// through loading and after each delivery.
-pub proof fn nothing_is_ever_crushed(plan: Plan, aboard: Size) {
-  require aboard <= plan.load.size
-  claim pressure.crushes_nothing(plan.load[..aboard])
+// The fixtures, and then the first `aboard` pieces. Those are what's on the truck partway through
+// loading, and after each delivery.
+pub spec fn Plan.standing(self, aboard: Int) -> [Placement] {
+  require 0 <= aboard <= @load.size
 
-  pressure.unloading_crushes_nothing(plan.load, aboard)
+  with_fixtures(@load[..aboard], @job.truck)
 }
 
-// Nothing that has any weight is ever set on a top that can bear none, in whatever order the two
-// are loaded.
-pub proof fn the_most_fragile_stay_bare(plan: Plan, fragile: Size, other: Size) {
-  require fragile < plan.load.size, other < plan.load.size
-  require plan.load[fragile].item.pressure_limit == 0, plan.load[other].item.weight > 0
-  claim not plan.load[other].block.rests_on(plan.load[fragile].block)
+// No piece or fixture is crushed, however many pieces are aboard.
+pub proof fn nothing_is_ever_crushed(plan: Plan, aboard: Size) {
+  require aboard <= plan.load.size
+  claim pressure.crushes_nothing(plan.standing(aboard))
 
-  if fragile < other and plan.load[other].block.rests_on(plan.load[fragile].block) {
-    pressure.every_support_bears_something(plan.load, fragile, other)
+  pressure.unloading_crushes_nothing(
+    plan.standing(plan.load.size),
+    plan.job.truck.fixtures.size + aboard,
+  )
+}
+
+// Nothing that has any weight is ever set on a piece or a fixture that can bear none, in whatever
+// order the two are loaded.
+pub proof fn the_most_fragile_stay_bare(plan: Plan, fragile: Size, other: Size) {
+  spec all = plan.standing(plan.load.size)
+
+  require fragile < all.size, other < all.size
+  require all[fragile].item.pressure_limit == 0, all[other].item.weight > 0
+
+  claim not all[other].block.rests_on(all[fragile].block)
+
+  if fragile < other and all[other].block.rests_on(all[fragile].block) {
+    pressure.every_support_bears_something(all, fragile, other)
   }
 }
 
 // A board doesn't shield what's under it. If `top` stands on `middle` alone, and wholly over a
-// piece that `middle` rests on, then that piece can bear all of `top`, whatever else holds up
-// `middle`.
+// piece or a fixture that `middle` rests on, then that can bear all of `top`, whatever else holds
+// up `middle`.
 pub proof fn a_support_bears_what_stands_over_it(
   plan: Plan,
   bottom: Size,
   middle: Size,
   top: Size,
 ) {
-  require bottom < middle < top < plan.load.size
+  spec all = plan.standing(plan.load.size)
 
-  spec low = plan.load[bottom].block
-  spec board = plan.load[middle].block
-  spec high = plan.load[top].block
+  require bottom < middle < top < all.size
+
+  spec low = all[bottom].block
+  spec board = all[middle].block
+  spec high = all[top].block
 
   require board.rests_on(low), low.x.contains(high.x), low.y.contains(high.y)
-  require contact_area(board, high) == pressure.resting_area(plan.load, top) > 0
+  require contact_area(board, high) == pressure.resting_area(all, top) > 0
 
-  claim plan.load[top].item.weight * 10_000
-    <= plan.load[bottom].item.pressure_limit * contact_area(low, board)
+  claim all[top].item.weight * 10_000 <= all[bottom].item.pressure_limit * contact_area(low, board)
 
-  pressure.weight_reaches_the_bottom(plan.load, bottom, middle, top)
+  pressure.weight_reaches_the_bottom(all, bottom, middle, top)
 }
 
-// However many pieces are aboard, each is on the floor or has others under three quarters of its
-// base.
+// However many pieces are aboard, each is on the floor, or has pieces or fixtures under three
+// quarters of its base.
 pub proof fn nothing_ever_floats(plan: Plan, aboard: Size, at: Size) {
   require at < aboard <= plan.load.size, plan.load[at].block.z.start > 0
 
   spec block = plan.load[at].block
-  claim plan.load[..aboard].sum(lower => contact_area(lower.block, block)) * 4
+  claim plan.standing(aboard).sum(lower => contact_area(lower.block, block)) * 4
     >= (block.x.end - block.x.start) * (block.y.end - block.y.start) * 3
 
-  balance.unloading_keeps_balance(blocks_in(plan.load), aboard)
-  balance.balanced_blocks_are_held_up(blocks_in(plan.load)[..aboard], at)
+  unloading_keeps_balance(plan, aboard)
+  balance.balanced_blocks_are_held_up(
+    blocks_in(plan.standing(aboard)),
+    plan.job.truck.fixtures.size + at,
+  )
 }
 
 // However many pieces are aboard, none can tip, whatever the pieces weigh.
 pub proof fn nothing_ever_tips(plan: Plan, aboard: Size, at: Size) {
   require at < aboard <= plan.load.size, plan.load[at].block.z.start > 0
-  claim balance.cannot_tip(plan.load[at].block, blocks_in(plan.load)[..aboard])
+  claim balance.cannot_tip(plan.load[at].block, blocks_in(plan.standing(aboard)))
 
-  balance.unloading_keeps_balance(blocks_in(plan.load), aboard)
-  balance.balanced_blocks_cannot_tip(blocks_in(plan.load)[..aboard], at)
+  unloading_keeps_balance(plan, aboard)
+  balance.balanced_blocks_cannot_tip(
+    blocks_in(plan.standing(aboard)),
+    plan.job.truck.fixtures.size + at,
+  )
 }
 
-// All the weight that's aboard is passed down to the floor, so none escapes the test for crushing.
+proof fn unloading_keeps_balance(plan: Plan, aboard: Size) {
+  require aboard <= plan.load.size
+  claim balance.is_balanced(blocks_in(plan.standing(aboard)))
+
+  balance.unloading_keeps_balance(
+    blocks_in(plan.standing(plan.load.size)),
+    plan.job.truck.fixtures.size + aboard,
+  )
+}
+
+// All the weight that's aboard is passed down to the floor or a fixture, so none escapes the test
+// for crushing.
 pub proof fn all_weight_reaches_the_floor(plan: Plan, aboard: Size) {
   require aboard <= plan.load.size
-  claim pressure.weight_on_floor(plan.load[..aboard], aboard)
+
+  spec all = plan.standing(aboard)
+  claim pressure.weight_on_floor(all, all.size)
     >= plan.load[..aboard].sum(piece => piece.item.weight) * pressure.specks_per_gram
 
-  prove every at in 0..aboard {
-    if plan.load[at].block.z.start > 0 { pressure.resting_area(plan.load[..aboard], at) > 0 }
+  fixed = plan.job.truck.fixtures.size
+  prove every at in fixed..all.size {
+    if all[at].block.z.start > 0 { pressure.resting_area(all, at) > 0 }
   } by {
-    nothing_ever_floats(plan, at + 1, at)
+    nothing_ever_floats(plan, at - fixed + 1, at - fixed)
   }
 
-  pressure.no_weight_is_lost(plan.load[..aboard])
+  pressure.no_weight_is_lost(all)
 }

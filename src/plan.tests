@@ -1,4 +1,4 @@
-import ./helpers { centimeters, item, job_of, put, with_door }
+import ./helpers { centimeters, fitted_with, fixture, item, job_of, put, with_door }
 
 // Returns the rule that a load breaks, in a 3 m cube that carries a tonne.
 fn broken_rule(load: [Placement], door: (Int, Int) = (300, 300)) -> BrokenRule? {
@@ -53,6 +53,34 @@ test "a piece has to go through the door, and not through what it rests on or wh
   expect broken_rule([put(item("a"), 101, 0, 0), put(item("b"), 101, 0, 100)], door) == :blocked
   expect broken_rule([put(item("a"), 200, 0, 0), put(item("b"), 200, 100, 0)], door) is none
   expect broken_rule([put(item("a"), 200, 100, 0), put(item("b"), 200, 0, 0)], door) == :blocked
+}
+
+// The same, with a 1 m cube in the middle of the left wall that bears 20 kg.
+fn broken_rule_by_locker(load: [Placement]) -> BrokenRule? {
+  job = job_of((300, 300, 300), load.map(piece => piece.item))
+  locker = fixture("locker", (100, 0), (100, 100, 100), bears: 20)
+  _ = Plan.checked(fitted_with(job, [locker]), load, []) catch rule { return rule }
+  none
+}
+
+test "a fixture holds pieces up as a piece would, and nothing goes inside it" {
+  on_top = put(item("a"), 100, 0, 100)
+  expect broken_rule_by_locker([on_top, put(item("b"), 100, 0, 200)]) is none
+  expect broken_rule_by_locker([on_top, put(item("b", weight: 11), 100, 0, 200)]) == :crushed
+  expect broken_rule_by_locker([put(item("a"), 126, 0, 100)]) == :unsteady
+  expect broken_rule_by_locker([put(item("a"), 199, 99, 0)]) == :blocked
+}
+
+test "being raised over a fixture isn't a lift, unless that takes a piece over freight" {
+  load = [
+    put(item("bag", (50, 50, 10), stop: 1), 100, 0, 20),
+    put(item("rug", (50, 50, 10)), 0, 0, 0),
+  ]
+  fixtures = [fixture("low", (100, 0), (50, 50, 20)), fixture("high", (50, 0), (50, 50, 30))]
+  for first in 0..2 {
+    job = fitted_with(job_of((150, 50, 100), load[first..].map(piece => piece.item)), fixtures)
+    expect Plan.checked(job, load[first..], []).must_reach_for(load[1]) == (first == 0)
+  }
 }
 
 test "each piece is either loaded or left out, once" {

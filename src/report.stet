@@ -35,7 +35,7 @@ fn totals(plan: Plan) -> Text {
   truck = plan.job.truck
   volume = plan.load.sum(piece => piece.item.dimensions.volume())
   "The load weighs {kilograms(load_weight(plan))} of the {kilograms(truck.weight_limit)} allowed, "
-    + "and fills {volume * 100 / truck.space.volume()}% of the space.\n"
+    + "and fills {volume * 100 / truck.free_volume()}% of the space.\n"
 }
 
 fn left_out_section(plan: Plan) -> Text {
@@ -92,16 +92,18 @@ fn loading_section(plan: Plan) -> Text {
 
 fn supports(plan: Plan, piece: Placement) -> Text {
   if piece.block.z.start == 0 { return "floor" }
-  numbers_where(plan, lower => piece.block.rests_on(lower.block))
+  fixtures = plan.job.truck.fixtures.filter(fixture => piece.block.rests_on(fixture.block))
+  numbers = numbers_where(plan, lower => piece.block.rests_on(lower.block))
+  (fixtures.map(fixture => fixture.name) + numbers).join(", ")
 }
 
-fn numbers_where(plan: Plan, is_wanted: fn(Placement) -> Bool) -> Text {
+fn numbers_where(plan: Plan, is_wanted: fn(Placement) -> Bool) -> List<Text> {
   var numbers = List<Text>()
   for at, piece in plan.load {
     if is_wanted(piece) { numbers.push("#{at + 1}") }
   }
 
-  numbers.join(", ")
+  numbers
 }
 
 // A stop's pieces are together in the loading order, so they come off as one run.
@@ -122,7 +124,7 @@ fn unloading_section(plan: Plan) -> Text {
     section.add("{stop + 1}. {printf.replace_control_chars(name)}: {run}\n")
     awkward = numbers_where(plan, piece => piece.item.stop == stop and plan.must_reach_for(piece))
     if not awkward.is_empty() {
-      section.add("   Lift out over lower freight that stays aboard: {awkward}\n")
+      section.add("   Lift out over lower freight that stays aboard: {awkward.join(", ")}\n")
     }
   }
 

@@ -1,7 +1,7 @@
 import ./crew
 import ./geometry { extents }
-import ./helpers { item, job_of, with_door }
-import ./job { Item, Orientation, Pressure }
+import ./helpers { fitted_with, fixture, item, job_of, with_door }
+import ./job { Fixture, Item, Orientation, Pressure }
 import ./plan { LeftOut }
 
 const some_work = 50_000_000
@@ -189,9 +189,28 @@ test "a crew can carry out any plan, and its reasons are true" (
   for left in plan.left_out { expect_true_reason(plan, left) }
 }
 
+data Bump { corner: (Few, Few), size: (Side, Side, Side), bears: Few }
+
+// Makes a fixture of each bump that there's room for.
+fn fixtures_in(space: (Int, Int, Int), bumps: [Bump]) -> List<Fixture> {
+  var fixtures = List<Fixture>()
+  for at, bump in bumps {
+    size = (min(bump.size.0 * 10, space.0), bump.size.1 * 10, bump.size.2 * 10)
+    corner = (
+      (space.0 - size.0) / 10 * bump.corner.0 / 3 * 10,
+      (space.1 - size.1) / 10 * bump.corner.1 / 3 * 10,
+    )
+    added = fixture("fixture {at}", corner, size, bump.bears * bump.bears * 100)
+    if not fixtures.any(other => other.block.overlaps(added.block)) { fixtures.push(added) }
+  }
+
+  fixtures
+}
+
 test "a crew can carry out any plan for a truck that isn't an empty box" (
   space: (Side, Side, Side),
   frame: (Few, Few),
+  bumps: List<Bump>,
   samples: List<Sample>,
 ) {
   items = List.filled_by(min(samples.size, 12), at => samples[at].item("item {at}"))
@@ -201,7 +220,8 @@ test "a crew can carry out any plan for a truck that isn't an empty box" (
     width - frame.0 / 2 * 20,
     height - frame.1 * 10,
   )
-  plan = best_plan(job, 3_000_000)
+  fixtures = fixtures_in((length, width, height), bumps.first_items(3))
+  plan = best_plan(fitted_with(job, fixtures), 3_000_000)
   crew.carry_out(plan)
   for left in plan.left_out { expect_true_reason(plan, left) }
 }

@@ -1,12 +1,13 @@
-// The pieces that the search has placed so far, and whether one more could join them.
+// The truck's fixtures and the pieces that the search has placed so far, and whether one more piece
+// could join them.
 part proofs/stack
 
 import ./balance { Standing }
 import ./costs
-import ./geometry { Block, column_area, contact_area }
-import ./job { Grams, Item, Orientation, Pressure, Truck }
+import ./geometry { Block, column_area, contact_area, supports_come_first }
+import ./job { Fixture, Grams, Item, Orientation, Pressure, Truck }
 import ./lineup { Access, Lineup, Place }
-import ./placement { Placement, all_get_out, blocks_in, unloads_freely }
+import ./placement { Placement, all_get_out, as_piece, blocks_in, unloads_freely, with_fixtures }
 import ./pressure { Burden, Patch, Tally, owed, specks_per_gram }
 import ./way_out { has_way_out, runs_into }
 
@@ -18,8 +19,8 @@ pub type Objection =
   | shut_in  // by pieces whose turns or weights would have to be worked out again
 
 type Piece {
-  number: Size,  // how many were added before it
-  item: Size,
+  number: Size,           // how many were added before it
+  item: Size,             // not used for a fixture
   kind: ProofOnly<Item>,  // the item that `item` stood for
   orientation: Orientation,
   standing: Standing,
@@ -37,14 +38,16 @@ type Level { pieces: List<Size> = [], longest: Int = 0 }
 
 pub type Stack {
   pub readonly truck: Truck,
-  pieces: List<Piece>,
+  pieces: List<Piece>,  // the fixtures, and then one for each place in the lineup
   by_top: Map<Int, Level>,
   weights: Map<(Size, Size), Int>,                    // what one piece puts on another, in specks
   burdens: ProofOnly<List<Burden>> = proof_only([]),  // all that have been added to `weights`
   lineup: Lineup,
 }
   // Together these say that the pieces would pass the final check. proofs/stack.stet has the terms.
-  claim are_lined_up(@pieces, @lineup.places, @truck)
+  claim @pieces.size == @truck.fixtures.size + @lineup.places.size
+  claim are_lined_up(@pieces[@truck.fixtures.size..], @lineup.places, @truck)
+  claim are_fixtures(@pieces[..@truck.fixtures.size], @truck.fixtures)
   claim is_indexed(@pieces, @by_top)
   claim balance.all_stand_firm(standings(@pieces))
   claim supports_are_listed(@pieces)
@@ -52,12 +55,14 @@ pub type Stack {
   claim adds_up(@weights, @burdens) and are_among(@burdens, @pieces.size)
   claim pressure.tallies_hold(tallies(@pieces), placements(@pieces), @burdens)
 
-// The pieces, in the order in which they were added.
-pub spec fn Stack.load(self) -> [Placement] { placements(@pieces) }
+spec fn Stack.freight(self) -> [Piece] { @pieces[@truck.fixtures.size..] }
+
+// The freight, in the order in which it was added.
+pub spec fn Stack.load(self) -> [Placement] { placements(@freight()) }
 
 // Whether each piece was fitted as one of these items.
 pub spec fn Stack.is_from(self, items: [Item]) -> Bool {
-  every piece in @pieces { piece.is_from(items) }
+  every piece in @freight() { piece.is_from(items) }
 }
 
 pub spec fn Fit.placement(self) -> Placement { @piece.placement() }
@@ -82,7 +87,26 @@ pub spec fn Stack.accepts(self, fit: Fit) -> Bool {
 }
 
 pub fn Stack.new(truck: Truck, access: Access) -> Stack {
-  Stack { truck, pieces: [], by_top: Map(), weights: Map(), lineup: Lineup.new(access) }
+  claim result.truck == truck and result.load().is_empty() and result.size() == 0
+
+  var pieces = List<Piece>(), by_top = Map<Int, Level>()
+  for at, fixture in truck.fixtures {
+    invariant are_fixtures(pieces, truck.fixtures[..at]) and is_indexed(pieces, by_top)
+
+    index(edit by_top, pieces, fixture.block)
+    pieces.push(Piece {
+      number: at,
+      item: 0,
+      kind: proof_only(as_piece(fixture).item),
+      orientation: :upright,
+      standing: balance.stand(fixture.block, []) else never,
+      pressure_limit: fixture.pressure_limit,
+      supports: [],
+      resting_area: 0,
+    })
+  }
+
+  Stack { truck, pieces, by_top, weights: Map(), lineup: Lineup.new(access) }
 }
 
 // Lets pieces go wherever they're safe, however awkward that is.
@@ -91,7 +115,8 @@ pub fn Stack.allow_last_resorts(edit self) {
   @lineup.may_load_early = true
 }
 
-pub fn Stack.size(self) -> Size { @pieces.size }
+// How many pieces of freight there are.
+pub fn Stack.size(self) -> Size { @lineup.places.size }
 
 pub fn Stack.footing(self, piece: Size) -> balance.Rectangle { @pieces[piece].standing.footing }
 
@@ -183,6 +208,7 @@ pub fn Stack.fit(
 
   work += costs.firm_spot
   burdens = @burdens_from(piece, kind.weight, edit work)
+  work += costs.fixture * @truck.fixtures.size
   way = way_out.find(block, @truck) else fail Objection.blocked
   place = @lineup.place_for(way, kind.stop, edit work)
 
@@ -364,26 +390,36 @@ pub fn Stack.add(edit self, take fit: Fit) {
   }
 
   @burdens = proof_only(@burdens + fit.burdens)
-  block = fit.block()
-  edit level = @by_top.get_or_insert(block.z.end, Level {})
-  at = level.pieces.partition_point(piece => @pieces[piece].standing.block.x.start <= block.x.start)
-  level.pieces.insert(at, @pieces.size)
-  level.longest = max(level.longest, block.x.size())
+  index(edit @by_top, @pieces, fit.block())
   @lineup.add(fit.place)
   @pieces.push(take fit.piece)
+}
+
+// Lists the block of the piece that will come after `pieces`.
+fn index(edit by_top: Map<Int, Level>, pieces: [Piece], block: Block) {
+  proved require is_indexed(pieces, by_top)
+  claim every added: Piece {
+    if added.standing.block == block { is_indexed(pieces + [added], by_top) }
+  }
+
+  edit level = by_top.get_or_insert(block.z.end, Level {})
+  at = level.pieces.partition_point(piece => pieces[piece].standing.block.x.start <= block.x.start)
+  level.pieces.insert(at, pieces.size)
+  level.longest = max(level.longest, block.x.size())
 }
 
 pub fn Stack.in_loading_order(self, items: [Item]) -> List<Placement> {
   proved require @is_from(items)
   claim is_permutation(result, @load())
   claim unloads_freely(result) and all_get_out(result, @truck)
-  claim balance.is_balanced(blocks_in(result))
-  claim pressure.crushes_nothing(result)
+  claim balance.is_balanced(blocks_in(with_fixtures(result, @truck)))
+  claim pressure.crushes_nothing(with_fixtures(result, @truck))
 
-  in_turn = @pieces.sorted_by(piece => @lineup.places[piece.number].turn)
-  proof sorting_by_turn_unloads_freely(@pieces, @lineup, @truck, in_turn)
-  proof sorting_keeps_balance(@pieces, in_turn)
-  proof sorting_crushes_nothing(@pieces, in_turn, @burdens)
+  fixed = @truck.fixtures.size
+  in_turn = @pieces[fixed..].sorted_by(piece => @lineup.places[piece.number - fixed].turn)
+  proof sorting_by_turn_unloads_freely(@freight(), @lineup, @truck, in_turn)
+  proof sorting_keeps_balance(@pieces, @pieces[..fixed] + in_turn)
+  proof sorting_crushes_nothing(@pieces, @pieces[..fixed] + in_turn, @burdens)
   load = in_turn.map(piece => Placement {
     item: items[piece.item],
     orientation: piece.orientation,

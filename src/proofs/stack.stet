@@ -18,6 +18,11 @@ spec fn Piece.has_place(self, place: Place, truck: Truck) -> Bool {
     and place.turn.stop_rank == -@kind.stop
 }
 
+spec fn are_fixtures(pieces: [Piece], fixtures: [Fixture]) -> Bool {
+  pieces.size == fixtures.size
+    and every at in 0..fixtures.size { pieces[at].placement() == as_piece(fixtures[at]) }
+}
+
 spec fn are_lined_up(pieces: [Piece], places: [Place], truck: Truck) -> Bool {
   pieces.size == places.size
     and every at in 0..places.size { pieces[at].has_place(places[at], truck) }
@@ -29,12 +34,14 @@ proof fn sorting_by_turn_unloads_freely(
   truck: Truck,
   in_turn: [Piece],
 ) {
-  require are_lined_up(pieces, line.places, truck),
-    are_measured(pieces),
-    is_permutation(in_turn, pieces)
+  spec fixed = truck.fixtures.size
+
+  require are_lined_up(pieces, line.places, truck), is_permutation(in_turn, pieces)
+  require every at in 0..pieces.size { pieces[at].number == fixed + at }
   require every later in 0..in_turn.size {
     every earlier in 0..later {
-      line.places[in_turn[earlier].number].turn <= line.places[in_turn[later].number].turn
+      line.places[in_turn[earlier].number - fixed].turn
+        <= line.places[in_turn[later].number - fixed].turn
     }
   }
 
@@ -44,7 +51,7 @@ proof fn sorting_by_turn_unloads_freely(
   permutation_all_pairs(
     in_turn,
     pieces,
-    (a, b) => lineup.take_turns(line.places[a.number], line.places[b.number]),
+    (a, b) => lineup.take_turns(line.places[a.number - fixed], line.places[b.number - fixed]),
   )
 }
 
@@ -405,7 +412,7 @@ proof fn burdened_stack_takes_the_piece(pieces: [Piece], added: Piece, burdens: 
 proof fn sorting_crushes_nothing(pieces: [Piece], in_turn: [Piece], burdens: [Burden]) {
   require pressure.tallies_hold(tallies(pieces), placements(pieces), burdens),
     is_permutation(in_turn, pieces)
-  require unloads_freely(placements(in_turn))
+  require supports_come_first(blocks_in(placements(in_turn)))
   claim pressure.crushes_nothing(placements(in_turn))
 
   prove identical(pressure.tallied(tallies(in_turn)), placements(in_turn))
