@@ -1,8 +1,10 @@
 // Reads a job from the JSON file that the crew chief writes.
 import json { Json }
 import unicode
+import ./geometry { Block }
 import ./job {
-  Count, Dimensions, Door, Grams, Item, Job, Millimeters, Orientation, Pressure, Truck, all_differ,
+  Count, Dimensions, Door, Fixture, Grams, Item, Job, Millimeters, Orientation, Pressure, Truck,
+  all_differ,
 }
 
 pub data InvalidJob { message: Text }
@@ -11,6 +13,7 @@ pub data InvalidJob { message: Text }
 type Tenths = Decimal(1)
 type Thousandths = Decimal(3)
 type Centimeters = Tenths where 0.1 <= it <= 5000, "must be from 0.1 to 5000"
+type Position = Tenths where 0 <= it <= 5000, "must be from 0 to 5000"
 type Kilograms = Thousandths where 0 <= it <= 1_000_000, "must be from 0 to 1000000"
 type KilogramsPerSquareMeter = Tenths where 0 <= it <= 100_000_000, "must be from 0 to 100000000"
 
@@ -25,9 +28,20 @@ data TruckEntry {
   height_cm: Centimeters,
   max_load_kg: Kilograms,
   door: DoorEntry? = none,
+  fixtures: List<FixtureEntry> = [],
 }
 
 data DoorEntry { width_cm: Centimeters, height_cm: Centimeters }
+
+data FixtureEntry {
+  name: Name,
+  cab_cm: Position,
+  left_cm: Position,
+  length_cm: Centimeters,
+  width_cm: Centimeters,
+  height_cm: Centimeters,
+  max_pressure_kg_m2: KilogramsPerSquareMeter,
+}
 
 // The pressure limit has no default, since any guess would either crush things or waste the truck.
 data ItemEntry {
@@ -77,11 +91,55 @@ fn read_truck(entry: TruckEntry) -> Truck {
     fail InvalidJob { message: "truck.door.height_cm: the door is taller than the truck" }
   }
 
-  Truck {
-    space: dimensions(entry.length_cm, entry.width_cm, entry.height_cm),
+  space = dimensions(entry.length_cm, entry.width_cm, entry.height_cm)
+  truck = Truck {
+    space,
     weight_limit: entry.max_load_kg.units,
     door: Door { width: door.width_cm.units, height: door.height_cm.units },
+    fixtures: read_fixtures(entry.fixtures, space),
   }
+
+  if truck.free_volume() == 0 {
+    fail InvalidJob { message: "truck.fixtures: they leave no space" }
+  }
+
+  truck
+}
+
+fn read_fixtures(entries: [FixtureEntry], space: Dimensions) -> List<Fixture> {
+  var fixtures = List<Fixture>(), seen = Set<Text>()
+  for at, entry in entries {
+    field = "truck.fixtures[{at}]"
+    if not seen.add(unicode.name_key(entry.name)) {
+      fail InvalidJob { message: "{field}.name: \"{entry.name}\" is listed twice" }
+    }
+
+    size = dimensions(entry.length_cm, entry.width_cm, entry.height_cm)
+    for (measure, end, room) in [
+      ("cab_cm + length_cm", entry.cab_cm.units + size.length, space.length),
+      ("left_cm + width_cm", entry.left_cm.units + size.width, space.width),
+      ("height_cm", Int(size.height), space.height),
+    ] {
+      if end > room {
+        fail InvalidJob {
+          message: "{field}: \"{entry.name}\" sticks out of the truck, as its {measure} is too large",
+        }
+      }
+    }
+
+    block = Block.at(entry.cab_cm.units, entry.left_cm.units, 0, size)
+    if fixtures.first_where(other => other.block.overlaps(block)) is some(other) {
+      fail InvalidJob { message: "{field}: \"{entry.name}\" overlaps \"{other.name}\"" }
+    }
+
+    fixtures.push(Fixture {
+      name: entry.name,
+      block,
+      pressure_limit: entry.max_pressure_kg_m2.units,
+    })
+  }
+
+  fixtures
 }
 
 // Returns each stop's place on the route, by the key of its name.

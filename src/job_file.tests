@@ -90,6 +90,52 @@ test "a door may be as large as the rear face, but no larger" {
   expect door_problem(`"width_cm": 200`) == "line 2: truck.door.height_cm: is needed"
 }
 
+fn fixture(name: Str, cab: Str, left: Str, size: (Str, Str, Str) = ("100", "25", "15")) -> Text {
+  "\{\"name\": \"{name}\", \"cab_cm\": {cab}, \"left_cm\": {left}, \"length_cm\": {size.0}, "
+    + "\"width_cm\": {size.1}, \"height_cm\": {size.2}, \"max_pressure_kg_m2\": 0.5}"
+}
+
+fn with_fixtures(fixtures: [Text]) -> Text { "1500, \"fixtures\": [{fixtures.join(",")}]" }
+
+fn fixture_problem(fixtures: [Text]) -> Text { problem("1500", with_fixtures(fixtures)) }
+
+test "a fixture is read in exact units" {
+  block = Block.at(1, 1755, 0, Dimensions { length: 1000, width: 250, height: 150 })
+  expect parse(sample.replace("1500", with_fixtures([
+    fixture("well", "0.1", "175.5"),
+  ]))).truck.fixtures == [Fixture { name: "well", block, pressure_limit: 5 }]
+  expect fixture_problem([fixture("well", "-0.1", "0")])
+    == "line 2: truck.fixtures[0].cab_cm: must be from 0 to 5000"
+  expect fixture_problem([fixture(" ", "0", "0")])
+    == "line 2: truck.fixtures[0].name: can't be blank"
+}
+
+test "a fixture may touch the walls and the roof, but not stick out" {
+  sticks_out = `truck.fixtures[0]: "well" sticks out of the truck, as its`
+  expect fixture_problem([fixture("well", "300", "175.5", ("100", "25", "210"))]) == "nothing"
+  expect fixture_problem([fixture("well", each("300.1", "5000"), "0")])
+    == "{sticks_out} cab_cm + length_cm is too large"
+  expect fixture_problem([fixture("well", "0", "175.6")])
+    == "{sticks_out} left_cm + width_cm is too large"
+  expect fixture_problem([fixture("well", "0", "0", ("1", "1", "210.1"))])
+    == "{sticks_out} height_cm is too large"
+}
+
+test "fixtures may touch, but not overlap, share a name or fill the truck" {
+  well = fixture("well", "0", "0")
+  expect fixture_problem([well, fixture("step", "100", "0")]) == "nothing"
+  expect fixture_problem([well, fixture("step", "99.9", "24.9")])
+    == `truck.fixtures[1]: "step" overlaps "well"`
+  expect fixture_problem([well, fixture("Well ", "100", "0")])
+    == `truck.fixtures[1].name: "Well " is listed twice`
+
+  half = fixture("front", "0", "0", ("200", "200.5", "210"))
+  expect fixture_problem([half, fixture("back", "200", "0", ("200", "200.5", "209.9"))])
+    == "nothing"
+  expect fixture_problem([half, fixture("back", "200", "0", ("200", "200.5", "210"))])
+    == "truck.fixtures: they leave no space"
+}
+
 expect problem("400,", "400") == "must be JSON, but has a syntax error at line 2, column 30"
 
 test "a damaged file is read or refused, without a panic" (position: u16, new_byte: u8?) {

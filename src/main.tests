@@ -233,3 +233,171 @@ test "a carton can't move sideways through a chest that stays aboard" with scena
     """
   expect_plan(job, effort: 0, exit_code: 1, plan: plan)
 }
+
+test "a washer is raised over a wheel well" with scenarios {
+  job = """
+    \{"truck": \{"length_cm": 150, "width_cm": 50, "height_cm": 100, "max_load_kg": 1000,
+      "fixtures": [
+       \{"name": "wheel well", "cab_cm": 50, "left_cm": 0, "length_cm": 50, "width_cm": 50,
+        "height_cm": 20, "max_pressure_kg_m2": 0}]},
+     "stops": ["Ames", "Boone"],
+     "items": [
+      \{"name": "washer", "stop": "Boone", "length_cm": 50, "width_cm": 50, "height_cm": 80,
+       "weight_kg": 60, "max_pressure_kg_m2": 0},
+      \{"name": "fridge", "stop": "Ames", "length_cm": 50, "width_cm": 50, "height_cm": 100,
+       "weight_kg": 70, "max_pressure_kg_m2": 0}]}
+    """
+  plan = """
+    COMPLETE PLAN: 2 pieces loaded, none left out.
+    The load weighs 130 kg of the 1000 kg allowed, and fills 64% of the space.
+
+    LOADING ORDER
+    Cab, Left and Floor are the cm from the cab wall, the left wall (facing the cab) and the floor.
+    Size is in cm as placed: along the truck x across it x high.
+    #  Item    Stop   Cab  Left  Floor  Size           Way up   Rests on
+    1  washer  Boone    0     0      0  50 x 50 x 80   upright  floor
+    2  fridge  Ames   100     0      0  50 x 50 x 100  upright  floor
+
+    UNLOADING ORDER
+    1. Ames: #2
+    2. Boone: #1
+
+    """
+  expect_plan(job, effort: 0, exit_code: 0, plan: plan)
+}
+
+test "a washer that can't be raised over the well can't go behind it" with scenarios {
+  job = """
+    \{"truck": \{"length_cm": 150, "width_cm": 50, "height_cm": 100, "max_load_kg": 1000,
+      "fixtures": [
+       \{"name": "wheel well", "cab_cm": 50, "left_cm": 0, "length_cm": 50, "width_cm": 50,
+        "height_cm": 20, "max_pressure_kg_m2": 0}]},
+     "stops": ["Ames"],
+     "items": [
+      \{"name": "washer", "stop": "Ames", "length_cm": 50, "width_cm": 50, "height_cm": 80.1,
+       "weight_kg": 60, "max_pressure_kg_m2": 0, "count": 2}]}
+    """
+  plan = """
+    PARTIAL PLAN: 1 piece loaded, 1 NOT LOADED.
+    The load weighs 60 kg of the 1000 kg allowed, and fills 28% of the space.
+
+    NOT LOADED
+    Pieces  Item    Stop  Reason
+    1 of 2  washer  Ames  in each spot found that could bear it, it would block something or be blocked
+
+    LOADING ORDER
+    Cab, Left and Floor are the cm from the cab wall, the left wall (facing the cab) and the floor.
+    Size is in cm as placed: along the truck x across it x high.
+    #  Item    Stop  Cab  Left  Floor  Size            Way up   Rests on
+    1  washer  Ames  100     0      0  50 x 50 x 80.1  upright  floor
+
+    UNLOADING ORDER
+    1. Ames: #1
+
+    PARTIAL PLAN: 1 piece loaded, 1 NOT LOADED.
+
+    """
+  expect_plan(job, effort: 0, exit_code: 1, plan: plan)
+}
+
+test "an attic is used, up to its limit" with scenarios {
+  job = """
+    \{"truck": \{"length_cm": 100, "width_cm": 50, "height_cm": 100, "max_load_kg": 1000,
+      "fixtures": [
+       \{"name": "attic", "cab_cm": 0, "left_cm": 0, "length_cm": 50, "width_cm": 50,
+        "height_cm": 60, "max_pressure_kg_m2": 200}]},
+     "stops": ["Ames"],
+     "items": [
+      \{"name": "wardrobe", "stop": "Ames", "length_cm": 50, "width_cm": 50, "height_cm": 100,
+       "weight_kg": 40, "max_pressure_kg_m2": 1000},
+      \{"name": "book carton", "stop": "Ames", "length_cm": 50, "width_cm": 50, "height_cm": 10,
+       "weight_kg": 25, "max_pressure_kg_m2": 500, "count": 3}]}
+    """
+  plan = """
+    PARTIAL PLAN: 3 pieces loaded, 1 NOT LOADED.
+    The load weighs 90 kg of the 1000 kg allowed, and fills 85% of the space.
+
+    NOT LOADED
+    Pieces  Item         Stop  Reason
+    1 of 3  book carton  Ames  in each firm spot that was found, it would crush something below
+
+    LOADING ORDER
+    Cab, Left and Floor are the cm from the cab wall, the left wall (facing the cab) and the floor.
+    Size is in cm as placed: along the truck x across it x high.
+    #  Item         Stop  Cab  Left  Floor  Size           Way up   Rests on
+    1  book carton  Ames    0     0     60  50 x 50 x 10   upright  attic
+    2  book carton  Ames    0     0     70  50 x 50 x 10   upright  #1
+    3  wardrobe     Ames   50     0      0  50 x 50 x 100  upright  floor
+
+    UNLOADING ORDER
+    1. Ames: #3 down to #1
+
+    PARTIAL PLAN: 3 pieces loaded, 1 NOT LOADED.
+
+    """
+  expect_plan(job, effort: 1, exit_code: 1, plan: plan)
+}
+
+test "fixtures share a piece with a top of the same height, and are named first" with scenarios {
+  job = """
+    \{"truck": \{"length_cm": 50, "width_cm": 150, "height_cm": 60, "max_load_kg": 1000,
+      "fixtures": [
+       \{"name": "right well", "cab_cm": 0, "left_cm": 100, "length_cm": 50, "width_cm": 50,
+        "height_cm": 30, "max_pressure_kg_m2": 80},
+       \{"name": "left well", "cab_cm": 0, "left_cm": 0, "length_cm": 50, "width_cm": 50,
+        "height_cm": 30, "max_pressure_kg_m2": 80}]},
+     "stops": ["Ames", "Boone"],
+     "items": [
+      \{"name": "carton", "stop": "Boone", "length_cm": 50, "width_cm": 50, "height_cm": 30,
+       "weight_kg": 10, "max_pressure_kg_m2": 80},
+      \{"name": "mattress", "stop": "Ames", "length_cm": 150, "width_cm": 50, "height_cm": 30,
+       "weight_kg": 60, "max_pressure_kg_m2": 0}]}
+    """
+  plan = """
+    COMPLETE PLAN: 2 pieces loaded, none left out.
+    The load weighs 70 kg of the 1000 kg allowed, and fills 100% of the space.
+
+    LOADING ORDER
+    Cab, Left and Floor are the cm from the cab wall, the left wall (facing the cab) and the floor.
+    Size is in cm as placed: along the truck x across it x high.
+    #  Item      Stop   Cab  Left  Floor  Size           Way up   Rests on
+    1  carton    Boone    0    50      0  50 x 50 x 30   upright  floor
+    2  mattress  Ames     0     0     30  50 x 150 x 30  upright  right well, left well, #1
+
+    UNLOADING ORDER
+    1. Ames: #2
+    2. Boone: #1
+
+    """
+  expect_plan(job, effort: 0, exit_code: 0, plan: plan)
+}
+
+test "fixtures that overlap are refused" with scenarios {
+  job = """
+    \{"truck": \{"length_cm": 150, "width_cm": 50, "height_cm": 100, "max_load_kg": 1000,
+      "fixtures": [
+       \{"name": "wheel well", "cab_cm": 50, "left_cm": 0, "length_cm": 50, "width_cm": 50,
+        "height_cm": 20, "max_pressure_kg_m2": 0},
+       \{"name": "locker", "cab_cm": 0, "left_cm": 0, "length_cm": 50.1, "width_cm": 30,
+        "height_cm": 40, "max_pressure_kg_m2": 500}]},
+     "stops": ["Ames"],
+     "items": [
+      \{"name": "washer", "stop": "Ames", "length_cm": 50, "width_cm": 50, "height_cm": 80,
+       "weight_kg": 60, "max_pressure_kg_m2": 0}]}
+    """
+  with_tool(() => {
+    expect run_command("- --effort 0", input: job) == CommandResult {
+      exit_code: 2,
+      stderr: "loadplan: truck.fixtures[1]: \"locker\" overlaps \"wheel well\"\n",
+    }
+  })
+}
+
+test "a fixture's name can't forge a line of the plan" with scenarios {
+  attic = cube(`x\nPARTIAL`, "Ames")
+    .replace(`"stop": "Ames", "weight_kg": 10`, `"cab_cm": 0, "left_cm": 0`)
+  input = shaft_job(cube("box", "Ames")).replace("100}", "100, \"fixtures\": [{attic}]}")
+  with_tool(() => {
+    expect run_command("-", input: input).stdout.contains("upright  x\u{fffd}PARTIAL\n")
+  })
+}
