@@ -18,6 +18,10 @@ pub data Turn is Ordered { stop_rank: Int, depth: Int, height: Int, along: Int, 
 // A piece's place in the line.
 pub data Place { way: WayOut, turn: Turn }
 
+// A place for a new piece. If other pieces have to wait for it, `reordered` has all of their
+// places.
+pub data Opening { place: Place, reordered: List<Place>? = none }
+
 // `places` is in the order in which the pieces were added.
 pub type Lineup {
   pub readonly places: List<Place> = [],
@@ -53,13 +57,32 @@ pub spec fn is_under_or_behind(block: Block, places: [Place]) -> Bool {
   any other in places { other.way.start.is_in_way_of(block) }
 }
 
+// The same pieces, whose turns may be at other depths.
+pub spec fn are_same_pieces(these: [Place], those: [Place]) -> Bool {
+  these.size == those.size and every at in 0..these.size {
+    these[at].way == those[at].way and these[at].turn.stop_rank == those[at].turn.stop_rank
+  }
+}
+
+pub spec fn Lineup.accepts(self, opening: Opening) -> Bool {
+  opaque
+
+  match opening.reordered {
+    none => has_access(opening.place, @places)
+    some(places) => are_same_pieces(places, @places)
+      and can_take_turns(places)
+      and has_access(opening.place, places)
+  }
+}
+
 pub fn Lineup.new(access: Access) -> Lineup { Lineup { access } }
 
 // Gives a piece the depth nearest to its own whose turn comes after every piece that it would
 // block, and before every piece that would block it.
-pub fn Lineup.place_for(self, way: WayOut, stop: Size, edit work: Int) -> Place fails Objection {
+pub fn Lineup.opening_for(self, way: WayOut, stop: Size, edit work: Int) -> Opening
+    fails Objection {
   claim if succeeds {
-    result.way == way and result.turn.stop_rank == -stop and has_access(result, @places)
+    result.place.way == way and result.place.turn.stop_rank == -stop and @accepts(result)
   }
 
   claim if fails Objection.shut_in { is_under_or_behind(way.start, @places) }
@@ -116,8 +139,34 @@ pub fn Lineup.place_for(self, way: WayOut, stop: Size, edit work: Int) -> Place 
   // Becoming a support would change how the other's weight has already been shared out.
   if would_support or earliest > latest_straight { fail Objection.shut_in }
   if place.turn.depth > latest_straight and not @may_load_early { fail Objection.shut_in }
-  if earliest > latest { fail Objection.blocked }
-  place.at_depth(place.turn.depth.clamp(earliest, latest))
+  if earliest <= latest {
+    return Opening { place: place.at_depth(place.turn.depth.clamp(earliest, latest)) }
+  }
+
+  // The pieces that it would meet going around a fixture or the frame may be able to wait for it.
+  late = place.at_depth(earliest)
+  Opening { place: late, reordered: @waiting_for(late, edit work) else fail Objection.blocked }
+}
+
+// Delays each piece that would block the new one, each that would block those, and so on. Returns
+// none if that leads back to the new piece, since then no order will do.
+fn Lineup.waiting_for(self, added: Place, edit work: Int) -> List<Place>? {
+  var places = @places + [added], delayed: List<Size> = [@places.size]
+  while not delayed.is_empty() {
+    first = delayed.remove(0)
+    work += (costs.glance + costs.detour) * places.size
+    for at in 0..places.size {
+      if at == first or places[first].turn < places[at].turn { continue }
+      if not places[first].way.is_blocked_by(places[at].way.start) { continue }
+      if at == @places.size { return none }
+
+      places[at].turn.depth = places[at].depth_after(places[first])
+      delayed.push_unique(at)
+    }
+  }
+
+  places.truncate(@places.size)
+  places
 }
 
 // Whether a piece for a later stop would block one for an earlier stop.
@@ -126,11 +175,12 @@ fn Lineup.blocks(self, staying: Place, leaving: Place) -> Bool {
     or (@access == :clear_lanes and staying.way.start.is_in_lane_of(leaving.way.start))
 }
 
-pub fn Lineup.add(edit self, place: Place) {
-  proved require has_access(place, @places)
-  claim @places == old @places + [place]
+pub fn Lineup.add(edit self, take opening: Opening) {
+  proved require @accepts(opening)
+  claim are_same_pieces(@places, old @places + [(old opening).place])
 
-  @places.push(place)
+  if take opening.reordered is some(places) { @places = places }
+  @places.push(opening.place)
 }
 
 fn Place.at_depth(self, depth: Int) -> Place { Place { ..self, turn: Turn { ..@turn, depth } } }

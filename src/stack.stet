@@ -6,7 +6,7 @@ import ./balance { Standing }
 import ./costs
 import ./geometry { Block, column_area, contact_area, supports_come_first }
 import ./job { Fixture, Grams, Item, Orientation, Pressure, Truck }
-import ./lineup { Access, Lineup, Place }
+import ./lineup { Access, Lineup, Opening, Place }
 import ./placement { Placement, all_get_out, as_piece, blocks_in, unloads_freely, with_fixtures }
 import ./pressure { Burden, Patch, Tally, owed, specks_per_gram }
 import ./way_out { has_way_out, runs_into }
@@ -31,7 +31,7 @@ type Piece {
   claim @pressure_limit == @kind.pressure_limit
 
 // A piece that has passed every test, and can be added while the stack is unchanged.
-pub type Fit { piece: Piece, burdens: List<Burden>, place: Place }
+pub type Fit { piece: Piece, burdens: List<Burden>, opening: Opening }
 
 // The pieces whose tops are at one height, in order from the cab, and the length of the longest.
 type Level { pieces: List<Size> = [], longest: Int = 0 }
@@ -73,8 +73,8 @@ pub spec fn Fit.is_from(self, items: [Item]) -> Bool { @piece.is_from(items) }
 pub spec fn Stack.accepts(self, fit: Fit) -> Bool {
   opaque
 
-  lineup.has_access(fit.place, @lineup.places)
-    and fit.piece.has_place(fit.place, @truck)
+  @lineup.accepts(fit.opening)
+    and fit.piece.has_place(fit.opening.place, @truck)
     and are_supports(fit.piece.supports, fit.piece.standing.block, @pieces)
     and fit.piece.is_measured(@pieces.size, @pieces)
     and are_among(fit.burdens, @pieces.size + 1)
@@ -210,10 +210,10 @@ pub fn Stack.fit(
   burdens = @burdens_from(piece, kind.weight, edit work)
   work += costs.fixture * @truck.fixtures.size
   way = way_out.find(block, @truck) else fail Objection.blocked
-  place = @lineup.place_for(way, kind.stop, edit work)
+  opening = @lineup.opening_for(way, kind.stop, edit work)
 
   prove piece.standing.block == block and piece.kind == items[item]
-  Fit { piece, burdens, place }
+  Fit { piece, burdens, opening }
 }
 
 // Follows a new piece's weight down to the floor.
@@ -391,7 +391,7 @@ pub fn Stack.add(edit self, take fit: Fit) {
 
   @burdens = proof_only(@burdens + fit.burdens)
   index(edit @by_top, @pieces, fit.block())
-  @lineup.add(fit.place)
+  @lineup.add(take fit.opening)
   @pieces.push(take fit.piece)
 }
 

@@ -88,6 +88,21 @@ test "a piece by the frame is loaded before the one that it would move sideways 
   ) == ["right", "left", "middle"]
 }
 
+// The low base slides out under the shelf, but the box on it would move sideways into that.
+test "pieces wait for a new one that would meet them at the door" {
+  truck = with_door(job_of((200, 300, 200), []), 280, 200).truck
+  pieces = [
+    put(item("pillar", (200, 90, 50)), 0, 110, 0),
+    put(item("shelf", (200, 100, 50)), 0, 100, 50),
+    put(item("on shelf", (50, 50, 50)), 0, 120, 100),
+    put(item("base", (100, 100, 50)), 100, 0, 0),
+  ]
+
+  expect loading_order(pieces, truck: truck) == ["pillar", "shelf", "on shelf", "base"]
+  expect loading_order(pieces + [put(item("box", (100, 100, 50)), 100, 0, 50)], truck: truck)
+    == ["pillar", "base", "box", "shelf", "on shelf"]
+}
+
 test "two pieces for one stop can't each be in the other's way" {
   wide = item("wide", (100, 150, 100))
   expect loading_order([put(wide, 0, 0, 0), put(wide, 0, 150, 0)], truck: framed) fails :blocked
