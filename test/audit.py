@@ -31,7 +31,7 @@ CARTONS = [
 MEASURES = ("length_cm", "width_cm", "height_cm")
 UP = {"upright": "height_cm", "on_side": "width_cm", "on_end": "length_cm"}
 
-# Corners are in millimeters.
+# Corners are in millimeters. A fixture is a Piece with a negative number and no stop.
 Piece = collections.namedtuple("Piece", "number item stop low high rests_on")
 Rectangle = collections.namedtuple("Rectangle", "low high")
 
@@ -100,6 +100,40 @@ def make_decked_job(rng):
     return {"truck": truck, "stops": [item["stop"] for item in reversed(items)], "items": items}
 
 
+def fixture(name, cab, left, size, limit):
+    return dict(zip(MEASURES, size), name=name, cab_cm=cab, left_cm=left, max_pressure_kg_m2=limit)
+
+
+def fit_out(job):
+    """Gives the truck a typical door frame, attic and wheel wells."""
+    length, width, height = (job["truck"][measure] for measure in MEASURES)
+    door = {"width_cm": width - 13, "height_cm": height - 22}
+    fixtures = [fixture("attic", 0, 0, (91, width, height * 2 // 3), 150),
+                fixture("left well", length - 200, 0, (100, 25, 15), 1000),
+                fixture("right well", length - 200, width - 25, (100, 25, 15), 1000)]
+    return dict(job, truck=dict(job["truck"], door=door, fixtures=fixtures))
+
+
+def make_odd_truck_job(rng):
+    """An odd job, in a truck that may have a wide frame, and fixtures anywhere."""
+    job = make_odd_job(rng)
+    truck = job["truck"]
+    length, width, height = (truck[measure] for measure in MEASURES)
+    if rng.random() < 0.8:
+        truck["door"] = {"width_cm": width - rng.choice([0, 0.1, 5, 10, 20, 30]),
+                         "height_cm": height - rng.choice([0, 5, 10, 20])}
+    truck["fixtures"] = []
+    for number in range(rng.randint(0, 4)):
+        size = (rng.choice([10, 20, 40]), rng.choice([10, 20, width]), rng.choice([10, 10, 20, 40]))
+        truck["fixtures"].append(fixture(
+            f"fixture {number}", rng.randrange(0, length - size[0] + 1, 10),
+            rng.randrange(0, width - size[1] + 1, 10), size, rng.choice([0, 50, 200, 5000])))
+        *others, added = read_fixtures(job)
+        if any(overlap(added, other) for other in others) or free_volume(job) == 0:
+            truck["fixtures"].pop()
+    return job
+
+
 def section(output, heading):
     parts = [part for part in output.split("\n\n") if part.startswith(heading)]
     return [line for part in parts for line in part.splitlines()]
@@ -134,6 +168,20 @@ def read_pieces(job, output):
     return pieces
 
 
+def read_fixtures(job):
+    fixtures = []
+    for number, each in enumerate(job["truck"].get("fixtures", [])):
+        low = [millimeters(each["cab_cm"]), millimeters(each["left_cm"]), 0]
+        high = [start + side for start, side in zip(low, sides(each))]
+        fixtures.append(Piece(-1 - number, dict(each, weight_kg=0), None, low, high, "floor"))
+    return fixtures
+
+
+def opening(job):
+    door = job["truck"].get("door", job["truck"])
+    return millimeters(door["width_cm"]), millimeters(door["height_cm"])
+
+
 def shared(a, b, axis):
     return max(0, min(a.high[axis], b.high[axis]) - max(a.low[axis], b.low[axis]))
 
@@ -144,11 +192,47 @@ def is_in_way(other, piece):
     return shared(piece, other, 1) and (on_top or in_front)
 
 
-def audit_access(pieces):
+def overlap(a, b):
+    return all(shared(a, b, axis) for axis in range(3))
+
+
+def way_out(job, fixtures, piece):
+    """The room that the piece sweeps in each of its moves, or None if the truck is in its way."""
+    space, (width, height) = sides(job["truck"]), opening(job)
+    left = (space[1] - width) // 2
+    low, high, swept = list(piece.low), list(piece.high), []
+
+    def move(axis, distance):
+        before = low + high
+        low[axis] += distance
+        high[axis] += distance
+        swept.append(Rectangle(list(map(min, low, before[:3])), list(map(max, high, before[3:]))))
+
+    straight = Rectangle(piece.low, [space[0]] + piece.high[1:])
+    move(2, max([each.high[2] - low[2] for each in fixtures if overlap(each, straight)], default=0))
+    under_roof = high[2] <= space[2]
+    move(0, space[0] - high[0])
+    move(1, left - low[1] if low[1] < left else min(0, left + width - high[1]))
+    move(2, min(0, height - high[2]))
+    in_door = left <= low[1] and high[1] <= left + width and low[2] >= 0
+    is_clear = not any(overlap(room, each) for room in swept for each in fixtures)
+    return swept if under_roof and in_door and is_clear else None
+
+
+def blocks(other, piece, way):
+    return is_in_way(other, piece) or any(overlap(other, room) for room in way)
+
+
+def audit_access(job, fixtures, pieces):
     for piece in pieces:
+        way = way_out(job, fixtures, piece)
+        assert way, f"#{piece.number} has no way out"
+        seen["a raise"] += way[0].high[2] > piece.high[2]
+        seen["a move sideways"] += way[2].high[1] - way[2].low[1] > shared(piece, piece, 1)
+        seen["a move down"] += way[3].low[2] < way[2].low[2]
         for other in pieces:
             if other.number < piece.number or other.stop > piece.stop:
-                assert not is_in_way(other, piece), f"#{other.number} blocks #{piece.number}"
+                assert not blocks(other, piece, way), f"#{other.number} blocks #{piece.number}"
 
 
 def contacts(piece, pieces):
@@ -193,7 +277,9 @@ def audit_balance(pieces):
         problem = why_unsteady(piece, pieces)
         assert not problem, problem
         below = contacts(piece, pieces)
-        assert piece.rests_on == (", ".join(f"#{lower.number}" for lower, _ in below) or "floor")
+        names = [f"#{lower.number}" if lower.number > 0 else lower.item["name"] for lower, _ in below]
+        assert piece.rests_on == (", ".join(names) or "floor")
+        seen["a fixture and a piece under one"] += len({lower.number > 0 for lower, _ in below}) > 1
         seen["a bridge"] += len(below) > 1
         seen["a loaded bridge"] += any(len(contacts(lower, pieces)) > 1 for lower, _ in below)
         seen["an overhang"] += not holds(footing(piece, pieces), piece)
@@ -226,9 +312,10 @@ def crushes(pieces, rounded=lambda grams: grams):
     return False
 
 
-def has_lower_freight_in_lane(piece, pieces):
+def has_lower_freight_in_lane(job, piece, pieces):
+    carried = way_out(job, read_fixtures(job), piece)[1]
     return any(other.stop > piece.stop and shared(piece, other, 1)
-               and other.low[0] >= piece.high[0] and other.high[2] <= piece.low[2]
+               and other.low[0] >= piece.high[0] and other.high[2] <= carried.low[2]
                for other in pieces)
 
 
@@ -239,7 +326,7 @@ def audit_unloading(job, pieces, output):
         assert all(a.number + 1 == b.number for a, b in zip(run, run[1:]))
         ends = dict.fromkeys(f"#{piece.number}" for piece in run[-1:] + run[:1])
         expected.append(f"{stop + 1}. {name}: {' down to '.join(ends) or 'nothing'}")
-        lifted = [f"#{piece.number}" for piece in run if has_lower_freight_in_lane(piece, pieces)]
+        lifted = [f"#{piece.number}" for piece in run if has_lower_freight_in_lane(job, piece, pieces)]
         if lifted:
             expected += [f"   Lift out over lower freight that stays aboard: {', '.join(lifted)}"]
             seen["a lift"] += 1
@@ -297,42 +384,66 @@ def audit_reason(job, pieces, item, reason):
     if reason == f"at {decimal(weight)} kg, it's over the truck's weight limit by itself":
         assert weight > limit
         return "too heavy"
+    width, height = opening(job)
+    fits_door = any(size[1] <= width and size[2] <= height
+                    for size in poses(job, item, item["orientations"]))
+    if reason == "it won't go through the door in any way that it could be placed":
+        assert poses(job, item, item["orientations"]) and weight <= limit and not fits_door
+        return "too large for the door"
+    assert fits_door
     if reason == (f"it weighs {decimal(weight)} kg, "
                   f"and the truck can only take {decimal(spare)} kg more"):
         assert weight > spare
         return "over the limit"
     assert weight <= spare
-    return audit_search_reason(pieces, list(empty_spots(job, pieces, item)), reason)
+    spots = list(empty_spots(job, read_fixtures(job) + pieces, item))
+    return audit_search_reason(job, pieces, spots, reason)
 
 
-def audit_search_reason(pieces, spots, reason):
+def audit_search_reason(job, pieces, spots, reason):
     """The planner needn't find every spot, but it must find the floor, and each single firm top."""
     if reason == "no space that's left is large enough":
         assert not spots
         return "no room"
 
+    fixtures = read_fixtures(job)
+    everything = fixtures + pieces
+    ways = {piece.number: way_out(job, fixtures, piece) for piece in pieces}
+
     # The reasons only speak of what's below, so the spot's top is moved clear of any overhang.
     def would_crush(spot):
-        return crushes(pieces + [spot._replace(high=spot.high[:2] + [math.inf])], round_up)
+        return crushes(everything + [spot._replace(high=spot.high[:2] + [math.inf])], round_up)
+
+    def is_in_ring(spot, way):
+        """It would have to be loaded both before and after a piece for its own stop."""
+        after = [(spot, way)]
+        for other in pieces:
+            if other.stop == spot.stop and any(blocks(other, *earlier) for earlier in after):
+                after.append((other, ways[other.number]))
+        return any(blocks(spot, *later) for later in after[1:])
+
+    def is_blocked_in_any_order(spot):
+        """By the truck or another stop's freight. A stop's own can be loaded in any order."""
+        way = way_out(job, fixtures, spot)
+        return not way or any(blocks(other, spot, way) if other.stop > spot.stop
+                              else blocks(spot, other, ways[other.number])
+                              for other in pieces if other.stop != spot.stop)
 
     def is_blocked(spot):
-        """Only another stop's freight blocks, since a stop's own can be loaded in any order."""
-        return any(is_in_way(other, spot) if other.stop > spot.stop else is_in_way(spot, other)
-                   for other in pieces if other.stop != spot.stop)
+        """That, or it's in a ring, and meets its own stop's freight off its straight path."""
+        way = way_out(job, fixtures, spot)
+        return is_blocked_in_any_order(spot) or (is_in_ring(spot, way) and any(
+            blocks(other, spot, way) and not is_in_way(other, spot)
+            for other in pieces if other.stop == spot.stop))
 
     def is_shut_in(spot):
-        """It would touch what's above it, or would have to be loaded both before and after a piece."""
-        own = [other for other in pieces if other.stop == spot.stop]
-        after = [spot]
-        for other in own:
-            if any(is_in_way(other, earlier) for earlier in after):
-                after.append(other)
-        return (any(contacts(other, [spot]) for other in own)
-                or any(is_in_way(spot, other) for other in after[1:]))
+        """It would touch what's above it, or is in a ring."""
+        return (any(contacts(other, [spot]) for other in pieces if other.stop == spot.stop)
+                or is_in_ring(spot, way_out(job, fixtures, spot)))
 
-    firm = [spot for spot in spots if not why_unsteady(spot, pieces)]
+    firm = [spot for spot in spots if not why_unsteady(spot, everything)]
     obvious = [spot for spot in firm if spot.low[2] == 0
-               or any(holds(lower, spot) for lower, _ in contacts(spot, pieces))]
+               or any(holds(lower, spot) for lower, _ in contacts(spot, everything))]
     if reason == "no spot was found with a firm enough base for it":
         assert spots and not obvious
         return "unsteady"
@@ -342,7 +453,7 @@ def audit_search_reason(pieces, spots, reason):
         return "would crush"
     if reason == "a spot was found under or behind other pieces, but no way to work it into the load":
         assert any(any(is_in_way(other, spot) for other in pieces)
-                   and not is_blocked(spot) and not would_crush(spot) for spot in firm)
+                   and not is_blocked_in_any_order(spot) and not would_crush(spot) for spot in firm)
         assert all(is_blocked(spot) or would_crush(spot) or is_shut_in(spot) for spot in obvious)
         return "shut in"
     assert reason == "in each spot found that could bear it, it would block something or be blocked"
@@ -355,9 +466,14 @@ def decimal(number):
     return f"{float(number):.3f}".rstrip("0").rstrip(".")
 
 
+def free_volume(job):
+    fixtures = job["truck"].get("fixtures", [])
+    return math.prod(sides(job["truck"])) - sum(math.prod(sides(each)) for each in fixtures)
+
+
 def percent_full(job, pieces):
     volume = sum(math.prod(sides(piece.item)) for piece in pieces)
-    return Fraction(volume * 100, math.prod(sides(job["truck"])))
+    return Fraction(volume * 100, free_volume(job))
 
 
 def audit_summary(job, pieces, output):
@@ -384,9 +500,10 @@ def audit(job, run):
     assert (run.returncode, run.stdout.split()[0]) == ((1, "PARTIAL") if left_out else (0, "COMPLETE"))
     assert sum(piece.item["weight_kg"] for piece in pieces) <= job["truck"]["max_load_kg"]
     audit_summary(job, pieces, run.stdout)
-    audit_access(pieces)
-    audit_balance(pieces)
-    assert not crushes(pieces)
+    fixtures = read_fixtures(job)
+    audit_access(job, fixtures, pieces)
+    audit_balance(fixtures + pieces)
+    assert not crushes(fixtures + pieces)
     audit_unloading(job, pieces, run.stdout)
     items = {item["name"]: item for item in job["items"]}
     for count, name, stop, reason in left_out:
@@ -427,7 +544,13 @@ if __name__ == "__main__":
             audit(*plan(make_odd_job(random.Random(number)), "--effort", "0"))
             print("decked job", number, flush=True)
             audit(*plan(make_decked_job(random.Random(number)), "--effort", "0"))
+        print("fitted move", seed, flush=True)
+        audit(*plan(fit_out(make_job(random.Random(seed))), "--effort", str(seed % 2)))
+        for number in range(seed * 50, seed * 50 + 50):
+            print("odd truck", number, flush=True)
+            audit(*plan(make_odd_truck_job(random.Random(number)), "--effort", "0"))
     assert set(+seen) == {
         "a bridge", "a loaded bridge", "an overhang", "a lift", "too large", "needs tipping",
         "too heavy", "over the limit", "no room", "unsteady", "would crush", "blocked",
-        "shut in"}, seen
+        "shut in", "a raise", "a move sideways", "a move down", "too large for the door",
+        "a fixture and a piece under one"}, seen

@@ -11,7 +11,7 @@ STOPS = ["Ames", "Boone", "Colo"]
 
 def lifts(job, run):
     pieces = read_pieces(job, run.stdout)
-    return [piece.number for piece in pieces if has_lower_freight_in_lane(piece, pieces)]
+    return [piece.number for piece in pieces if has_lower_freight_in_lane(job, piece, pieces)]
 
 
 def expect_no_lifts(length, weight_limit, items):
