@@ -6,6 +6,7 @@ import ./job { Dimensions, Item }
 import ./plan { Reason }
 import ./poses { Pose }
 import ./stack { Fit, Objection, Stack }
+import ./way_out
 
 // Which of the safe spots is best.
 pub type Aim =
@@ -72,9 +73,14 @@ fn Hunt.try_gap(edit self, stack: Stack, request: Request, gap: Block) {
   claim if (old self).answers(stack, request) { @answers(stack, request) }
 
   if gap.z.start == 0 {
+    doorway = way_out.doorway(stack.truck)
     for pose in request.choices {
-      if gap.can_hold(pose.extent) {
-        @try_corners(stack, request, gap, pose, Rectangle { x: gap.x, y: gap.y })
+      if not gap.can_hold(pose.extent) { continue }
+      @try_corners(stack, request, gap, pose, Rectangle { x: gap.x, y: gap.y })
+
+      // From a corner it may have to move sideways into something that it could pass over.
+      if not doorway.contains(gap.y) {
+        @try_corners(stack, request, gap, pose, Rectangle { x: gap.x, y: doorway })
       }
     }
 

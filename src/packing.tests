@@ -1,4 +1,4 @@
-import ./helpers { item, job_of, with_door }
+import ./helpers { fitted_with, fixture, item, job_of, with_door }
 
 // Packs the items in the order given.
 fn pack(job: Job) -> Plan {
@@ -61,6 +61,12 @@ test "a piece that only has room in a pose that's too tall for the door is block
   rug = item("rug", (190, 50, 50), orientations: [:upright, :on_end])
   job = job_of((200, 50, 200), [item("crate", (150, 50, 160)), rug])
   expect reasons(with_door(job, 50, 180)) == ["1 rug: blocked"]
+}
+
+test "a piece goes in line with the door, if from a corner it would move sideways into a fixture" {
+  job = with_door(job_of((200, 150, 100), [item("box", (50, 50, 50))]), 50, 100)
+  plan = pack(fitted_with(job, [fixture("step", (150, 50), (50, 50, 10), bears: 0)]))
+  expect plan.load.map(piece => (piece.block.x.start, piece.block.y.start)) == [(0, 500)]
 }
 
 // The top overhangs the base toward the door, and the floor under that is all that's left.

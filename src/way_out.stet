@@ -91,6 +91,14 @@ pub spec fn WayOut.is_in(self, truck: Truck) -> Bool {
     and @lowered.size() == @start.z.size()
 }
 
+// The part of the truck's width that the door takes.
+pub fn doorway(truck: Truck) -> Span {
+  claim result.start == left_frame(truck) and result.size() == truck.door.width
+
+  left = (truck.space.width - truck.door.width) / 2
+  Span { start: left, end: left + truck.door.width }
+}
+
 pub fn fits_door(extent: Dimensions, truck: Truck) -> Bool {
   extent.width <= truck.door.width and extent.height <= truck.door.height
 }
@@ -108,10 +116,10 @@ pub fn find(block: Block, truck: Truck) -> WayOut? {
   floor = floor_over(truck.fixtures, block)
   if floor + extent.height > truck.space.height { return none }
 
-  frame = (truck.space.width - truck.door.width) / 2
+  door = doorway(truck)
   out = Block.at(
     truck.space.length - extent.length,
-    block.y.start.clamp(frame, frame + truck.door.width - extent.width),
+    block.y.start.clamp(door.start, door.end - extent.width),
     min(floor, truck.door.height - extent.height),
     extent,
   )
