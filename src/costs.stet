@@ -36,5 +36,5 @@ pub const detour = 6
 pub const piece = 800
 pub const new_gap = 200
 
-// The final check compares each piece and each item with all of the others.
+// The final check compares each piece, item and fixture with all of the others.
 pub const checked_pair = 20

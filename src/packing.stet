@@ -145,7 +145,7 @@ pub fn Packing.finish(take self, cargo: Cargo, edit work: Int) -> Plan {
     size = @stack.size()
     left_out = @top_up(cargo)
     if @stack.size() == size {
-      entries = size + cargo.job.items.size
+      entries = size + cargo.job.items.size + cargo.job.truck.fixtures.size
       work += @work + costs.checked_pair * entries * entries / 2
       return Plan.checked(
         cargo.job,

@@ -154,12 +154,12 @@ def sides(box):
 
 
 def read_pieces(job, output):
-    items = {item["name"]: item for item in job["items"]}
+    items = {(item["name"], item["stop"]): item for item in job["items"]}
     pieces = []
     for number, name, stop, *corner, size, way_up, rests_on in rows(output, "LOADING ORDER", 4):
-        item, way_up = items[name], way_up.replace(" ", "_")
+        item, way_up = items[name, stop], way_up.replace(" ", "_")
         low, size = list(map(millimeters, corner)), list(map(millimeters, size.split(" x ")))
-        assert int(number) == len(pieces) + 1 and stop == item["stop"]
+        assert int(number) == len(pieces) + 1
         assert way_up in item["orientations"] and size[2] == millimeters(item[UP[way_up]])
         assert sorted(size) == sorted(sides(item))
         high = [start + side for start, side in zip(low, size)]
@@ -494,9 +494,10 @@ def audit(job, run):
     assert run.returncode in (0, 1) and not run.stderr, run.stderr
     pieces = read_pieces(job, run.stdout)
     left_out = rows(run.stdout, "NOT LOADED", 2)
-    counts = collections.Counter(piece.item["name"] for piece in pieces)
-    counts.update({name: int(count.split()[0]) for count, name, _stop, _reason in left_out})
-    assert counts == {item["name"]: item["count"] for item in job["items"]}
+    items = {(item["name"], item["stop"]): item for item in job["items"]}
+    counts = collections.Counter((piece.item["name"], piece.item["stop"]) for piece in pieces)
+    counts.update({(name, stop): int(count.split()[0]) for count, name, stop, _reason in left_out})
+    assert counts == {key: item["count"] for key, item in items.items()}
     assert (run.returncode, run.stdout.split()[0]) == ((1, "PARTIAL") if left_out else (0, "COMPLETE"))
     assert sum(piece.item["weight_kg"] for piece in pieces) <= job["truck"]["max_load_kg"]
     audit_summary(job, pieces, run.stdout)
@@ -505,10 +506,9 @@ def audit(job, run):
     audit_balance(fixtures + pieces)
     assert not crushes(fixtures + pieces)
     audit_unloading(job, pieces, run.stdout)
-    items = {item["name"]: item for item in job["items"]}
     for count, name, stop, reason in left_out:
-        assert count.endswith(f" of {items[name]['count']}") and stop == items[name]["stop"]
-        seen[audit_reason(job, pieces, items[name], reason)] += 1
+        assert count.endswith(f" of {items[name, stop]['count']}")
+        seen[audit_reason(job, pieces, items[name, stop], reason)] += 1
 
 
 def plan(job, *options):

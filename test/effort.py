@@ -10,7 +10,7 @@ import pathlib
 import random
 import statistics
 
-from audit import MEASURES, UP, make_households, plan
+from audit import MEASURES, UP, fit_out, fixture, make_households, plan
 
 OVERFULL = json.loads((pathlib.Path(__file__).parent / "../examples/overfull.json").read_text())
 STOPS = [f"Stop {n}" for n in range(10)]
@@ -20,6 +20,10 @@ def job(space, goods, weight_limit=100_000):
     items = [dict(each, name=f"item {number}") for number, each in enumerate(goods)]
     truck = dict(zip(MEASURES, space), max_load_kg=weight_limit)
     return {"truck": truck, "stops": STOPS, "items": items}
+
+
+def with_truck(move, **fields):
+    return dict(move, truck=dict(move["truck"], **fields))
 
 
 def item(size, weight, limit, count, stop=0, orientations=("upright",)):
@@ -51,6 +55,13 @@ def hard_jobs():
                  rng.choice([300, 2000]), count, rng.randrange(3),
                  sorted(UP) if count == 1 else ["upright"])
             for _ in range(kinds)])
+    move = job((600, 235, 220), make_households(rng, STOPS[:3], (8, 8), (15, 30)))
+    yield "fitted truck", fit_out(move)
+    yield "studded floor", with_truck(move, fixtures=[
+        fixture(f"stud {n}", n // 10 * 20, n % 10 * 24, (5, 5, 1 + n % 7), 1000) for n in range(300)])
+    cartons = job((300, 200, 150), [item((25, 20, 20), 1, 1000, 600), item((30, 15, 25), 1, 500, 600)])
+    yield "narrow door", with_truck(cartons, door={"width_cm": 60, "height_cm": 100})
+    yield "fitted van", fit_out(cartons)
 
 
 def seconds(move, effort):

@@ -4,10 +4,12 @@
 The search counts work and not time, so these figures are the same on any machine. README.md quotes
 the limits, so change it too if they change.
 """
+import json
+import pathlib
 import random
 import statistics
 
-from audit import MEASURES, make_households, percent_full, plan, read_pieces
+from audit import MEASURES, audit, fit_out, make_households, percent_full, plan, read_pieces
 
 STOPS = ["Ames", "Boone", "Colo"]
 
@@ -15,20 +17,20 @@ STOPS = ["Ames", "Boone", "Colo"]
 TRUCK = dict(zip(MEASURES, (600, 235, 220)), max_load_kg=10_000)
 
 
-def fills(seeds, furniture, cartons, options, exit_code):
+def fills(seeds, furniture, cartons, options, exit_code, refit=dict):
     """Plans a move for each seed, and returns the percent of the space that each fills."""
     percents = []
     for seed in seeds:
         items = make_households(random.Random(seed), STOPS, furniture, cartons)
-        job, run = plan({"truck": TRUCK, "stops": STOPS, "items": items}, *options)
+        job, run = plan(refit({"truck": TRUCK, "stops": STOPS, "items": items}), *options)
         percents.append(float(percent_full(job, read_pieces(job, run.stdout))))
         print(f"seed {seed} with {options} fills {percents[-1]:.1f}%", flush=True)
         assert run.returncode == exit_code
     return percents
 
 
-def overfull(seeds, *options):
-    return fills(seeds, (8, 8), (15, 30), options, exit_code=1)
+def overfull(seeds, *options, refit=dict):
+    return fills(seeds, (8, 8), (15, 30), options, exit_code=1, refit=refit)
 
 
 # The first rule of thumb alone gets 66.8% on average, and a short search 75.5%, with 73.3% at worst.
@@ -41,3 +43,11 @@ assert min(overfull([12])) >= 70
 
 # Smaller moves leave nothing behind.
 fills(range(12), (4, 4), (5, 10), [], exit_code=0)
+
+# Wheel wells and a door frame leave room that's hard to use. These fill 69% of the space on average.
+assert statistics.mean(overfull(range(12), "--effort", "1", refit=fit_out)) >= 67
+
+# This goes in whole by default, and uses the attic.
+house, run = plan(json.loads((pathlib.Path(__file__).parent / "../examples/house.json").read_text()))
+audit(house, run)
+assert run.returncode == 0 and "  attic\n" in run.stdout

@@ -2,10 +2,11 @@
 # Runs the built program, $PROGRAM, on very large jobs, and with a full disk.
 set -eu
 
-# Plans one item's pieces in a semi-trailer, and checks the exit code and the first line.
+# Plans one item's pieces in a semi-trailer, and checks the exit code and the first line. A fifth
+# argument adds fields to the truck.
 expect_plan() {
   cat > job.json <<JOB
-{"truck": {"length_cm": $1, "width_cm": 250, "height_cm": 270, "max_load_kg": 20000},
+{"truck": {"length_cm": $1, "width_cm": 250, "height_cm": 270, "max_load_kg": 20000${5:-}},
  "stops": ["Ames"], "items": [$2]}
 JOB
   code=0
@@ -23,6 +24,11 @@ cartons() {
 
 expect_plan 1600 "$(cartons carton 20 25 18 1000)" 0 \
   'COMPLETE PLAN: 10,000 pieces loaded, none left out.'
+
+expect_plan 1600 "$(cartons carton 20 25 18 1000)" 0 \
+  'COMPLETE PLAN: 10,000 pieces loaded, none left out.' \
+  ', "door": {"width_cm": 200, "height_cm": 200}, "fixtures": [{"name": "well", "cab_cm": 1200,
+    "left_cm": 0, "length_cm": 100, "width_cm": 25, "height_cm": 18, "max_pressure_kg_m2": 1000}]'
 
 # These can only go two high, so there are thousands of tops that refuse every piece.
 expect_plan 1000 "$(cartons carton 10 10 10 100)" 1 \
@@ -53,6 +59,15 @@ grep -q '^COMPLETE PLAN: 5 pieces' out
             "width_cm": 5000, "height_cm": 1000, "max_pressure_kg_m2": 400}]}
 JOB
 grep -q '^3  a .* #1, #2$' out
+
+# Nor do they on a fixture.
+"$PROGRAM" - > out <<JOB
+{"truck": {"length_cm": 5000, "width_cm": 5000, "height_cm": 5000, "max_load_kg": 1000000,
+           "fixtures": [{"name": "deck", "cab_cm": 0, "left_cm": 0, "length_cm": 5000,
+                         "width_cm": 5000, "height_cm": 4000, "max_pressure_kg_m2": 100000000}]},
+ "stops": ["Ames"], "items": [{"name": "a", "weight_kg": 1000000, $giant}]}
+JOB
+grep -q '^1  a .* deck$' out
 
 # A plan that can't be written mustn't pass for a complete one, or a partial one.
 if [ -w /dev/full ]; then
