@@ -33,11 +33,18 @@ pub type Lineup {
 }
   claim can_take_turns(@places)
 
-// Whichever of the two is loaded first isn't in the other's way.
-pub spec fn take_turns(a: Place, b: Place) -> Bool {
-  (b.turn < a.turn or not b.way.is_blocked_by(a.way.start))
-    and (a.turn < b.turn or not a.way.is_blocked_by(b.way.start))
+// The piece goes in before the other, if the other is in its way.
+spec fn is_in_time(piece: Place, other: Place) -> Bool {
+  piece.turn < other.turn or not piece.way.is_blocked_by(other.way.start)
 }
+
+// That, or delaying the other would mend it.
+spec fn could_be_in_time(piece: Place, other: Place) -> Bool {
+  is_in_time(piece, other) or piece.turn.stop_rank == other.turn.stop_rank
+}
+
+// Whichever of the two is loaded first isn't in the other's way.
+pub spec fn take_turns(a: Place, b: Place) -> Bool { is_in_time(b, a) and is_in_time(a, b) }
 
 spec fn can_take_turns(places: [Place]) -> Bool {
   every b in 0..places.size {
@@ -55,6 +62,14 @@ pub spec fn is_under_or_behind(block: Block, places: [Place]) -> Bool {
   opaque
 
   any other in places { other.way.start.is_in_way_of(block) }
+}
+
+// One of the two would block the other at an earlier stop, or they're for the same stop, and the
+// new piece would meet the other off its straight path.
+pub spec fn conflicts(way: WayOut, stop: Size, other: Place) -> Bool {
+  if other.turn.stop_rank > -stop { return other.way.is_blocked_by(way.start) }
+  way.is_blocked_by(other.way.start)
+    and (other.turn.stop_rank < -stop or not other.way.start.is_in_way_of(way.start))
 }
 
 // The same pieces, whose turns may be at other depths.
@@ -86,6 +101,9 @@ pub fn Lineup.opening_for(self, way: WayOut, stop: Size, edit work: Int) -> Open
   }
 
   claim if fails Objection.shut_in { is_under_or_behind(way.start, @places) }
+  claim if fails Objection.blocked and @access == :may_reach_over {
+    any other in @places { conflicts(way, stop, other) }
+  }
 
   block = way.start
   place = Place {
@@ -109,6 +127,13 @@ pub fn Lineup.opening_for(self, way: WayOut, stop: Size, edit work: Int) -> Open
       }
     }
 
+    invariant every done in @places[at..] {
+      is_in_time(done, place.at_depth(earliest))
+        and could_be_in_time(place, done)
+        and (would_support or not done.way.start.rests_on(block))
+    }
+
+    invariant latest == latest_straight or any done in @places { conflicts(way, stop, done) }
     invariant if would_support or latest_straight < Int.max_value() {
       is_under_or_behind(block, @places)
     }
@@ -151,11 +176,40 @@ pub fn Lineup.opening_for(self, way: WayOut, stop: Size, edit work: Int) -> Open
 // Delays each piece that would block the new one, each that would block those, and so on. Returns
 // none if that leads back to the new piece, since then no order will do.
 fn Lineup.waiting_for(self, added: Place, edit work: Int) -> List<Place>? {
+  proved require every other in @places {
+    is_in_time(other, added) and could_be_in_time(added, other)
+  }
+
+  claim if result is some(places) {
+    are_same_pieces(places, @places)
+      and can_take_turns(places)
+      and every other in places { take_turns(other, added) }
+  }
+
   var places = @places + [added], delayed: List<Size> = [@places.size]
   while not delayed.is_empty() {
+    invariant are_same_pieces(places, @places + [added]) and places[@places.size] == added
+    invariant every a in 0..places.size {
+      every b in 0..places.size {
+        a == b
+          or is_in_time(places[a], places[b])
+          or (delayed.has(a) and could_be_in_time(places[a], places[b]))
+      }
+    }
+
     first = delayed.remove(0)
     work += (costs.glance + costs.detour) * places.size
     for at in 0..places.size {
+      invariant are_same_pieces(places, @places + [added]) and places[@places.size] == added
+      invariant every a in 0..places.size {
+        every b in 0..places.size {
+          is_unchecked = delayed.has(a) or (a == first and b >= at)
+          a == b
+            or is_in_time(places[a], places[b])
+            or (is_unchecked and could_be_in_time(places[a], places[b]))
+        }
+      }
+
       if at == first or places[first].turn < places[at].turn { continue }
       if not places[first].way.is_blocked_by(places[at].way.start) { continue }
       if at == @places.size { return none }

@@ -161,10 +161,10 @@ fn check_order(load: [Placement], truck: Truck) {
   }
 }
 
-spec fn fills(piece: Placement, x: Int, y: Int, z: Int) -> Bool {
-  piece.block.x.start <= x < piece.block.x.end
-    and piece.block.y.start <= y < piece.block.y.end
-    and piece.block.z.start <= z < piece.block.z.end
+spec fn fills(block: Block, x: Int, y: Int, z: Int) -> Bool {
+  block.x.start <= x < block.x.end
+    and block.y.start <= y < block.y.end
+    and block.z.start <= z < block.z.end
 }
 
 // Take any point of a piece, and go any distance from it toward the door or the roof. You never
@@ -178,9 +178,51 @@ pub proof fn nothing_has_to_be_shifted(
   z: Int,
   distance: Size,
 ) {
-  require a < plan.load.size, b < plan.load.size, fills(plan.load[a], x, y, z)
+  require a < plan.load.size, b < plan.load.size, fills(plan.load[a].block, x, y, z)
   require plan.load[b].item.stop > plan.load[a].item.stop or b < a
-  claim not fills(plan.load[b], x + distance, y, z) and not fills(plan.load[b], x, y, z + distance)
+  claim not fills(plan.load[b].block, x + distance, y, z)
+    and not fills(plan.load[b].block, x, y, z + distance)
+}
+
+// The point is inside the truck or in line with the open door, and isn't in a fixture, or in a
+// piece that's aboard when piece `a` goes in or comes out.
+spec fn is_clear(plan: Plan, a: Size, x: Int, y: Int, z: Int) -> Bool {
+  require a < plan.load.size
+
+  (space, door) = (plan.job.truck.space, plan.job.truck.door)
+  frame = (space.width - door.width) / 2
+  if x >= space.length {
+    return frame <= y < frame + door.width and 0 <= z < door.height
+  }
+
+  0 <= y < space.width
+    and 0 <= z < space.height
+    and (every fixture in plan.job.truck.fixtures { not fills(fixture.block, x, y, z) })
+    and every b in 0..plan.load.size {
+      if b < a or plan.load[b].item.stop > plan.load[a].item.stop {
+        not fills(plan.load[b].block, x, y, z)
+      }
+    }
+}
+
+// Each piece can be raised, carried back, moved sideways, lowered and taken through the door, and
+// no point of it ever meets the truck or other freight. That includes where it stands.
+pub proof fn nothing_is_run_into(plan: Plan, a: Size, x: Int, y: Int, z: Int, step: Int) {
+  require a < plan.load.size, fills(plan.load[a].block, x, y, z)
+
+  spec block = plan.load[a].block
+  spec truck = plan.job.truck
+  spec up = way_out.floor_when_carried(block, truck.fixtures) - block.z.start
+  spec back = truck.space.length - block.x.end
+  spec right = way_out.left_at_door(block, truck) - block.y.start
+  spec down = block.z.start + up - way_out.floor_at_door(block, truck)
+
+  claim up >= 0 and back >= 0 and down >= 0
+  claim if 0 <= step <= up { is_clear(plan, a, x, y, z + step) }
+  claim if 0 <= step <= back { is_clear(plan, a, x + step, y, z + up) }
+  claim if min(right, 0) <= step <= max(right, 0) { is_clear(plan, a, x + back, y + step, z + up) }
+  claim if 0 <= step <= down { is_clear(plan, a, x + back, y + right, z + up - step) }
+  claim if 0 <= step { is_clear(plan, a, x + back + step, y + right, z + up - down) }
 }
 
 // The fixtures, and then the first `aboard` pieces. Those are what's on the truck partway through

@@ -15,6 +15,7 @@ spec fn Piece.is_from(self, items: [Item]) -> Bool { @item < items.size and item
 spec fn Piece.has_place(self, place: Place, truck: Truck) -> Bool {
   place.way.start == @standing.block
     and place.way.is_in(truck)
+    and has_way_out(@standing.block, truck)
     and place.turn.stop_rank == -@kind.stop
 }
 
