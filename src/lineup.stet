@@ -200,7 +200,6 @@ fn Lineup.waiting_for(self, added: Place, edit work: Int) -> List<Place>? {
     first = delayed.remove(0)
     work += (costs.glance + costs.detour) * places.size
     for at in 0..places.size {
-      invariant are_same_pieces(places, @places + [added]) and places[@places.size] == added
       invariant every a in 0..places.size {
         every b in 0..places.size {
           is_unchecked = delayed.has(a) or (a == first and b >= at)

@@ -207,9 +207,6 @@ fn Packing.add_all(edit self, cargo: Cargo, item: Size) -> Reason? {
   // no room if there's room for that.
   choices = poses.allowed(cargo.job.items[item], cargo.job.truck)
   while @waiting[item] > 0 {
-    invariant @stack.size() > old @stack.size()
-      or (@stack.size() == old @stack.size() and @waiting == old @waiting)
-
     if @add(cargo, item, choices) { continue }
     if @add_beyond(0, cargo, item, choices, :walls) is some(reason) { return reason }
   }

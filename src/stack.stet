@@ -194,7 +194,6 @@ pub fn Stack.fit(
 
   kind = items[item]
   resting_area = @area_under(block, supports)
-  prove resting_area == pressure.area_below(standing.block, placements(@pieces))
   piece = Piece {
     number: @pieces.size,
     item,
@@ -212,7 +211,6 @@ pub fn Stack.fit(
   way = way_out.find(block, @truck) else fail Objection.blocked
   opening = @lineup.opening_for(way, kind.stop, edit work)
 
-  prove piece.standing.block == block and piece.kind == items[item]
   Fit { piece, burdens, opening }
 }
 

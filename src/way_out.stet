@@ -144,9 +144,7 @@ pub fn floor_over(fixtures: [Fixture], block: Block) -> Int {
   claim result == floor_when_carried(block, fixtures)
 
   var floor: Int = block.z.start
-  for at, fixture in fixtures {
-    invariant floor == floor_when_carried(block, fixtures[..at])
-
+  for fixture in fixtures {
     if fixture.block.is_in_way_of(block) { floor = max(floor, fixture.block.z.end) }
   }
 

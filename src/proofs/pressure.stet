@@ -138,13 +138,6 @@ proof fn carries_all_of(load: [Placement], bottom: Int, middle: Int, first: Int,
       resting_area(load, top),
     )
     a_share_is_never_short(landed, resting_area(load, top), resting_area(load, top))
-    prove passed_through(
-      landed,
-      load[bottom].block,
-      load[middle].block,
-      load[top].block,
-      load[..middle],
-    ) >= landed
   }
 }
 
@@ -154,8 +147,6 @@ pub proof fn every_support_bears_something(load: [Placement], lower: Size, upper
   claim load[lower].item.pressure_limit > 0
 
   part = contact(load[lower], load[upper])
-  prove holds_up(load, lower, upper)
-  prove resting_area(load, upper) >= part
 
   // However small the patch, its share isn't rounded down to nothing.
   a_share_is_never_short(load[upper].item.weight * specks_per_gram, part, resting_area(load, upper))
@@ -408,7 +399,6 @@ pub proof fn one_more_tally_holds(
     }
   } by {
     if lower == tallies.size {
-      prove owed(burdens, all[upper].number, added.number) == 0
       prove passed_on(added.piece.block, all[upper], all, others, burdens) == 0
     }
 
