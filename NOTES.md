@@ -1,7 +1,8 @@
 # Notes
 
 ## Open questions
-None.
+- Should "Lift out over" also name a piece that only passes over a later stop's freight as it moves
+  sideways at the rear face? Today it doesn't. The line is about the piece's own lane.
 
 ## Rules that must always hold
 1. At every stop, that stop's items come out without shifting anything bound for a later one.
@@ -26,11 +27,12 @@ None.
 - Of two partial plans that load the same volume, the one with more pieces wins.
 - A stop's pieces are loaded from the cab to the door and from the floor up, except that a piece
   waits for any that it would cover or shut in, and goes before any that would cover it or shut it in.
+  It also goes before any that it would meet on its way out, which may have to wait for it.
 - The search needn't try every spot, so long as each reason is true.
 - Lower freight in a piece's lane doesn't block it. Lanes are kept clear if the search finds a way,
   within its effort, to load the same pieces like that. Otherwise the lifts are named, and needn't be
   the fewest possible. A piece that slides out under a later stop's overhang isn't named, since it
-  needs no lifting.
+  needs no lifting. Being raised over a fixture isn't named, unless that takes it over such freight.
 - The door starts at the floor and is centered, with any odd millimeter of frame on the right. It's
   the whole rear face unless the file says otherwise.
 - Fixtures stand on the floor, weigh nothing and hold pieces up as other pieces do. Weight that
@@ -40,7 +42,8 @@ None.
   with the door. Whatever it would run into blocks it, as does freight above it or in its straight
   path. That holds within a stop too.
 - A spot that could bear a piece, but has no way out, counts as one where it would be blocked. An item
-  that fits the truck but never the door has a reason of its own.
+  that fits the truck but never the door has a reason of its own. One that only has room in a way
+  that won't go through the door is blocked, and isn't said to have no space.
 - A file is refused if its door is larger than the rear face, or if its fixtures stick out of the
   truck, overlap, share a name or leave no space.
 - Axle loads, braking and strapping are left to the crew.
@@ -49,6 +52,6 @@ None.
 - Pieces are set square to the walls, with no clearance added, and never at an angle.
 - Two tops only share a piece if they're at exactly the same height.
 - Names are compared without regard to case or outer spaces. A stop can't be listed twice, and nor can
-  an item's name for one stop.
+  a fixture, or an item's name for one stop.
 - A number with too many decimal places is refused, and never rounded.
 - A stop may have no items, and a file with no items has a complete, empty plan.

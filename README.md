@@ -44,8 +44,8 @@ So an overfull move usually takes 7 to 12 seconds by default, and at most about 
 and not time, so a slower machine takes longer to give the same plan.
 
 It doesn't try every arrangement, so a longer search may load more. Household loads usually reach 65
-to 75% of the space, and some reach 80%. When space runs out, most of what's left behind is for the
-first stops.
+to 75% of the space, and some reach 80%. Wheel wells and a door frame cost about six points of that.
+When space runs out, most of what's left behind is for the first stops.
 
 However low the effort, the truck is packed once, each leftover item is tried so that its reason is
 true, and the plan is checked. That takes a moment for a household, but a few seconds for 10,000
@@ -58,7 +58,7 @@ It's JSON, as in [examples/small.json](examples/small.json). An unknown field is
 
 | Field | Meaning |
 |-|-|
-| `truck` | The cargo space's `length_cm` (cab to door), `width_cm` and `height_cm`, and `max_load_kg` |
+| `truck` | The cargo space's `length_cm` (cab to door), `width_cm` and `height_cm`, and `max_load_kg`. It may have a `door` and `fixtures`, as below |
 | `stops` | The stops' names, with the first delivery first |
 | `items` | A list of items, with the fields below |
 | `name`, `stop` | What it is, and where it's going |
@@ -68,10 +68,47 @@ It's JSON, as in [examples/small.json](examples/small.json). An unknown field is
 | `orientations` | Any of `upright` (its height is up), `on_side` (its width is up) and `on_end` (its length is up). The default is `["upright"]`. In each, it may face along the truck or across it |
 | `count` | How many there are, up to 10,000. The default is 1. The plan calls each one a piece |
 
+### Wheel wells, an attic and a door frame
+
+This is the truck in [examples/house.json](examples/house.json), whose 86 pieces all go in:
+
+```json
+"truck": {
+  "length_cm": 685, "width_cm": 234, "height_cm": 218, "max_load_kg": 2590,
+  "door": {"width_cm": 221, "height_cm": 196},
+  "fixtures": [
+    {"name": "attic", "cab_cm": 0, "left_cm": 0,
+     "length_cm": 91, "width_cm": 234, "height_cm": 139, "max_pressure_kg_m2": 150},
+    {"name": "left well", "cab_cm": 459, "left_cm": 0,
+     "length_cm": 100, "width_cm": 25, "height_cm": 15, "max_pressure_kg_m2": 1000},
+    {"name": "right well", "cab_cm": 459, "left_cm": 209,
+     "length_cm": 100, "width_cm": 25, "height_cm": 15, "max_pressure_kg_m2": 1000}
+  ]
+}
+```
+
+| Field | Meaning |
+|-|-|
+| `door` | The opening's `width_cm` and `height_cm`. It starts at the floor and is centered, with any odd millimeter of frame on the right, facing the cab. The default is the whole rear face |
+| `fixtures` | Boxes that stand on the floor and never move. Each has a `name`, a size and a `max_pressure_kg_m2` as an item does, and `cab_cm` and `left_cm` as in the plan, which may be 0. An attic is the top of a fixture at the cab wall |
+
+A file is refused if its door is larger than the rear face, or if its fixtures stick out of the truck,
+overlap, share a name or leave no space. They may touch. "Rests on" gives fixtures by name, before any
+numbers, and the percentage filled is of the space that they leave.
+
+There are two limits. **A piece is never turned or tipped inside the truck,** so a sofa can't be
+carried in flat and then stood on end. And **nothing can hang from the roof,** so the file can't
+describe a light, a rail or the track of a roll-up door. To allow for those, lower the door or the roof.
+
 ## How a load is judged
 
 - **Access.** A piece comes out if nothing is above it, and nothing is in its path straight to the
-  door, at its own height. If it has to pass over lower freight for a later stop, the plan says so.
+  door, at its own height. If it has to pass over lower freight for a later stop on its way to the
+  rear face, the plan says so.
+- **The way out.** A piece is raised just enough to clear any fixtures in its straight path, and has
+  to fit under the roof then. It's carried back to the rear face, moved sideways and then down, each
+  just enough to line up with the door, and taken through. It goes in by the reverse. Any fixture or
+  freight that it would run into blocks it, even what it was resting on, but touching doesn't.
 - **Pressure.** The weight that passes from one piece to another is spread evenly over the patch
   where they touch. That weight, over that area, has to be within the lower piece's limit. Weight
   that lands on a piece goes straight down through it, into whichever support is directly beneath.
@@ -79,6 +116,9 @@ It's JSON, as in [examples/small.json](examples/small.json). An unknown field is
   an overhang.
 - **Balance.** At least three quarters of a base is supported, as are the four corners of the
   rectangle around its supports. Nothing rests on a part that overhangs that rectangle.
+
+For pressure and balance, a fixture's top is like a piece's. Weight that reaches it has reached the
+floor.
 
 Say that a 120 kg slab lies on an 8 kg plank, two thirds over a trunk and one third over a gap, and
 that the trunk and a carton touch the plank over equal areas. The trunk takes 80 + 20 + 4 = 104 kg,
@@ -98,12 +138,14 @@ Axle loads, braking and strapping are left to the crew.
 
 - Nothing for a later stop is above a piece or in its path to the door, and nor is anything that's
   loaded before it. No two pieces overlap.
-- Nothing floats: a piece is on the floor, or has others under three quarters of its base.
+- No piece is inside a fixture. All along its way out, each piece is inside the truck or going through
+  the door, and meets no fixture, nothing that's loaded before it, and nothing for a later stop.
+- Nothing floats: a piece is on the floor, or has pieces or fixtures under three quarters of its base.
 - Nothing can tip: a piece that's off the floor is held up at the four corners of a rectangle, and
   its middle and all that rests on it are inside that rectangle.
-- No top bears more than its limit, with weight shared as above, and all the weight aboard is passed
-  down to the floor. If a piece stands on one board, wholly over one of its supports, that support
-  can bear the piece's whole weight.
+- No piece or fixture bears more than its limit, with weight shared as above, and all the weight
+  aboard is passed down to the floor or a fixture. If a piece stands on one board, wholly over one of
+  its supports, that support can bear the piece's whole weight.
 - Those last three hold for the full truck, and at each point as it's loaded in order or unloaded in
   reverse.
 - The load is within the weight limit, and each piece is inside the truck, at its own size and an
@@ -130,11 +172,11 @@ load**, for any file that's accepted.
 | What | How |
 |-|-|
 | Reading the file, and exit codes | Examples, damaged files and a full disk |
-| The printed text | test/audit.py plans 20 household moves, 300 small, odd jobs, and 300 with boards across weak and strong cartons. From the text alone, in exact numbers, it checks access, pressure, balance, the totals, the unloading order and the "Lift out over" line |
-| The reasons | The same audit checks each against the finished load, and so does a model crew that carries out generated plans cell by cell. The search doesn't try every spot, so for a reason that says "found", the audit only rules out a missed spot on the floor or wholly on one top. Only another stop's freight counts as blocking |
-| How much is loaded | test/fill.py overfills a 6 m truck with three households' goods, where weight is no object. Each of 12 such moves has to fill 70% with `--effort 1`, as does one more by default. With `--effort 0` they have to average 65%. Twelve smaller moves have to go in whole |
+| The printed text | test/audit.py plans 20 household moves, 300 small, odd jobs, and 300 with boards across weak and strong cartons. It also plans 20 moves and 1,000 odd jobs in trucks with fixtures or a door frame. From the text alone, in exact numbers, it checks access, the way out, pressure, balance, the totals, the unloading order and the "Lift out over" line |
+| The reasons | The same audit checks each against the finished load, and so does a model crew that carries out generated plans cell by cell. The search doesn't try every spot, so for a reason that says "found", the audit only rules out a missed spot on the floor or wholly on one top. Only the truck and another stop's freight count as blocking, and a stop's own freight that a piece would meet off its straight path, if no order avoids that. In a wider run of 12,000 odd trucks, the search missed such a spot twice |
+| How much is loaded | test/fill.py overfills a 6 m truck with three households' goods, where weight is no object. Each of 12 such moves has to fill 70% with `--effort 1`, as does one more by default. With `--effort 0` they have to average 65%. Twelve smaller moves have to go in whole, as does examples/house.json. With an attic, wheel wells and a door frame, the 12 overfull moves have to average 67% |
 | Needless lifts | test/lanes.py plans 13 heavy moves in a roomy truck, and none may lift a piece over other freight. Of 40 more, none may have a lift that the quickest plan for the same pieces avoids |
-| Time | test/effort.py gives 15 very different jobs the same effort, and none may take over twice as long as the median. slow/seconds.py holds each to one and a half times the effort by the clock. That depends on the machine, so run it by hand, with `PROGRAM=tmp/main` |
+| Time | test/effort.py gives 19 very different jobs the same effort, and none may take over twice as long as the median. slow/seconds.py holds each to one and a half times the effort by the clock. That depends on the machine, so run it by hand, with `PROGRAM=tmp/main` |
 | Size | test/run.sh plans 10,000 pieces, and the largest numbers that a file may have |
 
 To check it all, run `stet prove --thorough` and `stet test --thorough --scripts`.
