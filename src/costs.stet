@@ -30,7 +30,7 @@ pub const support = 20
 pub const fixture = 10
 
 // Testing two pieces against each other's ways out, if those aren't both straight.
-pub const detour = 6
+pub const detour = 9
 
 // Adding a piece to the load, and each new gap that's cut around it.
 pub const piece = 800
