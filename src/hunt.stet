@@ -74,6 +74,7 @@ fn Hunt.try_gap(edit self, stack: Stack, request: Request, gap: Block) {
 
   if gap.z.start == 0 {
     doorway = way_out.doorway(stack.truck)
+    lanes = stack.lanes_from(gap, request.items[request.item].stop, edit @work)
     for pose in request.choices {
       if not gap.can_hold(pose.extent) { continue }
       @try_corners(stack, request, gap, pose, Rectangle { x: gap.x, y: gap.y })
@@ -81,6 +82,11 @@ fn Hunt.try_gap(edit self, stack: Stack, request: Request, gap: Block) {
       // From a corner it may have to move sideways into something that it could pass over.
       if not doorway.contains(gap.y) {
         @try_corners(stack, request, gap, pose, Rectangle { x: gap.x, y: doorway })
+      }
+
+      for lane in lanes {
+        if lane == gap.y or lane.size() < pose.extent.width { continue }
+        @try_corners(stack, request, gap, pose, Rectangle { x: gap.x, y: lane })
       }
     }
 

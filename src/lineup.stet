@@ -3,7 +3,7 @@
 // Pieces needn't be added in that order. Each gets a turn from its stop and its position, so a
 // small piece can still fill a hole that's deep in the load.
 import ./costs
-import ./geometry { Block }
+import ./geometry { Block, Span }
 import ./stack { Objection }
 import ./way_out { WayOut }
 
@@ -226,6 +226,29 @@ fn Lineup.waiting_for(self, added: Place, edit work: Int) -> List<Place>? {
 fn Lineup.blocks(self, staying: Place, leaving: Place) -> Bool {
   leaving.way.is_blocked_by(staying.way.start)
     or (@access == :clear_lanes and staying.way.start.is_in_lane_of(leaving.way.start))
+}
+
+// The parts of a gap's width that lie between freight for later stops, on the way to the door. Only
+// freight that rises above `floor` counts.
+pub fn Lineup.lanes_from(self, gap: Block, floor: Int, stop: Size, edit work: Int) -> List<Span> {
+  var taken = List<Span>()
+  for other in @places {
+    block = other.way.start
+    if other.turn.stop_rank < -stop and block.is_in_lane_of(gap) and block.z.end > floor {
+      taken.push(block.y)
+    }
+  }
+
+  work += costs.glance * @places.size + costs.lane_edge * taken.size
+  taken.sort_by_int(span => span.start)
+  var lanes = List<Span>(), start = gap.y.start
+  for span in taken {
+    if start < span.start { lanes.push(Span { start, end: span.start }) }
+    start = max(start, span.end)
+  }
+
+  if start < gap.y.end { lanes.push(Span { start, end: gap.y.end }) }
+  lanes
 }
 
 pub fn Lineup.add(edit self, take opening: Opening) {

@@ -69,6 +69,18 @@ test "a piece goes in line with the door, if from a corner it would move sideway
   expect plan.load.map(piece => (piece.block.x.start, piece.block.y.start)) == [(0, 500)]
 }
 
+test "a piece goes in line with a lane between a later stop's freight, beyond a fixture" {
+  // The mirrors are too tall to be raised over anything, so one stands at each wall by the door.
+  mirrors = item("mirror", (30, 10, 50), stop: 1, count: 2)
+  job = job_of((110, 40, 50), [mirrors, item("box", (30, 20, 40), count: 2)])
+  plan = pack(fitted_with(job, [
+    fixture("step", (100, 10), (10, 20, 10), bears: 0),
+    fixture("hump", (40, 0), (20, 40, 10), bears: 0),
+  ]))
+  expect plan.load.map(piece => (piece.block.x.start, piece.block.y.start))
+    == [(600, 0), (600, 300), (0, 100), (600, 100)]
+}
+
 // The top overhangs the base toward the door, and the floor under that is all that's left.
 fn under_overhang(take last: Item) -> Job {
   job_of((120, 100, 150), [item("base"), item("top", (120, 100, 50)), last])

@@ -4,7 +4,7 @@ part proofs/stack
 
 import ./balance { Standing }
 import ./costs
-import ./geometry { Block, column_area, contact_area, supports_come_first }
+import ./geometry { Block, Span, column_area, contact_area, supports_come_first }
 import ./job { Fixture, Grams, Item, Orientation, Pressure, Truck }
 import ./lineup { Access, Lineup, Opening, Place }
 import ./placement { Placement, all_get_out, as_piece, blocks_in, unloads_freely, with_fixtures }
@@ -152,6 +152,14 @@ pub fn Stack.area_under(self, block: Block, supports: [Size]) -> Int {
   }
 
   supports.sum(support => block.area_on(@block(support)))
+}
+
+// A fixture can keep a later stop's freight from a gap, so that it stands nearer the door. These
+// are the lanes past that freight, or none if there's no fixture in the gap's way.
+pub fn Stack.lanes_from(self, gap: Block, stop: Size, edit work: Int) -> List<Span> {
+  work += costs.glance * @truck.fixtures.size
+  floor = way_out.floor_over(@truck.fixtures, gap)
+  if floor == gap.z.start { [] } else { @lineup.lanes_from(gap, floor, stop, edit work) }
 }
 
 // Tries a piece of `items[item]` in an empty block.

@@ -549,6 +549,10 @@ if __name__ == "__main__":
         for number in range(seed * 50, seed * 50 + 50):
             print("odd truck", number, flush=True)
             audit(*plan(make_odd_truck_job(random.Random(number)), "--effort", "0"))
+    # In these, a piece's only way out is a lane between a later stop's freight.
+    for number in (5193, 13107):
+        print("odd truck", number, flush=True)
+        audit(*plan(make_odd_truck_job(random.Random(number)), "--effort", "0"))
     assert set(+seen) == {
         "a bridge", "a loaded bridge", "an overhang", "a lift", "too large", "needs tipping",
         "too heavy", "over the limit", "no room", "unsteady", "would crush", "blocked",
