@@ -32,7 +32,7 @@ pub const fixture = 10
 // Testing two pieces against each other's ways out, if those aren't both straight.
 pub const detour = 9
 
-// Sorting a piece among those that a lane has to pass between.
+// Sorting a piece or a fixture among those that a lane has to pass between.
 pub const lane_edge = 20
 
 // Adding a piece to the load, and each new gap that's cut around it.

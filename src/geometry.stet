@@ -33,6 +33,19 @@ pub fn Span.shared_size(self, other: Span) -> Offset {
   max(min(@end, other.end) - max(@start, other.start), 0)
 }
 
+// What's left of this span, if others that each overlap it are taken out.
+pub fn Span.without(self, take others: List<Span>) -> List<Span> {
+  others.sort_by_int(other => other.start)
+  var parts = List<Span>(), start = @start
+  for other in others {
+    if start < other.start { parts.push(Span { start, end: other.start }) }
+    start = max(start, other.end)
+  }
+
+  if start < @end { parts.push(Span { start, end: @end }) }
+  parts
+}
+
 // The block of these dimensions whose corner is nearest the cab, the left wall and the floor.
 pub fn Block.at(x: Int, y: Int, z: Int, extent: Dimensions) -> Block {
   Block {

@@ -74,7 +74,6 @@ fn Hunt.try_gap(edit self, stack: Stack, request: Request, gap: Block) {
 
   if gap.z.start == 0 {
     doorway = way_out.doorway(stack.truck)
-    lanes = stack.lanes_from(gap, request.items[request.item].stop, edit @work)
     for pose in request.choices {
       if not gap.can_hold(pose.extent) { continue }
       @try_corners(stack, request, gap, pose, Rectangle { x: gap.x, y: gap.y })
@@ -84,8 +83,7 @@ fn Hunt.try_gap(edit self, stack: Stack, request: Request, gap: Block) {
         @try_corners(stack, request, gap, pose, Rectangle { x: gap.x, y: doorway })
       }
 
-      for lane in lanes {
-        if lane == gap.y or lane.size() < pose.extent.width { continue }
+      for lane in @lanes(stack, request, gap, pose) {
         @try_corners(stack, request, gap, pose, Rectangle { x: gap.x, y: lane })
       }
     }
@@ -104,7 +102,18 @@ fn Hunt.try_gap(edit self, stack: Stack, request: Request, gap: Block) {
     }
 
     for top in tops { @try_corners(stack, request, gap, pose, stack.footing(top)) }
+    for lane in @lanes(stack, request, gap, pose) {
+      for top in tops {
+        @try_corners(stack, request, gap, pose, Rectangle { x: stack.footing(top).x, y: lane })
+      }
+    }
   }
+}
+
+// The lanes to the door that are wide enough for the pose, but narrower than the gap.
+fn Hunt.lanes(edit self, stack: Stack, request: Request, gap: Block, pose: Pose) -> List<Span> {
+  stack.lanes_from(gap, pose.extent.height, request.items[request.item].stop, edit @work)
+    .filter(lane => pose.extent.width <= lane.size() < gap.y.size())
 }
 
 fn Hunt.try_corners(

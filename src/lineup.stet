@@ -228,9 +228,8 @@ fn Lineup.blocks(self, staying: Place, leaving: Place) -> Bool {
     or (@access == :clear_lanes and staying.way.start.is_in_lane_of(leaving.way.start))
 }
 
-// The parts of a gap's width that lie between freight for later stops, on the way to the door. Only
-// freight that rises above `floor` counts.
-pub fn Lineup.lanes_from(self, gap: Block, floor: Int, stop: Size, edit work: Int) -> List<Span> {
+// The width taken by each piece for a later stop that rises above `floor`, from a gap to the door.
+pub fn Lineup.staying_beyond(self, gap: Block, floor: Int, stop: Size) -> List<Span> {
   var taken = List<Span>()
   for other in @places {
     block = other.way.start
@@ -239,16 +238,7 @@ pub fn Lineup.lanes_from(self, gap: Block, floor: Int, stop: Size, edit work: In
     }
   }
 
-  work += costs.glance * @places.size + costs.lane_edge * taken.size
-  taken.sort_by_int(span => span.start)
-  var lanes = List<Span>(), start = gap.y.start
-  for span in taken {
-    if start < span.start { lanes.push(Span { start, end: span.start }) }
-    start = max(start, span.end)
-  }
-
-  if start < gap.y.end { lanes.push(Span { start, end: gap.y.end }) }
-  lanes
+  taken
 }
 
 pub fn Lineup.add(edit self, take opening: Opening) {

@@ -81,6 +81,18 @@ test "a piece goes in line with a lane between a later stop's freight, beyond a 
     == [(600, 0), (600, 300), (0, 100), (600, 100)]
 }
 
+test "a piece goes in line with a lane between fixtures that it can't be raised over" {
+  // The box stands on the floor behind the hump, or else on top of it.
+  (hump_at, floor) = each((50, 0), (0, 100))
+  plan = pack(fitted_with(job_of((150, 150, 100), [item("box", (50, 50, 80))]), [
+    fixture("hump", (hump_at, 0), (100 - hump_at, 150, 10)),
+    fixture("left well", (100, 0), (50, 50, 30)),
+    fixture("right well", (100, 100), (50, 50, 30)),
+  ]))
+  corners = plan.load.map(piece => (piece.block.x.start, piece.block.y.start, piece.block.z.start))
+  expect corners == [(0, 500, floor)]
+}
+
 // The top overhangs the base toward the door, and the floor under that is all that's left.
 fn under_overhang(take last: Item) -> Job {
   job_of((120, 100, 150), [item("base"), item("top", (120, 100, 50)), last])

@@ -154,12 +154,27 @@ pub fn Stack.area_under(self, block: Block, supports: [Size]) -> Int {
   supports.sum(support => block.area_on(@block(support)))
 }
 
-// A fixture can keep a later stop's freight from a gap, so that it stands nearer the door. These
-// are the lanes past that freight, or none if there's no fixture in the gap's way.
-pub fn Stack.lanes_from(self, gap: Block, stop: Size, edit work: Int) -> List<Span> {
+// The lanes from a gap to the door for a piece of this height, or none if no fixture is in the way.
+// They pass between the fixtures that it can't be raised over, and later stops' freight, which may
+// stand near the door because it couldn't be either.
+pub fn Stack.lanes_from(self, gap: Block, height: Int, stop: Size, edit work: Int) -> List<Span> {
   work += costs.glance * @truck.fixtures.size
-  floor = way_out.floor_over(@truck.fixtures, gap)
-  if floor == gap.z.start { [] } else { @lineup.lanes_from(gap, floor, stop, edit work) }
+  var taken = List<Span>(), floor = gap.z.start
+  for fixture in @truck.fixtures {
+    top = fixture.block.z.end
+    if not fixture.block.is_in_lane_of(gap) or top <= gap.z.start { continue }
+    if top + height > @truck.space.height {
+      taken.push(fixture.block.y)
+    } else {
+      floor = max(floor, top)
+    }
+  }
+
+  if taken.is_empty() and floor == gap.z.start { return [] }
+
+  taken.append(@lineup.staying_beyond(gap, floor, stop))
+  work += costs.glance * @size() + costs.lane_edge * (taken.size + 1)
+  gap.y.without(taken)
 }
 
 // Tries a piece of `items[item]` in an empty block.

@@ -549,8 +549,8 @@ if __name__ == "__main__":
         for number in range(seed * 50, seed * 50 + 50):
             print("odd truck", number, flush=True)
             audit(*plan(make_odd_truck_job(random.Random(number)), "--effort", "0"))
-    # In these, a piece's only way out is a lane between a later stop's freight.
-    for number in (5193, 13107):
+    # In these, a piece's only way out is a lane between fixtures or a later stop's freight.
+    for number in (5193, 13107, 32952, 39540, 48858):
         print("odd truck", number, flush=True)
         audit(*plan(make_odd_truck_job(random.Random(number)), "--effort", "0"))
     assert set(+seen) == {
