@@ -173,7 +173,7 @@ load**, for any file that's accepted.
 |-|-|
 | Reading the file, and exit codes | Examples, damaged files and a full disk |
 | The printed text | test/audit.py plans 20 household moves, 300 small, odd jobs, and 300 with boards across weak and strong cartons. It also plans 20 moves and 1,000 odd jobs in trucks with fixtures or a door frame. From the text alone, in exact numbers, it checks access, the way out, pressure, balance, the totals, the unloading order and the "Lift out over" line |
-| The reasons | The same audit checks each against the finished load, and so does a model crew that carries out generated plans cell by cell. The search doesn't try every spot, so for a reason that says "found", the audit only rules out a missed spot on the floor or wholly on one top. Only the truck and another stop's freight count as blocking, and a stop's own freight that a piece would meet off its straight path, if no order avoids that. In a wider run of 12,000 odd trucks, the search missed such a spot twice |
+| The reasons | The same audit checks each against the finished load, and so does a model crew that carries out generated plans cell by cell. The search doesn't try every spot, so for a reason that says "found", the audit only rules out a missed spot on the floor or wholly on one top. Only the truck and another stop's freight count as blocking, and a stop's own freight that a piece would meet off its straight path, if no order avoids that. Wider runs show a rare miss, in 9 of 100,000 odd jobs and 10 of 60,000 odd trucks. In each, a piece was said to crush something or to be shut in at the spots that were found, though another spot or order did better |
 | How much is loaded | test/fill.py overfills a 6 m truck with three households' goods, where weight is no object. Each of 12 such moves has to fill 70% with `--effort 1`, as does one more by default. With `--effort 0` they have to average 65%. Twelve smaller moves have to go in whole, as does examples/house.json. With an attic, wheel wells and a door frame, the 12 overfull moves have to average 67% |
 | Needless lifts | test/lanes.py plans 13 heavy moves in a roomy truck, and none may lift a piece over other freight. Of 40 more, none may have a lift that the quickest plan for the same pieces avoids |
 | Time | test/effort.py gives 19 very different jobs the same effort, and none may take over twice as long as the median. slow/seconds.py holds each to one and a half times the effort by the clock. That depends on the machine, so run it by hand, with `PROGRAM=tmp/main` |
