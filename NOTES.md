@@ -1,8 +1,12 @@
 # Notes
 
 ## Open questions
-- Should "Lift out over" also name a piece that only passes over a later stop's freight as it moves
-  sideways at the rear face? Today it doesn't. The line is about the piece's own lane.
+- Do marked (`last_on`) pieces "go on the truck last" of the whole load, or last of their own stop's?
+  Today it's of their stop's. A later stop's marked piece that went on after an earlier stop's goods
+  would have to be shifted, or left aboard out of turn, to unload those, and rule 1 comes first.
+- Should the plan say when a marked piece has to be lifted out over its own stop's lower freight, or
+  try to avoid that? Today it does neither, since lower freight doesn't block a piece, and "Lift out
+  over" is about freight that stays aboard.
 
 ## Rules that must always hold
 1. At every stop, that stop's items come out without shifting anything bound for a later one.
@@ -17,22 +21,26 @@
 7. A file that's accepted gets a plan, and a reason that it prints is true of the finished load.
 8. Every piece goes in and comes out without running into the truck or other freight.
 9. No piece is inside a fixture, and no fixture ever bears more than its limit.
+10. The crew never has to unload a customer's other goods to get at that customer's marked ones.
 
 ## Other rules
 - The same file and effort always give the same plan.
 - All the searching for a job, repacking included, takes at most about one and a half times the
   effort. Rule 7 comes first, so one packing, its top-up and its check always run to their end. An
   effort of 0 still allows up to half a second for repacking.
-- A full truck takes the most volume, even if the first stops lose most.
+- A full truck takes the most volume, even if the first stops lose most. A mark gives a piece no
+  better claim to a place, and is never dropped to get a piece aboard.
 - Of two partial plans that load the same volume, the one with more pieces wins.
-- A stop's pieces are loaded from the cab to the door and from the floor up, except that a piece
-  waits for any that it would cover or shut in, and goes before any that would cover it or shut it in.
-  It also goes before any that it would meet on its way out, which may have to wait for it.
+- A stop's unmarked pieces are loaded first, and then its marked ones. Each batch goes from the cab to
+  the door and from the floor up, except that a piece waits for any that it would cover or shut in,
+  and goes before any that would cover it or shut it in. It also goes before any that it would meet on
+  its way out, which may have to wait for it.
 - The search needn't try every spot, so long as each reason is true.
 - Lower freight in a piece's lane doesn't block it. Lanes are kept clear if the search finds a way,
   within its effort, to load the same pieces like that. Otherwise the lifts are named, and needn't be
   the fewest possible. A piece that slides out under a later stop's overhang isn't named, since it
   needs no lifting. Being raised over a fixture isn't named, unless that takes it over such freight.
+  Nor is passing over such freight while moving sideways at the door.
 - The door starts at the floor and is centered, with any odd millimeter of frame on the right. It's
   the whole rear face unless the file says otherwise.
 - Fixtures stand on the floor, weigh nothing and hold pieces up as other pieces do. Weight that
@@ -44,6 +52,8 @@
 - A spot that could bear a piece, but has no way out, counts as one where it would be blocked. An item
   that fits the truck but never the door has a reason of its own. One that only has room in a way
   that won't go through the door is blocked, and isn't said to have no space.
+- A spot where an unmarked piece would block a marked one for the same stop counts as blocked too,
+  whichever of the two is left out.
 - A file is refused if its door is larger than the rear face, or if its fixtures stick out of the
   truck, overlap, share a name or leave no space.
 - Axle loads, braking and strapping are left to the crew.
