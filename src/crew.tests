@@ -31,6 +31,10 @@ pub fn carry_out(plan: Plan) {
   for stop in 0..plan.job.stops.size {
     for number, piece in reverse plan.load {
       if piece.item.stop != stop { continue }
+
+      // None of a customer's other goods come off while a marked piece of theirs is still aboard.
+      expect piece.item.is_last_on
+        or not plan.load[..number].any(other => other.item.stop == stop and other.item.is_last_on)
       hold.cells.retain((_, filler) => filler != number)
       hold.expect_clear_path(number)
       hold.expect_nothing_crushed()

@@ -28,6 +28,8 @@ pub fn item(
   }
 }
 
+pub fn marked(take cargo: Item) -> Item { Item { ..cargo, is_last_on: true } }
+
 pub fn job_of(space: (Int, Int, Int), items: [Item], weight_limit: Int = 1000) -> Job {
   size = centimeters(space.0, space.1, space.2)
   door = Door { width: size.width, height: size.height }

@@ -112,7 +112,7 @@ fn Hunt.try_gap(edit self, stack: Stack, request: Request, gap: Block) {
 
 // The lanes to the door that are wide enough for the pose, but narrower than the gap.
 fn Hunt.lanes(edit self, stack: Stack, request: Request, gap: Block, pose: Pose) -> List<Span> {
-  stack.lanes_from(gap, pose.extent.height, request.items[request.item].stop, edit @work)
+  stack.lanes_from(gap, pose.extent.height, request.items[request.item].batch(), edit @work)
     .filter(lane => pose.extent.width <= lane.size() < gap.y.size())
 }
 

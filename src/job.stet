@@ -54,7 +54,14 @@ pub data Item {
   stop: Size,  // its place on the route, where 0 is the first delivery
   orientations: List<Orientation>,
   pressure_limit: Pressure,
+  is_last_on: Bool = false,  // whether it's marked to come off before its stop's other goods
 }
+
+// Pieces are loaded a batch at a time, with the least first: from the last stop to the first, and a
+// stop's unmarked pieces before its marked ones.
+pub data Batch is Ordered { stop_rank: Int, is_last_on: Bool }
+
+pub fn Item.batch(self) -> Batch { Batch { stop_rank: -@stop, is_last_on: @is_last_on } }
 
 pub data Job { truck: Truck, stops: List<Text>, items: List<Item> }
 

@@ -1,19 +1,20 @@
 // The order in which the pieces that the search has placed would be loaded.
 //
-// Pieces needn't be added in that order. Each gets a turn from its stop and its position, so a
+// Pieces needn't be added in that order. Each gets a turn from its batch and its position, so a
 // small piece can still fill a hole that's deep in the load.
 import ./costs
 import ./geometry { Block, Span }
+import ./job { Batch }
 import ./stack { Objection }
 import ./way_out { WayOut }
 
 // Whether the crew may have to reach over a later stop's freight to get at a piece.
 pub type Access = clear_lanes | may_reach_over
 
-// Pieces are loaded from the last stop to the first, from the cab to the door, and from the floor
-// up. `depth` is the distance from the cab, unless that would get a piece blocked. No two pieces
-// have the same turn, since it includes a corner.
-pub data Turn is Ordered { stop_rank: Int, depth: Int, height: Int, along: Int, across: Int }
+// Pieces are loaded batch by batch, from the cab to the door, and from the floor up. `depth` is the
+// distance from the cab, unless that would get a piece blocked. No two pieces have the same turn,
+// since it includes a corner.
+pub data Turn is Ordered { batch: Batch, depth: Int, height: Int, along: Int, across: Int }
 
 // A piece's place in the line.
 pub data Place { way: WayOut, turn: Turn }
@@ -40,7 +41,7 @@ spec fn is_in_time(piece: Place, other: Place) -> Bool {
 
 // That, or delaying the other would mend it.
 spec fn could_be_in_time(piece: Place, other: Place) -> Bool {
-  is_in_time(piece, other) or piece.turn.stop_rank == other.turn.stop_rank
+  is_in_time(piece, other) or piece.turn.batch == other.turn.batch
 }
 
 // Whichever of the two is loaded first isn't in the other's way.
@@ -64,18 +65,18 @@ pub spec fn is_under_or_behind(block: Block, places: [Place]) -> Bool {
   any other in places { other.way.start.is_in_way_of(block) }
 }
 
-// One of the two would block the other at an earlier stop, or they're for the same stop, and the
+// The one that's in an earlier batch would block the other, or they're in the same batch, and the
 // new piece would meet the other off its straight path.
-pub spec fn conflicts(way: WayOut, stop: Size, other: Place) -> Bool {
-  if other.turn.stop_rank > -stop { return other.way.is_blocked_by(way.start) }
+pub spec fn conflicts(way: WayOut, batch: Batch, other: Place) -> Bool {
+  if other.turn.batch > batch { return other.way.is_blocked_by(way.start) }
   way.is_blocked_by(other.way.start)
-    and (other.turn.stop_rank < -stop or not other.way.start.is_in_way_of(way.start))
+    and (other.turn.batch < batch or not other.way.start.is_in_way_of(way.start))
 }
 
 // The same pieces, whose turns may be at other depths.
 pub spec fn are_same_pieces(these: [Place], those: [Place]) -> Bool {
   these.size == those.size and every at in 0..these.size {
-    these[at].way == those[at].way and these[at].turn.stop_rank == those[at].turn.stop_rank
+    these[at].way == those[at].way and these[at].turn.batch == those[at].turn.batch
   }
 }
 
@@ -94,22 +95,22 @@ pub fn Lineup.new(access: Access) -> Lineup { Lineup { access } }
 
 // Gives a piece the depth nearest to its own whose turn comes after every piece that it would
 // block, and before every piece that would block it.
-pub fn Lineup.opening_for(self, way: WayOut, stop: Size, edit work: Int) -> Opening
+pub fn Lineup.opening_for(self, way: WayOut, batch: Batch, edit work: Int) -> Opening
     fails Objection {
   claim if succeeds {
-    result.place.way == way and result.place.turn.stop_rank == -stop and @accepts(result)
+    result.place.way == way and result.place.turn.batch == batch and @accepts(result)
   }
 
   claim if fails Objection.shut_in { is_under_or_behind(way.start, @places) }
   claim if fails Objection.blocked and @access == :may_reach_over {
-    any other in @places { conflicts(way, stop, other) }
+    any other in @places { conflicts(way, batch, other) }
   }
 
   block = way.start
   place = Place {
     way,
     turn: Turn {
-      stop_rank: -stop,
+      batch,
       depth: block.x.start,
       height: block.z.start,
       along: block.x.start,
@@ -133,7 +134,7 @@ pub fn Lineup.opening_for(self, way: WayOut, stop: Size, edit work: Int) -> Open
         and (would_support or not done.way.start.rests_on(block))
     }
 
-    invariant latest == latest_straight or any done in @places { conflicts(way, stop, done) }
+    invariant latest == latest_straight or any done in @places { conflicts(way, batch, done) }
     invariant if would_support or latest_straight < Int.max_value() {
       is_under_or_behind(block, @places)
     }
@@ -143,9 +144,9 @@ pub fn Lineup.opening_for(self, way: WayOut, stop: Size, edit work: Int) -> Open
     if not (way.is_straight and other.way.is_straight) { work += costs.detour }
     if other.way.start.rests_on(block) { would_support = true }
 
-    if other.turn.stop_rank < place.turn.stop_rank {
+    if other.turn.batch < batch {
       if @blocks(other, place) { fail Objection.blocked }
-    } else if other.turn.stop_rank > place.turn.stop_rank {
+    } else if other.turn.batch > batch {
       if @blocks(place, other) { fail Objection.blocked }
     } else {
       goes_after = other.way.is_blocked_by(block)
@@ -222,18 +223,22 @@ fn Lineup.waiting_for(self, added: Place, edit work: Int) -> List<Place>? {
   places
 }
 
-// Whether a piece for a later stop would block one for an earlier stop.
+// Whether a piece would block one from a batch that comes off sooner. Lanes are only kept clear of
+// freight for a later stop.
 fn Lineup.blocks(self, staying: Place, leaving: Place) -> Bool {
   leaving.way.is_blocked_by(staying.way.start)
-    or (@access == :clear_lanes and staying.way.start.is_in_lane_of(leaving.way.start))
+    or (@access == :clear_lanes
+      and staying.turn.batch.stop_rank < leaving.turn.batch.stop_rank
+      and staying.way.start.is_in_lane_of(leaving.way.start))
 }
 
-// The width taken by each piece for a later stop that rises above `floor`, from a gap to the door.
-pub fn Lineup.staying_beyond(self, gap: Block, floor: Int, stop: Size) -> List<Span> {
+// The width taken by each piece of an earlier batch that rises above `floor`, from a gap to the
+// door.
+pub fn Lineup.staying_beyond(self, gap: Block, floor: Int, batch: Batch) -> List<Span> {
   var taken = List<Span>()
   for other in @places {
     block = other.way.start
-    if other.turn.stop_rank < -stop and block.is_in_lane_of(gap) and block.z.end > floor {
+    if other.turn.batch < batch and block.is_in_lane_of(gap) and block.z.end > floor {
       taken.push(block.y)
     }
   }
@@ -251,7 +256,7 @@ pub fn Lineup.add(edit self, take opening: Opening) {
 
 fn Place.at_depth(self, depth: Int) -> Place { Place { ..self, turn: Turn { ..@turn, depth } } }
 
-// The least depth at which this piece would be loaded after another for the same stop.
+// The least depth at which this piece would be loaded after another in the same batch.
 fn Place.depth_after(self, other: Place) -> Int {
   tied = Turn { ..@turn, depth: other.turn.depth }
   if other.turn < tied { tied.depth } else { tied.depth + 1 }

@@ -1,4 +1,4 @@
-import ./helpers { fitted_with, fixture, item, job_of, with_door }
+import ./helpers { fitted_with, fixture, item, job_of, marked, with_door }
 
 // Packs the items in the order given.
 fn pack(job: Job) -> Plan {
@@ -42,6 +42,12 @@ test "each piece that's left out has the reason that stopped it" {
   expect reasons(job_of(shaft, [item("first"), item("last", stop: 1)])) == ["1 last: blocked"]
 }
 
+test "a piece that would spoil the order is blocked, but its marked twin isn't" {
+  job = job_of((100, 100, 200), [marked(item("rug")), item("box"), marked(item("twin"))])
+  expect reasons(Job { ..copy job, items: job.items[..2] }) == ["1 box: blocked"]
+  expect pack(job).load.map(piece => piece.item.name).join(", ") == "rug, twin"
+}
+
 test "the door is only blamed for a piece that would otherwise suit the truck" {
   job = job_of((100, 100, 200), [
     item("wardrobe", (60, 60, 181)),
@@ -69,10 +75,13 @@ test "a piece goes in line with the door, if from a corner it would move sideway
   expect plan.load.map(piece => (piece.block.x.start, piece.block.y.start)) == [(0, 500)]
 }
 
-test "a piece goes in line with a lane between a later stop's freight, beyond a fixture" {
+test "a piece goes in line with a lane between an earlier batch's freight, beyond a fixture" {
   // The mirrors are too tall to be raised over anything, so one stands at each wall by the door.
-  mirrors = item("mirror", (30, 10, 50), stop: 1, count: 2)
-  job = job_of((110, 40, 50), [mirrors, item("box", (30, 20, 40), count: 2)])
+  // They're for a later stop, or else the boxes are marked.
+  stop = each(1, 0)
+  mirrors = item("mirror", (30, 10, 50), stop: stop, count: 2)
+  boxes = item("box", (30, 20, 40), count: 2)
+  job = job_of((110, 40, 50), [mirrors, if stop == 0 { marked(boxes) } else { boxes }])
   plan = pack(fitted_with(job, [
     fixture("step", (100, 10), (10, 20, 10), bears: 0),
     fixture("hump", (40, 0), (20, 40, 10), bears: 0),

@@ -26,11 +26,17 @@ pub spec fn with_fixtures(load: [Placement], truck: Truck) -> [Placement] {
 
 pub spec fn blocks_in(load: [Placement]) -> [Block] { load.map(piece => piece.block) }
 
-// The last stop is loaded first, and no piece is in the way of one that's loaded after it.
+// The one is for an earlier stop, or they're for the same stop and only it is marked.
+pub spec fn comes_off_before(one: Item, other: Item) -> Bool {
+  one.stop < other.stop or (one.stop == other.stop and one.is_last_on and not other.is_last_on)
+}
+
+// The last stop is loaded first, a stop's marked pieces are loaded after its others, and no piece
+// is in the way of one that's loaded after it.
 pub spec fn unloads_freely(load: [Placement]) -> Bool {
   every later in 0..load.size {
     every earlier in 0..later {
-      load[earlier].item.stop >= load[later].item.stop
+      not comes_off_before(load[earlier].item, load[later].item)
         and not load[earlier].block.is_in_way_of(load[later].block)
     }
   }

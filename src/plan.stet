@@ -155,7 +155,7 @@ fn check_order(load: [Placement], truck: Truck) {
   for later, piece in load {
     way = way_out.find(piece.block, truck) else fail BrokenRule.blocked
     for earlier in 0..later {
-      if load[earlier].item.stop < piece.item.stop { fail BrokenRule.out_of_order }
+      if load[earlier].item.batch() > piece.item.batch() { fail BrokenRule.out_of_order }
       if way.is_blocked_by(load[earlier].block) { fail BrokenRule.blocked }
     }
   }

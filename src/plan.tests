@@ -1,4 +1,4 @@
-import ./helpers { centimeters, fitted_with, fixture, item, job_of, put, with_door }
+import ./helpers { centimeters, fitted_with, fixture, item, job_of, marked, put, with_door }
 
 // Returns the rule that a load breaks, in a 3 m cube that carries a tonne.
 fn broken_rule(load: [Placement], door: (Int, Int) = (300, 300)) -> BrokenRule? {
@@ -40,6 +40,15 @@ test "a later stop's piece may be behind, below or beside, but not in front or o
   expect broken_rule([put(last, 200, 99, 0), put(first, 0, 0, 0)]) == :blocked
   expect broken_rule([put(last, 0, 0, 100), put(first, 0, 0, 0)]) == :blocked
   expect broken_rule([put(first, 0, 0, 0), put(last, 100, 0, 0)]) == :out_of_order
+}
+
+test "a marked piece is loaded after its own stop's others, and before an earlier stop's" {
+  rug = put(marked(item("rug", stop: 1)), 0, 0, 0)
+  (desk, first) = (put(item("desk", stop: 1), 0, 100, 0), put(item("first"), 0, 200, 0))
+  expect broken_rule([desk, rug, first]) is none
+  expect broken_rule([rug, desk, first]) == :out_of_order
+  expect broken_rule([desk, first, rug]) == :out_of_order
+  expect broken_rule([put(desk.item, 100, 0, 0), rug]) == :blocked
 }
 
 expect broken_rule([put(item("a"), 0, 0, 0), put(item("b"), 99, 99, 0)]) == :blocked

@@ -2,14 +2,14 @@
 // each. Any recipe gives a safe load, but some leave out less than others.
 import random { Rng }
 import ./hunt { Aim }
-import ./job { Item }
+import ./job { Batch, Item }
 import ./packing { Cargo }
 import ./poses
 
 // `pose` is an index into the item's poses, or none to take whichever gets the best spot.
 pub data Step { item: Size, pose: Size?, aim: Aim }
 
-// Which of a stop's pieces go in first, and where they aim for.
+// Which of a batch's pieces go in first, and where they aim for.
 pub table RuleOfThumb | aim: Aim {
   sturdiest           | :walls
   bulkiest            | :walls
@@ -20,15 +20,15 @@ pub table RuleOfThumb | aim: Aim {
   evenly_mixed        | :towers
 }
 
-// Has a step for each wanted piece that could go in the empty truck, with the last stop first.
+// Has a step for each wanted piece that could go in the empty truck, batch by batch.
 // `wanted` has a count for each item.
 pub fn by_rule(cargo: Cargo, wanted: [Size], rule: RuleOfThumb) -> List<Step> {
-  var ranked = List<((Int, Int, Int), Step)>()
+  var ranked = List<((Batch, Int, Int), Step)>()
   for at, item in cargo.job.items {
     if poses.why_never(item, cargo.job.truck) is not none { continue }
     for piece in 0..wanted[at] {
       (first, second) = priorities(item, piece, wanted[at], rule)
-      ranked.push(((-item.stop, -first, -second), Step { item: at, pose: none, aim: rule.aim }))
+      ranked.push(((item.batch(), -first, -second), Step { item: at, pose: none, aim: rule.aim }))
     }
   }
 
@@ -46,7 +46,7 @@ fn priorities(item: Item, piece: Int, count: Int, rule: RuleOfThumb) -> (Int, In
     :strongest_top | :strongest_layer => (item.pressure_limit, volume)
     :heaviest => (item.weight, volume)
 
-    // This spreads each item's pieces over its stop's run, so that fragile ones cap each tower.
+    // This spreads each item's pieces over its batch's run, so that fragile ones cap each tower.
     :evenly_mixed => (-(piece + 1) * 1_000_000_000 / count, item.pressure_limit)
   }
 }

@@ -1,6 +1,6 @@
 import ./crew
 import ./geometry { extents }
-import ./helpers { fitted_with, fixture, item, job_of, with_door }
+import ./helpers { fitted_with, fixture, item, job_of, marked, with_door }
 import ./job { Fixture, Item, Orientation, Pressure }
 import ./plan { LeftOut }
 
@@ -15,6 +15,22 @@ fn left_out(job: Job) -> List<Text> {
 test "the last stop goes in first, wherever the file lists it" {
   job = job_of((300, 100, 100), [item("a"), item("c", stop: 2), item("b", stop: 1)])
   expect best_plan(job, 0).load.map(piece => piece.item.name).join("") == "cba"
+}
+
+test "each stop's marked pieces go in after its others, and don't shut in an earlier stop's" {
+  items = [marked(item("A")), item("a"), marked(item("B", stop: 1)), item("b", stop: 1)]
+  job = job_of(each((400, 100, 100), (100, 400, 100), (100, 100, 400)), items)
+  expect best_plan(job, 0).load.map(piece => piece.item.name).join("") == "bBaA"
+}
+
+test "if a mark keeps two pieces from both going, the larger goes" {
+  // The glass can't bear the chest, and can't go on top if the chest is marked.
+  (chest, glass) = (item("chest", (100, 100, 80)), item("glass", bears: 0))
+  big_chest = item("chest", (100, 100, 120))
+  shaft = (100, 100, 220)
+  expect left_out(job_of(shaft, [big_chest, marked(glass)])).is_empty()
+  expect left_out(job_of(shaft, [marked(big_chest), glass])) == ["1 glass"]
+  expect left_out(job_of(shaft, [marked(chest), glass])) == ["1 chest"]
 }
 
 test "the fragile piece goes on top, even if it's the largest" {
@@ -146,12 +162,14 @@ data Sample {
   stop: Stop,
   way_up: Orientation,
   may_stand: Bool,
+  is_last_on: Bool,
 }
 
 fn Sample.item(self, name: Str) -> Item {
   size = (@size.0 * 10, @size.1 * 10, @size.2 * 10)
   ways_up: List<Orientation> = if @may_stand { [@way_up, :upright] } else { [@way_up] }
-  item(name, size, @weight * 2, @stop, @bears * @bears * 100, @count, ways_up)
+  plain = item(name, size, @weight * 2, @stop, @bears * @bears * 100, @count, ways_up)
+  if @is_last_on { marked(plain) } else { plain }
 }
 
 fn expect_true_reason(plan: Plan, left: LeftOut) {

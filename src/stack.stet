@@ -5,9 +5,11 @@ part proofs/stack
 import ./balance { Standing }
 import ./costs
 import ./geometry { Block, Span, column_area, contact_area, supports_come_first }
-import ./job { Fixture, Grams, Item, Orientation, Pressure, Truck }
+import ./job { Batch, Fixture, Grams, Item, Orientation, Pressure, Truck }
 import ./lineup { Access, Lineup, Opening, Place }
-import ./placement { Placement, all_get_out, as_piece, blocks_in, unloads_freely, with_fixtures }
+import ./placement {
+  Placement, all_get_out, as_piece, blocks_in, comes_off_before, unloads_freely, with_fixtures,
+}
 import ./pressure { Burden, Patch, Tally, owed, specks_per_gram }
 import ./way_out { has_way_out, runs_into }
 
@@ -15,7 +17,7 @@ import ./way_out { has_way_out, runs_into }
 pub type Objection =
   | unsteady
   | would_crush
-  | blocked  // by or for another stop's freight, or with no way out
+  | blocked  // by or for another batch's freight, or with no way out
   | shut_in  // by pieces whose turns or weights would have to be worked out again
 
 type Piece {
@@ -155,9 +157,9 @@ pub fn Stack.area_under(self, block: Block, supports: [Size]) -> Int {
 }
 
 // The lanes from a gap to the door for a piece of this height, or none if no fixture is in the way.
-// They pass between the fixtures that it can't be raised over, and later stops' freight, which may
-// stand near the door because it couldn't be either.
-pub fn Stack.lanes_from(self, gap: Block, height: Int, stop: Size, edit work: Int) -> List<Span> {
+// They pass between the fixtures that it can't be raised over, and earlier batches' freight, which
+// may stand near the door because it couldn't be either.
+pub fn Stack.lanes_from(self, gap: Block, height: Int, batch: Batch, edit work: Int) -> List<Span> {
   work += costs.glance * @truck.fixtures.size
   var taken = List<Span>(), floor = gap.z.start
   for fixture in @truck.fixtures {
@@ -172,7 +174,7 @@ pub fn Stack.lanes_from(self, gap: Block, height: Int, stop: Size, edit work: In
 
   if taken.is_empty() and floor == gap.z.start { return [] }
 
-  taken.append(@lineup.staying_beyond(gap, floor, stop))
+  taken.append(@lineup.staying_beyond(gap, floor, batch))
   work += costs.glance * @size() + costs.lane_edge * (taken.size + 1)
   gap.y.without(taken)
 }
@@ -192,14 +194,15 @@ pub fn Stack.fit(
   }
 
   // A spot is only called blocked if the truck leaves it no way out, if at some stop freight for a
-  // later one would be in the way, or if its own stop's freight is where it has to leave its lane.
+  // later one would be in the way, if a stop's unmarked freight would be in the way of its marked,
+  // or if its own batch's freight is where it has to leave its lane.
   claim if fails Objection.blocked and @lineup.access == :may_reach_over {
     not has_way_out(block, @truck) or any other in @load() {
       is_straight_in_way = other.block.is_in_way_of(block)
       is_met = runs_into(block, other.block, @truck)
-      if other.item.stop > items[item].stop {
+      if comes_off_before(items[item], other.item) {
         is_straight_in_way or is_met
-      } else if other.item.stop < items[item].stop {
+      } else if comes_off_before(other.item, items[item]) {
         block.is_in_way_of(other.block) or runs_into(other.block, block, @truck)
       } else {
         is_met and not is_straight_in_way
@@ -232,7 +235,7 @@ pub fn Stack.fit(
   burdens = @burdens_from(piece, kind.weight, edit work)
   work += costs.fixture * @truck.fixtures.size
   way = way_out.find(block, @truck) else fail Objection.blocked
-  opening = @lineup.opening_for(way, kind.stop, edit work)
+  opening = @lineup.opening_for(way, kind.batch(), edit work)
 
   Fit { piece, burdens, opening }
 }

@@ -1,4 +1,4 @@
-import ./helpers { item, job_of, put, with_door }
+import ./helpers { item, job_of, marked, put, with_door }
 
 const roomy = job_of((400, 400, 400), []).truck
 
@@ -107,6 +107,48 @@ test "two pieces for one stop can't each be in the other's way" {
   wide = item("wide", (100, 150, 100))
   expect loading_order([put(wide, 0, 0, 0), put(wide, 0, 150, 0)], truck: framed) fails :blocked
   expect loading_order([put(wide, 0, 0, 0), put(wide, 0, 0, 100)], truck: framed) fails :blocked
+}
+
+test "a stop's marked pieces are loaded after its others, from the cab to the door" {
+  expect loading_order([
+    put(marked(item("outer")), 100, 0, 0),
+    put(item("first stop"), 0, 300, 0),
+    put(marked(item("inner")), 0, 0, 0),
+    put(marked(item("last stop's marked", stop: 1)), 0, 200, 0),
+    put(item("last stop", stop: 1), 300, 100, 0),
+  ]) == ["last stop", "last stop's marked", "first stop", "inner", "outer"]
+}
+
+test "an unmarked piece can't be in front of its stop's marked one, or above it" {
+  rug = put(marked(item("rug")), 0, 0, 0)
+  desk = put(item("desk"), 100, 0, 0)
+  expect loading_order([rug, desk]) fails :blocked
+  expect loading_order([desk, rug]) fails :blocked
+  expect loading_order([rug, put(desk.item, 0, 0, 100)]) fails :blocked
+
+  // Without the mark, this one would only be shut in.
+  overhang = [put(item("base"), 20, 0, 0), put(item("top"), 0, 0, 100)]
+  expect loading_order(
+    overhang + [put(marked(item("level", (20, 100, 100))), 0, 0, 0)]
+  ) fails :blocked
+}
+
+test "nor can it be where the marked one moves sideways at the door" {
+  (left, middle) = (put(item("left"), 0, 0, 0), put(item("middle"), 0, 100, 0))
+  marked_left = put(marked(left.item), 0, 0, 0)
+  expect loading_order([marked_left, middle], truck: framed) fails :blocked
+  expect loading_order([middle, marked_left], truck: framed) fails :blocked
+  expect loading_order([put(marked(middle.item), 0, 100, 0), left], truck: framed)
+    == ["left", "middle"]
+}
+
+test "a marked piece's lane is clear if it only has its own stop's lower freight in it" {
+  pieces = [
+    put(item("base"), 0, 0, 0),
+    put(marked(item("rug")), 0, 0, 100),
+    put(item("low"), 100, 0, 0),
+  ]
+  expect loading_order(pieces, :clear_lanes) == ["base", "low", "rug"]
 }
 
 // The board's weight parts between two pillars, and meets again in the slab.

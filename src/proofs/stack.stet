@@ -16,7 +16,7 @@ spec fn Piece.has_place(self, place: Place, truck: Truck) -> Bool {
   place.way.start == @standing.block
     and place.way.is_in(truck)
     and has_way_out(@standing.block, truck)
-    and place.turn.stop_rank == -@kind.stop
+    and place.turn.batch == @kind.batch()
 }
 
 spec fn are_fixtures(pieces: [Piece], fixtures: [Fixture]) -> Bool {
