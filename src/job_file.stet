@@ -54,6 +54,7 @@ data ItemEntry {
   stop: Name,
   orientations: Orientations = [:upright],
   max_pressure_kg_m2: KilogramsPerSquareMeter,
+  last_on: Bool = false,
 }
 
 pub fn parse(source: [u8]) -> Job {
@@ -182,6 +183,7 @@ fn read_items(entries: [ItemEntry], stop_numbers: Map<Text, Size>) -> List<Item>
       stop,
       orientations: entry.orientations,
       pressure_limit: entry.max_pressure_kg_m2.units,
+      is_last_on: entry.last_on,
     })
   }
 

@@ -67,6 +67,15 @@ test "a missing or misspelled field is refused" {
   expect problem(`["on_end"]`, "[]") == "line 8: items[1].orientations: can't be empty"
 }
 
+test "a mark is true or false, and nothing else" {
+  mark = each(true, false)
+  job = parse(sample.replace(`"count": 3`, "\"count\": 3, \"last_on\": {mark}"))
+  expect job.items.map(item => item.is_last_on) == [false, mark]
+  expect problem(`"count": 3`, `"last_on": ` + each(`"yes"`, `"true"`, "1", "0", "[]"))
+    == "line 8: items[1].last_on: must be true or false"
+  expect problem(`"count": 3`, `"last_on": null`) == "line 8: items[1].last_on: is null"
+}
+
 test "names have to be clear" {
   expect problem("desk", " ") == "line 5: items[0].name: can't be blank"
   expect problem("boone", "Colo") == `items[0].stop: "Colo" isn't one of the stops`

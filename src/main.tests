@@ -401,3 +401,243 @@ test "a fixture's name can't forge a line of the plan" with scenarios {
     expect run_command("-", input: input).stdout.contains("upright  x\u{fffd}PARTIAL\n")
   })
 }
+
+test "a marked chest goes by the door, though it's the sturdier" with scenarios {
+  job = """
+    \{"truck": \{"length_cm": 100, "width_cm": 50, "height_cm": 50, "max_load_kg": 500},
+     "stops": ["Ames"],
+     "items": [
+      \{"name": "tool chest", "stop": "Ames", "length_cm": 50, "width_cm": 50,
+       "height_cm": 50, "weight_kg": 30, "max_pressure_kg_m2": 2000, "last_on": true},
+      \{"name": "linen carton", "stop": "Ames", "length_cm": 50, "width_cm": 50,
+       "height_cm": 50, "weight_kg": 8, "max_pressure_kg_m2": 200}]}
+    """
+  plan = """
+    COMPLETE PLAN: 2 pieces loaded, none left out.
+    The load weighs 38 kg of the 500 kg allowed, and fills 100% of the space.
+
+    LOADING ORDER
+    Cab, Left and Floor are the cm from the cab wall, the left wall (facing the cab) and the floor.
+    Size is in cm as placed: along the truck x across it x high.
+    #  Item          Stop  Cab  Left  Floor  Size          Way up   Rests on
+    1  linen carton  Ames    0     0      0  50 x 50 x 50  upright  floor
+    2  tool chest    Ames   50     0      0  50 x 50 x 50  upright  floor
+
+    UNLOADING ORDER
+    1. Ames: #2 down to #1
+       First off: #2
+
+    """
+  expect_plan(job, effort: 1, exit_code: 0, plan: plan)
+}
+
+test "a mark that's false changes nothing" with scenarios {
+  job = """
+    \{"truck": \{"length_cm": 100, "width_cm": 50, "height_cm": 50, "max_load_kg": 500},
+     "stops": ["Ames"],
+     "items": [
+      \{"name": "tool chest", "stop": "Ames", "length_cm": 50, "width_cm": 50,
+       "height_cm": 50, "weight_kg": 30, "max_pressure_kg_m2": 2000, "last_on": false},
+      \{"name": "linen carton", "stop": "Ames", "length_cm": 50, "width_cm": 50,
+       "height_cm": 50, "weight_kg": 8, "max_pressure_kg_m2": 200}]}
+    """
+  plan = """
+    COMPLETE PLAN: 2 pieces loaded, none left out.
+    The load weighs 38 kg of the 500 kg allowed, and fills 100% of the space.
+
+    LOADING ORDER
+    Cab, Left and Floor are the cm from the cab wall, the left wall (facing the cab) and the floor.
+    Size is in cm as placed: along the truck x across it x high.
+    #  Item          Stop  Cab  Left  Floor  Size          Way up   Rests on
+    1  tool chest    Ames    0     0      0  50 x 50 x 50  upright  floor
+    2  linen carton  Ames   50     0      0  50 x 50 x 50  upright  floor
+
+    UNLOADING ORDER
+    1. Ames: #2 down to #1
+
+    """
+  expect_plan(job, effort: 1, exit_code: 0, plan: plan)
+}
+
+test "a marked carton goes on top" with scenarios {
+  job = """
+    \{"truck": \{"length_cm": 50, "width_cm": 50, "height_cm": 100, "max_load_kg": 500},
+     "stops": ["Ames"],
+     "items": [
+      \{"name": "first-night carton", "stop": "Ames", "length_cm": 50, "width_cm": 50,
+       "height_cm": 40, "weight_kg": 10, "max_pressure_kg_m2": 900, "last_on": true},
+      \{"name": "nightstand", "stop": "Ames", "length_cm": 50, "width_cm": 50,
+       "height_cm": 60, "weight_kg": 14, "max_pressure_kg_m2": 300}]}
+    """
+  plan = """
+    COMPLETE PLAN: 2 pieces loaded, none left out.
+    The load weighs 24 kg of the 500 kg allowed, and fills 100% of the space.
+
+    LOADING ORDER
+    Cab, Left and Floor are the cm from the cab wall, the left wall (facing the cab) and the floor.
+    Size is in cm as placed: along the truck x across it x high.
+    #  Item                Stop  Cab  Left  Floor  Size          Way up   Rests on
+    1  nightstand          Ames    0     0      0  50 x 50 x 60  upright  floor
+    2  first-night carton  Ames    0     0     60  50 x 50 x 40  upright  #1
+
+    UNLOADING ORDER
+    1. Ames: #2 down to #1
+       First off: #2
+
+    """
+  expect_plan(job, effort: 1, exit_code: 0, plan: plan)
+}
+
+test "a marked rug is loaded last, though it's nearer the cab" with scenarios {
+  job = """
+    \{"truck": \{"length_cm": 100, "width_cm": 80, "height_cm": 50, "max_load_kg": 500,
+      "fixtures": [
+       \{"name": "locker", "cab_cm": 0, "left_cm": 0, "length_cm": 50, "width_cm": 50,
+        "height_cm": 50, "max_pressure_kg_m2": 0}]},
+     "stops": ["Ames"],
+     "items": [
+      \{"name": "rug", "stop": "Ames", "length_cm": 100, "width_cm": 30,
+       "height_cm": 30, "weight_kg": 12, "max_pressure_kg_m2": 500, "last_on": true},
+      \{"name": "linen carton", "stop": "Ames", "length_cm": 50, "width_cm": 50,
+       "height_cm": 50, "weight_kg": 8, "max_pressure_kg_m2": 200}]}
+    """
+  plan = """
+    COMPLETE PLAN: 2 pieces loaded, none left out.
+    The load weighs 20 kg of the 500 kg allowed, and fills 78% of the space.
+
+    LOADING ORDER
+    Cab, Left and Floor are the cm from the cab wall, the left wall (facing the cab) and the floor.
+    Size is in cm as placed: along the truck x across it x high.
+    #  Item          Stop  Cab  Left  Floor  Size           Way up   Rests on
+    1  linen carton  Ames   50     0      0  50 x 50 x 50   upright  floor
+    2  rug           Ames    0    50      0  100 x 30 x 30  upright  floor
+
+    UNLOADING ORDER
+    1. Ames: #2 down to #1
+       First off: #2
+
+    """
+  expect_plan(job, effort: 1, exit_code: 0, plan: plan)
+}
+
+test "each of a marked item's pieces is named, lowest first" with scenarios {
+  job = """
+    \{"truck": \{"length_cm": 230, "width_cm": 50, "height_cm": 50, "max_load_kg": 500},
+     "stops": ["Ames", "Boone"],
+     "items": [
+      \{"name": "bed parts", "stop": "Ames", "length_cm": 50, "width_cm": 50,
+       "height_cm": 50, "weight_kg": 20, "max_pressure_kg_m2": 2000, "count": 2, "last_on": true},
+      \{"name": "blanket chest", "stop": "Ames", "length_cm": 70, "width_cm": 50,
+       "height_cm": 50, "weight_kg": 25, "max_pressure_kg_m2": 300},
+      \{"name": "trunk", "stop": "Boone", "length_cm": 60, "width_cm": 50,
+       "height_cm": 50, "weight_kg": 40, "max_pressure_kg_m2": 1000}]}
+    """
+  plan = """
+    COMPLETE PLAN: 4 pieces loaded, none left out.
+    The load weighs 105 kg of the 500 kg allowed, and fills 100% of the space.
+
+    LOADING ORDER
+    Cab, Left and Floor are the cm from the cab wall, the left wall (facing the cab) and the floor.
+    Size is in cm as placed: along the truck x across it x high.
+    #  Item           Stop   Cab  Left  Floor  Size          Way up   Rests on
+    1  trunk          Boone    0     0      0  60 x 50 x 50  upright  floor
+    2  blanket chest  Ames    60     0      0  70 x 50 x 50  upright  floor
+    3  bed parts      Ames   130     0      0  50 x 50 x 50  upright  floor
+    4  bed parts      Ames   180     0      0  50 x 50 x 50  upright  floor
+
+    UNLOADING ORDER
+    1. Ames: #4 down to #2
+       First off: #3, #4
+    2. Boone: #1
+
+    """
+  expect_plan(job, effort: 1, exit_code: 0, plan: plan)
+}
+
+test "what's first off is named before what's lifted" with scenarios {
+  job = """
+    \{"truck": \{"length_cm": 100, "width_cm": 50, "height_cm": 100, "max_load_kg": 500,
+      "fixtures": [
+       \{"name": "attic", "cab_cm": 0, "left_cm": 0, "length_cm": 60, "width_cm": 50,
+        "height_cm": 70, "max_pressure_kg_m2": 150}]},
+     "stops": ["Ames", "Boone"],
+     "items": [
+      \{"name": "first-night carton", "stop": "Ames", "length_cm": 60, "width_cm": 50,
+       "height_cm": 30, "weight_kg": 10, "max_pressure_kg_m2": 300, "last_on": true},
+      \{"name": "tv", "stop": "Boone", "length_cm": 40, "width_cm": 50,
+       "height_cm": 60, "weight_kg": 15, "max_pressure_kg_m2": 0}]}
+    """
+  plan = """
+    COMPLETE PLAN: 2 pieces loaded, none left out.
+    The load weighs 25 kg of the 500 kg allowed, and fills 72% of the space.
+
+    LOADING ORDER
+    Cab, Left and Floor are the cm from the cab wall, the left wall (facing the cab) and the floor.
+    Size is in cm as placed: along the truck x across it x high.
+    #  Item                Stop   Cab  Left  Floor  Size          Way up   Rests on
+    1  tv                  Boone   60     0      0  40 x 50 x 60  upright  floor
+    2  first-night carton  Ames     0     0     70  60 x 50 x 30  upright  attic
+
+    UNLOADING ORDER
+    1. Ames: #2
+       First off: #2
+       Lift out over lower freight that stays aboard: #2
+    2. Boone: #1
+
+    """
+  expect_plan(job, effort: 1, exit_code: 0, plan: plan)
+}
+
+test "a marked piece that could only go behind a larger one is left out" with scenarios {
+  job = """
+    \{"truck": \{"length_cm": 150, "width_cm": 50, "height_cm": 60, "max_load_kg": 500,
+      "fixtures": [
+       \{"name": "step", "cab_cm": 50, "left_cm": 0, "length_cm": 10, "width_cm": 50,
+        "height_cm": 20, "max_pressure_kg_m2": 0}]},
+     "stops": ["Ames"],
+     "items": [
+      \{"name": "tool chest", "stop": "Ames", "length_cm": 50, "width_cm": 50,
+       "height_cm": 40, "weight_kg": 30, "max_pressure_kg_m2": 2000, "last_on": true},
+      \{"name": "dresser", "stop": "Ames", "length_cm": 90, "width_cm": 50,
+       "height_cm": 60, "weight_kg": 45, "max_pressure_kg_m2": 350}]}
+    """
+  plan = """
+    PARTIAL PLAN: 1 piece loaded, 1 NOT LOADED.
+    The load weighs 45 kg of the 500 kg allowed, and fills 61% of the space.
+
+    NOT LOADED
+    Pieces  Item        Stop  Reason
+    1 of 1  tool chest  Ames  in each spot found that could bear it, it would block something or be blocked
+
+    LOADING ORDER
+    Cab, Left and Floor are the cm from the cab wall, the left wall (facing the cab) and the floor.
+    Size is in cm as placed: along the truck x across it x high.
+    #  Item     Stop  Cab  Left  Floor  Size          Way up   Rests on
+    1  dresser  Ames   60     0      0  90 x 50 x 60  upright  floor
+
+    UNLOADING ORDER
+    1. Ames: #1
+
+    PARTIAL PLAN: 1 piece loaded, 1 NOT LOADED.
+
+    """
+  expect_plan(job, effort: 1, exit_code: 1, plan: plan)
+}
+
+test "a mark that's text is refused" with scenarios {
+  job = """
+    \{"truck": \{"length_cm": 100, "width_cm": 50, "height_cm": 50, "max_load_kg": 500},
+     "stops": ["Ames"],
+     "items": [
+      \{"name": "tool chest", "stop": "Ames", "length_cm": 50, "width_cm": 50,
+       "height_cm": 50, "weight_kg": 30, "max_pressure_kg_m2": 2000, "last_on": "yes"},
+      \{"name": "linen carton", "stop": "Ames", "length_cm": 50, "width_cm": 50,
+       "height_cm": 50, "weight_kg": 8, "max_pressure_kg_m2": 200}]}
+    """
+  with_tool(() => {
+    expect run_command("-", input: job) == CommandResult {
+      exit_code: 2,
+      stderr: "loadplan: line 5: items[0].last_on: must be true or false\n",
+    }
+  })
+}

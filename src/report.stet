@@ -122,6 +122,9 @@ fn unloading_section(plan: Plan) -> Text {
     }
 
     section.add("{stop + 1}. {printf.replace_control_chars(name)}: {run}\n")
+    marked = numbers_where(plan, piece => piece.item.stop == stop and piece.item.is_last_on)
+    if not marked.is_empty() { section.add("   First off: {marked.join(", ")}\n") }
+
     awkward = numbers_where(plan, piece => piece.item.stop == stop and plan.must_reach_for(piece))
     if not awkward.is_empty() {
       section.add("   Lift out over lower freight that stays aboard: {awkward.join(", ")}\n")
