@@ -134,6 +134,12 @@ def make_odd_truck_job(rng):
     return job
 
 
+def with_marks(rng, make):
+    """A job of that kind, with a few, half or most of its items marked."""
+    job, share = make(rng), rng.choice([0.15, 0.5, 0.85])
+    return dict(job, items=[dict(item, last_on=rng.random() < share) for item in job["items"]])
+
+
 def section(output, heading):
     parts = [part for part in output.split("\n\n") if part.startswith(heading)]
     return [line for part in parts for line in part.splitlines()]
@@ -223,6 +229,15 @@ def blocks(other, piece, way):
     return is_in_way(other, piece) or any(overlap(other, room) for room in way)
 
 
+def is_marked(piece):
+    return piece.item.get("last_on", False)
+
+
+def comes_off(piece):
+    """Orders the pieces by stop, with each stop's marked ones first."""
+    return piece.stop, not is_marked(piece)
+
+
 def audit_access(job, fixtures, pieces):
     for piece in pieces:
         way = way_out(job, fixtures, piece)
@@ -231,7 +246,7 @@ def audit_access(job, fixtures, pieces):
         seen["a move sideways"] += way[2].high[1] - way[2].low[1] > shared(piece, piece, 1)
         seen["a move down"] += way[3].low[2] < way[2].low[2]
         for other in pieces:
-            if other.number < piece.number or other.stop > piece.stop:
+            if other.number < piece.number or comes_off(other) > comes_off(piece):
                 assert not blocks(other, piece, way), f"#{other.number} blocks #{piece.number}"
 
 
@@ -326,10 +341,16 @@ def audit_unloading(job, pieces, output):
         assert all(a.number + 1 == b.number for a, b in zip(run, run[1:]))
         ends = dict.fromkeys(f"#{piece.number}" for piece in run[-1:] + run[:1])
         expected.append(f"{stop + 1}. {name}: {' down to '.join(ends) or 'nothing'}")
+        marked = [piece for piece in run if is_marked(piece)]
+        assert marked == run[len(run) - len(marked):]
+        if marked:
+            expected += [f"   First off: {', '.join(f'#{piece.number}' for piece in marked)}"]
+            seen["a mark at a later stop"] += marked[-1] != pieces[-1] and marked != run
         lifted = [f"#{piece.number}" for piece in run if has_lower_freight_in_lane(job, piece, pieces)]
         if lifted:
             expected += [f"   Lift out over lower freight that stays aboard: {', '.join(lifted)}"]
             seen["a lift"] += 1
+            seen["a mark and a lift"] += bool(marked)
     printed = section(output, "UNLOADING ORDER")[1:]
     assert printed == (expected if pieces else []), (printed, expected)
 
@@ -415,26 +436,26 @@ def audit_search_reason(job, pieces, spots, reason):
         return crushes(everything + [spot._replace(high=spot.high[:2] + [math.inf])], round_up)
 
     def is_in_ring(spot, way):
-        """It would have to be loaded both before and after a piece for its own stop."""
+        """It would have to be loaded both before and after a piece in its own batch."""
         after = [(spot, way)]
         for other in pieces:
-            if other.stop == spot.stop and any(blocks(other, *earlier) for earlier in after):
+            if comes_off(other) == comes_off(spot) and any(blocks(other, *each) for each in after):
                 after.append((other, ways[other.number]))
         return any(blocks(spot, *later) for later in after[1:])
 
     def is_blocked_in_any_order(spot):
-        """By the truck or another stop's freight. A stop's own can be loaded in any order."""
+        """By the truck or another batch's freight. A batch's own can be loaded in any order."""
         way = way_out(job, fixtures, spot)
-        return not way or any(blocks(other, spot, way) if other.stop > spot.stop
+        return not way or any(blocks(other, spot, way) if comes_off(other) > comes_off(spot)
                               else blocks(spot, other, ways[other.number])
-                              for other in pieces if other.stop != spot.stop)
+                              for other in pieces if comes_off(other) != comes_off(spot))
 
     def is_blocked(spot):
-        """That, or it's in a ring, and meets its own stop's freight off its straight path."""
+        """That, or it's in a ring, and meets its own batch's freight off its straight path."""
         way = way_out(job, fixtures, spot)
         return is_blocked_in_any_order(spot) or (is_in_ring(spot, way) and any(
             blocks(other, spot, way) and not is_in_way(other, spot)
-            for other in pieces if other.stop == spot.stop))
+            for other in pieces if comes_off(other) == comes_off(spot)))
 
     def is_shut_in(spot):
         """It would touch what's above it, or is in a ring."""
@@ -549,6 +570,13 @@ if __name__ == "__main__":
         for number in range(seed * 50, seed * 50 + 50):
             print("odd truck", number, flush=True)
             audit(*plan(make_odd_truck_job(random.Random(number)), "--effort", "0"))
+        print("marked move", seed, flush=True)
+        move = with_marks(random.Random(seed), make_job)
+        audit(*plan(fit_out(move) if seed % 4 < 2 else move, "--effort", str(seed % 2)))
+        for number in range(seed * 25, seed * 25 + 25):
+            for make in (make_odd_job, make_odd_truck_job):
+                print("marks in", make.__name__, number, flush=True)
+                audit(*plan(with_marks(random.Random(number), make), "--effort", "0"))
     # In these, a piece's only way out is a lane between fixtures or a later stop's freight.
     for number in (5193, 13107, 32952, 39540, 48858):
         print("odd truck", number, flush=True)
@@ -557,4 +585,4 @@ if __name__ == "__main__":
         "a bridge", "a loaded bridge", "an overhang", "a lift", "too large", "needs tipping",
         "too heavy", "over the limit", "no room", "unsteady", "would crush", "blocked",
         "shut in", "a raise", "a move sideways", "a move down", "too large for the door",
-        "a fixture and a piece under one"}, seen
+        "a fixture and a piece under one", "a mark at a later stop", "a mark and a lift"}, seen
