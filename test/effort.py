@@ -31,6 +31,11 @@ def item(size, weight, limit, count, stop=0, orientations=("upright",)):
                 max_pressure_kg_m2=limit, orientations=orientations)
 
 
+def with_a_third_marked(move):
+    items = [dict(each, last_on=number % 3 == 1) for number, each in enumerate(move["items"])]
+    return dict(move, items=items)
+
+
 def hard_jobs():
     """Yields jobs that can't be loaded whole, so that each uses all of its effort."""
     rng = random.Random(1)
@@ -62,6 +67,8 @@ def hard_jobs():
     cartons = job((300, 200, 150), [item((25, 20, 20), 1, 1000, 600), item((30, 15, 25), 1, 500, 600)])
     yield "narrow door", with_truck(cartons, door={"width_cm": 60, "height_cm": 100})
     yield "fitted van", fit_out(cartons)
+    yield "marked truck", with_a_third_marked(fit_out(move))
+    yield "marked van", with_a_third_marked(cartons)
 
 
 def seconds(move, effort):

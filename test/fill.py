@@ -48,6 +48,14 @@ fills(range(12), (4, 4), (5, 10), [], exit_code=0)
 assert statistics.mean(overfull(range(12), "--effort", "1", refit=fit_out)) >= 67
 
 # This goes in whole by default, and uses the attic.
-house, run = plan(json.loads((pathlib.Path(__file__).parent / "../examples/house.json").read_text()))
+HOUSE = json.loads((pathlib.Path(__file__).parent / "../examples/house.json").read_text())
+house, run = plan(HOUSE)
 audit(house, run)
 assert run.returncode == 0 and "  attic\n" in run.stdout
+
+# It still does with a marked rug, which comes off first.
+RUG = dict(zip(MEASURES, (200, 25, 25)), name="rug", stop="Home 1", weight_kg=15, count=1,
+           max_pressure_kg_m2=500, orientations=["upright", "on_side", "on_end"], last_on=True)
+house, run = plan(dict(HOUSE, items=HOUSE["items"] + [RUG]))
+audit(house, run)
+assert run.returncode == 0 and "\n   First off: #87\n2. Home 2" in run.stdout

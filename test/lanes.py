@@ -50,6 +50,10 @@ expect_no_lifts(1600, 1000, [
 for seed in range(12):
     print("heavy move", seed, flush=True)
     goods = make_households(random.Random(seed), STOPS, furniture=(2, 6), cartons=(5, 20))
-    expect_no_lifts(2000, sum(each["weight_kg"] * each["count"] for each in goods) * 3 // 4, goods)
+    weight_limit = sum(each["weight_kg"] * each["count"] for each in goods) * 3 // 4
+    expect_no_lifts(2000, weight_limit, goods)
+    if seed < 4:
+        marked = [dict(each, last_on=number % 3 == 1) for number, each in enumerate(goods)]
+        expect_no_lifts(2000, weight_limit, marked)
 
 assert sum(expect_no_easy_way_around_lifts(make_job(random.Random(seed))) for seed in range(40)) > 0

@@ -30,6 +30,11 @@ expect_plan 1600 "$(cartons carton 20 25 18 1000)" 0 \
   ', "door": {"width_cm": 200, "height_cm": 200}, "fixtures": [{"name": "well", "cab_cm": 1200,
     "left_cm": 0, "length_cm": 100, "width_cm": 25, "height_cm": 18, "max_pressure_kg_m2": 1000}]'
 
+halves="$(cartons marked 20 25 18 '1000, "last_on": true'), $(cartons carton 20 25 18 1000)"
+expect_plan 1600 "$(echo "$halves" | sed 's/"count": 10000/"count": 5000/')" 0 \
+  'COMPLETE PLAN: 10,000 pieces loaded, none left out.'
+[ "$(tail -n 1 out)" = "   First off: $(seq -s ', ' -f '#%g' 5001 10000)" ]
+
 # These can only go two high, so there are thousands of tops that refuse every piece.
 expect_plan 1000 "$(cartons carton 10 10 10 100)" 1 \
   'PARTIAL PLAN: 5,000 pieces loaded, 5,000 NOT LOADED.'
