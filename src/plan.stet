@@ -3,7 +3,9 @@
 import ./balance
 import ./geometry { Block, contact_area, extents }
 import ./job { Count, Item, Job, Orientation, Truck }
-import ./placement { Placement, all_get_out, as_piece, blocks_in, unloads_freely, with_fixtures }
+import ./placement {
+  Placement, all_get_out, as_piece, blocks_in, comes_off_before, unloads_freely, with_fixtures,
+}
 import ./pressure
 import ./way_out
 
@@ -184,8 +186,33 @@ pub proof fn nothing_has_to_be_shifted(
     and not fills(plan.load[b].block, x, y, z + distance)
 }
 
+// A marked piece comes off before any of that customer's other goods. None of those is above it,
+// between it and the door, or anywhere else on its way out.
+pub proof fn marked_pieces_are_never_buried(
+  plan: Plan,
+  a: Size,
+  b: Size,
+  x: Int,
+  y: Int,
+  z: Int,
+  distance: Size,
+) {
+  require a < plan.load.size, b < plan.load.size
+
+  spec marked = plan.load[a]
+  spec other = plan.load[b]
+
+  require marked.item.stop == other.item.stop, marked.item.is_last_on, not other.item.is_last_on
+
+  claim b < a and not way_out.runs_into(marked.block, other.block, plan.job.truck)
+  claim if fills(marked.block, x, y, z) {
+    not fills(other.block, x + distance, y, z) and not fills(other.block, x, y, z + distance)
+  }
+}
+
 // The point is inside the truck or in line with the open door, and isn't in a fixture, or in a
-// piece that's aboard when piece `a` goes in or comes out.
+// piece that's aboard when piece `a` goes in or comes out. If that's marked, then all of its stop's
+// unmarked pieces are aboard.
 spec fn is_clear(plan: Plan, a: Size, x: Int, y: Int, z: Int) -> Bool {
   require a < plan.load.size
 
@@ -199,7 +226,7 @@ spec fn is_clear(plan: Plan, a: Size, x: Int, y: Int, z: Int) -> Bool {
     and 0 <= z < space.height
     and (every fixture in plan.job.truck.fixtures { not fills(fixture.block, x, y, z) })
     and every b in 0..plan.load.size {
-      if b < a or plan.load[b].item.stop > plan.load[a].item.stop {
+      if b < a or comes_off_before(plan.load[a].item, plan.load[b].item) {
         not fills(plan.load[b].block, x, y, z)
       }
     }
