@@ -134,12 +134,6 @@ def make_odd_truck_job(rng):
     return job
 
 
-def with_marks(rng, make):
-    """A job of that kind, with a few, half or most of its items marked."""
-    job, share = make(rng), rng.choice([0.15, 0.5, 0.85])
-    return dict(job, items=[dict(item, last_on=rng.random() < share) for item in job["items"]])
-
-
 def section(output, heading):
     parts = [part for part in output.split("\n\n") if part.startswith(heading)]
     return [line for part in parts for line in part.splitlines()]
@@ -570,13 +564,6 @@ if __name__ == "__main__":
         for number in range(seed * 50, seed * 50 + 50):
             print("odd truck", number, flush=True)
             audit(*plan(make_odd_truck_job(random.Random(number)), "--effort", "0"))
-        print("marked move", seed, flush=True)
-        move = with_marks(random.Random(seed), make_job)
-        audit(*plan(fit_out(move) if seed % 4 < 2 else move, "--effort", str(seed % 2)))
-        for number in range(seed * 25, seed * 25 + 25):
-            for make in (make_odd_job, make_odd_truck_job):
-                print("marks in", make.__name__, number, flush=True)
-                audit(*plan(with_marks(random.Random(number), make), "--effort", "0"))
     # In these, a piece's only way out is a lane between fixtures or a later stop's freight.
     for number in (5193, 13107, 32952, 39540, 48858):
         print("odd truck", number, flush=True)
@@ -585,4 +572,4 @@ if __name__ == "__main__":
         "a bridge", "a loaded bridge", "an overhang", "a lift", "too large", "needs tipping",
         "too heavy", "over the limit", "no room", "unsteady", "would crush", "blocked",
         "shut in", "a raise", "a move sideways", "a move down", "too large for the door",
-        "a fixture and a piece under one", "a mark at a later stop", "a mark and a lift"}, seen
+        "a fixture and a piece under one"}, seen

@@ -1,0 +1,24 @@
+#!/usr/bin/env python3
+"""Plans jobs that have marked items with the built program, $PROGRAM, and audits what it prints."""
+import random
+
+from audit import audit, fit_out, make_job, make_odd_job, make_odd_truck_job, plan, seen
+
+
+def with_marks(rng, make):
+    """A job of that kind, with a few, half or most of its items marked."""
+    job, share = make(rng), rng.choice([0.15, 0.5, 0.85])
+    return dict(job, items=[dict(item, last_on=rng.random() < share) for item in job["items"]])
+
+
+for seed in range(20):
+    print("move", seed, flush=True)
+    move = with_marks(random.Random(seed), make_job)
+    audit(*plan(fit_out(move) if seed % 4 < 2 else move, "--effort", str(seed % 2)))
+
+for number in range(500):
+    for make in (make_odd_job, make_odd_truck_job):
+        print(make.__name__, number, flush=True)
+        audit(*plan(with_marks(random.Random(number), make), "--effort", "0"))
+
+assert set(+seen) >= {"a mark at a later stop", "a mark and a lift", "blocked", "shut in"}, seen
