@@ -102,6 +102,12 @@ pub fn Lineup.opening_for(self, way: WayOut, batch: Batch, edit work: Int) -> Op
   }
 
   claim if fails Objection.shut_in { is_under_or_behind(way.start, @places) }
+  claim if fails Objection.shut_in {
+    every other in @places {
+      other.turn.batch == batch or not conflicts(way, batch, other)
+    }
+  }
+
   claim if fails Objection.blocked and @access == :may_reach_over {
     any other in @places { conflicts(way, batch, other) }
   }

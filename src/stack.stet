@@ -179,6 +179,10 @@ pub fn Stack.lanes_from(self, gap: Block, height: Int, batch: Batch, edit work: 
   gap.y.without(taken)
 }
 
+spec fn shuts_off(staying: Block, leaving: Block, truck: Truck) -> Bool {
+  staying.is_in_way_of(leaving) or runs_into(leaving, staying, truck)
+}
+
 // Tries a piece of `items[item]` in an empty block.
 pub fn Stack.fit(
   self,
@@ -211,6 +215,15 @@ pub fn Stack.fit(
   }
 
   claim if fails Objection.shut_in { lineup.is_under_or_behind(block, @lineup.places) }
+
+  // A spot that would spoil the order of the stops or the marks is never said to be only shut in.
+  claim if fails Objection.shut_in {
+    every other in @load() {
+      not (comes_off_before(items[item], other.item) and shuts_off(other.block, block, @truck))
+        and not (comes_off_before(other.item, items[item])
+          and shuts_off(block, other.block, @truck))
+    }
+  }
 
   supports = @under(block, edit work)
   work += costs.top * supports.size
