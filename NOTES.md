@@ -6,7 +6,8 @@
   would have to be shifted, or left aboard out of turn, to unload those, and rule 1 comes first.
 - Should the plan say when a marked piece has to be lifted out over its own stop's lower freight, or
   try to avoid that? Today it does neither, since lower freight doesn't block a piece, and "Lift out
-  over" is about freight that stays aboard.
+  over" is about freight that stays aboard. So the house's marked rug has a clear way out, but lies on
+  top of the load, 159 cm up and nearly 4 m from the door.
 
 ## Rules that must always hold
 1. At every stop, that stop's items come out without shifting anything bound for a later one.

@@ -67,6 +67,27 @@ It's JSON, as in [examples/small.json](examples/small.json). An unknown field is
 | `max_pressure_kg_m2` | The most that its top can bear, in kg per square meter (1 kPa is about 102). 0 keeps all weight off it. Up to 100,000,000, to one decimal place |
 | `orientations` | Any of `upright` (its height is up), `on_side` (its width is up) and `on_end` (its length is up). The default is `["upright"]`. In each, it may face along the truck or across it |
 | `count` | How many there are, up to 10,000. The default is 1. The plan calls each one a piece |
+| `last_on` | `true` marks all of the item's pieces to come off first at their stop, as below. The default is `false` |
+
+### Last on, first off
+
+Give `"last_on": true` to what the crew wants before anything else at a stop, such as a rug or the
+bed's bolts. Marked pieces are loaded after that stop's other pieces, and placed where none of those
+blocks them. Goods for earlier stops still go on after them. The unloading order names them:
+
+```text
+1. Ames: #4 down to #2
+   First off: #3, #4
+2. Boone: #1
+```
+
+To mark only some of an item's pieces, list them as another item, with a name of its own.
+
+- **A mark doesn't save a piece a place.** The most volume still wins, so a mark can get that piece or
+  another left out. A spot that would spoil the order counts as one where the piece "would block
+  something or be blocked".
+- **A marked piece needn't be near the door.** Lower freight doesn't block it, so it may lie on top of
+  the load, far inside. "Lift out over" only names it if that freight is for a later stop.
 
 ### Wheel wells, an attic and a door frame
 
@@ -138,6 +159,8 @@ Axle loads, braking and strapping are left to the crew.
 
 - Nothing for a later stop is above a piece or in its path to the door, and nor is anything that's
   loaded before it. No two pieces overlap.
+- A marked piece comes off before all of its stop's unmarked ones. None of those is above it, in its
+  path to the door or anywhere else on its way out.
 - No piece is inside a fixture. All along its way out, each piece is inside the truck or going through
   the door, and meets no fixture, nothing that's loaded before it, and nothing for a later stop.
 - Nothing floats: a piece is on the floor, or has pieces or fixtures under three quarters of its base.
@@ -172,11 +195,11 @@ load**, for any file that's accepted.
 | What | How |
 |-|-|
 | Reading the file, and exit codes | Examples, damaged files and a full disk |
-| The printed text | test/audit.py plans 20 household moves, 300 small, odd jobs, and 300 with boards across weak and strong cartons. It also plans 20 moves and 1,000 odd jobs in trucks with fixtures or a door frame. From the text alone, in exact numbers, it checks access, the way out, pressure, balance, the totals, the unloading order and the "Lift out over" line |
-| The reasons | The same audit checks each against the finished load, and so does a model crew that carries out generated plans cell by cell. The search doesn't try every spot, so for a reason that says "found", the audit only rules out a missed spot on the floor or wholly on one top. Only the truck and another stop's freight count as blocking, and a stop's own freight that a piece would meet off its straight path, if no order avoids that. Wider runs show a rare miss, in 9 of 100,000 odd jobs and 10 of 60,000 odd trucks. In each, a piece was said to crush something or to be shut in at the spots that were found, though another spot or order did better |
-| How much is loaded | test/fill.py overfills a 6 m truck with three households' goods, where weight is no object. Each of 12 such moves has to fill 70% with `--effort 1`, as does one more by default. With `--effort 0` they have to average 65%. Twelve smaller moves have to go in whole, as does examples/house.json. With an attic, wheel wells and a door frame, the 12 overfull moves have to average 67% |
-| Needless lifts | test/lanes.py plans 13 heavy moves in a roomy truck, and none may lift a piece over other freight. Of 40 more, none may have a lift that the quickest plan for the same pieces avoids |
-| Time | test/effort.py gives 19 very different jobs the same effort, and none may take over twice as long as the median. slow/seconds.py holds each to one and a half times the effort by the clock. That depends on the machine, so run it by hand, with `PROGRAM=tmp/main` |
-| Size | test/run.sh plans 10,000 pieces, and the largest numbers that a file may have |
+| The printed text | test/audit.py plans 20 household moves, 300 small, odd jobs, and 300 with boards across weak and strong cartons. It also plans 20 moves and 1,000 odd jobs in trucks with fixtures or a door frame, and test/marks.py plans 20 moves and 1,000 odd jobs with items marked at random. From the text alone, in exact numbers, the audit checks access, the way out, pressure, balance, the totals, the unloading order and the "First off" and "Lift out over" lines |
+| The reasons | The same audit checks each against the finished load, and so does a model crew that carries out generated plans cell by cell. The search doesn't try every spot, so for a reason that says "found", the audit only rules out a missed spot on the floor or wholly on one top. Only the truck and another stop's freight count as blocking, and a stop's unmarked freight that's in the way of its marked. So does a stop's own freight that a piece would meet off its straight path, if no order avoids that. Wider runs show a rare miss, in 9 of 100,000 odd jobs and 10 of 60,000 odd trucks. In each, a piece was said to crush something or to be shut in at the spots that were found, though another spot or order did better |
+| How much is loaded | test/fill.py overfills a 6 m truck with three households' goods, where weight is no object. Each of 12 such moves has to fill 70% with `--effort 1`, as does one more by default. With `--effort 0` they have to average 65%. Twelve smaller moves have to go in whole, as does examples/house.json, with or without a marked rug for Home 1. With an attic, wheel wells and a door frame, the 12 overfull moves have to average 67% |
+| Needless lifts | test/lanes.py plans 17 heavy moves in a roomy truck, four of them with marks, and none may lift a piece over a later stop's freight. Of 40 more, none may have a lift that the quickest plan for the same pieces avoids |
+| Time | test/effort.py gives 21 very different jobs the same effort, and none may take over twice as long as the median. slow/seconds.py holds each to one and a half times the effort by the clock. That depends on the machine, so run it by hand, with `PROGRAM=tmp/main` |
+| Size | test/run.sh plans 10,000 pieces, with and without marks, and the largest numbers that a file may have |
 
 To check it all, run `stet prove --thorough` and `stet test --thorough --scripts`.
