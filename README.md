@@ -157,38 +157,45 @@ Axle loads, braking and strapping are left to the crew.
 
 ### Proved of every plan
 
-- Nothing for a later stop is above a piece or in its path to the door, and nor is anything that's
-  loaded before it. No two pieces overlap.
-- A marked piece comes off before all of its stop's unmarked ones. None of those is above it, in its
-  path to the door or anywhere else on its way out.
-- No piece is inside a fixture. All along its way out, each piece is inside the truck or going through
-  the door, and meets no fixture, nothing that's loaded before it, and nothing for a later stop.
-- Nothing floats: a piece is on the floor, or has pieces or fixtures under three quarters of its base.
-- Nothing can tip: a piece that's off the floor is held up at the four corners of a rectangle, and
-  its middle and all that rests on it are inside that rectangle.
-- No piece or fixture bears more than its limit, with weight shared as above, and all the weight
-  aboard is passed down to the floor or a fixture. If a piece stands on one board, wholly over one of
-  its supports, that support can bear the piece's whole weight.
-- Those last three hold for the full truck, and at each point as it's loaded in order or unloaded in
-  reverse.
+- Nothing for a later stop is above a piece, or level with it on its straight path to the door. Nor is
+  anything that's loaded before it. No two pieces overlap.
+- A marked piece comes off before all of its stop's unmarked ones. None of those is above it, or
+  blocks its way out.
+- No piece is inside a fixture. On its way out, a piece never runs into the truck, the door frame, a
+  fixture or any freight that's still aboard.
 - The load is within the weight limit, and each piece is inside the truck, at its own size and an
   allowed way up.
 - Each piece is either loaded or listed as left out, and the plan counts as complete just when all
   are loaded.
 
-The search keeps its own running account of order, support and pressure, and its load goes through a
-separate check on every run. It's proved that the two agree: **the check never refuses the search's
-load**, for any file that's accepted.
+These hold for the full truck, and after each piece is put in or taken out in the plan's order:
+
+- Nothing floats: a piece is on the floor, or has pieces or fixtures under at least three quarters of
+  its base.
+- Nothing tips while the truck stands still. A piece that's off the floor is held up at the four
+  corners of a rectangle. Its middle is inside that rectangle, and other pieces only press on it there.
+- No piece or fixture bears more than its limit, with weight shared as above. All the weight aboard is
+  passed down to the floor or a fixture.
+- If a piece stands on a single board, wholly over one of the board's supports, that support can bear
+  the piece's whole weight.
+
+Every plan goes through a separate safety check before it's printed. It's also proved that **the check
+never refuses the search's load**, for any file that's accepted.
 
 ### Where the proofs stop
 
 - They start from the job as it was read, and end at the plan before it's printed.
-- They take each piece to be a box whose weight is centered, in a truck that stands still, and weight
-  to pass down by the rule above.
+- A clear way out needn't be within the crew's reach. A piece, marked or not, may be high up and far
+  inside, behind lower freight. The "Lift out over" line is only tested, and it misses some pieces
+  ([REVIEWS.md](REVIEWS.md)).
+- Pressure and balance are proved of pieces at rest, each taken as a box whose weight is centered.
+  They don't cover driving, or sliding one piece across another. The plan may leave no room to lift a
+  piece clear of a fragile top that it has to cross.
+- Weight is taken to pass down by the rule above. So a heavy piece on two stacked boards, or over a
+  gap, can really press harder on a support than its limit allows.
 - They don't say that anything gets loaded, or that a reason for leaving a piece out is true.
-- They don't say that the program finishes, or rule out every other error. Indexes, overflow and the
-  search's never asking for more pieces than an item has are checked at run time, and a failure there
-  would stop the program with no plan.
+- They don't say that the program finishes, or rule out every other error. A slip such as an overflow,
+  or placing more pieces than an item has, is caught as it runs, and would stop it with no plan.
 
 ### Only tested
 
