@@ -88,3 +88,85 @@ effort unless one is given. Sizes are in cm, and limits in kg per square meter.
    440, and all go in at once.
 7. **More effort can load less.** It did in 11 of the 400 moves, by up to 2.4 points of fill. One was
    COMPLETE at effort 1 and PARTIAL at 2 and 3.
+
+## 2027-01-07, second review, at d19e82a
+
+Two more bugs were found, numbered on from those above, which are still open. No plan broke the written
+rules for order, marks, pressure or balance, no audited reason was false, and nothing panicked.
+
+What was tried:
+- Whether a person could get to a marked piece, in house.json and 100 household moves, with the
+  ticket's bed bolts marked. The ticket's first-night carton was tried in the house too.
+- 400 unmarked jobs, which got the same plans as from the program before `last_on` (708a255). Marking
+  every item only added the "First off" lines.
+- Jobs built from a known answer. All of 1,000 that fit in one row went in whole, with no lifts, and so
+  did 159 of 160 full grids of one carton.
+- 400 jobs of a few repeated sizes, with shelves, a raised deck, a narrow door, marks and up to 30
+  stops, through test/audit.py.
+- About 210 jobs of 300 to 10,000 parcels, many with every parcel different, for time.
+- About 50 odd values and files, names that look like the plan's own words, a link, a folder, closed
+  input and output, and a plan piped back in.
+
+### Bug 3: a small piece is put down a slot that nobody can enter, so other goods have to come out first
+
+```json
+{"truck": {"length_cm": 600, "width_cm": 234, "height_cm": 218, "max_load_kg": 5000},
+ "stops": ["A", "B"], "items": [
+  {"name": "crate", "stop": "B", "count": 2, "length_cm": 240, "width_cm": 220, "height_cm": 210,
+   "weight_kg": 300, "max_pressure_kg_m2": 0},
+  {"name": "bed bolts", "stop": "A", "length_cm": 15, "width_cm": 10, "height_cm": 5,
+   "weight_kg": 1, "max_pressure_kg_m2": 500}]}
+```
+
+**Right:** the bolts go where the crew can pick them up, as on the 120 cm of empty floor by the door.
+SPEC.md says that a stop's items "must come out without shifting anything bound for a later one".
+
+**Got:** a COMPLETE plan with no warning, at any effort tried. The bolts are at Cab 0, Left 220, Floor 0,
+which is 465 cm down a slot 14 cm wide, between the wall and B's crates. There's 8 cm above the crates.
+They're to be put there after both crates, and taken out before either.
+
+It's the same if the crates are for A and the bolts are marked `last_on`. The plan says `First off: #3`,
+but the crew has to unload that customer's crates to get at them, against the ticket's one "Must hold"
+(rule 10 in NOTES.md).
+
+This meets README.md's rule for access, which only asks for a path as large as the piece. But it goes
+beyond the warning there, and case 5 above, of a piece that's high up behind *lower* freight. Here
+there's nothing to climb over, and no way in.
+
+It's common. Take `make_job(random.Random(n))` from test/audit.py for n from 0 to 99, with `fit_out`
+for odd n, and give each stop those bolts, marked. By default, in 11 moves some bolts are over 2 m from
+anywhere that even a 30 cm cube could get to from the door, with their stop's other goods aboard. With
+n = 10, #179 is over 6 m away, and with n = 81, #172 is over 5 m.
+
+### Bug 4: 10,000 different parcels take three and a half minutes, where README.md allows one
+
+The truck is 1360 x 245 x 270 cm and takes 24,000 kg, with no door or fixtures. The stops are A, B and C.
+For k from 0 to 9,999, there's one piece of this item:
+
+```python
+{"name": f"p{k}", "stop": "ABC"[k % 3], "weight_kg": 2,
+ "length_cm": 5 + k % 23, "width_cm": 5 + k % 29, "height_cm": 5 + k % 17,
+ "max_pressure_kg_m2": (0, 100, 350, 1000, 3000)[k % 5],
+ "orientations": ["upright", "on_side", "on_end"]}
+```
+
+**Right:** a plan within about a minute. README.md says "With 10,000 leftover items that all differ, it
+can take a minute", and here only 5,484 are left over.
+
+**Got:** a plan after 213 s with `--effort 0` on an idle machine, where 10,000 cartons of one kind take
+1.5 s. Seven variations in the truck, stops and marks, run four at a time, took 80 to 240 s. Bug 2 has
+just five items, so try a fix for it on this job too.
+
+### For the owner to decide
+
+8. **All the weight can go at one end.** README.md leaves axle loads to the crew, but they can't move a
+   piece without losing the plan's guarantees. Twenty pallets (120 x 80 x 60, 1,000 kg, limit 5,000) in a
+   1360 x 245 x 270 trailer go four high, with all 20 tonnes in the first 240 cm. The other 11 m are
+   empty, and there's no warning.
+9. **A load can be left mostly behind in a truck that's mostly empty,** as in case 6, but with parcels.
+   Bug 4's plan fills 20% of the space, uses 9 of the 24 tonnes, and leaves out over half of the pieces.
+10. **Even a tiny job may not get the best plan.** Of 300 jobs of two to six items, each as wide and tall
+    as the truck, two loaded less than the most volume, by up to 3%. Seven loaded the most volume in
+    fewer pieces than they could have, though NOTES.md prefers more.
+11. **A fixture may be named `floor` or `#1`.** "Rests on" then can't be told from the real floor, or
+    from piece 1.
