@@ -393,12 +393,25 @@ test "fixtures that overlap are refused" with scenarios {
   })
 }
 
+// A job whose one box can only go on a fixture of this name.
+fn box_on_fixture(name: Str) -> Text {
+  attic = cube(name, "Ames").replace(`"stop": "Ames", "weight_kg": 10`, `"cab_cm": 0, "left_cm": 0`)
+  shaft_job(cube("box", "Ames")).replace("100}", "100, \"fixtures\": [{attic}]}")
+}
+
 test "a fixture's name can't forge a line of the plan" with scenarios {
-  attic = cube(`x\nPARTIAL`, "Ames")
-    .replace(`"stop": "Ames", "weight_kg": 10`, `"cab_cm": 0, "left_cm": 0`)
-  input = shaft_job(cube("box", "Ames")).replace("100}", "100, \"fixtures\": [{attic}]}")
+  input = box_on_fixture(`x\nPARTIAL`)
   with_tool(() => {
     expect run_command("-", input: input).stdout.contains("upright  x\u{fffd}PARTIAL\n")
+  })
+}
+
+test "a fixture that's named like the floor is refused" with scenarios {
+  with_tool(() => {
+    expect run_command("- --effort 0", input: box_on_fixture("Floor")) == CommandResult {
+      exit_code: 2,
+      stderr: "loadplan: line 1: truck.fixtures[0].name: can't be \"floor\" or start with \"#\"\n",
+    }
   })
 }
 
