@@ -1,4 +1,5 @@
 // These tests run the real main on a simulated machine.
+import unicode
 import server/scenarios { CommandResult, run_command, start_command }
 
 const small_job: [u8] = embed "../examples/small.json"
@@ -411,6 +412,29 @@ test "a fixture that's named like the floor is refused" with scenarios {
     expect run_command("- --effort 0", input: box_on_fixture("Floor")) == CommandResult {
       exit_code: 2,
       stderr: "loadplan: line 1: truck.fixtures[0].name: can't be \"floor\" or start with \"#\"\n",
+    }
+  })
+}
+
+// What a reader takes the last piece of a plan to rest on, without minding case or spaces.
+fn last_support(plan: Str) -> Text {
+  row = plan.cut_text("\n\nUNLOADING").0.cut_last('\n').1 else panic("the plan has a load")
+  unicode.name_key(row.cut_text("upright").1 else panic("the piece is upright"))
+}
+
+test "a fixture is refused just if resting on it would read as the floor or a piece"
+    with scenarios {
+  word = each("floor", "FLOOR", "fLoor", "#1", "#", "#well", "floor 2", "subfloor", "well #1")
+  name = each("", " ", "\u{a0}") + word + each("", "  ", "\u{3000}")
+  with_tool(() => {
+    on_floor = last_support(plan_for([cube("box", "Ames")]).stdout)
+    on_piece = last_support(plan_for([cube("crate", "Colo"), cube("box", "Ames")]).stdout)
+    key = unicode.name_key(name)
+    run = run_command("-", input: box_on_fixture(name))
+    if key == on_floor or key[0] == on_piece[0] {
+      expect run.exit_code == 2 and run.stderr.contains("truck.fixtures[0].name")
+    } else {
+      expect last_support(run.stdout) == key
     }
   })
 }
