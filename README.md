@@ -115,7 +115,8 @@ This is the truck in [examples/house.json](examples/house.json), whose 86 pieces
 
 A file is refused if its door is larger than the rear face, or if its fixtures stick out of the truck,
 overlap, share a name or leave no space. They may touch. "Rests on" gives fixtures by name, before any
-numbers, and the percentage filled is of the space that they leave.
+numbers, so a name can't be `floor` or start with `#`, whatever its case and outer spaces. The
+percentage filled is of the space that they leave.
 
 There are two limits. **A piece is never turned or tipped inside the truck,** so a sofa can't be
 carried in flat and then stood on end. And **nothing can hang from the roof,** so the file can't

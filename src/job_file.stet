@@ -18,6 +18,10 @@ type Kilograms = Thousandths where 0 <= it <= 1_000_000, "must be from 0 to 1000
 type KilogramsPerSquareMeter = Tenths where 0 <= it <= 100_000_000, "must be from 0 to 100000000"
 
 type Name = Text where not unicode.trim(it).is_empty(), "can't be blank"
+
+type FixtureName = Name
+  where not reads_as_floor_or_piece(it), "can't be \"floor\" or start with \"#\""
+
 type Orientations = List<Orientation> where not it.is_empty(), "can't be empty"
 
 data JobEntry is Json { truck: TruckEntry, stops: List<Name>, items: List<ItemEntry> }
@@ -34,7 +38,7 @@ data TruckEntry {
 data DoorEntry { width_cm: Centimeters, height_cm: Centimeters }
 
 data FixtureEntry {
-  name: Name,
+  name: FixtureName,
   cab_cm: Position,
   left_cm: Position,
   length_cm: Centimeters,
@@ -67,6 +71,12 @@ pub fn parse(source: [u8]) -> Job {
   truck = read_truck(entry.truck)
   stops = entry.stops.map(name => Text(name))
   Job { truck, items: read_items(entry.items, number_stops(stops)), stops }
+}
+
+// "Rests on" gives fixtures by name, beside these words of its own.
+fn reads_as_floor_or_piece(name: Str) -> Bool {
+  key = unicode.name_key(name)
+  key == "floor" or key.starts_with("#")
 }
 
 fn describe(error: json.Error, source: [u8]) -> Text {
