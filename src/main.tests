@@ -678,3 +678,62 @@ test "a mark that's text is refused" with scenarios {
     }
   })
 }
+
+// A carton that can only go on the attic, and a glass case that only fits between that and the
+// door. The numbers are lengths.
+fn carton_behind_glass(truck: Str, attic: Int, glass: Str, attic_limit: Int) -> Text {
+  """
+    \{"truck": \{"length_cm": {truck}, "width_cm": 50, "height_cm": 100, "max_load_kg": 500,
+      "fixtures": [
+       \{"name": "attic", "cab_cm": 0, "left_cm": 0, "length_cm": {attic}, "width_cm": 50,
+        "height_cm": 60, "max_pressure_kg_m2": {attic_limit}}]},
+     "stops": ["Ames", "Boone"],
+     "items": [
+      \{"name": "glass case", "stop": "Boone", "length_cm": {glass}, "width_cm": 50,
+       "height_cm": 50, "weight_kg": 30, "max_pressure_kg_m2": 0},
+      \{"name": "carton", "stop": "Ames", "length_cm": 50, "width_cm": 50, "height_cm": 40,
+       "weight_kg": 10, "max_pressure_kg_m2": 0}]}
+    """
+}
+
+test "freight that's partly beneath a piece may end 50 cm nearer the door, without a lift"
+    with scenarios {
+  plan = """
+    COMPLETE PLAN: 2 pieces loaded, none left out.
+    The load weighs 40 kg of the 500 kg allowed, and fills 65% of the space.
+
+    LOADING ORDER
+    Cab, Left and Floor are the cm from the cab wall, the left wall (facing the cab) and the floor.
+    Size is in cm as placed: along the truck x across it x high.
+    #  Item        Stop   Cab  Left  Floor  Size          Way up   Rests on
+    1  glass case  Boone   40     0      0  60 x 50 x 50  upright  floor
+    2  carton      Ames     0     0     60  50 x 50 x 40  upright  attic
+
+    UNLOADING ORDER
+    1. Ames: #2
+    2. Boone: #1
+
+    """
+  expect_plan(carton_behind_glass("100", 40, "60", 50), effort: 1, exit_code: 0, plan: plan)
+}
+
+test "if it ends any nearer, the lift is named" with scenarios {
+  plan = """
+    COMPLETE PLAN: 2 pieces loaded, none left out.
+    The load weighs 40 kg of the 500 kg allowed, and fills 65% of the space.
+
+    LOADING ORDER
+    Cab, Left and Floor are the cm from the cab wall, the left wall (facing the cab) and the floor.
+    Size is in cm as placed: along the truck x across it x high.
+    #  Item        Stop   Cab  Left  Floor  Size            Way up   Rests on
+    1  glass case  Boone   40     0      0  60.1 x 50 x 50  upright  floor
+    2  carton      Ames     0     0     60  50 x 50 x 40    upright  attic
+
+    UNLOADING ORDER
+    1. Ames: #2
+       Lift out over lower freight that stays aboard: #2
+    2. Boone: #1
+
+    """
+  expect_plan(carton_behind_glass("100.1", 40, "60.1", 50), effort: 1, exit_code: 0, plan: plan)
+}

@@ -78,6 +78,12 @@ test "lanes are kept clear if everything fits that way" {
   expect tight.is_complete() and tight.load.count(piece => tight.must_reach_for(piece)) == 1
 }
 
+test "a carton isn't put far back on a later stop's crate" {
+  items = [item("crate", (400, 200, 150), weight: 300, stop: 1), item("carton", (46, 46, 41))]
+  plan = best_plan(job_of((600, 200, 220), items), each(0, some_work))
+  expect plan.is_complete() and plan.load[0].block.x.end - plan.load[1].block.x.end <= 500
+}
+
 // Where the quickest plan puts the last item, or why it leaves it out. Each item is for an earlier
 // stop than the one before, so they're packed in the order given. The others all have to go in.
 fn fate_of_last(space: (Int, Int, Int), items: [Item]) -> Text {
