@@ -252,6 +252,20 @@ pub proof fn nothing_is_run_into(plan: Plan, a: Size, x: Int, y: Int, z: Int, st
   claim if 0 <= step { is_clear(plan, a, x + back + step, y + right, z + up - down) }
 }
 
+// If a piece is carried over any point of a later stop's freight that's more than 50 cm beyond
+// where it stood, then it counts as a lift, wherever that freight starts.
+pub proof fn no_long_crossing_is_missed(plan: Plan, a: Size, b: Size, x: Int, y: Int, z: Int) {
+  require a < plan.load.size, b < plan.load.size, fills(plan.load[b].block, x, y, z)
+  require plan.load[b].item.stop > plan.load[a].item.stop
+
+  spec block = plan.load[a].block
+
+  require x >= block.x.end + 500, block.y.start <= y < block.y.end
+  require z < way_out.floor_when_carried(block, plan.job.truck.fixtures)
+
+  claim plan.must_reach_for(plan.load[a])
+}
+
 // The fixtures, and then the first `aboard` pieces. Those are what's on the truck partway through
 // loading, and after each delivery.
 pub spec fn Plan.standing(self, aboard: Int) -> [Placement] {

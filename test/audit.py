@@ -323,9 +323,12 @@ def crushes(pieces, rounded=lambda grams: grams):
 
 def has_lower_freight_in_lane(job, piece, pieces):
     carried = way_out(job, read_fixtures(job), piece)[1]
-    return any(other.stop > piece.stop and shared(piece, other, 1)
-               and other.low[0] >= piece.high[0] and other.high[2] <= carried.low[2]
-               for other in pieces)
+    lower = [other for other in pieces if other.stop > piece.stop and shared(piece, other, 1)
+             and other.high[2] <= carried.low[2]]
+    is_beyond = any(other.low[0] >= piece.high[0] for other in lower)
+    is_beneath = any(shared(piece, other, 0) and other.high[0] - piece.high[0] > 500 for other in lower)
+    seen["a lift over what's beneath"] += is_beneath and not is_beyond
+    return is_beyond or is_beneath
 
 
 def audit_unloading(job, pieces, output):
@@ -572,4 +575,4 @@ if __name__ == "__main__":
         "a bridge", "a loaded bridge", "an overhang", "a lift", "too large", "needs tipping",
         "too heavy", "over the limit", "no room", "unsteady", "would crush", "blocked",
         "shut in", "a raise", "a move sideways", "a move down", "too large for the door",
-        "a fixture and a piece under one"}, seen
+        "a fixture and a piece under one", "a lift over what's beneath"}, seen
