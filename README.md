@@ -125,8 +125,10 @@ describe a light, a rail or the track of a roll-up door. To allow for those, low
 ## How a load is judged
 
 - **Access.** A piece comes out if nothing is above it, and nothing is in its path straight to the
-  door, at its own height. If it has to pass over lower freight for a later stop on its way to the
-  rear face, the plan says so.
+  door, at its own height.
+- **Lifts.** "Lift out over" names each piece that has lower freight for a later stop in its lane to
+  the rear face. Freight that's partly or wholly beneath the piece counts if it ends more than 50 cm
+  nearer the door than the piece does.
 - **The way out.** A piece is raised just enough to clear any fixtures in its straight path, and has
   to fit under the roof then. It's carried back to the rear face, moved sideways and then down, each
   just enough to line up with the door, and taken through. It goes in by the reverse. Any fixture or
@@ -187,8 +189,7 @@ never refuses the search's load**, for any file that's accepted.
 
 - They start from the job as it was read, and end at the plan before it's printed.
 - A clear way out needn't be within the crew's reach. A piece, marked or not, may be high up and far
-  inside, behind lower freight. The "Lift out over" line is only tested, and it misses some pieces
-  ([REVIEWS.md](REVIEWS.md)).
+  inside, behind lower freight. The "Lift out over" line is only tested.
 - Pressure and balance are proved of pieces at rest, each taken as a box whose weight is centered.
   They don't cover driving, or sliding one piece across another. The plan may leave no room to lift a
   piece clear of a fragile top that it has to cross.

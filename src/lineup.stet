@@ -235,7 +235,7 @@ fn Lineup.blocks(self, staying: Place, leaving: Place) -> Bool {
   leaving.way.is_blocked_by(staying.way.start)
     or (@access == :clear_lanes
       and staying.turn.batch.stop_rank < leaving.turn.batch.stop_rank
-      and staying.way.start.is_in_lane_of(leaving.way.start))
+      and staying.way.start.is_crossed_by(leaving.way.start))
 }
 
 // The width taken by each piece of an earlier batch that rises above `floor`, from a gap to the

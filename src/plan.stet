@@ -119,12 +119,12 @@ pub fn Plan.loaded_counts(self) -> List<Size> {
   @job.items.map(item => Size(@load.count(piece => piece.item == item)))
 }
 
-// Whether lower freight for a later stop stands between this piece and the door.
+// Whether this piece has to be lifted out over lower freight for a later stop.
 pub fn Plan.must_reach_for(self, piece: Placement) -> Bool {
   floor = way_out.floor_over(@job.truck.fixtures, piece.block)
   @load.any(
     other => other.item.stop > piece.item.stop
-      and other.block.is_in_lane_of(piece.block)
+      and other.block.is_crossed_by(piece.block)
       and other.block.z.end <= floor
   )
 }

@@ -78,6 +78,12 @@ test "a clear lane has no later stop's freight in it, however low" {
   expect loading_order(pieces, :clear_lanes) fails :blocked
 }
 
+test "nor does a later stop's freight stick out from under a piece by over 50 cm" {
+  crate = put(item("crate", (200, 100, 100), stop: 1), 0, 0, 0)
+  expect loading_order([crate, put(item("first"), 50, 0, 100)], :clear_lanes).size == 2
+  expect loading_order([crate, put(item("first"), 49, 0, 100)], :clear_lanes) fails :blocked
+}
+
 // Its door leaves 10 cm of frame on each side, and 50 cm above.
 const framed = with_door(job_of((100, 300, 200), []), 280, 150).truck
 
