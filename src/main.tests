@@ -737,3 +737,138 @@ test "if it ends any nearer, the lift is named" with scenarios {
     """
   expect_plan(carton_behind_glass("100.1", 40, "60.1", 50), effort: 1, exit_code: 0, plan: plan)
 }
+
+test "a piece may be behind 100 cm of a later stop's freight" with scenarios {
+  plan = """
+    COMPLETE PLAN: 2 pieces loaded, none left out.
+    The load weighs 40 kg of the 500 kg allowed, and fills 58% of the space.
+
+    LOADING ORDER
+    Cab, Left and Floor are the cm from the cab wall, the left wall (facing the cab) and the floor.
+    Size is in cm as placed: along the truck x across it x high.
+    #  Item        Stop   Cab  Left  Floor  Size           Way up   Rests on
+    1  glass case  Boone   50     0      0  100 x 50 x 50  upright  floor
+    2  carton      Ames     0     0     60  50 x 50 x 40   upright  attic
+
+    UNLOADING ORDER
+    1. Ames: #2
+       Lift out over lower freight that stays aboard: #2
+    2. Boone: #1
+
+    """
+  expect_plan(carton_behind_glass("150", 50, "100", 40), effort: 1, exit_code: 0, plan: plan)
+}
+
+test "behind any more, it would be out of reach" with scenarios {
+  plan = """
+    PARTIAL PLAN: 1 piece loaded, 1 NOT LOADED.
+    The load weighs 30 kg of the 500 kg allowed, and fills 41% of the space.
+
+    NOT LOADED
+    Pieces  Item    Stop  Reason
+    1 of 1  carton  Ames  in each spot found that could bear it, it would block something or be blocked
+
+    LOADING ORDER
+    Cab, Left and Floor are the cm from the cab wall, the left wall (facing the cab) and the floor.
+    Size is in cm as placed: along the truck x across it x high.
+    #  Item        Stop   Cab  Left  Floor  Size             Way up   Rests on
+    1  glass case  Boone   50     0      0  100.1 x 50 x 50  upright  floor
+
+    UNLOADING ORDER
+    1. Ames: nothing
+    2. Boone: #1
+
+    PARTIAL PLAN: 1 piece loaded, 1 NOT LOADED.
+
+    """
+  expect_plan(carton_behind_glass("150.1", 50, "100.1", 40), effort: 1, exit_code: 1, plan: plan)
+}
+
+test "so would a marked piece, behind its own stop's goods" with scenarios {
+  job = carton_behind_glass("150.1", 50, "100.1", 40)
+    .replace(`["Ames", "Boone"]`, `["Ames"]`)
+    .replace("Boone", "Ames")
+    .replace(`"weight_kg": 10,`, `"weight_kg": 10, "last_on": true,`)
+  plan = """
+    PARTIAL PLAN: 1 piece loaded, 1 NOT LOADED.
+    The load weighs 30 kg of the 500 kg allowed, and fills 41% of the space.
+
+    NOT LOADED
+    Pieces  Item    Stop  Reason
+    1 of 1  carton  Ames  in each spot found that could bear it, it would block something or be blocked
+
+    LOADING ORDER
+    Cab, Left and Floor are the cm from the cab wall, the left wall (facing the cab) and the floor.
+    Size is in cm as placed: along the truck x across it x high.
+    #  Item        Stop  Cab  Left  Floor  Size             Way up   Rests on
+    1  glass case  Ames   50     0      0  100.1 x 50 x 50  upright  floor
+
+    UNLOADING ORDER
+    1. Ames: #1
+
+    PARTIAL PLAN: 1 piece loaded, 1 NOT LOADED.
+
+    """
+  expect_plan(job, effort: 1, exit_code: 1, plan: plan)
+}
+
+// A carton that can only go at the cab end of the aisle beside a crate. The numbers are widths.
+fn carton_down_aisle(crate: Str, aisle: Str) -> Text {
+  """
+    \{"truck": \{"length_cm": 200, "width_cm": 100, "height_cm": 100, "max_load_kg": 500,
+      "fixtures": [
+       \{"name": "pipe cover", "cab_cm": 50, "left_cm": {crate}, "length_cm": 150,
+        "width_cm": {aisle}, "height_cm": 10, "max_pressure_kg_m2": 0}]},
+     "stops": ["Ames", "Boone"],
+     "items": [
+      \{"name": "crate", "stop": "Boone", "length_cm": 200, "width_cm": {crate},
+       "height_cm": 100, "weight_kg": 90, "max_pressure_kg_m2": 0},
+      \{"name": "carton", "stop": "Ames", "length_cm": 50, "width_cm": {aisle}, "height_cm": 40,
+       "weight_kg": 10, "max_pressure_kg_m2": 0}]}
+    """
+}
+
+test "the crew can walk down an aisle that's 50 cm wide, even over a fixture" with scenarios {
+  plan = """
+    COMPLETE PLAN: 2 pieces loaded, none left out.
+    The load weighs 100 kg of the 500 kg allowed, and fills 57% of the space.
+
+    LOADING ORDER
+    Cab, Left and Floor are the cm from the cab wall, the left wall (facing the cab) and the floor.
+    Size is in cm as placed: along the truck x across it x high.
+    #  Item    Stop   Cab  Left  Floor  Size            Way up   Rests on
+    1  crate   Boone    0     0      0  200 x 50 x 100  upright  floor
+    2  carton  Ames     0    50      0  50 x 50 x 40    upright  floor
+
+    UNLOADING ORDER
+    1. Ames: #2
+    2. Boone: #1
+
+    """
+  expect_plan(carton_down_aisle("50", "50"), effort: 1, exit_code: 0, plan: plan)
+}
+
+test "but not down one that's any narrower" with scenarios {
+  plan = """
+    PARTIAL PLAN: 1 piece loaded, 1 NOT LOADED.
+    The load weighs 90 kg of the 500 kg allowed, and fills 52% of the space.
+
+    NOT LOADED
+    Pieces  Item    Stop  Reason
+    1 of 1  carton  Ames  in each spot found that could bear it, it would block something or be blocked
+
+    LOADING ORDER
+    Cab, Left and Floor are the cm from the cab wall, the left wall (facing the cab) and the floor.
+    Size is in cm as placed: along the truck x across it x high.
+    #  Item   Stop   Cab  Left  Floor  Size              Way up   Rests on
+    1  crate  Boone    0     0      0  200 x 50.1 x 100  upright  floor
+
+    UNLOADING ORDER
+    1. Ames: nothing
+    2. Boone: #1
+
+    PARTIAL PLAN: 1 piece loaded, 1 NOT LOADED.
+
+    """
+  expect_plan(carton_down_aisle("50.1", "49.9"), effort: 1, exit_code: 1, plan: plan)
+}

@@ -84,6 +84,16 @@ test "a carton isn't put far back on a later stop's crate" {
   expect plan.is_complete() and plan.load[0].block.x.end - plan.load[1].block.x.end <= 500
 }
 
+test "bolts aren't put far down the slot beside two crates" {
+  // The crates are for a later stop, or else the bolts are marked.
+  stop = each(1, 0)
+  crates = item("crate", (240, 220, 210), weight: 300, stop: stop, bears: 0, count: 2)
+  bolts = item("bolts", (15, 10, 5), weight: 1)
+  items = [crates, if stop == 0 { marked(bolts) } else { bolts }]
+  plan = best_plan(job_of((600, 234, 218), items), each(0, some_work))
+  expect plan.is_complete() and plan.load[1].block.x.end - plan.load[2].block.x.end <= 1000
+}
+
 // Where the quickest plan puts the last item, or why it leaves it out. Each item is for an earlier
 // stop than the one before, so they're packed in the order given. The others all have to go in.
 fn fate_of_last(space: (Int, Int, Int), items: [Item]) -> Text {
