@@ -37,6 +37,7 @@ pub fn carry_out(plan: Plan) {
         or not plan.load[..number].any(other => other.item.stop == stop and other.item.is_last_on)
       hold.cells.retain((_, filler) => filler != number)
       hold.expect_clear_path(number)
+      hold.expect_in_reach(number)
       hold.expect_nothing_crushed()
     }
   }
@@ -110,6 +111,29 @@ fn Hold.expect_clear_path(self, number: Size) {
   while piece.any(at => at.1 * cell >= left + door.width) { @shift(edit piece, (0, -1, 0)) }
   while piece.any(at => at.2 * cell >= door.height) { @shift(edit piece, (0, 0, -1)) }
   expect piece.all(at => left <= at.1 * cell < left + door.width)
+}
+
+// Someone five cells wide walks in from the door, in or beside the piece's lane, to within ten
+// cells of it. They may climb on fixtures, and shift whatever comes off along with the piece.
+fn Hold.expect_in_reach(self, number: Size) {
+  (piece, space) = (@plan.load[number], @plan.job.truck.space)
+  shoulders = min(5, space.width / cell)
+  var is_barred = List.filled(space.width / cell, false)
+  for (x, y, _), filler in @cells {
+    other = @plan.load.get(filler) else continue
+    may_shift =
+      other.item.stop == piece.item.stop and other.item.is_last_on == piece.item.is_last_on
+    if not may_shift and x >= piece.block.x.end / cell + 10 { is_barred[y] = true }
+  }
+
+  lane = (piece.block.y.start / cell, piece.block.y.end / cell)
+  var width = 0, widest = 0
+  for y in max(lane.0 - shoulders, 0)..min(lane.1 + shoulders, is_barred.size) {
+    width = if is_barred[y] { 0 } else { width + 1 }
+    widest = max(widest, width)
+  }
+
+  expect widest >= shoulders
 }
 
 // Moves a piece by one cell, which mustn't take it into anything.

@@ -1,5 +1,6 @@
 import ./geometry { Block }
 import ./job { Fixture, Item, Orientation, Truck }
+import ./reach
 import ./way_out { has_way_out, runs_into }
 
 // One piece of an item, and the room that it takes in the truck.
@@ -47,5 +48,19 @@ pub spec fn all_get_out(load: [Placement], truck: Truck) -> Bool {
   every later in 0..load.size {
     has_way_out(load[later].block, truck)
       and every earlier in 0..later { not runs_into(load[later].block, load[earlier].block, truck) }
+  }
+}
+
+// The strip leads to the piece, and isn't barred by any freight that comes off after it.
+pub spec fn is_open(left: Int, piece: Placement, load: [Placement], truck: Truck) -> Bool {
+  reach.leads_to(left, piece.block, truck) and every other in load {
+    not (comes_off_before(piece.item, other.item)
+      and reach.bars(other.block, left, piece.block, truck))
+  }
+}
+
+pub spec fn all_in_reach(load: [Placement], truck: Truck) -> Bool {
+  every piece in load {
+    any left: Int { is_open(left, piece, load, truck) }
   }
 }

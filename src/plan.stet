@@ -4,7 +4,8 @@ import ./balance
 import ./geometry { Block, contact_area, extents }
 import ./job { Count, Item, Job, Orientation, Truck }
 import ./placement {
-  Placement, all_get_out, as_piece, blocks_in, comes_off_before, unloads_freely, with_fixtures,
+  Placement, all_get_out, all_in_reach, as_piece, blocks_in, comes_off_before, unloads_freely,
+  with_fixtures,
 }
 import ./pressure
 import ./way_out
@@ -37,6 +38,7 @@ pub type Plan {
     piece.block.is_within(@job.truck.space) and is_placed_as_allowed(piece)
   }
   claim unloads_freely(@load) and all_get_out(@load, @job.truck)
+  claim all_in_reach(@load, @job.truck)
   claim balance.is_balanced(blocks_in(with_fixtures(@load, @job.truck)))
   claim pressure.crushes_nothing(with_fixtures(@load, @job.truck))
 

@@ -223,6 +223,18 @@ test "a crew can carry out any plan, and its reasons are true" (
   for left in plan.left_out { expect_true_reason(plan, left) }
 }
 
+test "a crew can carry out any plan with freight that's too long to reach across" (
+  space: (Side, Side),
+  crate: (Side, Side, Side),
+  samples: List<Sample>,
+) {
+  var items = List.filled_by(min(samples.size, 8), at => samples[at].item("item {at}"))
+  items.push(item("crate", (crate.0 * 20 + 80, crate.1 * 10, 20), stop: 2, count: crate.2))
+  plan = best_plan(job_of((space.0 * 40 + 120, space.1 * 20 + 20, 40), items), 3_000_000)
+  crew.carry_out(plan)
+  for left in plan.left_out { expect_true_reason(plan, left) }
+}
+
 data Bump { corner: (Few, Few), size: (Side, Side, Side), bears: Few }
 
 // Makes a fixture of each bump that there's room for.

@@ -76,6 +76,26 @@ def make_odd_job(rng):
     return {"truck": truck, "stops": stops, "items": items}
 
 
+def stretched(job):
+    """Makes an odd job three times as long and twice as wide, so that much is out of reach."""
+    def grow(box):
+        scales = {"length_cm": 3, "cab_cm": 3, "width_cm": 2, "left_cm": 2}
+        return {key: value * scales[key] if key in scales else value for key, value in box.items()}
+
+    truck = grow(job["truck"])
+    if "door" in truck:
+        truck["door"] = grow(truck["door"])
+    truck["fixtures"] = list(map(grow, truck.get("fixtures", [])))
+    items = [grow(item) if number % 2 == 0 else item for number, item in enumerate(job["items"])]
+    return dict(job, truck=truck, items=items)
+
+
+def with_marks(rng, make):
+    """A job of that kind, with a few, half or most of its items marked."""
+    job, share = make(rng), rng.choice([0.15, 0.5, 0.85])
+    return dict(job, items=[dict(item, last_on=rng.random() < share) for item in job["items"]])
+
+
 def make_decked_job(rng):
     """Layers of level cartons, weak and strong, with a board across each, and weights on top."""
     length, width = 20, rng.randrange(120, 260, 20)
@@ -232,8 +252,25 @@ def comes_off(piece):
     return piece.stop, not is_marked(piece)
 
 
+def in_the_crews_way(piece, pieces):
+    """The freight that counts against the piece, and ends over a meter nearer the door."""
+    return [other for other in pieces
+            if comes_off(other) > comes_off(piece) and other.high[0] - piece.high[0] > 1000]
+
+
+def is_in_reach(job, piece, pieces):
+    """If any strip will do, then so will one that's slid left until something stops it."""
+    room = sides(job["truck"])[1]
+    width, far = min(500, room), in_the_crews_way(piece, pieces)
+    return any(0 <= left <= room - width and piece.low[1] - width <= left <= piece.high[1]
+               and not any(other.low[1] < left + width and left < other.high[1] for other in far)
+               for left in {0, piece.low[1] - width, *(other.high[1] for other in far)})
+
+
 def audit_access(job, fixtures, pieces):
     for piece in pieces:
+        assert is_in_reach(job, piece, pieces), f"#{piece.number} is out of reach"
+        seen["a walk past freight"] += bool(in_the_crews_way(piece, pieces))
         way = way_out(job, fixtures, piece)
         assert way, f"#{piece.number} has no way out"
         seen["a raise"] += way[0].high[2] > piece.high[2]
@@ -440,12 +477,17 @@ def audit_search_reason(job, pieces, spots, reason):
                 after.append((other, ways[other.number]))
         return any(blocks(spot, *later) for later in after[1:])
 
+    def spoils_reach(spot):
+        at_risk = [spot] + [other for other in pieces if in_the_crews_way(other, [spot])]
+        return not all(is_in_reach(job, each, pieces + [spot]) for each in at_risk)
+
     def is_blocked_in_any_order(spot):
         """By the truck or another batch's freight. A batch's own can be loaded in any order."""
         way = way_out(job, fixtures, spot)
         return not way or any(blocks(other, spot, way) if comes_off(other) > comes_off(spot)
                               else blocks(spot, other, ways[other.number])
-                              for other in pieces if comes_off(other) != comes_off(spot))
+                              for other in pieces if comes_off(other) != comes_off(spot)
+                              ) or spoils_reach(spot)
 
     def is_blocked(spot):
         """That, or it's in a ring, and meets its own batch's freight off its straight path."""
@@ -575,4 +617,5 @@ if __name__ == "__main__":
         "a bridge", "a loaded bridge", "an overhang", "a lift", "too large", "needs tipping",
         "too heavy", "over the limit", "no room", "unsteady", "would crush", "blocked",
         "shut in", "a raise", "a move sideways", "a move down", "too large for the door",
-        "a fixture and a piece under one", "a lift over what's beneath"}, seen
+        "a fixture and a piece under one", "a lift over what's beneath",
+        "a walk past freight"}, seen

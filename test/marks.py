@@ -2,14 +2,7 @@
 """Plans jobs that have marked items with the built program, $PROGRAM, and audits what it prints."""
 import random
 
-from audit import audit, fit_out, make_job, make_odd_job, make_odd_truck_job, plan, seen
-
-
-def with_marks(rng, make):
-    """A job of that kind, with a few, half or most of its items marked."""
-    job, share = make(rng), rng.choice([0.15, 0.5, 0.85])
-    return dict(job, items=[dict(item, last_on=rng.random() < share) for item in job["items"]])
-
+from audit import audit, fit_out, make_job, make_odd_job, make_odd_truck_job, plan, seen, with_marks
 
 for seed in range(20):
     print("move", seed, flush=True)
