@@ -1,13 +1,9 @@
 # Notes
 
 ## Open questions
-- Do marked (`last_on`) pieces "go on the truck last" of the whole load, or last of their own stop's?
-  Today it's of their stop's. A later stop's marked piece that went on after an earlier stop's goods
-  would have to be shifted, or left aboard out of turn, to unload those, and rule 1 comes first.
-- Should the plan say when a marked piece has to be lifted out over its own stop's lower freight, or
-  try to avoid that? Today it does neither, since lower freight doesn't block a piece, and "Lift out
-  over" is about freight that stays aboard. So the house's marked rug has a clear way out, but lies on
-  top of the load, 159 cm up and nearly 4 m from the door.
+- Should a fixture's name be refused if it only contains something like the plan's own words? "Rests
+  on" puts commas between supports, so "shelf, #1" reads as two. Today it's accepted, since only "floor"
+  and a leading "#" were ruled out.
 
 ## Rules that must always hold
 1. At every stop, that stop's items come out without shifting anything bound for a later one.
@@ -23,6 +19,9 @@
 8. Every piece goes in and comes out without running into the truck or other freight.
 9. No piece is inside a fixture, and no fixture ever bears more than its limit.
 10. The crew never has to unload a customer's other goods to get at that customer's marked ones.
+11. The crew can reach every piece without shifting a later stop's goods, and every marked piece without
+    shifting its owner's other goods, by README.md's rule for reach.
+12. Every lift over a later stop's freight, as README.md defines it, is named.
 
 ## Other rules
 - The same file and effort always give the same plan.
@@ -37,8 +36,8 @@
   and goes before any that would cover it or shut it in. It also goes before any that it would meet on
   its way out, which may have to wait for it.
 - The search needn't try every spot, so long as each reason is true.
-- Lower freight in a piece's lane doesn't block it. Lanes are kept clear if the search finds a way,
-  within its effort, to load the same pieces like that. Otherwise the lifts are named, and needn't be
+- Lower freight in a piece's lane doesn't block it, so long as the piece is in reach. Lifts are avoided
+  if the search finds a way, within its effort, to load the same pieces without any. Otherwise the lifts are named, and needn't be
   the fewest possible. A piece that slides out under a later stop's overhang isn't named, since it
   needs no lifting. Being raised over a fixture isn't named, unless that takes it over such freight.
   Nor is passing over such freight while moving sideways at the door.

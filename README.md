@@ -86,8 +86,8 @@ To mark only some of an item's pieces, list them as another item, with a name of
 - **A mark doesn't save a piece a place.** The most volume still wins, so a mark can get that piece or
   another left out. A spot that would spoil the order counts as one where the piece "would block
   something or be blocked".
-- **A marked piece needn't be near the door.** Lower freight doesn't block it, so it may lie on top of
-  the load, far inside. "Lift out over" only names it if that freight is for a later stop.
+- **A marked piece is in reach while its stop's other goods are aboard,** by the rule below. It may
+  still lie on top of them. "Lift out over" only names it if the lower freight is for a later stop.
 
 ### Wheel wells, an attic and a door frame
 
@@ -126,6 +126,11 @@ describe a light, a rail or the track of a roll-up door. To allow for those, low
 
 - **Access.** A piece comes out if nothing is above it, and nothing is in its path straight to the
   door, at its own height.
+- **Reach.** The crew walks in along a straight strip 50 cm wide, or as wide as the truck if that's
+  less. The strip is inside the truck, and overlaps or touches the piece's lane. Every piece has a
+  strip in which no freight that counts, at any height, ends more than 100 cm nearer the door than the
+  piece does. Freight for later stops counts, and so does a marked piece's own stop's unmarked freight.
+  A spot that would put any piece out of reach is one where it "would block something or be blocked".
 - **Lifts.** "Lift out over" names each piece that has lower freight for a later stop in its lane to
   the rear face. Freight that's partly or wholly beneath the piece counts if it ends more than 50 cm
   nearer the door than the piece does.
@@ -147,6 +152,15 @@ floor.
 Say that a 120 kg slab lies on an 8 kg plank, two thirds over a trunk and one third over a gap, and
 that the trunk and a carton touch the plank over equal areas. The trunk takes 80 + 20 + 4 = 104 kg,
 and the carton 24 kg.
+
+The rule for reach has limits:
+
+- It ignores height and weight. A heavy piece may be by the roof, or behind 100 cm of taller freight.
+- Fixtures and the door frame don't count, so a strip may lead over a wheel well, or even through a
+  locker that reaches the roof.
+- It measures to the piece's end that's nearest the door. The rest of a long piece may be far inside.
+- It's cautious about low freight that the crew could step over, and about an aisle that bends.
+- The 50 cm and the 100 cm can't be changed in the file.
 
 The file can't say how stiff a piece is, so the rule for pressure has limits:
 

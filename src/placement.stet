@@ -55,7 +55,7 @@ pub spec fn all_get_out(load: [Placement], truck: Truck) -> Bool {
 pub spec fn is_open(left: Int, piece: Placement, load: [Placement], truck: Truck) -> Bool {
   reach.leads_to(left, piece.block, truck) and every other in load {
     not (comes_off_before(piece.item, other.item)
-      and reach.bars(other.block, left, piece.block, truck))
+      and reach.bars(other.block, left, piece.block, reach.strip_width(truck)))
   }
 }
 

@@ -8,6 +8,7 @@ import ./placement {
   with_fixtures,
 }
 import ./pressure
+import ./reach { Strips }
 import ./way_out
 
 // The first four hold for any plan. The rest are about this plan's load: the last four name the
@@ -49,6 +50,7 @@ pub type BrokenRule =
   | wrong_orientation
   | out_of_order
   | blocked
+  | out_of_reach
   | unsteady
   | crushed
 
@@ -90,6 +92,7 @@ pub fn Plan.checked(
       })
       and unloads_freely(load)
       and all_get_out(load, job.truck)
+      and all_in_reach(load, job.truck)
       and balance.is_balanced(blocks_in(with_fixtures(load, job.truck)))
       and pressure.crushes_nothing(with_fixtures(load, job.truck)) {
     succeeds
@@ -103,6 +106,7 @@ pub fn Plan.checked(
   if load.sum(piece => piece.item.weight) > job.truck.weight_limit { fail BrokenRule.overweight }
   for piece in load { check_fit(piece, job.truck) }
   check_order(load, job.truck)
+  if not load.all(piece => is_in_reach(piece, load, job.truck)) { fail BrokenRule.out_of_reach }
   everything = job.truck.fixtures.map(fixture => as_piece(fixture)) + load
   if not balance.is_steady(everything.map(piece => piece.block)) { fail BrokenRule.unsteady }
   if not pressure.is_bearable(everything) { fail BrokenRule.crushed }
@@ -163,6 +167,21 @@ fn check_order(load: [Placement], truck: Truck) {
       if way.is_blocked_by(load[earlier].block) { fail BrokenRule.blocked }
     }
   }
+}
+
+fn is_in_reach(piece: Placement, load: [Placement], truck: Truck) -> Bool {
+  claim result == any left: Int { placement.is_open(left, piece, load, truck) }
+
+  var strips = Strips.new(piece.block, truck)
+  for at, other in load {
+    invariant every left: Int {
+      strips.has(left) == placement.is_open(left, piece, load[..at], truck)
+    }
+
+    if other.item.batch() < piece.item.batch() { strips.bar(other.block) }
+  }
+
+  not strips.are_all_barred()
 }
 
 spec fn fills(block: Block, x: Int, y: Int, z: Int) -> Bool {

@@ -51,6 +51,23 @@ test "a marked piece is loaded after its own stop's others, and before an earlie
   expect broken_rule([put(desk.item, 100, 0, 0), rug]) == :blocked
 }
 
+test "a strip may just touch a piece's lane, and has to be inside the truck" {
+  // The bag is on a crate that's too long to reach across, at the left wall or 49 cm from it.
+  left = each(0, 49)
+  crate = put(item("crate", (201, 100, 100), stop: 1), 0, left, 0)
+  expect broken_rule([crate, put(item("bag", (100, 50, 10)), 0, left + 50, 100)]) is none
+  expect broken_rule([crate, put(item("bag", (100, 50, 10)), 0, left + 49, 100)]) == :out_of_reach
+  expect broken_rule([crate, put(item("bag", (100, 50, 10)), 0, left, 100)]) == :out_of_reach
+  expect broken_rule([crate, put(item("bag", (100, 50, 10)), 1, left, 100)]) is none
+}
+
+test "a piece's own stop's freight only counts against it if it alone is marked" {
+  (crate, bag) = (item("crate", (300, 300, 100)), item("bag"))
+  expect broken_rule([put(crate, 0, 0, 0), put(bag, 0, 0, 100)]) is none
+  expect broken_rule([put(marked(crate), 0, 0, 0), put(marked(bag), 0, 0, 100)]) is none
+  expect broken_rule([put(crate, 0, 0, 0), put(marked(bag), 0, 0, 100)]) == :out_of_reach
+}
+
 expect broken_rule([put(item("a"), 0, 0, 0), put(item("b"), 99, 99, 0)]) == :blocked
 expect broken_rule([put(item("a", bears: 9), 0, 0, 0), put(item("b"), 0, 0, 100)]) == :crushed
 expect broken_rule([put(item("a"), 0, 0, 0), put(item("b"), 60, 0, 100)]) == :unsteady

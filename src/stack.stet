@@ -2,13 +2,15 @@
 // could join them.
 part proofs/stack
 
+import ./approaches { Approaches }
 import ./balance { Standing }
 import ./costs
 import ./geometry { Block, Span, column_area, contact_area, supports_come_first }
 import ./job { Batch, Fixture, Grams, Item, Orientation, Pressure, Truck }
 import ./lineup { Access, Lineup, Opening, Place }
 import ./placement {
-  Placement, all_get_out, as_piece, blocks_in, comes_off_before, unloads_freely, with_fixtures,
+  Placement, all_get_out, all_in_reach, as_piece, blocks_in, comes_off_before, unloads_freely,
+  with_fixtures,
 }
 import ./pressure { Burden, Patch, Tally, owed, specks_per_gram }
 import ./way_out { has_way_out, runs_into }
@@ -17,7 +19,7 @@ import ./way_out { has_way_out, runs_into }
 pub type Objection =
   | unsteady
   | would_crush
-  | blocked  // by or for another batch's freight, or with no way out
+  | blocked  // by or for another batch's freight, out of reach, or with no way out
   | shut_in  // by pieces whose turns or weights would have to be worked out again
 
 type Piece {
@@ -45,10 +47,12 @@ pub type Stack {
   weights: Map<(Size, Size), Int>,                    // what one piece puts on another, in specks
   burdens: ProofOnly<List<Burden>> = proof_only([]),  // all that have been added to `weights`
   lineup: Lineup,
+  approaches: Approaches,
 }
   // Together these say that the pieces would pass the final check. proofs/stack.stet has the terms.
   claim @pieces.size == @truck.fixtures.size + @lineup.places.size
   claim are_lined_up(@pieces[@truck.fixtures.size..], @lineup.places, @truck)
+  claim @approaches.truck == @truck and @approaches.load == @load()
   claim are_fixtures(@pieces[..@truck.fixtures.size], @truck.fixtures)
   claim is_indexed(@pieces, @by_top)
   claim balance.all_stand_firm(standings(@pieces))
@@ -76,6 +80,7 @@ pub spec fn Stack.accepts(self, fit: Fit) -> Bool {
   opaque
 
   @lineup.accepts(fit.opening)
+    and all_in_reach(@load() + [fit.placement()], @truck)
     and fit.piece.has_place(fit.opening.place, @truck)
     and are_supports(fit.piece.supports, fit.piece.standing.block, @pieces)
     and fit.piece.is_measured(@pieces.size, @pieces)
@@ -108,7 +113,14 @@ pub fn Stack.new(truck: Truck, access: Access) -> Stack {
     })
   }
 
-  Stack { truck, pieces, by_top, weights: Map(), lineup: Lineup.new(access) }
+  Stack {
+    truck,
+    pieces,
+    by_top,
+    weights: Map(),
+    lineup: Lineup.new(access),
+    approaches: Approaches.new(truck),
+  }
 }
 
 // Lets pieces go wherever they're safe, however awkward that is.
@@ -197,11 +209,15 @@ pub fn Stack.fit(
     result.placement() == Placement { item: items[item], orientation, block }
   }
 
-  // A spot is only called blocked if the truck leaves it no way out, if at some stop freight for a
-  // later one would be in the way, if a stop's unmarked freight would be in the way of its marked,
-  // or if its own batch's freight is where it has to leave its lane.
+  spec is_in_reach =
+    all_in_reach(@load() + [Placement { item: items[item], orientation, block }], @truck)
+
+  // A spot is only called blocked if the truck leaves it no way out, if it or another piece would
+  // be out of reach, if at some stop freight for a later one would be in the way, if a stop's
+  // unmarked freight would be in the way of its marked, or if its own batch's freight is where it
+  // has to leave its lane.
   claim if fails Objection.blocked and @lineup.access == :may_reach_over {
-    not has_way_out(block, @truck) or any other in @load() {
+    not has_way_out(block, @truck) or not is_in_reach or any other in @load() {
       is_straight_in_way = other.block.is_in_way_of(block)
       is_met = runs_into(block, other.block, @truck)
       if comes_off_before(items[item], other.item) {
@@ -216,9 +232,10 @@ pub fn Stack.fit(
 
   claim if fails Objection.shut_in { lineup.is_under_or_behind(block, @lineup.places) }
 
-  // A spot that would spoil the order of the stops or the marks is never said to be only shut in.
+  // A spot that would spoil the order of the stops or the marks, or put a piece out of reach, is
+  // never said to be only shut in.
   claim if fails Objection.shut_in {
-    every other in @load() {
+    is_in_reach and every other in @load() {
       not (comes_off_before(items[item], other.item) and shuts_off(other.block, block, @truck))
         and not (comes_off_before(other.item, items[item])
           and shuts_off(block, other.block, @truck))
@@ -248,6 +265,7 @@ pub fn Stack.fit(
   burdens = @burdens_from(piece, kind.weight, edit work)
   work += costs.fixture * @truck.fixtures.size
   way = way_out.find(block, @truck) else fail Objection.blocked
+  if not @approaches.allow(block, kind.batch(), edit work) { fail Objection.blocked }
   opening = @lineup.opening_for(way, kind.batch(), edit work)
 
   Fit { piece, burdens, opening }
@@ -428,6 +446,7 @@ pub fn Stack.add(edit self, take fit: Fit) {
 
   @burdens = proof_only(@burdens + fit.burdens)
   index(edit @by_top, @pieces, fit.block())
+  @approaches.add(fit.block(), fit.opening.place.turn.batch, proof_only(fit.placement()))
   @lineup.add(take fit.opening)
   @pieces.push(take fit.piece)
 }
@@ -449,6 +468,7 @@ pub fn Stack.in_loading_order(self, items: [Item]) -> List<Placement> {
   proved require @is_from(items)
   claim is_permutation(result, @load())
   claim unloads_freely(result) and all_get_out(result, @truck)
+  claim all_in_reach(result, @truck)
   claim balance.is_balanced(blocks_in(with_fixtures(result, @truck)))
   claim pressure.crushes_nothing(with_fixtures(result, @truck))
 

@@ -157,6 +157,22 @@ test "a marked piece's lane is clear if it only has its own stop's lower freight
   expect loading_order(pieces, :clear_lanes) == ["base", "low", "rug"]
 }
 
+// A later stop's rail, which starts this far from the left wall.
+fn rail(left: Int) -> Placement {
+  put(item("rail at {left}", (151, 1, 1), stop: 1), 0, left, 0)
+}
+
+test "a piece needs a strip in or beside its lane, whichever is added last" {
+  thin = put(item("thin", (50, 40, 50)), 0, 150, 0)
+  (open, closed) = each(
+    ([rail(139), rail(190)], [rail(140), rail(190)]),
+    ([rail(149), rail(200)], [rail(149), rail(199)]),
+  )
+  at = each(0..3)
+  expect loading_order(open[..at] + [thin] + open[at..]).size == 3
+  expect loading_order(closed[..at] + [thin] + closed[at..]) fails :blocked
+}
+
 // The board's weight parts between two pillars, and meets again in the slab.
 fn diamond(base_limit: Int) -> List<Placement> {
   [
