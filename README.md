@@ -45,7 +45,8 @@ and not time, so a slower machine takes longer to give the same plan.
 
 It doesn't try every arrangement, so a longer search may load more. Household loads usually reach 65
 to 75% of the space, and some reach 80%. Wheel wells and a door frame cost about six points of that.
-When space runs out, most of what's left behind is for the first stops.
+When space runs out, most of what's left behind is for the first stops. When weight runs out, it's
+usually the goods that are heaviest for their size, whichever stop they're for.
 
 However low the effort, the truck is packed once, each leftover item is tried so that its reason is
 true, and the plan is checked. That takes a moment for a household, but a few seconds for 10,000

@@ -35,6 +35,12 @@ pub fn by_rule(cargo: Cargo, wanted: [Size], rule: RuleOfThumb) -> List<Step> {
   ranked.sorted_by(((rank, _)) => rank).map(((_, step)) => step)
 }
 
+// Has a step for every piece that could go, with those on the shortlist before any of the others.
+pub fn favoring(cargo: Cargo, shortlist: [Size], rule: RuleOfThumb) -> List<Step> {
+  others = List.filled_by(shortlist.size, at => Size(cargo.job.items[at].count - shortlist[at]))
+  by_rule(cargo, shortlist, rule) + by_rule(cargo, others, rule)
+}
+
 // Higher priorities go in first, and the second breaks a tie.
 fn priorities(item: Item, piece: Int, count: Int, rule: RuleOfThumb) -> (Int, Int) {
   base = item.dimensions.length * item.dimensions.width

@@ -9,6 +9,7 @@ import ./lineup { Access }
 import ./packing { Cargo, Packing }
 import ./plan { Plan }
 import ./recipe { RuleOfThumb, Step }
+import ./shortlist
 
 // Each attempt counts for at least this much work, so that a tiny job is answered quickly.
 const least_work = 100_000
@@ -30,12 +31,21 @@ pub fn best_plan(take job: Job, work_limit: Int) -> Plan uses nothing {
 
   cargo = Cargo.new(job)
   everything = cargo.job.items.map(item => Size(item.count))
+  shortlists = shortlist.all(cargo)
   var spent = 0
-  var best = with_clear_lanes(cargo, everything, work_limit / 2, edit spent)
+  var best = with_clear_lanes(cargo, everything, shortlists, work_limit / 2, edit spent)
 
   // Reaching over freight is awkward, so it's only worth it if more gets loaded.
   if not best.missed.is_empty() {
-    denser = improve(cargo, everything, :may_reach_over, best.steps, work_limit / 2, edit spent)
+    denser = improve(
+      cargo,
+      everything,
+      shortlists,
+      :may_reach_over,
+      best.steps,
+      work_limit / 2,
+      edit spent,
+    )
     if denser.score() > best.score() { best = denser }
   }
 
@@ -50,7 +60,8 @@ pub fn best_plan(take job: Job, work_limit: Int) -> Plan uses nothing {
     spare = total_limit - spent - finishing  // A new packing has to be finished too.
     if spare <= 0 { break }
 
-    tidier = with_clear_lanes(cargo, plan.loaded_counts(), min(spare, work_limit / 4), edit spent)
+    tidier =
+      with_clear_lanes(cargo, plan.loaded_counts(), [], min(spare, work_limit / 4), edit spent)
     if not tidier.missed.is_empty() { break }
     plan = tidier.packing.finish(cargo, edit spent)
   }
@@ -58,12 +69,19 @@ pub fn best_plan(take job: Job, work_limit: Int) -> Plan uses nothing {
   plan
 }
 
-fn with_clear_lanes(cargo: Cargo, wanted: [Size], work_limit: Int, edit spent: Int) -> Attempt {
+fn with_clear_lanes(
+  cargo: Cargo,
+  wanted: [Size],
+  shortlists: [List<Size>],
+  work_limit: Int,
+  edit spent: Int,
+) -> Attempt {
   claim identical(result.packing.job, cargo.job)
 
   improve(
     cargo,
     wanted,
+    shortlists,
     :clear_lanes,
     recipe.by_rule(cargo, wanted, :sturdiest),
     work_limit,
@@ -71,9 +89,11 @@ fn with_clear_lanes(cargo: Cargo, wanted: [Size], work_limit: Int, edit spent: I
   )
 }
 
+// If there are any shortlists, then everything has to be wanted.
 fn improve(
   cargo: Cargo,
   wanted: [Size],
+  shortlists: [List<Size>],
   access: Access,
   take steps: List<Step>,
   work_limit: Int,
@@ -84,6 +104,12 @@ fn improve(
   first = attempt(cargo, access, steps)
   var search = Search { access, work_left: work_limit - first.work(cargo), best: first }
   for rule in RuleOfThumb.all {
+    for favored in shortlists {
+      if not search.is_over() {
+        search.consider(cargo, recipe.favoring(cargo, favored, rule))
+      }
+    }
+
     if not search.is_over() { search.consider(cargo, recipe.by_rule(cargo, wanted, rule)) }
   }
 
