@@ -44,11 +44,15 @@ PARCELS = trailer([
     item("ABC"[k % 3], (5 + k % 23, 5 + k % 29, 5 + k % 17), 2, (0, 100, 350, 1000, 3000)[k % 5], 1,
          ANY_WAY) for k in range(10_000)], (1360, 245, 270))
 
-unit = max(measure("like cartons", trailer([item("A", (20, 25, 18), 1, 1000, 10_000)]))[0]
-           for _ in range(2))
 
-taken, count, percent = measure("five kinds", FIVE_KINDS)
-assert taken <= 8 * unit and count >= 7000 and percent >= 27
+def time_unit():
+    cartons = trailer([item("A", (20, 25, 18), 1, 1000, 10_000)])
+    return max(measure("like cartons", cartons)[0] for _ in range(2))
 
-taken, count, percent = measure("parcels", PARCELS)
-assert taken <= 40 * unit and count >= 4400 and percent >= 20
+
+if __name__ == "__main__":
+    unit = time_unit()
+    taken, count, percent = measure("five kinds", FIVE_KINDS)
+    assert taken <= 8 * unit and count >= 7000 and percent >= 27
+    taken, count, percent = measure("parcels", PARCELS)
+    assert taken <= 40 * unit and count >= 4400 and percent >= 20
