@@ -1,7 +1,7 @@
 // The strips that are open to each piece that the search has placed, so that a new piece can be
 // tested against each of them at a glance.
 import ./costs
-import ./geometry { Block }
+import ./geometry { Block, Offset }
 import ./job { Batch, Truck }
 import ./placement { Placement, all_in_reach, is_open }
 import ./reach { Strips }
@@ -12,7 +12,16 @@ pub type Approaches {
   pub readonly truck: Truck,
   pub readonly load: ProofOnly<List<Placement>> = proof_only([]),
   each_piece: List<Approach> = [],
+
+  // Most new pieces are for the latest batch, and near or beyond the end of the earlier ones.
+  latest: Batch? = none,
+  end_of_earlier: Offset = 0,
 }
+  claim every approach in @each_piece {
+    @latest is some(latest)
+      and approach.batch <= latest
+      and (approach.batch == latest or approach.strips.block.x.end <= @end_of_earlier)
+  }
   claim @each_piece.size == @load.size
   claim every at in 0..@load.size { @each_piece[at].is_for(@load[at], @load, @truck) }
   claim every approach in @each_piece { not approach.strips.are_all_barred() }
@@ -34,10 +43,12 @@ pub fn Approaches.allow(self, block: Block, batch: Batch, edit work: Int) -> Boo
     }
   }
 
+  if @is_out_front(block, batch) { return true }
+
   var strips = Strips.new(block, @truck)
   for other in reverse @each_piece {
-    work += costs.reach
-    if reach.is_too_deep(other.strips.block, block) and other.batch < batch {
+    work += costs.glance
+    if reach.is_too_far(other.strips.block.x.end, block) and other.batch < batch {
       strips.bar(other.strips.block)
       if strips.are_all_barred() { return false }
     } else if other.strips.would_be_lost_to(block) and batch < other.batch {
@@ -54,11 +65,24 @@ pub fn Approaches.add(edit self, block: Block, batch: Batch, piece: ProofOnly<Pl
   claim @truck == old @truck and @load == old @load + [piece]
 
   var strips = Strips.new(block, @truck)
-  for edit other in @each_piece {
-    if other.batch < batch { strips.bar(other.strips.block) }
-    if batch < other.batch { other.strips.bar(block) }
+  if not @is_out_front(block, batch) {
+    latest = max(@latest else batch, batch)
+    var end = if batch < latest { block.x.end } else { 0 }
+    for edit other in @each_piece {
+      if other.batch < batch { strips.bar(other.strips.block) }
+      if batch < other.batch { other.strips.bar(block) }
+      if other.batch < latest { end = max(end, other.strips.block.x.end) }
+    }
+
+    @latest = latest
+    @end_of_earlier = end
   }
 
   @each_piece.push(Approach { batch, strips })
   @load = proof_only(@load + [piece])
+}
+
+// Whether it's plain that a new piece bars no strip, and has none barred.
+fn Approaches.is_out_front(self, block: Block, batch: Batch) -> Bool {
+  @latest == batch and not reach.is_too_far(@end_of_earlier, block)
 }

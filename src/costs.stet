@@ -32,9 +32,6 @@ pub const fixture = 10
 // Testing two pieces against each other's ways out, if those aren't both straight.
 pub const detour = 9
 
-// Testing whether either of two pieces would put the other out of reach.
-pub const reach = 1
-
 // Sorting a piece or a fixture among those that a lane has to pass between.
 pub const lane_edge = 20
 

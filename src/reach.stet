@@ -52,8 +52,8 @@ pub fn Strips.are_all_barred(self) -> Bool {
   @lefts.is_empty()
 }
 
-// Whether the other ends too near the door for the crew to reach across it to the block.
-pub fn is_too_deep(other: Block, block: Block) -> Bool { other.x.end > block.x.end + arms_length }
+// Whether it's too far to reach the block, across freight that ends this far from the cab.
+pub fn is_too_far(end: Int, block: Block) -> Bool { end > block.x.end + arms_length }
 
 // Drops those that the other bars.
 pub fn Strips.bar(edit self, other: Block) {
@@ -62,7 +62,7 @@ pub fn Strips.bar(edit self, other: Block) {
     @has(left) == ((old self).has(left) and not bars(other, left, @block, @width))
   }
 
-  if not is_too_deep(other, @block) { return }
+  if not is_too_far(other.x.end, @block) { return }
   (start, end) = (other.y.start - @width + 1, other.y.end)
   if @lefts.all(span => span.end <= start or end <= span.start) { return }
 
@@ -94,6 +94,6 @@ pub fn Strips.would_be_lost_to(self, other: Block) -> Bool {
     }
   }
 
-  is_too_deep(other, @block)
+  is_too_far(other.x.end, @block)
     and @lefts.all(span => other.y.start < span.start + @width and span.end <= other.y.end)
 }

@@ -15,4 +15,4 @@ for seed in range(int(sys.argv[1]) if len(sys.argv) > 1 else 8):
     goods = [item(rng.choice("AB"), (rng.randint(10, 35), rng.randint(10, 25), 15),
                   rng.choice([0.5, 1, 2]), rng.choice([100, 200, 600]), 10_000 // kinds,
                   rng.choice([ANY_WAY, ["upright"]])) for _ in range(kinds)]
-    assert measure(f"seed {seed}", trailer(goods))[0] <= 8 * unit
+    assert measure(f"seed {seed}", trailer(goods))[0] <= 12 * unit
