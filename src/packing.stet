@@ -35,12 +35,16 @@ pub fn Cargo.new(take job: Job) -> Cargo {
   Cargo { job, poses: usable, smallest }
 }
 
+// The last piece was one of this item's. It was tried in every pose, and went no deeper than this.
+data Run { item: Size, depth: Int }
+
 pub type Packing {
   pub readonly job: ProofOnly<Job>,
   stack: Stack,
   free: FreeSpace,
   waiting: List<Size>,     // how many pieces of each item aren't aboard
   depths: List<Int> = [],  // each piece's distance from the cab, sorted
+  run: Run? = none,
   weight: Int = 0,
   pub readonly volume: Int = 0,
   pub readonly work: Int = 0,  // the time spent, as costs.stet counts it
@@ -88,7 +92,17 @@ pub fn Packing.add(
   claim result or @waiting == old @waiting
 
   horizon = if @depths.size > working_pieces { @depths[@depths.size - working_pieces] } else { 0 }
-  @add_beyond(horizon, cargo, item, choices, aim) is none
+  @add_beyond(max(horizon, @refused_before(item)), cargo, item, choices, aim) is none
+}
+
+// In a large load, each of a run of like pieces carries on from where the one before it went in.
+// Otherwise it would try again all the spots that have just refused its twin.
+fn Packing.refused_before(self, item: Size) -> Int {
+  if @depths.size > working_pieces and @run is some(run) and run.item == item {
+    run.depth
+  } else {
+    0
+  }
 }
 
 // Adds a piece in a gap that ends beyond `horizon`, or returns why it can't.
@@ -122,6 +136,8 @@ fn Packing.add_beyond(
   fit = found.take_best() else return found.reason()
   depth = fit.block().x.start
   @depths.insert(@depths.partition_point(other => other <= depth), depth)
+  is_deepest = aim != :layers and choices.size >= cargo.poses[item].size
+  @run = if is_deepest { Run { item, depth } } else { none }
   @work += costs.piece
   @free.fill(fit.block(), edit @work)
   @stack.add(fit)
@@ -207,8 +223,12 @@ fn Packing.add_all(edit self, cargo: Cargo, item: Size) -> Reason? {
   // no room if there's room for that.
   choices = poses.allowed(cargo.job.items[item], cargo.job.truck)
   while @waiting[item] > 0 {
-    if @add(cargo, item, choices) { continue }
-    if @add_beyond(0, cargo, item, choices, :walls) is some(reason) { return reason }
+    horizon = @refused_before(item)
+    reason = @add_beyond(horizon, cargo, item, choices, :walls) else continue
+    if horizon == 0 { return reason }
+
+    // A reason has to be true of the whole truck.
+    @run = none
   }
 
   none

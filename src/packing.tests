@@ -142,3 +142,20 @@ test "a hole that's passed over in a large load is still filled at the end" {
   expect not packing.add(cargo, 2, cargo.poses[2])
   expect packing.finish(cargo, edit work).is_complete()
 }
+
+test "a run of like pieces goes back for a spot that it has passed" {
+  // The boxes carry on from the door end, and so miss the hole above the first wall.
+  items = [
+    item("low", (10, 10, 5)),
+    item("tall", (10, 10, 10), count: working_pieces + 9),
+    item("box", (10, 10, 5), count: 4),
+  ]
+  cargo = Cargo.new(job_of(((working_pieces + 11) * 10, 10, 10), items, weight_limit: 9000))
+  var packing = Packing.new(cargo, :clear_lanes), work = 0
+  for at, count in [1, working_pieces + 9, 1] {
+    for _ in 0..count { expect packing.add(cargo, at, cargo.poses[at]) }
+  }
+
+  expect packing.finish(cargo, edit work).left_out
+    == [LeftOut { item: items[2], count: 1, reason: :no_room }]
+}
