@@ -2,31 +2,43 @@
 // anything that fits anywhere fits wholly inside one of them.
 import ./costs
 import ./geometry { Block, Span }
-import ./job { Dimensions }
+import ./job { Dimensions, Grams, max_grams, max_millimeters }
+
+// Limits on what could stand in a gap: the area that's there to support it, and the weight that
+// could be borne. The defaults rule nothing out.
+pub data Base { area: Int = max_millimeters * max_millimeters, bears: Grams = max_grams }
+
+pub data Gap { block: Block, base: Base = Base {} }
 
 // `gaps` is in order from the cab to the door. It leaves out those that can't hold `smallest`.
 pub type FreeSpace {
-  pub readonly gaps: List<Block>,
+  pub readonly gaps: List<Gap>,
   smallest: Dimensions,
   pub readonly space: ProofOnly<Dimensions>,
 }
-  claim every gap in @gaps { gap.is_within(@space) }
+  claim every gap in @gaps { gap.block.is_within(@space) }
 
 pub fn FreeSpace.new(space: Dimensions, smallest: Dimensions) -> FreeSpace {
-  FreeSpace { gaps: [Block.at(0, 0, 0, space)], smallest, space: proof_only(space) }
+  FreeSpace { gaps: [Gap { block: Block.at(0, 0, 0, space) }], smallest, space: proof_only(space) }
 }
 
 pub fn FreeSpace.fill(edit self, block: Block, edit work: Int) {
   work += costs.gap * @gaps.size
   var parts = List<Block>(), neighbors = List<Block>()
-  for gap in @gaps {
+  for edit gap in @gaps {
     invariant every part in parts { part.is_within(@space) }
 
-    if not gap.touches(block) { continue }
-    if gap.overlaps(block) { add_parts_around(edit parts, gap, block) } else { neighbors.push(gap) }
+    if not gap.block.touches(block) { continue }
+    if gap.block.overlaps(block) {
+      add_parts_around(edit parts, gap.block, block)
+    } else {
+      neighbors.push(gap.block)
+    }
+
+    if gap.block.rests_on(block) { gap.base = Base {} }
   }
 
-  @gaps.retain(gap => not gap.overlaps(block))
+  @gaps.retain(gap => not gap.block.overlaps(block))
   parts.retain(part => part.can_hold(@smallest))
 
   // Each part touches the block, so any gap that contains it does too. The larger ones go first.
@@ -35,8 +47,15 @@ pub fn FreeSpace.fill(edit self, block: Block, edit work: Int) {
     work += costs.new_gap + costs.gap * neighbors.size
     if neighbors.any(gap => gap.contains(part)) { continue }
     neighbors.push(part)
-    @gaps.insert(@gaps.partition_point(gap => gap.x.start <= part.x.start), part)
+    at = @gaps.partition_point(gap => gap.block.x.start <= part.x.start)
+    @gaps.insert(at, Gap { block: part })
   }
+}
+
+// Records each gap's base. Its limits hold until the gap gets a new top under it, since the
+// others only ever take on more weight.
+pub fn FreeSpace.survey(edit self, base_of: fn(Block) -> Base) {
+  for edit gap in @gaps { gap.base = base_of(gap.block) }
 }
 
 // Adds what's left of the gap on each of the block's six sides.

@@ -16,9 +16,10 @@ test "a block is inside a gap just when it's empty" (filled: List<Corners>, prob
   for corners in filled { free.fill(corners.block(), edit work) }
 
   is_empty = not filled.any(corners => corners.block().overlaps(probe.block()))
-  expect free.gaps.any(gap => gap.contains(probe.block())) == is_empty
-  expect free.gaps.map(gap => gap.x.start).is_sorted()
-  expect free.gaps.all(gap => free.gaps.count(other => other.contains(gap)) == 1)
+  gaps = free.gaps.map(gap => gap.block)
+  expect gaps.any(gap => gap.contains(probe.block())) == is_empty
+  expect gaps.map(gap => gap.x.start).is_sorted()
+  expect gaps.all(gap => gaps.count(other => other.contains(gap)) == 1)
 }
 
 test "a gap that's too small for anything is forgotten" {

@@ -1,6 +1,7 @@
 // Finds the best spot for one piece.
 import ./balance { Rectangle }
 import ./costs
+import ./free_space { Gap }
 import ./geometry { Block, Span }
 import ./job { Dimensions, Item }
 import ./plan { Reason }
@@ -40,18 +41,29 @@ spec fn Hunt.answers(self, stack: Stack, request: Request) -> Bool {
 }
 
 // `gaps` has to be in order from the cab.
-pub fn Hunt.run(stack: Stack, gaps: [Block], request: Request) -> Hunt {
-  proved require every gap in gaps { gap.is_within(request.space) }
+pub fn Hunt.run(stack: Stack, gaps: [Gap], request: Request) -> Hunt {
+  proved require every gap in gaps { gap.block.is_within(request.space) }
   claim result.answers(stack, request)
 
+  weight = request.items[request.item].weight
   var hunt = Hunt { work: costs.glance * gaps.size }
-  for gap in gaps {
+  narrowest =
+    request.choices.min_by(pose => pose.extent.length * pose.extent.width) else return hunt
+  for Gap { block: gap, base } in gaps {
+    is_hopeless = weight > base.bears or not balance.is_enough_support(base.area, narrowest.extent)
+    if is_hopeless and hunt.has_found_firm_spot() { continue }
     if gap.x.end <= request.horizon or not hunt.could_improve(request.aim, gap) { continue }
     hunt.work += costs.glance * request.choices.size
     if request.choices.any(pose => gap.can_hold(pose.extent)) { hunt.try_gap(stack, request, gap) }
   }
 
   hunt
+}
+
+// Once it has, a spot that's unsteady or would crush something can't change the answer or the
+// reason.
+fn Hunt.has_found_firm_spot(self) -> Bool {
+  @best is not none or (@objection is some(furthest) and furthest != :unsteady)
 }
 
 pub fn Hunt.take_best(edit self) -> Fit? { @best.take() }
@@ -94,6 +106,7 @@ fn Hunt.try_gap(edit self, stack: Stack, request: Request, gap: Block) {
   beyond = Span { start: max(gap.x.start, request.horizon), end: gap.x.end }
   tops = stack.under(Block { ..gap, x: beyond }, edit @work)
   area = stack.area_under(gap, tops)
+  weight = request.items[request.item].weight
   for pose in request.choices {
     if not gap.can_hold(pose.extent) { continue }
     if not balance.is_enough_support(area, pose.extent) {
@@ -101,7 +114,14 @@ fn Hunt.try_gap(edit self, stack: Stack, request: Request, gap: Block) {
       continue
     }
 
-    for top in tops { @try_corners(stack, request, gap, pose, stack.footing(top)) }
+    for top in tops {
+      if @has_found_firm_spot() and stack.is_too_weak(top, gap, pose.extent, weight, edit @work) {
+        continue
+      }
+
+      @try_corners(stack, request, gap, pose, stack.footing(top))
+    }
+
     for lane in @lanes(stack, request, gap, pose) {
       for top in tops {
         @try_corners(stack, request, gap, pose, Rectangle { x: stack.footing(top).x, y: lane })

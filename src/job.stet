@@ -5,9 +5,10 @@
 import ./geometry { Block }
 
 pub const max_millimeters = 50_000
+pub const max_grams = 1_000_000_000
 
 pub type Millimeters = Int where 1 <= it <= max_millimeters
-pub type Grams = Int where 0 <= it <= 1_000_000_000
+pub type Grams = Int where 0 <= it <= max_grams
 pub type Count = Int where 1 <= it <= 10_000
 
 // In tenths of a kilogram per square meter.

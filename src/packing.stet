@@ -159,6 +159,10 @@ pub fn Packing.finish(take self, cargo: Cargo, edit work: Int) -> Plan {
   @work = 0
   loop {
     size = @stack.size()
+
+    // Each waiting item is tried all over the truck, so first find what's too weak for it.
+    @stack.survey(edit @work)
+    @free.survey(gap => @stack.base_of(gap, edit @work))
     left_out = @top_up(cargo)
     if @stack.size() == size {
       entries = size + cargo.job.items.size + cargo.job.truck.fixtures.size

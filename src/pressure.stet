@@ -6,7 +6,7 @@
 // is in loading order, so a piece comes after those that it rests on.
 part proofs/pressure
 
-import ./geometry { Block, column_area, contact_area, supports_come_first }
+import ./geometry { Area, Block, column_area, contact_area, supports_come_first }
 import ./job { Pressure }
 import ./placement { Placement, blocks_in }
 
@@ -159,6 +159,11 @@ pub fn share(weight: Int, part: Int, whole: Int) -> Int {
 
 pub fn can_bear(limit: Pressure, weight: Int, area: Int) -> Bool {
   weight <= i128(limit * area) * specks_per_pressure
+}
+
+// How many more grams a patch could bear, rounded up, if it has this many specks on it.
+pub fn spare_grams(limit: Pressure, weight: Int, area: Area) -> Int {
+  (limit * area).ceil_div(specks_per_gram / specks_per_pressure) - weight / specks_per_gram
 }
 
 // The patch where `top` rests on `middle`, how much of it is over gaps, and the area that `middle`
