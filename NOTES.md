@@ -26,7 +26,8 @@
 ## Other rules
 - The same file and effort always give the same plan.
 - All the searching for a job, repacking included, takes at most about one and a half times the
-  effort. Rule 7 comes first, so one packing, its top-up and its check always run to their end. An
+  effort. Rule 7 comes first, so one packing, its top-up and its check always run to their end. So
+  does a packing with fewer of the heavy or sprawling goods, if that promises a quarter more volume. An
   effort of 0 still allows up to half a second for repacking.
 - A full truck takes the most volume, even if the first stops lose most. A mark gives a piece no
   better claim to a place, and is never dropped to get a piece aboard.

@@ -48,10 +48,11 @@ to 75% of the space, and some reach 80%. Wheel wells and a door frame cost about
 When space runs out, most of what's left behind is for the first stops. When weight runs out, it's
 usually the goods that are heaviest for their size, whichever stop they're for.
 
-However low the effort, the truck is packed once, each leftover item is tried so that its reason is
-true, and the plan is checked. That takes a moment for a household, but a few seconds for 10,000
-pieces, and a minute and a half for 60,000. With 10,000 leftover items that all differ, it can take
-a minute.
+However low the effort, the truck is packed, each leftover item is tried so that its reason is true,
+and the plan is checked. If the later stops' goods take the weight or the floor that much more could
+have used, it's packed again with fewer of them. All that takes a moment for a household, but a few
+seconds for 10,000 pieces, and a minute and a half for 60,000. With 10,000 leftover items that all
+differ, it can take a minute.
 
 ## The file
 

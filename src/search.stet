@@ -9,7 +9,7 @@ import ./lineup { Access }
 import ./packing { Cargo, Packing }
 import ./plan { Plan }
 import ./recipe { RuleOfThumb, Step }
-import ./shortlist
+import ./shortlist { Shortlist }
 
 // Each attempt counts for at least this much work, so that a tiny job is answered quickly.
 const least_work = 100_000
@@ -23,7 +23,7 @@ type Attempt { steps: List<Step>, packing: Packing, missed: List<Size> }
 type Search { access: Access, best: Attempt, work_left: Int }
 
 // Stops when everything is loaded, or after about `work_limit` of work. Topping up and repacking
-// share a quarter as much again, but the first packing and its top-up always run to their end. It
+// share a quarter as much again, but the first packings and the top-up always run to their end. It
 // can't read the clock or real random numbers, so the same job and limit always give the same plan.
 pub fn best_plan(take job: Job, work_limit: Int) -> Plan uses nothing {
   proved require all_differ(job.items)
@@ -72,7 +72,7 @@ pub fn best_plan(take job: Job, work_limit: Int) -> Plan uses nothing {
 fn with_clear_lanes(
   cargo: Cargo,
   wanted: [Size],
-  shortlists: [List<Size>],
+  shortlists: [Shortlist],
   work_limit: Int,
   edit spent: Int,
 ) -> Attempt {
@@ -93,7 +93,7 @@ fn with_clear_lanes(
 fn improve(
   cargo: Cargo,
   wanted: [Size],
-  shortlists: [List<Size>],
+  shortlists: [Shortlist],
   access: Access,
   take steps: List<Step>,
   work_limit: Int,
@@ -105,8 +105,11 @@ fn improve(
   var search = Search { access, work_left: work_limit - first.work(cargo), best: first }
   for rule in RuleOfThumb.all {
     for favored in shortlists {
-      if not search.is_over() {
-        search.consider(cargo, recipe.favoring(cargo, favored, rule))
+      // However low the limit, a shortlist that promises a quarter as much again gets one try.
+      is_first_try = access == :clear_lanes and rule == :sturdiest
+      is_promising = favored.volume * 4 > search.best.packing.volume * 5
+      if (is_first_try and is_promising) or not search.is_over() {
+        search.consider(cargo, recipe.favoring(cargo, favored.counts, rule))
       }
     }
 

@@ -55,6 +55,14 @@ test "that holds even if hundreds of heavy pieces come first" {
   expect left_out(job_of((400, 200, 200), [cartons, tiles], weight_limit: 2000)) == ["240 tiles"]
 }
 
+test "a later stop's goods don't get all the floor, if that would put far more out of reach" {
+  // The trays can't be stacked, and would just cover the floor. The cartons need half of it.
+  trays = item("tray", (25, 25, 10), weight: 10, stop: 1, bears: 100, count: 256)
+  cartons = item("carton", (50, 50, 50), weight: 1, count: 128)
+  plan = best_plan(job_of((800, 200, 200), [cartons, trays], weight_limit: 5000), 0)
+  expect plan.left_out.all(left => left.item.name == "tray" and left.count <= 128)
+}
+
 test "of two loads with the same volume, the one with more pieces wins" {
   items = [item("sofa", (200, 100, 100)), item("box", count: 2)]
   expect left_out(job_of((200, 100, 100), items)) == ["1 sofa"]
