@@ -16,7 +16,10 @@ pub type Approaches {
   // Most new pieces are for the latest batch, and near or beyond the end of the earlier ones.
   latest: Batch? = none,
   end_of_earlier: Offset = 0,
+  run_start: Size = 0,  // the pieces from here on are all in the latest batch
 }
+  claim @run_start <= @each_piece.size
+  claim every approach in @each_piece[@run_start..] { approach.batch == @latest }
   claim every approach in @each_piece {
     @latest is some(latest)
       and approach.batch <= latest
@@ -46,7 +49,8 @@ pub fn Approaches.allow(self, block: Block, batch: Batch, edit work: Int) -> Boo
   if @is_out_front(block, batch) { return true }
 
   var strips = Strips.new(block, @truck)
-  for other in reverse @each_piece {
+  others = if @latest == batch { @each_piece[..@run_start] } else { @each_piece[..] }
+  for other in reverse others {
     work += costs.glance
     if reach.is_too_far(other.strips.block.x.end, block) and other.batch < batch {
       strips.bar(other.strips.block)
@@ -72,6 +76,10 @@ pub fn Approaches.add(edit self, block: Block, batch: Batch, piece: ProofOnly<Pl
       if other.batch < batch { strips.bar(other.strips.block) }
       if batch < other.batch { other.strips.bar(block) }
       if other.batch < latest { end = max(end, other.strips.block.x.end) }
+    }
+
+    if batch != @latest {
+      @run_start = @each_piece.size + if batch < latest { 1 } else { 0 }
     }
 
     @latest = latest
