@@ -3,7 +3,7 @@
 import ./costs
 import ./geometry { Block, Offset }
 import ./job { Batch, Truck }
-import ./placement { Placement, all_in_reach, is_open }
+import ./placement { Placement, all_in_reach, is_in_reach, is_open }
 import ./reach { Strips }
 
 type Approach { batch: Batch, strips: Strips }
@@ -18,16 +18,16 @@ pub type Approaches {
   end_of_earlier: Offset = 0,
   run_start: Size = 0,  // the pieces from here on are all in the latest batch
 }
-  claim @run_start <= @each_piece.size
-  claim every approach in @each_piece[@run_start..] { approach.batch == @latest }
-  claim every approach in @each_piece {
-    @latest is some(latest)
-      and approach.batch <= latest
-      and (approach.batch == latest or approach.strips.block.x.end <= @end_of_earlier)
-  }
   claim @each_piece.size == @load.size
   claim every at in 0..@load.size { @each_piece[at].is_for(@load[at], @load, @truck) }
-  claim every approach in @each_piece { not approach.strips.are_all_barred() }
+  claim all_in_reach(@load, @truck)
+  claim @run_start <= @load.size
+  claim every at in @run_start..@load.size { @load[at].item.batch() == @latest }
+  claim every piece in @load {
+    @latest is some(latest)
+      and piece.item.batch() <= latest
+      and (piece.item.batch() == latest or piece.block.x.end <= @end_of_earlier)
+  }
 
 spec fn Approach.is_for(self, piece: Placement, load: [Placement], truck: Truck) -> Bool {
   @batch == piece.item.batch()
@@ -39,28 +39,88 @@ spec fn Approach.is_for(self, piece: Placement, load: [Placement], truck: Truck)
 pub fn Approaches.new(truck: Truck) -> Approaches { Approaches { truck } }
 
 // Whether a new piece would be in reach, and would leave all the others in reach.
-pub fn Approaches.allow(self, block: Block, batch: Batch, edit work: Int) -> Bool {
-  claim every piece: Placement {
-    if piece.block == block and piece.item.batch() == batch {
-      result == all_in_reach(@load + [piece], @truck)
-    }
+pub fn Approaches.allow(
+  self,
+  block: Block,
+  batch: Batch,
+  piece: ProofOnly<Placement>,
+  edit work: Int,
+) -> Bool {
+  proved require piece.block == block and piece.item.batch() == batch
+  require block.y.end <= @truck.space.width
+  claim result == all_in_reach(@load + [piece], @truck)
+
+  spec after = @load + [piece]
+  prove every at in 0..@load.size {
+    is_in_reach(@load[at], after, @truck) == not @each_piece[at].is_lost_to(block, batch)
+  } by {
+    only_the_last_strip_matters(@each_piece[at], @load[at], @load, piece, @truck)
   }
 
-  if @is_out_front(block, batch) { return true }
+  prove every left: Int {
+    is_open(left, piece, after, @truck) == is_open(left, piece, @load, @truck)
+  }
+
+  if @is_out_front(block, batch) {
+    prove is_open(
+      min(block.y.start, @truck.space.width - reach.strip_width(@truck)),
+      piece,
+      after,
+      @truck,
+    )
+    return true
+  }
 
   var strips = Strips.new(block, @truck)
-  others = if @latest == batch { @each_piece[..@run_start] } else { @each_piece[..] }
-  for other in reverse others {
+  count = if @latest == batch { @run_start } else { @each_piece.size }
+  for at in reverse 0..count {
+    invariant Approach { batch, strips }.is_for(piece, @load[at..], @truck)
+    invariant not strips.are_all_barred()
+    invariant every done in at..@load.size { not @each_piece[done].is_lost_to(block, batch) }
+
     work += costs.glance
+    other = @each_piece[at]
+    if other.is_lost_to(block, batch) { return false }
     if reach.is_too_far(other.strips.block.x.end, block) and other.batch < batch {
       strips.bar(other.strips.block)
-      if strips.are_all_barred() { return false }
-    } else if other.strips.would_be_lost_to(block) and batch < other.batch {
-      return false
+      if strips.are_all_barred() {
+        prove every left: Int {
+          if is_open(left, piece, @load, @truck) { strips.has(left) }
+        }
+
+        prove not is_in_reach(piece, after, @truck)
+        return false
+      }
     }
   }
 
+  prove is_in_reach(piece, after, @truck)
   true
+}
+
+// Whether a new piece would bar all the strips that this one has left.
+fn Approach.is_lost_to(self, block: Block, batch: Batch) -> Bool {
+  @strips.would_be_lost_to(block) and batch < @batch
+}
+
+proof fn only_the_last_strip_matters(
+  approach: Approach,
+  piece: Placement,
+  load: [Placement],
+  added: Placement,
+  truck: Truck,
+) {
+  require approach.is_for(piece, load, truck), is_in_reach(piece, load, truck)
+  claim is_in_reach(piece, load + [added], truck)
+    == not approach.is_lost_to(added.block, added.item.batch())
+
+  prove not approach.strips.are_all_barred()
+  prove every left: Int {
+    is_open(left, piece, load + [added], truck)
+      == (approach.strips.has(left)
+        and not (added.item.batch() < approach.batch
+          and reach.bars(added.block, left, piece.block, approach.strips.width)))
+  }
 }
 
 pub fn Approaches.add(edit self, block: Block, batch: Batch, piece: ProofOnly<Placement>) {
@@ -72,7 +132,21 @@ pub fn Approaches.add(edit self, block: Block, batch: Batch, piece: ProofOnly<Pl
   if not @is_out_front(block, batch) {
     latest = max(@latest else batch, batch)
     var end = if batch < latest { block.x.end } else { 0 }
-    for edit other in @each_piece {
+    for at in 0..@each_piece.size {
+      invariant @each_piece.size == @load.size
+      invariant Approach { batch, strips }.is_for(piece, @load[..at], @truck)
+      invariant every done in 0..at {
+        @each_piece[done].is_for(@load[done], @load + [piece], @truck)
+      }
+
+      invariant every next in at..@load.size {
+        @each_piece[next].is_for(@load[next], @load, @truck)
+      }
+
+      invariant every done in @load[..at] { done.item.batch() == latest or done.block.x.end <= end }
+      invariant batch == latest or block.x.end <= end
+
+      edit other = @each_piece[at]
       if other.batch < batch { strips.bar(other.strips.block) }
       if batch < other.batch { other.strips.bar(block) }
       if other.batch < latest { end = max(end, other.strips.block.x.end) }

@@ -106,7 +106,7 @@ pub fn Plan.checked(
   if load.sum(piece => piece.item.weight) > job.truck.weight_limit { fail BrokenRule.overweight }
   for piece in load { check_fit(piece, job.truck) }
   check_order(load, job.truck)
-  if not load.all(piece => is_in_reach(piece, load, job.truck)) { fail BrokenRule.out_of_reach }
+  if not load.all(piece => can_reach(piece, load, job.truck)) { fail BrokenRule.out_of_reach }
   everything = job.truck.fixtures.map(fixture => as_piece(fixture)) + load
   if not balance.is_steady(everything.map(piece => piece.block)) { fail BrokenRule.unsteady }
   if not pressure.is_bearable(everything) { fail BrokenRule.crushed }
@@ -169,8 +169,8 @@ fn check_order(load: [Placement], truck: Truck) {
   }
 }
 
-fn is_in_reach(piece: Placement, load: [Placement], truck: Truck) -> Bool {
-  claim result == any left: Int { placement.is_open(left, piece, load, truck) }
+fn can_reach(piece: Placement, load: [Placement], truck: Truck) -> Bool {
+  claim result == placement.is_in_reach(piece, load, truck)
 
   var strips = Strips.new(piece.block, truck)
   for at, other in load {
@@ -271,6 +271,38 @@ pub proof fn nothing_is_run_into(plan: Plan, a: Size, x: Int, y: Int, z: Int, st
   claim if min(right, 0) <= step <= max(right, 0) { is_clear(plan, a, x + back, y + step, z + up) }
   claim if 0 <= step <= down { is_clear(plan, a, x + back, y + right, z + up - step) }
   claim if 0 <= step { is_clear(plan, a, x + back + step, y + right, z + up - down) }
+}
+
+// The strip is clear from the door to within a meter of piece `a`, from the floor to the roof, of
+// any later stop's goods. If that's marked, it's clear of its owner's other goods too.
+spec fn can_walk_in(plan: Plan, a: Size, left: Int) -> Bool {
+  require a < plan.load.size
+
+  (piece, room) = (plan.load[a], plan.job.truck.space.width)
+  right = left + min(500, room)
+  0 <= left <= piece.block.y.end
+    and piece.block.y.start <= right <= room
+    and every other in plan.load {
+      is_owners = other.item.stop == piece.item.stop and not other.item.is_last_on
+      if other.item.stop > piece.item.stop or (piece.item.is_last_on and is_owners) {
+        every x in piece.block.x.end + 1000..plan.job.truck.space.length {
+          every y in left..right { not fills(other.block, x, y, other.block.z.start) }
+        }
+      }
+    }
+}
+
+// The crew can walk in to every piece without shifting anything that comes off after it.
+pub proof fn every_piece_can_be_fetched(plan: Plan, a: Size) {
+  require a < plan.load.size
+  claim any left: Int { can_walk_in(plan, a, left) }
+
+  prove placement.is_in_reach(plan.load[a], plan.load, plan.job.truck)
+  prove every left: Int {
+    if placement.is_open(left, plan.load[a], plan.load, plan.job.truck) {
+      can_walk_in(plan, a, left)
+    }
+  }
 }
 
 // If a piece is carried over any point of a later stop's freight that's more than 50 cm beyond

@@ -94,6 +94,7 @@ pub fn Strips.would_be_lost_to(self, other: Block) -> Bool {
     }
   }
 
+  prove every span in @lefts { @has(span.start) and @has(span.end - 1) }
   is_too_far(other.x.end, @block)
     and @lefts.all(span => other.y.start < span.start + @width and span.end <= other.y.end)
 }

@@ -312,7 +312,10 @@ pub fn Stack.fit(
   burdens = @burdens_from(piece, kind.weight, edit work)
   work += costs.fixture * @truck.fixtures.size
   way = way_out.find(block, @truck) else fail Objection.blocked
-  if not @approaches.allow(block, kind.batch(), edit work) { fail Objection.blocked }
+  if not @approaches.allow(block, kind.batch(), proof_only(piece.placement()), edit work) {
+    fail Objection.blocked
+  }
+
   opening = @lineup.opening_for(way, kind.batch(), edit work)
 
   Fit { piece, burdens, opening }
@@ -524,6 +527,7 @@ pub fn Stack.in_loading_order(self, items: [Item]) -> List<Placement> {
   proof sorting_by_turn_unloads_freely(@freight(), @lineup, @truck, in_turn)
   proof sorting_keeps_balance(@pieces, @pieces[..fixed] + in_turn)
   proof sorting_crushes_nothing(@pieces, @pieces[..fixed] + in_turn, @burdens)
+  proof placement.reach_ignores_order(placements(in_turn), @load(), @truck)
   load = in_turn.map(piece => Placement {
     item: items[piece.item],
     orientation: piece.orientation,
