@@ -12,6 +12,10 @@ import ./stack { Stack }
 // end. Otherwise each piece would take longer to place than the one before.
 const working_pieces = 300
 
+// A survey of what the load can bear goes stale as pieces are added. It's repeated after this much
+// work, and after ten times its own if that's more. A household is packed long before then.
+const work_between_surveys = 50_000_000
+
 // A job, and what's worked out from it once. `poses` has a list for each item.
 pub type Cargo { pub readonly job: Job, pub readonly poses: List<List<Pose>>, smallest: Dimensions }
   claim all_differ(@job.items)
@@ -45,6 +49,7 @@ pub type Packing {
   waiting: List<Size>,     // how many pieces of each item aren't aboard
   depths: List<Int> = [],  // each piece's distance from the cab, sorted
   run: Run? = none,
+  next_survey: Int = work_between_surveys,
   weight: Int = 0,
   pub readonly volume: Int = 0,
   pub readonly work: Int = 0,  // the time spent, as costs.stet counts it
@@ -123,6 +128,7 @@ fn Packing.add_beyond(
   weight = cargo.job.items[item].weight
   if @weight + weight > cargo.job.truck.weight_limit { return :over_weight_limit }
 
+  if @work >= @next_survey { @survey() }
   var found = Hunt.run(@stack, @free.gaps, Request {
     items: cargo.job.items,
     item,
@@ -147,6 +153,15 @@ fn Packing.add_beyond(
   none
 }
 
+// Finds the tops and gaps that can't take much more, so that hunts can pass them over.
+fn Packing.survey(edit self) {
+  var work = 0
+  @stack.survey(edit work)
+  @free.survey(gap => @stack.base_of(gap, edit work))
+  @work += work
+  @next_survey = @work + max(work_between_surveys, 10 * work)
+}
+
 // Adds whatever else will go in, so that each reason for leaving a piece is true of the final load.
 pub fn Packing.finish(take self, cargo: Cargo, edit work: Int) -> Plan {
   proved require identical(@job, cargo.job)
@@ -159,10 +174,7 @@ pub fn Packing.finish(take self, cargo: Cargo, edit work: Int) -> Plan {
   @work = 0
   loop {
     size = @stack.size()
-
-    // Each waiting item is tried all over the truck, so first find what's too weak for it.
-    @stack.survey(edit @work)
-    @free.survey(gap => @stack.base_of(gap, edit @work))
+    @survey()
     left_out = @top_up(cargo)
     if @stack.size() == size {
       entries = size + cargo.job.items.size + cargo.job.truck.fixtures.size

@@ -21,6 +21,11 @@ def trailer(goods, space=(1600, 250, 270)):
     return {"truck": truck, "stops": ["A", "B", "C"], "items": items}
 
 
+def parcels(count):
+    return [item("ABC"[k % 3], (5 + k % 23, 5 + k % 29, 5 + k % 17), 2,
+                 (0, 100, 350, 1000, 3000)[k % 5], 1, ANY_WAY) for k in range(count)]
+
+
 def measure(name, move):
     """Returns the processor's time, which other scripts don't add to, and what was loaded."""
     before = sum(os.times()[2:4])
@@ -40,9 +45,7 @@ FIVE_KINDS = trailer([
     item("B", (13, 14, 15), 2, 100, 2000),
     item("B", (13, 19, 15), 0.5, 200, 2000, ANY_WAY)])
 
-PARCELS = trailer([
-    item("ABC"[k % 3], (5 + k % 23, 5 + k % 29, 5 + k % 17), 2, (0, 100, 350, 1000, 3000)[k % 5], 1,
-         ANY_WAY) for k in range(10_000)], (1360, 245, 270))
+PARCELS = trailer(parcels(10_000), (1360, 245, 270))
 
 
 def time_unit():
