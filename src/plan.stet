@@ -170,6 +170,7 @@ fn check_order(load: [Placement], truck: Truck) {
 }
 
 fn can_reach(piece: Placement, load: [Placement], truck: Truck) -> Bool {
+  proved require unloads_freely(load)
   claim result == placement.is_in_reach(piece, load, truck)
 
   var strips = Strips.new(piece.block, truck)
@@ -178,7 +179,9 @@ fn can_reach(piece: Placement, load: [Placement], truck: Truck) -> Bool {
       strips.has(left) == placement.is_open(left, piece, load[..at], truck)
     }
 
-    if other.item.batch() < piece.item.batch() { strips.bar(other.block) }
+    // The load is in order of batch, so none of the rest count.
+    if other.item.batch() >= piece.item.batch() { break }
+    strips.bar(other.block)
   }
 
   not strips.are_all_barred()
