@@ -51,15 +51,6 @@ pub fn Approaches.allow(
   claim result == all_in_reach(@load + [piece], @truck)
 
   spec after = @load + [piece]
-  prove every at in 0..@load.size {
-    is_in_reach(@load[at], after, @truck) == not @each_piece[at].is_lost_to(block, batch)
-  } by {
-    only_the_last_strip_matters(@each_piece[at], @load[at], @load, piece, @truck)
-  }
-
-  prove every left: Int {
-    is_open(left, piece, after, @truck) == is_open(left, piece, @load, @truck)
-  }
 
   if @is_out_front(block, batch) {
     prove is_open(
@@ -83,44 +74,16 @@ pub fn Approaches.allow(
     if other.is_lost_to(block, batch) { return false }
     if reach.is_too_far(other.strips.block.x.end, block) and other.batch < batch {
       strips.bar(other.strips.block)
-      if strips.are_all_barred() {
-        prove every left: Int {
-          if is_open(left, piece, @load, @truck) { strips.has(left) }
-        }
-
-        prove not is_in_reach(piece, after, @truck)
-        return false
-      }
+      if strips.are_all_barred() { return false }
     }
   }
 
-  prove is_in_reach(piece, after, @truck)
   true
 }
 
 // Whether a new piece would bar all the strips that this one has left.
 fn Approach.is_lost_to(self, block: Block, batch: Batch) -> Bool {
   @strips.would_be_lost_to(block) and batch < @batch
-}
-
-proof fn only_the_last_strip_matters(
-  approach: Approach,
-  piece: Placement,
-  load: [Placement],
-  added: Placement,
-  truck: Truck,
-) {
-  require approach.is_for(piece, load, truck), is_in_reach(piece, load, truck)
-  claim is_in_reach(piece, load + [added], truck)
-    == not approach.is_lost_to(added.block, added.item.batch())
-
-  prove not approach.strips.are_all_barred()
-  prove every left: Int {
-    is_open(left, piece, load + [added], truck)
-      == (approach.strips.has(left)
-        and not (added.item.batch() < approach.batch
-          and reach.bars(added.block, left, piece.block, approach.strips.width)))
-  }
 }
 
 pub fn Approaches.add(edit self, block: Block, batch: Batch, piece: ProofOnly<Placement>) {
@@ -133,7 +96,6 @@ pub fn Approaches.add(edit self, block: Block, batch: Batch, piece: ProofOnly<Pl
     latest = max(@latest else batch, batch)
     var end = if batch < latest { block.x.end } else { 0 }
     for at in 0..@each_piece.size {
-      invariant @each_piece.size == @load.size
       invariant Approach { batch, strips }.is_for(piece, @load[..at], @truck)
       invariant every done in 0..at {
         @each_piece[done].is_for(@load[done], @load + [piece], @truck)

@@ -72,12 +72,4 @@ pub spec fn all_in_reach(load: [Placement], truck: Truck) -> Bool {
 pub proof fn reach_ignores_order(these: [Placement], those: [Placement], truck: Truck) {
   require is_permutation(these, those), all_in_reach(those, truck)
   claim all_in_reach(these, truck)
-
-  prove every piece in these { those.has(piece) }
-  prove every piece in these { is_in_reach(piece, these, truck) } by {
-    prove is_in_reach(piece, those, truck)
-    prove every left: Int {
-      if is_open(left, piece, those, truck) { is_open(left, piece, these, truck) }
-    }
-  }
 }

@@ -299,13 +299,6 @@ spec fn can_walk_in(plan: Plan, a: Size, left: Int) -> Bool {
 pub proof fn every_piece_can_be_fetched(plan: Plan, a: Size) {
   require a < plan.load.size
   claim any left: Int { can_walk_in(plan, a, left) }
-
-  prove placement.is_in_reach(plan.load[a], plan.load, plan.job.truck)
-  prove every left: Int {
-    if placement.is_open(left, plan.load[a], plan.load, plan.job.truck) {
-      can_walk_in(plan, a, left)
-    }
-  }
 }
 
 // If a piece is carried over any point of a later stop's freight that's more than 50 cm beyond

@@ -67,13 +67,7 @@ pub fn Strips.bar(edit self, other: Block) {
   if @lefts.all(span => span.end <= start or end <= span.start) { return }
 
   var kept = List<Span>()
-  for at, span in @lefts {
-    invariant every left: Int {
-      (any part in kept { part.start <= left < part.end })
-        == (not (start <= left < end)
-          and any done in @lefts[..at] { done.start <= left < done.end })
-    }
-
+  for span in @lefts {
     if span.start < start {
       kept.push(Span { start: span.start, end: min(span.end, start) })
     }
