@@ -29,8 +29,8 @@
   effort. Rule 7 comes first, so one packing, its top-up and its check always run to their end. So
   does a packing with fewer of the heavy or sprawling goods, if that promises a quarter more volume. An
   effort of 0 still allows up to half a second for repacking.
-- A full truck takes the most volume, even if the first stops lose most. A mark gives a piece no
-  better claim to a place, and is never dropped to get a piece aboard.
+- A full truck takes the most volume, whichever stops lose most. A mark gives a piece no better
+  claim to a place, and is never dropped to get a piece aboard.
 - Of two partial plans that load the same volume, the one with more pieces wins.
 - A stop's unmarked pieces are loaded first, and then its marked ones. Each batch goes from the cab to
   the door and from the floor up, except that a piece waits for any that it would cover or shut in,
@@ -38,10 +38,10 @@
   its way out, which may have to wait for it.
 - The search needn't try every spot, so long as each reason is true.
 - Lower freight in a piece's lane doesn't block it, so long as the piece is in reach. Lifts are avoided
-  if the search finds a way, within its effort, to load the same pieces without any. Otherwise the lifts are named, and needn't be
-  the fewest possible. A piece that slides out under a later stop's overhang isn't named, since it
-  needs no lifting. Being raised over a fixture isn't named, unless that takes it over such freight.
-  Nor is passing over such freight while moving sideways at the door.
+  if the search finds a way, within its effort, to load the same pieces without any. Otherwise the
+  lifts are named, and needn't be the fewest possible. A piece that slides out under a later stop's
+  overhang isn't named, since it needs no lifting. Being raised over a fixture isn't named, unless that
+  takes it over such freight. Nor is passing over such freight while moving sideways at the door.
 - The door starts at the floor and is centered, with any odd millimeter of frame on the right. It's
   the whole rear face unless the file says otherwise.
 - Fixtures stand on the floor, weigh nothing and hold pieces up as other pieces do. Weight that

@@ -180,6 +180,10 @@ Axle loads, braking and strapping are left to the crew.
   anything that's loaded before it. No two pieces overlap.
 - A marked piece comes off before all of its stop's unmarked ones. None of those is above it, or
   blocks its way out.
+- Every piece is in reach, by the rule above, while all the later stops' goods are aboard. A marked
+  piece is in reach while its stop's other goods are too.
+- A piece counts as a lift if it's carried back over a later stop's freight that's more than 50 cm
+  beyond where it stood.
 - No piece is inside a fixture. On its way out, a piece never runs into the truck, the door frame, a
   fixture or any freight that's still aboard.
 - The load is within the weight limit, and each piece is inside the truck, at its own size and an
@@ -204,8 +208,8 @@ never refuses the search's load**, for any file that's accepted.
 ### Where the proofs stop
 
 - They start from the job as it was read, and end at the plan before it's printed.
-- A clear way out needn't be within the crew's reach. A piece, marked or not, may be high up and far
-  inside, behind lower freight. The "Lift out over" line is only tested.
+- Reach is only proved by that rule, with the limits given above. Lifts over freight that ends within
+  50 cm are only tested, and so is printing the "Lift out over" line.
 - Pressure and balance are proved of pieces at rest, each taken as a box whose weight is centered.
   They don't cover driving, or sliding one piece across another. The plan may leave no room to lift a
   piece clear of a fragile top that it has to cross.
@@ -220,11 +224,12 @@ never refuses the search's load**, for any file that's accepted.
 | What | How |
 |-|-|
 | Reading the file, and exit codes | Examples, damaged files and a full disk |
-| The printed text | test/audit.py plans 20 household moves, 300 small, odd jobs, and 300 with boards across weak and strong cartons. It also plans 20 moves and 1,000 odd jobs in trucks with fixtures or a door frame, and test/marks.py plans 20 moves and 1,000 odd jobs with items marked at random. From the text alone, in exact numbers, the audit checks access, the way out, pressure, balance, the totals, the unloading order and the "First off" and "Lift out over" lines |
-| The reasons | The same audit checks each against the finished load, and so does a model crew that carries out generated plans cell by cell. The search doesn't try every spot, so for a reason that says "found", the audit only rules out a missed spot on the floor or wholly on one top. Only the truck and another stop's freight count as blocking, and a stop's unmarked freight that's in the way of its marked. So does a stop's own freight that a piece would meet off its straight path, if no order avoids that. Wider runs show a rare miss, in 9 of 100,000 odd jobs and 10 of 60,000 odd trucks. In each, a piece was said to crush something or to be shut in at the spots that were found, though another spot or order did better |
+| The printed text | test/audit.py plans 20 household moves, 300 small, odd jobs, and 300 with boards across weak and strong cartons. It also plans 20 moves and 1,000 odd jobs in trucks with fixtures or a door frame, and test/marks.py plans 20 moves and 1,000 odd jobs with items marked at random. test/reach.py plans 24 moves with marked bolts, and 400 odd jobs in longer trucks. From the text alone, in exact numbers, the audit checks access, reach, the way out, pressure, balance, the totals, the unloading order and the "First off" and "Lift out over" lines |
+| The reasons | The same audit checks each against the finished load, and so does a model crew that carries out generated plans cell by cell. The search doesn't try every spot, so for a reason that says "found", the audit only rules out a missed spot on the floor or wholly on one top. Only the truck and another stop's freight count as blocking, and a stop's unmarked freight that's in the way of its marked. So does a stop's own freight that a piece would meet off its straight path, if no order avoids that, and so does putting any piece out of reach. Wider runs with `--effort 0` show a miss in 4 of 32,000 odd jobs, and in 10 of 400 moves with marked bolts. In each, a piece was said to crush something, to be blocked or to be shut in at the spots that were found, though another spot or order did better |
 | How much is loaded | test/fill.py overfills a 6 m truck with three households' goods, where weight is no object. Each of 12 such moves has to fill 70% with `--effort 1`, as does one more by default. With `--effort 0` they have to average 65%. Twelve smaller moves have to go in whole, as does examples/house.json, with or without a marked rug for Home 1. With an attic, wheel wells and a door frame, the 12 overfull moves have to average 67% |
+| Overweight jobs | test/weight.py offers a trailer 2,000 packs of tiles, and it has to load as much as if offered the 440 that it can take. Twelve drawn jobs have to load as much with `--effort 1` as the quickest plans do for smaller offers of the same goods |
 | Needless lifts | test/lanes.py plans 17 heavy moves in a roomy truck, four of them with marks, and none may lift a piece over a later stop's freight. Of 40 more, none may have a lift that the quickest plan for the same pieces avoids |
 | Time | test/effort.py gives 21 very different jobs the same effort, and none may take over twice as long as the median. slow/seconds.py holds each to one and a half times the effort by the clock. That depends on the machine, so run it by hand, with `PROGRAM=tmp/main` |
-| Size | test/run.sh plans 10,000 pieces, with and without marks, and the largest numbers that a file may have |
+| Size | test/run.sh plans 10,000 pieces, with and without marks, and the largest numbers that a file may have. With `--effort 0`, test/large.py and test/cartons.py allow nine jobs of 10,000 mixed cartons 12 times as long as like cartons take, which is about a second, and 10,000 different parcels 60 times. slow/parcels.py holds four harder jobs of parcels to a minute by the clock, so run it by hand too |
 
 To check it all, run `stet prove --thorough` and `stet test --thorough --scripts`.

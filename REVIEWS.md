@@ -1,5 +1,7 @@
 # Reviews
 
+Bugs 1 to 4 and cases 5, 6 and 11 have since been fixed. The owner has left the other cases as they are.
+
 ## 2027-01-07, at 09944fc
 
 Two bugs were found. No plan broke the written rules for order, marks, pressure or balance, and

@@ -50,13 +50,12 @@ pub fn Approaches.allow(
   require block.y.end <= @truck.space.width
   claim result == all_in_reach(@load + [piece], @truck)
 
-  spec after = @load + [piece]
-
   if @is_out_front(block, batch) {
+    // The strip that starts at its left side is open, or else the one by the right wall.
     prove is_open(
       min(block.y.start, @truck.space.width - reach.strip_width(@truck)),
       piece,
-      after,
+      @load + [piece],
       @truck,
     )
     return true
