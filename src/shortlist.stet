@@ -11,7 +11,7 @@ import ./pressure
 // their own, and the search can move them one at a time.
 const bulk_count = 100
 
-// `counts` has a count for each item.
+// `counts` has a count for each item. `volume` is the most of that which the truck could hold.
 pub data Shortlist { counts: List<Size>, volume: Int = 0 }
 
 // The shortlists that are worth trying, since each leaves something out.
@@ -55,6 +55,7 @@ fn choose(items: [Item], offered: [Size], floors: [Int], truck: Truck) -> Shortl
   costs = List.filled_by(items.size, at => Budget { weight: items[at].weight, floor: floors[at] })
   var left = Budget { weight: truck.weight_limit, floor: truck.space.length * truck.space.width }
   var chosen = Shortlist { counts: offered.map(_ => Size(0)) }
+  room = truck.free_volume()
   var waiting = List.filled_by(items.size, at => at)
   loop {
     waiting.retain(at => chosen.counts[at] < offered[at] and left.covers(costs[at]))
@@ -65,7 +66,7 @@ fn choose(items: [Item], offered: [Size], floors: [Int], truck: Truck) -> Shortl
     for at in waiting {
       while chosen.counts[at] < offered[at] and left.covers(costs[at]) and left.covers(reserve) {
         chosen.counts[at] += 1
-        chosen.volume += items[at].dimensions.volume()
+        chosen.volume = min(chosen.volume + items[at].dimensions.volume(), room)
         left.weight -= costs[at].weight
         left.floor -= costs[at].floor
       }
