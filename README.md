@@ -41,7 +41,7 @@ The planner stops as soon as everything is loaded. Otherwise it searches for abo
 for about N with `--effort N`, and prints the plan that loads the most volume. If that has pieces to
 be lifted over other freight, it spends up to a quarter as long again on repacking with clear lanes.
 So an overfull move usually takes 7 to 12 seconds by default, and at most about 15. It counts work
-and not time, so a slower machine takes longer to give the same plan.
+and not time, so the same file and effort always give the same plan, and a slower machine takes longer.
 
 It doesn't try every arrangement, so a longer search may load more. Household loads usually reach 65
 to 75% of the space, and some reach 80%. Wheel wells and a door frame cost about six points of that.
@@ -87,7 +87,7 @@ To mark only some of an item's pieces, list them as another item, with a name of
 
 - **A mark doesn't save a piece a place.** The most volume still wins, so a mark can get that piece or
   another left out. A spot that would spoil the order counts as one where the piece "would block
-  something or be blocked".
+  something or be blocked", whichever of the two is left out.
 - **A marked piece is in reach while its stop's other goods are aboard,** by the rule below. It may
   still lie on top of them. "Lift out over" only names it if the lower freight is for a later stop.
 
@@ -117,8 +117,9 @@ This is the truck in [examples/house.json](examples/house.json), whose 86 pieces
 
 A file is refused if its door is larger than the rear face, or if its fixtures stick out of the truck,
 overlap, share a name or leave no space. They may touch. "Rests on" gives fixtures by name, before any
-numbers, so a name can't be `floor` or start with `#`, whatever its case and outer spaces. The
-percentage filled is of the space that they leave.
+numbers, so a name can't be `floor` or start with `#`, whatever its case and outer spaces. A comma
+is allowed, but makes "Rests on" harder to read, since "shelf, #1" looks like two supports. Fixtures
+weigh nothing, and the percentage filled is of the space that they leave.
 
 There are two limits. **A piece is never turned or tipped inside the truck,** so a sofa can't be
 carried in flat and then stood on end. And **nothing can hang from the roof,** so the file can't
