@@ -1,9 +1,12 @@
 // These tests run the real main on a simulated machine.
 import unicode
 import server/scenarios { CommandResult, run_command, start_command }
+import ./job_text { Job, Number, fixture, item, job, truck }
+import ./plan_text { Expected }
 
 const small_job: [u8] = embed "../examples/small.json"
 const small_plan: [u8] = embed "../examples/small.txt"
+const two_stops = ["Ames", "Boone"]
 
 fn with_tool(scene: fn()) { scenarios.run(main, autostart: false, scene) }
 
@@ -871,4 +874,127 @@ test "but not down one that's any narrower" with scenarios {
 
     """
   expect_plan(carton_down_aisle("50.1", "49.9"), effort: 1, exit_code: 1, plan: plan)
+}
+
+// Runs the program on a job, and compares its exit code and all that it prints.
+fn expect_whole_plan(move: Job, effort: Int, expected: Expected) {
+  with_tool(() => {
+    expect run_command("- --effort {effort}", input: move.as_json()) == CommandResult {
+      exit_code: expected.exit_code(),
+      stdout: expected.printed(move.truck.max_load_kg),
+    }
+  })
+}
+
+test "a piece may be too heavy by itself, or for the weight that's left" with scenarios {
+  move = job(truck((150, 50, 50), carries: 100), [
+    item("safe", (50, 50, 50), weight: 100.001, bears: 5000),
+    item("book carton", (50, 50, 50), weight: 37.5, bears: 700, count: 3),
+  ])
+  expect_whole_plan(move, effort: 0, expected: Expected {
+    weight: 75,
+    percent_full: 66,
+    left_out: [
+      "1 of 1 | safe | Ames | at 100.001 kg, it's over the truck's weight limit by itself",
+      "1 of 3 | book carton | Ames | it weighs 37.5 kg, and the truck can only take 25 kg more",
+    ],
+    load: [
+      "book carton | Ames | 0 | 0 | 0 | 50 x 50 x 50 | upright | floor",
+      "book carton | Ames | 50 | 0 | 0 | 50 x 50 x 50 | upright | floor",
+    ],
+    unloading: ["1. Ames: #2 down to #1"],
+  })
+}
+
+test "pieces go on end or on their side to fit, but only if that's allowed" with scenarios {
+  items = [
+    item("bookcase", (190, 80, 30), 32, bears: 250, stop: "Boone", ways_up: ["upright", "on_end"]),
+    item("table top", (100, 185, 30), weight: 20, bears: 200, ways_up: ["upright", "on_side"]),
+    item("mirror", (120, 80, 5), weight: 11, bears: 0),
+  ]
+  expect_whole_plan(job(truck((180, 30, 190)), items, two_stops), effort: 0, expected: Expected {
+    weight: 52,
+    percent_full: 98,
+    left_out: [
+      "1 of 1 | mirror | Ames | it only fits the truck in an orientation that isn't allowed",
+    ],
+    load: [
+      "bookcase | Boone | 0 | 0 | 0 | 80 x 30 x 190 | on end | floor",
+      "table top | Ames | 80 | 0 | 0 | 100 x 30 x 185 | on side | floor",
+    ],
+    unloading: ["1. Ames: #2", "2. Boone: #1"],
+  })
+}
+
+test "two cartons are loaded in place of a trunk of the same volume" with scenarios {
+  move = job(truck((100, 50, 50)), [
+    item("trunk", (100, 50, 50), weight: 40, bears: 1000),
+    item("carton", (50, 50, 50), weight: 10, bears: 300, count: 2),
+  ])
+  expect_whole_plan(move, effort: 1, expected: Expected {
+    weight: 20,
+    percent_full: 100,
+    left_out: ["1 of 1 | trunk | Ames | no space that's left is large enough"],
+    load: [
+      "carton | Ames | 0 | 0 | 0 | 50 x 50 x 50 | upright | floor",
+      "carton | Ames | 50 | 0 | 0 | 50 x 50 x 50 | upright | floor",
+    ],
+    unloading: ["1. Ames: #2 down to #1"],
+  })
+}
+
+// A board that's 100 cm long, and can only go on the crate.
+fn board_on_crate(crate_length: Number) -> Job {
+  crate = item("crate", (crate_length, 50, 100), weight: 40, bears: 1000, stop: "Boone")
+  board = item("board", (100, 50, 10), weight: 5, bears: 100)
+  job(truck((100, 50, 110)), [crate, board], two_stops)
+}
+
+test "a board is firm with three quarters of its base supported" with scenarios {
+  expect_whole_plan(board_on_crate(crate_length: 75), effort: 0, expected: Expected {
+    weight: 45,
+    percent_full: 77,
+    load: [
+      "crate | Boone | 0 | 0 | 0 | 75 x 50 x 100 | upright | floor",
+      "board | Ames | 0 | 0 | 100 | 100 x 50 x 10 | upright | #1",
+    ],
+    unloading: ["1. Ames: #2", "2. Boone: #1"],
+  })
+}
+
+test "a board is left out if less than three quarters of its base would be supported"
+    with scenarios {
+  expect_whole_plan(board_on_crate(crate_length: 74.9), effort: 0, expected: Expected {
+    weight: 40,
+    percent_full: 68,
+    left_out: ["1 of 1 | board | Ames | no spot was found with a firm enough base for it"],
+    load: ["crate | Boone | 0 | 0 | 0 | 74.9 x 50 x 100 | upright | floor"],
+    unloading: ["1. Ames: nothing", "2. Boone: #1"],
+  })
+}
+
+test "a fixture's name may have a comma, and an item's stop may differ in case and spaces"
+    with scenarios {
+  shelf = fixture("shelf, #1", (50, 50, 60), bears: 150)
+  carton = item("carton", (50, 50, 40), weight: 10, bears: 300, stop: " AMES")
+  move = job(truck((50, 50, 100), fixtures: [shelf]), [carton])
+  expect_whole_plan(move, effort: 10, expected: Expected {
+    weight: 10,
+    percent_full: 100,
+    load: ["carton | Ames | 0 | 0 | 60 | 50 x 50 x 40 | upright | shelf, #1"],
+    unloading: ["1. Ames: #1"],
+  })
+}
+
+test "a job with no items has a complete plan, with no orders in it" with scenarios {
+  move = job(truck((100, 50, 50)), [])
+  expect_whole_plan(move, effort: 0, expected: Expected { weight: 0, percent_full: 0 })
+}
+
+test "a length with two decimal places is refused, and not rounded" with scenarios {
+  move = job(truck((100, 50, 50)), [item("carton", (45.72, 45, 40), weight: 10, bears: 300)])
+  with_tool(() => {
+    run = run_command("-", input: move.as_json())
+    expect run.exit_code == 2 and run.stdout == "" and run.stderr.contains("items[0].length_cm")
+  })
 }
