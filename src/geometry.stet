@@ -148,14 +148,6 @@ pub fn Block.is_in_lane_of(self, other: Block) -> Bool {
   @y.overlaps(other.y) and @x.start >= other.x.end
 }
 
-// How far freight that's under a piece may stick out toward the door, before it has to be crossed.
-const longest_ledge = 500
-
-// Whether the other would have to be lifted out over this block, if this is lower.
-pub fn Block.is_crossed_by(self, other: Block) -> Bool {
-  @is_in_lane_of(other) or (@y.overlaps(other.y) and @x.end > other.x.end + longest_ledge)
-}
-
 // The room that a box takes with this side up, facing each of the two ways.
 pub fn extents(box: Dimensions, orientation: Orientation) -> [Dimensions; 2] {
   (length, width, height) = match orientation {

@@ -5,11 +5,9 @@
 import ./costs
 import ./geometry { Block, Span }
 import ./job { Batch }
+import ./lifts { Lifts }
 import ./stack { Objection }
 import ./way_out { WayOut }
-
-// Whether the crew may have to reach over a later stop's freight to get at a piece.
-pub type Access = clear_lanes | may_reach_over
 
 // Pieces are loaded batch by batch, from the cab to the door, and from the floor up. `depth` is the
 // distance from the cab, unless that would get a piece blocked. No two pieces have the same turn,
@@ -26,7 +24,7 @@ pub data Opening { place: Place, reordered: List<Place>? = none }
 // `places` is in the order in which the pieces were added.
 pub type Lineup {
   pub readonly places: List<Place> = [],
-  pub access: Access,
+  pub lifts: Lifts,
 
   // Whether a piece may take an early turn, to get under an overhang. That's a last resort, since
   // it spends a piece that others could have stood on.
@@ -91,7 +89,7 @@ pub spec fn Lineup.accepts(self, opening: Opening) -> Bool {
   }
 }
 
-pub fn Lineup.new(access: Access) -> Lineup { Lineup { access } }
+pub fn Lineup.new(lifts: Lifts) -> Lineup { Lineup { lifts } }
 
 // Gives a piece the depth nearest to its own whose turn comes after every piece that it would
 // block, and before every piece that would block it.
@@ -108,7 +106,7 @@ pub fn Lineup.opening_for(self, way: WayOut, batch: Batch, edit work: Int) -> Op
     }
   }
 
-  claim if fails Objection.blocked and @access == :may_reach_over {
+  claim if fails Objection.blocked and @lifts == :allowed {
     any other in @places { conflicts(way, batch, other) }
   }
 
@@ -146,7 +144,7 @@ pub fn Lineup.opening_for(self, way: WayOut, batch: Batch, edit work: Int) -> Op
     }
 
     work += costs.glance
-    if not way.reach.overlaps(other.way.reach) { continue }
+    if not way.swept.overlaps(other.way.swept) { continue }
     if not (way.is_straight and other.way.is_straight) { work += costs.detour }
     if other.way.start.rests_on(block) { would_support = true }
 
@@ -229,13 +227,10 @@ fn Lineup.waiting_for(self, added: Place, edit work: Int) -> List<Place>? {
   places
 }
 
-// Whether a piece would block one from a batch that comes off sooner. Lanes are only kept clear of
-// freight for a later stop.
+// Whether a piece would block one from a batch that comes off sooner.
 fn Lineup.blocks(self, staying: Place, leaving: Place) -> Bool {
   leaving.way.is_blocked_by(staying.way.start)
-    or (@access == :clear_lanes
-      and staying.turn.batch.stop_rank < leaving.turn.batch.stop_rank
-      and staying.way.start.is_crossed_by(leaving.way.start))
+    or @lifts.forbid(leaving.way.start, leaving.turn.batch, staying.way.start, staying.turn.batch)
 }
 
 // The width taken by each piece of an earlier batch that rises above `floor`, from a gap to the

@@ -3,7 +3,7 @@ import ./costs
 import ./free_space { FreeSpace }
 import ./hunt { Aim, Hunt, Request }
 import ./job { Dimensions, Item, Job, all_differ }
-import ./lineup { Access }
+import ./lifts { Lifts }
 import ./plan { LeftOut, Plan, Reason }
 import ./poses { Pose }
 import ./stack { Stack }
@@ -68,14 +68,14 @@ pub type Packing {
     piece.block.is_within(@job.truck.space) and plan.is_placed_as_allowed(piece)
   }
 
-pub fn Packing.new(cargo: Cargo, access: Access) -> Packing {
+pub fn Packing.new(cargo: Cargo, lifts: Lifts) -> Packing {
   truck = cargo.job.truck
   var free = FreeSpace.new(truck.space, cargo.smallest), work = costs.piece * truck.fixtures.size
   for fixture in truck.fixtures { free.fill(fixture.block, edit work) }
 
   Packing {
     job: proof_only(cargo.job),
-    stack: Stack.new(truck, access),
+    stack: Stack.new(truck, lifts),
     free,
     waiting: cargo.job.items.map(item => Size(item.count)),
     work,

@@ -6,7 +6,7 @@ fn pack(job: Job) -> Plan {
 
   cargo = Cargo.new(job)
   var work = 0
-  Packing.new(cargo, :clear_lanes).finish(cargo, edit work)
+  Packing.new(cargo, Lifts.avoided).finish(cargo, edit work)
 }
 
 fn reasons(job: Job) -> List<Text> {
@@ -134,7 +134,7 @@ test "a hole that's passed over in a large load is still filled at the end" {
     item("filler", (10, 10, 5)),
   ]
   cargo = Cargo.new(job_of(((working_pieces + 10) * 10, 10, 10), items, weight_limit: 9000))
-  var packing = Packing.new(cargo, :clear_lanes), work = 0
+  var packing = Packing.new(cargo, Lifts.avoided), work = 0
   for at in 0..2 {
     for _ in 0..items[at].count { expect packing.add(cargo, at, cargo.poses[at]) }
   }
@@ -151,7 +151,7 @@ test "a run of like pieces goes back for a spot that it has passed" {
     item("box", (10, 10, 5), count: 4),
   ]
   cargo = Cargo.new(job_of(((working_pieces + 11) * 10, 10, 10), items, weight_limit: 9000))
-  var packing = Packing.new(cargo, :clear_lanes), work = 0
+  var packing = Packing.new(cargo, Lifts.avoided), work = 0
   for at, count in [1, working_pieces + 9, 1] {
     for _ in 0..count { expect packing.add(cargo, at, cargo.poses[at]) }
   }

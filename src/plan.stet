@@ -3,6 +3,7 @@
 import ./balance
 import ./geometry { Block, contact_area, extents }
 import ./job { Count, Item, Job, Orientation, Truck }
+import ./lifts
 import ./placement {
   Placement, all_get_out, all_in_reach, as_piece, blocks_in, comes_off_before, unloads_freely,
   with_fixtures,
@@ -125,15 +126,9 @@ pub fn Plan.loaded_counts(self) -> List<Size> {
   @job.items.map(item => Size(@load.count(piece => piece.item == item)))
 }
 
-// Whether this piece has to be lifted out over lower freight for a later stop.
-pub fn Plan.must_reach_for(self, piece: Placement) -> Bool {
-  floor = way_out.floor_over(@job.truck.fixtures, piece.block)
-  @load.any(
-    other => other.item.stop > piece.item.stop
-      and other.block.is_crossed_by(piece.block)
-      and other.block.z.end <= floor
-  )
-}
+pub fn Plan.is_lift(self, piece: Placement) -> Bool { lifts.is_lift(piece, @load, @job.truck) }
+
+pub fn Plan.has_lifts(self) -> Bool { @load.any(piece => @is_lift(piece)) }
 
 fn check_counts(items: [Item], load: [Placement], left_out: [LeftOut]) {
   claim succeeds == accounts_for(items, load, left_out)
@@ -312,7 +307,7 @@ pub proof fn no_long_crossing_is_missed(plan: Plan, a: Size, b: Size, x: Int, y:
   require x >= block.x.end + 500, block.y.start <= y < block.y.end
   require z < way_out.floor_when_carried(block, plan.job.truck.fixtures)
 
-  claim plan.must_reach_for(plan.load[a])
+  claim plan.is_lift(plan.load[a])
 }
 
 // The fixtures, and then the first `aboard` pieces. Those are what's on the truck partway through

@@ -105,7 +105,7 @@ test "being raised over a fixture isn't a lift, unless that takes a piece over f
   fixtures = [fixture("low", (100, 0), (50, 50, 20)), fixture("high", (50, 0), (50, 50, 30))]
   for first in 0..2 {
     job = fitted_with(job_of((150, 50, 100), load[first..].map(piece => piece.item)), fixtures)
-    expect Plan.checked(job, load[first..], []).must_reach_for(load[1]) == (first == 0)
+    expect Plan.checked(job, load[first..], []).is_lift(load[1]) == (first == 0)
   }
 }
 
@@ -130,5 +130,5 @@ test "a piece that slides out under an overhang isn't to be lifted over it" {
     put(item("board", (100, 25, 100)), 0, 75, 0),
   ]
   plan = Plan.checked(job_of((200, 100, 200), load.map(piece => piece.item)), load, [])
-  expect not plan.must_reach_for(load[2])
+  expect not plan.is_lift(load[2])
 }

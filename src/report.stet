@@ -125,9 +125,9 @@ fn unloading_section(plan: Plan) -> Text {
     marked = numbers_where(plan, piece => piece.item.stop == stop and piece.item.is_last_on)
     if not marked.is_empty() { section.add("   First off: {marked.join(", ")}\n") }
 
-    awkward = numbers_where(plan, piece => piece.item.stop == stop and plan.must_reach_for(piece))
-    if not awkward.is_empty() {
-      section.add("   Lift out over lower freight that stays aboard: {awkward.join(", ")}\n")
+    lifted = numbers_where(plan, piece => piece.item.stop == stop and plan.is_lift(piece))
+    if not lifted.is_empty() {
+      section.add("   Lift out over lower freight that stays aboard: {lifted.join(", ")}\n")
     }
   }
 

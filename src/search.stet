@@ -5,7 +5,7 @@
 import random { Rng }
 import ./costs
 import ./job { Job, all_differ }
-import ./lineup { Access }
+import ./lifts { Lifts }
 import ./packing { Cargo, Packing }
 import ./plan { Plan }
 import ./recipe { RuleOfThumb, Step }
@@ -20,7 +20,7 @@ const least_total_work = 500_000_000
 // `missed` has the positions of the steps whose pieces didn't go in.
 type Attempt { steps: List<Step>, packing: Packing, missed: List<Size> }
 
-type Search { access: Access, best: Attempt, work_left: Int }
+type Search { lifts: Lifts, best: Attempt, work_left: Int }
 
 // Stops when everything is loaded, or after about `work_limit` of work. Topping up and repacking
 // share a quarter as much again, but the first packings and the top-up always run to their end. It
@@ -33,19 +33,12 @@ pub fn best_plan(take job: Job, work_limit: Int) -> Plan uses nothing {
   everything = cargo.job.items.map(item => Size(item.count))
   shortlists = shortlist.all(cargo)
   var spent = 0
-  var best = with_clear_lanes(cargo, everything, shortlists, work_limit / 2, edit spent)
+  var best = without_lifts(cargo, everything, shortlists, work_limit / 2, edit spent)
 
-  // Reaching over freight is awkward, so it's only worth it if more gets loaded.
+  // Lifts are awkward, so they're only worth it if more gets loaded.
   if not best.missed.is_empty() {
-    denser = improve(
-      cargo,
-      everything,
-      shortlists,
-      :may_reach_over,
-      best.steps,
-      work_limit / 2,
-      edit spent,
-    )
+    denser =
+      improve(cargo, everything, shortlists, Lifts.allowed, best.steps, work_limit / 2, edit spent)
     if denser.score() > best.score() { best = denser }
   }
 
@@ -53,15 +46,14 @@ pub fn best_plan(take job: Job, work_limit: Int) -> Plan uses nothing {
   var plan = best.packing.finish(cargo, edit finishing)
   spent += finishing
 
-  // That may only have hit on a better choice of pieces, which would fit with clear lanes too.
+  // That may only have hit on a better choice of pieces, which would fit without lifts too.
   // Topping up can bring lifts back, but only by loading more.
   total_limit = max(work_limit + work_limit / 4, least_total_work)
-  while plan.load.any(piece => plan.must_reach_for(piece)) {
+  while plan.has_lifts() {
     spare = total_limit - spent - finishing  // A new packing has to be finished too.
     if spare <= 0 { break }
 
-    tidier =
-      with_clear_lanes(cargo, plan.loaded_counts(), [], min(spare, work_limit / 4), edit spent)
+    tidier = without_lifts(cargo, plan.loaded_counts(), [], min(spare, work_limit / 4), edit spent)
     if not tidier.missed.is_empty() { break }
     plan = tidier.packing.finish(cargo, edit spent)
   }
@@ -69,7 +61,7 @@ pub fn best_plan(take job: Job, work_limit: Int) -> Plan uses nothing {
   plan
 }
 
-fn with_clear_lanes(
+fn without_lifts(
   cargo: Cargo,
   wanted: [Size],
   shortlists: [Shortlist],
@@ -82,7 +74,7 @@ fn with_clear_lanes(
     cargo,
     wanted,
     shortlists,
-    :clear_lanes,
+    Lifts.avoided,
     recipe.by_rule(cargo, wanted, :sturdiest),
     work_limit,
     edit spent,
@@ -94,19 +86,19 @@ fn improve(
   cargo: Cargo,
   wanted: [Size],
   shortlists: [Shortlist],
-  access: Access,
+  lifts: Lifts,
   take steps: List<Step>,
   work_limit: Int,
   edit spent: Int,
 ) -> Attempt {
   claim identical(result.packing.job, cargo.job)
 
-  first = attempt(cargo, access, steps)
-  var search = Search { access, work_left: work_limit - first.work(cargo), best: first }
+  first = attempt(cargo, lifts, steps)
+  var search = Search { lifts, work_left: work_limit - first.work(cargo), best: first }
   for rule in RuleOfThumb.all {
     for favored in shortlists {
       // However low the limit, a shortlist that promises a quarter as much again gets one try.
-      is_first_try = access == :clear_lanes and rule == :sturdiest
+      is_first_try = lifts == :avoided and rule == :sturdiest
       is_promising = favored.volume * 4 > search.best.packing.volume * 5
       if (is_first_try and is_promising) or not search.is_over() {
         search.consider(cargo, recipe.favoring(cargo, favored.counts, rule))
@@ -131,7 +123,7 @@ fn Search.is_over(self) -> Bool { @best.missed.is_empty() or @work_left <= @best
 fn Search.consider(edit self, cargo: Cargo, take steps: List<Step>) {
   claim if identical(old @best.packing.job, cargo.job) { identical(@best.packing.job, cargo.job) }
 
-  candidate = attempt(cargo, @access, steps)
+  candidate = attempt(cargo, @lifts, steps)
   @work_left -= candidate.work(cargo)
   if candidate.score() >= @best.score() { @best = candidate }
 }
@@ -156,10 +148,10 @@ fn Attempt.variation(self, cargo: Cargo, edit rng: Rng) -> List<Step> {
   steps
 }
 
-fn attempt(cargo: Cargo, access: Access, take steps: List<Step>) -> Attempt {
+fn attempt(cargo: Cargo, lifts: Lifts, take steps: List<Step>) -> Attempt {
   claim identical(result.packing.job, cargo.job)
 
-  var packing = Packing.new(cargo, access), missed = List<Size>()
+  var packing = Packing.new(cargo, lifts), missed = List<Size>()
   for at, step in steps {
     has_just_missed = missed.last() == at - 1 and steps[at - 1].item == step.item
     if has_just_missed or not follow(edit packing, cargo, step) { missed.push(at) }

@@ -86,10 +86,10 @@ test "sturdy cartons are spread out, so that fragile ones have somewhere to go" 
 test "lanes are kept clear if everything fits that way" {
   items = [item("crate", (100, 100, 150), stop: 1, count: 2), item("bag", (100, 100, 50), count: 2)]
   roomy = best_plan(job_of((300, 100, 200), items), some_work)
-  expect roomy.is_complete() and not roomy.load.any(piece => roomy.must_reach_for(piece))
+  expect roomy.is_complete() and not roomy.has_lifts()
 
   tight = best_plan(job_of((200, 100, 200), items), some_work)
-  expect tight.is_complete() and tight.load.count(piece => tight.must_reach_for(piece)) == 1
+  expect tight.is_complete() and tight.load.count(piece => tight.is_lift(piece)) == 1
 }
 
 test "a carton isn't put far back on a later stop's crate" {

@@ -8,7 +8,8 @@ import ./costs
 import ./free_space { Base }
 import ./geometry { Block, Span, column_area, contact_area, supports_come_first }
 import ./job { Batch, Dimensions, Fixture, Grams, Item, Orientation, Pressure, Truck, max_grams }
-import ./lineup { Access, Lineup, Opening, Place }
+import ./lifts { Lifts }
+import ./lineup { Lineup, Opening, Place }
 import ./placement {
   Placement, all_get_out, all_in_reach, as_piece, blocks_in, comes_off_before, unloads_freely,
   with_fixtures,
@@ -95,7 +96,7 @@ pub spec fn Stack.accepts(self, fit: Fit) -> Bool {
     )
 }
 
-pub fn Stack.new(truck: Truck, access: Access) -> Stack {
+pub fn Stack.new(truck: Truck, lifts: Lifts) -> Stack {
   claim result.truck == truck and result.load().is_empty() and result.size() == 0
 
   var pieces = List<Piece>(), by_top = Map<Int, Level>()
@@ -120,14 +121,14 @@ pub fn Stack.new(truck: Truck, access: Access) -> Stack {
     pieces,
     by_top,
     weights: Map(),
-    lineup: Lineup.new(access),
+    lineup: Lineup.new(lifts),
     approaches: Approaches.new(truck),
   }
 }
 
 // Lets pieces go wherever they're safe, however awkward that is.
 pub fn Stack.allow_last_resorts(edit self) {
-  @lineup.access = :may_reach_over
+  @lineup.lifts = :allowed
   @lineup.may_load_early = true
 }
 
@@ -263,7 +264,7 @@ pub fn Stack.fit(
   // be out of reach, if at some stop freight for a later one would be in the way, if a stop's
   // unmarked freight would be in the way of its marked, or if its own batch's freight is where it
   // has to leave its lane.
-  claim if fails Objection.blocked and @lineup.access == :may_reach_over {
+  claim if fails Objection.blocked and @lineup.lifts == :allowed {
     not has_way_out(block, @truck) or not is_in_reach or any other in @load() {
       is_straight_in_way = other.block.is_in_way_of(block)
       is_met = runs_into(block, other.block, @truck)

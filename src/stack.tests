@@ -3,13 +3,9 @@ import ./helpers { item, job_of, marked, put, with_door }
 const roomy = job_of((400, 400, 400), []).truck
 
 // Adds the pieces in the order given, and returns their names in loading order.
-fn loading_order(
-  pieces: [Placement],
-  access: Access = :may_reach_over,
-  truck: Truck = roomy,
-) -> List<Text> {
+fn loading_order(pieces: [Placement], lifts: Lifts = :allowed, truck: Truck = roomy) -> List<Text> {
   items = pieces.map(piece => piece.item)
-  var stack = Stack.new(truck, access), work = 0
+  var stack = Stack.new(truck, lifts), work = 0
   for at, piece in pieces {
     stack.add(stack.fit(items, at, :upright, piece.block, edit work))
   }
@@ -74,14 +70,14 @@ test "a piece isn't slid under an overhang that it would touch" {
 test "a clear lane has no later stop's freight in it, however low" {
   base = put(item("base", stop: 1), 0, 0, 0)
   pieces = [base, put(item("first"), 0, 0, 100), put(base.item, 100, 0, 0)]
-  expect loading_order(pieces, :may_reach_over).size == 3
-  expect loading_order(pieces, :clear_lanes) fails :blocked
+  expect loading_order(pieces, Lifts.allowed).size == 3
+  expect loading_order(pieces, Lifts.avoided) fails :blocked
 }
 
 test "nor does a later stop's freight stick out from under a piece by over 50 cm" {
   crate = put(item("crate", (200, 100, 100), stop: 1), 0, 0, 0)
-  expect loading_order([crate, put(item("first"), 50, 0, 100)], :clear_lanes).size == 2
-  expect loading_order([crate, put(item("first"), 49, 0, 100)], :clear_lanes) fails :blocked
+  expect loading_order([crate, put(item("first"), 50, 0, 100)], Lifts.avoided).size == 2
+  expect loading_order([crate, put(item("first"), 49, 0, 100)], Lifts.avoided) fails :blocked
 }
 
 // Its door leaves 10 cm of frame on each side, and 50 cm above.
@@ -154,7 +150,7 @@ test "a marked piece's lane is clear if it only has its own stop's lower freight
     put(marked(item("rug")), 0, 0, 100),
     put(item("low"), 100, 0, 0),
   ]
-  expect loading_order(pieces, :clear_lanes) == ["base", "low", "rug"]
+  expect loading_order(pieces, Lifts.avoided) == ["base", "low", "rug"]
 }
 
 // A later stop's rail, which starts this far from the left wall.
@@ -207,7 +203,7 @@ test "a survey never rules out a spot that would do, however old it is" (
   drops: List<Drop>,
   period: Cell,
 ) {
-  var stack = Stack.new(roomy, :may_reach_over), placed = List<Placement>(), work = 0
+  var stack = Stack.new(roomy, Lifts.allowed), placed = List<Placement>(), work = 0
   for at, drop in drops.first_items(30) {
     if at % (period + 1) == 0 { stack.survey(edit work) }
     Placement { item: box, block, .. } = drop.onto(placed)
@@ -223,7 +219,7 @@ test "a survey never rules out a spot that would do, however old it is" (
 }
 
 test "a survey finds the weight that a pile has to spare, to the gram" {
-  var stack = Stack.new(roomy, :may_reach_over), work = 0
+  var stack = Stack.new(roomy, Lifts.allowed), work = 0
   for piece in diamond(25)[..2] {
     stack.add(stack.fit([piece.item], 0, :upright, piece.block, edit work))
   }

@@ -13,10 +13,10 @@ pub type WayOut {
   at_rear: Span,
   lined_up: Span,
   lowered: Span,
-  pub readonly reach: Span,  // all the width that it passes through
+  pub readonly swept: Span,  // all the width that it passes through
   pub readonly is_straight: Bool,
 }
-  claim @reach == @start.y.joined_with(@lined_up) and @start.x.start <= @at_rear.start
+  claim @swept == @start.y.joined_with(@lined_up) and @start.x.start <= @at_rear.start
   claim @is_straight == (@raised == @start.z and @lined_up == @start.y and @lowered == @start.z)
 
 spec fn is_in_straight_path(other: Block, block: Block) -> Bool {
@@ -130,7 +130,7 @@ pub fn find(block: Block, truck: Truck) -> WayOut? {
     at_rear: out.x,
     lined_up: out.y,
     lowered: out.z,
-    reach: block.y.joined_with(out.y),
+    swept: block.y.joined_with(out.y),
     is_straight: floor == block.z.start and out.y == block.y and out.z == block.z,
   }
 
@@ -164,6 +164,6 @@ pub fn WayOut.is_blocked_by(self, other: Block) -> Bool {
 // Whether the piece would meet the other once it has been raised.
 fn WayOut.passes_through(self, other: Block) -> Bool {
   other.overlaps(Block { x: @start.x.joined_with(@at_rear), y: @start.y, z: @raised })
-    or other.overlaps(Block { x: @at_rear, y: @reach, z: @raised })
+    or other.overlaps(Block { x: @at_rear, y: @swept, z: @raised })
     or other.overlaps(Block { x: @at_rear, y: @lined_up, z: @raised.joined_with(@lowered) })
 }

@@ -36,7 +36,7 @@ test "a piece moves down after it has moved sideways" {
 test "an odd millimeter of frame is on the right" {
   truck = Truck { ..framed(), door: Door { width: 1999, height: 2000 } }
   expect way_from(block((0, 0, 0)), truck).is_straight
-  expect way_from(block((0, 150, 0)), truck).reach == Span { start: 1499, end: 2000 }
+  expect way_from(block((0, 150, 0)), truck).swept == Span { start: 1499, end: 2000 }
 }
 
 test "a piece is raised just over the highest fixture in its path, and has to fit under the roof" {
