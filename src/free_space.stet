@@ -1,5 +1,5 @@
-// The empty part of the truck, kept as the list of the largest empty blocks. They overlap, so that
-// anything that fits anywhere fits wholly inside one of them.
+// The empty part of the truck, kept as the list of the largest empty blocks, or *gaps*. They
+// overlap, so that anything that fits anywhere fits wholly inside one of them.
 import ./costs
 import ./geometry { Block, Span }
 import ./job { Dimensions, Grams, max_grams, max_millimeters }

@@ -2,8 +2,9 @@
 //
 // The weight that passes between two pieces is spread evenly over the *patch* where they touch. It
 // goes straight down through the lower piece, into whichever supports are directly beneath. What
-// lands over a gap is shared among all the supports by area, and so is a piece's own weight. A load
-// is in loading order, so a piece comes after those that it rests on.
+// lands on an *unsupported* part, with nothing directly beneath, is shared among all the supports
+// by area, and so is a piece's own weight. A load is in loading order, so a piece comes after those
+// that it rests on.
 part proofs/pressure
 
 import ./geometry { Area, Block, column_area, contact_area, supports_come_first }
@@ -21,15 +22,15 @@ spec fn contact(lower: Placement, upper: Placement) -> Int {
   contact_area(lower.block, upper.block)
 }
 
-// Any of `others` that the block doesn't rest on make no difference, here or in `gap_area`.
+// Any of `others` that the block doesn't rest on make no difference, here or in `unsupported_area`.
 pub spec fn area_below(block: Block, others: [Placement]) -> Int {
   claim result >= 0
 
   others.sum(lower => contact_area(lower.block, block))
 }
 
-// How much of the patch between `top` and `middle` is over a gap or an overhang.
-pub spec fn gap_area(middle: Block, top: Block, others: [Placement]) -> Int {
+// How much of the patch between `top` and `middle` is unsupported.
+pub spec fn unsupported_area(middle: Block, top: Block, others: [Placement]) -> Int {
   contact_area(middle, top) - others.sum(bottom => column_area(bottom.block, middle, top))
 }
 
@@ -64,16 +65,23 @@ pub spec fn passed_through(
   top: Block,
   others: [Placement],
 ) -> Int {
-  exact_part(weight, bottom, middle, top, gap_area(middle, top, others), area_below(middle, others))
+  exact_part(
+    weight,
+    bottom,
+    middle,
+    top,
+    unsupported_area(middle, top, others),
+    area_below(middle, others),
+  )
 }
 
-// The same, given the area that's over gaps and the area that `middle` rests on.
+// The same, given the area that's unsupported and the area that `middle` rests on.
 pub spec fn exact_part(
   weight: Int,
   bottom: Block,
   middle: Block,
   top: Block,
-  gaps: Int,
+  unsupported: Int,
   supported: Int,
 ) -> Int {
   opaque
@@ -85,8 +93,8 @@ pub spec fn exact_part(
 
   patch = contact_area(middle, top)
   straight_down = exact_share(weight, column_area(bottom, middle, top), patch)
-  over_gaps = exact_share(weight, gaps, patch)
-  straight_down + exact_share(over_gaps, contact_area(bottom, middle), supported)
+  shared_out = exact_share(weight, unsupported, patch)
+  straight_down + exact_share(shared_out, contact_area(bottom, middle), supported)
 }
 
 // What `upper` puts on `lower`, of its own weight and of what the pieces from `first` on put on it.
@@ -166,18 +174,18 @@ pub fn spare_grams(limit: Pressure, weight: Int, area: Area) -> Int {
   (limit * area).ceil_div(specks_per_gram / specks_per_pressure) - weight / specks_per_gram
 }
 
-// The patch where `top` rests on `middle`, how much of it is over gaps, and the area that `middle`
-// itself rests on.
-pub data Patch { top: Block, middle: Block, gap_area: Int, resting_area: Int }
+// The patch where `top` rests on `middle`, how much of it is unsupported, and the area that
+// `middle` itself rests on.
+pub data Patch { top: Block, middle: Block, unsupported_area: Int, resting_area: Int }
 
 // How much of a weight on the patch goes on to one of the supports.
 pub inline fn Patch.passes(self, weight: Int, support: Block) -> Int {
-  claim result == exact_part(weight, support, @middle, @top, @gap_area, @resting_area)
+  claim result == exact_part(weight, support, @middle, @top, @unsupported_area, @resting_area)
 
   area = @top.area_on(@middle)
   straight_down = share(weight, @top.area_over(@middle, support), area)
-  over_gaps = share(weight, @gap_area, area)
-  straight_down + share(over_gaps, @middle.area_on(support), @resting_area)
+  shared_out = share(weight, @unsupported_area, area)
+  straight_down + share(shared_out, @middle.area_on(support), @resting_area)
 }
 
 // Weight that one piece puts on another, each of which is known by a number.
@@ -232,12 +240,12 @@ fn weights_under(piece: Placement, landings: [Landing], earlier: [Placement]) ->
   patches = landings.map(landing => Patch {
     top: landing.top,
     middle: block,
-    gap_area: area_over_gaps(block, landing.top, supports),
+    unsupported_area: area_without_support(block, landing.top, supports),
     resting_area: area,
   })
 
   prove every at in 0..landings.size {
-    patches[at].gap_area == gap_area(block, landings[at].top, earlier)
+    patches[at].unsupported_area == unsupported_area(block, landings[at].top, earlier)
   }
 
   var weights = List.filled(earlier.size, 0)
@@ -261,8 +269,8 @@ fn weights_under(piece: Placement, landings: [Landing], earlier: [Placement]) ->
   weights
 }
 
-fn area_over_gaps(middle: Block, top: Block, supports: [Placement]) -> Int {
-  claim result == gap_area(middle, top, supports)
+fn area_without_support(middle: Block, top: Block, supports: [Placement]) -> Int {
+  claim result == unsupported_area(middle, top, supports)
 
   top.area_on(middle) - supports.sum(lower => Int(top.area_over(middle, lower.block)))
 }

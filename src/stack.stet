@@ -424,10 +424,10 @@ fn Stack.pass_down(
   }
 
   supports = @pieces[piece].supports
-  gap_area = area - supports.sum(support => Int(top.area_over(middle, @block(support))))
-  patch = Patch { top, middle, gap_area, resting_area: @pieces[piece].resting_area }
-  prove gap_area == pressure.gap_area(middle, top, placements(@pieces)) by {
-    listed_supports_leave_the_gaps(supports, middle, top, @pieces)
+  unsupported_area = area - supports.sum(support => Int(top.area_over(middle, @block(support))))
+  patch = Patch { top, middle, unsupported_area, resting_area: @pieces[piece].resting_area }
+  prove unsupported_area == pressure.unsupported_area(middle, top, placements(@pieces)) by {
+    listed_supports_leave_the_rest(supports, middle, top, @pieces)
   }
 
   for count, lower in supports {

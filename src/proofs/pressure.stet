@@ -56,12 +56,12 @@ proof fn more_weight_passes_more(
     <= passed_through(more, bottom, middle, top, others)
 
   patch = contact_area(middle, top)
-  gaps = gap_area(middle, top, others)
+  unsupported = unsupported_area(middle, top, others)
   more_weight_is_a_larger_share(less, more, column_area(bottom, middle, top), patch)
-  more_weight_is_a_larger_share(less, more, gaps, patch)
+  more_weight_is_a_larger_share(less, more, unsupported, patch)
   more_weight_is_a_larger_share(
-    exact_share(less, gaps, patch),
-    exact_share(more, gaps, patch),
+    exact_share(less, unsupported, patch),
+    exact_share(more, unsupported, patch),
     contact_area(bottom, middle),
     area_below(middle, others),
   )
@@ -225,18 +225,22 @@ proof fn passing_through_loses_nothing(
   claim others.sum(lower => passed_through(weight, lower.block, middle, top, others)) >= weight
 
   patch = contact_area(middle, top)
-  over_gaps = exact_share(weight, gap_area(middle, top, others), patch)
+  shared_out = exact_share(weight, unsupported_area(middle, top, others), patch)
   straight_down =
     others.sum(lower => exact_share(weight, column_area(lower.block, middle, top), patch))
   shares_add_up(weight, others, lower => column_area(lower.block, middle, top), patch)
 
-  // The columns and the gaps make up the whole patch.
-  a_share_is_never_short(weight, gap_area(middle, top, others), patch)
-  prove (straight_down + over_gaps) * patch >= weight * patch
-  sharing_by_area_loses_nothing(over_gaps, middle, others)
+  // The columns and the unsupported part make up the whole patch.
+  a_share_is_never_short(weight, unsupported_area(middle, top, others), patch)
+  prove (straight_down + shared_out) * patch >= weight * patch
+  sharing_by_area_loses_nothing(shared_out, middle, others)
   prove others.sum(lower => passed_through(weight, lower.block, middle, top, others))
     == straight_down + others.sum(
-      lower => exact_share(over_gaps, contact_area(lower.block, middle), area_below(middle, others))
+      lower => exact_share(
+        shared_out,
+        contact_area(lower.block, middle),
+        area_below(middle, others),
+      )
     )
 }
 
@@ -373,7 +377,9 @@ proof fn same_supports_take_the_same(
 
   require is_tallied(lower, upper, tallies, these, burdens, [])
   require area_below(block, these) == area_below(block, those)
-  require every top: Block { gap_area(block, top, these) == gap_area(block, top, those) }
+  require every top: Block {
+    unsupported_area(block, top, these) == unsupported_area(block, top, those)
+  }
 
   claim is_tallied(lower, upper, tallies, those, burdens, [])
 
@@ -431,7 +437,7 @@ proof fn only_earlier_pieces_support(load: [Placement], at: Int, top: Block) {
 
   spec block = load[at].block
   claim area_below(block, load) == area_below(block, load[..at])
-  claim gap_area(block, top, load) == gap_area(block, top, load[..at])
+  claim unsupported_area(block, top, load) == unsupported_area(block, top, load[..at])
 
   prove every later in load[at..] { not block.rests_on(later.block) }
 }

@@ -99,14 +99,14 @@ proof fn listed_supports_have_all_the_area(supports: [Size], block: Block, piece
   listed_pieces_add_up(supports, pieces, piece => contact_area(piece.standing.block, block))
 }
 
-proof fn listed_supports_leave_the_gaps(
+proof fn listed_supports_leave_the_rest(
   supports: [Size],
   block: Block,
   top: Block,
   pieces: [Piece],
 ) {
   require are_supports(supports, block, pieces)
-  claim pressure.gap_area(block, top, placements(pieces))
+  claim pressure.unsupported_area(block, top, placements(pieces))
     == contact_area(block, top)
       - supports.sum(support => column_area(pieces[support].standing.block, block, top))
 
