@@ -9,7 +9,7 @@ import ./poses
 // `pose` is an index into the item's poses, or none to take whichever gets the best spot.
 pub data Step { item: Size, pose: Size?, aim: Aim }
 
-// Which of a batch's pieces go in first, and where they aim for.
+// Which of a batch's pieces go in first, and where they aim for. They're tried in this order.
 pub table RuleOfThumb | aim: Aim {
   sturdiest           | :walls
   bulkiest            | :walls

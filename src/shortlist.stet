@@ -14,6 +14,9 @@ const bulk_count = 100
 // `counts` has a count for each item. `volume` is the most of that which the truck could hold.
 pub data Shortlist { counts: List<Size>, volume: Int = 0 }
 
+// Whether it might load over a quarter more than this.
+pub fn Shortlist.promises_much_more_than(self, volume: Int) -> Bool { @volume * 4 > volume * 5 }
+
 // The shortlists that are worth trying, since each leaves something out.
 pub fn all(cargo: Cargo) -> List<Shortlist> {
   (items, truck) = (cargo.job.items, cargo.job.truck)
