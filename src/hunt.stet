@@ -15,6 +15,9 @@ pub type Aim =
   | towers  // the nearest to the cab, and then the highest
   | layers  // the lowest, and then the nearest to the cab
 
+// Whether a spot that's nearer the cab is always better.
+pub fn Aim.seeks_the_cab(self) -> Bool { self is :walls | :towers }
+
 // Asks for a spot for a piece of `items[item]`, in one of these poses. Gaps and tops that end
 // within `horizon` of the cab are passed over.
 pub data Request {

@@ -1,16 +1,13 @@
 // Packs a truck one piece at a time, each in the best spot where it's safe.
 import ./costs
 import ./free_space { FreeSpace }
+import ./horizon { Horizon }
 import ./hunt { Aim, Hunt, Request }
 import ./job { Dimensions, Item, Job, all_differ }
 import ./lifts { Lifts }
 import ./plan { LeftOut, Plan, Reason }
 import ./poses { Pose }
 import ./stack { Stack }
-
-// The holes behind this many pieces have refused many others, so they aren't tried again until the
-// end. Otherwise each piece would take longer to place than the one before.
-const working_pieces = 300
 
 // A survey of what the load can bear goes stale as pieces are added. It's repeated after this much
 // work, and after ten times its own if that's more. A household is packed long before then.
@@ -39,16 +36,12 @@ pub fn Cargo.new(take job: Job) -> Cargo {
   Cargo { job, poses: usable, smallest }
 }
 
-// The last piece was one of this item's. It was tried in every pose, and went no deeper than this.
-data Run { item: Size, depth: Int }
-
 pub type Packing {
   pub readonly job: ProofOnly<Job>,
   stack: Stack,
   free: FreeSpace,
-  waiting: List<Size>,     // how many pieces of each item aren't aboard
-  depths: List<Int> = [],  // each piece's distance from the cab, sorted
-  run: Run? = none,
+  waiting: List<Size>,  // how many pieces of each item aren't aboard
+  horizon: Horizon,
   next_survey: Int = work_between_surveys,
   weight: Int = 0,
   pub readonly volume: Int = 0,
@@ -78,6 +71,7 @@ pub fn Packing.new(cargo: Cargo, lifts: Lifts) -> Packing {
     stack: Stack.new(truck, lifts),
     free,
     waiting: cargo.job.items.map(item => Size(item.count)),
+    horizon: Horizon.new(),
     work,
   }
 }
@@ -96,18 +90,7 @@ pub fn Packing.add(
   claim @stack.size() == old @stack.size() + if result { 1 } else { 0 }
   claim result or @waiting == old @waiting
 
-  horizon = if @depths.size > working_pieces { @depths[@depths.size - working_pieces] } else { 0 }
-  @add_beyond(max(horizon, @refused_before(item)), cargo, item, choices, aim) is none
-}
-
-// In a large load, each of a run of like pieces carries on from where the one before it went in.
-// Otherwise it would try again all the spots that have just refused its twin.
-fn Packing.refused_before(self, item: Size) -> Int {
-  if @depths.size > working_pieces and @run is some(run) and run.item == item {
-    run.depth
-  } else {
-    0
-  }
+  @add_beyond(@horizon.past_old_holes_and_twin(item), cargo, item, choices, aim) is none
 }
 
 // Adds a piece in a gap that ends beyond `horizon`, or returns why it can't.
@@ -140,10 +123,10 @@ fn Packing.add_beyond(
 
   @work += found.work
   fit = found.take_best() else return found.reason()
-  depth = fit.block().x.start
-  @depths.insert(@depths.partition_point(other => other <= depth), depth)
-  is_deepest = aim != :layers and choices.size >= cargo.poses[item].size
-  @run = if is_deepest { Run { item, depth } } else { none }
+
+  // With another aim, or only some of its poses, it may have passed up a spot nearer the cab.
+  took_deepest_spot = aim.seeks_the_cab() and choices.size >= cargo.poses[item].size
+  @horizon.add(item, fit.block().x.start, took_deepest_spot)
   @work += costs.piece
   @free.fill(fit.block(), edit @work)
   @stack.add(fit)
@@ -239,12 +222,12 @@ fn Packing.add_all(edit self, cargo: Cargo, item: Size) -> Reason? {
   // no room if there's room for that.
   choices = poses.allowed(cargo.job.items[item], cargo.job.truck)
   while @waiting[item] > 0 {
-    horizon = @refused_before(item)
+    horizon = @horizon.past_twin(item)
     reason = @add_beyond(horizon, cargo, item, choices, :walls) else continue
     if horizon == 0 { return reason }
 
     // A reason has to be true of the whole truck.
-    @run = none
+    @horizon.forget_twin()
   }
 
   none

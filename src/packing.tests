@@ -1,4 +1,5 @@
 import ./helpers { fitted_with, fixture, item, job_of, marked, with_door }
+import ./horizon { working_pieces }
 
 // Packs the items in the order given.
 fn pack(job: Job) -> Plan {
