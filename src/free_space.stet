@@ -2,13 +2,10 @@
 // overlap, so that anything that fits anywhere fits wholly inside one of them.
 import ./costs
 import ./geometry { Block, Span }
-import ./job { Dimensions, Grams, max_grams, max_millimeters }
+import ./job { Dimensions }
 
-// Limits on what could stand in a gap: the area that's there to support it, and the weight that
-// could be borne. The defaults rule nothing out.
-pub data Base { area: Int = max_millimeters * max_millimeters, bears: Grams = max_grams }
-
-pub data Gap { block: Block, base: Base = Base {} }
+// A gap keeps its label for as long as it has the same size and the same tops under it.
+pub data Gap { block: Block, label: Size? = none }
 
 // `gaps` is in order from the cab to the door. It leaves out those that can't hold `smallest`.
 pub type FreeSpace {
@@ -35,7 +32,7 @@ pub fn FreeSpace.fill(edit self, block: Block, edit work: Int) {
       neighbors.push(gap.block)
     }
 
-    if gap.block.rests_on(block) { gap.base = Base {} }
+    if gap.block.rests_on(block) { gap.label = none }
   }
 
   @gaps.retain(gap => not gap.block.overlaps(block))
@@ -52,10 +49,8 @@ pub fn FreeSpace.fill(edit self, block: Block, edit work: Int) {
   }
 }
 
-// Records each gap's base. Its limits hold until the gap gets a new top under it, since the
-// others only ever take on more weight.
-pub fn FreeSpace.survey(edit self, base_of: fn(Block) -> Base) {
-  for edit gap in @gaps { gap.base = base_of(gap.block) }
+pub fn FreeSpace.label_gaps(edit self, label_for: fn(Block) -> Size?) {
+  for edit gap in @gaps { gap.label = label_for(gap.block) }
 }
 
 // Adds what's left of the gap on each of the block's six sides.

@@ -7,6 +7,7 @@ import ./job { Dimensions, Item }
 import ./plan { Reason }
 import ./poses { Pose }
 import ./stack { Fit, Objection, Stack }
+import ./survey { Survey }
 import ./way_out
 
 // Which of the safe spots is best.
@@ -19,13 +20,14 @@ pub type Aim =
 pub fn Aim.seeks_the_cab(self) -> Bool { self is :walls | :towers }
 
 // Asks for a spot for a piece of `items[item]`, in one of these poses. Gaps and tops that end
-// within `horizon` of the cab are passed over.
+// within `horizon` of the cab are passed over, and so may be those that `survey` rules out.
 pub data Request {
   items: [Item],
   item: Size,
   choices: [Pose],
   aim: Aim,
   horizon: Int,
+  survey: read Survey,
   space: ProofOnly<Dimensions>,
 }
 
@@ -52,9 +54,12 @@ pub fn Hunt.run(stack: Stack, gaps: [Gap], request: Request) -> Hunt {
   var hunt = Hunt { work: costs.glance * gaps.size }
   narrowest =
     request.choices.min_by(pose => pose.extent.length * pose.extent.width) else return hunt
-  for Gap { block: gap, base } in gaps {
-    is_hopeless = weight > base.bears or not balance.is_enough_support(base.area, narrowest.extent)
-    if is_hopeless and hunt.has_found_firm_spot() { continue }
+  for each in gaps {
+    if hunt.has_found_firm_spot() and request.survey.rules_out_gap(each, narrowest.extent, weight) {
+      continue
+    }
+
+    gap = each.block
     if gap.x.end <= request.horizon or not hunt.could_improve(request.aim, gap) { continue }
     hunt.work += costs.glance * request.choices.size
     if request.choices.any(pose => gap.can_hold(pose.extent)) { hunt.try_gap(stack, request, gap) }
@@ -63,8 +68,7 @@ pub fn Hunt.run(stack: Stack, gaps: [Gap], request: Request) -> Hunt {
   hunt
 }
 
-// Once it has, a spot that's unsteady or would crush something can't change the answer or the
-// reason.
+// survey.stet says why a hunt can't consult the survey until it has.
 fn Hunt.has_found_firm_spot(self) -> Bool {
   @best is not none or (@objection is some(furthest) and furthest != :unsteady)
 }
@@ -118,7 +122,8 @@ fn Hunt.try_gap(edit self, stack: Stack, request: Request, gap: Block) {
     }
 
     for top in tops {
-      if @has_found_firm_spot() and stack.is_too_weak(top, gap, pose.extent, weight, edit @work) {
+      if @has_found_firm_spot()
+          and request.survey.rules_out_top(stack, top, gap, pose.extent, weight, edit @work) {
         continue
       }
 

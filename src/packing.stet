@@ -1,4 +1,7 @@
 // Packs a truck one piece at a time, each in the best spot where it's safe.
+//
+// A large load has too many spots to try them all, so there are two shortcuts. horizon.stet passes
+// over those that are deep in the load, and survey.stet over those that are too weak.
 import ./costs
 import ./free_space { FreeSpace }
 import ./horizon { Horizon }
@@ -8,10 +11,7 @@ import ./lifts { Lifts }
 import ./plan { LeftOut, Plan, Reason }
 import ./poses { Pose }
 import ./stack { Stack }
-
-// A survey of what the load can bear goes stale as pieces are added. It's repeated after this much
-// work, and after ten times its own if that's more. A household is packed long before then.
-const work_between_surveys = 50_000_000
+import ./survey { Survey }
 
 // A job, and what's worked out from it once. `poses` has a list for each item.
 pub type Cargo { pub readonly job: Job, pub readonly poses: List<List<Pose>>, smallest: Dimensions }
@@ -42,7 +42,7 @@ pub type Packing {
   free: FreeSpace,
   waiting: List<Size>,  // how many pieces of each item aren't aboard
   horizon: Horizon,
-  next_survey: Int = work_between_surveys,
+  survey: Survey,
   weight: Int = 0,
   pub readonly volume: Int = 0,
   pub readonly work: Int = 0,  // the time spent, as costs.stet counts it
@@ -72,6 +72,7 @@ pub fn Packing.new(cargo: Cargo, lifts: Lifts) -> Packing {
     free,
     waiting: cargo.job.items.map(item => Size(item.count)),
     horizon: Horizon.new(),
+    survey: Survey.new(),
     work,
   }
 }
@@ -111,13 +112,14 @@ fn Packing.add_beyond(
   weight = cargo.job.items[item].weight
   if @weight + weight > cargo.job.truck.weight_limit { return :over_weight_limit }
 
-  if @work >= @next_survey { @survey() }
+  if @survey.is_due(@work) { @survey.renew(@stack, edit @free, edit @work) }
   var found = Hunt.run(@stack, @free.gaps, Request {
     items: cargo.job.items,
     item,
     choices,
     aim,
     horizon,
+    survey: @survey,
     space: proof_only(@free.space),
   })
 
@@ -136,15 +138,6 @@ fn Packing.add_beyond(
   none
 }
 
-// Finds the tops and gaps that can't take much more, so that hunts can pass them over.
-fn Packing.survey(edit self) {
-  var work = 0
-  @stack.survey(edit work)
-  @free.survey(gap => @stack.base_of(gap, edit work))
-  @work += work
-  @next_survey = @work + max(work_between_surveys, 10 * work)
-}
-
 // Adds whatever else will go in, so that each reason for leaving a piece is true of the final load.
 pub fn Packing.finish(take self, cargo: Cargo, edit work: Int) -> Plan {
   proved require identical(@job, cargo.job)
@@ -157,7 +150,7 @@ pub fn Packing.finish(take self, cargo: Cargo, edit work: Int) -> Plan {
   @work = 0
   loop {
     size = @stack.size()
-    @survey()
+    @survey.renew(@stack, edit @free, edit @work)
     left_out = @top_up(cargo)
     if @stack.size() == size {
       entries = size + cargo.job.items.size + cargo.job.truck.fixtures.size

@@ -5,9 +5,8 @@ part proofs/stack
 import ./approaches { Approaches }
 import ./balance { Standing }
 import ./costs
-import ./free_space { Base }
 import ./geometry { Block, Span, column_area, contact_area, supports_come_first }
-import ./job { Batch, Dimensions, Fixture, Grams, Item, Orientation, Pressure, Truck, max_grams }
+import ./job { Batch, Fixture, Grams, Item, Orientation, Pressure, Truck }
 import ./lifts { Lifts }
 import ./lineup { Lineup, Opening, Place }
 import ./placement {
@@ -50,7 +49,6 @@ pub type Stack {
   burdens: ProofOnly<List<Burden>> = proof_only([]),  // all that have been added to `weights`
   lineup: Lineup,
   approaches: Approaches,
-  spare: List<Grams> = [],  // for each piece that was there at the last survey
 }
   // Together these say that the pieces would pass the final check. proofs/stack.stet has the terms.
   claim @pieces.size == @truck.fixtures.size + @lineup.places.size
@@ -135,7 +133,21 @@ pub fn Stack.allow_last_resorts(edit self) {
 // How many pieces of freight there are.
 pub fn Stack.size(self) -> Size { @lineup.places.size }
 
+// The fixtures and the freight are numbered together from 0, each after those that it rests on.
+pub fn Stack.size_with_fixtures(self) -> Size { @pieces.size }
+
+pub fn Stack.block(self, piece: Size) -> Block { @pieces[piece].standing.block }
+
 pub fn Stack.footing(self, piece: Size) -> balance.Rectangle { @pieces[piece].standing.footing }
+
+pub fn Stack.pressure_limit(self, piece: Size) -> Pressure { @pieces[piece].pressure_limit }
+
+pub fn Stack.supports(self, piece: Size) -> [Size] { @pieces[piece].supports }
+
+// What one piece puts on another, in specks.
+pub fn Stack.weight_between(self, upper: Size, lower: Size) -> Int {
+  @weights.get((upper, lower)) else 0
+}
 
 // The pieces that a block would rest on.
 pub fn Stack.under(self, block: Block, edit work: Int) -> List<Size> {
@@ -158,8 +170,6 @@ pub fn Stack.under(self, block: Block, edit work: Int) -> List<Size> {
   found
 }
 
-fn Stack.block(self, piece: Size) -> Block { @pieces[piece].standing.block }
-
 pub fn Stack.area_under(self, block: Block, supports: [Size]) -> Int {
   claim if are_supports(supports, block, @pieces) {
     result == pressure.area_below(block, placements(@pieces))
@@ -169,51 +179,6 @@ pub fn Stack.area_under(self, block: Block, supports: [Size]) -> Int {
   }
 
   supports.sum(support => block.area_on(@block(support)))
-}
-
-// Finds a limit on how much more weight could pass through each piece to the floor. It's as if the
-// weight could choose its way down, so the real limit may be lower. Adding pieces never raises it.
-pub fn Stack.survey(edit self, edit work: Int) {
-  @spare.clear()
-  for at in 0..@pieces.size {
-    supports = @pieces[at].supports
-    work += costs.patch * supports.size
-    total = supports.sum(lower => @spare_on(lower, @block(at), @weights.get((at, lower)) else 0))
-    @spare.push(if supports.is_empty() { max_grams } else { min(total, max_grams) })
-  }
-}
-
-// A limit on how many more grams a block could put on a piece, where it puts these specks already.
-fn Stack.spare_on(self, lower: Size, block: Block, weight: Int) -> Int {
-  on_patch =
-    pressure.spare_grams(@pieces[lower].pressure_limit, weight, block.area_on(@block(lower)))
-  min(on_patch, @spare.get(lower) else max_grams)
-}
-
-pub fn Stack.base_of(self, gap: Block, edit work: Int) -> Base {
-  if gap.z.start == 0 { return Base {} }
-  tops = @under(gap, edit work)
-  bears = tops.sum(top => @spare_on(top, gap, 0))
-  Base { area: @area_under(gap, tops), bears: min(bears, max_grams) }
-}
-
-// Whether the last survey shows that a top couldn't take its share of a new piece in the gap, which
-// covers all that it can of the top's footing.
-pub fn Stack.is_too_weak(
-  self,
-  top: Size,
-  gap: Block,
-  extent: Dimensions,
-  weight: Grams,
-  edit work: Int,
-) -> Bool {
-  spare = @spare.get(top) else return false
-  work += costs.top
-  footing = @footing(top)
-  covered = min(footing.x.shared_size(gap.x), extent.length)
-    * min(footing.y.shared_size(gap.y), extent.width)
-  least_share = weight * covered / (extent.length * extent.width)
-  least_share > min(spare, pressure.spare_grams(@pieces[top].pressure_limit, 0, covered))
 }
 
 // The lanes from a gap to the door for a piece of this height, or none if no fixture is in the way.

@@ -183,50 +183,3 @@ fn diamond(base_limit: Int) -> List<Placement> {
 expect loading_order(diamond(60)).size == 5
 expect loading_order(diamond(59)) fails :would_crush
 expect loading_order([put(item("floating"), 0, 0, 1)]) fails :unsteady
-
-type Cell = Int where 0 <= it <= 3
-data Drop { corner: (Cell, Cell), size: (Cell, Cell), weight: Cell, bears: Cell }
-
-// Lowers a box onto the others, in a grid of 10 cm cells.
-fn Drop.onto(self, others: [Placement]) -> Placement {
-  size = (@size.0 * 10 + 20, @size.1 * 10 + 20, 10)
-  low = put(item("box", size, @weight, bears: @bears * 30), @corner.0 * 10, @corner.1 * 10, 0)
-  top = others
-      .filter(other => other.block.x.overlaps(low.block.x) and other.block.y.overlaps(low.block.y))
-      .map(other => other.block.z.end)
-      .max()
-    else 0
-  put(low.item, @corner.0 * 10, @corner.1 * 10, top / 10)
-}
-
-test "a survey never rules out a spot that would do, however old it is" (
-  drops: List<Drop>,
-  period: Cell,
-) {
-  var stack = Stack.new(roomy, Lifts.allowed), placed = List<Placement>(), work = 0
-  for at, drop in drops.first_items(30) {
-    if at % (period + 1) == 0 { stack.survey(edit work) }
-    Placement { item: box, block, .. } = drop.onto(placed)
-    fit = stack.fit([box], 0, :upright, block, edit work) catch _ { continue }
-    expect box.weight <= stack.base_of(block, edit work).bears
-    for top in stack.under(block, edit work) {
-      expect not stack.is_too_weak(top, block, box.dimensions, box.weight, edit work)
-    }
-
-    stack.add(fit)
-    placed.push(Placement { item: box, orientation: :upright, block })
-  }
-}
-
-test "a survey finds the weight that a pile has to spare, to the gram" {
-  var stack = Stack.new(roomy, Lifts.allowed), work = 0
-  for piece in diamond(25)[..2] {
-    stack.add(stack.fit([piece.item], 0, :upright, piece.block, edit work))
-  }
-
-  stack.survey(edit work)
-  gap = put(item("gap"), 0, 0, 200).block
-  expect stack.base_of(gap, edit work) == Base { area: 1_000_000, bears: 15_000 }
-  expect not stack.is_too_weak(1, gap, gap.extent(), 15_000, edit work)
-  expect stack.is_too_weak(1, gap, gap.extent(), 15_001, edit work)
-}
