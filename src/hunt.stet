@@ -3,7 +3,7 @@ import ./balance { Rectangle }
 import ./costs
 import ./free_space { Gap }
 import ./geometry { Block, Span }
-import ./job { Dimensions, Item }
+import ./job { Batch, Dimensions, Item }
 import ./plan { Reason }
 import ./poses { Pose }
 import ./stack { Fit, Objection, Stack }
@@ -62,7 +62,12 @@ pub fn Hunt.run(stack: Stack, gaps: [Gap], request: Request) -> Hunt {
     gap = each.block
     if gap.x.end <= request.horizon or not hunt.could_improve(request.aim, gap) { continue }
     hunt.work += costs.glance * request.choices.size
-    if request.choices.any(pose => gap.can_hold(pose.extent)) { hunt.try_gap(stack, request, gap) }
+    if not request.choices.any(pose => gap.can_hold(pose.extent)) { continue }
+    if gap.z.start == 0 {
+      hunt.try_floor(stack, request, gap)
+    } else {
+      hunt.try_tops(stack, request, gap)
+    }
   }
 
   hunt
@@ -86,29 +91,31 @@ pub fn Hunt.reason(self) -> Reason {
   }
 }
 
-// Tries each pose on the truck's floor, or on each top that's under the gap.
-fn Hunt.try_gap(edit self, stack: Stack, request: Request, gap: Block) {
+// Tries each pose in a gap that's on the truck's floor.
+fn Hunt.try_floor(edit self, stack: Stack, request: Request, gap: Block) {
   proved require gap.is_within(request.space)
   claim if (old self).answers(stack, request) { @answers(stack, request) }
 
-  if gap.z.start == 0 {
-    doorway = way_out.doorway(stack.truck)
-    for pose in request.choices {
-      if not gap.can_hold(pose.extent) { continue }
-      @try_corners(stack, request, gap, pose, Rectangle { x: gap.x, y: gap.y })
+  doorway = way_out.doorway(stack.truck)
+  for pose in request.choices {
+    if not gap.can_hold(pose.extent) { continue }
+    @try_corners(stack, request, gap, pose, Rectangle { x: gap.x, y: gap.y })
 
-      // From a corner it may have to move sideways into something that it could pass over.
-      if not doorway.contains(gap.y) {
-        @try_corners(stack, request, gap, pose, Rectangle { x: gap.x, y: doorway })
-      }
-
-      for lane in @lanes(stack, request, gap, pose) {
-        @try_corners(stack, request, gap, pose, Rectangle { x: gap.x, y: lane })
-      }
+    // From a corner it may have to move sideways into something that it could pass over.
+    if not doorway.contains(gap.y) {
+      @try_corners(stack, request, gap, pose, Rectangle { x: gap.x, y: doorway })
     }
 
-    return
+    for lane in @lanes(stack, request, gap, pose) {
+      @try_corners(stack, request, gap, pose, Rectangle { x: gap.x, y: lane })
+    }
   }
+}
+
+// Tries each pose on each top that's under the gap.
+fn Hunt.try_tops(edit self, stack: Stack, request: Request, gap: Block) {
+  proved require gap.is_within(request.space)
+  claim if (old self).answers(stack, request) { @answers(stack, request) }
 
   beyond = Span { start: max(gap.x.start, request.horizon), end: gap.x.end }
   tops = stack.under(Block { ..gap, x: beyond }, edit @work)
@@ -122,12 +129,9 @@ fn Hunt.try_gap(edit self, stack: Stack, request: Request, gap: Block) {
     }
 
     for top in tops {
-      if @has_found_firm_spot()
-          and request.survey.rules_out_top(stack, top, gap, pose.extent, weight, edit @work) {
-        continue
-      }
-
-      @try_corners(stack, request, gap, pose, stack.footing(top))
+      is_ruled_out = @has_found_firm_spot()
+        and request.survey.rules_out_top(stack, top, gap, pose.extent, weight, edit @work)
+      if not is_ruled_out { @try_corners(stack, request, gap, pose, stack.footing(top)) }
     }
 
     for lane in @lanes(stack, request, gap, pose) {
@@ -140,8 +144,37 @@ fn Hunt.try_gap(edit self, stack: Stack, request: Request, gap: Block) {
 
 // The lanes to the door that are wide enough for the pose, but narrower than the gap.
 fn Hunt.lanes(edit self, stack: Stack, request: Request, gap: Block, pose: Pose) -> List<Span> {
-  stack.lanes_from(gap, pose.extent.height, request.items[request.item].batch(), edit @work)
+  lanes_from(stack, gap, pose.extent.height, request.items[request.item].batch(), edit @work)
     .filter(lane => pose.extent.width <= lane.size() < gap.y.size())
+}
+
+// The lanes from a gap to the door for a piece of this height, or none if no fixture is in the way.
+// They pass between the fixtures that it can't be raised over, and earlier batches' freight, which
+// may stand near the door because it couldn't be either.
+fn lanes_from(stack: Stack, gap: Block, height: Int, batch: Batch, edit work: Int) -> List<Span> {
+  work += costs.glance * stack.truck.fixtures.size
+  var taken = List<Span>(), floor = gap.z.start
+  for fixture in stack.truck.fixtures {
+    top = fixture.block.z.end
+    if not fixture.block.is_in_lane_of(gap) or top <= gap.z.start { continue }
+    if top + height > stack.truck.space.height {
+      taken.push(fixture.block.y)
+    } else {
+      floor = max(floor, top)
+    }
+  }
+
+  if taken.is_empty() and floor == gap.z.start { return [] }
+
+  for other in stack.lineup.places {
+    block = other.way.start
+    if other.turn.batch < batch and block.is_in_lane_of(gap) and block.z.end > floor {
+      taken.push(block.y)
+    }
+  }
+
+  work += costs.glance * stack.size() + costs.lane_edge * (taken.size + 1)
+  gap.y.without(taken)
 }
 
 fn Hunt.try_corners(

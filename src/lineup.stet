@@ -3,7 +3,7 @@
 // Pieces needn't be added in that order. Each gets a turn from its batch and its position, so a
 // small piece can still fill a hole that's deep in the load.
 import ./costs
-import ./geometry { Block, Span }
+import ./geometry { Block }
 import ./job { Batch }
 import ./lifts { Lifts }
 import ./stack { Objection }
@@ -231,20 +231,6 @@ fn Lineup.waiting_for(self, added: Place, edit work: Int) -> List<Place>? {
 fn Lineup.blocks(self, staying: Place, leaving: Place) -> Bool {
   leaving.way.is_blocked_by(staying.way.start)
     or @lifts.forbid(leaving.way.start, leaving.turn.batch, staying.way.start, staying.turn.batch)
-}
-
-// The width taken by each piece of an earlier batch that rises above `floor`, from a gap to the
-// door.
-pub fn Lineup.staying_beyond(self, gap: Block, floor: Int, batch: Batch) -> List<Span> {
-  var taken = List<Span>()
-  for other in @places {
-    block = other.way.start
-    if other.turn.batch < batch and block.is_in_lane_of(gap) and block.z.end > floor {
-      taken.push(block.y)
-    }
-  }
-
-  taken
 }
 
 pub fn Lineup.add(edit self, take opening: Opening) {

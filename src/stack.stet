@@ -5,8 +5,8 @@ part proofs/stack
 import ./approaches { Approaches }
 import ./balance { Standing }
 import ./costs
-import ./geometry { Block, Span, column_area, contact_area, supports_come_first }
-import ./job { Batch, Fixture, Grams, Item, Orientation, Pressure, Truck }
+import ./geometry { Block, column_area, contact_area, supports_come_first }
+import ./job { Fixture, Grams, Item, Orientation, Pressure, Truck }
 import ./lifts { Lifts }
 import ./lineup { Lineup, Opening, Place }
 import ./placement {
@@ -47,7 +47,7 @@ pub type Stack {
   by_top: Map<Int, Level>,
   weights: Map<(Size, Size), Int>,                    // what one piece puts on another, in specks
   burdens: ProofOnly<List<Burden>> = proof_only([]),  // all that have been added to `weights`
-  lineup: Lineup,
+  pub readonly lineup: Lineup,
   approaches: Approaches,
 }
   // Together these say that the pieces would pass the final check. proofs/stack.stet has the terms.
@@ -179,29 +179,6 @@ pub fn Stack.area_under(self, block: Block, supports: [Size]) -> Int {
   }
 
   supports.sum(support => block.area_on(@block(support)))
-}
-
-// The lanes from a gap to the door for a piece of this height, or none if no fixture is in the way.
-// They pass between the fixtures that it can't be raised over, and earlier batches' freight, which
-// may stand near the door because it couldn't be either.
-pub fn Stack.lanes_from(self, gap: Block, height: Int, batch: Batch, edit work: Int) -> List<Span> {
-  work += costs.glance * @truck.fixtures.size
-  var taken = List<Span>(), floor = gap.z.start
-  for fixture in @truck.fixtures {
-    top = fixture.block.z.end
-    if not fixture.block.is_in_lane_of(gap) or top <= gap.z.start { continue }
-    if top + height > @truck.space.height {
-      taken.push(fixture.block.y)
-    } else {
-      floor = max(floor, top)
-    }
-  }
-
-  if taken.is_empty() and floor == gap.z.start { return [] }
-
-  taken.append(@lineup.staying_beyond(gap, floor, batch))
-  work += costs.glance * @size() + costs.lane_edge * (taken.size + 1)
-  gap.y.without(taken)
 }
 
 spec fn shuts_off(staying: Block, leaving: Block, truck: Truck) -> Bool {
