@@ -4,9 +4,9 @@ import ./costs
 import ./free_space { Gap }
 import ./geometry { Block, Span }
 import ./job { Batch, Dimensions, Item }
-import ./plan { Reason }
 import ./poses { Pose }
-import ./stack { Fit, Objection, Stack }
+import ./reason { Objection, Reason }
+import ./stack { Fit, Stack }
 import ./survey { Survey }
 import ./way_out
 
@@ -81,15 +81,7 @@ fn Hunt.has_found_firm_spot(self) -> Bool {
 pub fn Hunt.take_best(edit self) -> Fit? { @best.take() }
 
 // Why no spot was found.
-pub fn Hunt.reason(self) -> Reason {
-  match @objection {
-    none => :no_room
-    some(:unsteady) => :unsteady
-    some(:would_crush) => :would_crush
-    some(:blocked) => :blocked
-    some(:shut_in) => :shut_in
-  }
-}
+pub fn Hunt.reason(self) -> Reason { @objection?.as_reason() else :no_room }
 
 // Tries each pose in a gap that's on the truck's floor.
 fn Hunt.try_floor(edit self, stack: Stack, request: Request, gap: Block) {

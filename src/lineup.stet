@@ -6,7 +6,7 @@ import ./costs
 import ./geometry { Block }
 import ./job { Batch }
 import ./lifts { Lifts }
-import ./stack { Objection }
+import ./reason { Objection }
 import ./way_out { WayOut }
 
 // Pieces are loaded batch by batch, from the cab to the door, and from the floor up. `depth` is the

@@ -8,8 +8,9 @@ import ./horizon { Horizon }
 import ./hunt { Aim, Hunt, Request }
 import ./job { Dimensions, Item, Job, all_differ }
 import ./lifts { Lifts }
-import ./plan { LeftOut, Plan, Reason }
+import ./plan { LeftOut, Plan }
 import ./poses { Pose }
+import ./reason { Reason }
 import ./stack { Stack }
 import ./survey { Survey }
 

@@ -10,21 +10,8 @@ import ./placement {
 }
 import ./pressure
 import ./reach { Strips }
+import ./reason { Reason }
 import ./way_out
-
-// The first four hold for any plan. The rest are about this plan's load: the last four name the
-// test that stopped the piece at the spot where it got furthest.
-pub type Reason =
-  | too_large
-  | too_large_unless_tipped
-  | too_heavy
-  | too_large_for_door
-  | over_weight_limit
-  | no_room
-  | unsteady
-  | would_crush
-  | blocked
-  | shut_in
 
 pub data LeftOut { item: Item, count: Count, reason: Reason }
 

@@ -1,7 +1,7 @@
 // The ways that an item can be set down in the truck.
 import ./geometry { Block, extents }
 import ./job { Dimensions, Item, Orientation, Truck }
-import ./plan { Reason }
+import ./reason { Reason }
 import ./way_out
 
 pub data Pose { orientation: Orientation, extent: Dimensions }

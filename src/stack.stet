@@ -14,14 +14,8 @@ import ./placement {
   with_fixtures,
 }
 import ./pressure { Burden, Patch, Tally, owed, specks_per_gram }
+import ./reason { Objection }
 import ./way_out { has_way_out, runs_into }
-
-// Why a piece can't go in an empty spot, in the order in which they're tested.
-pub type Objection =
-  | unsteady
-  | would_crush
-  | blocked  // by or for another batch's freight, out of reach, or with no way out
-  | shut_in  // by pieces whose turns or weights would have to be worked out again
 
 type Piece {
   number: Size,           // how many were added before it
