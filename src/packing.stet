@@ -156,11 +156,10 @@ pub fn Packing.finish(take self, cargo: Cargo, edit work: Int) -> Plan {
     if @stack.size() == size {
       entries = size + cargo.job.items.size + cargo.job.truck.fixtures.size
       work += @work + costs.checked_pair * entries * entries / 2
-      return Plan.checked(
-        cargo.job,
-        @stack.in_loading_order(cargo.job.items),
-        left_out,
-      ) catch rule {
+      load = @stack.in_loading_order(cargo.job.items)
+      prove plan.accounts_for(cargo.job.items, load, left_out)
+      prove plan.is_safe(cargo.job, load, left_out)
+      return Plan.checked(cargo.job, load, left_out) catch rule {
         panic("the search proposed an unsafe load: {rule}")
       }
     }

@@ -23,15 +23,20 @@ pub type Plan {
   pub readonly load: List<Placement>,
   pub readonly left_out: List<LeftOut>,
 }
-  claim accounts_for(@job.items, @load, @left_out)
-  claim @load.sum(piece => piece.item.weight) <= @job.truck.weight_limit
-  claim every piece in @load {
-    piece.block.is_within(@job.truck.space) and is_placed_as_allowed(piece)
-  }
-  claim unloads_freely(@load) and all_get_out(@load, @job.truck)
-  claim all_in_reach(@load, @job.truck)
-  claim balance.is_balanced(blocks_in(with_fixtures(@load, @job.truck)))
-  claim pressure.crushes_nothing(with_fixtures(@load, @job.truck))
+  claim is_safe(@job, @load, @left_out)
+
+pub spec fn is_safe(job: Job, load: [Placement], left_out: [LeftOut]) -> Bool {
+  accounts_for(job.items, load, left_out)
+    and load.sum(piece => piece.item.weight) <= job.truck.weight_limit
+    and (every piece in load {
+      piece.block.is_within(job.truck.space) and is_placed_as_allowed(piece)
+    })
+    and unloads_freely(load)
+    and all_get_out(load, job.truck)
+    and all_in_reach(load, job.truck)
+    and balance.is_balanced(blocks_in(with_fixtures(load, job.truck)))
+    and pressure.crushes_nothing(with_fixtures(load, job.truck))
+}
 
 pub type BrokenRule =
   | miscounted
@@ -75,19 +80,7 @@ pub fn Plan.checked(
   take left_out: List<LeftOut>,
 ) -> Plan {
   // No safe load is refused. That only safe ones are accepted is the type's own claim.
-  claim if accounts_for(job.items, load, left_out)
-      and load.sum(piece => piece.item.weight) <= job.truck.weight_limit
-      and (every piece in load {
-        piece.block.is_within(job.truck.space) and is_placed_as_allowed(piece)
-      })
-      and unloads_freely(load)
-      and all_get_out(load, job.truck)
-      and all_in_reach(load, job.truck)
-      and balance.is_balanced(blocks_in(with_fixtures(load, job.truck)))
-      and pressure.crushes_nothing(with_fixtures(load, job.truck)) {
-    succeeds
-  }
-
+  claim if is_safe(job, load, left_out) { succeeds }
   claim if succeeds {
     result.job == job and result.load == load and result.left_out == left_out
   }
