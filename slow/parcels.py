@@ -7,7 +7,7 @@ import pathlib
 import sys
 
 sys.path.append(str(pathlib.Path(__file__).parent / "../test"))
-from audit import fit_out
+from support.jobs import fit_out
 from large import PARCELS, measure, parcels, trailer
 
 for name, move in [

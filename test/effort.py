@@ -10,7 +10,9 @@ import pathlib
 import random
 import statistics
 
-from audit import MEASURES, UP, fit_out, fixture, make_households, plan
+from support.jobs import fit_out, fixture, make_households
+from support.program import plan
+from support.reading import MEASURES, UP
 
 OVERFULL = json.loads((pathlib.Path(__file__).parent / "../examples/overfull.json").read_text())
 STOPS = [f"Stop {n}" for n in range(10)]

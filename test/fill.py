@@ -9,7 +9,10 @@ import pathlib
 import random
 import statistics
 
-from audit import MEASURES, audit, fit_out, make_households, percent_full, plan, read_pieces
+from support.audit import audit
+from support.jobs import fit_out, make_households
+from support.program import plan
+from support.reading import MEASURES, percent_full, read_pieces
 
 STOPS = ["Ames", "Boone", "Colo"]
 

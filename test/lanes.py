@@ -3,8 +3,10 @@
 import collections
 import random
 
-from audit import (MEASURES, audit, has_lower_freight_in_lane, make_households, make_job, plan,
-                   read_pieces)
+from support.audit import audit, has_lower_freight_in_lane
+from support.jobs import make_households, make_job
+from support.program import plan
+from support.reading import MEASURES, read_pieces
 
 STOPS = ["Ames", "Boone", "Colo"]
 

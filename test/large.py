@@ -5,7 +5,9 @@ Machines differ, so times are in units of what 10,000 like cartons take, which i
 """
 import os
 
-from audit import MEASURES, UP, audit_summary, percent_full, plan, read_pieces
+from support.audit import audit_summary
+from support.program import plan
+from support.reading import MEASURES, UP, percent_full, read_pieces
 
 ANY_WAY = sorted(UP, reverse=True)
 

@@ -2,7 +2,9 @@
 """Plans jobs that have marked items with the built program, $PROGRAM, and audits what it prints."""
 import random
 
-from audit import audit, fit_out, make_job, make_odd_job, make_odd_truck_job, plan, seen, with_marks
+from support.audit import audit, seen
+from support.jobs import fit_out, make_job, make_odd_job, make_odd_truck_job, with_marks
+from support.program import plan
 
 for seed in range(20):
     print("move", seed, flush=True)

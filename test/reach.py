@@ -2,8 +2,10 @@
 """Plans jobs in which pieces could be out of reach with the built program, $PROGRAM, and audits them."""
 import random
 
-from audit import (MEASURES, audit, fit_out, make_job, make_odd_job, make_odd_truck_job, plan, seen,
-                   stretched, with_marks)
+from support.audit import audit, seen
+from support.jobs import fit_out, make_job, make_odd_job, make_odd_truck_job, stretched, with_marks
+from support.program import plan
+from support.reading import MEASURES
 
 BOLTS = dict(zip(MEASURES, (15, 10, 5)), name="bed bolts", weight_kg=1, count=1,
              max_pressure_kg_m2=500, orientations=["upright"], last_on=True)

@@ -3,7 +3,8 @@
 import itertools
 import random
 
-from audit import MEASURES, percent_full, plan, read_pieces
+from support.program import plan
+from support.reading import MEASURES, percent_full, read_pieces
 
 
 def item(name, stop, size, weight, limit, count):

@@ -1,219 +1,26 @@
-#!/usr/bin/env python3
-"""Plans household moves of a real size with the built program, $PROGRAM, and audits what it prints.
+"""Checks a printed plan against the rules in README.md.
 
-This reads only the printed plan, as the crew does, and works out pressures in exact fractions.
+This reads only the printed plan, as the crew does, and works out pressures in exact fractions. It
+restates the rules on purpose, so it shares nothing with the program.
 """
 import collections
 import itertools
-import json
 import math
-import os
-import random
-import re
-import subprocess
-import sys
 from fractions import Fraction
 
-# name, size in cm, kg, pressure limit, orientations
-FURNITURE = [
-    ("sofa", (210, 90, 85), 55, 80, ["upright", "on_end"]),
-    ("fridge", (75, 70, 175), 85, 250, ["upright"]),
-    ("dresser", (120, 50, 85), 45, 350, ["upright"]),
-    ("mattress", (200, 150, 25), 30, 60, ["upright", "on_side", "on_end"]),
-    ("table", (150, 90, 75), 35, 200, ["upright", "on_side"]),
-    ("mirror", (120, 8, 80), 10, 0, ["upright", "on_end"]),
-]
-CARTONS = [
-    ("books", (40, 30, 30), 16.5, 600, ["upright"]),
-    ("linen", (60, 45.5, 45.5), 11, 200, ["upright", "on_side"]),
-    ("dishes", (45.5, 45.5, 70), 20, 120, ["upright"]),
-]
-MEASURES = ("length_cm", "width_cm", "height_cm")
-UP = {"upright": "height_cm", "on_side": "width_cm", "on_end": "length_cm"}
+from .reading import (MEASURES, UP, Piece, millimeters, opening, overlap, percent_full, read_fixtures,
+                      read_pieces, rows, section, shared, sides)
 
-# Corners are in millimeters. A fixture is a Piece with a negative number and no stop.
-Piece = collections.namedtuple("Piece", "number item stop low high rests_on")
 Rectangle = collections.namedtuple("Rectangle", "low high")
 
 # How often the plans had each thing that's audited. A check that meets none shows nothing.
 seen = collections.Counter()
 
 
-def make_households(rng, stops, furniture, cartons):
-    """Gives each stop some furniture and some of each carton, in these ranges of counts."""
-    items = []
-    for stop in stops:
-        for kind in rng.choices(FURNITURE, k=rng.randint(*furniture)) + CARTONS:
-            name, size, weight, limit, orientations = kind
-            if kind in FURNITURE:
-                size = [round(side * rng.uniform(0.9, 1.1), 1) for side in size]
-            items.append(dict(
-                zip(MEASURES, size), name=f"{name} {len(items)}", stop=stop, weight_kg=weight,
-                max_pressure_kg_m2=limit, orientations=orientations,
-                count=rng.randint(*cartons) if kind in CARTONS else 1))
-    return items
-
-
-def make_job(rng):
-    stops = [f"Stop {n}" for n in range(rng.randint(1, 5))]
-    items = make_households(rng, stops, furniture=(0, 6), cartons=(1, 20))
-    size = (rng.randint(300, 800), 235, 220)
-    truck = dict(zip(MEASURES, size), max_load_kg=rng.randint(1000, 5000))
-    return {"truck": truck, "stops": stops, "items": items}
-
-
-def make_odd_job(rng):
-    """A small truck and coarse sizes, so that tops are often level and every reason comes up."""
-    stops = ["Ames", "Boone", "Colo"]
-    items = [dict(
-        zip(MEASURES, rng.choices([10, 20, 30, 40, 50, 80], k=3)), name=f"item {number}",
-        stop=rng.choice(stops), weight_kg=rng.choice([0, 0.125, 1, 2, 5, 5, 70]),
-        max_pressure_kg_m2=rng.choice([0, 50, 200, 5000]), count=rng.randint(1, 4),
-        orientations=rng.sample(sorted(UP), rng.randint(1, 3)))
-        for number in range(rng.randint(1, 12))]
-    size = (rng.randrange(60, 160, 10), rng.randrange(40, 100, 10), rng.randrange(40, 110, 10))
-    truck = dict(zip(MEASURES, size), max_load_kg=rng.choice([60, 500]))
-    return {"truck": truck, "stops": stops, "items": items}
-
-
-def stretched(job):
-    """Makes an odd job three times as long and twice as wide, so that much is out of reach."""
-    def grow(box):
-        scales = {"length_cm": 3, "cab_cm": 3, "width_cm": 2, "left_cm": 2}
-        return {key: value * scales[key] if key in scales else value for key, value in box.items()}
-
-    truck = grow(job["truck"])
-    if "door" in truck:
-        truck["door"] = grow(truck["door"])
-    truck["fixtures"] = list(map(grow, truck.get("fixtures", [])))
-    items = [grow(item) if number % 2 == 0 else item for number, item in enumerate(job["items"])]
-    return dict(job, truck=truck, items=items)
-
-
-def with_marks(rng, make):
-    """A job of that kind, with a few, half or most of its items marked."""
-    job, share = make(rng), rng.choice([0.15, 0.5, 0.85])
-    return dict(job, items=[dict(item, last_on=rng.random() < share) for item in job["items"]])
-
-
-def make_decked_job(rng):
-    """Layers of level cartons, weak and strong, with a board across each, and weights on top."""
-    length, width = 20, rng.randrange(120, 260, 20)
-    goods, height = [], 20
-    for _ in range(rng.randint(1, 3)):
-        left = width
-        while left > 0:
-            across = min(rng.choice([20, 40, 60]), left)
-            is_low = across == 20 and rng.random() < 0.5  # That leaves a gap under the board.
-            goods.append(((length, across, 25 - is_low), 2, rng.choice([300, 600, 1200, 5000]), 1))
-            left -= across
-        boards = rng.choice([1, 1, 2])
-        goods.append(((length, width, 3), rng.choice([0, 4, 7]), 5000, boards))
-        height += 25 + 3 * boards
-    for _ in range(rng.randint(1, 4)):
-        size = (rng.choice([15, 20]), rng.choice([20, 30, 70]), 20)
-        goods.append((size, rng.choice([10, 25, 60, 120]), 0, rng.randint(1, 2)))
-    items = [dict(zip(MEASURES, size), name=f"item {number}", stop=f"Stop {number}", count=count,
-                  weight_kg=weight, max_pressure_kg_m2=limit, orientations=["upright"])
-             for number, (size, weight, limit, count) in enumerate(goods)]
-    truck = dict(zip(MEASURES, (length, width, height)), max_load_kg=2000)
-    return {"truck": truck, "stops": [item["stop"] for item in reversed(items)], "items": items}
-
-
-def fixture(name, cab, left, size, limit):
-    return dict(zip(MEASURES, size), name=name, cab_cm=cab, left_cm=left, max_pressure_kg_m2=limit)
-
-
-def fit_out(job):
-    """Gives the truck a typical door frame, attic and wheel wells."""
-    length, width, height = (job["truck"][measure] for measure in MEASURES)
-    door = {"width_cm": width - 13, "height_cm": height - 22}
-    fixtures = [fixture("attic", 0, 0, (91, width, height * 2 // 3), 150),
-                fixture("left well", length - 200, 0, (100, 25, 15), 1000),
-                fixture("right well", length - 200, width - 25, (100, 25, 15), 1000)]
-    return dict(job, truck=dict(job["truck"], door=door, fixtures=fixtures))
-
-
-def make_odd_truck_job(rng):
-    """An odd job, in a truck that may have a wide frame, and fixtures anywhere."""
-    job = make_odd_job(rng)
-    truck = job["truck"]
-    length, width, height = (truck[measure] for measure in MEASURES)
-    if rng.random() < 0.8:
-        truck["door"] = {"width_cm": width - rng.choice([0, 0.1, 5, 10, 20, 30]),
-                         "height_cm": height - rng.choice([0, 5, 10, 20])}
-    truck["fixtures"] = []
-    for number in range(rng.randint(0, 4)):
-        size = (rng.choice([10, 20, 40]), rng.choice([10, 20, width]), rng.choice([10, 10, 20, 40]))
-        truck["fixtures"].append(fixture(
-            f"fixture {number}", rng.randrange(0, length - size[0] + 1, 10),
-            rng.randrange(0, width - size[1] + 1, 10), size, rng.choice([0, 50, 200, 5000])))
-        *others, added = read_fixtures(job)
-        if any(overlap(added, other) for other in others) or free_volume(job) == 0:
-            truck["fixtures"].pop()
-    return job
-
-
-def section(output, heading):
-    parts = [part for part in output.split("\n\n") if part.startswith(heading)]
-    return [line for part in parts for line in part.splitlines()]
-
-
-def rows(output, heading, skip):
-    return [re.split(r"  +", line.strip()) for line in section(output, heading)[skip:]]
-
-
-def millimeters(centimeters):
-    exact = Fraction(centimeters) * 10
-    assert exact.denominator == 1
-    return int(exact)
-
-
-def sides(box):
-    return [millimeters(box[measure]) for measure in MEASURES]
-
-
-def read_pieces(job, output):
-    items = {(item["name"], item["stop"]): item for item in job["items"]}
-    pieces = []
-    for number, name, stop, *corner, size, way_up, rests_on in rows(output, "LOADING ORDER", 4):
-        item, way_up = items[name, stop], way_up.replace(" ", "_")
-        low, size = list(map(millimeters, corner)), list(map(millimeters, size.split(" x ")))
-        assert int(number) == len(pieces) + 1
-        assert way_up in item["orientations"] and size[2] == millimeters(item[UP[way_up]])
-        assert sorted(size) == sorted(sides(item))
-        high = [start + side for start, side in zip(low, size)]
-        assert all(0 <= low[a] and high[a] <= sides(job["truck"])[a] for a in range(3))
-        pieces.append(Piece(int(number), item, job["stops"].index(stop), low, high, rests_on))
-    return pieces
-
-
-def read_fixtures(job):
-    fixtures = []
-    for number, each in enumerate(job["truck"].get("fixtures", [])):
-        low = [millimeters(each["cab_cm"]), millimeters(each["left_cm"]), 0]
-        high = [start + side for start, side in zip(low, sides(each))]
-        fixtures.append(Piece(-1 - number, dict(each, weight_kg=0), None, low, high, "floor"))
-    return fixtures
-
-
-def opening(job):
-    door = job["truck"].get("door", job["truck"])
-    return millimeters(door["width_cm"]), millimeters(door["height_cm"])
-
-
-def shared(a, b, axis):
-    return max(0, min(a.high[axis], b.high[axis]) - max(a.low[axis], b.low[axis]))
-
-
 def is_in_way(other, piece):
     on_top = shared(piece, other, 0) and other.high[2] > piece.low[2]
     in_front = shared(piece, other, 2) and other.high[0] > piece.low[0]
     return shared(piece, other, 1) and (on_top or in_front)
-
-
-def overlap(a, b):
-    return all(shared(a, b, axis) for axis in range(3))
 
 
 def way_out(job, fixtures, piece):
@@ -344,12 +151,12 @@ def crushes(pieces, rounded=lambda grams: grams):
         by_area = [Fraction(piece.item["weight_kg"]) * 1000]
         direct = collections.Counter()
         for spot, area, grams in landed[piece.number]:
-            over_gaps = area
+            unsupported = area
             for lower, _ in below:
                 beneath = shared(spot, lower, 0) * shared(spot, lower, 1)
                 direct[lower.number] += rounded(Fraction(grams * beneath, area))
-                over_gaps -= beneath
-            by_area.append(rounded(Fraction(grams * over_gaps, area)))
+                unsupported -= beneath
+            by_area.append(rounded(Fraction(grams * unsupported, area)))
         for lower, area in below:
             grams = direct[lower.number] + sum(rounded(Fraction(each * area, whole)) for each in by_area)
             if grams * 1000 > lower.item["max_pressure_kg_m2"] * area:
@@ -526,16 +333,6 @@ def decimal(number):
     return f"{float(number):.3f}".rstrip("0").rstrip(".")
 
 
-def free_volume(job):
-    fixtures = job["truck"].get("fixtures", [])
-    return math.prod(sides(job["truck"])) - sum(math.prod(sides(each)) for each in fixtures)
-
-
-def percent_full(job, pieces):
-    volume = sum(math.prod(sides(piece.item)) for piece in pieces)
-    return Fraction(volume * 100, free_volume(job))
-
-
 def audit_summary(job, pieces, output):
     missing = sum(item["count"] for item in job["items"]) - len(pieces)
     loaded = f"{len(pieces):,} piece{'' if len(pieces) == 1 else 's'} loaded"
@@ -569,53 +366,3 @@ def audit(job, run):
     for count, name, stop, reason in left_out:
         assert count.endswith(f" of {items[name, stop]['count']}")
         seen[audit_reason(job, pieces, items[name, stop], reason)] += 1
-
-
-def plan(job, *options):
-    """Runs the program on a job, and returns the job in exact numbers, and the run."""
-    source = json.dumps(job)
-    command = [os.environ["PROGRAM"], "-", *options]
-    run = subprocess.run(command, input=source, capture_output=True, text=True)
-    return json.loads(source, parse_float=Fraction), run
-
-
-def check_the_audit():
-    """A program that's right never trips the audit, so this shows that unsteady stacks would."""
-    def slab(layer, x, length, width=100):
-        return Piece(0, None, 0, [x, 0, layer], [x + length, width, layer + 1], "")
-
-    for problem, stack in [
-        ("not supported", [slab(0, 0, 100), slab(2, 0, 100)]),
-        ("not supported", [slab(0, 0, 100), slab(1, 26, 100)]),
-        ("open corner", [slab(0, 0, 60), slab(0, 60, 40, width=60), slab(1, 0, 100)]),
-        ("on an overhang", [slab(0, 0, 100), slab(1, 25, 100), slab(2, 25, 76)]),
-        (None, [slab(0, 0, 100), slab(1, 25, 100), slab(2, 25, 75)]),
-    ]:
-        assert why_unsteady(stack[-1], stack) == problem
-
-
-if __name__ == "__main__":
-    check_the_audit()
-    for seed in range(int(sys.argv[1]) if len(sys.argv) > 1 else 20):
-        print("seed", seed, flush=True)
-        audit(*plan(make_job(random.Random(seed)), "--effort", str(seed % 2)))
-        for number in range(seed * 15, seed * 15 + 15):
-            print("odd job", number, flush=True)
-            audit(*plan(make_odd_job(random.Random(number)), "--effort", "0"))
-            print("decked job", number, flush=True)
-            audit(*plan(make_decked_job(random.Random(number)), "--effort", "0"))
-        print("fitted move", seed, flush=True)
-        audit(*plan(fit_out(make_job(random.Random(seed))), "--effort", str(seed % 2)))
-        for number in range(seed * 50, seed * 50 + 50):
-            print("odd truck", number, flush=True)
-            audit(*plan(make_odd_truck_job(random.Random(number)), "--effort", "0"))
-    # In these, a piece's only way out is a lane between fixtures or a later stop's freight.
-    for number in (5193, 13107, 32952, 39540, 48858):
-        print("odd truck", number, flush=True)
-        audit(*plan(make_odd_truck_job(random.Random(number)), "--effort", "0"))
-    assert set(+seen) == {
-        "a bridge", "a loaded bridge", "an overhang", "a lift", "too large", "needs tipping",
-        "too heavy", "over the limit", "no room", "unsteady", "would crush", "blocked",
-        "shut in", "a raise", "a move sideways", "a move down", "too large for the door",
-        "a fixture and a piece under one", "a lift over what's beneath",
-        "a walk past freight"}, seen
