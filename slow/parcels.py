@@ -7,13 +7,15 @@ import pathlib
 import sys
 
 sys.path.append(str(pathlib.Path(__file__).parent / "../test"))
-from support.jobs import fit_out
-from large import PARCELS, measure, parcels, trailer
+from support.hard_jobs import parcels, quickest_plan
+from support.jobs import fit_out, with_truck
 
-for name, move in [
-    ("overweight", dict(PARCELS, truck=dict(PARCELS["truck"], max_load_kg=8000))),
-    ("fitted", fit_out(PARCELS)),
-    ("marked", trailer([dict(each, last_on=k % 7 == 0) for k, each in enumerate(parcels(10_000))])),
-    ("10,000 left over", trailer(parcels(15_000), (1360, 245, 270))),
+longer = parcels(10_000, (1600, 250, 270))
+marked = [dict(each, last_on=k % 7 == 0) for k, each in enumerate(longer["items"])]
+for name, job in [
+    ("overweight", with_truck(parcels(10_000), max_load_kg=8000)),
+    ("fitted", fit_out(parcels(10_000))),
+    ("marked", dict(longer, items=marked)),
+    ("10,000 left over", parcels(15_000)),
 ]:
-    assert measure(name, move)[0] <= 60
+    assert quickest_plan(name, job).seconds <= 60

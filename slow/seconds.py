@@ -7,10 +7,11 @@ import pathlib
 import sys
 
 sys.path.append(str(pathlib.Path(__file__).parent / "../test"))
-from effort import hard_jobs, seconds
+from support.hard_jobs import overfull_jobs
+from support.program import Run
 
 for effort in (10, 1):
-    for name, move in hard_jobs():
-        taken = seconds(move, effort)
-        print(f"{name}: {taken:.1f} s for an effort of {effort}", flush=True)
-        assert taken <= effort * 1.5
+    for name, job in overfull_jobs():
+        run = Run(job, effort)
+        print(f"{name}: {run.seconds:.1f} s for an effort of {effort}", flush=True)
+        assert run.exit_code == 1 and run.seconds <= effort * 1.5

@@ -5,7 +5,7 @@ import sys
 
 from support.audit import audit, seen, why_unsteady
 from support.jobs import fit_out, make_decked_job, make_job, make_odd_job, make_odd_truck_job
-from support.program import plan
+from support.program import Run
 from support.reading import Piece
 
 
@@ -27,21 +27,21 @@ def check_the_audit():
 check_the_audit()
 for seed in range(int(sys.argv[1]) if len(sys.argv) > 1 else 20):
     print("seed", seed, flush=True)
-    audit(*plan(make_job(random.Random(seed)), "--effort", str(seed % 2)))
+    audit(Run(make_job(random.Random(seed)), effort=seed % 2))
     for number in range(seed * 15, seed * 15 + 15):
         print("odd job", number, flush=True)
-        audit(*plan(make_odd_job(random.Random(number)), "--effort", "0"))
+        audit(Run(make_odd_job(random.Random(number)), effort=0))
         print("decked job", number, flush=True)
-        audit(*plan(make_decked_job(random.Random(number)), "--effort", "0"))
+        audit(Run(make_decked_job(random.Random(number)), effort=0))
     print("fitted move", seed, flush=True)
-    audit(*plan(fit_out(make_job(random.Random(seed))), "--effort", str(seed % 2)))
+    audit(Run(fit_out(make_job(random.Random(seed))), effort=seed % 2))
     for number in range(seed * 50, seed * 50 + 50):
         print("odd truck", number, flush=True)
-        audit(*plan(make_odd_truck_job(random.Random(number)), "--effort", "0"))
+        audit(Run(make_odd_truck_job(random.Random(number)), effort=0))
 # In these, a piece's only way out is a lane between fixtures or a later stop's freight.
 for number in (5193, 13107, 32952, 39540, 48858):
     print("odd truck", number, flush=True)
-    audit(*plan(make_odd_truck_job(random.Random(number)), "--effort", "0"))
+    audit(Run(make_odd_truck_job(random.Random(number)), effort=0))
 assert set(+seen) == {
     "a bridge", "a loaded bridge", "an overhang", "a lift", "too large", "needs tipping",
     "too heavy", "over the limit", "no room", "unsteady", "would crush", "blocked",

@@ -8,8 +8,8 @@ import itertools
 import math
 from fractions import Fraction
 
-from .reading import (MEASURES, UP, Piece, millimeters, opening, overlap, percent_full, read_fixtures,
-                      read_pieces, rows, section, shared, sides)
+from .reading import (MEASURES, UP, Piece, millimeters, opening, overlap, read_fixtures, rows,
+                      section, shared, sides)
 
 Rectangle = collections.namedtuple("Rectangle", "low high")
 
@@ -333,7 +333,8 @@ def decimal(number):
     return f"{float(number):.3f}".rstrip("0").rstrip(".")
 
 
-def audit_summary(job, pieces, output):
+def audit_summary(run):
+    job, pieces = run.job, run.pieces
     missing = sum(item["count"] for item in job["items"]) - len(pieces)
     loaded = f"{len(pieces):,} piece{'' if len(pieces) == 1 else 's'} loaded"
     verdict = (f"PARTIAL PLAN: {loaded}, {missing:,} NOT LOADED." if missing
@@ -341,28 +342,28 @@ def audit_summary(job, pieces, output):
     weight = sum(piece.item["weight_kg"] for piece in pieces)
     limit = job["truck"]["max_load_kg"]
     totals = (f"The load weighs {decimal(weight)} kg of the {decimal(limit)} kg allowed, "
-              f"and fills {int(percent_full(job, pieces))}% of the space.")
-    lines = output.splitlines()
+              f"and fills {int(run.percent_full)}% of the space.")
+    lines = run.output.splitlines()
     assert lines[:2] == [verdict, totals]
     assert (lines[-1] == verdict) == bool(missing and pieces)
 
 
-def audit(job, run):
-    assert run.returncode in (0, 1) and not run.stderr, run.stderr
-    pieces = read_pieces(job, run.stdout)
-    left_out = rows(run.stdout, "NOT LOADED", 2)
+def audit(run):
+    assert run.exit_code in (0, 1) and not run.errors, run.errors
+    job, pieces = run.job, run.pieces
+    left_out = rows(run.output, "NOT LOADED", 2)
     items = {(item["name"], item["stop"]): item for item in job["items"]}
     counts = collections.Counter((piece.item["name"], piece.item["stop"]) for piece in pieces)
     counts.update({(name, stop): int(count.split()[0]) for count, name, stop, _reason in left_out})
     assert counts == {key: item["count"] for key, item in items.items()}
-    assert (run.returncode, run.stdout.split()[0]) == ((1, "PARTIAL") if left_out else (0, "COMPLETE"))
+    assert (run.exit_code, run.output.split()[0]) == ((1, "PARTIAL") if left_out else (0, "COMPLETE"))
     assert sum(piece.item["weight_kg"] for piece in pieces) <= job["truck"]["max_load_kg"]
-    audit_summary(job, pieces, run.stdout)
+    audit_summary(run)
     fixtures = read_fixtures(job)
     audit_access(job, fixtures, pieces)
     audit_balance(fixtures + pieces)
     assert not crushes(fixtures + pieces)
-    audit_unloading(job, pieces, run.stdout)
+    audit_unloading(job, pieces, run.output)
     for count, name, stop, reason in left_out:
         assert count.endswith(f" of {items[name, stop]['count']}")
         seen[audit_reason(job, pieces, items[name, stop], reason)] += 1

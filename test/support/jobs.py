@@ -1,5 +1,10 @@
 """Makes jobs, in the form of the program's file."""
+import json
+import pathlib
+
 from .reading import MEASURES, UP, free_volume, overlap, read_fixtures
+
+ANY_WAY = ["upright", "on_side", "on_end"]
 
 # name, size in cm, kg, pressure limit, orientations
 FURNITURE = [
@@ -17,6 +22,38 @@ CARTONS = [
 ]
 
 
+def item(stop, size, weight, limit, count=1, orientations=("upright",), **fields):
+    return dict(zip(MEASURES, size), stop=stop, weight_kg=weight, max_pressure_kg_m2=limit,
+                count=count, orientations=orientations, **fields)
+
+
+def fixture(name, cab, left, size, limit):
+    return dict(zip(MEASURES, size), name=name, cab_cm=cab, left_cm=left, max_pressure_kg_m2=limit)
+
+
+def job_of(space, weight_limit, stops, items):
+    """An item with no name is given its number."""
+    return {"truck": dict(zip(MEASURES, space), max_load_kg=weight_limit), "stops": stops,
+            "items": [{"name": f"item {number}", **each} for number, each in enumerate(items)]}
+
+
+def example(name):
+    return json.loads((pathlib.Path(__file__).parents[2] / "examples" / name).read_text())
+
+
+def with_truck(job, **fields):
+    return dict(job, truck=dict(job["truck"], **fields))
+
+
+def with_items(job, items):
+    return dict(job, items=job["items"] + items)
+
+
+def with_a_third_marked(job):
+    items = [dict(each, last_on=number % 3 == 1) for number, each in enumerate(job["items"])]
+    return dict(job, items=items)
+
+
 def make_households(rng, stops, furniture, cartons):
     """Gives each stop some furniture and some of each carton, in these ranges of counts."""
     items = []
@@ -25,33 +62,28 @@ def make_households(rng, stops, furniture, cartons):
             name, size, weight, limit, orientations = kind
             if kind in FURNITURE:
                 size = [round(side * rng.uniform(0.9, 1.1), 1) for side in size]
-            items.append(dict(
-                zip(MEASURES, size), name=f"{name} {len(items)}", stop=stop, weight_kg=weight,
-                max_pressure_kg_m2=limit, orientations=orientations,
-                count=rng.randint(*cartons) if kind in CARTONS else 1))
+            count = rng.randint(*cartons) if kind in CARTONS else 1
+            items.append(item(stop, size, weight, limit, count, orientations,
+                              name=f"{name} {len(items)}"))
     return items
 
 
 def make_job(rng):
     stops = [f"Stop {n}" for n in range(rng.randint(1, 5))]
     items = make_households(rng, stops, furniture=(0, 6), cartons=(1, 20))
-    size = (rng.randint(300, 800), 235, 220)
-    truck = dict(zip(MEASURES, size), max_load_kg=rng.randint(1000, 5000))
-    return {"truck": truck, "stops": stops, "items": items}
+    return job_of((rng.randint(300, 800), 235, 220), rng.randint(1000, 5000), stops, items)
 
 
 def make_odd_job(rng):
     """A small truck and coarse sizes, so that tops are often level and every reason comes up."""
     stops = ["Ames", "Boone", "Colo"]
-    items = [dict(
-        zip(MEASURES, rng.choices([10, 20, 30, 40, 50, 80], k=3)), name=f"item {number}",
-        stop=rng.choice(stops), weight_kg=rng.choice([0, 0.125, 1, 2, 5, 5, 70]),
-        max_pressure_kg_m2=rng.choice([0, 50, 200, 5000]), count=rng.randint(1, 4),
-        orientations=rng.sample(sorted(UP), rng.randint(1, 3)))
-        for number in range(rng.randint(1, 12))]
+    items = [item(size=rng.choices([10, 20, 30, 40, 50, 80], k=3), stop=rng.choice(stops),
+                  weight=rng.choice([0, 0.125, 1, 2, 5, 5, 70]),
+                  limit=rng.choice([0, 50, 200, 5000]), count=rng.randint(1, 4),
+                  orientations=rng.sample(sorted(UP), rng.randint(1, 3)))
+             for _ in range(rng.randint(1, 12))]
     size = (rng.randrange(60, 160, 10), rng.randrange(40, 100, 10), rng.randrange(40, 110, 10))
-    truck = dict(zip(MEASURES, size), max_load_kg=rng.choice([60, 500]))
-    return {"truck": truck, "stops": stops, "items": items}
+    return job_of(size, rng.choice([60, 500]), stops, items)
 
 
 def stretched(job):
@@ -64,14 +96,14 @@ def stretched(job):
     if "door" in truck:
         truck["door"] = grow(truck["door"])
     truck["fixtures"] = list(map(grow, truck.get("fixtures", [])))
-    items = [grow(item) if number % 2 == 0 else item for number, item in enumerate(job["items"])]
+    items = [grow(each) if number % 2 == 0 else each for number, each in enumerate(job["items"])]
     return dict(job, truck=truck, items=items)
 
 
 def with_marks(rng, make):
     """A job of that kind, with a few, half or most of its items marked."""
     job, share = make(rng), rng.choice([0.15, 0.5, 0.85])
-    return dict(job, items=[dict(item, last_on=rng.random() < share) for item in job["items"]])
+    return dict(job, items=[dict(each, last_on=rng.random() < share) for each in job["items"]])
 
 
 def make_decked_job(rng):
@@ -91,15 +123,8 @@ def make_decked_job(rng):
     for _ in range(rng.randint(1, 4)):
         size = (rng.choice([15, 20]), rng.choice([20, 30, 70]), 20)
         goods.append((size, rng.choice([10, 25, 60, 120]), 0, rng.randint(1, 2)))
-    items = [dict(zip(MEASURES, size), name=f"item {number}", stop=f"Stop {number}", count=count,
-                  weight_kg=weight, max_pressure_kg_m2=limit, orientations=["upright"])
-             for number, (size, weight, limit, count) in enumerate(goods)]
-    truck = dict(zip(MEASURES, (length, width, height)), max_load_kg=2000)
-    return {"truck": truck, "stops": [item["stop"] for item in reversed(items)], "items": items}
-
-
-def fixture(name, cab, left, size, limit):
-    return dict(zip(MEASURES, size), name=name, cab_cm=cab, left_cm=left, max_pressure_kg_m2=limit)
+    items = [item(f"Stop {number}", *each) for number, each in enumerate(goods)]
+    return job_of((length, width, height), 2000, [each["stop"] for each in reversed(items)], items)
 
 
 def fit_out(job):
@@ -109,7 +134,7 @@ def fit_out(job):
     fixtures = [fixture("attic", 0, 0, (91, width, height * 2 // 3), 150),
                 fixture("left well", length - 200, 0, (100, 25, 15), 1000),
                 fixture("right well", length - 200, width - 25, (100, 25, 15), 1000)]
-    return dict(job, truck=dict(job["truck"], door=door, fixtures=fixtures))
+    return with_truck(job, door=door, fixtures=fixtures)
 
 
 def make_odd_truck_job(rng):
