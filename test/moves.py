@@ -1,12 +1,17 @@
 #!/usr/bin/env python3
-"""Plans household moves and odd jobs with the built program, $PROGRAM, and audits what it prints."""
+"""Plans household moves and odd jobs with the built program, $PROGRAM, and audits what it prints.
+
+An argument says how many moves to draw, and there are more odd jobs for each.
+"""
 import random
 import sys
 
-from support.audit import audit, seen, why_unsteady
+from support.audit import audit_each, why_unsteady
 from support.jobs import fit_out, make_decked_job, make_job, make_odd_job, make_odd_truck_job
-from support.program import Run
 from support.reading import Piece
+
+# In these odd trucks, a piece's only way out is a lane between fixtures or a later stop's freight.
+ONLY_OUT_BY_A_LANE = (5193, 13107, 32952, 39540, 48858)
 
 
 def check_the_audit():
@@ -24,25 +29,21 @@ def check_the_audit():
         assert why_unsteady(stack[-1], stack) == problem
 
 
+def cases(moves):
+    for seed in range(moves):
+        move = make_job(random.Random(seed))
+        yield f"move {seed}", move, seed % 2
+        yield f"fitted move {seed}", fit_out(move), seed % 2
+    for seed in range(moves * 15):
+        yield f"odd job {seed}", make_odd_job(random.Random(seed)), 0
+        yield f"decked job {seed}", make_decked_job(random.Random(seed)), 0
+    for seed in [*range(moves * 50), *ONLY_OUT_BY_A_LANE]:
+        yield f"odd truck {seed}", make_odd_truck_job(random.Random(seed)), 0
+
+
 check_the_audit()
-for seed in range(int(sys.argv[1]) if len(sys.argv) > 1 else 20):
-    print("seed", seed, flush=True)
-    audit(Run(make_job(random.Random(seed)), effort=seed % 2))
-    for number in range(seed * 15, seed * 15 + 15):
-        print("odd job", number, flush=True)
-        audit(Run(make_odd_job(random.Random(number)), effort=0))
-        print("decked job", number, flush=True)
-        audit(Run(make_decked_job(random.Random(number)), effort=0))
-    print("fitted move", seed, flush=True)
-    audit(Run(fit_out(make_job(random.Random(seed))), effort=seed % 2))
-    for number in range(seed * 50, seed * 50 + 50):
-        print("odd truck", number, flush=True)
-        audit(Run(make_odd_truck_job(random.Random(number)), effort=0))
-# In these, a piece's only way out is a lane between fixtures or a later stop's freight.
-for number in (5193, 13107, 32952, 39540, 48858):
-    print("odd truck", number, flush=True)
-    audit(Run(make_odd_truck_job(random.Random(number)), effort=0))
-assert set(+seen) == {
+seen = audit_each(cases(int(sys.argv[1]) if len(sys.argv) > 1 else 20))
+assert seen == {
     "a bridge", "a loaded bridge", "an overhang", "a lift", "too large", "needs tipping",
     "too heavy", "over the limit", "no room", "unsteady", "would crush", "blocked",
     "shut in", "a raise", "a move sideways", "a move down", "too large for the door",

@@ -8,6 +8,7 @@ import itertools
 import math
 from fractions import Fraction
 
+from .program import Run
 from .reading import (MEASURES, UP, Piece, millimeters, opening, overlap, read_fixtures, rows,
                       section, shared, sides)
 
@@ -367,3 +368,12 @@ def audit(run):
     for count, name, stop, reason in left_out:
         assert count.endswith(f" of {items[name, stop]['count']}")
         seen[audit_reason(job, pieces, items[name, stop], reason)] += 1
+
+
+def audit_each(cases):
+    """Plans and audits each (name, job, effort), and returns the things that the plans had."""
+    seen.clear()
+    for name, job, effort in cases:
+        print(name, flush=True)
+        audit(Run(job, effort))
+    return set(+seen)
