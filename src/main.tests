@@ -1,28 +1,43 @@
-// These tests run the real main on a simulated machine.
+// These tests run the real main on a simulated machine. job_text.tests writes their files, and
+// plan_text.tests the plans that they expect.
 import unicode
 import server/scenarios { CommandResult, run_command, start_command }
-import ./job_text { Job, Number, fixture, item, job, truck }
-import ./plan_text { Expected }
+import ./job_text { Fixture, Item, Job, Number, Sides, Truck, fixture, item, job, truck }
+import ./plan_text { Expected, blocked, too_large_for_door, would_crush }
 
 const small_job: [u8] = embed "../examples/small.json"
 const small_plan: [u8] = embed "../examples/small.txt"
 const two_stops = ["Ames", "Boone"]
 
+const big_cube: Sides = (100, 100, 100)
+const small_cube: Sides = (50, 50, 50)
+
 fn with_tool(scene: fn()) { scenarios.run(main, autostart: false, scene) }
 
-// A truck that holds two 1 m cubes, one on the other, and makes three stops.
-fn shaft_job(items: Str) -> Text {
-  truck = `{"length_cm": 100, "width_cm": 100, "height_cm": 200, "max_load_kg": 100}`
-  "\{\"truck\": {truck}, \"stops\": [\"Ames\", \"Boone\", \"Colo\"], \"items\": [{items}]}"
+fn plan_for(move: Job) -> CommandResult { run_command("-", input: move.as_json()) }
+
+// Runs the program on a job, and compares its exit code and all that it prints.
+fn expect_whole_plan(move: Job, effort: Int, expected: Expected) {
+  with_tool(() => {
+    expect run_command("- --effort {effort}", input: move.as_json()) == CommandResult {
+      exit_code: expected.exit_code(),
+      stdout: expected.printed(move.truck.max_load_kg),
+    }
+  })
 }
 
-fn cube(name: Str, stop: Str, weight: Int = 10, bears: Int = 50, side: Int = 100) -> Text {
-  "\{\"name\": \"{name}\", \"stop\": \"{stop}\", \"weight_kg\": {weight}, "
-    + "\"length_cm\": {side}, \"width_cm\": {side}, \"height_cm\": {side}, "
-    + "\"max_pressure_kg_m2\": {bears}}"
+// A truck that holds two big cubes, one on the other, and makes three stops.
+fn shaft(items: [Item], fixtures: [Fixture] = []) -> Job {
+  job(truck((100, 100, 200), carries: 100, fixtures: fixtures), items, ["Ames", "Boone", "Colo"])
 }
 
-fn plan_for(items: [Text]) -> CommandResult { run_command("-", input: shaft_job(items.join(","))) }
+fn box(stop: Str = "Ames") -> Item { item("box", big_cube, weight: 10, bears: 50, stop: stop) }
+
+fn box_on_crate() -> Job {
+  shaft([item("crate", big_cube, weight: 10, bears: 50, stop: "Colo"), box()])
+}
+
+// The plan as a whole.
 
 test "a complete plan exits with 0" with scenarios {
   expected = """
@@ -43,8 +58,7 @@ test "a complete plan exits with 0" with scenarios {
 
     """
   with_tool(() => {
-    expect plan_for([cube("crate", "Colo"), cube("box", "Ames")])
-      == CommandResult { stdout: expected }
+    expect plan_for(box_on_crate()) == CommandResult { stdout: expected }
   })
 }
 
@@ -56,37 +70,42 @@ test "the example's plan is marked as partial, and exits with 1" with scenarios 
   })
 }
 
-test "a plan may have nothing in it" with scenarios {
-  nothing_fits = """
-    PARTIAL PLAN: 0 pieces loaded, 2 NOT LOADED.
-    The load weighs 0 kg of the 100 kg allowed, and fills 0% of the space.
+test "a job with no items has a complete plan, with no orders in it" with scenarios {
+  (move, effort) = each((job(truck((100, 50, 50)), []), 0), (shaft([]), 10))
+  expect_whole_plan(move, effort, Expected { weight: 0, percent_full: 0 })
+}
 
-    NOT LOADED
-    Pieces  Item  Stop  Reason
-    1 of 1  vat   Ames  at 101 x 101 x 101 cm, it's too large for the truck any way up
-    1 of 1  safe  Colo  at 101 kg, it's over the truck's weight limit by itself
-
-    """
-  with_tool(() => {
-    expect plan_for([]).stdout.starts_with("COMPLETE PLAN: 0 pieces loaded")
-    expect plan_for([cube("vat", "Ames", side: 101), cube("safe", "Colo", weight: 101)])
-      == CommandResult { exit_code: 1, stdout: nothing_fits }
+test "a plan in which nothing fits has only the reasons" with scenarios {
+  move = shaft([
+    item("vat", (101, 101, 101), weight: 10, bears: 50),
+    item("safe", big_cube, weight: 101, bears: 50, stop: "Colo"),
+  ])
+  expect_whole_plan(move, effort: 10, expected: Expected {
+    weight: 0,
+    percent_full: 0,
+    left_out: [
+      "1 of 1 | vat | Ames | at 101 x 101 x 101 cm, it's too large for the truck any way up",
+      "1 of 1 | safe | Colo | at 101 kg, it's over the truck's weight limit by itself",
+    ],
   })
 }
 
 test "a reason speaks of the finished load" with scenarios {
+  heavy = [item("a", big_cube, weight: 70, bears: 50), item("b", small_cube, weight: 60, bears: 50)]
+  fragile = [item("a", big_cube, weight: 10, bears: 0), item("b", small_cube, weight: 10, bears: 0)]
   with_tool(() => {
-    expect plan_for([cube("a", "Ames", weight: 70), cube("b", "Ames", weight: 60, side: 50)]).stdout
+    expect plan_for(shaft(heavy)).stdout
       .contains("1 of 1  b     Ames  it weighs 60 kg, and the truck can only take 30 kg more\n")
-    expect plan_for([cube("a", "Ames", bears: 0), cube("b", "Ames", bears: 0, side: 50)]).stdout
-      .contains("b     Ames  in each firm spot that was found, it would crush something below\n")
+    expect plan_for(shaft(fragile)).stdout.contains("b     Ames  {would_crush}\n")
   })
 }
 
 test "a name can't forge a line of the plan" with scenarios {
+  name = "x\nPARTIAL\u{1b}"
+  var move = shaft([item(name, big_cube, weight: 10, bears: 50, stop: name)])
+  move.stops[0] = name
   with_tool(() => {
-    input = shaft_job(cube("Ames", "Ames")).replace("Ames", `x\nPARTIAL\u001b`)
-    output = run_command("-", input: input).stdout
+    output = plan_for(move).stdout
     expect output.contains("x\u{fffd}PARTIAL\u{fffd}") and not output.contains("\nPARTIAL")
   })
 }
@@ -95,7 +114,7 @@ test "a file that can't be used exits with 2, and prints no plan" with scenarios
   with_tool(() => {
     expect run_command("x")
       == CommandResult { exit_code: 2, stderr: "loadplan: \"x\": no such file or folder\n" }
-    expect plan_for([cube("box", "Perry")]) == CommandResult {
+    expect plan_for(shaft([box(stop: "Perry")])) == CommandResult {
       exit_code: 2,
       stderr: "loadplan: items[0].stop: \"Perry\" isn't one of the stops\n",
     }
@@ -104,293 +123,237 @@ test "a file that can't be used exits with 2, and prints no plan" with scenarios
   })
 }
 
-test "the plan says what has to be lifted over other freight" with scenarios {
-  // The floor takes just the four crates, and they're too weak to be stacked on each other.
-  crates = cube("crate", "Colo", bears: 4, side: 50).replace("}", `, "count": 4}`)
-  bags = cube("bag", "Ames", weight: 1, bears: 0, side: 50).replace("}", `, "count": 4}`)
+test "a length with two decimal places is refused, and not rounded" with scenarios {
+  move = job(truck((100, 50, 50)), [item("carton", (45.72, 45, 40), weight: 10, bears: 300)])
   with_tool(() => {
-    expect plan_for([crates, bags]).stdout.contains(
-      "1. Ames: #8 down to #5\n   Lift out over lower freight that stays aboard: #5, #6\n2. Boone"
-    )
+    run = plan_for(move)
+    expect run.exit_code == 2 and run.stdout == "" and run.stderr.contains("items[0].length_cm")
   })
 }
 
-fn expect_plan(job: Str, effort: Int, exit_code: u8, plan: Str) {
-  with_tool(() => {
-    expect run_command("- --effort {effort}", input: job)
-      == CommandResult { exit_code, stdout: plan }
+// Weight, ways up and support.
+
+test "a piece may be too heavy by itself, or for the weight that's left" with scenarios {
+  move = job(truck((150, 50, 50), carries: 100), [
+    item("safe", small_cube, weight: 100.001, bears: 5000),
+    item("book carton", small_cube, weight: 37.5, bears: 700, count: 3),
+  ])
+  expect_whole_plan(move, effort: 0, expected: Expected {
+    weight: 75,
+    percent_full: 66,
+    left_out: [
+      "1 of 1 | safe | Ames | at 100.001 kg, it's over the truck's weight limit by itself",
+      "1 of 3 | book carton | Ames | it weighs 37.5 kg, and the truck can only take 25 kg more",
+    ],
+    load: [
+      "book carton | Ames | 0 | 0 | 0 | 50 x 50 x 50 | upright | floor",
+      "book carton | Ames | 50 | 0 | 0 | 50 x 50 x 50 | upright | floor",
+    ],
+    unloading: ["1. Ames: #2 down to #1"],
   })
 }
+
+test "pieces go on end or on their side to fit, but only if that's allowed" with scenarios {
+  items = [
+    item("bookcase", (190, 80, 30), 32, bears: 250, stop: "Boone", ways_up: ["upright", "on_end"]),
+    item("table top", (100, 185, 30), weight: 20, bears: 200, ways_up: ["upright", "on_side"]),
+    item("mirror", (120, 80, 5), weight: 11, bears: 0),
+  ]
+  expect_whole_plan(job(truck((180, 30, 190)), items, two_stops), effort: 0, expected: Expected {
+    weight: 52,
+    percent_full: 98,
+    left_out: [
+      "1 of 1 | mirror | Ames | it only fits the truck in an orientation that isn't allowed",
+    ],
+    load: [
+      "bookcase | Boone | 0 | 0 | 0 | 80 x 30 x 190 | on end | floor",
+      "table top | Ames | 80 | 0 | 0 | 100 x 30 x 185 | on side | floor",
+    ],
+    unloading: ["1. Ames: #2", "2. Boone: #1"],
+  })
+}
+
+test "two cartons are loaded in place of a trunk of the same volume" with scenarios {
+  move = job(truck((100, 50, 50)), [
+    item("trunk", (100, 50, 50), weight: 40, bears: 1000),
+    item("carton", small_cube, weight: 10, bears: 300, count: 2),
+  ])
+  expect_whole_plan(move, effort: 1, expected: Expected {
+    weight: 20,
+    percent_full: 100,
+    left_out: ["1 of 1 | trunk | Ames | no space that's left is large enough"],
+    load: [
+      "carton | Ames | 0 | 0 | 0 | 50 x 50 x 50 | upright | floor",
+      "carton | Ames | 50 | 0 | 0 | 50 x 50 x 50 | upright | floor",
+    ],
+    unloading: ["1. Ames: #2 down to #1"],
+  })
+}
+
+// A board that's 100 cm long, and can only go on the crate.
+fn board_on_crate(crate_length: Number) -> Job {
+  crate = item("crate", (crate_length, 50, 100), weight: 40, bears: 1000, stop: "Boone")
+  board = item("board", (100, 50, 10), weight: 5, bears: 100)
+  job(truck((100, 50, 110)), [crate, board], two_stops)
+}
+
+test "a board is firm with three quarters of its base supported" with scenarios {
+  expect_whole_plan(board_on_crate(crate_length: 75), effort: 0, expected: Expected {
+    weight: 45,
+    percent_full: 77,
+    load: [
+      "crate | Boone | 0 | 0 | 0 | 75 x 50 x 100 | upright | floor",
+      "board | Ames | 0 | 0 | 100 | 100 x 50 x 10 | upright | #1",
+    ],
+    unloading: ["1. Ames: #2", "2. Boone: #1"],
+  })
+}
+
+test "a board is left out if less than three quarters of its base would be supported"
+    with scenarios {
+  expect_whole_plan(board_on_crate(crate_length: 74.9), effort: 0, expected: Expected {
+    weight: 40,
+    percent_full: 68,
+    left_out: ["1 of 1 | board | Ames | no spot was found with a firm enough base for it"],
+    load: ["crate | Boone | 0 | 0 | 0 | 74.9 x 50 x 100 | upright | floor"],
+    unloading: ["1. Ames: nothing", "2. Boone: #1"],
+  })
+}
+
+// The door.
 
 test "an item that won't go through the door is named" with scenarios {
-  job = """
-    \{"truck": \{"length_cm": 100, "width_cm": 100, "height_cm": 200, "max_load_kg": 1000,
-      "door": \{"width_cm": 90, "height_cm": 180}},
-     "stops": ["Ames"],
-     "items": [
-      \{"name": "table", "stop": "Ames", "length_cm": 90, "width_cm": 100, "height_cm": 70,
-       "weight_kg": 30, "max_pressure_kg_m2": 200},
-      \{"name": "sofa", "stop": "Ames", "length_cm": 190, "width_cm": 80, "height_cm": 80,
-       "weight_kg": 50, "max_pressure_kg_m2": 80, "orientations": ["upright", "on_end"]},
-      \{"name": "wardrobe", "stop": "Ames", "length_cm": 60, "width_cm": 60, "height_cm": 180.1,
-       "weight_kg": 60, "max_pressure_kg_m2": 100},
-      \{"name": "ladder", "stop": "Ames", "length_cm": 250, "width_cm": 40, "height_cm": 10,
-       "weight_kg": 9, "max_pressure_kg_m2": 100}]}
-    """
-  plan = """
-    PARTIAL PLAN: 1 piece loaded, 3 NOT LOADED.
-    The load weighs 30 kg of the 1000 kg allowed, and fills 31% of the space.
-
-    NOT LOADED
-    Pieces  Item      Stop  Reason
-    1 of 1  sofa      Ames  it won't go through the door in any way that it could be placed
-    1 of 1  wardrobe  Ames  it won't go through the door in any way that it could be placed
-    1 of 1  ladder    Ames  at 250 x 40 x 10 cm, it's too large for the truck any way up
-
-    LOADING ORDER
-    Cab, Left and Floor are the cm from the cab wall, the left wall (facing the cab) and the floor.
-    Size is in cm as placed: along the truck x across it x high.
-    #  Item   Stop  Cab  Left  Floor  Size           Way up   Rests on
-    1  table  Ames    0     0      0  100 x 90 x 70  upright  floor
-
-    UNLOADING ORDER
-    1. Ames: #1
-
-    PARTIAL PLAN: 1 piece loaded, 3 NOT LOADED.
-
-    """
-  expect_plan(job, effort: 0, exit_code: 1, plan: plan)
+  move = job(truck((100, 100, 200), carries: 1000, door: (90, 180)), [
+    item("table", (90, 100, 70), weight: 30, bears: 200),
+    item("sofa", (190, 80, 80), weight: 50, bears: 80, ways_up: ["upright", "on_end"]),
+    item("wardrobe", (60, 60, 180.1), weight: 60, bears: 100),
+    item("ladder", (250, 40, 10), weight: 9, bears: 100),
+  ])
+  expect_whole_plan(move, effort: 0, expected: Expected {
+    weight: 30,
+    percent_full: 31,
+    left_out: [
+      "1 of 1 | sofa | Ames | {too_large_for_door}",
+      "1 of 1 | wardrobe | Ames | {too_large_for_door}",
+      "1 of 1 | ladder | Ames | at 250 x 40 x 10 cm, it's too large for the truck any way up",
+    ],
+    load: ["table | Ames | 0 | 0 | 0 | 100 x 90 x 70 | upright | floor"],
+    unloading: ["1. Ames: #1"],
+  })
 }
 
 test "a carton above the door's height comes down at the rear face, but not through a fridge"
     with scenarios {
-  job = """
-    \{"truck": \{"length_cm": 100, "width_cm": 50, "height_cm": 100, "max_load_kg": 1000,
-      "door": \{"width_cm": 50, "height_cm": 80}},
-     "stops": ["Ames", "Boone"],
-     "items": [
-      \{"name": "washer", "stop": "Boone", "length_cm": 50, "width_cm": 50, "height_cm": 70,
-       "weight_kg": 60, "max_pressure_kg_m2": 400},
-      \{"name": "fridge", "stop": "Ames", "length_cm": 50, "width_cm": 50, "height_cm": 80,
-       "weight_kg": 70, "max_pressure_kg_m2": 400},
-      \{"name": "carton", "stop": "Ames", "length_cm": 50, "width_cm": 50, "height_cm": 15,
-       "weight_kg": 5, "max_pressure_kg_m2": 100, "count": 3}]}
-    """
-  plan = """
-    PARTIAL PLAN: 4 pieces loaded, 1 NOT LOADED.
-    The load weighs 140 kg of the 1000 kg allowed, and fills 90% of the space.
-
-    NOT LOADED
-    Pieces  Item    Stop  Reason
-    1 of 3  carton  Ames  in each spot found that could bear it, it would block something or be blocked
-
-    LOADING ORDER
-    Cab, Left and Floor are the cm from the cab wall, the left wall (facing the cab) and the floor.
-    Size is in cm as placed: along the truck x across it x high.
-    #  Item    Stop   Cab  Left  Floor  Size          Way up   Rests on
-    1  washer  Boone    0     0      0  50 x 50 x 70  upright  floor
-    2  carton  Ames     0     0     70  50 x 50 x 15  upright  #1
-    3  carton  Ames     0     0     85  50 x 50 x 15  upright  #2
-    4  fridge  Ames    50     0      0  50 x 50 x 80  upright  floor
-
-    UNLOADING ORDER
-    1. Ames: #4 down to #2
-    2. Boone: #1
-
-    PARTIAL PLAN: 4 pieces loaded, 1 NOT LOADED.
-
-    """
-  expect_plan(job, effort: 1, exit_code: 1, plan: plan)
+  items = [
+    item("washer", (50, 50, 70), weight: 60, bears: 400, stop: "Boone"),
+    item("fridge", (50, 50, 80), weight: 70, bears: 400),
+    item("carton", (50, 50, 15), weight: 5, bears: 100, count: 3),
+  ]
+  move = job(truck((100, 50, 100), carries: 1000, door: (50, 80)), items, two_stops)
+  expect_whole_plan(move, effort: 1, expected: Expected {
+    weight: 140,
+    percent_full: 90,
+    left_out: ["1 of 3 | carton | Ames | {blocked}"],
+    load: [
+      "washer | Boone | 0 | 0 | 0 | 50 x 50 x 70 | upright | floor",
+      "carton | Ames | 0 | 0 | 70 | 50 x 50 x 15 | upright | #1",
+      "carton | Ames | 0 | 0 | 85 | 50 x 50 x 15 | upright | #2",
+      "fridge | Ames | 50 | 0 | 0 | 50 x 50 x 80 | upright | floor",
+    ],
+    unloading: ["1. Ames: #4 down to #2", "2. Boone: #1"],
+  })
 }
 
 test "a carton can't move sideways through a chest that stays aboard" with scenarios {
-  job = """
-    \{"truck": \{"length_cm": 50, "width_cm": 100, "height_cm": 50, "max_load_kg": 1000,
-      "door": \{"width_cm": 80, "height_cm": 50}},
-     "stops": ["Ames", "Boone"],
-     "items": [
-      \{"name": "chest", "stop": "Boone", "length_cm": 50, "width_cm": 50, "height_cm": 50,
-       "weight_kg": 30, "max_pressure_kg_m2": 400},
-      \{"name": "carton", "stop": "Ames", "length_cm": 50, "width_cm": 50, "height_cm": 40,
-       "weight_kg": 10, "max_pressure_kg_m2": 100}]}
-    """
-  plan = """
-    PARTIAL PLAN: 1 piece loaded, 1 NOT LOADED.
-    The load weighs 30 kg of the 1000 kg allowed, and fills 50% of the space.
-
-    NOT LOADED
-    Pieces  Item    Stop  Reason
-    1 of 1  carton  Ames  in each spot found that could bear it, it would block something or be blocked
-
-    LOADING ORDER
-    Cab, Left and Floor are the cm from the cab wall, the left wall (facing the cab) and the floor.
-    Size is in cm as placed: along the truck x across it x high.
-    #  Item   Stop   Cab  Left  Floor  Size          Way up   Rests on
-    1  chest  Boone    0     0      0  50 x 50 x 50  upright  floor
-
-    UNLOADING ORDER
-    1. Ames: nothing
-    2. Boone: #1
-
-    PARTIAL PLAN: 1 piece loaded, 1 NOT LOADED.
-
-    """
-  expect_plan(job, effort: 0, exit_code: 1, plan: plan)
+  chest = item("chest", small_cube, weight: 30, bears: 400, stop: "Boone")
+  carton = item("carton", (50, 50, 40), weight: 10, bears: 100)
+  move = job(truck((50, 100, 50), carries: 1000, door: (80, 50)), [chest, carton], two_stops)
+  expect_whole_plan(move, effort: 0, expected: Expected {
+    weight: 30,
+    percent_full: 50,
+    left_out: ["1 of 1 | carton | Ames | {blocked}"],
+    load: ["chest | Boone | 0 | 0 | 0 | 50 x 50 x 50 | upright | floor"],
+    unloading: ["1. Ames: nothing", "2. Boone: #1"],
+  })
 }
 
-test "a washer is raised over a wheel well" with scenarios {
-  job = """
-    \{"truck": \{"length_cm": 150, "width_cm": 50, "height_cm": 100, "max_load_kg": 1000,
-      "fixtures": [
-       \{"name": "wheel well", "cab_cm": 50, "left_cm": 0, "length_cm": 50, "width_cm": 50,
-        "height_cm": 20, "max_pressure_kg_m2": 0}]},
-     "stops": ["Ames", "Boone"],
-     "items": [
-      \{"name": "washer", "stop": "Boone", "length_cm": 50, "width_cm": 50, "height_cm": 80,
-       "weight_kg": 60, "max_pressure_kg_m2": 0},
-      \{"name": "fridge", "stop": "Ames", "length_cm": 50, "width_cm": 50, "height_cm": 100,
-       "weight_kg": 70, "max_pressure_kg_m2": 0}]}
-    """
-  plan = """
-    COMPLETE PLAN: 2 pieces loaded, none left out.
-    The load weighs 130 kg of the 1000 kg allowed, and fills 64% of the space.
+// Fixtures.
 
-    LOADING ORDER
-    Cab, Left and Floor are the cm from the cab wall, the left wall (facing the cab) and the floor.
-    Size is in cm as placed: along the truck x across it x high.
-    #  Item    Stop   Cab  Left  Floor  Size           Way up   Rests on
-    1  washer  Boone    0     0      0  50 x 50 x 80   upright  floor
-    2  fridge  Ames   100     0      0  50 x 50 x 100  upright  floor
-
-    UNLOADING ORDER
-    1. Ames: #2
-    2. Boone: #1
-
-    """
-  expect_plan(job, effort: 0, exit_code: 0, plan: plan)
+// It has 80 cm between the roof and a well that's across its middle.
+fn truck_with_well(others: [Fixture] = []) -> Truck {
+  well = fixture("wheel well", (50, 50, 20), bears: 0, cab: 50)
+  truck((150, 50, 100), carries: 1000, fixtures: [well] + others)
 }
 
-test "a washer that can't be raised over the well can't go behind it" with scenarios {
-  job = """
-    \{"truck": \{"length_cm": 150, "width_cm": 50, "height_cm": 100, "max_load_kg": 1000,
-      "fixtures": [
-       \{"name": "wheel well", "cab_cm": 50, "left_cm": 0, "length_cm": 50, "width_cm": 50,
-        "height_cm": 20, "max_pressure_kg_m2": 0}]},
-     "stops": ["Ames"],
-     "items": [
-      \{"name": "washer", "stop": "Ames", "length_cm": 50, "width_cm": 50, "height_cm": 80.1,
-       "weight_kg": 60, "max_pressure_kg_m2": 0, "count": 2}]}
-    """
-  plan = """
-    PARTIAL PLAN: 1 piece loaded, 1 NOT LOADED.
-    The load weighs 60 kg of the 1000 kg allowed, and fills 28% of the space.
+test "a washer that just fits under the roof is raised over a wheel well" with scenarios {
+  washer = item("washer", (50, 50, 80), weight: 60, bears: 0, stop: "Boone")
+  fridge = item("fridge", (50, 50, 100), weight: 70, bears: 0)
+  move = job(truck_with_well(), [washer, fridge], two_stops)
+  expect_whole_plan(move, effort: 0, expected: Expected {
+    weight: 130,
+    percent_full: 64,
+    load: [
+      "washer | Boone | 0 | 0 | 0 | 50 x 50 x 80 | upright | floor",
+      "fridge | Ames | 100 | 0 | 0 | 50 x 50 x 100 | upright | floor",
+    ],
+    unloading: ["1. Ames: #2", "2. Boone: #1"],
+  })
+}
 
-    NOT LOADED
-    Pieces  Item    Stop  Reason
-    1 of 2  washer  Ames  in each spot found that could bear it, it would block something or be blocked
-
-    LOADING ORDER
-    Cab, Left and Floor are the cm from the cab wall, the left wall (facing the cab) and the floor.
-    Size is in cm as placed: along the truck x across it x high.
-    #  Item    Stop  Cab  Left  Floor  Size            Way up   Rests on
-    1  washer  Ames  100     0      0  50 x 50 x 80.1  upright  floor
-
-    UNLOADING ORDER
-    1. Ames: #1
-
-    PARTIAL PLAN: 1 piece loaded, 1 NOT LOADED.
-
-    """
-  expect_plan(job, effort: 0, exit_code: 1, plan: plan)
+test "a washer that's too tall to be raised over a wheel well can't go behind it" with scenarios {
+  washers = item("washer", (50, 50, 80.1), weight: 60, bears: 0, count: 2)
+  expect_whole_plan(job(truck_with_well(), [washers]), effort: 0, expected: Expected {
+    weight: 60,
+    percent_full: 28,
+    left_out: ["1 of 2 | washer | Ames | {blocked}"],
+    load: ["washer | Ames | 100 | 0 | 0 | 50 x 50 x 80.1 | upright | floor"],
+    unloading: ["1. Ames: #1"],
+  })
 }
 
 test "an attic is used, up to its limit" with scenarios {
-  job = """
-    \{"truck": \{"length_cm": 100, "width_cm": 50, "height_cm": 100, "max_load_kg": 1000,
-      "fixtures": [
-       \{"name": "attic", "cab_cm": 0, "left_cm": 0, "length_cm": 50, "width_cm": 50,
-        "height_cm": 60, "max_pressure_kg_m2": 200}]},
-     "stops": ["Ames"],
-     "items": [
-      \{"name": "wardrobe", "stop": "Ames", "length_cm": 50, "width_cm": 50, "height_cm": 100,
-       "weight_kg": 40, "max_pressure_kg_m2": 1000},
-      \{"name": "book carton", "stop": "Ames", "length_cm": 50, "width_cm": 50, "height_cm": 10,
-       "weight_kg": 25, "max_pressure_kg_m2": 500, "count": 3}]}
-    """
-  plan = """
-    PARTIAL PLAN: 3 pieces loaded, 1 NOT LOADED.
-    The load weighs 90 kg of the 1000 kg allowed, and fills 85% of the space.
-
-    NOT LOADED
-    Pieces  Item         Stop  Reason
-    1 of 3  book carton  Ames  in each firm spot that was found, it would crush something below
-
-    LOADING ORDER
-    Cab, Left and Floor are the cm from the cab wall, the left wall (facing the cab) and the floor.
-    Size is in cm as placed: along the truck x across it x high.
-    #  Item         Stop  Cab  Left  Floor  Size           Way up   Rests on
-    1  book carton  Ames    0     0     60  50 x 50 x 10   upright  attic
-    2  book carton  Ames    0     0     70  50 x 50 x 10   upright  #1
-    3  wardrobe     Ames   50     0      0  50 x 50 x 100  upright  floor
-
-    UNLOADING ORDER
-    1. Ames: #3 down to #1
-
-    PARTIAL PLAN: 3 pieces loaded, 1 NOT LOADED.
-
-    """
-  expect_plan(job, effort: 1, exit_code: 1, plan: plan)
+  attic = fixture("attic", (50, 50, 60), bears: 200)
+  move = job(truck((100, 50, 100), carries: 1000, fixtures: [attic]), [
+    item("wardrobe", (50, 50, 100), weight: 40, bears: 1000),
+    item("book carton", (50, 50, 10), weight: 25, bears: 500, count: 3),
+  ])
+  expect_whole_plan(move, effort: 1, expected: Expected {
+    weight: 90,
+    percent_full: 85,
+    left_out: ["1 of 3 | book carton | Ames | {would_crush}"],
+    load: [
+      "book carton | Ames | 0 | 0 | 60 | 50 x 50 x 10 | upright | attic",
+      "book carton | Ames | 0 | 0 | 70 | 50 x 50 x 10 | upright | #1",
+      "wardrobe | Ames | 50 | 0 | 0 | 50 x 50 x 100 | upright | floor",
+    ],
+    unloading: ["1. Ames: #3 down to #1"],
+  })
 }
 
 test "fixtures share a piece with a top of the same height, and are named first" with scenarios {
-  job = """
-    \{"truck": \{"length_cm": 50, "width_cm": 150, "height_cm": 60, "max_load_kg": 1000,
-      "fixtures": [
-       \{"name": "right well", "cab_cm": 0, "left_cm": 100, "length_cm": 50, "width_cm": 50,
-        "height_cm": 30, "max_pressure_kg_m2": 80},
-       \{"name": "left well", "cab_cm": 0, "left_cm": 0, "length_cm": 50, "width_cm": 50,
-        "height_cm": 30, "max_pressure_kg_m2": 80}]},
-     "stops": ["Ames", "Boone"],
-     "items": [
-      \{"name": "carton", "stop": "Boone", "length_cm": 50, "width_cm": 50, "height_cm": 30,
-       "weight_kg": 10, "max_pressure_kg_m2": 80},
-      \{"name": "mattress", "stop": "Ames", "length_cm": 150, "width_cm": 50, "height_cm": 30,
-       "weight_kg": 60, "max_pressure_kg_m2": 0}]}
-    """
-  plan = """
-    COMPLETE PLAN: 2 pieces loaded, none left out.
-    The load weighs 70 kg of the 1000 kg allowed, and fills 100% of the space.
-
-    LOADING ORDER
-    Cab, Left and Floor are the cm from the cab wall, the left wall (facing the cab) and the floor.
-    Size is in cm as placed: along the truck x across it x high.
-    #  Item      Stop   Cab  Left  Floor  Size           Way up   Rests on
-    1  carton    Boone    0    50      0  50 x 50 x 30   upright  floor
-    2  mattress  Ames     0     0     30  50 x 150 x 30  upright  right well, left well, #1
-
-    UNLOADING ORDER
-    1. Ames: #2
-    2. Boone: #1
-
-    """
-  expect_plan(job, effort: 0, exit_code: 0, plan: plan)
+  wells = [
+    fixture("right well", (50, 50, 30), bears: 80, left: 100),
+    fixture("left well", (50, 50, 30), bears: 80),
+  ]
+  carton = item("carton", (50, 50, 30), weight: 10, bears: 80, stop: "Boone")
+  mattress = item("mattress", (150, 50, 30), weight: 60, bears: 0)
+  move = job(truck((50, 150, 60), carries: 1000, fixtures: wells), [carton, mattress], two_stops)
+  expect_whole_plan(move, effort: 0, expected: Expected {
+    weight: 70,
+    percent_full: 100,
+    load: [
+      "carton | Boone | 0 | 50 | 0 | 50 x 50 x 30 | upright | floor",
+      "mattress | Ames | 0 | 0 | 30 | 50 x 150 x 30 | upright | right well, left well, #1",
+    ],
+    unloading: ["1. Ames: #2", "2. Boone: #1"],
+  })
 }
 
 test "fixtures that overlap are refused" with scenarios {
-  job = """
-    \{"truck": \{"length_cm": 150, "width_cm": 50, "height_cm": 100, "max_load_kg": 1000,
-      "fixtures": [
-       \{"name": "wheel well", "cab_cm": 50, "left_cm": 0, "length_cm": 50, "width_cm": 50,
-        "height_cm": 20, "max_pressure_kg_m2": 0},
-       \{"name": "locker", "cab_cm": 0, "left_cm": 0, "length_cm": 50.1, "width_cm": 30,
-        "height_cm": 40, "max_pressure_kg_m2": 500}]},
-     "stops": ["Ames"],
-     "items": [
-      \{"name": "washer", "stop": "Ames", "length_cm": 50, "width_cm": 50, "height_cm": 80,
-       "weight_kg": 60, "max_pressure_kg_m2": 0}]}
-    """
+  locker = fixture("locker", (50.1, 30, 40), bears: 500)
+  move = job(truck_with_well([locker]), [item("washer", (50, 50, 80), weight: 60, bears: 0)])
   with_tool(() => {
-    expect run_command("- --effort 0", input: job) == CommandResult {
+    expect plan_for(move) == CommandResult {
       exit_code: 2,
       stderr: "loadplan: truck.fixtures[1]: \"locker\" overlaps \"wheel well\"\n",
     }
@@ -398,21 +361,17 @@ test "fixtures that overlap are refused" with scenarios {
 }
 
 // A job whose one box can only go on a fixture of this name.
-fn box_on_fixture(name: Str) -> Text {
-  attic = cube(name, "Ames").replace(`"stop": "Ames", "weight_kg": 10`, `"cab_cm": 0, "left_cm": 0`)
-  shaft_job(cube("box", "Ames")).replace("100}", "100, \"fixtures\": [{attic}]}")
-}
+fn box_on_fixture(name: Str) -> Job { shaft([box()], [fixture(name, big_cube, bears: 50)]) }
 
 test "a fixture's name can't forge a line of the plan" with scenarios {
-  input = box_on_fixture(`x\nPARTIAL`)
   with_tool(() => {
-    expect run_command("-", input: input).stdout.contains("upright  x\u{fffd}PARTIAL\n")
+    expect plan_for(box_on_fixture("x\nPARTIAL")).stdout.contains("upright  x\u{fffd}PARTIAL\n")
   })
 }
 
 test "a fixture that's named like the floor is refused" with scenarios {
   with_tool(() => {
-    expect run_command("- --effort 0", input: box_on_fixture("Floor")) == CommandResult {
+    expect plan_for(box_on_fixture("Floor")) == CommandResult {
       exit_code: 2,
       stderr: "loadplan: line 1: truck.fixtures[0].name: can't be \"floor\" or start with \"#\"\n",
     }
@@ -430,10 +389,10 @@ test "a fixture is refused just if resting on it would read as the floor or a pi
   word = each("floor", "FLOOR", "fLoor", "#1", "#", "#well", "floor 2", "subfloor", "well #1")
   name = each("", " ", "\u{a0}") + word + each("", "  ", "\u{3000}")
   with_tool(() => {
-    on_floor = last_support(plan_for([cube("box", "Ames")]).stdout)
-    on_piece = last_support(plan_for([cube("crate", "Colo"), cube("box", "Ames")]).stdout)
+    on_floor = last_support(plan_for(shaft([box()])).stdout)
+    on_piece = last_support(plan_for(box_on_crate()).stdout)
     key = unicode.name_key(name)
-    run = run_command("-", input: box_on_fixture(name))
+    run = plan_for(box_on_fixture(name))
     if key == on_floor or key[0] == on_piece[0] {
       expect run.exit_code == 2 and run.stderr.contains("truck.fixtures[0].name")
     } else {
@@ -442,8 +401,30 @@ test "a fixture is refused just if resting on it would read as the floor or a pi
   })
 }
 
+test "a fixture's name may have a comma, and an item's stop may differ in case and spaces"
+    with scenarios {
+  shelf = fixture("shelf, #1", (50, 50, 60), bears: 150)
+  carton = item("carton", (50, 50, 40), weight: 10, bears: 300, stop: " AMES")
+  move = job(truck((50, 50, 100), fixtures: [shelf]), [carton])
+  expect_whole_plan(move, effort: 10, expected: Expected {
+    weight: 10,
+    percent_full: 100,
+    load: ["carton | Ames | 0 | 0 | 60 | 50 x 50 x 40 | upright | shelf, #1"],
+    unloading: ["1. Ames: #1"],
+  })
+}
+
+// Marks.
+
+fn expect_plan(source: Str, effort: Int, exit_code: u8, plan: Str) {
+  with_tool(() => {
+    expect run_command("- --effort {effort}", input: source)
+      == CommandResult { exit_code, stdout: plan }
+  })
+}
+
 test "a marked chest goes by the door, though it's the sturdier" with scenarios {
-  job = """
+  source = """
     \{"truck": \{"length_cm": 100, "width_cm": 50, "height_cm": 50, "max_load_kg": 500},
      "stops": ["Ames"],
      "items": [
@@ -468,11 +449,11 @@ test "a marked chest goes by the door, though it's the sturdier" with scenarios 
        First off: #2
 
     """
-  expect_plan(job, effort: 1, exit_code: 0, plan: plan)
+  expect_plan(source, effort: 1, exit_code: 0, plan: plan)
 }
 
 test "a mark that's false changes nothing" with scenarios {
-  job = """
+  source = """
     \{"truck": \{"length_cm": 100, "width_cm": 50, "height_cm": 50, "max_load_kg": 500},
      "stops": ["Ames"],
      "items": [
@@ -496,11 +477,11 @@ test "a mark that's false changes nothing" with scenarios {
     1. Ames: #2 down to #1
 
     """
-  expect_plan(job, effort: 1, exit_code: 0, plan: plan)
+  expect_plan(source, effort: 1, exit_code: 0, plan: plan)
 }
 
 test "a marked carton goes on top" with scenarios {
-  job = """
+  source = """
     \{"truck": \{"length_cm": 50, "width_cm": 50, "height_cm": 100, "max_load_kg": 500},
      "stops": ["Ames"],
      "items": [
@@ -525,11 +506,11 @@ test "a marked carton goes on top" with scenarios {
        First off: #2
 
     """
-  expect_plan(job, effort: 1, exit_code: 0, plan: plan)
+  expect_plan(source, effort: 1, exit_code: 0, plan: plan)
 }
 
 test "a marked rug is loaded last, though it's nearer the cab" with scenarios {
-  job = """
+  source = """
     \{"truck": \{"length_cm": 100, "width_cm": 80, "height_cm": 50, "max_load_kg": 500,
       "fixtures": [
        \{"name": "locker", "cab_cm": 0, "left_cm": 0, "length_cm": 50, "width_cm": 50,
@@ -557,11 +538,11 @@ test "a marked rug is loaded last, though it's nearer the cab" with scenarios {
        First off: #2
 
     """
-  expect_plan(job, effort: 1, exit_code: 0, plan: plan)
+  expect_plan(source, effort: 1, exit_code: 0, plan: plan)
 }
 
 test "each of a marked item's pieces is named, lowest first" with scenarios {
-  job = """
+  source = """
     \{"truck": \{"length_cm": 230, "width_cm": 50, "height_cm": 50, "max_load_kg": 500},
      "stops": ["Ames", "Boone"],
      "items": [
@@ -591,11 +572,11 @@ test "each of a marked item's pieces is named, lowest first" with scenarios {
     2. Boone: #1
 
     """
-  expect_plan(job, effort: 1, exit_code: 0, plan: plan)
+  expect_plan(source, effort: 1, exit_code: 0, plan: plan)
 }
 
 test "what's first off is named before what's lifted" with scenarios {
-  job = """
+  source = """
     \{"truck": \{"length_cm": 100, "width_cm": 50, "height_cm": 100, "max_load_kg": 500,
       "fixtures": [
        \{"name": "attic", "cab_cm": 0, "left_cm": 0, "length_cm": 60, "width_cm": 50,
@@ -625,11 +606,11 @@ test "what's first off is named before what's lifted" with scenarios {
     2. Boone: #1
 
     """
-  expect_plan(job, effort: 1, exit_code: 0, plan: plan)
+  expect_plan(source, effort: 1, exit_code: 0, plan: plan)
 }
 
 test "a marked piece that could only go behind a larger one is left out" with scenarios {
-  job = """
+  source = """
     \{"truck": \{"length_cm": 150, "width_cm": 50, "height_cm": 60, "max_load_kg": 500,
       "fixtures": [
        \{"name": "step", "cab_cm": 50, "left_cm": 0, "length_cm": 10, "width_cm": 50,
@@ -661,11 +642,11 @@ test "a marked piece that could only go behind a larger one is left out" with sc
     PARTIAL PLAN: 1 piece loaded, 1 NOT LOADED.
 
     """
-  expect_plan(job, effort: 1, exit_code: 1, plan: plan)
+  expect_plan(source, effort: 1, exit_code: 1, plan: plan)
 }
 
 test "a mark that's text is refused" with scenarios {
-  job = """
+  source = """
     \{"truck": \{"length_cm": 100, "width_cm": 50, "height_cm": 50, "max_load_kg": 500},
      "stops": ["Ames"],
      "items": [
@@ -675,10 +656,23 @@ test "a mark that's text is refused" with scenarios {
        "height_cm": 50, "weight_kg": 8, "max_pressure_kg_m2": 200}]}
     """
   with_tool(() => {
-    expect run_command("-", input: job) == CommandResult {
+    expect run_command("-", input: source) == CommandResult {
       exit_code: 2,
       stderr: "loadplan: line 5: items[0].last_on: must be true or false\n",
     }
+  })
+}
+
+// Lifts and reach.
+
+test "the plan says what has to be lifted over other freight" with scenarios {
+  // The floor takes just the four crates, and they're too weak to be stacked on each other.
+  crates = item("crate", small_cube, weight: 10, bears: 4, stop: "Colo", count: 4)
+  bags = item("bag", small_cube, weight: 1, bears: 0, count: 4)
+  with_tool(() => {
+    expect plan_for(shaft([crates, bags])).stdout.contains(
+      "1. Ames: #8 down to #5\n   Lift out over lower freight that stays aboard: #5, #6\n2. Boone"
+    )
   })
 }
 
@@ -788,7 +782,7 @@ test "behind any more, it would be out of reach" with scenarios {
 }
 
 test "so would a marked piece, behind its own stop's goods" with scenarios {
-  job = carton_behind_glass("150.1", 50, "100.1", 40)
+  source = carton_behind_glass("150.1", 50, "100.1", 40)
     .replace(`["Ames", "Boone"]`, `["Ames"]`)
     .replace("Boone", "Ames")
     .replace(`"weight_kg": 10,`, `"weight_kg": 10, "last_on": true,`)
@@ -812,7 +806,7 @@ test "so would a marked piece, behind its own stop's goods" with scenarios {
     PARTIAL PLAN: 1 piece loaded, 1 NOT LOADED.
 
     """
-  expect_plan(job, effort: 1, exit_code: 1, plan: plan)
+  expect_plan(source, effort: 1, exit_code: 1, plan: plan)
 }
 
 // A carton that can only go at the cab end of the aisle beside a crate. The numbers are widths.
@@ -874,127 +868,4 @@ test "but not down one that's any narrower" with scenarios {
 
     """
   expect_plan(carton_down_aisle("50.1", "49.9"), effort: 1, exit_code: 1, plan: plan)
-}
-
-// Runs the program on a job, and compares its exit code and all that it prints.
-fn expect_whole_plan(move: Job, effort: Int, expected: Expected) {
-  with_tool(() => {
-    expect run_command("- --effort {effort}", input: move.as_json()) == CommandResult {
-      exit_code: expected.exit_code(),
-      stdout: expected.printed(move.truck.max_load_kg),
-    }
-  })
-}
-
-test "a piece may be too heavy by itself, or for the weight that's left" with scenarios {
-  move = job(truck((150, 50, 50), carries: 100), [
-    item("safe", (50, 50, 50), weight: 100.001, bears: 5000),
-    item("book carton", (50, 50, 50), weight: 37.5, bears: 700, count: 3),
-  ])
-  expect_whole_plan(move, effort: 0, expected: Expected {
-    weight: 75,
-    percent_full: 66,
-    left_out: [
-      "1 of 1 | safe | Ames | at 100.001 kg, it's over the truck's weight limit by itself",
-      "1 of 3 | book carton | Ames | it weighs 37.5 kg, and the truck can only take 25 kg more",
-    ],
-    load: [
-      "book carton | Ames | 0 | 0 | 0 | 50 x 50 x 50 | upright | floor",
-      "book carton | Ames | 50 | 0 | 0 | 50 x 50 x 50 | upright | floor",
-    ],
-    unloading: ["1. Ames: #2 down to #1"],
-  })
-}
-
-test "pieces go on end or on their side to fit, but only if that's allowed" with scenarios {
-  items = [
-    item("bookcase", (190, 80, 30), 32, bears: 250, stop: "Boone", ways_up: ["upright", "on_end"]),
-    item("table top", (100, 185, 30), weight: 20, bears: 200, ways_up: ["upright", "on_side"]),
-    item("mirror", (120, 80, 5), weight: 11, bears: 0),
-  ]
-  expect_whole_plan(job(truck((180, 30, 190)), items, two_stops), effort: 0, expected: Expected {
-    weight: 52,
-    percent_full: 98,
-    left_out: [
-      "1 of 1 | mirror | Ames | it only fits the truck in an orientation that isn't allowed",
-    ],
-    load: [
-      "bookcase | Boone | 0 | 0 | 0 | 80 x 30 x 190 | on end | floor",
-      "table top | Ames | 80 | 0 | 0 | 100 x 30 x 185 | on side | floor",
-    ],
-    unloading: ["1. Ames: #2", "2. Boone: #1"],
-  })
-}
-
-test "two cartons are loaded in place of a trunk of the same volume" with scenarios {
-  move = job(truck((100, 50, 50)), [
-    item("trunk", (100, 50, 50), weight: 40, bears: 1000),
-    item("carton", (50, 50, 50), weight: 10, bears: 300, count: 2),
-  ])
-  expect_whole_plan(move, effort: 1, expected: Expected {
-    weight: 20,
-    percent_full: 100,
-    left_out: ["1 of 1 | trunk | Ames | no space that's left is large enough"],
-    load: [
-      "carton | Ames | 0 | 0 | 0 | 50 x 50 x 50 | upright | floor",
-      "carton | Ames | 50 | 0 | 0 | 50 x 50 x 50 | upright | floor",
-    ],
-    unloading: ["1. Ames: #2 down to #1"],
-  })
-}
-
-// A board that's 100 cm long, and can only go on the crate.
-fn board_on_crate(crate_length: Number) -> Job {
-  crate = item("crate", (crate_length, 50, 100), weight: 40, bears: 1000, stop: "Boone")
-  board = item("board", (100, 50, 10), weight: 5, bears: 100)
-  job(truck((100, 50, 110)), [crate, board], two_stops)
-}
-
-test "a board is firm with three quarters of its base supported" with scenarios {
-  expect_whole_plan(board_on_crate(crate_length: 75), effort: 0, expected: Expected {
-    weight: 45,
-    percent_full: 77,
-    load: [
-      "crate | Boone | 0 | 0 | 0 | 75 x 50 x 100 | upright | floor",
-      "board | Ames | 0 | 0 | 100 | 100 x 50 x 10 | upright | #1",
-    ],
-    unloading: ["1. Ames: #2", "2. Boone: #1"],
-  })
-}
-
-test "a board is left out if less than three quarters of its base would be supported"
-    with scenarios {
-  expect_whole_plan(board_on_crate(crate_length: 74.9), effort: 0, expected: Expected {
-    weight: 40,
-    percent_full: 68,
-    left_out: ["1 of 1 | board | Ames | no spot was found with a firm enough base for it"],
-    load: ["crate | Boone | 0 | 0 | 0 | 74.9 x 50 x 100 | upright | floor"],
-    unloading: ["1. Ames: nothing", "2. Boone: #1"],
-  })
-}
-
-test "a fixture's name may have a comma, and an item's stop may differ in case and spaces"
-    with scenarios {
-  shelf = fixture("shelf, #1", (50, 50, 60), bears: 150)
-  carton = item("carton", (50, 50, 40), weight: 10, bears: 300, stop: " AMES")
-  move = job(truck((50, 50, 100), fixtures: [shelf]), [carton])
-  expect_whole_plan(move, effort: 10, expected: Expected {
-    weight: 10,
-    percent_full: 100,
-    load: ["carton | Ames | 0 | 0 | 60 | 50 x 50 x 40 | upright | shelf, #1"],
-    unloading: ["1. Ames: #1"],
-  })
-}
-
-test "a job with no items has a complete plan, with no orders in it" with scenarios {
-  move = job(truck((100, 50, 50)), [])
-  expect_whole_plan(move, effort: 0, expected: Expected { weight: 0, percent_full: 0 })
-}
-
-test "a length with two decimal places is refused, and not rounded" with scenarios {
-  move = job(truck((100, 50, 50)), [item("carton", (45.72, 45, 40), weight: 10, bears: 300)])
-  with_tool(() => {
-    run = run_command("-", input: move.as_json())
-    expect run.exit_code == 2 and run.stdout == "" and run.stderr.contains("items[0].length_cm")
-  })
 }
