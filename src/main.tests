@@ -3,7 +3,7 @@
 import unicode
 import server/scenarios { CommandResult, run_command, start_command }
 import ./job_text { Fixture, Item, Job, Number, Sides, Truck, fixture, item, job, truck }
-import ./plan_text { Expected, blocked, too_large_for_door, would_crush }
+import ./plan_text { Expected, blocked, first_off, lift_out, too_large_for_door, would_crush }
 
 const small_job: [u8] = embed "../examples/small.json"
 const small_plan: [u8] = embed "../examples/small.txt"
@@ -416,235 +416,121 @@ test "a fixture's name may have a comma, and an item's stop may differ in case a
 
 // Marks.
 
-fn expect_plan(source: Str, effort: Int, exit_code: u8, plan: Str) {
-  with_tool(() => {
-    expect run_command("- --effort {effort}", input: source)
-      == CommandResult { exit_code, stdout: plan }
-  })
+// The sturdier chest would go in first, unless it's marked.
+fn chest_and_linen(last_on: Bool) -> Job {
+  job(truck((100, 50, 50)), [
+    item("tool chest", small_cube, weight: 30, bears: 2000, last_on: last_on),
+    item("linen carton", small_cube, weight: 8, bears: 200),
+  ])
 }
 
 test "a marked chest goes by the door, though it's the sturdier" with scenarios {
-  source = """
-    \{"truck": \{"length_cm": 100, "width_cm": 50, "height_cm": 50, "max_load_kg": 500},
-     "stops": ["Ames"],
-     "items": [
-      \{"name": "tool chest", "stop": "Ames", "length_cm": 50, "width_cm": 50,
-       "height_cm": 50, "weight_kg": 30, "max_pressure_kg_m2": 2000, "last_on": true},
-      \{"name": "linen carton", "stop": "Ames", "length_cm": 50, "width_cm": 50,
-       "height_cm": 50, "weight_kg": 8, "max_pressure_kg_m2": 200}]}
-    """
-  plan = """
-    COMPLETE PLAN: 2 pieces loaded, none left out.
-    The load weighs 38 kg of the 500 kg allowed, and fills 100% of the space.
-
-    LOADING ORDER
-    Cab, Left and Floor are the cm from the cab wall, the left wall (facing the cab) and the floor.
-    Size is in cm as placed: along the truck x across it x high.
-    #  Item          Stop  Cab  Left  Floor  Size          Way up   Rests on
-    1  linen carton  Ames    0     0      0  50 x 50 x 50  upright  floor
-    2  tool chest    Ames   50     0      0  50 x 50 x 50  upright  floor
-
-    UNLOADING ORDER
-    1. Ames: #2 down to #1
-       First off: #2
-
-    """
-  expect_plan(source, effort: 1, exit_code: 0, plan: plan)
+  expect_whole_plan(chest_and_linen(last_on: true), effort: 1, expected: Expected {
+    weight: 38,
+    percent_full: 100,
+    load: [
+      "linen carton | Ames | 0 | 0 | 0 | 50 x 50 x 50 | upright | floor",
+      "tool chest | Ames | 50 | 0 | 0 | 50 x 50 x 50 | upright | floor",
+    ],
+    unloading: ["1. Ames: #2 down to #1", first_off("#2")],
+  })
 }
 
 test "a mark that's false changes nothing" with scenarios {
-  source = """
-    \{"truck": \{"length_cm": 100, "width_cm": 50, "height_cm": 50, "max_load_kg": 500},
-     "stops": ["Ames"],
-     "items": [
-      \{"name": "tool chest", "stop": "Ames", "length_cm": 50, "width_cm": 50,
-       "height_cm": 50, "weight_kg": 30, "max_pressure_kg_m2": 2000, "last_on": false},
-      \{"name": "linen carton", "stop": "Ames", "length_cm": 50, "width_cm": 50,
-       "height_cm": 50, "weight_kg": 8, "max_pressure_kg_m2": 200}]}
-    """
-  plan = """
-    COMPLETE PLAN: 2 pieces loaded, none left out.
-    The load weighs 38 kg of the 500 kg allowed, and fills 100% of the space.
-
-    LOADING ORDER
-    Cab, Left and Floor are the cm from the cab wall, the left wall (facing the cab) and the floor.
-    Size is in cm as placed: along the truck x across it x high.
-    #  Item          Stop  Cab  Left  Floor  Size          Way up   Rests on
-    1  tool chest    Ames    0     0      0  50 x 50 x 50  upright  floor
-    2  linen carton  Ames   50     0      0  50 x 50 x 50  upright  floor
-
-    UNLOADING ORDER
-    1. Ames: #2 down to #1
-
-    """
-  expect_plan(source, effort: 1, exit_code: 0, plan: plan)
+  expect_whole_plan(chest_and_linen(last_on: false), effort: 1, expected: Expected {
+    weight: 38,
+    percent_full: 100,
+    load: [
+      "tool chest | Ames | 0 | 0 | 0 | 50 x 50 x 50 | upright | floor",
+      "linen carton | Ames | 50 | 0 | 0 | 50 x 50 x 50 | upright | floor",
+    ],
+    unloading: ["1. Ames: #2 down to #1"],
+  })
 }
 
 test "a marked carton goes on top" with scenarios {
-  source = """
-    \{"truck": \{"length_cm": 50, "width_cm": 50, "height_cm": 100, "max_load_kg": 500},
-     "stops": ["Ames"],
-     "items": [
-      \{"name": "first-night carton", "stop": "Ames", "length_cm": 50, "width_cm": 50,
-       "height_cm": 40, "weight_kg": 10, "max_pressure_kg_m2": 900, "last_on": true},
-      \{"name": "nightstand", "stop": "Ames", "length_cm": 50, "width_cm": 50,
-       "height_cm": 60, "weight_kg": 14, "max_pressure_kg_m2": 300}]}
-    """
-  plan = """
-    COMPLETE PLAN: 2 pieces loaded, none left out.
-    The load weighs 24 kg of the 500 kg allowed, and fills 100% of the space.
-
-    LOADING ORDER
-    Cab, Left and Floor are the cm from the cab wall, the left wall (facing the cab) and the floor.
-    Size is in cm as placed: along the truck x across it x high.
-    #  Item                Stop  Cab  Left  Floor  Size          Way up   Rests on
-    1  nightstand          Ames    0     0      0  50 x 50 x 60  upright  floor
-    2  first-night carton  Ames    0     0     60  50 x 50 x 40  upright  #1
-
-    UNLOADING ORDER
-    1. Ames: #2 down to #1
-       First off: #2
-
-    """
-  expect_plan(source, effort: 1, exit_code: 0, plan: plan)
+  move = job(truck((50, 50, 100)), [
+    item("first-night carton", (50, 50, 40), weight: 10, bears: 900, last_on: true),
+    item("nightstand", (50, 50, 60), weight: 14, bears: 300),
+  ])
+  expect_whole_plan(move, effort: 1, expected: Expected {
+    weight: 24,
+    percent_full: 100,
+    load: [
+      "nightstand | Ames | 0 | 0 | 0 | 50 x 50 x 60 | upright | floor",
+      "first-night carton | Ames | 0 | 0 | 60 | 50 x 50 x 40 | upright | #1",
+    ],
+    unloading: ["1. Ames: #2 down to #1", first_off("#2")],
+  })
 }
 
 test "a marked rug is loaded last, though it's nearer the cab" with scenarios {
-  source = """
-    \{"truck": \{"length_cm": 100, "width_cm": 80, "height_cm": 50, "max_load_kg": 500,
-      "fixtures": [
-       \{"name": "locker", "cab_cm": 0, "left_cm": 0, "length_cm": 50, "width_cm": 50,
-        "height_cm": 50, "max_pressure_kg_m2": 0}]},
-     "stops": ["Ames"],
-     "items": [
-      \{"name": "rug", "stop": "Ames", "length_cm": 100, "width_cm": 30,
-       "height_cm": 30, "weight_kg": 12, "max_pressure_kg_m2": 500, "last_on": true},
-      \{"name": "linen carton", "stop": "Ames", "length_cm": 50, "width_cm": 50,
-       "height_cm": 50, "weight_kg": 8, "max_pressure_kg_m2": 200}]}
-    """
-  plan = """
-    COMPLETE PLAN: 2 pieces loaded, none left out.
-    The load weighs 20 kg of the 500 kg allowed, and fills 78% of the space.
-
-    LOADING ORDER
-    Cab, Left and Floor are the cm from the cab wall, the left wall (facing the cab) and the floor.
-    Size is in cm as placed: along the truck x across it x high.
-    #  Item          Stop  Cab  Left  Floor  Size           Way up   Rests on
-    1  linen carton  Ames   50     0      0  50 x 50 x 50   upright  floor
-    2  rug           Ames    0    50      0  100 x 30 x 30  upright  floor
-
-    UNLOADING ORDER
-    1. Ames: #2 down to #1
-       First off: #2
-
-    """
-  expect_plan(source, effort: 1, exit_code: 0, plan: plan)
+  move = job(truck((100, 80, 50), fixtures: [fixture("locker", small_cube, bears: 0)]), [
+    item("rug", (100, 30, 30), weight: 12, bears: 500, last_on: true),
+    item("linen carton", small_cube, weight: 8, bears: 200),
+  ])
+  expect_whole_plan(move, effort: 1, expected: Expected {
+    weight: 20,
+    percent_full: 78,
+    load: [
+      "linen carton | Ames | 50 | 0 | 0 | 50 x 50 x 50 | upright | floor",
+      "rug | Ames | 0 | 50 | 0 | 100 x 30 x 30 | upright | floor",
+    ],
+    unloading: ["1. Ames: #2 down to #1", first_off("#2")],
+  })
 }
 
 test "each of a marked item's pieces is named, lowest first" with scenarios {
-  source = """
-    \{"truck": \{"length_cm": 230, "width_cm": 50, "height_cm": 50, "max_load_kg": 500},
-     "stops": ["Ames", "Boone"],
-     "items": [
-      \{"name": "bed parts", "stop": "Ames", "length_cm": 50, "width_cm": 50,
-       "height_cm": 50, "weight_kg": 20, "max_pressure_kg_m2": 2000, "count": 2, "last_on": true},
-      \{"name": "blanket chest", "stop": "Ames", "length_cm": 70, "width_cm": 50,
-       "height_cm": 50, "weight_kg": 25, "max_pressure_kg_m2": 300},
-      \{"name": "trunk", "stop": "Boone", "length_cm": 60, "width_cm": 50,
-       "height_cm": 50, "weight_kg": 40, "max_pressure_kg_m2": 1000}]}
-    """
-  plan = """
-    COMPLETE PLAN: 4 pieces loaded, none left out.
-    The load weighs 105 kg of the 500 kg allowed, and fills 100% of the space.
-
-    LOADING ORDER
-    Cab, Left and Floor are the cm from the cab wall, the left wall (facing the cab) and the floor.
-    Size is in cm as placed: along the truck x across it x high.
-    #  Item           Stop   Cab  Left  Floor  Size          Way up   Rests on
-    1  trunk          Boone    0     0      0  60 x 50 x 50  upright  floor
-    2  blanket chest  Ames    60     0      0  70 x 50 x 50  upright  floor
-    3  bed parts      Ames   130     0      0  50 x 50 x 50  upright  floor
-    4  bed parts      Ames   180     0      0  50 x 50 x 50  upright  floor
-
-    UNLOADING ORDER
-    1. Ames: #4 down to #2
-       First off: #3, #4
-    2. Boone: #1
-
-    """
-  expect_plan(source, effort: 1, exit_code: 0, plan: plan)
+  items = [
+    item("bed parts", small_cube, weight: 20, bears: 2000, count: 2, last_on: true),
+    item("blanket chest", (70, 50, 50), weight: 25, bears: 300),
+    item("trunk", (60, 50, 50), weight: 40, bears: 1000, stop: "Boone"),
+  ]
+  expect_whole_plan(job(truck((230, 50, 50)), items, two_stops), effort: 1, expected: Expected {
+    weight: 105,
+    percent_full: 100,
+    load: [
+      "trunk | Boone | 0 | 0 | 0 | 60 x 50 x 50 | upright | floor",
+      "blanket chest | Ames | 60 | 0 | 0 | 70 x 50 x 50 | upright | floor",
+      "bed parts | Ames | 130 | 0 | 0 | 50 x 50 x 50 | upright | floor",
+      "bed parts | Ames | 180 | 0 | 0 | 50 x 50 x 50 | upright | floor",
+    ],
+    unloading: ["1. Ames: #4 down to #2", first_off("#3, #4"), "2. Boone: #1"],
+  })
 }
 
 test "what's first off is named before what's lifted" with scenarios {
-  source = """
-    \{"truck": \{"length_cm": 100, "width_cm": 50, "height_cm": 100, "max_load_kg": 500,
-      "fixtures": [
-       \{"name": "attic", "cab_cm": 0, "left_cm": 0, "length_cm": 60, "width_cm": 50,
-        "height_cm": 70, "max_pressure_kg_m2": 150}]},
-     "stops": ["Ames", "Boone"],
-     "items": [
-      \{"name": "first-night carton", "stop": "Ames", "length_cm": 60, "width_cm": 50,
-       "height_cm": 30, "weight_kg": 10, "max_pressure_kg_m2": 300, "last_on": true},
-      \{"name": "tv", "stop": "Boone", "length_cm": 40, "width_cm": 50,
-       "height_cm": 60, "weight_kg": 15, "max_pressure_kg_m2": 0}]}
-    """
-  plan = """
-    COMPLETE PLAN: 2 pieces loaded, none left out.
-    The load weighs 25 kg of the 500 kg allowed, and fills 72% of the space.
-
-    LOADING ORDER
-    Cab, Left and Floor are the cm from the cab wall, the left wall (facing the cab) and the floor.
-    Size is in cm as placed: along the truck x across it x high.
-    #  Item                Stop   Cab  Left  Floor  Size          Way up   Rests on
-    1  tv                  Boone   60     0      0  40 x 50 x 60  upright  floor
-    2  first-night carton  Ames     0     0     70  60 x 50 x 30  upright  attic
-
-    UNLOADING ORDER
-    1. Ames: #2
-       First off: #2
-       Lift out over lower freight that stays aboard: #2
-    2. Boone: #1
-
-    """
-  expect_plan(source, effort: 1, exit_code: 0, plan: plan)
+  attic = fixture("attic", (60, 50, 70), bears: 150)
+  carton = item("first-night carton", (60, 50, 30), weight: 10, bears: 300, last_on: true)
+  tv = item("tv", (40, 50, 60), weight: 15, bears: 0, stop: "Boone")
+  move = job(truck((100, 50, 100), fixtures: [attic]), [carton, tv], two_stops)
+  expect_whole_plan(move, effort: 1, expected: Expected {
+    weight: 25,
+    percent_full: 72,
+    load: [
+      "tv | Boone | 60 | 0 | 0 | 40 x 50 x 60 | upright | floor",
+      "first-night carton | Ames | 0 | 0 | 70 | 60 x 50 x 30 | upright | attic",
+    ],
+    unloading: ["1. Ames: #2", first_off("#2"), lift_out("#2"), "2. Boone: #1"],
+  })
 }
 
 test "a marked piece that could only go behind a larger one is left out" with scenarios {
-  source = """
-    \{"truck": \{"length_cm": 150, "width_cm": 50, "height_cm": 60, "max_load_kg": 500,
-      "fixtures": [
-       \{"name": "step", "cab_cm": 50, "left_cm": 0, "length_cm": 10, "width_cm": 50,
-        "height_cm": 20, "max_pressure_kg_m2": 0}]},
-     "stops": ["Ames"],
-     "items": [
-      \{"name": "tool chest", "stop": "Ames", "length_cm": 50, "width_cm": 50,
-       "height_cm": 40, "weight_kg": 30, "max_pressure_kg_m2": 2000, "last_on": true},
-      \{"name": "dresser", "stop": "Ames", "length_cm": 90, "width_cm": 50,
-       "height_cm": 60, "weight_kg": 45, "max_pressure_kg_m2": 350}]}
-    """
-  plan = """
-    PARTIAL PLAN: 1 piece loaded, 1 NOT LOADED.
-    The load weighs 45 kg of the 500 kg allowed, and fills 61% of the space.
-
-    NOT LOADED
-    Pieces  Item        Stop  Reason
-    1 of 1  tool chest  Ames  in each spot found that could bear it, it would block something or be blocked
-
-    LOADING ORDER
-    Cab, Left and Floor are the cm from the cab wall, the left wall (facing the cab) and the floor.
-    Size is in cm as placed: along the truck x across it x high.
-    #  Item     Stop  Cab  Left  Floor  Size          Way up   Rests on
-    1  dresser  Ames   60     0      0  90 x 50 x 60  upright  floor
-
-    UNLOADING ORDER
-    1. Ames: #1
-
-    PARTIAL PLAN: 1 piece loaded, 1 NOT LOADED.
-
-    """
-  expect_plan(source, effort: 1, exit_code: 1, plan: plan)
+  step = fixture("step", (10, 50, 20), bears: 0, cab: 50)
+  move = job(truck((150, 50, 60), fixtures: [step]), [
+    item("tool chest", (50, 50, 40), weight: 30, bears: 2000, last_on: true),
+    item("dresser", (90, 50, 60), weight: 45, bears: 350),
+  ])
+  expect_whole_plan(move, effort: 1, expected: Expected {
+    weight: 45,
+    percent_full: 61,
+    left_out: ["1 of 1 | tool chest | Ames | {blocked}"],
+    load: ["dresser | Ames | 60 | 0 | 0 | 90 x 50 x 60 | upright | floor"],
+    unloading: ["1. Ames: #1"],
+  })
 }
 
+// The file is written out, since the error gives its line.
 test "a mark that's text is refused" with scenarios {
   source = """
     \{"truck": \{"length_cm": 100, "width_cm": 50, "height_cm": 50, "max_load_kg": 500},
@@ -677,195 +563,102 @@ test "the plan says what has to be lifted over other freight" with scenarios {
 }
 
 // A carton that can only go on the attic, and a glass case that only fits between that and the
-// door. The numbers are lengths.
-fn carton_behind_glass(truck: Str, attic: Int, glass: Str, attic_limit: Int) -> Text {
-  """
-    \{"truck": \{"length_cm": {truck}, "width_cm": 50, "height_cm": 100, "max_load_kg": 500,
-      "fixtures": [
-       \{"name": "attic", "cab_cm": 0, "left_cm": 0, "length_cm": {attic}, "width_cm": 50,
-        "height_cm": 60, "max_pressure_kg_m2": {attic_limit}}]},
-     "stops": ["Ames", "Boone"],
-     "items": [
-      \{"name": "glass case", "stop": "Boone", "length_cm": {glass}, "width_cm": 50,
-       "height_cm": 50, "weight_kg": 30, "max_pressure_kg_m2": 0},
-      \{"name": "carton", "stop": "Ames", "length_cm": 50, "width_cm": 50, "height_cm": 40,
-       "weight_kg": 10, "max_pressure_kg_m2": 0}]}
-    """
+// door. The carton is 50 cm long, and the numbers are the other lengths.
+fn carton_behind_glass(attic: Number, glass: Number, attic_bears: Int) -> Job {
+  shelf = fixture("attic", (attic, 50, 60), bears: attic_bears)
+  items = [
+    item("glass case", (glass, 50, 50), weight: 30, bears: 0, stop: "Boone"),
+    item("carton", (50, 50, 40), weight: 10, bears: 0),
+  ]
+  job(truck((attic + glass, 50, 100), fixtures: [shelf]), items, two_stops)
 }
+
+const carton_on_attic = "carton | Ames | 0 | 0 | 60 | 50 x 50 x 40 | upright | attic"
 
 test "freight that's partly beneath a piece may end 50 cm nearer the door, without a lift"
     with scenarios {
-  plan = """
-    COMPLETE PLAN: 2 pieces loaded, none left out.
-    The load weighs 40 kg of the 500 kg allowed, and fills 65% of the space.
-
-    LOADING ORDER
-    Cab, Left and Floor are the cm from the cab wall, the left wall (facing the cab) and the floor.
-    Size is in cm as placed: along the truck x across it x high.
-    #  Item        Stop   Cab  Left  Floor  Size          Way up   Rests on
-    1  glass case  Boone   40     0      0  60 x 50 x 50  upright  floor
-    2  carton      Ames     0     0     60  50 x 50 x 40  upright  attic
-
-    UNLOADING ORDER
-    1. Ames: #2
-    2. Boone: #1
-
-    """
-  expect_plan(carton_behind_glass("100", 40, "60", 50), effort: 1, exit_code: 0, plan: plan)
+  move = carton_behind_glass(attic: 40, glass: 60, attic_bears: 50)
+  expect_whole_plan(move, effort: 1, expected: Expected {
+    weight: 40,
+    percent_full: 65,
+    load: ["glass case | Boone | 40 | 0 | 0 | 60 x 50 x 50 | upright | floor", carton_on_attic],
+    unloading: ["1. Ames: #2", "2. Boone: #1"],
+  })
 }
 
-test "if it ends any nearer, the lift is named" with scenarios {
-  plan = """
-    COMPLETE PLAN: 2 pieces loaded, none left out.
-    The load weighs 40 kg of the 500 kg allowed, and fills 65% of the space.
-
-    LOADING ORDER
-    Cab, Left and Floor are the cm from the cab wall, the left wall (facing the cab) and the floor.
-    Size is in cm as placed: along the truck x across it x high.
-    #  Item        Stop   Cab  Left  Floor  Size            Way up   Rests on
-    1  glass case  Boone   40     0      0  60.1 x 50 x 50  upright  floor
-    2  carton      Ames     0     0     60  50 x 50 x 40    upright  attic
-
-    UNLOADING ORDER
-    1. Ames: #2
-       Lift out over lower freight that stays aboard: #2
-    2. Boone: #1
-
-    """
-  expect_plan(carton_behind_glass("100.1", 40, "60.1", 50), effort: 1, exit_code: 0, plan: plan)
+test "a lift is named if freight that's partly beneath a piece ends over 50 cm nearer the door"
+    with scenarios {
+  move = carton_behind_glass(attic: 40, glass: 60.1, attic_bears: 50)
+  expect_whole_plan(move, effort: 1, expected: Expected {
+    weight: 40,
+    percent_full: 65,
+    load: ["glass case | Boone | 40 | 0 | 0 | 60.1 x 50 x 50 | upright | floor", carton_on_attic],
+    unloading: ["1. Ames: #2", lift_out("#2"), "2. Boone: #1"],
+  })
 }
 
 test "a piece may be behind 100 cm of a later stop's freight" with scenarios {
-  plan = """
-    COMPLETE PLAN: 2 pieces loaded, none left out.
-    The load weighs 40 kg of the 500 kg allowed, and fills 58% of the space.
-
-    LOADING ORDER
-    Cab, Left and Floor are the cm from the cab wall, the left wall (facing the cab) and the floor.
-    Size is in cm as placed: along the truck x across it x high.
-    #  Item        Stop   Cab  Left  Floor  Size           Way up   Rests on
-    1  glass case  Boone   50     0      0  100 x 50 x 50  upright  floor
-    2  carton      Ames     0     0     60  50 x 50 x 40   upright  attic
-
-    UNLOADING ORDER
-    1. Ames: #2
-       Lift out over lower freight that stays aboard: #2
-    2. Boone: #1
-
-    """
-  expect_plan(carton_behind_glass("150", 50, "100", 40), effort: 1, exit_code: 0, plan: plan)
+  move = carton_behind_glass(attic: 50, glass: 100, attic_bears: 40)
+  expect_whole_plan(move, effort: 1, expected: Expected {
+    weight: 40,
+    percent_full: 58,
+    load: ["glass case | Boone | 50 | 0 | 0 | 100 x 50 x 50 | upright | floor", carton_on_attic],
+    unloading: ["1. Ames: #2", lift_out("#2"), "2. Boone: #1"],
+  })
 }
 
-test "behind any more, it would be out of reach" with scenarios {
-  plan = """
-    PARTIAL PLAN: 1 piece loaded, 1 NOT LOADED.
-    The load weighs 30 kg of the 500 kg allowed, and fills 41% of the space.
-
-    NOT LOADED
-    Pieces  Item    Stop  Reason
-    1 of 1  carton  Ames  in each spot found that could bear it, it would block something or be blocked
-
-    LOADING ORDER
-    Cab, Left and Floor are the cm from the cab wall, the left wall (facing the cab) and the floor.
-    Size is in cm as placed: along the truck x across it x high.
-    #  Item        Stop   Cab  Left  Floor  Size             Way up   Rests on
-    1  glass case  Boone   50     0      0  100.1 x 50 x 50  upright  floor
-
-    UNLOADING ORDER
-    1. Ames: nothing
-    2. Boone: #1
-
-    PARTIAL PLAN: 1 piece loaded, 1 NOT LOADED.
-
-    """
-  expect_plan(carton_behind_glass("150.1", 50, "100.1", 40), effort: 1, exit_code: 1, plan: plan)
+test "a piece is out of reach behind over 100 cm of a later stop's freight" with scenarios {
+  move = carton_behind_glass(attic: 50, glass: 100.1, attic_bears: 40)
+  expect_whole_plan(move, effort: 1, expected: Expected {
+    weight: 30,
+    percent_full: 41,
+    left_out: ["1 of 1 | carton | Ames | {blocked}"],
+    load: ["glass case | Boone | 50 | 0 | 0 | 100.1 x 50 x 50 | upright | floor"],
+    unloading: ["1. Ames: nothing", "2. Boone: #1"],
+  })
 }
 
-test "so would a marked piece, behind its own stop's goods" with scenarios {
-  source = carton_behind_glass("150.1", 50, "100.1", 40)
-    .replace(`["Ames", "Boone"]`, `["Ames"]`)
-    .replace("Boone", "Ames")
-    .replace(`"weight_kg": 10,`, `"weight_kg": 10, "last_on": true,`)
-  plan = """
-    PARTIAL PLAN: 1 piece loaded, 1 NOT LOADED.
-    The load weighs 30 kg of the 500 kg allowed, and fills 41% of the space.
-
-    NOT LOADED
-    Pieces  Item    Stop  Reason
-    1 of 1  carton  Ames  in each spot found that could bear it, it would block something or be blocked
-
-    LOADING ORDER
-    Cab, Left and Floor are the cm from the cab wall, the left wall (facing the cab) and the floor.
-    Size is in cm as placed: along the truck x across it x high.
-    #  Item        Stop  Cab  Left  Floor  Size             Way up   Rests on
-    1  glass case  Ames   50     0      0  100.1 x 50 x 50  upright  floor
-
-    UNLOADING ORDER
-    1. Ames: #1
-
-    PARTIAL PLAN: 1 piece loaded, 1 NOT LOADED.
-
-    """
-  expect_plan(source, effort: 1, exit_code: 1, plan: plan)
+test "a marked piece is out of reach behind over 100 cm of its own stop's goods" with scenarios {
+  two_customers = carton_behind_glass(attic: 50, glass: 100.1, attic_bears: 40)
+  [glass, carton] = two_customers.items else panic("there are two items")
+  move =
+    job(two_customers.truck, [Item { ..glass, stop: "Ames" }, Item { ..carton, last_on: true }])
+  expect_whole_plan(move, effort: 1, expected: Expected {
+    weight: 30,
+    percent_full: 41,
+    left_out: ["1 of 1 | carton | Ames | {blocked}"],
+    load: ["glass case | Ames | 50 | 0 | 0 | 100.1 x 50 x 50 | upright | floor"],
+    unloading: ["1. Ames: #1"],
+  })
 }
 
-// A carton that can only go at the cab end of the aisle beside a crate. The numbers are widths.
-fn carton_down_aisle(crate: Str, aisle: Str) -> Text {
-  """
-    \{"truck": \{"length_cm": 200, "width_cm": 100, "height_cm": 100, "max_load_kg": 500,
-      "fixtures": [
-       \{"name": "pipe cover", "cab_cm": 50, "left_cm": {crate}, "length_cm": 150,
-        "width_cm": {aisle}, "height_cm": 10, "max_pressure_kg_m2": 0}]},
-     "stops": ["Ames", "Boone"],
-     "items": [
-      \{"name": "crate", "stop": "Boone", "length_cm": 200, "width_cm": {crate},
-       "height_cm": 100, "weight_kg": 90, "max_pressure_kg_m2": 0},
-      \{"name": "carton", "stop": "Ames", "length_cm": 50, "width_cm": {aisle}, "height_cm": 40,
-       "weight_kg": 10, "max_pressure_kg_m2": 0}]}
-    """
+// A carton that can only go at the cab end of the aisle beside a crate. `aisle` is its width.
+fn carton_down_aisle(aisle: Number) -> Job {
+  crate_width = 100 - aisle
+  cover = fixture("pipe cover", (150, aisle, 10), bears: 0, cab: 50, left: crate_width)
+  crate = item("crate", (200, crate_width, 100), weight: 90, bears: 0, stop: "Boone")
+  carton = item("carton", (50, aisle, 40), weight: 10, bears: 0)
+  job(truck((200, 100, 100), fixtures: [cover]), [crate, carton], two_stops)
 }
 
 test "the crew can walk down an aisle that's 50 cm wide, even over a fixture" with scenarios {
-  plan = """
-    COMPLETE PLAN: 2 pieces loaded, none left out.
-    The load weighs 100 kg of the 500 kg allowed, and fills 57% of the space.
-
-    LOADING ORDER
-    Cab, Left and Floor are the cm from the cab wall, the left wall (facing the cab) and the floor.
-    Size is in cm as placed: along the truck x across it x high.
-    #  Item    Stop   Cab  Left  Floor  Size            Way up   Rests on
-    1  crate   Boone    0     0      0  200 x 50 x 100  upright  floor
-    2  carton  Ames     0    50      0  50 x 50 x 40    upright  floor
-
-    UNLOADING ORDER
-    1. Ames: #2
-    2. Boone: #1
-
-    """
-  expect_plan(carton_down_aisle("50", "50"), effort: 1, exit_code: 0, plan: plan)
+  expect_whole_plan(carton_down_aisle(50), effort: 1, expected: Expected {
+    weight: 100,
+    percent_full: 57,
+    load: [
+      "crate | Boone | 0 | 0 | 0 | 200 x 50 x 100 | upright | floor",
+      "carton | Ames | 0 | 50 | 0 | 50 x 50 x 40 | upright | floor",
+    ],
+    unloading: ["1. Ames: #2", "2. Boone: #1"],
+  })
 }
 
-test "but not down one that's any narrower" with scenarios {
-  plan = """
-    PARTIAL PLAN: 1 piece loaded, 1 NOT LOADED.
-    The load weighs 90 kg of the 500 kg allowed, and fills 52% of the space.
-
-    NOT LOADED
-    Pieces  Item    Stop  Reason
-    1 of 1  carton  Ames  in each spot found that could bear it, it would block something or be blocked
-
-    LOADING ORDER
-    Cab, Left and Floor are the cm from the cab wall, the left wall (facing the cab) and the floor.
-    Size is in cm as placed: along the truck x across it x high.
-    #  Item   Stop   Cab  Left  Floor  Size              Way up   Rests on
-    1  crate  Boone    0     0      0  200 x 50.1 x 100  upright  floor
-
-    UNLOADING ORDER
-    1. Ames: nothing
-    2. Boone: #1
-
-    PARTIAL PLAN: 1 piece loaded, 1 NOT LOADED.
-
-    """
-  expect_plan(carton_down_aisle("50.1", "49.9"), effort: 1, exit_code: 1, plan: plan)
+test "the crew can't walk down an aisle that's under 50 cm wide" with scenarios {
+  expect_whole_plan(carton_down_aisle(49.9), effort: 1, expected: Expected {
+    weight: 90,
+    percent_full: 52,
+    left_out: ["1 of 1 | carton | Ames | {blocked}"],
+    load: ["crate | Boone | 0 | 0 | 0 | 200 x 50.1 x 100 | upright | floor"],
+    unloading: ["1. Ames: nothing", "2. Boone: #1"],
+  })
 }

@@ -7,13 +7,20 @@ pub const blocked = "in each spot found that could bear it, it would block somet
 pub const would_crush = "in each firm spot that was found, it would crush something below"
 pub const too_large_for_door = "it won't go through the door in any way that it could be placed"
 
+// The lines that may follow a stop's own in the unloading order.
+pub fn first_off(numbers: Str) -> Text { "   First off: {numbers}" }
+
+pub fn lift_out(numbers: Str) -> Text {
+  "   Lift out over lower freight that stays aboard: {numbers}"
+}
+
 // A row has " | " between its cells. Those of `load` are in order, and leave out their numbers.
 pub data Expected {
   weight: Int,
   percent_full: Int,
   left_out: [Str] = [],
   load: [Str] = [],
-  unloading: [Str] = [],
+  unloading: List<Text> = [],
 }
 
 pub fn Expected.exit_code(self) -> u8 {
