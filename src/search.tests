@@ -49,7 +49,7 @@ test "when weight runs out, it's spent on the most volume" {
   expect left_out(job_of((400, 100, 100), items)) == ["1 safe"]
 }
 
-test "that holds even if hundreds of heavy pieces come first" {
+test "weight is spent on the most volume, even if hundreds of heavy pieces come first" {
   tiles = item("tiles", (30, 30, 15), weight: 25, stop: 1, bears: 5000, count: 300)
   cartons = item("carton", (50, 50, 50), weight: 5, count: 100)
   expect left_out(job_of((400, 200, 200), [cartons, tiles], weight_limit: 2000)) == ["240 tiles"]

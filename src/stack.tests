@@ -74,7 +74,7 @@ test "a clear lane has no later stop's freight in it, however low" {
   expect loading_order(pieces, Lifts.avoided) fails :blocked
 }
 
-test "nor does a later stop's freight stick out from under a piece by over 50 cm" {
+test "a clear lane has no later stop's freight sticking out from under a piece by over 50 cm" {
   crate = put(item("crate", (200, 100, 100), stop: 1), 0, 0, 0)
   expect loading_order([crate, put(item("first"), 50, 0, 100)], Lifts.avoided).size == 2
   expect loading_order([crate, put(item("first"), 49, 0, 100)], Lifts.avoided) fails :blocked
@@ -135,7 +135,7 @@ test "an unmarked piece can't be in front of its stop's marked one, or above it"
   ) fails :blocked
 }
 
-test "nor can it be where the marked one moves sideways at the door" {
+test "an unmarked piece can't be where its stop's marked one moves sideways at the door" {
   (left, middle) = (put(item("left"), 0, 0, 0), put(item("middle"), 0, 100, 0))
   marked_left = put(marked(left.item), 0, 0, 0)
   expect loading_order([marked_left, middle], truck: framed) fails :blocked
