@@ -1,12 +1,40 @@
 # loadplan
 
-Plans the order and placement of a moving truck's load, so that every stop unloads freely through
-the rear door and nothing is crushed.
+loadplan plans how to load a moving truck that makes several deliveries. You give it a file that
+describes the truck, the order of the stops and the goods. It prints the order in which to load them and
+a position for each piece, so that every stop unloads freely through the rear door and nothing is
+crushed. Anything that it can't place safely is named, with the reason.
+
+## Planning a move
+
+First describe the move in a file. This one is [examples/small.json](examples/small.json), in which the
+truck stops at Ames and then at Boone:
+
+```json
+{
+  "truck": {"length_cm": 200, "width_cm": 160, "height_cm": 170, "max_load_kg": 600},
+  "stops": ["Ames", "Boone"],
+  "items": [
+    {"name": "washer", "stop": "Boone", "length_cm": 60, "width_cm": 60, "height_cm": 85,
+     "weight_kg": 70, "max_pressure_kg_m2": 300},
+    {"name": "book carton", "stop": "Boone", "count": 3, "length_cm": 45, "width_cm": 35,
+     "height_cm": 35, "weight_kg": 18, "max_pressure_kg_m2": 250},
+    {"name": "sofa", "stop": "Ames", "length_cm": 165, "width_cm": 90, "height_cm": 80,
+     "weight_kg": 45, "max_pressure_kg_m2": 60, "orientations": ["upright", "on_end"]},
+    {"name": "glassware", "stop": "Ames", "length_cm": 50, "width_cm": 40, "height_cm": 30,
+     "weight_kg": 6.5, "max_pressure_kg_m2": 0},
+    {"name": "wardrobe", "stop": "Ames", "length_cm": 100, "width_cm": 60, "height_cm": 195,
+     "weight_kg": 60, "max_pressure_kg_m2": 100}
+  ]
+}
+```
+
+Then, from the top of this project, build the program and run it on the file:
 
     stet build
     tmp/main examples/small.json
 
-That prints:
+It prints this plan:
 
 ```text
 PARTIAL PLAN: 6 pieces loaded, 1 NOT LOADED.
@@ -34,29 +62,17 @@ UNLOADING ORDER
 PARTIAL PLAN: 6 pieces loaded, 1 NOT LOADED.
 ```
 
-It exits with 0 for a complete plan, 1 for a partial one, 2 if the file or the command line can't be
-used, and 3 if the plan couldn't be written. A file name of `-` reads standard input.
+Load the pieces in the order of their numbers, and unload them in reverse. This plan is partial because
+the wardrobe is taller than the truck, and the file doesn't allow it to lie down.
 
-The planner stops as soon as everything is loaded. Otherwise it searches for about ten seconds, or
-for about N with `--effort N`, and prints the plan that loads the most volume. If that has pieces to
-be lifted over other freight, it spends up to a quarter as long again on repacking with clear lanes.
-So an overfull move usually takes 7 to 12 seconds by default, and at most about 15. It counts work
-and not time, so the same file and effort always give the same plan, and a slower machine takes longer.
-
-It doesn't try every arrangement, so a longer search may load more. Household loads usually reach 65
-to 75% of the space, and some reach 80%. Wheel wells and a door frame cost about six points of that.
-When space runs out, most of what's left behind is for the first stops. When weight runs out, it's
-usually the goods that are heaviest for their size, whichever stop they're for.
-
-However low the effort, the truck is packed, each leftover item is tried so that its reason is true,
-and the plan is checked. If the later stops' goods take the weight or the floor that much more could
-have used, it's packed again with fewer of them. All that takes a moment for a household, but a few
-seconds for 10,000 pieces, and a minute and a half for 60,000. With 10,000 leftover items that all
-differ, it can take a minute.
+The program exits with 0 for a complete plan, 1 for a partial one, 2 if the file or the command line
+can't be used, and 3 if the plan couldn't be written. If you give `-` as the file's name, it reads
+standard input. If a plan is partial for lack of room, a longer search may load more, as with
+`--effort 30`.
 
 ## The file
 
-It's JSON, as in [examples/small.json](examples/small.json). An unknown field is an error.
+The file is JSON, and has these fields. Any other field is an error.
 
 | Field | Meaning |
 |-|-|
@@ -121,8 +137,8 @@ numbers, so a name can't be `floor` or start with `#`, whatever its case and out
 is allowed, but makes "Rests on" harder to read, since "shelf, #1" looks like two supports. Fixtures
 weigh nothing, and the percentage filled is of the space that they leave.
 
-There are two limits. **A piece is never turned or tipped inside the truck,** so a sofa can't be
-carried in flat and then stood on end. And **nothing can hang from the roof,** so the file can't
+The planner has two limits here. **A piece is never turned or tipped inside the truck,** so a sofa
+can't be carried in flat and then stood on end. And **nothing can hang from the roof,** so the file can't
 describe a light, a rail or the track of a roll-up door. To allow for those, lower the door or the roof.
 
 ## How a load is judged
@@ -136,7 +152,7 @@ describe a light, a rail or the track of a roll-up door. To allow for those, low
   A spot that would put any piece out of reach is one where it "would block something or be blocked".
 - **Lifts.** "Lift out over" names each piece that has lower freight for a later stop in its lane to
   the rear face. Freight that's partly or wholly beneath the piece counts if it ends more than 50 cm
-  nearer the door than the piece does.
+  nearer the door than the piece does. Lower freight doesn't block a piece that's in reach.
 - **The way out.** A piece is raised just enough to clear any fixtures in its straight path, and has
   to fit under the roof then. It's carried back to the rear face, moved sideways and then down, each
   just enough to line up with the door, and taken through. It goes in by the reverse. Any fixture or
@@ -173,12 +189,37 @@ The file can't say how stiff a piece is, so the rule for pressure has limits:
 
 Axle loads, braking and strapping are left to the crew.
 
+## How long it takes, and how much it loads
+
+The planner stops as soon as everything is loaded. Otherwise it searches for about ten seconds, or for
+about N seconds with `--effort N`, and prints the plan that loads the most volume. If that plan has
+pieces to be lifted over other freight, it spends up to a quarter as long again on repacking without
+lifts. So an overfull move usually takes 7 to 12 seconds by default, and at most about 15, which is one
+and a half times the effort. It counts work and not time, so the same file and effort always give the
+same plan, and a slower machine takes longer.
+
+It doesn't try every arrangement, so a longer search may load more. Household loads usually fill 65
+to 75% of the space, and some fill 80%. Wheel wells and a door frame cost about six points of that.
+The most volume wins, whichever stops lose most. When space runs out, most of what's left behind is for
+the first stops. When weight runs out, it's usually the goods that are heaviest for their size,
+whichever stop they're for.
+
+However low the effort, the truck is packed, each leftover item is tried so that its reason is true,
+and the plan is checked. If the later stops' goods take the weight or the floor that much more could
+have used, it's packed again with fewer of them. All that takes a moment for a household, but a few
+seconds for 10,000 pieces, and a minute and a half for 60,000. With 10,000 leftover items that all
+differ, it can take a minute.
+
 ## What's proved, and what's tested
+
+A proof covers every file that the program accepts. A test only covers the jobs that it tries.
 
 ### Proved of every plan
 
-- Nothing for a later stop is above a piece, or level with it on its straight path to the door. Nor is
-  anything that's loaded before it. No two pieces overlap.
+These hold for the finished plan:
+
+- Nothing for a later stop is above a piece, or level with it on its straight path to the door. The same
+  goes for anything that's loaded before it. No two pieces overlap.
 - A marked piece comes off before all of its stop's unmarked ones. None of those is above it, or
   blocks its way out.
 - Every piece is in reach, by the rule above, while all the later stops' goods are aboard. A marked
@@ -222,15 +263,43 @@ never refuses the search's load**, for any file that's accepted.
 
 ### Only tested
 
-| What | How |
-|-|-|
-| Reading the file, and exit codes | Examples, damaged files and a full disk |
-| The printed text | test/audit.py plans 20 household moves, 300 small, odd jobs, and 300 with boards across weak and strong cartons. It also plans 20 moves and 1,000 odd jobs in trucks with fixtures or a door frame, and test/marks.py plans 20 moves and 1,000 odd jobs with items marked at random. test/reach.py plans 24 moves with marked bolts, and 400 odd jobs in longer trucks. From the text alone, in exact numbers, the audit checks access, reach, the way out, pressure, balance, the totals, the unloading order and the "First off" and "Lift out over" lines |
-| The reasons | The same audit checks each against the finished load, and so does a model crew that carries out generated plans cell by cell. The search doesn't try every spot, so for a reason that says "found", the audit only rules out a missed spot on the floor or wholly on one top. Only the truck and another stop's freight count as blocking, and a stop's unmarked freight that's in the way of its marked. So does a stop's own freight that a piece would meet off its straight path, if no order avoids that, and so does putting any piece out of reach. Wider runs with `--effort 0` show a miss in 4 of 32,000 odd jobs, and in 10 of 400 moves with marked bolts. In each, a piece was said to crush something, to be blocked or to be shut in at the spots that were found, though another spot or order did better |
-| How much is loaded | test/fill.py overfills a 6 m truck with three households' goods, where weight is no object. Each of 12 such moves has to fill 70% with `--effort 1`, as does one more by default. With `--effort 0` they have to average 65%. Twelve smaller moves have to go in whole, as does examples/house.json, with or without a marked rug for Home 1. With an attic, wheel wells and a door frame, the 12 overfull moves have to average 67% |
-| Overweight jobs | test/weight.py offers a trailer 2,000 packs of tiles, and it has to load as much as if offered the 440 that it can take. Twelve drawn jobs have to load as much with `--effort 1` as the quickest plans do for smaller offers of the same goods |
-| Needless lifts | test/lanes.py plans 17 heavy moves in a roomy truck, four of them with marks, and none may lift a piece over a later stop's freight. Of 40 more, none may have a lift that the quickest plan for the same pieces avoids |
-| Time | test/effort.py gives 21 very different jobs the same effort, and none may take over twice as long as the median. slow/seconds.py holds each to one and a half times the effort by the clock. That depends on the machine, so run it by hand, with `PROGRAM=tmp/main` |
-| Size | test/run.sh plans 10,000 pieces, with and without marks, and the largest numbers that a file may have. With `--effort 0`, test/large.py and test/cartons.py allow nine jobs of 10,000 mixed cartons 12 times as long as like cartons take, which is about a second, and 10,000 different parcels 60 times. slow/parcels.py holds four harder jobs of parcels to a minute by the clock, so run it by hand too |
+- **Reading the file, and the exit codes,** are tested with examples, damaged files and a full disk.
+- **The printed plan** is audited for household moves and thousands of small, odd jobs, with and without
+  fixtures, a door frame and marks. From the text alone, in exact numbers, the audit checks access, reach,
+  the way out, pressure, balance, the totals and every line of the unloading order. The jobs are in
+  test/moves.py, test/marks.py and test/reach.py.
+- **The reasons** for leaving a piece out are checked against the finished load by the same audit, and by
+  a model crew that carries out plans cell by cell. The limits of that are given below.
+- **How much is loaded** is tested by test/fill.py, in a 6 m truck where weight is no object. Overfull
+  moves each have to fill 70%, by default and with `--effort 1`. They have to average 65% with
+  `--effort 0`, and 67% with an attic, wheel wells and a door frame. Smaller moves have to go in whole,
+  and so does examples/house.json, with or without a marked rug.
+- **An overweight job** has to load as much as the quickest plans do for smaller offers of the same goods,
+  in test/weight.py.
+- **Needless lifts** are looked for by test/lanes.py. Heavy moves in a roomy truck may have no lifts, and
+  other moves may have none that the quickest plan for the same pieces avoids.
+- **The time for an effort** is compared across very different jobs by test/effort.py, and none may take
+  over twice as long as the median.
+- **Very large jobs** of 10,000 pieces, and the largest numbers that a file may have, are planned by
+  test/extremes.py. With `--effort 0`, 10,000 like cartons take about a second. test/large.py allows mixed
+  cartons 12 times as long as that, and different parcels 60 times.
+
+The search doesn't try every spot, so a reason that says "found" may have missed one. The audit only
+rules out a missed spot on the floor or wholly on one top. It takes such a spot to be blocked only if:
+
+- the truck or another stop's freight is in the way,
+- a stop's unmarked freight is in the way of its marked freight,
+- the piece would meet its own stop's freight off its straight path, and no order avoids that, or
+- any piece would be out of reach.
+
+Wider runs with `--effort 0` show a miss in 4 of 32,000 odd jobs, and in 10 of 400 moves with marked
+bolts. In each, a piece was said to crush something, to be blocked or to be shut in at the spots that
+were found, though another spot or order did better.
+
+### Running the checks
 
 To check it all, run `stet prove --thorough` and `stet test --thorough --scripts`.
+
+Two more scripts go by the clock, and so depend on the machine. Run them by hand after `stet build`, with
+`PROGRAM=tmp/main`. slow/seconds.py holds each job to one and a half times its effort, and
+slow/parcels.py holds harder jobs of different parcels to a minute.

@@ -7,6 +7,7 @@ import ./plan_text { Expected, blocked, first_off, lift_out, too_large_for_door,
 
 const small_job: [u8] = embed "../examples/small.json"
 const small_plan: [u8] = embed "../examples/small.txt"
+const readme: [u8] = embed "../README.md"
 const two_stops = ["Ames", "Boone"]
 
 const big_cube: Sides = (100, 100, 100)
@@ -68,6 +69,10 @@ test "the example's plan is marked as partial, and exits with 1" with scenarios 
     expect run_command("small.json")
       == CommandResult { exit_code: 1, stdout: small_plan.utf8_lossy() }
   })
+}
+
+test "README.md shows the example's file and its plan in full" {
+  expect readme.contains(small_job) and readme.contains(small_plan)
 }
 
 test "a job with no items has a complete plan, with no orders in it" with scenarios {
