@@ -54,14 +54,16 @@ pub fn Hunt.run(stack: Stack, gaps: [Gap], request: Request) -> Hunt {
   var hunt = Hunt { work: costs.glance * gaps.size }
   narrowest =
     request.choices.min_by(pose => pose.extent.length * pose.extent.width) else return hunt
-  for each in gaps {
-    if hunt.has_found_firm_spot() and request.survey.rules_out_gap(each, narrowest.extent, weight) {
-      continue
-    }
-
-    gap = each.block
+  lowest = request.choices.min_by(pose => pose.extent.height) else return hunt
+  for Gap { block: gap, label } in gaps {
     if gap.x.end <= request.horizon or not hunt.could_improve(request.aim, gap) { continue }
+    is_ruled_out = label is some(surveyed)
+      and hunt.has_found_firm_spot()
+      and request.survey.rules_out_gap(surveyed, narrowest.extent, weight)
+    if is_ruled_out { continue }
+
     hunt.work += costs.glance * request.choices.size
+    if gap.z.size() < lowest.extent.height { continue }  // That saves testing each pose.
     if not request.choices.any(pose => gap.can_hold(pose.extent)) { continue }
     if gap.z.start == 0 {
       hunt.try_floor(stack, request, gap)

@@ -11,7 +11,7 @@
 // on, such spots can change neither its answer nor its reason.
 import ./balance
 import ./costs
-import ./free_space { FreeSpace, Gap }
+import ./free_space { FreeSpace }
 import ./geometry { Block }
 import ./job { Dimensions, Grams, max_grams }
 import ./pressure
@@ -56,9 +56,10 @@ pub fn Survey.renew(edit self, stack: Stack, edit free: FreeSpace, edit work: In
   @due_at = work + max(work_between_surveys, 10 * (work - start))
 }
 
-// Whether no piece of this weight, with a base at least this large, could stand in the gap.
-pub fn Survey.rules_out_gap(self, gap: Gap, extent: Dimensions, weight: Grams) -> Bool {
-  base = @bases[gap.label else return false]
+// Whether no piece of this weight, with a base at least this large, could stand in the gap that has
+// this label.
+pub fn Survey.rules_out_gap(self, label: Size, extent: Dimensions, weight: Grams) -> Bool {
+  base = @bases[label]
   weight > base.bears or not balance.is_enough_support(base.area, extent)
 }
 

@@ -33,8 +33,9 @@ test "a survey never rules out a spot that would do, however old it is" (
     fit = stack.fit([box], 0, :upright, block, edit work) catch _ { continue }
     expect block.z.start == 0 or box.weight <= survey.base_of(stack, block, edit work).bears
     for gap in free.gaps {
+      label = gap.label else continue
       if gap.block.contains(block) and gap.block.z.start == block.z.start {
-        expect not survey.rules_out_gap(gap, box.dimensions, box.weight)
+        expect not survey.rules_out_gap(label, box.dimensions, box.weight)
       }
     }
 
