@@ -25,9 +25,8 @@ const work_between_surveys = 50_000_000
 data Base { area: Int, bears: Grams }
 
 pub type Survey {
-  // for each of the stack's pieces, the most that it could still pass down
-  spare: List<Grams> = [],
-  bases: List<Base> = [],  // by the label of each gap that's off the floor
+  spare: List<Grams> = [],  // the most that each of the stack's pieces could still pass down
+  bases: List<Base> = [],   // by the label of each gap that's off the floor
   due_at: Int = work_between_surveys,
 }
 
